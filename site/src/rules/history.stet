@@ -1,0 +1,95 @@
+// Where one bike was, from its first record on.
+import ./journey { Carrier, Journey, Place }
+
+// Why the records can't say where a bike was.
+pub table Doubt | text: Str {
+  moved         | "Turned up somewhere else"
+  displaced     | "Another bike used its dock"
+  disputed      | "Its last records disagree"
+}
+
+pub type State = parked | moving(Carrier) | gap(Doubt)
+
+// A span includes its start, and stops just short of its end.
+pub data Span { state: State, from: Place, to: Place, start: Int, end: Int } where start <= end
+
+pub fn Span.covers(self, moment: Int) -> Bool { @start <= moment < @end }
+
+// A parked bike's dock may be known from its arrival or from its departure.
+pub fn Span.dock(self) -> Text? {
+  if @from.dock is none { @to.dock } else { @from.dock }
+}
+
+pub type History { pub readonly spans: List<Span> }
+  // No two spans overlap.
+  claim every later in 0..@spans.size {
+    every earlier in 0..later { @spans[earlier].end <= @spans[later].start }
+  }
+  // Each span takes up when and where the last left off, so the bike never jumps.
+  claim every i in 1..@spans.size {
+    @spans[i - 1].end == @spans[i].start and @spans[i - 1].to == @spans[i].from
+  }
+  // A parked bike stays put. So each change of place is a ride, a van move or a gap.
+  claim every span in @spans {
+    if span.state == :parked { span.from.matches(span.to) }
+  }
+
+pub fn History.new() -> History {
+  claim result.spans.is_empty()
+
+  History { spans: [] }
+}
+
+// Adds a journey, and the wait that led up to it. Returns false, and adds nothing, if the journey
+// began before the last one had ended.
+pub fn History.add(edit self, journey: Journey) -> Bool {
+  spec before = old @spans
+  claim result == (before.is_empty() or before[before.size - 1].end <= journey.start)
+  claim if not result { identical(self, old self) }
+  claim if result and before.is_empty() { @spans == [span_of(journey)] }
+  claim if result and before.last() is some(last) {
+    @spans == before + [wait_between(last, journey), span_of(journey)]
+  }
+
+  if @spans.last() is some(last) {
+    if journey.start < last.end { return false }
+    @spans.push(wait_between(last, journey))
+  }
+
+  @spans.push(span_of(journey))
+  true
+}
+
+fn span_of(journey: Journey) -> Span {
+  Journey { carrier, from, to, start, end, .. } = journey
+  Span { state: :moving(carrier), from, to, start, end }
+}
+
+// Nobody knows when an unexplained move happened, so the whole wait is a gap.
+fn wait_between(last: Span, next: Journey) -> Span {
+  require last.end <= next.start
+  claim result.state == (if last.to.matches(next.from) { State.parked } else { :gap(:moved) })
+
+  state: State = if last.to.matches(next.from) { :parked } else { :gap(:moved) }
+  Span { state, from: last.to, to: next.from, start: last.end, end: next.start }
+}
+
+// Leaves the bike where it last arrived. One that nobody ever takes again has no later record.
+pub fn History.park_until(edit self, season_end: Int) {
+  last = @spans.last() else return
+  end = max(last.end, season_end)
+  @spans.push(Span { state: :parked, from: last.to, to: last.to, start: last.end, end })
+}
+
+// Turns a span into a gap, when other records contradict it.
+pub fn History.doubt(edit self, index: Size, doubt: Doubt) {
+  require index < @spans.size
+
+  @spans[index].state = :gap(doubt)
+}
+
+pub proof fn never_in_two_places(history: History, moment: Int, one: Size, other: Size) {
+  require one < history.spans.size and other < history.spans.size
+  require history.spans[one].covers(moment) and history.spans[other].covers(moment)
+  claim one == other
+}
