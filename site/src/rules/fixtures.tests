@@ -20,3 +20,17 @@ pub fn ride(bike: Str, from: Str, start: Int, to: Str, end: Int) -> Journey {
 pub fn van(bike: Str, from: Str, start: Int, to: Str, end: Int) -> Journey {
   Journey { ..ride(bike, from, start, to, end), carrier: :van }
 }
+
+// A generated journey. There are few bikes, places and times, so ties and clashes are common.
+pub data Sketch { bike: u8, from: u8, to: u8, start: u8, length: u8, is_van: Bool }
+
+const sketch_places = ["Pier", "Pier", "Pier", "Pier", "Pier/1", "Pier/2", "Mill"]
+
+pub fn journeys_of(sketches: [Sketch]) -> List<Journey> {
+  sketches.map(sketch => {
+    (from, to) = (sketch_places[sketch.from % 7], sketch_places[sketch.to % 7])
+    start = Int(sketch.start % 40)
+    journey = ride("B{sketch.bike % 4}", from, start, to, start + Int(sketch.length % 6))
+    Journey { ..journey, carrier: if sketch.is_van { :van } else { :rider } }
+  })
+}

@@ -1,0 +1,81 @@
+// Rebuilds every bike's history from records that may be unsorted, repeated or contradictory.
+import ./history { History }
+import ./journey { Journey, Place, day }
+
+// A record that was left out, because it began before an earlier one had ended.
+pub data Clash { journey: Journey, earlier: Journey }
+
+pub data Fleet {
+  histories: Map<Text, History> = Map(),
+  clashes: List<Clash> = [],
+  start: Int,
+  end: Int,
+}
+
+pub fn rebuild(journeys: [Journey]) -> Fleet {
+  var by_bike = Map<Text, List<Journey>>()
+  for journey in journeys { by_bike.get_or_insert(journey.bike, []).push(journey) }
+
+  (start, end) = bounds(journeys)
+  var fleet = Fleet { start, end }
+  for bike, own in by_bike { fleet.trace_bike(bike, own) }
+  fleet.doubt_shared_docks()
+  fleet
+}
+
+// A bike that's found weeks after the records stop mustn't add those weeks to the season.
+fn bounds(journeys: [Journey]) -> (Int, Int) {
+  first = journeys.min_by(journey => journey.start) else return (0, 0)
+  last_to_leave = journeys.max_by(journey => journey.start) else return (0, 0)
+  last_to_arrive = journeys.max_by(journey => journey.end) else return (0, 0)
+  (first.start, min(last_to_arrive.end, last_to_leave.start + day))
+}
+
+fn Fleet.trace_bike(edit self, bike: Str, journeys: [Journey]) {
+  in_order = journeys.sorted_by(journey => (journey.start, journey.end))
+  var history = History(), latest = 0, is_disputed = false
+  for index, journey in in_order {
+    is_repeat = index > 0 and journey == in_order[latest]
+    if not is_repeat and history.add(journey) {
+      latest = index
+      is_disputed = false
+    } else {
+      @clashes.push(Clash { journey, earlier: in_order[latest] })
+      if not journey.to.matches(in_order[latest].to) { is_disputed = true }
+    }
+  }
+
+  // The next departure usually settles where a bike was left, but its last stay has none.
+  history.park_until(@end)
+  if is_disputed { history.doubt(history.spans.size - 1, :disputed) }
+  @histories[bike] = history
+}
+
+data Occupant { bike: Text, span_index: Size, start: Int, end: Int }
+
+// A dock holds one bike. If a second arrives, the first must have gone without a record.
+fn Fleet.doubt_shared_docks(edit self) {
+  for _, occupants in @occupants_by_dock() {
+    in_order = occupants.sorted_by(occupant => occupant.start)
+    for i in 1..in_order.size {
+      earlier = in_order[i - 1]
+      if in_order[i].start < earlier.end and edit @histories.get(earlier.bike) is some(history) {
+        history.doubt(earlier.span_index, :displaced)
+      }
+    }
+  }
+}
+
+fn Fleet.occupants_by_dock(self) -> Map<Place, List<Occupant>> {
+  var docks = Map<Place, List<Occupant>>()
+  for bike, history in @histories {
+    for span_index, span in history.spans {
+      if span.state != :parked or span.start == span.end or span.dock() is none { continue }
+      dock = Place { station: span.from.station, dock: span.dock() }
+      docks.get_or_insert(dock, [])
+        .push(Occupant { bike, span_index, start: span.start, end: span.end })
+    }
+  }
+
+  docks
+}

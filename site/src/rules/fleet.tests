@@ -1,0 +1,63 @@
+import ./fixtures { Sketch, journeys_of, ride, van }
+import ./history { State }
+
+fn states(fleet: Fleet, bike: Str) -> List<State> {
+  history = fleet.histories.get(bike) else return []
+  history.spans.map(span => span.state)
+}
+
+test "records may come in any order" {
+  fleet = rebuild([van("A", "Pier", 20, "Zoo", 30), ride("A", "Mill", 5, "Pier", 10)])
+  expect states(fleet, "A") == [:moving(:rider), :parked, :moving(:van), :parked]
+  expect (fleet.start, fleet.end) == (300, 1800)
+}
+
+test "a repeated record counts once, even if it took no time" {
+  journey = ride("A", "Mill", 0, "Pier", each(0, 10))
+  fleet = rebuild([journey, journey])
+  expect states(fleet, "A") == [:moving(:rider), :parked]
+  expect fleet.clashes == [Clash { journey, earlier: journey }]
+}
+
+test "a bike whose last records disagree is in a gap, until it next leaves" {
+  clashing: List<Journey> = [ride("A", "Mill", 0, "Pier", 10), ride("A", "Mill", 5, "Zoo", 20)]
+  expect states(rebuild(clashing), "A") == [:moving(:rider), :gap(:disputed)]
+  settled = rebuild(clashing + [ride("A", "Pier", 30, "Mill", 40)])
+  expect states(settled, "A") == [:moving(:rider), :parked, :moving(:rider), :parked]
+}
+
+test "a bike can't still be in a dock that another arrives at" {
+  fleet = rebuild([
+    ride("A", "Mill", 0, "Pier/1", 10), ride("B", "Mill", 0, "Pier/1", 20),
+    ride("B", "Pier/1", 30, "Mill", 40),
+  ])
+  expect states(fleet, "A") == [:moving(:rider), :gap(:displaced)]
+  expect states(fleet, "B")[1] == :parked
+}
+
+test "one bike may take a dock just as another leaves it" {
+  fleet = rebuild([
+    ride("A", "Mill", 0, "Pier/1", 10), ride("B", "Mill", 0, "Pier/1", 20),
+    ride("A", "Pier/1", 20, "Mill", 40),
+  ])
+  expect states(fleet, "A")[1] == :parked
+}
+
+test "a bike that comes back weeks late doesn't stretch the season" {
+  expect rebuild([ride("A", "Mill", 0, "Pier", 50_000)]).end == day
+}
+
+test "each record is either drawn or reported" (sketches: List<Sketch>) {
+  fleet = rebuild(journeys_of(sketches))
+  drawn =
+    fleet.histories.values().sum(history => history.spans.count(span => span.state is :moving(_)))
+  expect drawn + fleet.clashes.size == sketches.size
+}
+
+test "no dock holds two bikes" (sketches: List<Sketch>) {
+  for _, occupants in rebuild(journeys_of(sketches)).occupants_by_dock() {
+    for one in occupants {
+      expect occupants.count(other => other.start <= one.start < other.end) == 1
+    }
+  }
+}
