@@ -93,3 +93,9 @@ pub proof fn never_in_two_places(history: History, moment: Int, one: Size, other
   require history.spans[one].covers(moment) and history.spans[other].covers(moment)
   claim one == other
 }
+
+// A ride that starts in the middle of a bike's stay can't be that bike's own.
+pub proof fn never_leaves_during_a_stay(history: History, stay: Size, ride: Size) {
+  require stay < history.spans.size and ride < history.spans.size
+  claim not (history.spans[stay].start < history.spans[ride].start < history.spans[stay].end)
+}

@@ -1,0 +1,56 @@
+// The season as each station saw it: which bikes stood there, and which were taken.
+import ./fleet { Fleet }
+import ./history { History }
+import ./pickups { Pickup, Pickups, Run }
+
+pub data Stay {
+  bike: Text,
+  span_index: Size,  // Its position in the bike's history.
+  dock: Size,
+  start: Int,
+  end: Int,
+  passes: Run = Run {},
+}
+
+// One dock with no name stands for all those that the records leave out.
+pub data Dock { name: Text? }
+
+pub data Station { name: Text, docks: List<Dock>, stays: List<Stay>, pickups: Pickups }
+
+pub fn stations_of(fleet: Fleet) -> Map<Text, Station> {
+  var drafts = Map<Text, StationDraft>()
+  for bike, history in fleet.histories { add_history(edit drafts, bike, history) }
+
+  var stations = Map<Text, Station>()
+  for name, draft in drafts { stations[name] = draft.finish(name) }
+  stations
+}
+
+data StationDraft { docks: List<Dock> = [], stays: List<Stay> = [], pickups: List<Pickup> = [] }
+
+fn add_history(edit drafts: Map<Text, StationDraft>, bike: Str, history: History) {
+  for span_index, span in history.spans {
+    edit draft = drafts.get_or_insert(span.from.station, StationDraft {})
+    if span.state == :parked {
+      dock = draft.dock_named(span.dock())
+      draft.stays.push(Stay { bike, span_index, dock, start: span.start, end: span.end })
+    } else if span.state == :moving(:rider) {
+      was_parked = span_index > 0 and history.spans[span_index - 1].state == :parked
+      stay: Size? = if was_parked { draft.stays.size - 1 } else { none }
+      dock = if stay is some(at) { draft.stays[at].dock } else { draft.dock_named(span.from.dock) }
+      draft.pickups.push(Pickup { at: span.start, bike, dock, stay })
+    }
+  }
+}
+
+fn StationDraft.dock_named(edit self, name: Text?) -> Size {
+  if @docks.find_where(dock => dock.name == name) is some(position) { return position }
+  @docks.push(Dock { name })
+  @docks.size - 1
+}
+
+fn StationDraft.finish(self, name: Str) -> Station {
+  pickups = Pickups(@pickups)
+  stays = @stays.map(stay => Stay { ..stay, passes: pickups.passing(stay.start, stay.end) })
+  Station { name, docks: @docks, stays, pickups }
+}
