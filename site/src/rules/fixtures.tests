@@ -34,3 +34,8 @@ pub fn journeys_of(sketches: [Sketch]) -> List<Journey> {
     Journey { ..journey, carrier: if sketch.is_van { :van } else { :rider } }
   })
 }
+
+// A bike that leaves a place every 20 minutes from `start` on, and is back after 10.
+pub fn shuttle(bike: Str, home: Str, start: Int, rides: Size) -> List<Journey> {
+  List.filled_by(rides, i => ride(bike, home, start + 20 * i, home, start + 20 * i + 10))
+}

@@ -1,4 +1,5 @@
 // The season as each station saw it: which bikes stood there, and which were taken.
+import ./appeal
 import ./fleet { Fleet }
 import ./history { History }
 import ./pickups { Pickup, Pickups, Run }
@@ -12,10 +13,28 @@ pub data Stay {
   passes: Run = Run {},
 }
 
-// One dock with no name stands for all those that the records leave out.
-pub data Dock { name: Text? }
+// One dock with no name stands for all those that the records leave out. `appeal` is how
+// readily riders take a bike from it, where the station's average dock has 1.
+pub data Dock { name: Text?, appeal: F64 = 1.0 }
 
-pub data Station { name: Text, docks: List<Dock>, stays: List<Stay>, pickups: Pickups }
+pub data Station {
+  name: Text,
+  docks: List<Dock>,
+  stays: List<Stay>,
+  pickups: Pickups,
+  // For each pickup, the total appeal of the bikes there were to choose from.
+  offers: List<F64> = [],
+}
+
+// The chance that the rider of a pickup would take a sound bike from this dock.
+pub fn Station.chance(self, dock: Int, pickup: Int) -> F64 { @docks[dock].appeal / @offers[pickup] }
+
+// How many of the riders who passed over a stay would be expected to take a sound bike there.
+pub fn Station.chances_missed(self, stay: Stay) -> F64 {
+  var total = 0.0
+  for pickup in stay.passes.first..stay.passes.past { total += @chance(stay.dock, pickup) }
+  total
+}
 
 pub fn stations_of(fleet: Fleet) -> Map<Text, Station> {
   var drafts = Map<Text, StationDraft>()
@@ -52,5 +71,7 @@ fn StationDraft.dock_named(edit self, name: Text?) -> Size {
 fn StationDraft.finish(self, name: Str) -> Station {
   pickups = Pickups(@pickups)
   stays = @stays.map(stay => Stay { ..stay, passes: pickups.passing(stay.start, stay.end) })
-  Station { name, docks: @docks, stays, pickups }
+  var station = Station { name, docks: @docks, stays, pickups }
+  appeal.learn(edit station)
+  station
 }
