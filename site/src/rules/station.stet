@@ -4,14 +4,7 @@ import ./fleet { Fleet }
 import ./history { History }
 import ./pickups { Pickup, Pickups, Run }
 
-pub data Stay {
-  bike: Text,
-  span_index: Size,  // Its position in the bike's history.
-  dock: Size,
-  start: Int,
-  end: Int,
-  passes: Run = Run {},
-}
+pub data Stay { bike: Text, dock: Size, start: Int, end: Int, passes: Run = Run {} }
 
 // One dock with no name stands for all those that the records leave out. `appeal` is how
 // readily riders take a bike from it, where the station's average dock has 1.
@@ -24,6 +17,10 @@ pub data Station {
   pickups: Pickups,
   // For each pickup, the total appeal of the bikes there were to choose from.
   offers: List<F64> = [],
+}
+
+pub fn Station.dock_position(self, name: Text?) -> Size {
+  @docks.find_where(dock => dock.name == name) else panic("a station lists every dock that's used")
 }
 
 // The chance that the rider of a pickup would take a sound bike from this dock.
@@ -52,7 +49,7 @@ fn add_history(edit drafts: Map<Text, StationDraft>, bike: Str, history: History
     edit draft = drafts.get_or_insert(span.from.station, StationDraft {})
     if span.state == :parked {
       dock = draft.dock_named(span.dock())
-      draft.stays.push(Stay { bike, span_index, dock, start: span.start, end: span.end })
+      draft.stays.push(Stay { bike, dock, start: span.start, end: span.end })
     } else if span.state == :moving(:rider) {
       was_parked = span_index > 0 and history.spans[span_index - 1].state == :parked
       stay: Size? = if was_parked { draft.stays.size - 1 } else { none }

@@ -1,0 +1,102 @@
+// Cuts a bike's history into spells, and weighs the evidence in each.
+import ./evidence { Evidence, is_quick_return }
+import ./history { History, Span }
+import ./station { Station }
+
+pub table Outcome | label: Str {
+  waiting         | "Still out"
+  missing         | "Missing"
+  collected       | "Collected"
+  ridden          | "Ridden again"
+}
+
+// A stretch in which nobody rode a bike properly. A fault lasts days, and would be lost in a whole
+// season's average, so each spell is judged by itself.
+pub data Spell {
+  bike: Text,
+  start: Int,
+  end: Int,
+  evidence: Evidence,
+  outcome: Outcome,
+  last_seen: Span,  // Its last stay, or its first span if it had none.
+  refused_at: Int,  // When and where a rider last passed it over or brought it back.
+  refused_in: Text,
+}
+
+// `spells` has those in which anything counted against the bike.
+pub data Bike { name: Text, history: History, spells: List<Spell> }
+
+pub fn Bike.rides(self) -> Int { @history.spans.count(span => span.state == :moving(:rider)) }
+
+pub fn Bike.gaps(self) -> List<Span> { @history.spans.filter(span => span.state is :gap(_)) }
+
+pub fn Bike.passes(self) -> Int { @spells.sum(spell => spell.evidence.passes) }
+
+pub fn Bike.quick_returns(self) -> Int { @spells.sum(spell => spell.evidence.quick_returns) }
+
+pub fn Bike.worst_spell(self) -> Spell? { @spells.max_by(spell => spell.evidence.points()) }
+
+// `depots` are the places that only vans go to.
+pub fn examine(
+  name: Str,
+  history: History,
+  stations: Map<Text, Station>,
+  depots: Set<Text>,
+) -> Bike {
+  var spells = List<Spell>(), first = 0
+  for index, span in history.spans {
+    outcome = ending(span, depots) else continue
+    if weigh(name, history.spans[first..index], stations, outcome) is some(spell) {
+      spells.push(spell)
+    }
+
+    first = index + 1
+  }
+
+  is_missing = history.spans.last()?.state is some(:gap(_))
+  unended: Outcome = if is_missing { :missing } else { :waiting }
+  if weigh(name, history.spans[first..], stations, unended) is some(spell) { spells.push(spell) }
+  Bike { name, history, spells }
+}
+
+// A van that only moves a bike to another station hasn't mended it, so its spell goes on.
+fn ending(span: Span, depots: Set<Text>) -> Outcome? {
+  match span.state {
+    :moving(:rider) if not is_quick_return(span) => :ridden
+    :moving(:van) if depots.has(span.to.station) or depots.has(span.from.station) => :collected
+    else => none
+  }
+}
+
+fn weigh(bike: Str, spans: [Span], stations: Map<Text, Station>, outcome: Outcome) -> Spell? {
+  first = try spans.first()
+  var evidence = Evidence(), last_seen = 0, refusal: (Int, Text)? = none
+  for index, span in spans {
+    station = stations.get(span.from.station) else panic("every span starts at a station")
+    evidence.observe(span, station)
+    if span.state == :parked { last_seen = index }
+    if last_refusal(span, station) is some(at) { refusal = (at, station.name) }
+  }
+
+  (refused_at, refused_in) = try refusal
+
+  // A bike that was ridden away in the end may have been mended at any time after its last refusal.
+  end = if outcome == :ridden { refused_at } else { spans[spans.size - 1].end }
+  Spell {
+    bike,
+    start: first.start,
+    end,
+    evidence,
+    outcome,
+    last_seen: spans[last_seen],
+    refused_at,
+    refused_in,
+  }
+}
+
+fn last_refusal(span: Span, station: Station) -> Int? {
+  if is_quick_return(span) { return span.end }
+  if span.state != :parked { return none }
+  run = station.pickups.passing(span.start, span.end)
+  if run.size() == 0 { none } else { station.pickups.all[run.past - 1].at }
+}

@@ -1,0 +1,57 @@
+// Everything that can be worked out from the records, before choosing how strict to be.
+import ./bike { Bike, Spell }
+import ./evidence { Strictness }
+import ./fleet { Clash }
+import ./journey { Journey }
+import ./station { Station }
+
+pub data Season {
+  start: Int,
+  end: Int,
+  bikes: Map<Text, Bike>,
+  stations: Map<Text, Station>,
+  depots: Set<Text>,
+  clashes: List<Clash>,
+}
+
+pub fn analyze(journeys: [Journey]) -> Season {
+  rebuilt = fleet.rebuild(journeys)
+  stations = station.stations_of(rebuilt)
+  depots = depots_of(journeys, stations.keys())
+  var bikes = Map<Text, Bike>()
+  for name, history in rebuilt.histories {
+    bikes[name] = bike.examine(name, history, stations, depots)
+  }
+
+  Season {
+    start: rebuilt.start,
+    end: rebuilt.end,
+    bikes,
+    stations,
+    depots,
+    clashes: rebuilt.clashes,
+  }
+}
+
+fn depots_of(journeys: [Journey], places: [Text]) -> Set<Text> {
+  var public = Set<Text>()
+  for journey in journeys {
+    if journey.carrier != :rider { continue }
+    public.add(journey.from.station)
+    public.add(journey.to.station)
+  }
+
+  Set.of(places.filter(place => not public.has(place)))
+}
+
+// Those that a mechanic could still go and fetch come first, and then the strongest cases.
+pub fn Season.suspects(self, strictness: Strictness) -> List<Spell> {
+  claim every spell in result { spell.evidence.is_suspect(strictness) }
+
+  var found = List<Spell>()
+  for _, examined in @bikes {
+    found.append(examined.spells.filter(spell => spell.evidence.is_suspect(strictness)))
+  }
+
+  found.sorted_by(spell => (spell.outcome != :waiting, -spell.evidence.points()))
+}

@@ -1,0 +1,83 @@
+import ./bike { Outcome }
+import ./fixtures { Sketch, journeys_of, ride, shuttle, van }
+import ./journey { day, minute }
+
+// Bike A arrives at Pier at minute 5, and then these happen.
+fn after_arrival(journeys: List<Journey>) -> Season {
+  analyze(journeys + [ride("A", "Mill", 0, "Pier", 5)])
+}
+
+fn points(season: Season) -> List<Int> {
+  found = season.bikes.get("A") else return []
+  found.spells.map(spell => spell.evidence.points())
+}
+
+test "losing to one other bike is a point each time, and twenty make a suspect" {
+  expect after_arrival(shuttle("B", "Pier", 10, 19)).suspects(:balanced).is_empty()
+  season = after_arrival(shuttle("B", "Pier", 10, 20))
+  expect points(season) == [20]
+  expect season.suspects(:balanced).map(spell => spell.bike) == ["A"]
+  expect season.suspects(:cautious).is_empty()
+}
+
+test "being one of ten bikes counts for far less" {
+  idle = List.filled_by(8, i => ride("I{i}", "Mill", 0, "Pier", 5))
+
+  // Twenty times -log2(0.9) is 3.04.
+  expect points(after_arrival(idle + shuttle("B", "Pier", 10, 20))) == [3]
+}
+
+test "a year at a station that nobody visits counts for nothing" {
+  season = after_arrival(shuttle("B", "Mill", 10, 50) + shuttle("B", "Mill", 525_600, 1))
+  expect points(season).is_empty() and season.suspects(:eager).is_empty()
+}
+
+test "a quick return is back at the same station within three minutes" {
+  expect points(after_arrival([ride("A", "Pier", 10, "Pier", 13)])) == [5]
+  expect points(after_arrival([ride("A", "Pier", 10, "Pier", 14)])).is_empty()
+  expect points(after_arrival([ride("A", "Pier", 10, "Mill", 11)])).is_empty()
+  expect points(after_arrival([van("A", "Pier", 10, "Pier", 11)])).is_empty()
+}
+
+fn points_around(middle: List<Journey>) -> List<Int> {
+  points(after_arrival(shuttle("B", "Pier", 10, 3) + middle + shuttle("B", "Pier", 200, 4)))
+}
+
+test "a spell outlasts a quick return or a van ride, but not a proper ride or a depot" {
+  expect points_around([ride("A", "Pier", 100, "Pier", 101)]) == [12]
+  expect points_around([van("A", "Pier", 100, "Mill", 110), van("A", "Mill", 120, "Pier", 130)])
+    == [7]
+  expect points_around([ride("A", "Pier", 100, "Pier", 130)]) == [3, 4]
+  expect points_around([van("A", "Pier", 100, "Shop", 110), van("A", "Shop", 120, "Pier", 130)])
+    == [3, 4]
+}
+
+fn ending_of(last: Journey) -> (Outcome, Int) {
+  spell = after_arrival(shuttle("B", "Pier", 10, 20) + [last]).suspects(:balanced)[0]
+  (spell.outcome, spell.end / minute)
+}
+
+expect ending_of(ride("B", "Pier", 500, "Mill", 510)) == (:waiting, 510)
+expect ending_of(van("A", "Pier", 500, "Shop", 510)) == (:collected, 500)
+expect ending_of(ride("A", "Pier", 500, "Mill", 510)) == (:ridden, 390)
+
+test "a suspect whose last records disagree is missing" {
+  last: List<Journey> = [van("A", "Pier", 500, "Mill", 510), van("A", "Pier", 505, "Zoo", 520)]
+  expect after_arrival(shuttle("B", "Pier", 10, 20) + last).suspects(:balanced)[0].outcome
+    == :missing
+}
+
+test "a quiet month in the middle changes no bike's evidence" (
+  early: List<Sketch>,
+  late: List<Sketch>,
+) {
+  expect evidence_with_pause(early, late, 60 * minute) == evidence_with_pause(early, late, 30 * day)
+}
+
+fn evidence_with_pause(early: [Sketch], late: [Sketch], pause: Int) -> List<evidence.Evidence> {
+  delayed =
+    journeys_of(late).map(one => Journey { ..one, start: one.start + pause, end: one.end + pause })
+  analyze(journeys_of(early) + delayed).bikes
+    .values()
+    .flat_map(one => one.spells.map(spell => spell.evidence))
+}
