@@ -1,0 +1,97 @@
+// How many bikes stood at each station, and when all of them were suspects.
+import ./bike { Spell }
+import ./season { Season }
+import ./station { Station }
+
+// A stretch of time that one suspect bike spent standing at a station.
+pub data Stand { bike: Text, start: Int, end: Int }
+
+// A station's stock from `at` until the next level.
+pub data Level { at: Int, standing: Int, suspect: Int }
+
+pub fn Level.only_looks_stocked(self) -> Bool { @standing > 0 and @suspect == @standing }
+
+// A stretch in which a station had bikes, but none that riders would take.
+pub data Hollow { start: Int, end: Int }
+
+pub data Stock { station: Text, stands: List<Stand>, levels: List<Level>, hollows: List<Hollow> }
+
+pub fn Stock.hollow_time(self) -> Int { @hollows.sum(hollow => hollow.end - hollow.start) }
+
+pub fn Stock.bikes_during(self, hollow: Hollow) -> List<Text> {
+  var bikes = List<Text>()
+  for stand in @stands {
+    overlaps = stand.start < hollow.end and hollow.start < stand.end
+    if overlaps and not bikes.has(stand.bike) { bikes.push(stand.bike) }
+  }
+
+  bikes.sorted()
+}
+
+// The stock of every station but the depots, where no rider comes to be let down.
+pub fn stocks_of(season: Season, suspects: [Spell]) -> Map<Text, Stock> {
+  stands = stands_by_station(season, suspects)
+  var stocks = Map<Text, Stock>()
+  for name, station in season.stations {
+    if season.depots.has(name) { continue }
+    own = stands.get(name) else List<Stand>()
+    levels = levels_of(station, own)
+    stocks[name] = Stock { station: name, stands: own, levels, hollows: hollows_of(levels) }
+  }
+
+  stocks
+}
+
+fn stands_by_station(season: Season, suspects: [Spell]) -> Map<Text, List<Stand>> {
+  var stands = Map<Text, List<Stand>>()
+  for spell in suspects {
+    bike = season.bikes.get(spell.bike) else panic("a suspect is one of the season's bikes")
+    for span in bike.history.spans {
+      (start, end) = (max(span.start, spell.start), min(span.end, spell.end))
+      if span.state == :parked and start < end {
+        stands.get_or_insert(span.from.station, []).push(Stand { bike: spell.bike, start, end })
+      }
+    }
+  }
+
+  stands
+}
+
+fn levels_of(station: Station, stands: [Stand]) -> List<Level> {
+  var changes = List<Level>()
+  for stay in station.stays {
+    changes.push(Level { at: stay.start, standing: 1, suspect: 0 })
+    changes.push(Level { at: stay.end, standing: -1, suspect: 0 })
+  }
+
+  for stand in stands {
+    changes.push(Level { at: stand.start, standing: 0, suspect: 1 })
+    changes.push(Level { at: stand.end, standing: 0, suspect: -1 })
+  }
+
+  changes.sort_by(change => change.at)
+  var levels = List<Level>(), standing = 0, suspect = 0
+  for i, change in changes {
+    standing += change.standing
+    suspect += change.suspect
+    if changes.get(i + 1)?.at != change.at {
+      levels.push(Level { at: change.at, standing, suspect })
+    }
+  }
+
+  levels
+}
+
+fn hollows_of(levels: [Level]) -> List<Hollow> {
+  var hollows = List<Hollow>()
+  for i in 1..levels.size {
+    if not levels[i - 1].only_looks_stocked() { continue }
+    if hollows.last()?.end == levels[i - 1].at {
+      hollows[hollows.size - 1].end = levels[i].at
+    } else {
+      hollows.push(Hollow { start: levels[i - 1].at, end: levels[i].at })
+    }
+  }
+
+  hollows
+}

@@ -1,0 +1,41 @@
+import ./fixtures { Sketch, journeys_of, ride, shuttle, van }
+import ./journey { Journey, minute }
+import ./season { analyze }
+
+fn stock_at_pier(journeys: List<Journey>) -> Stock {
+  season = analyze(journeys + [ride("A", "Mill", 0, "Pier", 5)])
+  stocks_of(season, season.suspects(:balanced)).get("Pier") else panic("Pier is a station")
+}
+
+test "a station only looks stocked while its one good bike is out" {
+  stock = stock_at_pier(shuttle("B", "Pier", 10, 20) + [van("A", "Pier", 395, "Shop", 500)])
+  minutes = stock.hollows.map(hollow => (hollow.start / minute, hollow.end / minute))
+  expect minutes.size == 20
+  expect [minutes[0], minutes[1], minutes[19]] == [(5, 20), (30, 40), (390, 395)]
+  expect stock.hollow_time() == 200 * minute
+  expect stock.bikes_during(stock.hollows[0]) == ["A"]
+}
+
+test "a bike that isn't suspect is real stock" {
+  expect stock_at_pier(shuttle("B", "Pier", 10, 19)).hollows.is_empty()
+}
+
+test "the hours match those from looking at each minute" (sketches: List<Sketch>) {
+  season = analyze(journeys_of(sketches))
+
+  // So few rides seldom make a suspect, and so every spell is treated as one.
+  spells = season.bikes.values().flat_map(bike => bike.spells)
+  for name, stock in stocks_of(season, spells) {
+    for at in 0..50 * minute by minute {
+      here = season.bikes.values().filter(
+        bike => bike.history.spans.any(
+          span => span.state == :parked and span.from.station == name and span.covers(at)
+        )
+      )
+      are_suspect = here.all(bike => bike.spells.any(spell => spell.start <= at < spell.end))
+      expected = if are_suspect and not here.is_empty() { 1 } else { 0 }
+      expect stock.hollows.count(hollow => hollow.start <= at < hollow.end) == expected
+      expect (stock.levels.last_where(level => level.at <= at)?.standing else 0) == here.size
+    }
+  }
+}
