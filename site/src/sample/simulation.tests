@@ -1,0 +1,21 @@
+import ../rules/season { analyze }
+
+// The simulation knows which bikes broke, and the analysis sees only their trips.
+test "the bikes that really broke are found, and no others" {
+  set_time_limit(120s)
+  town = run_season(each(usual_seed, 101, 102))
+  season = analyze(town.journeys)
+  suspects = season.suspects(:balanced)
+  expect season.clashes.is_empty() and town.breakdowns.size >= 10
+  for spell in suspects {
+    expect town.breakdowns.any(broke => broke.bike == spell.bike and broke.at == spell.start)
+  }
+
+  // A bike that broke in the last few days may not have been passed over enough yet.
+  for broke in town.breakdowns.filter(one => one.at < closing - 7 * day) {
+    // If the van moved it and logged nothing, it was in a gap, where nothing counts against it.
+    bike = season.bikes.get(broke.bike) else panic("a bike breaks on a ride")
+    if bike.gaps().any(gap => gap.start == broke.at) { continue }
+    expect suspects.any(spell => broke.bike == spell.bike and broke.at == spell.start)
+  }
+}
