@@ -1,6 +1,6 @@
 // Rebuilds every bike's history from records that may be unsorted, repeated or contradictory.
 import ./history { History }
-import ./journey { Journey, Place, day }
+import ./journey { Fragment, Journey, Place, day }
 
 // A record that was left out, because it began before an earlier one had ended.
 pub data Clash { journey: Journey, earlier: Journey }
@@ -12,13 +12,14 @@ pub data Fleet {
   end: Int,
 }
 
-pub fn rebuild(journeys: [Journey]) -> Fleet {
+pub fn rebuild(journeys: [Journey], fragments: [Fragment] = []) -> Fleet {
   var by_bike = Map<Text, List<Journey>>()
   for journey in journeys { by_bike.get_or_insert(journey.bike, []).push(journey) }
 
   (start, end) = bounds(journeys)
   var fleet = Fleet { start, end }
   for bike, own in by_bike { fleet.trace_bike(bike, own) }
+  for fragment in fragments { fleet.doubt_stay(fragment) }
   fleet.doubt_shared_docks()
   fleet
 }
@@ -49,6 +50,15 @@ fn Fleet.trace_bike(edit self, bike: Str, journeys: [Journey]) {
   history.park_until(@end)
   if is_disputed { history.doubt(history.spans.size - 1, :disputed) }
   @histories[bike] = history
+}
+
+// A bike that was ridden off and never docked mustn't seem to be standing where it was.
+fn Fleet.doubt_stay(edit self, fragment: Fragment) {
+  if edit @histories.get(fragment.bike) is some(history) {
+    index = history.spans.find_where(span => span.state == :parked and span.covers(fragment.at))
+      else return
+    history.doubt(index, :unreadable)
+  }
 }
 
 data Occupant { bike: Text, span_index: Size, start: Int, end: Int }

@@ -61,3 +61,9 @@ test "no dock holds two bikes" (sketches: List<Sketch>) {
     }
   }
 }
+
+test "a bike that left on a trip with no end is in a gap" {
+  journeys = [ride("A", "Mill", 0, "Pier", 10), ride("B", "Pier", 50, "Mill", 60)]
+  fleet = rebuild(journeys, [Fragment { bike: "A", at: 1200 }, Fragment { bike: "Z", at: 1200 }])
+  expect states(fleet, "A") == [:moving(:rider), :gap(:unreadable)]
+}

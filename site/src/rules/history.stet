@@ -6,6 +6,7 @@ pub table Doubt | text: Str {
   moved         | "Turned up somewhere else"
   displaced     | "Another bike used its dock"
   disputed      | "Its last records disagree"
+  unreadable    | "Its next record is incomplete"
 }
 
 pub type State = parked | moving(Carrier) | gap(Doubt)

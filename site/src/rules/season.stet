@@ -2,7 +2,7 @@
 import ./bike { Bike, Spell }
 import ./evidence { Strictness }
 import ./fleet { Clash }
-import ./journey { Journey }
+import ./journey { Fragment, Journey }
 import ./station { Station }
 
 pub data Season {
@@ -14,8 +14,8 @@ pub data Season {
   clashes: List<Clash>,
 }
 
-pub fn analyze(journeys: [Journey]) -> Season {
-  rebuilt = fleet.rebuild(journeys)
+pub fn analyze(journeys: [Journey], fragments: [Fragment] = []) -> Season {
+  rebuilt = fleet.rebuild(journeys, fragments)
   stations = station.stations_of(rebuilt)
   depots = depots_of(journeys, stations.keys())
   var bikes = Map<Text, Bike>()
