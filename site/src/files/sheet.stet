@@ -1,0 +1,148 @@
+// Reads a CSV file of trips or van moves.
+import csv
+import ../rules/journey { Carrier, Fragment, Journey, Place }
+import ./stamp
+
+// A heading is matched by its letters alone, and earlier spellings are preferred.
+pub table Column | heading: Str   | spellings: Str {
+  bike           | "bike"         | "bike bikeid bikenumber bikeno vehicleid vehicle"
+  start          | "start_time"   | "starttime startedat startdate departure pickuptime start"
+  from           | "from_station" | "fromstation startstation startstationname fromstationname from startstationid fromstationid"
+  from_dock      | "from_dock"    | "fromdock startdock startdockid fromdockid"
+  end            | "end_time"     | "endtime endedat enddate stoptime arrival dropofftime end"
+  to             | "to_station"   | "tostation endstation endstationname tostationname to endstationid tostationid"
+  to_dock        | "to_dock"      | "todock enddock enddockid todockid"
+}
+
+pub data SkippedRow { line: Int, reason: Text }
+
+pub data Sheet {
+  name: Text,
+  carrier: Carrier,
+  journeys: List<Journey> = [],
+  fragments: List<Fragment> = [],
+  skipped: List<SkippedRow> = [],
+  clock: Int? = none,  // The first offset from UTC in the file. All its times are on that clock.
+}
+
+pub data Unreadable { reason: Text }
+
+pub fn read_sheet(name: Str, text: Str) -> Sheet fails Unreadable {
+  read_rows(name, text) catch csv.ParseError(error) {
+    fail Unreadable { reason: "It isn't valid CSV, at line {error.line}." }
+  }
+}
+
+fn read_rows(name: Str, text: Str) -> Sheet {
+  separator = csv.guess_separator(text)
+  repaired = csv.repair(text, separator, csv.Leniency { quotes: :allow_bare })
+  var reader = csv.reader(repaired, separator)
+  if not reader.next() { fail Unreadable { reason: "It's empty." } }
+  layout = layout_of(reader.row)
+  var sheet = Sheet { name, carrier: guess_carrier(name) }
+  while reader.next() { sheet.add(Row { cells: reader.row, layout }, reader.line) }
+  sheet
+}
+
+fn guess_carrier(file_name: Str) -> Carrier {
+  van_words = ["van", "vans", "vanmoves", "moves", "truck", "trucks", "rebalancing"]
+  if letters(file_name, " ").words().any(word => van_words.has(word)) { :van } else { :rider }
+}
+
+fn letters(text: Str, filler: Str) -> Text {
+  var kept = ""
+  for char in text.lower_ascii().chars {
+    if char is 'a'..='z' { kept.push_char(char) } else { kept.add(filler) }
+  }
+
+  kept
+}
+
+// The position of each Column among the headings.
+fn layout_of(headings: [Text]) -> List<Int?> {
+  plain = headings.map(heading => letters(heading, ""))
+  var layout = List<Int?>(), missing = List<Text>()
+  for column in Column.all {
+    position = column.spellings.words().list().filter_map(spelling => plain.find(spelling)).first()
+    if position is none and column is not :from_dock | :to_dock { missing.push(column.heading) }
+    layout.push(position)
+  }
+
+  if not missing.is_empty() {
+    fail Unreadable { reason: "It has no column for {missing.join(", ")}." }
+  }
+
+  layout
+}
+
+type Row { cells: [Text], layout: [Int?] }
+
+fn Row.optional(self, column: Column) -> Text? {
+  text = (try @cells.get(try @layout[Int(column)])).trim()
+  if text.is_empty() or text == "NULL" { none } else { text }
+}
+
+fn Row.required(self, column: Column) -> Text {
+  @optional(column) else fail Unreadable { reason: "It has no {column.heading}." }
+}
+
+fn Sheet.add(edit self, row: Row, line: Int) {
+  journey = @journey_in(row) catch problem {
+    @skipped.push(SkippedRow { line, reason: problem.reason })
+    if @fragment_in(row) is some(fragment) { @fragments.push(fragment) }
+    return
+  }
+
+  @journeys.push(journey)
+}
+
+fn Sheet.journey_in(edit self, row: Row) -> Journey {
+  bike = row.required(:bike)
+  start = @time_in(row, :start)
+  end = @time_in(row, :end)
+  if end < start { fail Unreadable { reason: "It ends before it starts." } }
+  from = Place { station: row.required(:from), dock: row.optional(:from_dock) }
+  to = Place { station: row.required(:to), dock: row.optional(:to_dock) }
+  Journey { bike, carrier: @carrier, from, to, start, end }
+}
+
+fn Sheet.fragment_in(self, row: Row) -> Fragment? {
+  start = try stamp.parse(try row.optional(:start))
+  Fragment { bike: try row.optional(:bike), at: start.on_clock(@clock) }
+}
+
+fn Sheet.time_in(edit self, row: Row, column: Column) -> Int {
+  text = row.required(column)
+  found = stamp.parse(text) else fail Unreadable {
+    reason: "“{text.first_bytes(40)}” isn't a time such as 2026-04-01 08:15.",
+  }
+
+  if @clock is none { @clock = found.offset }
+  found.on_clock(@clock)
+}
+
+pub data Records { journeys: List<Journey> = [], fragments: List<Fragment> = [] }
+
+// Puts the sheets' records on one clock. Each takes its sheet's carrier, which may have been
+// corrected since it was guessed.
+pub fn combine(sheets: [Sheet]) -> Records {
+  clock = sheets.filter_map(sheet => sheet.clock).first()
+  var records = Records {}
+  for sheet in sheets {
+    shift = stamp.Stamp { local: 0, offset: sheet.clock }.on_clock(clock)
+    for one in sheet.journeys {
+      records.journeys.push(Journey {
+        ..one,
+        carrier: sheet.carrier,
+        start: one.start + shift,
+        end: one.end + shift,
+      })
+    }
+
+    for one in sheet.fragments {
+      records.fragments.push(Fragment { ..one, at: one.at + shift })
+    }
+  }
+
+  records
+}

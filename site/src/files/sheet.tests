@@ -1,0 +1,57 @@
+import ../words
+
+const headings = "bike,start_time,from_station,end_time,to_station\n"
+
+fn described(one: Journey) -> Text {
+  "{one.bike} {words.place(one.from)} {words.clock(one.start)} > {words.place(one.to)} {words.clock(one.end)}"
+}
+
+test "columns are found by their usual names, in any order" {
+  text =
+    "End Station ID;End Station Name;Bike ID;started_at;ended_at;Start Station Name;Start dock\r\n"
+      + "7;\"Pier; north\"; 12 ;2026-04-01 08:00;2026-04-01 08:10;Mill;3\r\n"
+  expect read_sheet("a.csv", text).journeys.map(described)
+    == ["12 Mill, dock 3 08:00 > Pier; north 08:10"]
+}
+
+test "a bad row is skipped with its line and a reason" {
+  rows = """
+    A,2026-04-01 08:00,Mill,2026-04-01 07:00,Pier
+
+    B,2026-04-01 08:00,Mill
+    C,4/1/2026,Mill,2026-04-01 09:00,Pier
+    D,2026-04-01 08:00,Mill,2026-04-01 09:00,Pier
+    """
+  sheet = read_sheet("a.csv", headings + rows)
+  expect sheet.skipped.map(row => "{row.line}: {row.reason}") == [
+    "2: It ends before it starts.",
+    "4: It has no end_time.",
+    "5: “4/1/2026” isn't a time such as 2026-04-01 08:15.",
+  ]
+  expect sheet.fragments.map(fragment => fragment.bike) == ["A", "B"]
+  expect sheet.journeys.map(one => one.bike) == ["D"]
+}
+
+expect read_sheet("a.csv", "") fails Unreadable { reason: "It's empty." }
+
+expect read_sheet("a.csv", "start,end,from") fails Unreadable {
+  reason: "It has no column for bike, to_station.",
+}
+
+expect read_sheet("a.csv", headings + "\"A") fails Unreadable {
+  reason: "It isn't valid CSV, at line 2.",
+}
+
+expect guess_carrier("2026_Van-log.csv") == :van and guess_carrier("vancouver.csv") == :rider
+
+test "files in different zones are put on the first one's clock" {
+  trips =
+    read_sheet("trips.csv", headings + "A,2026-04-01 08:00+02:00,Mill,2026-04-01 07:10+01:00,Pier")
+  moves = read_sheet("vans.csv", headings + "A,2026-04-01 07:00Z,Pier,2026-04-01 07:30Z,Zoo")
+  expect combine([trips, moves]).journeys.map(described)
+    == ["A Mill 08:00 > Pier 08:10", "A Pier 09:00 > Zoo 09:30"]
+}
+
+test "no text makes the reader panic" (text: Text) {
+  _ = read_sheet("a.csv", "{headings}A,2026-04-01 {text}") catch _ { return }
+}
