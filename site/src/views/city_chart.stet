@@ -1,0 +1,42 @@
+// A row for each station, showing how many bikes stood there.
+import ../chart/frame { chart_width }
+import ../chart/shapes { Stretch, area, bars }
+import ../focus
+import ../study
+import ../words
+import ./surface { Surface }
+
+pub view CityChart() {
+  <div class="rows city">
+    for name in study.station_names row_height 28 { <StationRow name={name}/> }
+    <Surface label="Timeline of all stations"/>
+  </div>
+}
+
+view StationRow(name: Str) {
+  live stock = study.stocks.get(name)
+  live most = max(@stock?.levels.map(level => level.standing).max() else 1, 1)
+  live hollows = @stock?.hollows.map(one => Stretch { start: one.start, end: one.end }) else []
+  live hollow_time = @stock?.hollow_time() else 0
+
+  <div class="lane" data-station={name}>
+    <div class="lane-name">
+      <span>{name}</span>
+      if @hollow_time > 0 {
+        <small class="hollow-total">"{words.hours(@hollow_time)} h"</small>
+      }
+    </div>
+    if @stock is some(stock) {
+      <svg
+        class="upward"
+        viewBox="0 0 {chart_width} {@most}"
+        preserveAspectRatio="none"
+        aria-hidden="true"
+      >
+        <path class="standing" d={area(focus.shown, stock.levels, level => level.standing)}/>
+        <path class="hollow" d={bars(focus.shown, @hollows, 0)}/>
+        <path class="doubtful" d={area(focus.shown, stock.levels, level => level.suspect)}/>
+      </svg>
+    }
+  </div>
+}
