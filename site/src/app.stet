@@ -1,12 +1,36 @@
+import icons { Icon }
+import uploads
+import ./study
+import ./views/loader { Loader }
+import ./views/summary { Summary }
 import ./views/timeline { Timeline }
 
 view Page() {
-  <div class="page">
-    <header class="masthead">
-      <h1>"The Bike Nobody Takes"</h1>
-    </header>
+  <uploads.DropZone class="page" on.files={loader.open_with(value)}>
+    <Masthead/>
     <main>
+      <Summary/>
       <Timeline/>
     </main>
-  </div>
+  </uploads.DropZone>
+  <Loader/>
+}
+
+view Masthead() {
+  <header class="masthead">
+    <hgroup>
+      <h1>"The Bike Nobody Takes"</h1>
+      <p>"Riders don't report a flat tire. They take the next bike."</p>
+    </hgroup>
+    <span class="source">
+      if study.is_sample {
+        "Sample: Port Alder, a made-up town"
+      } else {
+        {study.sources.map(source => source.name).join(", ")}
+      }
+    </span>
+    <button class="primary" on.click={loader.open_with([])}>
+      <Icon name={icons.upload}/>"Load your data"
+    </button>
+  </header>
 }

@@ -1,10 +1,15 @@
-import test_tabs { css, open_tab }
+import test_tabs { BrowserTab, css, open_tab }
+import ./harbor { open_harbor }
 
 with test_tabs
 
+const city = "Timeline of all stations"
+
+fn period(tab: BrowserTab) -> Text { tab.texts(css(".period")).join("") }
+
 test "the page opens on the whole of the sample season" {
   tab = open_tab("/")
-  expect tab.texts(css(".period")) == ["Apr 1 – Jun 30, 2026"]
+  expect period(tab) == "Apr 1 – Jun 30, 2026"
   expect tab.count(css(".city .lane")) == 12
 }
 
@@ -13,5 +18,31 @@ test "the timeline zooms from months to minutes" {
   tab.click("10 min")
   expect tab.texts(css(".tick")).all(label => label.has(':'))
   tab.click("Season")
-  expect tab.texts(css(".period")) == ["Apr 1 – Jun 30, 2026"]
+  expect period(tab) == "Apr 1 – Jun 30, 2026"
+}
+
+test "each station's row shows its own stock" {
+  tab = open_harbor()
+  expect tab.texts(css(".city .lane-name")) == ["Mill", "Pier 11.7 h", "Zoo"]
+  expect tab.attribute(css("[data-station=Mill] .standing"), "d") == "M510.0 0V1.0H1000.0V0Z"
+  hollows = tab.attribute(css("[data-station=Pier] .hollow"), "d") else ""
+  expect hollows.starts_with("M8.0 0H20.0M30.0 0H40.0")
+    and hollows.ends_with("H400.0M500.0 0H1000.0")
+}
+
+test "keys and drags move the timeline" {
+  tab = open_harbor()
+  tab.click("Hour")
+  before = period(tab)
+  width = tab.bounding_box(city).width
+  expect before == "Wed Apr 1, 07:50 – 08:50"
+  tab.point_at(city, width * 0.75, 10.0)
+  tab.pointer_down()
+  tab.point_at(city, width * 0.24, 10.0)
+  tab.pointer_up()
+  expect period(tab) == "Wed Apr 1, 08:20 – 09:20"
+  tab.press_in(city, "left")
+  expect period(tab) == "Wed Apr 1, 08:14 – 09:14"
+  tab.press("0")
+  expect period(tab) == "Wed Apr 1, 00:00 – 16:40"
 }

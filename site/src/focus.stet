@@ -12,3 +12,5 @@ pub fn zoom_to(length: Int) {
 }
 
 pub fn show_season() { @shown = @shown.whole() }
+
+pub fn start_over() { @shown = Frame(study.current.start, study.current.end) }

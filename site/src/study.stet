@@ -1,12 +1,33 @@
 // The season that's open, and what has been found in it.
+import ./files/sheet { Sheet, SkippedRow, combine }
 import ./rules/evidence { Strictness }
-import ./rules/season { analyze }
+import ./rules/season { Season, analyze }
 import ./rules/stock { stocks_of }
 import ./sample/simulation
 
-pub var current = Frozen.of(analyze(simulation.run_season(simulation.usual_seed).journeys))
+pub data Source { name: Text, skipped: List<SkippedRow> }
+
+pub var current = Frozen.of(sample())
+pub var sources: List<Source> = []
 pub var strictness = Strictness.balanced
 
+pub live is_sample = @sources.is_empty()
 pub live suspects = @current.suspects(@strictness)
 pub live stocks = stocks_of(@current.value, @suspects)
 pub live station_names = @stocks.keys().sorted_by(name => name.lower_ascii())
+pub live rows_left_out = @current.clashes.size + @sources.sum(source => source.skipped.size)
+
+fn sample() -> Season {
+  analyze(simulation.run_season(simulation.usual_seed).journeys)
+}
+
+pub fn open_sample() {
+  @current = Frozen.of(sample())
+  @sources = []
+}
+
+pub fn open_sheets(sheets: [Sheet]) {
+  records = combine(sheets)
+  @current = Frozen.of(analyze(records.journeys, records.fragments))
+  @sources = sheets.map(one => Source { name: one.name, skipped: one.skipped })
+}

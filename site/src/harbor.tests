@@ -1,0 +1,51 @@
+// A season for page tests, which is small enough to work out by hand. It lasts 1,000 minutes, so
+// on a chart of all of it, x is the minute.
+import test_tabs { BrowserTab, css, open_tab, wait }
+import ./files/writing { journeys_csv }
+import ./rules/fixtures { ride, shuttle, van }
+import ./rules/journey { Journey }
+import ./sample/town { opening }
+
+// A stands at Pier from minute 8. It loses to B 21 times, and is brought straight back once. B
+// leaves for good at 500. C gets from Zoo to Mill with no record.
+pub fn harbor_trips() -> List<Journey> {
+  shuttle("B", "Pier", 10, 20) + [
+    ride("A", "Mill", 0, "Pier", 8),
+    ride("A", "Pier", 450, "Pier", 452),
+    ride("B", "Pier", 500, "Mill", 510),
+    ride("C", "Mill", 100, "Zoo", 110),
+    ride("C", "Mill", 990, "Zoo", 1000),
+  ]
+}
+
+// Minute 0 becomes the start of April 1, 2026.
+pub fn csv_of(journeys: [Journey]) -> Text {
+  journeys_csv(journeys.map(one => Journey {
+    ..one,
+    start: opening + one.start,
+    end: opening + one.end,
+  }))
+}
+
+pub fn choose_file(tab: BrowserTab, name: Str, text: Str) {
+  tab.add_file(name, "text/csv", text.bytes)
+  tab.drop_files(css(".loader .drop-zone"), [name])
+}
+
+pub fn show_season(tab: BrowserTab) {
+  tab.click("Show this season")
+  wait(100ms)
+}
+
+pub fn open_season(trips: [Journey], moves: [Journey] = []) -> BrowserTab {
+  tab = open_tab("/")
+  tab.click("Load your data")
+  choose_file(tab, "trips.csv", csv_of(trips))
+  choose_file(tab, "vans.csv", csv_of(moves))
+  show_season(tab)
+  tab
+}
+
+pub fn open_harbor() -> BrowserTab {
+  open_season(harbor_trips(), [van("D", "Zoo", 600, "Shop", 630)])
+}

@@ -1,0 +1,61 @@
+import test_tabs { css, open_tab, role }
+import ./harbor { choose_file, csv_of, harbor_trips, open_harbor, show_season }
+
+with test_tabs
+
+test "loaded files replace the sample, until it's brought back" {
+  tab = open_harbor()
+  expect tab.texts(css(".source")) == ["trips.csv, vans.csv"]
+  expect tab.texts(css(".summary li")) == [
+    "1 suspect still out",
+    "11.7 hours only looked stocked",
+    "25 rides",
+    "4 bikes",
+    "3 stations",
+    "1 gap",
+  ]
+  tab.click("Load your data")
+  tab.click("Back to the sample")
+  expect tab.texts(css(".period")) == ["Apr 1 – Jun 30, 2026"]
+}
+
+test "a file that can't be used says why, and leaves the season alone" {
+  tab = open_tab("/")
+  tab.add_file("photo.csv", "text/csv", [255, 216, 255])
+  tab.drop_files(css("h1"), ["photo.csv"])
+  expect tab.texts(role(:alert)) == ["photo.csv wasn't added. It isn't UTF-8 text."]
+  choose_file(tab, "short.csv", "bike,start,end,from")
+  expect tab.texts(role(:alert)) == ["short.csv wasn't added. It has no column for to_station."]
+  expect tab.is_disabled("Show this season")
+  tab.click("Cancel")
+  expect tab.is_visible("Sample: Port Alder, a made-up town")
+}
+
+test "a file that's chosen twice counts once, and van moves alone aren't a season" {
+  tab = open_tab("/")
+  tab.click("Load your data")
+  for _ in 0..2 {
+    choose_file(tab, "april.csv", csv_of(harbor_trips()) + "Z,soon\r\n")
+  }
+
+  expect tab.texts(css(".sheets small"))
+    == ["25 rows read, 1 skipped. Line 27: “soon” isn't a time such as 2026-04-01 08:15."]
+  expect tab.is_enabled("Show this season")
+  tab.type("What april.csv holds", "Van moves")
+  expect tab.is_disabled("Show this season") and tab.is_visible("Add a file of trips to go on.")
+  tab.click("Remove april.csv")
+  expect tab.count(css(".sheets li")) == 0
+}
+
+test "the sample's files load as the same season" {
+  set_time_limit(120s)
+  tab = open_tab("/")
+  figures = tab.texts(css(".summary li"))
+  tab.click("Load your data")
+  tab.click("Sample trips")
+  tab.click("Sample van moves")
+  for file in tab.downloads() { choose_file(tab, file.name, file.text()) }
+  show_season(tab)
+  expect tab.texts(css(".source")) == ["trips.csv, van-moves.csv"]
+  expect tab.texts(css(".summary li")) == figures
+}

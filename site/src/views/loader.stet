@@ -1,0 +1,146 @@
+// The dialog in which an operator gathers their files, checks them and opens them as a season.
+import browser
+import icons { Icon }
+import uploads
+import widgets/dialog
+import ../files/sheet { Sheet, read_sheet }
+import ../files/writing { journeys_csv }
+import ../focus
+import ../rules/journey { Carrier }
+import ../sample/simulation
+import ../study
+
+var is_open = false
+var sheets: List<Sheet> = []
+var refusals: List<Text> = []
+
+live has_trips = @sheets.any(one => one.carrier == :rider and not one.journeys.is_empty())
+
+pub fn open_with(files: [File]) {
+  @is_open = true
+  @refusals = []
+  for file in files { read_file(file) }
+}
+
+// A file replaces one of the same name, so that it can be corrected and chosen again.
+action read_file(file: File) {
+  queue if running
+
+  name = Files.name(file)
+  text = await Files.read_text(file) else {
+    @refusals.push("{name} wasn't added. It isn't UTF-8 text.")
+    return
+  }
+
+  added = read_sheet(name, text) catch problem {
+    @refusals.push("{name} wasn't added. {problem.reason}")
+    return
+  }
+
+  @sheets.retain(one => one.name != name)
+  @sheets.push(added)
+}
+
+action show_sheets() {
+  skip if running
+
+  // A large season takes seconds, so let the button say so first.
+  await sleep(50ms)
+  if not @is_open or not @has_trips { return }
+  study.open_sheets(@sheets)
+  finish()
+}
+
+fn finish() {
+  focus.start_over()
+  @is_open = false
+}
+
+fn download_sample(carrier: Carrier, name: Str) {
+  journeys = simulation.run_season(simulation.usual_seed).journeys
+  Files.download(File([journeys_csv(journeys.filter(one => one.carrier == carrier))], name))
+}
+
+pub view Loader() {
+  if @is_open {
+    <dialog.Dialog class="loader stack" aria-label="Load your season" on.close={@is_open = false}>
+      <h2>"Load your season"</h2>
+      <Instructions/>
+      <uploads.DropZone class="empty" on.files={open_with(value)}>
+        <uploads.FileButton accept=".csv,.tsv,.txt" on.files={open_with(value)}>
+          "Choose files"
+        </uploads.FileButton>
+        <small>"or drop them here. They never leave this browser."</small>
+      </uploads.DropZone>
+      for i, refusal in @refusals key i { <p class="alert danger" role="alert">{refusal}</p> }
+      if not @sheets.is_empty() { <SheetList/> }
+      <footer class="row">
+        if not study.is_sample {
+          <button
+            class="ghost"
+            on.click={
+              study.open_sample()
+              finish()
+            }
+          >
+            "Back to the sample"
+          </button>
+        }
+        <button class="end" on.click={@is_open = false}>"Cancel"</button>
+        <button
+          class="primary"
+          disabled={not @has_trips or read_file.running}
+          on.click={show_sheets()}
+        >
+          if read_file.running or show_sheets.running { "Working…" } else { "Show this season" }
+        </button>
+      </footer>
+    </dialog.Dialog>
+  }
+}
+
+view Instructions() {
+  <p>
+    "Add CSV files of trips, and of van moves if you have them. Each needs the columns "
+    <code>"bike, start_time, from_station, end_time, to_station"</code>
+    ", or the usual names for them. With " <code>"from_dock, to_dock"</code>
+    " too, unpopular docks are allowed for."
+  </p>
+  <p class="row">
+    <span class="muted">"To see the format:"</span>
+    <button class="link" on.click={download_sample(:rider, "trips.csv")}>"Sample trips"</button>
+    <button class="link" on.click={download_sample(:van, "van-moves.csv")}>
+      "Sample van moves"
+    </button>
+  </p>
+}
+
+view SheetList() {
+  <ul class="list sheets" tabindex="-1">
+    for i, one in @sheets key one.name {
+      <li>
+        <div>
+          {one.name}
+          <small>
+            "{one.journeys.size.with_noun("row", "rows")} read"
+            if one.skipped.first() is some(first) {
+              ", {one.skipped.size.with_commas()} skipped. Line {first.line}: {first.reason}"
+            }
+          </small>
+        </div>
+        <select aria-label="What {one.name} holds" value={edit @sheets[i].carrier}>
+          <option value="rider">"Trips"</option>
+          <option value="van">"Van moves"</option>
+        </select>
+        <button
+          class="ghost icon"
+          aria-label="Remove {one.name}"
+          on.click={@sheets.retain(other => other.name != one.name)}
+        >
+          <Icon name={icons.x}/>
+        </button>
+      </li>
+    }
+  </ul>
+  if not @has_trips { <p class="muted">"Add a file of trips to go on."</p> }
+}
