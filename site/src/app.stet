@@ -3,6 +3,7 @@ import uploads
 import ./study
 import ./views/loader { Loader }
 import ./views/summary { Summary }
+import ./views/suspects { Suspects }
 import ./views/timeline { Timeline }
 
 view Page() {
@@ -10,7 +11,10 @@ view Page() {
     <Masthead/>
     <main>
       <Summary/>
-      <Timeline/>
+      <div class="desk">
+        <Suspects/>
+        <div class="scene" id="scene"><Timeline/></div>
+      </div>
     </main>
   </uploads.DropZone>
   <Loader/>

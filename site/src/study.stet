@@ -31,3 +31,5 @@ pub fn open_sheets(sheets: [Sheet]) {
   @current = Frozen.of(analyze(records.journeys, records.fragments))
   @sources = sheets.map(one => Source { name: one.name, skipped: one.skipped })
 }
+
+pub fn set_strictness(chosen: Strictness) { @strictness = chosen }

@@ -1,6 +1,7 @@
 // Cuts a bike's history into spells, and weighs the evidence in each.
 import ./evidence { Evidence, is_quick_return }
 import ./history { History, Span }
+import ./journey { Place }
 import ./station { Station }
 
 pub table Outcome | label: Str {
@@ -21,6 +22,10 @@ pub data Spell {
   last_seen: Span,  // Its last stay, or its first span if it had none.
   refused_at: Int,  // When and where a rider last passed it over or brought it back.
   refused_in: Text,
+}
+
+pub fn Spell.last_place(self) -> Place {
+  Place { station: @last_seen.from.station, dock: @last_seen.dock() }
 }
 
 // `spells` has those in which anything counted against the bike.

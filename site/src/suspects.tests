@@ -1,0 +1,29 @@
+import test_tabs { css }
+import ./harbor { harbor_trips, open_harbor, open_season }
+import ./rules/fixtures { ride, shuttle, van }
+
+with test_tabs
+
+test "a suspect is listed with the case against it" {
+  tab = open_harbor()
+  expect tab.texts(css(".case"))
+    == ["Bike A Still out 26 points Pier · since Apr 1 Passed over 21 times 1 quick return"]
+}
+
+test "asking for more evidence clears the bike, and the hours that rested on it" {
+  tab = open_harbor()
+  tab.type("Points needed", "Cautious: 40+")
+  expect tab.is_visible("No bike was refused often enough to reach 40 points.")
+  expect tab.texts(css(".summary b"))[..2] == ["0", "0.0"]
+}
+
+test "a bike that's still out comes before a worse one that was collected" {
+  trips = harbor_trips() + shuttle("F", "Dam", 10, 30) + [ride("E", "Zoo", 0, "Dam", 5)]
+  tab = open_season(trips, [van("E", "Dam", 605, "Shop", 620)])
+  expect tab.texts(css(".case-title"))
+    == ["Bike A Still out 26 points", "Bike E Collected 30 points"]
+  expect tab.texts(css(".summary b"))[0] == "1"
+  tab.click(css(".case", showing: "Bike E"))
+  expect tab.texts(css(".case[aria-current=true] b")) == ["Bike E"]
+  expect tab.texts(css(".period")) == ["Wed Apr 1, 00:00 – 14:00"]
+}
