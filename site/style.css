@@ -1,5 +1,6 @@
 @import "stet/look";
 @import "./styles/page.css";
+@import "./styles/rack.css";
 @import "./styles/suspects.css";
 @import "./styles/timeline.css";
 

@@ -2,6 +2,7 @@ import icons { Icon }
 import uploads
 import ./study
 import ./views/loader { Loader }
+import ./views/rack { Rack }
 import ./views/summary { Summary }
 import ./views/suspects { Suspects }
 import ./views/timeline { Timeline }
@@ -13,7 +14,7 @@ view Page() {
       <Summary/>
       <div class="desk">
         <Suspects/>
-        <div class="scene" id="scene"><Timeline/></div>
+        <div class="scene" id="scene"><Rack/><Timeline/></div>
       </div>
     </main>
   </uploads.DropZone>

@@ -1,13 +1,34 @@
 // What the person is looking at: a stretch of time, a bike, and one moment at one station.
+import ./chart/berths { layout_of }
 import ./chart/frame { Frame }
 import ./rules/bike { Spell }
 import ./study
 
-pub data Cursor { station: Text, at: Int }
+const replay_pace = 800ms
+
+// A replay that starts after the last rider first goes back by this many.
+const replay_rewind = 40
+
+// Several riders may leave in one second, so `pickup` says which of the station's is meant.
+pub data Cursor { station: Text, at: Int, pickup: Int? }
 
 pub var shown = whole_season()
 pub var cursor = first_cursor()
 pub var bike_name: Text? = study.suspects.first()?.bike
+pub var is_replaying = false
+
+pub live station = study.current.stations.get(@cursor.station)
+pub live layout = @station.map(one => layout_of(one))
+pub live previous_pickup = existing_pickup((@cursor.pickup else pickups_before(@cursor.at)) - 1)
+
+pub live next_pickup =
+  existing_pickup(@cursor.pickup.map(one => one + 1) else pickups_before(@cursor.at))
+
+fn pickups_before(at: Int) -> Int {
+  @station?.pickups.all.partition_point(one => one.at < at) else 0
+}
+
+fn existing_pickup(position: Int) -> Int? { @station?.pickups.all.get(position).map(_ => position) }
 
 fn whole_season() -> Frame { Frame(study.current.start, study.current.end) }
 
@@ -17,13 +38,16 @@ fn first_cursor() -> Cursor {
   cursor_at(study.station_names.first() else "", whole_season().time_at(0.5))
 }
 
-fn cursor_at(station: Str, at: Int) -> Cursor {
-  Cursor { station, at: max(min(at, study.current.end - 1), study.current.start) }
+fn cursor_at(name: Str, wanted: Int) -> Cursor {
+  at = max(min(wanted, study.current.end - 1), study.current.start)
+  pickup = study.current.stations.get(name)?.pickups.all.find_where(one => one.at == at)
+  Cursor { station: name, at, pickup }
 }
 
 pub fn start_over() {
   @shown = whole_season()
   @cursor = first_cursor()
+  @is_replaying = false
   @bike_name = study.suspects.first()?.bike
 }
 
@@ -36,17 +60,45 @@ pub fn zoom_to(length: Int) {
 
 pub fn show_season() { @shown = @shown.whole() }
 
-pub fn point_at(station: Str, at: Int) { @cursor = cursor_at(station, at) }
+pub fn point_at(name: Str, at: Int) {
+  @cursor = cursor_at(name, at)
+  @is_replaying = false
+}
 
 pub fn choose_bike(name: Text?) { @bike_name = name }
 
 pub fn show_spell(spell: Spell) {
   @bike_name = spell.bike
-  @cursor = cursor_at(spell.refused_in, spell.refused_at)
+  point_at(spell.refused_in, spell.refused_at)
   show_around(spell.start, spell.end)
 }
 
 fn show_around(start: Int, end: Int) {
   margin = (end - start) / 5
   @shown.show(start - margin, end + margin)
+}
+
+pub fn step_to(pickup: Int?) {
+  position = pickup else return
+  at = @station?.pickups.all.get(position)?.at else return
+  @cursor = Cursor { station: @cursor.station, at, pickup: position }
+  if not @shown.has(at) { @shown.center_on(at) }
+}
+
+pub fn toggle_replay() {
+  @is_replaying = not @is_replaying
+  if @is_replaying {
+    step_to(@next_pickup else max(pickups_before(@cursor.at) - replay_rewind, 0))
+  }
+}
+
+task replay {
+  run while @is_replaying
+
+  while @next_pickup is not none {
+    await sleep(replay_pace)
+    step_to(@next_pickup)
+  }
+
+  @is_replaying = false
 }

@@ -49,3 +49,11 @@ pub fn open_season(trips: [Journey], moves: [Journey] = []) -> BrowserTab {
 pub fn open_harbor() -> BrowserTab {
   open_season(harbor_trips(), [van("D", "Zoo", 600, "Shop", 630)])
 }
+
+// Clicks at these fractions of the way across and down a chart.
+pub fn click_chart(tab: BrowserTab, chart: Str, across: F64, down: F64) {
+  box = tab.bounding_box(chart)
+  tab.point_at(chart, box.width * across, box.height * down)
+  tab.pointer_down()
+  tab.pointer_up()
+}

@@ -6,7 +6,7 @@
 .suspects ol { margin: 0; padding: 0; overflow-y: auto; list-style: none; scrollbar-width: thin }
 .suspects li { margin: 0; border-top: 1px solid var(--rule) }
 
-.case { display: grid; gap: 3px; width: 100%; padding: 10px 14px; border-radius: 0; font-size: 12.5px; text-align: start; outline-offset: -2px; overflow-wrap: anywhere }
+.case { display: grid; grid-template-columns: minmax(0, 1fr); gap: 3px; width: 100%; padding: 10px 14px; border-radius: 0; font-size: 12.5px; text-align: start; outline-offset: -2px; overflow-wrap: anywhere }
 .case:hover { background: var(--paper) }
 .case[aria-current=true] { background: color-mix(in srgb, var(--suspect) 13%, transparent) }
 .case-title { display: flex; align-items: center; gap: 8px }

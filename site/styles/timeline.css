@@ -16,6 +16,8 @@
 
 .surface { position: absolute; inset: 0 0 0 var(--names); overflow: hidden; cursor: crosshair; touch-action: pan-y; user-select: none; outline-offset: -2px }
 .surface:active { cursor: grabbing }
+.cursor { position: absolute; inset-block: 0; width: 2px; margin-left: -1px; background: var(--ink); pointer-events: none }
+.lane.chosen { background: color-mix(in srgb, var(--ink) 6%, transparent); font-weight: 700 }
 
 .axis { height: 36px; margin-top: 4px; border-color: var(--muted-foreground) }
 .period { align-self: center; margin: 0; padding-right: 8px; font-size: 12px; font-weight: 600; line-height: 1.2 }

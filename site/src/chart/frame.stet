@@ -45,6 +45,10 @@ pub fn Frame.show(edit self, start: Int, end: Int) {
   @place((start + end) * ms / 2 - length / 2, length)
 }
 
+pub fn Frame.center_on(edit self, at: Int) {
+  @place(at * ms - (@right - @left) / 2, @right - @left)
+}
+
 // Magnifies by `scale`, and moves the time that was `from` of the way across to `to` of the way.
 pub fn Frame.follow(edit self, from: F64, to: F64, scale: F64) {
   held = @left + scaled(@right - @left, from)

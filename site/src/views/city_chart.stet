@@ -9,7 +9,11 @@ import ./surface { Surface }
 pub view CityChart() {
   <div class="rows city">
     for name in study.station_names row_height 28 { <StationRow name={name}/> }
-    <Surface label="Timeline of all stations"/>
+    <Surface
+      label="Timeline of all stations"
+      rows={study.station_names.size}
+      on.tap={focus.point_at(study.station_names[value.row], value.at)}
+    />
   </div>
 }
 
@@ -19,7 +23,7 @@ view StationRow(name: Str) {
   live hollows = @stock?.hollows.map(one => Stretch { start: one.start, end: one.end }) else []
   live hollow_time = @stock?.hollow_time() else 0
 
-  <div class="lane" data-station={name}>
+  <div class="lane" class.chosen={focus.cursor.station == name} data-station={name}>
     <div class="lane-name">
       <span>{name}</span>
       if @hollow_time > 0 {

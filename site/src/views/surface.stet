@@ -1,8 +1,11 @@
 // A clear sheet over a chart's rows, which takes drags, pinches, the wheel and keys.
 import extra/gestures { Motion }
+import ../chart/shapes { percent }
 import ../focus
 
-pub view Surface(label: Str) {
+pub data Tap { at: Int, row: Int }
+
+pub view Surface(label: Str, rows: Int, on.tap: Tap) {
   var pointers = gestures.Pointers.new()
 
   <div
@@ -12,12 +15,21 @@ pub view Surface(label: Str) {
     aria-label={label}
     on.pointerdown={if event.button == 0 { @pointers.press(event) }}
     on.pointermove={if @pointers.move(event) is some(motion) { follow(motion, event.width) }}
-    on.pointerup={@pointers.lift(event)}
+    on.pointerup={if @pointers.lift(event) and rows > 0 { on.tap(tap_of(event, rows)) }}
     on.pointercancel={@pointers.cancel(event)}
     on.dblclick={follow(Motion { x: event.x, y: event.y, scale: 4.0 }, event.width)}
     on.wheel={turn_wheel(event)}
     on.keydown={press_key(event)}
-  ></div>
+  >
+    if focus.shown.has(focus.cursor.at) {
+      <div class="cursor" style.left="{percent(focus.shown, focus.cursor.at)}%"></div>
+    }
+  </div>
+}
+
+fn tap_of(event: PointerEvent, rows: Int) -> Tap {
+  row = (event.y / event.height * F64(rows)).floor().to_int_clamped(0, rows - 1)
+  Tap { at: focus.shown.time_at(event.x / event.width), row }
 }
 
 fn follow(motion: Motion, width: F64) {

@@ -1,0 +1,34 @@
+import ../rules/fixtures { Sketch, journeys_of }
+import ../rules/journey { minute }
+import ../rules/season { analyze }
+import ./berths { layout_of }
+
+test "a bike is drawn at the one station where it's parked, or nowhere" (
+  sketches: List<Sketch>,
+  when: u8,
+) {
+  season = analyze(journeys_of(sketches))
+  at = Int(when % 45) * minute
+  for name, bike in season.bikes {
+    drawn = season.stations.values().flat_map(
+      station => slots_at(station, layout_of(station), at, none)
+        .filter(slot => slot.sighting?.bike == name)
+        .map(_ => station.name)
+    )
+    parked = bike.history.spans.filter(span => span.state == :parked and span.covers(at))
+    expect drawn == parked.map(span => span.from.station) and drawn.size <= 1
+  }
+}
+
+test "the chances that a rider is shown add up to one" (sketches: List<Sketch>) {
+  for _, station in analyze(journeys_of(sketches)).stations {
+    for position, pickup in station.pickups.all {
+      var total = 0.0
+      for slot in slots_at(station, layout_of(station), pickup.at, position) {
+        if slot.sighting?.fate is some(:passed_over(chance) | :taken(chance)) { total += chance }
+      }
+
+      expect total.is_near(1.0, 1e-9)
+    }
+  }
+}

@@ -1,0 +1,59 @@
+import test_tabs { BrowserTab, css, wait }
+import ./harbor { click_chart, open_harbor }
+
+with test_tabs
+
+fn heading(tab: BrowserTab) -> Text { tab.texts(css(".rack h2")).join("") }
+
+test "the rack opens on the chief suspect being passed over, and steps back" {
+  tab = open_harbor()
+  expect heading(tab) == "Pier Wed Apr 1, 08:20"
+  expect tab.texts(css(".parked.suspect")) == ["A 50%"]
+    and tab.texts(css(".parked.taken")) == ["B 50%"]
+  expect tab.has_text(css(".caption"), "A rider takes B and passes over 1 other.")
+  expect tab.is_disabled("Next rider")
+  tab.click("Previous rider")
+  expect heading(tab) == "Pier Wed Apr 1, 07:30"
+  expect tab.texts(css(".parked.taken")) == ["A 50%"]
+}
+
+test "a click on a station's row shows it at that moment" {
+  tab = open_harbor()
+  click_chart(tab, "Timeline of all stations", 0.7, 0.5)
+  expect tab.is_visible("1 bike stands here, but the station only looks stocked.")
+  click_chart(tab, "Timeline of all stations", 0.7, 0.9)
+  expect tab.is_visible("No bike is known to be here.")
+  click_chart(tab, "Timeline of all stations", 0.7, 0.1)
+  expect tab.texts(css(".parked")) == ["B"]
+  tab.click("Next rider")
+  expect heading(tab) == "Mill Wed Apr 1, 16:30"
+}
+
+test "a replay starts over from the end, pauses, and stops at the last rider" {
+  tab = open_harbor()
+  tab.click("Replay")
+  expect heading(tab) == "Pier Wed Apr 1, 00:10"
+  wait(1s)
+  tab.click("Pause")
+  wait(5s)
+  expect heading(tab) == "Pier Wed Apr 1, 00:30"
+  tab.click("Replay")
+  wait(30s)
+  expect heading(tab) == "Pier Wed Apr 1, 08:20" and tab.is_visible("Replay")
+}
+
+test "choosing another moment stops a replay" {
+  tab = open_harbor()
+  tab.click("Replay")
+  click_chart(tab, "Timeline of all stations", 0.2, 0.5)
+  expect tab.is_visible("Replay")
+}
+
+test "a touch that's interrupted chooses nothing" {
+  tab = open_harbor()
+  tab.finger_down("Timeline of all stations", 50.0, 10.0)
+  tab.cancel_touch()
+  expect heading(tab) == "Pier Wed Apr 1, 08:20"
+  click_chart(tab, "Timeline of all stations", 0.7, 0.1)
+  expect heading(tab).starts_with("Mill")
+}

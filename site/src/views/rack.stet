@@ -1,0 +1,119 @@
+// The chosen station at the chosen moment, with buttons to step from one rider to the next.
+import icons { Icon }
+import ../chart/snapshot { Fate, Sighting, Slot, slots_at }
+import ../focus
+import ../study
+import ../words
+import ./bicycle { Bicycle }
+
+live slots = if focus.station is some(station) and focus.layout is some(layout) {
+  slots_at(station, layout, focus.cursor.at, focus.cursor.pickup)
+} else {
+  List<Slot>()
+}
+
+live is_hollow = study.stocks.get(focus.cursor.station)?.hollows
+    .any(one => one.start <= focus.cursor.at < one.end)
+  else false
+
+pub view Rack() {
+  <section class="panel rack" aria-label="The station at one moment">
+    <header>
+      <h2>{focus.cursor.station} " " <span class="when">{words.moment(focus.cursor.at)}</span></h2>
+      <Stepper/>
+    </header>
+    <p class="caption" class.is-hollow={@is_hollow}>
+      {caption(@slots.filter_map(slot => slot.sighting), @is_hollow)}
+    </p>
+    <ol class="slots">
+      for i, slot in @slots key i {
+        <li class="slot">
+          if slot.sighting is some(sighting) { <Parked sighting={sighting} key={sighting.bike}/> }
+          <span
+            class="dock"
+            class.unpopular={slot.is_unpopular}
+            data-tip={if slot.is_unpopular { "Riders seldom choose this dock" } else { none }}
+          >
+            {slot.dock else ""}
+          </span>
+        </li>
+      }
+    </ol>
+  </section>
+}
+
+view Stepper() {
+  <div class="row stepper">
+    <button
+      class="small ghost"
+      disabled={focus.previous_pickup is none}
+      on.click={focus.step_to(focus.previous_pickup)}
+    >
+      <Icon name={icons.chevron_left}/>"Previous rider"
+    </button>
+    <button
+      class="small"
+      disabled={focus.previous_pickup is none and focus.next_pickup is none}
+      on.click={focus.toggle_replay()}
+    >
+      if focus.is_replaying {
+        <Icon name={icons.pause}/>"Pause"
+      } else {
+        <Icon name={icons.play}/>"Replay"
+      }
+    </button>
+    <button
+      class="small ghost"
+      disabled={focus.next_pickup is none}
+      on.click={focus.step_to(focus.next_pickup)}
+    >
+      "Next rider"<Icon name={icons.chevron_right}/>
+    </button>
+  </div>
+}
+
+view Parked(sighting: Sighting) {
+  live is_suspect = study.suspects.any(
+    spell => spell.bike == sighting.bike and spell.start <= focus.cursor.at <= spell.end
+  )
+
+  <button
+    class="plain parked"
+    class.suspect={@is_suspect}
+    class.taken={sighting.fate is :taken(_)}
+    aria-label="Follow bike {sighting.bike}{if @is_suspect { ", a suspect" } else { "" }}"
+    aria-current={focus.bike_name == sighting.bike}
+    on.click={focus.choose_bike(sighting.bike)}
+  >
+    <b>{sighting.bike}</b>
+    <small>{chance_text(sighting.fate)}</small>
+    <Bicycle is_flat={@is_suspect} has_rider={sighting.fate is :taken(_)}/>
+  </button>
+}
+
+fn chance_text(fate: Fate) -> Text {
+  match fate {
+    :standing => ""
+    :passed_over(chance) | :taken(chance) => "{(chance * 100.0).to_fixed(0)}%"
+  }
+}
+
+fn caption(sightings: [Sighting], only_looks_stocked: Bool) -> Text {
+  taken = sightings.first_where(one => one.fate is :taken(_)) else {
+    if sightings.is_empty() { return "No bike is known to be here." }
+    count = sightings.size.with_noun("bike stands", "bikes stand")
+    return if only_looks_stocked {
+      "{count} here, but the station only looks stocked."
+    } else {
+      "{count} here."
+    }
+  }
+
+  passed = sightings.count(one => one.fate is :passed_over(_))
+  if passed == 0 {
+    return "A rider takes {taken.bike}, with no other to choose."
+  }
+
+  "A rider takes {taken.bike} and passes over {passed.with_noun("other", "others")}. "
+    + "The percentages are each bike's chance of being picked, if all were sound."
+}
