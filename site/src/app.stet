@@ -1,5 +1,6 @@
 import icons { Icon }
 import uploads
+import widgets/tooltips
 import ./study
 import ./views/loader { Loader }
 import ./views/rack { Rack }
@@ -19,6 +20,7 @@ view Page() {
     </main>
   </uploads.DropZone>
   <Loader/>
+  <tooltips.Tooltips/>
 }
 
 view Masthead() {

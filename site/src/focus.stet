@@ -12,6 +12,9 @@ const replay_rewind = 40
 // Several riders may leave in one second, so `pickup` says which of the station's is meant.
 pub data Cursor { station: Text, at: Int, pickup: Int? }
 
+pub type Chart = city | docks
+
+pub var chart = Chart.city
 pub var shown = whole_season()
 pub var cursor = first_cursor()
 pub var bike_name: Text? = study.suspects.first()?.bike
@@ -45,6 +48,7 @@ fn cursor_at(name: Str, wanted: Int) -> Cursor {
 }
 
 pub fn start_over() {
+  @chart = :city
   @shown = whole_season()
   @cursor = first_cursor()
   @is_replaying = false
@@ -67,7 +71,15 @@ pub fn point_at(name: Str, at: Int) {
 
 pub fn choose_bike(name: Text?) { @bike_name = name }
 
+pub fn show_chart(chosen: Chart) { @chart = chosen }
+
+pub fn show_station(name: Str) {
+  @chart = :docks
+  point_at(name, @cursor.at)
+}
+
 pub fn show_spell(spell: Spell) {
+  @chart = :docks
   @bike_name = spell.bike
   point_at(spell.refused_in, spell.refused_at)
   show_around(spell.start, spell.end)

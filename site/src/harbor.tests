@@ -57,3 +57,7 @@ pub fn click_chart(tab: BrowserTab, chart: Str, across: F64, down: F64) {
   tab.pointer_down()
   tab.pointer_up()
 }
+
+pub fn path_of(tab: BrowserTab, selector: Str) -> Text {
+  tab.attribute(css(selector), "d") else panic("that isn't a path")
+}

@@ -13,6 +13,7 @@ pub var strictness = Strictness.balanced
 
 pub live is_sample = @sources.is_empty()
 pub live suspects = @current.suspects(@strictness)
+pub live gaps = @current.gaps()
 pub live stocks = stocks_of(@current.value, @suspects)
 pub live station_names = @stocks.keys().sorted_by(name => name.lower_ascii())
 pub live rows_left_out = @current.clashes.size + @sources.sum(source => source.skipped.size)

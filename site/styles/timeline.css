@@ -1,6 +1,6 @@
 .timeline { --names: 168px }
 .timeline > footer { margin-top: 8px }
-.scroller { max-height: 70vh; overflow: hidden auto }
+.scroller { max-height: 70vh; margin: 0; padding: 0; overflow: hidden auto }
 
 /* Everything keeps room for the rows' scroll bar, so that the axis lines up with them. */
 .scroller, .timeline > .lane, .timeline > .rows { scrollbar-gutter: stable; scrollbar-width: thin }
@@ -9,7 +9,8 @@
 .rows { position: relative }
 .lane { display: grid; grid-template: 100% / var(--names) minmax(0, 1fr); height: 28px; border-bottom: 1px solid var(--rule) }
 .lane-name { display: flex; align-items: center; justify-content: space-between; gap: 6px; padding-right: 10px; font-size: 13px; white-space: nowrap }
-.lane-name > span { overflow: hidden; text-overflow: ellipsis }
+.lane-name > .link { display: block; min-width: 0; color: inherit; font: inherit; text-decoration-color: var(--rule); white-space: nowrap }
+.lane-name > :first-child { flex: 0 1 auto; overflow: hidden; text-overflow: ellipsis }
 .lane svg { display: block; width: 100%; height: 100% }
 .track { position: relative; overflow: hidden }
 .timeline path { vector-effect: non-scaling-stroke }
@@ -29,12 +30,32 @@
 .hollow { stroke: var(--hollow); stroke-width: 56px }
 .hollow-total { color: var(--hollow); font-size: 11px; font-variant-numeric: tabular-nums }
 
+.docks .lane { height: 26px }
+.stay, .suspect-stay, .gap, .docks .hollow { stroke-width: 20px }
+.stay { stroke: var(--bike-wash) }
+.suspect-stay { stroke: light-dark(var(--suspect), #99600a) }
+.gap { stroke: var(--muted-foreground); stroke-dasharray: 1.5 3 }
+.pass, .pickup, .quick-return { stroke-linecap: round }
+.pass { stroke: var(--ink); stroke-width: 2.5px; opacity: 0.6; transform: translateY(0.5px) }
+.pickup { stroke: var(--ink); stroke-width: 6.5px }
+.quick-return { stroke: var(--bounce); stroke-width: 9px }
+.bar-label { position: absolute; inset-block: 0; display: flex; align-items: center; container-type: inline-size; font-size: 10.5px; font-weight: 600; line-height: 11px; white-space: nowrap }
+.bar-label span { margin: 0 3px 5px 6px; overflow: hidden; text-overflow: ellipsis }
+
+@container (width < 30px) {
+  .bar-label span { display: none }
+}
+
 .legend { display: flex; flex-wrap: wrap; gap: 2px 14px; margin: 0; padding: 0; font-size: 12px; list-style: none }
 .legend li { display: flex; align-items: center; gap: 5px; margin: 0 }
 .legend i { width: 14px; height: 10px; border-radius: 2px }
 .key-bike { background: var(--bike-wash) }
 .key-suspect { background: var(--suspect) }
 .key-hollow { background: var(--hollow) }
+.key-gap { background: repeating-linear-gradient(90deg, var(--muted-foreground) 0 1.5px, transparent 1.5px 4px) }
+.legend .key-pickup { width: 7px; height: 7px; border-radius: 50%; background: var(--ink) }
+.legend .key-pass { width: 3px; height: 3px; background: var(--ink) }
+.legend .key-quick-return { width: 9px; height: 9px; border-radius: 50%; background: var(--bounce) }
 
 @media (max-width: 700px) {
   .timeline { --names: 96px }

@@ -5,6 +5,7 @@ import ./frame { Frame, chart_width }
 
 const thinnest_bar = 1.0
 const narrowest_step = 3.0
+const narrowest_label_percent = 3.0
 
 pub data Stretch { start: Int, end: Int }
 
@@ -15,7 +16,7 @@ pub fn percent(frame: Frame, at: Int) -> F64 {
 }
 
 // A level line for each stretch, which a thick stroke makes into a bar. They have to be in order.
-pub fn bars(frame: Frame, stretches: [Stretch], y: Int) -> Text {
+pub fn bars(frame: Frame, stretches: [Stretch]) -> Text {
   var runs = List<(F64, F64)>()
   for stretch in stretches {
     if not frame.overlaps(stretch.start, stretch.end) { continue }
@@ -28,7 +29,21 @@ pub fn bars(frame: Frame, stretches: [Stretch], y: Int) -> Text {
     }
   }
 
-  runs.map(((left, right)) => "M{left.to_fixed(1)} {y}H{right.to_fixed(1)}").join("")
+  runs.map(((left, right)) => "M{left.to_fixed(1)} 0H{right.to_fixed(1)}").join("")
+}
+
+// A line of no length at each time, which a round cap makes into a dot.
+pub fn marks(frame: Frame, times: [Int]) -> Text {
+  times.filter(at => frame.has(at)).map(at => "M{frame.x(at).to_fixed(1)} 0h0").join("")
+}
+
+// `left` and `width` are percentages.
+pub data Label { text: Text, left: F64, width: F64 }
+
+pub fn label_for(frame: Frame, start: Int, end: Int, text: Str) -> Label? {
+  (left, right) = (percent(frame, start), percent(frame, end))
+  if right - left < narrowest_label_percent { return none }
+  Label { text, left, width: right - left }
 }
 
 // The area under a count that changes at each level. It rises from 0, one unit for each bike.

@@ -14,8 +14,8 @@ fn area_of(counts: [(Int, Int)]) -> Text {
 
 test "bars are cut at the frame, and tiny ones are widened and merged" {
   stretches = [(0, 100), (9000, 11_000), (15_000, 15_001), (15_005, 15_006), (19_000, 25_000)]
-  expect bars(middle(), stretches.map(((start, end)) => Stretch { start, end }), 7)
-    == "M0.0 7H100.0M500.0 7H501.5M900.0 7H1000.0"
+  expect bars(middle(), stretches.map(((start, end)) => Stretch { start, end }))
+    == "M0.0 0H100.0M500.0 0H501.5M900.0 0H1000.0"
 }
 
 expect area_of([]) == "" and area_of([(0, 4), (9000, 0)]) == ""

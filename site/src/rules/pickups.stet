@@ -3,7 +3,7 @@
 
 // `dock` and `stay` are positions in the station's lists. There's no stay before a bike's first
 // record, or after a gap.
-pub data Pickup { at: Int, bike: Text, dock: Size, stay: Size? }
+pub data Pickup { at: Int, bike: Text, dock: Size, stay: Size?, is_quick_return: Bool }
 
 // The pickups from position `first` up to, but not including, `past`.
 pub data Run { first: Size = 0, past: Size = 0 } where first <= past

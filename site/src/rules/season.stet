@@ -2,6 +2,7 @@
 import ./bike { Bike, Spell }
 import ./evidence { Strictness }
 import ./fleet { Clash }
+import ./history { Span }
 import ./journey { Fragment, Journey }
 import ./station { Station }
 
@@ -54,4 +55,15 @@ pub fn Season.suspects(self, strictness: Strictness) -> List<Spell> {
   }
 
   found.sorted_by(spell => (spell.outcome != :waiting, -spell.evidence.points()))
+}
+
+pub data Gap { bike: Text, span: Span }
+
+pub fn Season.gaps(self) -> List<Gap> {
+  var found = List<Gap>()
+  for name, examined in @bikes {
+    found.append(examined.gaps().map(span => Gap { bike: name, span }))
+  }
+
+  found.sorted_by(gap => gap.span.start)
 }

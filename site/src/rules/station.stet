@@ -1,5 +1,6 @@
 // The season as each station saw it: which bikes stood there, and which were taken.
 import ./appeal
+import ./evidence { is_quick_return }
 import ./fleet { Fleet }
 import ./history { History }
 import ./pickups { Pickup, Pickups, Run }
@@ -54,7 +55,13 @@ fn add_history(edit drafts: Map<Text, StationDraft>, bike: Str, history: History
       was_parked = span_index > 0 and history.spans[span_index - 1].state == :parked
       stay: Size? = if was_parked { draft.stays.size - 1 } else { none }
       dock = if stay is some(at) { draft.stays[at].dock } else { draft.dock_named(span.from.dock) }
-      draft.pickups.push(Pickup { at: span.start, bike, dock, stay })
+      draft.pickups.push(Pickup {
+        at: span.start,
+        bike,
+        dock,
+        stay,
+        is_quick_return: is_quick_return(span),
+      })
     }
   }
 }

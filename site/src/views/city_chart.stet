@@ -25,7 +25,9 @@ view StationRow(name: Str) {
 
   <div class="lane" class.chosen={focus.cursor.station == name} data-station={name}>
     <div class="lane-name">
-      <span>{name}</span>
+      <button class="link" data-tip="See the docks at {name}" on.click={focus.show_station(name)}>
+        {name}
+      </button>
       if @hollow_time > 0 {
         <small class="hollow-total">"{words.hours(@hollow_time)} h"</small>
       }
@@ -38,7 +40,7 @@ view StationRow(name: Str) {
         aria-hidden="true"
       >
         <path class="standing" d={area(focus.shown, stock.levels, level => level.standing)}/>
-        <path class="hollow" d={bars(focus.shown, @hollows, 0)}/>
+        <path class="hollow" d={bars(focus.shown, @hollows)}/>
         <path class="doubtful" d={area(focus.shown, stock.levels, level => level.suspect)}/>
       </svg>
     }

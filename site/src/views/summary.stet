@@ -4,7 +4,6 @@ import ../words
 
 pub view Summary() {
   live rides = study.current.bikes.map((_, bike) => bike.rides()).sum()
-  live gaps = study.current.bikes.map((_, bike) => bike.gaps().size).sum()
   live still_out = study.suspects.count(spell => spell.outcome == :waiting)
   live hollow_time = study.stocks.map((_, stock) => stock.hollow_time()).sum()
 
@@ -20,7 +19,7 @@ pub view Summary() {
     <Figure count={@rides} one="ride" many="rides"/>
     <Figure count={study.current.bikes.size} one="bike" many="bikes"/>
     <Figure count={study.stocks.size} one="station" many="stations"/>
-    <Figure count={@gaps} one="gap" many="gaps"/>
+    <Figure count={study.gaps.size} one="gap" many="gaps"/>
     if study.rows_left_out > 0 {
       <Figure count={study.rows_left_out} one="row left out" many="rows left out"/>
     }

@@ -1,10 +1,13 @@
 // The timeline, with its axis and the controls that zoom it.
+import widgets/tabs
+import ../chart/dock_rows { most_marked_riders, riders_in }
 import ../chart/shapes { percent }
 import ../chart/ticks { ticks_of }
-import ../focus
+import ../focus { Chart }
 import ../rules/journey { day, hour, minute }
 import ../words
 import ./city_chart { CityChart }
+import ./dock_chart { DockChart }
 
 table Zoom | label: Str | length: Int {
   one_week | "Week"     | 7 * day
@@ -16,16 +19,25 @@ table Zoom | label: Str | length: Int {
 pub view Timeline() {
   <section class="panel timeline" aria-label="Timeline">
     <header>
+      <tabs.Tabs
+        id="charts"
+        aria-label="Charts"
+        items={Chart.all}
+        selected={focus.chart}
+        on.select={focus.show_chart(value)}
+      >
+        view label(chart) {
+          if chart == :city { "All stations" } else { "Docks at {focus.cursor.station}" }
+        }
+      </tabs.Tabs>
       <ZoomButtons/>
     </header>
     <Axis/>
-    <div class="scroller"><CityChart/></div>
+    <tabs.Panel id="charts" class="scroller">
+      if focus.chart == :city { <CityChart/> } else { <DockChart/> }
+    </tabs.Panel>
     <footer>
-      <ul class="legend">
-        <li><i class="key-bike"></i>"Bikes standing"</li>
-        <li><i class="key-suspect"></i>"Suspects"</li>
-        <li><i class="key-hollow"></i>"Only looked stocked"</li>
-      </ul>
+      <Legend/>
       <small class="muted">"Drag to move. Pinch, double-click or Ctrl-scroll to zoom."</small>
     </footer>
   </section>
@@ -63,4 +75,23 @@ view Axis() {
       }
     </div>
   </div>
+}
+
+view Legend() {
+  live riders = focus.station.map(station => riders_in(focus.shown, station).size) else 0
+
+  <ul class="legend">
+    <li><i class="key-bike"></i>"Standing"</li>
+    <li><i class="key-suspect"></i>"Suspect"</li>
+    <li><i class="key-gap"></i>"Gap"</li>
+    if focus.chart == :city {
+      <li><i class="key-hollow"></i>"Only looked stocked"</li>
+    } else if @riders > most_marked_riders {
+      <li class="muted">"Zoom in to see each rider"</li>
+    } else {
+      <li><i class="key-pickup"></i>"Taken"</li>
+      <li><i class="key-pass"></i>"Passed over"</li>
+    }
+    <li><i class="key-quick-return"></i>"Quick return"</li>
+  </ul>
 }

@@ -1,0 +1,80 @@
+// What's drawn in each row of a station's own chart.
+import ../rules/pickups { Pickup }
+import ../rules/station { Station, Stay }
+import ../rules/stock { Stand }
+import ./berths { Berth, Layout }
+import ./frame { Frame }
+import ./shapes { Label, Stretch, bars, label_for, marks }
+
+// With more riders than this in view, their marks would run together and hide the bikes.
+pub const most_marked_riders = 320
+
+pub data DockRow {
+  name: Text?,
+  is_unpopular: Bool,
+  stays: Text,
+  suspects: Text,
+  passes: Text,
+  pickups: Text,
+  quick_returns: Text,
+  labels: List<Label>,
+}
+
+pub fn riders_in(frame: Frame, station: Station) -> [Pickup] {
+  run = station.pickups.passing(frame.start() - 1, frame.end() + 1)
+  station.pickups.all[run.first..run.past]
+}
+
+pub fn dock_rows_of(
+  frame: Frame,
+  station: Station,
+  layout: Layout,
+  stands: [Stand],
+) -> List<DockRow> {
+  riders = riders_in(frame, station)
+  marked = if riders.size <= most_marked_riders { riders } else { riders[..0] }
+  var rows = List<DockRow>()
+  for position, berth in layout.berths {
+    stays = berth.stays.filter(stay => frame.overlaps(stay.start, stay.end))
+    taken = marked.filter(pickup => layout.berth_of(pickup) == position)
+    rows.push(DockRow {
+      name: berth.name,
+      is_unpopular: berth.is_unpopular(),
+      stays: bars(frame, stays.map(stay => Stretch { start: stay.start, end: stay.end })),
+      suspects: bars(frame, suspect_stretches(berth, stands)),
+      passes: if marked.is_empty() {
+        ""
+      } else {
+        marks(frame, stays.flat_map(stay => pass_times(stay, station)))
+      },
+      pickups: marks(
+        frame,
+        taken.filter(pickup => not pickup.is_quick_return).map(pickup => pickup.at),
+      ),
+      quick_returns: marks(
+        frame,
+        taken.filter(pickup => pickup.is_quick_return).map(pickup => pickup.at),
+      ),
+      labels: stays.filter_map(stay => label_for(frame, stay.start, stay.end, stay.bike)),
+    })
+  }
+
+  rows
+}
+
+fn pass_times(stay: Stay, station: Station) -> List<Int> {
+  station.pickups.all[stay.passes.first..stay.passes.past].map(pickup => pickup.at)
+}
+
+fn suspect_stretches(berth: Berth, stands: [Stand]) -> List<Stretch> {
+  stands
+    .filter(stand => berth.stay_at(stand.start)?.bike == stand.bike)
+    .map(stand => Stretch { start: stand.start, end: stand.end })
+    .sorted_by(stretch => stretch.start)
+}
+
+// A click that's close to a rider's mark means that rider.
+pub fn snapped(frame: Frame, station: Station, at: Int) -> Int {
+  nearest = riders_in(frame, station).min_by(pickup => (pickup.at - at).abs()) else return at
+  if (frame.x(nearest.at) - frame.x(at)).abs() <= 8.0 { nearest.at } else { at }
+}
