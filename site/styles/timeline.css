@@ -1,5 +1,5 @@
 .timeline { --names: 168px }
-.timeline > footer { margin-top: 8px }
+.panel.timeline > footer { display: grid; gap: 2px; margin-top: 8px }
 .scroller { max-height: 70vh; margin: 0; padding: 0; overflow: hidden auto }
 
 /* Everything keeps room for the rows' scroll bar, so that the axis lines up with them. */
@@ -46,12 +46,24 @@
   .bar-label span { display: none }
 }
 
+.ride { stroke: var(--bike) }
+.van { stroke: var(--van) }
+.followed .lane { border: 0 }
+.followed :is(.ride, .van) { stroke-width: 6px; transform: translateY(0.5px) }
+.whereabouts { margin: 0; padding: 0 0 3px var(--names); border-bottom: 1px solid var(--muted-foreground); color: var(--muted-foreground); font-size: 12px }
+.thread { position: absolute; top: 0; left: var(--names); width: calc(100% - var(--names)); height: 100%; stroke-linecap: round }
+.thread .stay { stroke: var(--ink); stroke-width: 3px }
+.thread :is(.ride, .van) { stroke-width: 1.5px }
+.thread .gap { stroke: var(--ink); stroke-width: 2px; stroke-dasharray: 1 5 }
+
 .legend { display: flex; flex-wrap: wrap; gap: 2px 14px; margin: 0; padding: 0; font-size: 12px; list-style: none }
 .legend li { display: flex; align-items: center; gap: 5px; margin: 0 }
 .legend i { width: 14px; height: 10px; border-radius: 2px }
 .key-bike { background: var(--bike-wash) }
 .key-suspect { background: var(--suspect) }
 .key-hollow { background: var(--hollow) }
+.legend .key-ride { height: 4px; background: var(--bike) }
+.legend .key-van { height: 4px; background: var(--van) }
 .key-gap { background: repeating-linear-gradient(90deg, var(--muted-foreground) 0 1.5px, transparent 1.5px 4px) }
 .legend .key-pickup { width: 7px; height: 7px; border-radius: 50%; background: var(--ink) }
 .legend .key-pass { width: 3px; height: 3px; background: var(--ink) }

@@ -4,11 +4,13 @@ import ../chart/shapes { Stretch, area, bars }
 import ../focus
 import ../study
 import ../words
+import ./followed { FollowedThread }
 import ./surface { Surface }
 
 pub view CityChart() {
   <div class="rows city">
     for name in study.station_names row_height 28 { <StationRow name={name}/> }
+    <FollowedThread/>
     <Surface
       label="Timeline of all stations"
       rows={study.station_names.size}

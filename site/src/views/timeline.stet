@@ -8,6 +8,7 @@ import ../rules/journey { day, hour, minute }
 import ../words
 import ./city_chart { CityChart }
 import ./dock_chart { DockChart }
+import ./followed { FollowedRow }
 
 table Zoom | label: Str | length: Int {
   one_week | "Week"     | 7 * day
@@ -33,12 +34,15 @@ pub view Timeline() {
       <ZoomButtons/>
     </header>
     <Axis/>
+    <FollowedRow/>
     <tabs.Panel id="charts" class="scroller">
       if focus.chart == :city { <CityChart/> } else { <DockChart/> }
     </tabs.Panel>
     <footer>
       <Legend/>
-      <small class="muted">"Drag to move. Pinch, double-click or Ctrl-scroll to zoom."</small>
+      <small class="muted">
+        "Click to choose a moment. Drag to move. Pinch, double-click or Ctrl-scroll to zoom."
+      </small>
     </footer>
   </section>
 }
@@ -93,5 +97,9 @@ view Legend() {
       <li><i class="key-pass"></i>"Passed over"</li>
     }
     <li><i class="key-quick-return"></i>"Quick return"</li>
+    if focus.bike_name is not none {
+      <li><i class="key-ride"></i>"Ride"</li>
+      <li><i class="key-van"></i>"Van"</li>
+    }
   </ul>
 }

@@ -1,0 +1,109 @@
+// The bike that's being followed: a row of its own, and its line through the city.
+import icons { Icon }
+import ../chart/frame { chart_width }
+import ../chart/shapes { Stretch, bars, label_for, marks }
+import ../chart/thread { thread_of }
+import ../focus
+import ../rules/evidence { is_quick_return }
+import ../rules/history { Span }
+import ../study
+import ../words
+import ./surface { Surface }
+import ./track { Track }
+
+live spans = study.current.bikes.get(focus.bike_name else "")?.history.spans else []
+live in_view = @spans.filter(span => focus.shown.overlaps(span.start, span.end))
+
+pub view FollowedRow() {
+  name = focus.bike_name else return
+  labels =
+    @in_view.filter_map(span => label_for(focus.shown, span.start, span.end, short_text(span)))
+
+  <div class="rows followed">
+    <div class="lane">
+      <div class="lane-name">
+        <b>"Bike {name}"</b>
+        <button
+          class="ghost icon small"
+          aria-label="Stop following"
+          on.click={focus.choose_bike(none)}
+        >
+          <Icon name={icons.x}/>
+        </button>
+      </div>
+      <Track labels={labels}>
+        <path class="stay" d={bars_of(span => span.state == :parked)}/>
+        <path class="suspect-stay" d={bars(focus.shown, suspect_stretches(name))}/>
+        <path class="ride" d={bars_of(span => span.state == :moving(:rider))}/>
+        <path class="van" d={bars_of(span => span.state == :moving(:van))}/>
+        <path class="gap" d={bars_of(span => span.state is :gap(_))}/>
+        <path
+          class="quick-return"
+          d={marks(focus.shown, @in_view.filter(is_quick_return).map(span => span.start))}
+        />
+      </Track>
+    </div>
+    <Surface label="Timeline of bike {name}" rows={1} on.tap={go_to_bike(value.at)}/>
+  </div>
+  <p class="whereabouts">"{words.moment(focus.cursor.at)}: {whereabouts(focus.cursor.at)}"</p>
+}
+
+fn bars_of(is_wanted: fn(Span) -> Bool) -> Text {
+  bars(focus.shown, @in_view
+    .filter(span => is_wanted(span))
+    .map(span => Stretch { start: span.start, end: span.end }))
+}
+
+fn suspect_stretches(name: Str) -> List<Stretch> {
+  spells = study.suspects.filter(spell => spell.bike == name)
+  @in_view.filter(span => span.state == :parked).filter_map(span => {
+    spell = try spells.first_where(one => one.start <= span.start < one.end)
+    some(Stretch { start: span.start, end: min(span.end, spell.end) })
+  })
+}
+
+fn go_to_bike(at: Int) {
+  station = @spans.first_where(span => span.covers(at))?.from.station else focus.cursor.station
+  focus.point_at(station, at)
+}
+
+fn short_text(span: Span) -> Text {
+  match span.state {
+    :parked => span.from.station
+    :moving(:rider) => "Ride"
+    :moving(:van) => "Van"
+    :gap(_) => ""
+  }
+}
+
+fn whereabouts(at: Int) -> Text {
+  span = @spans.first_where(one => one.covers(at)) else return "not in the records yet"
+  match span.state {
+    :parked if span.end >= study.current.end =>
+      "at {span.from.station}, though no later record confirms it"
+    :parked => "standing at {span.from.station}, for {words.duration(span.end - span.start)} in all"
+    :moving(:rider) if is_quick_return(span) => "being brought straight back to {span.to.station}"
+    :moving(:rider) => "on a ride from {span.from.station} to {span.to.station}"
+    :moving(:van) => "in a van from {span.from.station} to {span.to.station}"
+    :gap(:moved) =>
+      "in a gap, somewhere between {words.place(span.from)} and {words.place(span.to)}"
+    :gap(doubt) => "in a gap, last seen at {words.place(span.from)}. {doubt.text}"
+  }
+}
+
+pub view FollowedThread() {
+  live thread = thread_of(focus.shown, @in_view, study.station_names)
+
+  <svg
+    class="thread"
+    viewBox="0 0 {chart_width} {study.station_names.size}"
+    preserveAspectRatio="none"
+    aria-hidden="true"
+  >
+    <path class="stay" d={@thread.stays}/>
+    <path class="ride" d={@thread.rides}/>
+    <path class="van" d={@thread.vans}/>
+    <path class="gap" d={@thread.gaps}/>
+    <path class="quick-return" d={@thread.quick_returns}/>
+  </svg>
+}
