@@ -6,6 +6,7 @@ import ./views/loader { Loader }
 import ./views/rack { Rack }
 import ./views/summary { Summary }
 import ./views/suspects { Suspects }
+import ./views/tables { Tables }
 import ./views/timeline { Timeline }
 
 view Page() {
@@ -17,6 +18,7 @@ view Page() {
         <Suspects/>
         <div class="scene" id="scene"><Rack/><Timeline/></div>
       </div>
+      <Tables key={study.seasons_opened}/>
     </main>
   </uploads.DropZone>
   <Loader/>

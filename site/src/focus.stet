@@ -1,7 +1,9 @@
 // What the person is looking at: a stretch of time, a bike, and one moment at one station.
+import page
 import ./chart/berths { layout_of }
 import ./chart/frame { Frame }
 import ./rules/bike { Spell }
+import ./rules/season { Gap }
 import ./study
 
 const replay_pace = 800ms
@@ -85,9 +87,34 @@ pub fn show_spell(spell: Spell) {
   show_around(spell.start, spell.end)
 }
 
+pub fn show_hollow(name: Str, start: Int, end: Int) {
+  @chart = :docks
+  point_at(name, (start + end) / 2)
+  show_around(start, end)
+}
+
+pub fn show_gap(gap: Gap) {
+  @chart = :city
+  @bike_name = gap.bike
+  point_at(gap.span.from.station, (gap.span.start + gap.span.end) / 2)
+  show_around(gap.span.start, gap.span.end)
+}
+
+pub fn show_bike(name: Str) {
+  if study.current.bikes.get(name)?.worst_spell() is some(spell) {
+    show_spell(spell)
+  } else {
+    @bike_name = name
+    show_around(study.current.start, study.current.end)
+  }
+}
+
 fn show_around(start: Int, end: Int) {
   margin = (end - start) / 5
   @shown.show(start - margin, end + margin)
+  if page.rect("#scene") is some(box) and not (0.0 <= box.y < F64(Window.size().1) / 2.0) {
+    Window.scroll_to("scene")
+  }
 }
 
 pub fn step_to(pickup: Int?) {

@@ -11,6 +11,9 @@ pub var current = Frozen.of(sample())
 pub var sources: List<Source> = []
 pub var strictness = Strictness.balanced
 
+// Views use this as a key, so that one season's searches and filters aren't applied to the next.
+pub var seasons_opened = 1
+
 pub live is_sample = @sources.is_empty()
 pub live suspects = @current.suspects(@strictness)
 pub live gaps = @current.gaps()
@@ -25,12 +28,14 @@ fn sample() -> Season {
 pub fn open_sample() {
   @current = Frozen.of(sample())
   @sources = []
+  @seasons_opened += 1
 }
 
 pub fn open_sheets(sheets: [Sheet]) {
   records = combine(sheets)
   @current = Frozen.of(analyze(records.journeys, records.fragments))
   @sources = sheets.map(one => Source { name: one.name, skipped: one.skipped })
+  @seasons_opened += 1
 }
 
 pub fn set_strictness(chosen: Strictness) { @strictness = chosen }

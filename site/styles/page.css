@@ -23,6 +23,8 @@ html, body { background: var(--paper); color: var(--ink) }
 .panel > header, .panel > footer { display: flex; flex-wrap: wrap; align-items: center; justify-content: space-between; gap: 8px 16px }
 .panel h2 { margin: 0; font-size: 18px }
 
+.tables [role=tabpanel] > p { margin: 10px 0 }
+
 .desk { display: grid; grid-template-columns: 320px minmax(0, 1fr); gap: 12px }
 .scene { display: grid; grid-template: auto 1fr / minmax(0, 1fr); gap: 12px; scroll-margin-top: 8px }
 

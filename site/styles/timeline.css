@@ -11,7 +11,7 @@
 .lane-name { display: flex; align-items: center; justify-content: space-between; gap: 6px; padding-right: 10px; font-size: 13px; white-space: nowrap }
 .lane-name > .link { display: block; min-width: 0; color: inherit; font: inherit; text-decoration-color: var(--rule); white-space: nowrap }
 .lane-name > :first-child { flex: 0 1 auto; overflow: hidden; text-overflow: ellipsis }
-.lane svg { display: block; width: 100%; height: 100% }
+.lane > svg, .track > svg { display: block; width: 100%; height: 100% }
 .track { position: relative; overflow: hidden }
 .timeline path { vector-effect: non-scaling-stroke }
 

@@ -1,0 +1,91 @@
+// The findings as flat rows, for tables and downloads.
+import fields
+import ./rules/bike { Bike }
+import ./rules/fleet { Clash }
+import ./rules/journey { Journey }
+import ./rules/season { Gap }
+import ./rules/stock { Stock }
+import ./words
+
+pub data HollowRow { station: Text, start: Int, length: Int, bikes: Text }
+pub HollowRow is fields.Fields
+
+pub fn hollow_rows(stocks: Map<Text, Stock>) -> List<HollowRow> {
+  var rows = List<HollowRow>()
+  for station, stock in stocks {
+    for hollow in stock.hollows {
+      bikes = stock.bikes_during(hollow).join(", ")
+      rows.push(HollowRow {
+        station,
+        start: hollow.start,
+        length: hollow.end - hollow.start,
+        bikes,
+      })
+    }
+  }
+
+  rows
+}
+
+pub data BikeRow { name: Text, rides: Int, passes: Int, quick_returns: Int, gaps: Int, points: Int }
+pub BikeRow is fields.Fields
+
+pub fn bike_row(bike: Bike) -> BikeRow {
+  BikeRow {
+    name: bike.name,
+    rides: bike.rides(),
+    passes: bike.passes(),
+    quick_returns: bike.quick_returns(),
+    gaps: bike.gaps().size,
+    points: bike.worst_spell()?.evidence.points() else 0,
+  }
+}
+
+// `position` is the gap's place in the season's list of them.
+pub data GapRow {
+  position: Int,
+  bike: Text,
+  start: Int,
+  length: Int,
+  from: Text,
+  to: Text,
+  reason: Text,
+}
+
+pub GapRow is fields.Fields
+
+pub fn gap_row(position: Int, gap: Gap) -> GapRow {
+  span = gap.span
+  :gap(doubt) = span.state else panic("a Gap holds a gap")
+  GapRow {
+    position,
+    bike: gap.bike,
+    start: span.start,
+    length: span.end - span.start,
+    from: words.place(span.from),
+    to: if doubt == :moved { words.place(span.to) } else { "" },
+    reason: doubt.text,
+  }
+}
+
+pub data LeftOutRow { position: Int, record: Text, reason: Text }
+pub LeftOutRow is fields.Fields
+
+pub fn clash_row(position: Int, clash: Clash) -> LeftOutRow {
+  reason = if clash.journey == clash.earlier {
+    "It repeats another row."
+  } else {
+    "The bike was still on a {journey_text(clash.earlier)}."
+  }
+
+  LeftOutRow {
+    position,
+    record: "Bike {clash.journey.bike}'s {journey_text(clash.journey)}",
+    reason,
+  }
+}
+
+fn journey_text(journey: Journey) -> Text {
+  kind = if journey.carrier == :van { "van move" } else { "trip" }
+  "{kind} to {journey.to.station}, {words.period(journey.start, journey.end)}"
+}

@@ -1,0 +1,53 @@
+import test_tabs { BrowserTab, css, role }
+import ./harbor { choose_file, csv_of, open_harbor, show_season }
+import ./rules/fixtures { ride }
+
+with test_tabs
+
+fn rows(tab: BrowserTab, topic: Str) -> List<Text> {
+  tab.click(role(:tab, topic))
+  tab.texts(css("tbody tr"))
+}
+
+test "the hours that only looked stocked are listed longest first, and lead to the timeline" {
+  tab = open_harbor()
+  listed = rows(tab, "Only looked stocked")
+  expect listed.size == 21
+  expect listed[..2] == ["Pier Wed Apr 1, 08:20 8 h 20 min A", "Pier Wed Apr 1, 00:08 12 min A"]
+  tab.click(css("tbody tr:nth-child(2) button"))
+  expect tab.texts(css(".when")) == ["Wed Apr 1, 00:14"]
+  expect tab.is_visible("1 bike stands here, but the station only looks stocked.")
+}
+
+test "every bike has its rides, passes, quick returns, gaps and points" {
+  tab = open_harbor()
+  expect rows(tab, "All bikes") == ["A 2 21 1 0 26", "B 21 2 0 0 1", "C 2 0 0 1 0", "D 0 0 0 0 0"]
+  tab.click(css("tbody button", text: "D"))
+  expect tab.texts(css(".followed b")) == ["Bike D"]
+}
+
+test "an unexplained move is listed as a gap" {
+  tab = open_harbor()
+  expect rows(tab, "Gaps") == ["C Wed Apr 1, 01:50 14 h 40 min Zoo Mill Turned up somewhere else"]
+  tab.click(css("tbody button"))
+  expect tab.has_text(css(".whereabouts"), "in a gap, somewhere between Zoo and Mill")
+}
+
+test "rows that are broken, repeated or impossible are listed, and aren't counted" {
+  tab = open_harbor()
+  tab.click(role(:tab, "Left out"))
+  expect tab.is_visible("Every row was used.")
+  tab.click("Load your data")
+  choose_file(
+    tab,
+    "more.csv",
+    csv_of([ride("A", "Mill", 0, "Pier", 8), ride("A", "Zoo", 4, "Mill", 6)]) + "Z\r\n",
+  )
+  show_season(tab)
+  expect rows(tab, "Left out") == [
+    "more.csv, line 4 It has no start_time.",
+    "Bike A's trip to Pier, Wed Apr 1, 00:00 – 00:08 It repeats another row.",
+    "Bike A's trip to Mill, Wed Apr 1, 00:04 – 00:06 The bike was still on a trip to Pier, Wed Apr 1, 00:00 – 00:08.",
+  ]
+  expect tab.is_visible("25 rides") and tab.is_visible("3 rows left out")
+}
