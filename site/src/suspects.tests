@@ -27,3 +27,10 @@ test "a bike that's still out comes before a worse one that was collected" {
   expect tab.texts(css(".case[aria-current=true] b")) == ["Bike E"]
   expect tab.texts(css(".period")) == ["Wed Apr 1, 00:00 – 14:00"]
 }
+
+test "the crew's list says where each suspect is" {
+  tab = open_harbor()
+  tab.click("Download for the crew")
+  expect tab.downloads()[0].text().lines()[1..]
+    == ["A,Still out,Pier,,2026-04-01 00:08:00,2026-04-01 16:40:00,21,1,26"]
+}

@@ -51,3 +51,11 @@ test "rows that are broken, repeated or impossible are listed, and aren't counte
   ]
   expect tab.is_visible("25 rides") and tab.is_visible("3 rows left out")
 }
+
+test "the hours can be downloaded" {
+  tab = open_harbor()
+  tab.click("Download these hours")
+  text = tab.downloads()[0].text()
+  expect text.lines().size == 22
+  expect text.lines()[1] == "Pier,2026-04-01 08:20:00,2026-04-01 16:40:00,500.0,A"
+}

@@ -5,6 +5,7 @@
 .suspects .empty { margin: 0 14px }
 .suspects ol { margin: 0; padding: 0; overflow-y: auto; list-style: none; scrollbar-width: thin }
 .suspects li { margin: 0; border-top: 1px solid var(--rule) }
+.suspects > footer { margin-top: auto; padding: 6px; border-top: 1px solid var(--rule) }
 
 .case { display: grid; grid-template-columns: minmax(0, 1fr); gap: 3px; width: 100%; padding: 10px 14px; border-radius: 0; font-size: 12.5px; text-align: start; outline-offset: -2px; overflow-wrap: anywhere }
 .case:hover { background: var(--paper) }

@@ -1,6 +1,8 @@
 // The CSV files that the page offers for download.
 import csv
-import ../rules/journey { Journey }
+import ../findings { HollowRow }
+import ../rules/bike { Spell }
+import ../rules/journey { Journey, minute }
 import ../words
 import ./sheet { Column }
 
@@ -16,6 +18,45 @@ pub fn journeys_csv(journeys: [Journey]) -> Text {
       words.timestamp(one.end),
       one.to.station,
       one.to.dock else "",
+    ])
+  }
+
+  out.take_text()
+}
+
+pub fn suspects_csv(suspects: [Spell]) -> Text {
+  var out = csv.Writer.for_people(',')
+  out.write_row([
+    "bike", "status", "station", "dock", "from", "until", "passed_over", "quick_returns", "points",
+  ])
+  for spell in suspects {
+    out.write_row([
+      spell.bike,
+      spell.outcome.label,
+      spell.last_place().station,
+      spell.last_place().dock else "",
+      words.timestamp(spell.start),
+      words.timestamp(spell.end),
+      "{spell.evidence.passes}",
+      "{spell.evidence.quick_returns}",
+      "{spell.evidence.points()}",
+    ])
+  }
+
+  out.take_text()
+}
+
+pub fn hollows_csv(rows: [HollowRow]) -> Text {
+  var out = csv.Writer.for_people(',')
+  out.write_row(["station", "from", "until", "minutes", "bikes"])
+  for row in rows {
+    (from, until) = (words.timestamp(row.start), words.timestamp(row.start + row.length))
+    out.write_row([
+      row.station,
+      from,
+      until,
+      (F64(row.length) / F64(minute)).to_fixed(1),
+      row.bikes,
     ])
   }
 

@@ -1,8 +1,8 @@
 // The dialog in which an operator gathers their files, checks them and opens them as a season.
-import browser
 import icons { Icon }
 import uploads
 import widgets/dialog
+import ../files/download { download_csv }
 import ../files/sheet { Sheet, read_sheet }
 import ../files/writing { journeys_csv }
 import ../focus
@@ -58,7 +58,7 @@ fn finish() {
 
 fn download_sample(carrier: Carrier, name: Str) {
   journeys = simulation.run_season(simulation.usual_seed).journeys
-  Files.download(File([journeys_csv(journeys.filter(one => one.carrier == carrier))], name))
+  download_csv(name, journeys_csv(journeys.filter(one => one.carrier == carrier)))
 }
 
 pub view Loader() {

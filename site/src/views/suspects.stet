@@ -1,4 +1,7 @@
 // The list of suspect bikes, each with the case against it.
+import icons { Icon }
+import ../files/download { download_csv }
+import ../files/writing { suspects_csv }
 import ../focus
 import ../rules/bike { Spell }
 import ../rules/evidence { Evidence, Strictness }
@@ -31,6 +34,16 @@ pub view Suspects() {
         <li><Case spell={spell} most_points={@most_points}/></li>
       }
     </ol>
+    if not study.suspects.is_empty() {
+      <footer>
+        <button
+          class="ghost small"
+          on.click={download_csv("suspect-bikes.csv", suspects_csv(study.suspects))}
+        >
+          <Icon name={icons.download}/>"Download for the crew"
+        </button>
+      </footer>
+    }
   </section>
 }
 

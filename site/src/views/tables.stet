@@ -1,6 +1,9 @@
 // The findings in full. A row's first cell shows it on the timeline.
+import icons { Icon }
 import extra/data_table { DataTable, column }
 import widgets/tabs
+import ../files/download { download_csv }
+import ../files/writing { hollows_csv }
 import ../findings { LeftOutRow, bike_row, clash_row, gap_row, hollow_rows }
 import ../focus
 import ../study
@@ -53,6 +56,15 @@ view Hollows() {
 
   <p class="muted">"The times when a station had bikes, but every one of them was a suspect."</p>
   <DataTable table={@table} label="Times" empty="No station was ever left with only suspect bikes.">
+    view buttons() {
+      <button
+        class="ghost"
+        disabled={@rows.is_empty()}
+        on.click={download_csv("only-looked-stocked.csv", hollows_csv(@table.matching_rows()))}
+      >
+        <Icon name={icons.download}/>"Download these hours"
+      </button>
+    }
     view cell(row, field) {
       match field {
         "station" => <button
