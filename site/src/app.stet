@@ -3,6 +3,7 @@ import uploads
 import widgets/tooltips
 import ./study
 import ./views/loader { Loader }
+import ./views/method { Method }
 import ./views/rack { Rack }
 import ./views/summary { Summary }
 import ./views/suspects { Suspects }
@@ -38,6 +39,7 @@ view Masthead() {
         {study.sources.map(source => source.name).join(", ")}
       }
     </span>
+    <Method/>
     <button class="primary" on.click={loader.open_with([])}>
       <Icon name={icons.upload}/>"Load your data"
     </button>

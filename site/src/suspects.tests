@@ -34,3 +34,12 @@ test "the crew's list says where each suspect is" {
   expect tab.downloads()[0].text().lines()[1..]
     == ["A,Still out,Pier,,2026-04-01 00:08:00,2026-04-01 16:40:00,21,1,26"]
 }
+
+test "the explanation gives the number of points that's in force" {
+  tab = open_harbor()
+  tab.type("Points needed", "Eager: 15+")
+  tab.click("How it works")
+  expect tab.is_visible("The points reach 15.")
+  tab.click("Close")
+  expect not tab.is_visible("The points reach 15.")
+}

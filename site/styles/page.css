@@ -6,7 +6,7 @@ html, body { background: var(--paper); color: var(--ink) }
 .masthead { display: flex; flex-wrap: wrap; align-items: center; gap: 8px 12px; margin-bottom: 12px }
 .masthead h1 { margin: 0; font-size: 26px; line-height: 1.15; letter-spacing: -0.01em }
 .masthead hgroup { margin-right: auto }
-.masthead p { margin: 0; color: var(--muted-foreground) }
+.masthead hgroup p { margin: 0; color: var(--muted-foreground) }
 .source { max-width: min(24rem, 100%); overflow: hidden; color: var(--muted-foreground); text-overflow: ellipsis; white-space: nowrap }
 
 .summary { display: flex; flex-wrap: wrap; gap: 0 26px; margin: 0; padding: 0; color: var(--muted-foreground); list-style: none }
@@ -15,7 +15,9 @@ html, body { background: var(--paper); color: var(--ink) }
 .summary .of-suspects b { color: var(--suspect-text) }
 .summary .of-hollows b { color: var(--hollow) }
 
-.loader { width: min(38rem, 94vw) }
+.method h2 { outline: none }
+.method .bicycle { width: 52px; height: 47px; margin-top: -14px; color: var(--suspect-text) }
+.loader, .method { width: min(38rem, 94vw) }
 .loader .drop-zone { padding: 20px }
 .sheets select { flex: none; width: auto }
 
