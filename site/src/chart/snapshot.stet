@@ -19,6 +19,12 @@ pub fn slots_at(station: Station, layout: Layout, at: Int, pickup: Int?) -> List
 
   position = pickup else return slots
   taken = station.pickups.all[position]
+
+  // A ride can be recorded as taking no time, and then the bike is already standing here again.
+  for edit slot in slots {
+    if slot.sighting?.bike == taken.bike { slot.sighting = none }
+  }
+
   sighting = Sighting { bike: taken.bike, fate: :taken(station.chance(taken.dock, position)) }
   if layout.berth_of(taken) is some(berth) and slots[berth].sighting is none {
     slots[berth].sighting = sighting

@@ -1,4 +1,4 @@
-import ../rules/fixtures { Sketch, journeys_of }
+import ../rules/fixtures { Sketch, journeys_of, ride }
 import ../rules/journey { minute }
 import ../rules/season { analyze }
 import ./berths { layout_of }
@@ -31,4 +31,15 @@ test "the chances that a rider is shown add up to one" (sketches: List<Sketch>) 
       expect total.is_near(1.0, 1e-9)
     }
   }
+}
+
+// Files that give only minutes have many rides like this.
+test "a bike that's back in the same instant is drawn once" {
+  season = analyze([
+    ride("A", "Mill", 0, "Pier", 5), ride("A", "Pier", 9, "Pier", 9),
+    ride("A", "Pier", 20, "Mill", 30),
+  ])
+  pier = season.stations.get("Pier") else panic("Pier is a station")
+  drawn = slots_at(pier, layout_of(pier), 9 * minute, 0).filter_map(slot => slot.sighting)
+  expect drawn == [Sighting { bike: "A", fate: :taken(1.0) }]
 }
