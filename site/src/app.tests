@@ -46,3 +46,21 @@ test "keys and drags move the timeline" {
   tab.press("0")
   expect period(tab) == "Wed Apr 1, 00:00 – 16:40"
 }
+
+test "the page fits a phone, where two fingers zoom the timeline" {
+  tab = open_harbor()
+  tab.resize(390, 800)
+  expect not tab.overflows_horizontally(css("html"))
+  tab.finger_down(city, 100.0, 20.0)
+  tab.finger_down(city, 120.0, 20.0, finger: 2)
+  tab.finger_move(city, 220.0, 20.0, finger: 2)
+  tab.finger_up()
+  tab.finger_up(finger: 2)
+  expect tab.attribute("Season", "aria-pressed") == "false"
+}
+
+test "clicking about at random breaks nothing" {
+  set_time_limit(120s)
+  tab = if each(true, false) { open_tab("/") } else { open_harbor() }
+  tab.run_random_steps(40)
+}

@@ -19,12 +19,14 @@ html, body { background: var(--paper); color: var(--ink) }
 .method .bicycle { width: 52px; height: 47px; margin-top: -14px; color: var(--suspect-text) }
 .loader, .method { width: min(38rem, 94vw) }
 .loader .drop-zone { padding: 20px }
+.sheets small { white-space: normal }
 .sheets select { flex: none; width: auto }
 
 .panel { min-width: 0; padding: 12px 16px; border: 1px solid var(--rule); border-radius: 12px; background: var(--panel) }
 .panel > header, .panel > footer { display: flex; flex-wrap: wrap; align-items: center; justify-content: space-between; gap: 8px 16px }
 .panel h2 { margin: 0; font-size: 18px }
 
+.tables { --background: var(--panel) }
 .tables [role=tabpanel] > p { margin: 10px 0 }
 
 .desk { display: grid; grid-template-columns: 320px minmax(0, 1fr); gap: 12px }
@@ -36,5 +38,6 @@ html, body { background: var(--paper); color: var(--ink) }
 
 @media (max-width: 700px) {
   .page { padding-inline: 8px }
+  .source { flex-basis: 100% }
   .panel { padding-inline: 10px }
 }

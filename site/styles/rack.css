@@ -1,9 +1,9 @@
 .when { margin-left: 6px; color: var(--muted-foreground); font: 400 14px var(--font-sans); font-variant-numeric: tabular-nums }
 .stepper { --gap: 4px }
-.caption { margin: 0 0 6px; color: var(--muted-foreground); font-size: 13px }
+.caption { margin: 2px 0 6px; color: var(--muted-foreground); font-size: 13px }
 .caption.is-hollow { color: var(--hollow) }
 
-.slots { display: grid; grid-template-columns: repeat(auto-fit, minmax(50px, 1fr)); margin: 0; padding: 0; list-style: none }
+.slots { display: grid; grid-template-columns: repeat(auto-fit, minmax(50px, 1fr)); min-height: 116px; margin: 0; padding: 0; list-style: none }
 .slot { display: grid; grid-template: 94px 22px / minmax(0, 1fr); margin: 0 }
 
 /* Each dock is a post on the curb, which its bike hides. */

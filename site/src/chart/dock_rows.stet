@@ -7,7 +7,7 @@ import ./frame { Frame }
 import ./shapes { Label, Stretch, bars, label_for, marks }
 
 // With more riders than this in view, their marks would run together and hide the bikes.
-pub const most_marked_riders = 320
+pub const most_marked_riders = 500
 
 pub data DockRow {
   name: Text?,
@@ -32,29 +32,21 @@ pub fn dock_rows_of(
   stands: [Stand],
 ) -> List<DockRow> {
   riders = riders_in(frame, station)
-  marked = if riders.size <= most_marked_riders { riders } else { riders[..0] }
+  is_crowded = riders.size > most_marked_riders
   var rows = List<DockRow>()
   for position, berth in layout.berths {
     stays = berth.stays.filter(stay => frame.overlaps(stay.start, stay.end))
-    taken = marked.filter(pickup => layout.berth_of(pickup) == position)
+    taken = riders.filter(pickup => layout.berth_of(pickup) == position)
+    kept = taken.filter(pickup => not pickup.is_quick_return).map(pickup => pickup.at)
+    returned = taken.filter(pickup => pickup.is_quick_return).map(pickup => pickup.at)
     rows.push(DockRow {
       name: berth.name,
       is_unpopular: berth.is_unpopular(),
       stays: bars(frame, stays.map(stay => Stretch { start: stay.start, end: stay.end })),
       suspects: bars(frame, suspect_stretches(berth, stands)),
-      passes: if marked.is_empty() {
-        ""
-      } else {
-        marks(frame, stays.flat_map(stay => pass_times(stay, station)))
-      },
-      pickups: marks(
-        frame,
-        taken.filter(pickup => not pickup.is_quick_return).map(pickup => pickup.at),
-      ),
-      quick_returns: marks(
-        frame,
-        taken.filter(pickup => pickup.is_quick_return).map(pickup => pickup.at),
-      ),
+      passes: if is_crowded { "" } else { marks(frame, pass_times(stays, station)) },
+      pickups: if is_crowded { "" } else { marks(frame, kept) },
+      quick_returns: marks(frame, returned),
       labels: stays.filter_map(stay => label_for(frame, stay.start, stay.end, stay.bike)),
     })
   }
@@ -62,8 +54,9 @@ pub fn dock_rows_of(
   rows
 }
 
-fn pass_times(stay: Stay, station: Station) -> List<Int> {
-  station.pickups.all[stay.passes.first..stay.passes.past].map(pickup => pickup.at)
+fn pass_times(stays: [Stay], station: Station) -> List<Int> {
+  pickups = station.pickups.all
+  stays.flat_map(stay => pickups[stay.passes.first..stay.passes.past].map(pickup => pickup.at))
 }
 
 fn suspect_stretches(berth: Berth, stands: [Stand]) -> List<Stretch> {

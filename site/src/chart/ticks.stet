@@ -8,7 +8,7 @@ const first_monday = 4 * day
 
 const steps: List<Int> = [1, 2, 5, 10, 15, 30].map(n => n * minute)
   + [1, 2, 3, 6, 12].map(n => n * hour)
-  + [1, 2, 7, 14].map(n => n * day)
+  + [1, 2, 3, 7, 14].map(n => n * day)
 
 const month_steps = [1, 2, 3, 6, 12, 24, 60, 120, 240]
 

@@ -67,7 +67,7 @@ pub view Loader() {
       <h2>"Load your season"</h2>
       <Instructions/>
       <uploads.DropZone class="empty" on.files={open_with(value)}>
-        <uploads.FileButton accept=".csv,.tsv,.txt" on.files={open_with(value)}>
+        <uploads.FileButton autofocus accept=".csv,.tsv,.txt" on.files={open_with(value)}>
           "Choose files"
         </uploads.FileButton>
         <small>"or drop them here. They never leave this browser."</small>

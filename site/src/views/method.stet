@@ -10,8 +10,14 @@ pub view Method() {
 
   <button class="ghost" on.click={@is_open = true}>"How it works"</button>
   if @is_open {
-    <dialog.Dialog class="method stack" aria-label="How a bike becomes suspect" on.close={@is_open = false}>
-      <h2 class="row" tabindex="-1" autofocus><Bicycle is_flat={true} has_rider={false}/>"How a bike becomes suspect"</h2>
+    <dialog.Dialog
+      class="method stack"
+      aria-label="How a bike becomes suspect"
+      on.close={@is_open = false}
+    >
+      <h2 class="row" tabindex="-1" autofocus>
+        <Bicycle is_flat={true} has_rider={false}/>"How a bike becomes suspect"
+      </h2>
       <Steps/>
       <footer class="row"><button class="end" on.click={@is_open = false}>"Close"</button></footer>
     </dialog.Dialog>

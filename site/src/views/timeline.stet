@@ -55,7 +55,7 @@ view ZoomButtons() {
     for zoom in Zoom.all {
       <button
         class="small"
-        aria-pressed={focus.shown.length() == zoom.length}
+        aria-pressed={focus.shown.length() == zoom.length and not focus.shown.is_whole()}
         on.click={focus.zoom_to(zoom.length)}
       >
         {zoom.label}
