@@ -2,6 +2,7 @@ import icons { Icon }
 import uploads
 import widgets/tooltips
 import ./study
+import ./views/finder { Finder }
 import ./views/loader { Loader }
 import ./views/method { Method }
 import ./views/rack { Rack }
@@ -14,7 +15,7 @@ view Page() {
   <uploads.DropZone class="page" on.files={loader.open_with(value)}>
     <Masthead/>
     <main>
-      <Summary/>
+      <div class="row"><Summary/><Finder/></div>
       <div class="desk">
         <Suspects/>
         <div class="scene" id="scene"><Rack/><Timeline/></div>

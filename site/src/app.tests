@@ -64,3 +64,15 @@ test "clicking about at random breaks nothing" {
   tab = if each(true, false) { open_tab("/") } else { open_harbor() }
   tab.run_random_steps(40)
 }
+
+test "a station or a bike is found by name" {
+  tab = open_harbor()
+  tab.type("Find a station or a bike", "zo")
+  tab.press("enter")
+  expect tab.is_visible("Docks at Zoo") and tab.is_visible("Timeline of docks")
+  tab.type("Find a station or a bike", "bike c")
+  tab.press("enter")
+  expect tab.is_visible("Timeline of bike C")
+  tab.type("Find a station or a bike", "tandem")
+  expect tab.is_visible("No station or bike has that name.")
+}

@@ -14,6 +14,8 @@ html, body { background: var(--paper); color: var(--ink) }
 .summary b { color: var(--ink); font: 700 22px var(--font-heading) }
 .summary .of-suspects b { color: var(--suspect-text) }
 .summary .of-hollows b { color: var(--hollow) }
+.finder { width: 15rem; margin-left: auto }
+.finder input { width: 100% }
 
 .method h2 { outline: none }
 .method .bicycle { width: 52px; height: 47px; margin-top: -14px; color: var(--suspect-text) }
@@ -38,6 +40,6 @@ html, body { background: var(--paper); color: var(--ink) }
 
 @media (max-width: 700px) {
   .page { padding-inline: 8px }
-  .source { flex-basis: 100% }
+  .source, .finder { flex-basis: 100% }
   .panel { padding-inline: 10px }
 }
