@@ -18,6 +18,7 @@ html, body { background: var(--paper); color: var(--ink) }
 .finder input { width: 100% }
 
 .method h2 { outline: none }
+.method h2 + p { color: inherit }
 .method .bicycle { width: 52px; height: 47px; margin-top: -14px; color: var(--suspect-text) }
 .loader, .method { width: min(38rem, 94vw) }
 .loader .drop-zone { padding: 20px }

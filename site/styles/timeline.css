@@ -22,6 +22,7 @@
 
 .axis { height: 36px; margin-top: 4px; border-color: var(--muted-foreground) }
 .period { align-self: center; margin: 0; padding-right: 8px; font-size: 12px; font-weight: 600; line-height: 1.2 }
+.period span { display: inline-block }
 .tick { position: absolute; bottom: 0; padding: 0 0 2px 4px; border-left: 1px solid var(--muted-foreground); color: var(--muted-foreground); font-size: 12px; white-space: nowrap }
 
 .lane .upward { height: calc(100% - 3px); margin-top: 3px; transform: scaleY(-1) }

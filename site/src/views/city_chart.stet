@@ -31,7 +31,9 @@ view StationRow(name: Str) {
         {name}
       </button>
       if @hollow_time > 0 {
-        <small class="hollow-total">"{words.hours(@hollow_time)} h"</small>
+        <small class="hollow-total" data-tip="Hours this season when it only looked stocked">
+          "{words.hours(@hollow_time)} h"
+        </small>
       }
     </div>
     if @stock is some(stock) {

@@ -65,8 +65,12 @@ view ZoomButtons() {
 }
 
 view Axis() {
+  // A period that needs two lines breaks at its dash.
+  period = words.period(focus.shown.start(), focus.shown.end())
+  (from, until) = period.cut_text(" – ")
+
   <div class="lane axis">
-    <p class="period">{words.period(focus.shown.start(), focus.shown.end())}</p>
+    <p class="period">"{from} – "<span>{until else ""}</span></p>
     <div class="track">
       for tick in ticks_of(focus.shown) {
         <span
@@ -87,7 +91,6 @@ view Legend() {
   <ul class="legend">
     <li><i class="key-bike"></i>"Standing"</li>
     <li><i class="key-suspect"></i>"Suspect"</li>
-    <li><i class="key-gap"></i>"Gap"</li>
     if focus.chart == :city {
       <li><i class="key-hollow"></i>"Only looked stocked"</li>
     } else if @riders > most_marked_riders {
@@ -96,7 +99,10 @@ view Legend() {
       <li><i class="key-pickup"></i>"Taken"</li>
       <li><i class="key-pass"></i>"Passed over"</li>
     }
-    <li><i class="key-quick-return"></i>"Quick return"</li>
+    if focus.chart == :docks or focus.bike_name is not none {
+      <li><i class="key-quick-return"></i>"Quick return"</li>
+      <li><i class="key-gap"></i>"Gap"</li>
+    }
     if focus.bike_name is not none {
       <li><i class="key-ride"></i>"Ride"</li>
       <li><i class="key-van"></i>"Van"</li>
