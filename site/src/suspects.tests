@@ -1,5 +1,5 @@
 import test_tabs { css }
-import ./harbor { harbor_trips, open_harbor, open_season }
+import ./harbor { click_chart, harbor_trips, open_harbor, open_season, path_of }
 import ./rules/fixtures { ride, shuttle, van }
 
 with test_tabs
@@ -42,4 +42,22 @@ test "the explanation gives the number of points that's in force" {
   expect tab.is_visible("The points reach 15.")
   tab.click("Close")
   expect not tab.is_visible("The points reach 15.")
+}
+
+test "a suspect's bar is split between its passes and its quick returns" {
+  tab = open_harbor()
+  whole = tab.bounding_box(css(".weight")).width
+  expect (tab.bounding_box(css(".weight .by-passes")).width / whole).is_near(21.0 / 26.0, 0.01)
+  expect (tab.bounding_box(css(".weight .by-returns")).width / whole).is_near(5.0 / 26.0, 0.01)
+}
+
+test "a bike that's ridden again is drawn as a suspect only until its last refusal" {
+  tab = open_season(harbor_trips() + [ride("A", "Pier", 800, "Mill", 810)])
+  expect tab.texts(css(".case-title")) == ["Bike A Ridden again 26 points"]
+  expect path_of(tab, ".followed .suspect-stay") == "M8.0 0H450.0M452.0 0H500.0"
+  expect path_of(tab, "[data-station=Pier] .doubtful").ends_with("V1.0H500.0V0.0H800.0V0Z")
+  click_chart(tab, "Timeline of all stations", 0.7, 0.5)
+  expect tab.texts(css(".parked:not(.suspect)")) == ["A"] and tab.is_visible("1 bike stands here.")
+  tab.click("Docks at Pier")
+  expect path_of(tab, ".docks .hollow").ends_with("M390.0 0H400.0")
 }
