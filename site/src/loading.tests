@@ -1,5 +1,6 @@
 import test_tabs { css, open_tab, role }
 import ./harbor { choose_file, csv_of, harbor_trips, open_harbor, show_season }
+import ./rules/fixtures { ride }
 
 with test_tabs
 
@@ -45,6 +46,27 @@ test "a file that's chosen twice counts once, and van moves alone aren't a seaso
   expect tab.is_disabled("Show this season") and tab.is_visible("Add a file of trips to go on.")
   tab.click("Remove april.csv")
   expect tab.count(css(".sheets li")) == 0
+}
+
+test "a bike that left on a trip with no end is in a gap, where nobody passes it over" {
+  tab = open_tab("/")
+  tab.click("Load your data")
+  choose_file(tab, "trips.csv", csv_of(harbor_trips()) + "A,2026-04-01 00:09,Pier,,,,\r\n")
+  show_season(tab)
+  expect tab.is_visible("No bike was refused often enough to reach 20 points.")
+  tab.click(role(:tab, "Gaps"))
+  expect tab.texts(css("tbody tr"))[0]
+    == "A Wed Apr 1, 00:08 7 h 22 min Pier Its next record is incomplete"
+}
+
+test "a file's rows count as what it's said to hold, whatever its name" {
+  tab = open_tab("/")
+  tab.click("Load your data")
+  choose_file(tab, "trips.csv", csv_of(harbor_trips()))
+  choose_file(tab, "crew.csv", csv_of([ride("A", "Pier", 600, "Shop", 630)]))
+  tab.type("What crew.csv holds", "Van moves")
+  show_season(tab)
+  expect tab.texts(css(".case-title")) == ["Bike A Collected 26 points"]
 }
 
 test "the sample's files load as the same season" {

@@ -35,6 +35,14 @@ test "the crew's list says where each suspect is" {
     == ["A,Still out,Pier,,2026-04-01 00:08:00,2026-04-01 16:40:00,21,1,26"]
 }
 
+test "the crew is sent to where a van has moved a suspect" {
+  tab = open_season(harbor_trips(), [van("A", "Pier", 600, "Zoo/7", 630)])
+  expect tab.has_text(css(".case"), "Zoo, dock 7 · since Apr 1")
+  tab.click("Download for the crew")
+  expect tab.downloads()[0].text().lines()[1..]
+    == ["A,Still out,Zoo,7,2026-04-01 00:08:00,2026-04-01 16:40:00,21,1,26"]
+}
+
 test "the explanation gives the number of points that's in force" {
   tab = open_harbor()
   tab.type("Points needed", "Eager: 15+")

@@ -52,6 +52,13 @@ test "files in different zones are put on the first one's clock" {
     == ["A Mill 08:00 > Pier 08:10", "A Pier 09:00 > Zoo 09:30"]
 }
 
+test "an incomplete row is put on that clock too" {
+  first = read_sheet("a.csv", headings + "A,2026-04-01 08:00+02:00,Mill\nB,2026-04-01 07:30Z,Mill")
+  second = read_sheet("b.csv", headings + "C,2026-04-01 05:00-03:00,Pier")
+  expect combine([first, second]).fragments.map(one => "{one.bike} {words.clock(one.at)}")
+    == ["A 08:00", "B 09:30", "C 10:00"]
+}
+
 test "no text makes the reader panic" (text: Text) {
   _ = read_sheet("a.csv", "{headings}A,2026-04-01 {text}") catch _ { return }
 }

@@ -1,5 +1,5 @@
 import ./bike { Outcome }
-import ./fixtures { Sketch, journeys_of, ride, shuttle, van }
+import ./fixtures { Sketch, journeys_of, place, ride, shuttle, van }
 import ./journey { day, minute }
 
 // Bike A arrives at Pier at minute 5, and then these happen.
@@ -50,6 +50,20 @@ test "a spell outlasts a quick return or a van ride, but not a proper ride or a 
   expect points_around([ride("A", "Pier", 100, "Pier", 130)]) == [3, 4]
   expect points_around([van("A", "Pier", 100, "Shop", 110), van("A", "Shop", 120, "Pier", 130)])
     == [3, 4]
+}
+
+test "points start over at a depot, even if only the way there or the way back was recorded" {
+  // The quick return shows that it stood at Pier until then, and adds 5 points.
+  back_only = [ride("A", "Pier", 100, "Pier", 101), van("A", "Shop", 120, "Pier", 130)]
+  expect points_around(back_only) == [8, 4]
+  there_only = [van("A", "Pier", 100, "Shop", 110), van("A", "Mill", 120, "Pier", 130)]
+  expect points_around(there_only) == [3, 4]
+}
+
+test "a suspect is to be found where a van left it, and not where it was passed over" {
+  season = after_arrival(shuttle("B", "Pier", 10, 20) + [van("A", "Pier", 500, "Mill/4", 510)])
+  spell = season.suspects(:balanced)[0]
+  expect (spell.last_place(), spell.refused_in) == (place("Mill/4"), "Pier")
 }
 
 fn ending_of(last: Journey) -> (Outcome, Int) {
