@@ -63,17 +63,40 @@ fn Fleet.doubt_stay(edit self, fragment: Fragment) {
 
 data Occupant { bike: Text, span_index: Size, start: Int, end: Int }
 
-// A dock holds one bike. If a second arrives, the first must have gone without a record.
+// A dock holds one bike. If a second uses it, the first must have gone without a record.
 fn Fleet.doubt_shared_docks(edit self) {
-  for _, occupants in @occupants_by_dock() {
-    in_order = occupants.sorted_by(occupant => occupant.start)
-    for i in 1..in_order.size {
-      earlier = in_order[i - 1]
-      if in_order[i].start < earlier.end and edit @histories.get(earlier.bike) is some(history) {
-        history.doubt(earlier.span_index, :displaced)
+  uses_by_dock = @uses_by_dock()
+  for dock, occupants in @occupants_by_dock() {
+    uses = (uses_by_dock.get(dock) else panic("a stay's dock comes from a record")).sorted()
+    arrivals = occupants.map(occupant => occupant.start).sorted()
+    for occupant in occupants {
+      // One bike may take a dock in the instant that another leaves it.
+      was_used = count_between(uses, occupant.start + 1, occupant.end) > 0
+      was_shared = count_between(arrivals, occupant.start, occupant.end) > 1
+      if (was_used or was_shared) and edit @histories.get(occupant.bike) is some(history) {
+        history.doubt(occupant.span_index, :displaced)
       }
     }
   }
+}
+
+// How many of these sorted times are from `start` up to, but not including, `end`.
+fn count_between(times: [Int], start: Int, end: Int) -> Int {
+  times.partition_point(at => at < end) - times.partition_point(at => at < start)
+}
+
+// When any bike left each dock, or arrived at it.
+fn Fleet.uses_by_dock(self) -> Map<Place, List<Int>> {
+  var docks = Map<Place, List<Int>>()
+  for _, history in @histories {
+    for span in history.spans {
+      if span.state is not :moving(_) { continue }
+      if span.from.dock is not none { docks.get_or_insert(span.from, []).push(span.start) }
+      if span.to.dock is not none { docks.get_or_insert(span.to, []).push(span.end) }
+    }
+  }
+
+  docks
 }
 
 fn Fleet.occupants_by_dock(self) -> Map<Place, List<Occupant>> {

@@ -35,6 +35,24 @@ test "a bike can't still be in a dock that another arrives at" {
   expect states(fleet, "B")[1] == :parked
 }
 
+test "nor in one that another used without being known to stay" {
+  uses: List<Journey> = each(
+    [ride("B", "Mill", 0, "Pier/1", 20), ride("B", "Zoo", 30, "Mill", 40)],
+    [ride("B", "Mill", 0, "Pier/1", 20), ride("B", "Pier/1", 20, "Mill", 40)],
+    [ride("B", "Pier/1", 30, "Mill", 40)],
+  )
+  fleet = rebuild(uses + [ride("A", "Mill", 0, "Pier/1", 10)])
+  expect states(fleet, "A") == [:moving(:rider), :gap(:displaced)]
+}
+
+test "of two bikes that arrive at one dock together, neither is known to be there" {
+  fleet = rebuild([
+    ride("A", "Mill", 0, "Pier/1", 10), ride("B", "Mill", 0, "Pier/1", 10),
+    ride("C", "Mill", 30, "Zoo", 40),
+  ])
+  expect states(fleet, each("A", "B")) == [:moving(:rider), :gap(:displaced)]
+}
+
 test "one bike may take a dock just as another leaves it" {
   fleet = rebuild([
     ride("A", "Mill", 0, "Pier/1", 10), ride("B", "Mill", 0, "Pier/1", 20),
