@@ -19,12 +19,14 @@ pub data Spell {
   end: Int,
   evidence: Evidence,
   outcome: Outcome,
-  last_seen: Span,  // Its last stay, or its first span if it had none.
+  last_seen: Span,  // The stay or the gap that it ended with.
   refused_at: Int,  // When and where a rider last passed it over or brought it back.
   refused_in: Text,
 }
 
+// A gap may end at another station, so only its start says where the bike was seen.
 pub fn Spell.last_place(self) -> Place {
+  if @last_seen.state != :parked { return @last_seen.from }
   Place { station: @last_seen.from.station, dock: @last_seen.dock() }
 }
 
@@ -75,25 +77,25 @@ fn ending(span: Span, depots: Set<Text>) -> Outcome? {
 
 fn weigh(bike: Str, spans: [Span], stations: Map<Text, Station>, outcome: Outcome) -> Spell? {
   first = try spans.first()
-  var evidence = Evidence(), last_seen = 0, refusal: (Int, Text)? = none
-  for index, span in spans {
+  last_seen = try spans.last()
+  var evidence = Evidence(), refusal: (Int, Text)? = none
+  for span in spans {
     station = stations.get(span.from.station) else panic("every span starts at a station")
     evidence.observe(span, station)
-    if span.state == :parked { last_seen = index }
     if last_refusal(span, station) is some(at) { refusal = (at, station.name) }
   }
 
   (refused_at, refused_in) = try refusal
 
   // A bike that was ridden away in the end may have been mended at any time after its last refusal.
-  end = if outcome == :ridden { refused_at } else { spans[spans.size - 1].end }
+  end = if outcome == :ridden { refused_at } else { last_seen.end }
   Spell {
     bike,
     start: first.start,
     end,
     evidence,
     outcome,
-    last_seen: spans[last_seen],
+    last_seen,
     refused_at,
     refused_in,
   }

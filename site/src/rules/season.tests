@@ -81,6 +81,18 @@ test "a suspect whose last records disagree is missing" {
     == :missing
 }
 
+test "a missing suspect was last seen where a van left it" {
+  moved = shuttle("B", "Pier", 10, 20) + [van("A", "Pier", 500, "Mill/4", 510)]
+  spell = after_arrival(moved + [ride("B", "Mill/4", 600, "Zoo", 610)]).suspects(:balanced)[0]
+  expect (spell.outcome, spell.last_place()) == (:missing, place("Mill/4"))
+}
+
+test "a suspect that turns up somewhere else isn't given that station's dock" {
+  tries = List.filled_by(4, i => ride("A", "Pier", 10 * i, "Pier", 10 * i + 1))
+  spell = analyze(tries + [ride("A", "Zoo/3", 100, "Mill", 110)]).suspects(:balanced)[0]
+  expect spell.last_place() == place("Pier")
+}
+
 test "a quiet month in the middle changes no bike's evidence" (
   early: List<Sketch>,
   late: List<Sketch>,
