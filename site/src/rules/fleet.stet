@@ -2,7 +2,7 @@
 import ./history { History }
 import ./journey { Fragment, Journey, Place, day }
 
-// A record that was left out, because it began before an earlier one had ended.
+// A record that was left out, because it repeats an earlier one or began before that had ended.
 pub data Clash { journey: Journey, earlier: Journey }
 
 pub data Fleet {
@@ -34,10 +34,14 @@ fn bounds(journeys: [Journey]) -> (Int, Int) {
 
 fn Fleet.trace_bike(edit self, bike: Str, journeys: [Journey]) {
   in_order = journeys.sorted_by(journey => (journey.start, journey.end))
-  var history = History(), latest = 0, is_disputed = false
+  var history = History(), latest = 0, first_tie = 0, is_disputed = false
   for index, journey in in_order {
-    is_repeat = index > 0 and journey == in_order[latest]
-    if not is_repeat and history.add(journey) {
+    // A repeat sorts among the records that have the same times, but maybe not beside its twin.
+    tied = in_order[first_tie]
+    if (journey.start, journey.end) != (tied.start, tied.end) { first_tie = index }
+    if in_order[first_tie..index].has(journey) {
+      @clashes.push(Clash { journey, earlier: journey })
+    } else if history.add(journey) {
       latest = index
       is_disputed = false
     } else {

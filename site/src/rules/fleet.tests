@@ -19,6 +19,13 @@ test "a repeated record counts once, even if it took no time" {
   expect fleet.clashes == [Clash { journey, earlier: journey }]
 }
 
+test "two records in one instant count once each, when a file is loaded twice" {
+  once: List<Journey> = [ride("A", "Pier/1", 9, "Pier/2", 9), ride("A", "Pier/2", 9, "Pier/1", 9)]
+  twice = rebuild(once + once)
+  expect twice.histories == rebuild(once).histories
+  expect twice.clashes == once.map(journey => Clash { journey, earlier: journey })
+}
+
 test "a bike whose last records disagree is in a gap, until it next leaves" {
   clashing: List<Journey> = [ride("A", "Mill", 0, "Pier", 10), ride("A", "Mill", 5, "Zoo", 20)]
   expect states(rebuild(clashing), "A") == [:moving(:rider), :gap(:disputed)]
