@@ -32,7 +32,7 @@ A station *only looked stocked* while it had bikes and all were suspects. That's
 Where the brief is silent, the page decides:
 
 - A bike that arrives or leaves at the very instant of another's ride isn't passed over.
-- If a bike next leaves from a different station or dock, the whole wait is a gap. So is a stay in which another bike arrived at its dock or left from it, or in which it has a row that's incomplete.
+- If a bike next leaves from a different station or dock, the whole wait is a gap. So is a stay in which another bike arrived at its dock or left from it, or in which it has a row that's incomplete. Such a row is placed by its start, or else by its end, and one with neither time is only listed.
 - Of two records that overlap, the one that starts first is kept, and the other is listed as left out. If they were the bike's last and end in different places, it's in a gap from then on.
 - Otherwise a bike stays where it last arrived until the season ends.
 

@@ -106,9 +106,14 @@ fn Sheet.journey_in(edit self, row: Row) -> Journey {
   Journey { bike, carrier: @carrier, from, to, start, end }
 }
 
-fn Sheet.fragment_in(self, row: Row) -> Fragment? {
-  start = try stamp.parse(try row.optional(:start))
-  Fragment { bike: try row.optional(:bike), at: start.on_clock(@clock) }
+// If the start can't be read, the bike was at least away in the second before it arrived.
+fn Sheet.fragment_in(edit self, row: Row) -> Fragment? {
+  bike = try row.optional(:bike)
+  at = @time_in(row, :start) catch _ {
+    (@time_in(row, :end) catch _ { return none }) - 1
+  }
+
+  Fragment { bike, at }
 }
 
 fn Sheet.time_in(edit self, row: Row, column: Column) -> Int {

@@ -28,7 +28,7 @@ test "a bad row is skipped with its line and a reason" {
     "4: It has no end_time.",
     "5: “4/1/2026” isn't a time such as 2026-04-01 08:15.",
   ]
-  expect sheet.fragments.map(fragment => fragment.bike) == ["A", "B"]
+  expect sheet.fragments.map(fragment => fragment.bike) == ["A", "B", "C"]
   expect sheet.journeys.map(one => one.bike) == ["D"]
 }
 
@@ -57,6 +57,13 @@ test "an incomplete row is put on that clock too" {
   second = read_sheet("b.csv", headings + "C,2026-04-01 05:00-03:00,Pier")
   expect combine([first, second]).fragments.map(one => "{one.bike} {words.clock(one.at)}")
     == ["A 08:00", "B 09:30", "C 10:00"]
+}
+
+test "a row with only an end time says that the bike was away just before it" {
+  first = read_sheet("a.csv", headings + "A,2026-04-01 08:00Z,Mill,2026-04-01 08:10Z,Pier")
+  second = read_sheet("b.csv", headings + "B,,,2026-04-01 11:00+02:00,Pier\nC,,Mill,,Pier")
+  expect combine([first, second]).fragments.map(one => "{one.bike} {words.timestamp(one.at)}")
+    == ["B 2026-04-01 08:59:59"]
 }
 
 test "no text makes the reader panic" (text: Text) {

@@ -22,5 +22,5 @@ pub type Carrier = rider | van
 pub data Journey { bike: Text, carrier: Carrier, from: Place, to: Place, start: Int, end: Int }
   where start <= end
 
-// All that can be made of a broken record, such as a trip with no end: that a bike left at a time.
+// All that can be made of a broken record, such as a trip with no end: when a bike was away.
 pub data Fragment { bike: Text, at: Int }
