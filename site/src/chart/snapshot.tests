@@ -1,14 +1,23 @@
+import ../rules/drawn { Turns, draw_season }
 import ../rules/fixtures { Sketch, journeys_of, ride }
 import ../rules/journey { minute }
-import ../rules/season { analyze }
+import ../rules/season { Season, analyze }
 import ./berths { layout_of }
 
 test "a bike is drawn at the one station where it's parked, or nowhere" (
   sketches: List<Sketch>,
   when: u8,
 ) {
-  season = analyze(journeys_of(sketches))
-  at = Int(when % 45) * minute
+  expect_each_bike_once(analyze(journeys_of(sketches)), Int(when % 45) * minute)
+}
+
+test "so is one in a longer season, which has incomplete rows" (seed: Int, turns: Turns) {
+  records = draw_season(seed, turns)
+  season = analyze(records.journeys, records.fragments)
+  for tenth in 0..10 { expect_each_bike_once(season, season.end * tenth / 10) }
+}
+
+fn expect_each_bike_once(season: Season, at: Int) {
   for name, bike in season.bikes {
     drawn = season.stations.values().flat_map(
       station => slots_at(station, layout_of(station), at, none)

@@ -1,4 +1,5 @@
 import ./bike { Outcome }
+import ./drawn { Turns, draw_season }
 import ./fixtures { Sketch, journeys_of, place, ride, shuttle, van }
 import ./journey { day, minute }
 
@@ -106,4 +107,29 @@ fn evidence_with_pause(early: [Sketch], late: [Sketch], pause: Int) -> List<evid
   analyze(journeys_of(early) + delayed).bikes
     .values()
     .flat_map(one => one.spells.map(spell => spell.evidence))
+}
+
+test "nor does it change who is suspect, wherever it falls" (seed: Int, turns: Turns, which: u8) {
+  drawn = draw_season(seed, turns)
+
+  // It has to fall while every bike is standing, or it would make a ride longer.
+  cut = drawn.journeys[which % drawn.journeys.size].start
+  if drawn.journeys.any(one => one.start < cut <= one.end) { return }
+  paused = analyze(
+    drawn.journeys.map(one => Journey {
+      ..one,
+      start: delayed(one.start, cut),
+      end: delayed(one.end, cut),
+    }),
+    drawn.fragments.map(one => Fragment { ..one, at: delayed(one.at, cut) }),
+  )
+  expect cases(paused) == cases(analyze(drawn.journeys, drawn.fragments))
+}
+
+fn delayed(at: Int, cut: Int) -> Int {
+  if at < cut { at } else { at + 30 * day }
+}
+
+fn cases(season: Season) -> List<(Text, evidence.Evidence)> {
+  season.suspects(:eager).map(spell => (spell.bike, spell.evidence))
 }

@@ -1,3 +1,4 @@
+import ./drawn { Turns, draw_season }
 import ./fixtures { Sketch, journeys_of, ride, shuttle, van }
 import ./journey { Journey, minute }
 import ./season { analyze }
@@ -24,15 +25,26 @@ test "the hours match those from looking at each minute" (sketches: List<Sketch>
   season = analyze(journeys_of(sketches))
 
   // So few rides seldom make a suspect, and so every spell is treated as one.
-  spells = season.bikes.values().flat_map(bike => bike.spells)
-  for name, stock in stocks_of(season, spells) {
-    for at in 0..50 * minute by minute {
+  expect_each_minute(season, season.bikes.values().flat_map(bike => bike.spells))
+}
+
+test "so do those of a season with real suspects" (seed: Int, turns: Turns) {
+  drawn = draw_season(seed, turns)
+  season = analyze(drawn.journeys, drawn.fragments)
+  expect_each_minute(season, season.suspects(:eager))
+}
+
+fn expect_each_minute(season: Season, suspects: [Spell]) {
+  for name, stock in stocks_of(season, suspects) {
+    for at in 0..season.end + 50 * minute by minute {
       here = season.bikes.values().filter(
         bike => bike.history.spans.any(
           span => span.state == :parked and span.from.station == name and span.covers(at)
         )
       )
-      are_suspect = here.all(bike => bike.spells.any(spell => spell.start <= at < spell.end))
+      are_suspect = here.all(
+        bike => suspects.any(spell => spell.bike == bike.name and spell.start <= at < spell.end)
+      )
       expected = if are_suspect and not here.is_empty() { 1 } else { 0 }
       expect stock.hollows.count(hollow => hollow.start <= at < hollow.end) == expected
       expect (stock.levels.last_where(level => level.at <= at)?.standing else 0) == here.size
