@@ -1,0 +1,244 @@
+// A slow, plain version of the analysis, written from README.md. It shares only records with the
+// real one, and calls none of its functions, so that a slip there isn't repeated here.
+import ./bike { Outcome }
+import ./drawn { Drawn, Turns, draw_season }
+import ./evidence { Strictness }
+import ./fixtures { Sketch, journeys_of }
+import ./history { Span, State }
+import ./journey { Fragment, Journey, Place }
+import ./season { Season, analyze }
+
+fn kept_journeys(records: Drawn, bike: Str) -> List<Journey> {
+  var kept = List<Journey>()
+  for one in records.journeys
+      .filter(one => one.bike == bike)
+      .sorted_by(one => (one.start, one.end)) {
+    if kept.all(earlier => earlier != one and earlier.end <= one.start) { kept.push(one) }
+  }
+
+  kept
+}
+
+fn differ(one: Place, other: Place) -> Bool {
+  one.station != other.station or (one.dock is not none and other.dock is not none and one != other)
+}
+
+fn place_of(stay: Span) -> Place {
+  if stay.state == :parked and stay.from.dock is none { stay.to } else { stay.from }
+}
+
+// A bike's history, going by its own rows alone.
+fn own_spans(records: Drawn, bike: Str) -> List<Span> {
+  last_start = records.journeys.map(one => one.start).max() else 0
+  season_end = min(records.journeys.map(one => one.end).max() else 0, last_start + 86_400)
+  kept = kept_journeys(records, bike)
+  var spans = List<Span>()
+  for i, one in kept {
+    Journey { carrier, from, to, start, end, .. } = one
+    spans.push(Span { state: :moving(carrier), from, to, start, end })
+
+    next = kept.get(i + 1)
+    (found_in, found_at) = (next?.from else to, next?.start else max(end, season_end))
+    is_disputed = records.journeys.any(
+      other => other.bike == bike
+        and not kept.has(other)
+        and start <= other.start < end
+        and differ(other.to, to)
+    )
+    state: State = if differ(to, found_in) {
+      :gap(:moved)
+    } else if next is none and is_disputed {
+      :gap(:disputed)
+    } else if records.fragments.any(row => row.bike == bike and end <= row.at < found_at) {
+      :gap(:unreadable)
+    } else {
+      :parked
+    }
+
+    spans.push(Span { state, from: to, to: found_in, start: end, end: found_at })
+  }
+
+  spans
+}
+
+fn intrudes(other: Span, stay: Span) -> Bool {
+  dock = place_of(stay)
+  if dock.dock is none { return false }
+  match other.state {
+    :parked =>
+      place_of(other) == dock and other.start < other.end and stay.start <= other.start < stay.end
+    :moving(_) => (other.from == dock and stay.start < other.start < stay.end)
+      or (other.to == dock and stay.start < other.end < stay.end)
+    :gap(_) => false
+  }
+}
+
+fn histories_of(records: Drawn) -> Map<Text, List<Span>> {
+  own = Map.of(records.journeys, one => (one.bike, own_spans(records, one.bike)))
+  var histories = Map<Text, List<Span>>()
+  for bike, spans in own {
+    others = spans_of_others(own, bike)
+    histories[bike] = spans.map(span => {
+      is_displaced = span.state == :parked and others.any(other => intrudes(other, span))
+      if is_displaced { Span { ..span, state: :gap(:displaced) } } else { span }
+    })
+  }
+
+  histories
+}
+
+fn spans_of_others(histories: Map<Text, List<Span>>, bike: Str) -> List<Span> {
+  var spans = List<Span>()
+  for name, history in histories {
+    if name != bike { spans.extend(history) }
+  }
+
+  spans
+}
+
+// A spell, as the page and the crew's list give it.
+pub data Case {
+  bike: Text,
+  outcome: Outcome = :waiting,
+  place: Place,
+  start: Int,
+  end: Int = 0,
+  refusal: (Int, Text)? = none,
+  passes: Int = 0,
+  quick_returns: Int = 0,
+  points: Int = 0,
+}
+
+// The docks' appeal is the one thing that's taken from the real analysis. appeal.tests checks it.
+fn appeal_at(season: Season, place: Place) -> F64 {
+  docks = season.stations.get(place.station)?.docks else panic("no such station")
+  docks.first_where(dock => dock.name == place.dock)?.appeal else panic("no such dock")
+}
+
+// In thousandths of a point. The ride at `index` of `rider` passes over `stay`.
+fn surprise_of(stay: Span, rider: [Span], index: Int, all: [Span], season: Season) -> Int {
+  ride = rider[index]
+  was_standing = index > 0 and rider[index - 1].state == :parked
+  var offered = appeal_at(season, if was_standing { place_of(rider[index - 1]) } else { ride.from })
+  for other in all {
+    if passes_over(ride, other) { offered += appeal_at(season, place_of(other)) }
+  }
+
+  chance = appeal_at(season, place_of(stay)) / offered
+  min((-1000.0 * (1.0 - chance).log2()).round(), 5000.0).to_int() else panic("it's a number")
+}
+
+fn passes_over(ride: Span, stay: Span) -> Bool {
+  ride.state == :moving(:rider)
+    and stay.state == :parked
+    and ride.from.station == stay.from.station
+    and stay.start < ride.start < stay.end
+}
+
+fn cases_of(
+  records: Drawn,
+  bike: Str,
+  histories: Map<Text, List<Span>>,
+  season: Season,
+) -> List<Case> {
+  all = histories.values().flat_map(spans => spans)
+  var cases = List<Case>(), open: Case? = none, thousandths = 0
+  for span in histories.get(bike) else panic("no such bike") {
+    var case = open.take() else Case { bike, place: span.from, start: span.start }
+    is_quick = span.from.station == span.to.station and span.end - span.start <= 180
+    if span.state == :moving(:rider) and not is_quick {
+      cases.push(Case { ..case, outcome: :ridden, end: case.refusal?.0 else 0 })
+      thousandths = 0
+      continue
+    }
+
+    if span.state == :moving(:van)
+        and (is_depot(records, span.from) or is_depot(records, span.to)) {
+      cases.push(Case { ..case, outcome: :collected })
+      thousandths = 0
+      continue
+    }
+
+    if span.state == :moving(:rider) {
+      case.quick_returns += 1
+      case.refusal = (span.end, span.from.station)
+    }
+
+    for other, rider in histories {
+      for index, ride in rider {
+        if other == bike or not passes_over(ride, span) { continue }
+        case.passes += 1
+        case.refusal = (max(ride.start, case.refusal?.0 else 0), span.from.station)
+        thousandths += surprise_of(span, rider, index, all, season)
+      }
+    }
+
+    outcome: Outcome = if span.state == :parked { :waiting } else { :missing }
+    points = thousandths / 1000 + 5 * case.quick_returns
+    open = Case { ..case, outcome, points, place: place_of(span), end: span.end }
+  }
+
+  if open is some(case) { cases.push(case) }
+  cases.filter(case => case.refusal is not none)
+}
+
+fn is_depot(records: Drawn, place: Place) -> Bool {
+  not records.journeys.any(
+    one => one.carrier == :rider
+      and (one.from.station == place.station or one.to.station == place.station)
+  )
+}
+
+// The bikes come in the order of their first rows, which settles ties.
+pub fn plain_suspects(records: Drawn, least_points: Int) -> List<Case> {
+  histories = histories_of(records)
+  season = analyze(records.journeys, records.fragments)
+  cases = histories.keys()
+    .flat_map(bike => cases_of(records, bike, histories, season))
+    .filter(case => case.points >= least_points)
+    .sorted_by(case => -case.points)
+  cases.filter(case => case.outcome == :waiting) + cases.filter(case => case.outcome != :waiting)
+}
+
+fn case_of(spell: bike.Spell) -> Case {
+  Case {
+    bike: spell.bike,
+    outcome: spell.outcome,
+    place: spell.last_place(),
+    start: spell.start,
+    end: spell.end,
+    refusal: (spell.refused_at, spell.refused_in),
+    passes: spell.evidence.passes,
+    quick_returns: spell.evidence.quick_returns,
+    points: spell.evidence.points(),
+  }
+}
+
+fn expect_agreement(records: Drawn) {
+  season = analyze(records.journeys, records.fragments)
+  histories = histories_of(records)
+  expect season.bikes.keys() == histories.keys()
+  for name, found in season.bikes {
+    expect found.history.spans == histories.get(name)
+    expect found.spells.map(case_of) == cases_of(records, name, histories, season)
+  }
+
+  for (strictness, points) in [(Strictness.eager, 15), (:balanced, 20), (:cautious, 40)] {
+    expect season.suspects(strictness).map(case_of) == plain_suspects(records, points)
+  }
+}
+
+test "the histories, spells and suspects of a drawn season match the plain version's" (
+  seed: Int,
+  turns: Turns,
+) {
+  expect_agreement(draw_season(seed, turns))
+}
+
+test "so do those of rows that are full of ties and clashes" (
+  whole: List<Sketch>,
+  broken: List<Sketch>,
+) {
+  fragments = journeys_of(broken).map(one => Fragment { bike: one.bike, at: one.start })
+  expect_agreement(Drawn { journeys: journeys_of(whole), fragments })
+}
