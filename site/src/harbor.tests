@@ -2,9 +2,11 @@
 // on a chart of all of it, x is the minute.
 import test_tabs { BrowserTab, css, open_tab, wait }
 import ./files/writing { journeys_csv }
+import ./rules/drawn { Drawn }
 import ./rules/fixtures { ride, shuttle, van }
 import ./rules/journey { Journey }
 import ./sample/town { opening }
+import ./words
 
 // A stands at Pier from minute 8. It loses to B 21 times, and is brought straight back once. B
 // leaves for good at 500. C gets from Zoo to Mill with no record.
@@ -37,11 +39,26 @@ pub fn show_season(tab: BrowserTab) {
   wait(100ms)
 }
 
+pub fn timestamp_of(at: Int) -> Text { words.timestamp(opening + at) }
+
 pub fn open_season(trips: [Journey], moves: [Journey] = []) -> BrowserTab {
+  open_files(csv_of(trips), csv_of(moves))
+}
+
+// Each fragment becomes a trip with no end.
+pub fn open_records(records: Drawn) -> BrowserTab {
+  incomplete = records.fragments.map(one => "{one.bike},{timestamp_of(one.at)}\r\n").join("")
+  open_files(
+    csv_of(records.journeys.filter(one => one.carrier == :rider)) + incomplete,
+    csv_of(records.journeys.filter(one => one.carrier == :van)),
+  )
+}
+
+fn open_files(trips: Str, moves: Str) -> BrowserTab {
   tab = open_tab("/")
   tab.click("Load your data")
-  choose_file(tab, "trips.csv", csv_of(trips))
-  choose_file(tab, "vans.csv", csv_of(moves))
+  choose_file(tab, "trips.csv", trips)
+  choose_file(tab, "vans.csv", moves)
   show_season(tab)
   tab
 }

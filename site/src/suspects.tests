@@ -1,6 +1,10 @@
 import test_tabs { css }
-import ./harbor { click_chart, harbor_trips, open_harbor, open_season, path_of }
+import ./harbor {
+  click_chart, harbor_trips, open_harbor, open_records, open_season, path_of, timestamp_of,
+}
+import ./rules/drawn { Drawn, draw_season }
 import ./rules/fixtures { ride, shuttle, van }
+import ./rules/model { plain_suspects }
 
 with test_tabs
 
@@ -68,4 +72,25 @@ test "a bike that's ridden again is drawn as a suspect only until its last refus
   expect tab.texts(css(".parked:not(.suspect)")) == ["A"] and tab.is_visible("1 bike stands here.")
   tab.click("Docks at Pier")
   expect path_of(tab, ".docks .hollow").ends_with("M390.0 0H400.0")
+}
+
+test "a drawn season's files give the suspects that the plain version finds" {
+  records = draw_season(each(3, 6, 7), 40)
+  expected = plain_suspects(records, 15)
+
+  // These seeds were chosen because their incomplete rows change the list.
+  expect expected != plain_suspects(Drawn { journeys: records.journeys }, 15)
+
+  tab = open_records(records)
+  tab.type("Points needed", "Eager: 15+")
+  expect tab.texts(css(".case-title"))
+    == expected.map(case => "Bike {case.bike} {case.outcome.label} {case.points} points")
+  tab.click("Download for the crew")
+  rows = expected.map(case => {
+    period = "{timestamp_of(case.start)},{timestamp_of(case.end)}"
+    "{case.bike},{case.outcome.label},{case.place.station},{case.place.dock else ""},{period},"
+      + "{case.passes},{case.quick_returns},{case.points}"
+  })
+
+  expect tab.downloads()[0].text().lines()[1..].join("\n") == rows.join("\n")
 }
