@@ -32,6 +32,11 @@ pub fn open_sample() {
 }
 
 pub fn open_sheets(sheets: [Sheet]) {
+  // Every row reaches the analysis, even one that's incomplete.
+  claim before analyze(journeys, fragments) {
+    journeys == combine(sheets).journeys and fragments == combine(sheets).fragments
+  }
+
   records = combine(sheets)
   @current = Frozen.of(analyze(records.journeys, records.fragments))
   @sources = sheets.map(one => Source { name: one.name, skipped: one.skipped })

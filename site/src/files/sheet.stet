@@ -131,6 +131,13 @@ pub data Records { journeys: List<Journey> = [], fragments: List<Fragment> = [] 
 // Puts the sheets' records on one clock. Each takes its sheet's carrier, which may have been
 // corrected since it was guessed.
 pub fn combine(sheets: [Sheet]) -> Records {
+  // No row is lost, whether it's whole or not, and each is on the first clock that any file has.
+  spec first_clock = sheets.filter_map(sheet => sheet.clock).first()
+  claim result.journeys.map(one => timed(one, one.carrier, 0))
+    == sheets.flat_map(sheet => timed_journeys(sheet, first_clock))
+  claim result.fragments.map(one => Away { bike: one.bike, at: one.at })
+    == sheets.flat_map(sheet => timed_fragments(sheet, first_clock))
+
   clock = sheets.filter_map(sheet => sheet.clock).first()
   var records = Records {}
   for sheet in sheets {
@@ -150,4 +157,31 @@ pub fn combine(sheets: [Sheet]) -> Records {
   }
 
   records
+}
+
+// A journey and a fragment, with times that can't overflow as they're moved.
+spec data Timed { bike: Text, carrier: Carrier, from: Place, to: Place, start: Int, end: Int }
+spec data Away { bike: Text, at: Int }
+
+spec fn timed(one: Journey, carrier: Carrier, shift: Int) -> Timed {
+  Timed {
+    bike: one.bike,
+    carrier,
+    from: one.from,
+    to: one.to,
+    start: one.start + shift,
+    end: one.end + shift,
+  }
+}
+
+spec fn lead(clock: Int?, sheet: Sheet) -> Int {
+  if clock is some(wanted) and sheet.clock is some(own) { wanted - own } else { 0 }
+}
+
+spec fn timed_journeys(sheet: Sheet, clock: Int?) -> [Timed] {
+  sheet.journeys.map(one => timed(one, sheet.carrier, lead(clock, sheet)))
+}
+
+spec fn timed_fragments(sheet: Sheet, clock: Int?) -> [Away] {
+  sheet.fragments.map(one => Away { bike: one.bike, at: one.at + lead(clock, sheet) })
 }

@@ -89,16 +89,7 @@ fn weigh(bike: Str, spans: [Span], stations: Map<Text, Station>, outcome: Outcom
 
   // A bike that was ridden away in the end may have been mended at any time after its last refusal.
   end = if outcome == :ridden { refused_at } else { last_seen.end }
-  Spell {
-    bike,
-    start: first.start,
-    end,
-    evidence,
-    outcome,
-    last_seen,
-    refused_at,
-    refused_in,
-  }
+  Spell { bike, start: first.start, end, evidence, outcome, last_seen, refused_at, refused_in }
 }
 
 fn last_refusal(span: Span, station: Station) -> Int? {

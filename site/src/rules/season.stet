@@ -49,6 +49,13 @@ fn depots_of(journeys: [Journey], places: [Text]) -> Set<Text> {
 pub fn Season.suspects(self, strictness: Strictness) -> List<Spell> {
   claim every spell in result { spell.evidence.is_suspect(strictness) }
 
+  // Every spell with enough points is listed, just once.
+  spec spells = @bikes.values().flat_map(examined => examined.spells)
+  claim is_permutation(result, spells.filter(spell => spell.evidence.is_suspect(strictness)))
+  claim every later in 0..result.size {
+    every earlier in 0..later { may_precede(result[earlier], result[later]) }
+  }
+
   var found = List<Spell>()
   for _, examined in @bikes {
     found.append(examined.spells.filter(spell => spell.evidence.is_suspect(strictness)))
@@ -57,9 +64,26 @@ pub fn Season.suspects(self, strictness: Strictness) -> List<Spell> {
   found.sorted_by(spell => (spell.outcome != :waiting, -spell.evidence.points()))
 }
 
+spec fn may_precede(one: Spell, other: Spell) -> Bool {
+  if (one.outcome == :waiting) != (other.outcome == :waiting) { return one.outcome == :waiting }
+  one.evidence.points() >= other.evidence.points()
+}
+
 pub data Gap { bike: Text, span: Span }
 
 pub fn Season.gaps(self) -> List<Gap> {
+  claim every name, examined in @bikes {
+    every span in examined.history.spans {
+      if span.state is :gap(_) { result.has(Gap { bike: name, span }) }
+    }
+  }
+
+  claim every gap in result {
+    gap.span.state is :gap(_)
+      and @bikes.get(gap.bike) is some(examined)
+      and examined.history.spans.has(gap.span)
+  }
+
   var found = List<Gap>()
   for name, examined in @bikes {
     found.append(examined.gaps().map(span => Gap { bike: name, span }))
