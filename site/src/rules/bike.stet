@@ -3,6 +3,7 @@ import ./evidence { Evidence, is_quick_return }
 import ./history { History, Span }
 import ./journey { Place }
 import ./station { Station }
+import ./terms { is_spell_of, is_straight_back, starts_over }
 
 pub table Outcome | label: Str {
   waiting         | "Still out"
@@ -15,6 +16,9 @@ pub table Outcome | label: Str {
 // season's average, so each spell is judged by itself.
 pub data Spell {
   bike: Text,
+  // It's made of the history's spans from here up to, but not including, `past_span`.
+  first_span: Size,  // Where it lies in the bike's history, up to but not including `past_span`.
+  past_span: Size,
   start: Int,
   end: Int,
   evidence: Evidence,
@@ -26,6 +30,8 @@ pub data Spell {
 
 // A gap may end at another station, so only its start says where the bike was seen.
 pub fn Spell.last_place(self) -> Place {
+  claim result.station == @last_seen.from.station
+
   if @last_seen.state != :parked { return @last_seen.from }
   Place { station: @last_seen.from.station, dock: @last_seen.dock() }
 }
@@ -50,10 +56,33 @@ pub fn examine(
   stations: Map<Text, Station>,
   depots: Set<Text>,
 ) -> Bike {
+  spec spans = history.spans
+  claim result.name == name and identical(result.history, history)
+  claim every spell in result.spells {
+    spell.bike == name and is_spell_of(spell, spans, depots) and is_tallied(spell, spans, stations)
+  }
+
+  // No pass or quick return is left out of the spells, or is in two of them.
+  claim result.spells.sum(spell => spell.evidence.passes) == pickups_during(spans, stations)
+  claim result.spells.sum(spell => spell.evidence.quick_returns) == spans.count(is_straight_back)
+
   var spells = List<Spell>(), first = 0
   for index, span in history.spans {
+    invariant 0 <= first <= index
+    invariant first == 0 or starts_over(spans[first - 1], depots)
+    invariant every i in first..index { not starts_over(spans[i], depots) }
+    invariant every spell in spells {
+      spell.bike == name
+        and is_spell_of(spell, spans, depots)
+        and is_tallied(spell, spans, stations)
+    }
+
+    invariant spells.sum(spell => spell.evidence.passes) == pickups_during(spans[..first], stations)
+    invariant spells.sum(spell => spell.evidence.quick_returns)
+      == spans[..first].count(is_straight_back)
+
     outcome = ending(span, depots) else continue
-    if weigh(name, history.spans[first..index], stations, outcome) is some(spell) {
+    if weigh(name, history.spans[first..index], first, stations, outcome) is some(spell) {
       spells.push(spell)
     }
 
@@ -62,7 +91,10 @@ pub fn examine(
 
   is_missing = history.spans.last()?.state is some(:gap(_))
   unended: Outcome = if is_missing { :missing } else { :waiting }
-  if weigh(name, history.spans[first..], stations, unended) is some(spell) { spells.push(spell) }
+  if weigh(name, history.spans[first..], first, stations, unended) is some(spell) {
+    spells.push(spell)
+  }
+
   Bike { name, history, spells }
 }
 
@@ -75,11 +107,22 @@ fn ending(span: Span, depots: Set<Text>) -> Outcome? {
   }
 }
 
-fn weigh(bike: Str, spans: [Span], stations: Map<Text, Station>, outcome: Outcome) -> Spell? {
+// `spans` are those of the bike's history from position `first_span` on.
+fn weigh(
+  bike: Str,
+  spans: [Span],
+  first_span: Size,
+  stations: Map<Text, Station>,
+  outcome: Outcome,
+) -> Spell? {
   first = try spans.first()
   last_seen = try spans.last()
   var evidence = Evidence(), refusal: (Int, Text)? = none
-  for span in spans {
+  for index, span in spans {
+    invariant evidence.passes == pickups_during(spans[..index], stations)
+    invariant evidence.quick_returns == spans[..index].count(is_straight_back)
+    invariant if refusal is none { evidence.passes == 0 and evidence.quick_returns == 0 }
+
     station = stations.get(span.from.station) else panic("every span starts at a station")
     evidence.observe(span, station)
     if last_refusal(span, station) is some(at) { refusal = (at, station.name) }
@@ -89,7 +132,18 @@ fn weigh(bike: Str, spans: [Span], stations: Map<Text, Station>, outcome: Outcom
 
   // A bike that was ridden away in the end may have been mended at any time after its last refusal.
   end = if outcome == :ridden { refused_at } else { last_seen.end }
-  Spell { bike, start: first.start, end, evidence, outcome, last_seen, refused_at, refused_in }
+  Spell {
+    bike,
+    first_span,
+    past_span: first_span + spans.size,
+    start: first.start,
+    end,
+    evidence,
+    outcome,
+    last_seen,
+    refused_at,
+    refused_in,
+  }
 }
 
 fn last_refusal(span: Span, station: Station) -> Int? {
@@ -97,4 +151,22 @@ fn last_refusal(span: Span, station: Station) -> Int? {
   if span.state != :parked { return none }
   run = station.pickups.passing(span.start, span.end)
   if run.size() == 0 { none } else { station.pickups.all[run.past - 1].at }
+}
+
+// The spell's counts are those of its own spans, going by the stations' lists of pickups.
+pub spec fn is_tallied(spell: Spell, spans: [Span], stations: Map<Text, Station>) -> Bool {
+  if not (spell.first_span <= spell.past_span <= spans.size) { return false }
+  own = spans[spell.first_span..spell.past_span]
+  spell.evidence.passes == pickups_during(own, stations)
+    and spell.evidence.quick_returns == own.count(is_straight_back)
+}
+
+pub spec fn pickups_during(spans: [Span], stations: Map<Text, Station>) -> Int {
+  spans.sum(span => pickups_beside(span, stations))
+}
+
+pub spec fn pickups_beside(span: Span, stations: Map<Text, Station>) -> Int {
+  if span.state != :parked { return 0 }
+  station = stations.get(span.from.station) else return 0
+  station.pickups.all.count(pickup => span.start < pickup.at < span.end)
 }

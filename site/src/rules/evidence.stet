@@ -5,6 +5,7 @@
 import ./history { Span }
 import ./journey { minute }
 import ./station { Station }
+import ./terms { is_straight_back }
 
 // Points are kept in thousandths, so that they add up exactly.
 const point = 1000
@@ -21,6 +22,8 @@ pub table Strictness | label: Str | points: Int {
 }
 
 pub fn is_quick_return(span: Span) -> Bool {
+  claim result == is_straight_back(span)
+
   span.state == :moving(:rider)
     and span.from.station == span.to.station
     and span.end - span.start <= longest_quick_return
@@ -42,10 +45,10 @@ pub fn Evidence.new() -> Evidence {
 
 // Adds what happened in one span of a bike's history, which began at `station`.
 pub fn Evidence.observe(edit self, span: Span, station: Station) {
-  spec riders = station.pickups.passing(span.start, span.end).size()
+  spec riders = station.pickups.all.count(pickup => span.start < pickup.at < span.end)
   spec was_quiet = not station.pickups.all.any(pickup => span.start < pickup.at < span.end)
   claim @passes == old @passes + (if span.state == :parked { riders } else { 0 })
-  claim @quick_returns == old @quick_returns + (if is_quick_return(span) { 1 } else { 0 })
+  claim @quick_returns == old @quick_returns + (if is_straight_back(span) { 1 } else { 0 })
 
   // Quiet hours, gaps and van moves add nothing.
   claim if span.state == :parked and was_quiet { identical(self, old self) }

@@ -28,6 +28,7 @@ pub fn Pickups.new(pickups: [Pickup]) -> Pickups {
 pub fn Pickups.passing(self, start: Int, end: Int) -> Run {
   claim result.past <= @all.size
   claim every i in 0..@all.size { result.has(i) == (start < @all[i].at < end) }
+  claim result.size() == @all.count(pickup => start < pickup.at < end)
 
   // However long a bike stands, it isn't passed over if nobody comes.
   claim if not @all.any(pickup => start < pickup.at < end) { result.size() == 0 }

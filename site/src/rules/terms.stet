@@ -1,0 +1,37 @@
+// What the words in SPEC.md and README.md mean, for claims to use. None of this is ever run, and it
+// calls none of the code that it judges, so one slip can't change both.
+import ./bike { Outcome, Spell }
+import ./history { Span }
+
+pub spec fn is_straight_back(span: Span) -> Bool {
+  span.state == :moving(:rider)
+    and span.from.station == span.to.station
+    and span.end - span.start <= 180
+}
+
+// Points start over at a proper ride, or a van move to or from a depot.
+pub spec fn starts_over(span: Span, depots: Set<Text>) -> Bool {
+  is_proper_ride = span.state == :moving(:rider) and not is_straight_back(span)
+  touches_depot = depots.has(span.from.station) or depots.has(span.to.station)
+  is_proper_ride or (span.state == :moving(:van) and touches_depot)
+}
+
+// A spell runs from one such fresh start to the next, and its place is where it ended.
+pub spec fn is_spell_of(spell: Spell, spans: [Span], depots: Set<Text>) -> Bool {
+  (first, past) = (spell.first_span, spell.past_span)
+  first < past <= spans.size
+    and (first == 0 or starts_over(spans[first - 1], depots))
+    and (past == spans.size or starts_over(spans[past], depots))
+    and (every i in first..past { not starts_over(spans[i], depots) })
+    and spell.start == spans[first].start
+    and spell.last_seen == spans[past - 1]
+    and spell.outcome == outcome_of(spans[past - 1], spans.get(past))
+}
+
+spec fn outcome_of(last: Span, next: Span?) -> Outcome {
+  match next?.state {
+    some(:moving(:rider)) => :ridden
+    some(_) => :collected
+    none => if last.state is :gap(_) { :missing } else { :waiting }
+  }
+}
