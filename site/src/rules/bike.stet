@@ -2,7 +2,7 @@
 import ./evidence { Evidence, is_quick_return }
 import ./history { History, Span }
 import ./journey { Place }
-import ./station { Station }
+import ./station { Station, pickups_beside }
 import ./terms { is_spell_of, is_straight_back, starts_over }
 
 pub table Outcome | label: Str {
@@ -163,10 +163,4 @@ pub spec fn is_tallied(spell: Spell, spans: [Span], stations: Map<Text, Station>
 
 pub spec fn pickups_during(spans: [Span], stations: Map<Text, Station>) -> Int {
   spans.sum(span => pickups_beside(span, stations))
-}
-
-pub spec fn pickups_beside(span: Span, stations: Map<Text, Station>) -> Int {
-  if span.state != :parked { return 0 }
-  station = stations.get(span.from.station) else return 0
-  station.pickups.all.count(pickup => span.start < pickup.at < span.end)
 }

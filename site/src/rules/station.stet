@@ -2,8 +2,9 @@
 import ./appeal
 import ./evidence { is_quick_return }
 import ./fleet { Fleet }
-import ./history { History }
+import ./history { History, Span }
 import ./pickups { Pickup, Pickups, Run }
+import ./terms { passes_over }
 
 pub data Stay { bike: Text, dock: Size, start: Int, end: Int, passes: Run = Run {} }
 
@@ -35,18 +36,48 @@ pub fn Station.chances_missed(self, stay: Stay) -> F64 {
 }
 
 pub fn stations_of(fleet: Fleet) -> Map<Text, Station> {
+  // Whenever and wherever a bike might stand, the pickups beside it are the fleet's rides from
+  // there.
+  claim every stay: Span {
+    pickups_beside(stay, result) == fleet.histories.values()
+      .sum(history => history.spans.count(ride => passes_over(ride, stay)))
+  }
+
   var drafts = Map<Text, StationDraft>()
   for bike, history in fleet.histories { add_history(edit drafts, bike, history) }
+  prove every stay: Span {
+    drafted_beside(stay, drafts) == fleet.histories.values()
+      .sum(history => history.spans.count(ride => passes_over(ride, stay)))
+  }
 
   var stations = Map<Text, Station>()
-  for name, draft in drafts { stations[name] = draft.finish(name) }
+  for name, draft in drafts {
+    invariant every stay: Span {
+      pickups_beside(stay, stations)
+        == if _rest.has(stay.from.station) { 0 } else { drafted_beside(stay, drafts) }
+    }
+
+    stations[name] = draft.finish(name)
+  }
+
   stations
 }
 
 data StationDraft { docks: List<Dock> = [], stays: List<Stay> = [], pickups: List<Pickup> = [] }
 
 fn add_history(edit drafts: Map<Text, StationDraft>, bike: Str, history: History) {
+  claim every stay: Span {
+    drafted_beside(stay, drafts)
+      == drafted_beside(stay, old drafts) + history.spans.count(ride => passes_over(ride, stay))
+  }
+
   for span_index, span in history.spans {
+    invariant every one: Span {
+      drafted_beside(one, drafts)
+        == drafted_beside(one, old drafts)
+          + history.spans[..span_index].count(ride => passes_over(ride, one))
+    }
+
     edit draft = drafts.get_or_insert(span.from.station, StationDraft {})
     if span.state == :parked {
       dock = draft.dock_named(span.dock())
@@ -73,9 +104,29 @@ fn StationDraft.dock_named(edit self, name: Text?) -> Size {
 }
 
 fn StationDraft.finish(self, name: Str) -> Station {
+  claim every span: Span {
+    count_during(span, result.pickups.all) == count_during(span, @pickups)
+  }
+
   pickups = Pickups(@pickups)
   stays = @stays.map(stay => Stay { ..stay, passes: pickups.passing(stay.start, stay.end) })
   var station = Station { name, docks: @docks, stays, pickups }
   appeal.learn(edit station)
   station
+}
+
+pub spec fn pickups_beside(span: Span, stations: Map<Text, Station>) -> Int {
+  if span.state != :parked { return 0 }
+  station = stations.get(span.from.station) else return 0
+  count_during(span, station.pickups.all)
+}
+
+spec fn drafted_beside(span: Span, drafts: Map<Text, StationDraft>) -> Int {
+  if span.state != :parked { return 0 }
+  draft = drafts.get(span.from.station) else return 0
+  count_during(span, draft.pickups)
+}
+
+pub spec fn count_during(span: Span, pickups: [Pickup]) -> Int {
+  pickups.count(pickup => span.start < pickup.at < span.end)
 }

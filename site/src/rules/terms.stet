@@ -3,6 +3,14 @@
 import ./bike { Outcome, Spell }
 import ./history { Span }
 
+// A rider takes a bike from the station where one is standing. A van doesn't count, nor does a tie.
+pub spec fn passes_over(ride: Span, stay: Span) -> Bool {
+  ride.state == :moving(:rider)
+    and stay.state == :parked
+    and ride.from.station == stay.from.station
+    and stay.start < ride.start < stay.end
+}
+
 pub spec fn is_straight_back(span: Span) -> Bool {
   span.state == :moving(:rider)
     and span.from.station == span.to.station
