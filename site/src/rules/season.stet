@@ -1,19 +1,37 @@
 // Everything that can be worked out from the records, before choosing how strict to be.
-import ./bike { Bike, Spell }
+import ./bike { Bike, Spell, is_tallied, pickups_during }
 import ./evidence { Strictness }
 import ./fleet { Clash }
 import ./history { Span }
 import ./journey { Fragment, Journey }
-import ./station { Station }
-
-pub data Season {
-  start: Int,
-  end: Int,
-  bikes: Map<Text, Bike>,
-  stations: Map<Text, Station>,
-  depots: Set<Text>,
-  clashes: List<Clash>,
+import ./station { Station, pickups_beside }
+import ./terms {
+  is_founded, is_spell_of, is_straight_back, passes_over, rides_at, times_passed_over,
+  times_refused,
 }
+
+part proofs/season
+
+// Only this file can make or change a Season, so these claims hold of whichever one the page shows.
+pub type Season {
+  pub readonly start: Int,
+  pub readonly end: Int,
+  pub readonly bikes: Map<Text, Bike>,
+  pub readonly stations: Map<Text, Station>,
+  pub readonly depots: Set<Text>,
+  pub readonly clashes: List<Clash>,
+}
+  claim every name, one in @bikes { one.name == name }
+  claim every _, one in @bikes {
+    every spell in one.spells { is_founded(spell, one, @bikes.values(), @depots) }
+  }
+  // Every pass and quick return is in a spell.
+  claim every name, one in @bikes {
+    one.spells.sum(spell => spell.evidence.passes)
+        == times_passed_over(name, one.history.spans, @bikes.values())
+      and one.spells.sum(spell => spell.evidence.quick_returns)
+        == one.history.spans.count(is_straight_back)
+  }
 
 pub fn analyze(journeys: [Journey], fragments: [Fragment] = []) -> Season {
   rebuilt = fleet.rebuild(journeys, fragments)
@@ -21,7 +39,23 @@ pub fn analyze(journeys: [Journey], fragments: [Fragment] = []) -> Season {
   depots = depots_of(journeys, stations.keys())
   var bikes = Map<Text, Bike>()
   for name, history in rebuilt.histories {
+    invariant bikes.values().map(one => one.history) + _rest.entry_list().map(entry => entry.value)
+      == rebuilt.histories.values()
+    invariant every other, _ in bikes { not _rest.has(other) }
+
+    invariant every other, one in bikes { one.name == other and is_examined(one, stations, depots) }
+
     bikes[name] = bike.examine(name, history, stations, depots)
+  }
+
+  prove bikes.values().map(one => one.history) == rebuilt.histories.values()
+  prove lists_the_rides(stations, bikes.values())
+  prove every name, one in bikes {
+    (every spell in one.spells { is_founded(spell, one, bikes.values(), depots) })
+      and pickups_during(one.history.spans, stations)
+        == times_passed_over(name, one.history.spans, bikes.values())
+  } by {
+    spells_are_founded(one, bikes, stations, depots)
   }
 
   Season {
@@ -35,8 +69,16 @@ pub fn analyze(journeys: [Journey], fragments: [Fragment] = []) -> Season {
 }
 
 fn depots_of(journeys: [Journey], places: [Text]) -> Set<Text> {
+  claim every place: Text {
+    result.has(place) == (places.has(place) and not journeys.any(one => rides_at(one, place)))
+  }
+
   var public = Set<Text>()
-  for journey in journeys {
+  for index, journey in journeys {
+    invariant every place: Text {
+      public.has(place) == journeys[..index].any(one => rides_at(one, place))
+    }
+
     if journey.carrier != :rider { continue }
     public.add(journey.from.station)
     public.add(journey.to.station)
@@ -48,6 +90,17 @@ fn depots_of(journeys: [Journey], places: [Text]) -> Set<Text> {
 // Those that a mechanic could still go and fetch come first, and then the strongest cases.
 pub fn Season.suspects(self, strictness: Strictness) -> List<Spell> {
   claim every spell in result { spell.evidence.is_suspect(strictness) }
+
+  // Quiet hours alone never make a bike suspect: riders refused it at least three times.
+  claim every spell in result {
+    @bikes.get(spell.bike) is some(one)
+      and is_founded(spell, one, @bikes.values(), @depots)
+      and times_refused(
+        spell.bike,
+        one.history.spans[spell.first_span..spell.past_span],
+        @bikes.values(),
+      ) >= 3
+  }
 
   // Every spell with enough points is listed, just once.
   spec spells = @bikes.values().flat_map(examined => examined.spells)

@@ -1,7 +1,8 @@
 // What the words in SPEC.md and README.md mean, for claims to use. None of this is ever run, and it
 // calls none of the code that it judges, so one slip can't change both.
-import ./bike { Outcome, Spell }
+import ./bike { Bike, Outcome, Spell }
 import ./history { Span }
+import ./journey { Journey }
 
 // A rider takes a bike from the station where one is standing. A van doesn't count, nor does a tie.
 pub spec fn passes_over(ride: Span, stay: Span) -> Bool {
@@ -11,10 +12,24 @@ pub spec fn passes_over(ride: Span, stay: Span) -> Bool {
     and stay.start < ride.start < stay.end
 }
 
+// How often riders took another bike while this one stood there, in these spans of its history.
+pub spec fn times_passed_over(name: Text, spans: [Span], bikes: [Bike]) -> Int {
+  spans.sum(stay => bikes.sum(other => if other.name == name {
+    0
+  } else {
+    other.history.spans.count(ride => passes_over(ride, stay))
+  }))
+}
+
 pub spec fn is_straight_back(span: Span) -> Bool {
   span.state == :moving(:rider)
     and span.from.station == span.to.station
     and span.end - span.start <= 180
+}
+
+// A depot is any place that no trip uses.
+pub spec fn rides_at(journey: Journey, place: Text) -> Bool {
+  journey.carrier == :rider and (journey.from.station == place or journey.to.station == place)
 }
 
 // Points start over at a proper ride, or a van move to or from a depot.
@@ -42,4 +57,17 @@ spec fn outcome_of(last: Span, next: Span?) -> Outcome {
     some(_) => :collected
     none => if last.state is :gap(_) { :missing } else { :waiting }
   }
+}
+
+// A spell is part of its own bike's history, and counts just what riders did in that part.
+pub spec fn is_founded(spell: Spell, bike: Bike, bikes: [Bike], depots: Set<Text>) -> Bool {
+  if spell.bike != bike.name or not is_spell_of(spell, bike.history.spans, depots) { return false }
+  own = bike.history.spans[spell.first_span..spell.past_span]
+  spell.evidence.passes == times_passed_over(bike.name, own, bikes)
+    and spell.evidence.quick_returns == own.count(is_straight_back)
+}
+
+// How often riders passed a bike over or brought it straight back, in these spans of its history.
+pub spec fn times_refused(name: Text, spans: [Span], bikes: [Bike]) -> Int {
+  times_passed_over(name, spans, bikes) + spans.count(is_straight_back)
 }

@@ -1,0 +1,78 @@
+// Why counting a station's pickups gives the number of times that a bike was passed over.
+part of season
+
+spec fn lists_the_rides(stations: Map<Text, Station>, bikes: [Bike]) -> Bool {
+  every stay: Span {
+    pickups_beside(stay, stations)
+      == bikes.sum(other => other.history.spans.count(ride => passes_over(ride, stay)))
+  }
+}
+
+// What `examine` claims.
+spec fn is_examined(one: Bike, stations: Map<Text, Station>, depots: Set<Text>) -> Bool {
+  spans = one.history.spans
+  one.spells.sum(spell => spell.evidence.passes) == pickups_during(spans, stations)
+    and one.spells.sum(spell => spell.evidence.quick_returns) == spans.count(is_straight_back)
+    and every spell in one.spells {
+      spell.bike == one.name
+        and is_spell_of(spell, spans, depots)
+        and is_tallied(spell, spans, stations)
+    }
+}
+
+proof fn spells_are_founded(
+  one: Bike,
+  bikes: Map<Text, Bike>,
+  stations: Map<Text, Station>,
+  depots: Set<Text>,
+) {
+  spec spans = one.history.spans
+
+  require every name, other in bikes { other.name == name }
+  require bikes.get(one.name) is some(found) and identical(found, one)
+  require lists_the_rides(stations, bikes.values())
+  require is_examined(one, stations, depots)
+
+  claim every spell in one.spells { is_founded(spell, one, bikes.values(), depots) }
+  claim pickups_during(spans, stations) == times_passed_over(one.name, spans, bikes.values())
+
+  prove every other in bikes.values() {
+    if other.name == one.name { other.history.spans == spans }
+  }
+
+  only_others_pass(one, bikes.values(), stations, 0, spans.size)
+  prove every spell in one.spells { is_founded(spell, one, bikes.values(), depots) } by {
+    only_others_pass(one, bikes.values(), stations, spell.first_span, spell.past_span)
+  }
+}
+
+// A bike's own rides never start during its stays, so the pickups beside it are all of other bikes.
+proof fn only_others_pass(
+  one: Bike,
+  bikes: [Bike],
+  stations: Map<Text, Station>,
+  first: Size,
+  past: Size,
+) {
+  require first <= past <= one.history.spans.size
+  require every other in bikes {
+    if other.name == one.name { other.history.spans == one.history.spans }
+  }
+
+  require lists_the_rides(stations, bikes)
+
+  spec own = one.history.spans[first..past]
+  claim pickups_during(own, stations) == times_passed_over(one.name, own, bikes)
+
+  prove every stay in own {
+    one.history.spans.count(ride => passes_over(ride, stay)) == 0
+  }
+
+  prove every stay in own {
+    pickups_beside(stay, stations) == bikes.sum(other => if other.name == one.name {
+      0
+    } else {
+      other.history.spans.count(ride => passes_over(ride, stay))
+    })
+  }
+}
