@@ -1,6 +1,7 @@
 // Rebuilds every bike's history from records that may be unsorted, repeated or contradictory.
-import ./history { History }
+import ./history { History, Span }
 import ./journey { Fragment, Journey, Place, day }
+import ./terms { is_real_clash, is_standing_at, times_shown }
 
 // A record that was left out, because it repeats an earlier one or began before that had ended.
 pub data Clash { journey: Journey, earlier: Journey }
@@ -13,13 +14,55 @@ pub data Fleet {
 }
 
 pub fn rebuild(journeys: [Journey], fragments: [Fragment] = []) -> Fleet {
+  claim every journey: Journey {
+    result.times_used(journey) == journeys.count(one => one == journey)
+  }
+
+  claim every clash in result.clashes { is_real_clash(clash, journeys) }
+  claim every fragment in fragments { not result.has_standing(fragment) }
+
   var by_bike = Map<Text, List<Journey>>()
-  for journey in journeys { by_bike.get_or_insert(journey.bike, []).push(journey) }
+  for index, journey in journeys {
+    invariant every bike, own in by_bike {
+      every one in own { one.bike == bike }
+    }
+
+    invariant every wanted: Journey {
+      times_listed(wanted, by_bike) == journeys[..index].count(one => one == wanted)
+    }
+
+    by_bike.get_or_insert(journey.bike, []).push(journey)
+  }
 
   (start, end) = bounds(journeys)
   var fleet = Fleet { start, end }
-  for bike, own in by_bike { fleet.trace_bike(bike, own) }
-  for fragment in fragments { fleet.doubt_stay(fragment) }
+  for bike, own in by_bike {
+    invariant every done, _ in fleet.histories { not _rest.has(done) }
+    invariant every wanted: Journey {
+      fleet.times_used(wanted)
+        == if _rest.has(wanted.bike) { 0 } else { times_listed(wanted, by_bike) }
+    }
+
+    invariant every clash in fleet.clashes { is_real_clash(clash, journeys) }
+
+    prove every clash: Clash {
+      if is_real_clash(clash, own) { is_real_clash(clash, journeys) }
+    }
+
+    fleet.trace_bike(bike, own)
+  }
+
+  for index, fragment in fragments {
+    invariant every wanted: Journey {
+      fleet.times_used(wanted) == journeys.count(one => one == wanted)
+    }
+
+    invariant every clash in fleet.clashes { is_real_clash(clash, journeys) }
+    invariant every done in fragments[..index] { not fleet.has_standing(done) }
+
+    fleet.doubt_stay(fragment)
+  }
+
   fleet.doubt_shared_docks()
   fleet
 }
@@ -33,9 +76,32 @@ fn bounds(journeys: [Journey]) -> (Int, Int) {
 }
 
 fn Fleet.trace_bike(edit self, bike: Str, journeys: [Journey]) {
+  proved require not @histories.has(bike) and every one in journeys { one.bike == bike }
+  claim every wanted: Journey {
+    @times_used(wanted) == old @times_used(wanted) + journeys.count(one => one == wanted)
+  }
+
+  claim every clash in @clashes { (old @clashes).has(clash) or is_real_clash(clash, journeys) }
+  claim every other, _ in @histories { other == bike or (old @histories).has(other) }
+
   in_order = journeys.sorted_by(journey => (journey.start, journey.end))
   var history = History(), latest = 0, first_tie = 0, is_disputed = false
   for index, journey in in_order {
+    invariant identical(@histories, old @histories)
+    invariant 0 <= first_tie <= index and 0 <= latest
+    invariant if index == 0 {
+      history.spans.is_empty() and latest == 0
+    } else {
+      latest < index and history.spans.last()?.end == in_order[latest].end
+    }
+
+    invariant every wanted: Journey {
+      (if wanted.bike == bike { times_shown(wanted, history.spans) } else { 0 })
+          + @clashes.count(clash => clash.journey == wanted)
+        == (old @clashes).count(clash => clash.journey == wanted)
+          + in_order[..index].count(one => one == wanted)
+    }
+
     // A repeat sorts among the records that have the same times, but maybe not beside its twin.
     tied = in_order[first_tie]
     if (journey.start, journey.end) != (tied.start, tied.end) { first_tie = index }
@@ -58,6 +124,8 @@ fn Fleet.trace_bike(edit self, bike: Str, journeys: [Journey]) {
 
 // A bike that was ridden off and never docked mustn't seem to be standing where it was.
 fn Fleet.doubt_stay(edit self, fragment: Fragment) {
+  claim only_adds_gaps(old self, self) and not @has_standing(fragment)
+
   if edit @histories.get(fragment.bike) is some(history) {
     index = history.spans.find_where(span => span.state == :parked and span.covers(fragment.at))
       else return
@@ -69,11 +137,17 @@ data Occupant { bike: Text, span_index: Size, start: Int, end: Int }
 
 // A dock holds one bike. If a second uses it, the first must have gone without a record.
 fn Fleet.doubt_shared_docks(edit self) {
+  claim only_adds_gaps(old self, self)
+
   uses_by_dock = @uses_by_dock()
   for dock, occupants in @occupants_by_dock() {
+    invariant only_adds_gaps(old self, self)
+
     uses = (uses_by_dock.get(dock) else panic("a stay's dock comes from a record")).sorted()
     arrivals = occupants.map(occupant => occupant.start).sorted()
     for occupant in occupants {
+      invariant only_adds_gaps(old self, self)
+
       // One bike may take a dock in the instant that another leaves it.
       was_used = count_between(uses, occupant.start + 1, occupant.end) > 0
       was_shared = count_between(arrivals, occupant.start, occupant.end) > 1
@@ -115,4 +189,32 @@ fn Fleet.occupants_by_dock(self) -> Map<Place, List<Occupant>> {
   }
 
   docks
+}
+
+// How often a record is in its bike's history, or is reported as left out.
+pub spec fn Fleet.times_used(self, journey: Journey) -> Int {
+  shown = if @histories.get(journey.bike) is some(history) {
+    times_shown(journey, history.spans)
+  } else {
+    0
+  }
+
+  shown + @clashes.count(clash => clash.journey == journey)
+}
+
+pub spec fn Fleet.has_standing(self, fragment: Fragment) -> Bool {
+  @histories.get(fragment.bike) is some(history) and is_standing_at(fragment.at, history.spans)
+}
+
+spec fn times_listed(journey: Journey, by_bike: Map<Text, List<Journey>>) -> Int {
+  own = by_bike.get(journey.bike) else return 0
+  own.count(one => one == journey)
+}
+
+spec fn only_adds_gaps(before: Fleet, after: Fleet) -> Bool {
+  after.clashes == before.clashes
+    and (every journey: Journey { after.times_used(journey) == before.times_used(journey) })
+    and every fragment: Fragment {
+      before.has_standing(fragment) or not after.has_standing(fragment)
+    }
 }

@@ -82,9 +82,10 @@ pub fn History.park_until(edit self, season_end: Int) {
   @spans.push(Span { state: :parked, from: last.to, to: last.to, start: last.end, end })
 }
 
-// Turns a span into a gap, when other records contradict it.
+// Turns a wait into a gap, when other records contradict it.
 pub fn History.doubt(edit self, index: Size, doubt: Doubt) {
-  require index < @spans.size
+  require index < @spans.size and @spans[index].state is not :moving(_)
+  claim @spans == (old @spans).with_item_at(index, Span { ..old @spans[index], state: :gap(doubt) })
 
   @spans[index].state = :gap(doubt)
 }

@@ -6,8 +6,8 @@ import ./history { Span }
 import ./journey { Fragment, Journey }
 import ./station { Station, pickups_beside }
 import ./terms {
-  is_founded, is_spell_of, is_straight_back, passes_over, rides_at, times_passed_over,
-  times_refused,
+  is_founded, is_real_clash, is_spell_of, is_standing_at, times_shown, is_straight_back,
+  passes_over, rides_at, times_passed_over, times_refused,
 }
 
 part proofs/season
@@ -34,6 +34,25 @@ pub type Season {
   }
 
 pub fn analyze(journeys: [Journey], fragments: [Fragment] = []) -> Season {
+  // Each record is in its own bike's history or is reported, and no other journey is in a history.
+  claim every journey: Journey {
+    times_shown(journey, result.spans_of(journey.bike))
+        + result.clashes.count(clash => clash.journey == journey)
+      == journeys.count(one => one == journey)
+  }
+
+  claim every clash in result.clashes { is_real_clash(clash, journeys) }
+
+  // A bike is never standing at the time of one of its incomplete rows.
+  claim every fragment in fragments {
+    not is_standing_at(fragment.at, result.spans_of(fragment.bike))
+  }
+
+  claim every place: Text {
+    result.depots.has(place)
+      == (result.stations.has(place) and not journeys.any(one => rides_at(one, place)))
+  }
+
   rebuilt = fleet.rebuild(journeys, fragments)
   stations = station.stations_of(rebuilt)
   depots = depots_of(journeys, stations.keys())
@@ -44,6 +63,11 @@ pub fn analyze(journeys: [Journey], fragments: [Fragment] = []) -> Season {
     invariant every other, _ in bikes { not _rest.has(other) }
 
     invariant every other, one in bikes { one.name == other and is_examined(one, stations, depots) }
+
+    invariant every other: Text {
+      bikes.get(other)?.history
+        == if _rest.has(other) { none } else { rebuilt.histories.get(other) }
+    }
 
     bikes[name] = bike.examine(name, history, stations, depots)
   }
@@ -66,6 +90,10 @@ pub fn analyze(journeys: [Journey], fragments: [Fragment] = []) -> Season {
     depots,
     clashes: rebuilt.clashes,
   }
+}
+
+pub spec fn Season.spans_of(self, name: Text) -> [Span] {
+  if @bikes.get(name) is some(one) { one.history.spans } else { [] }
 }
 
 fn depots_of(journeys: [Journey], places: [Text]) -> Set<Text> {

@@ -1,8 +1,33 @@
 // What the words in SPEC.md and README.md mean, for claims to use. None of this is ever run, and it
 // calls none of the code that it judges, so one slip can't change both.
 import ./bike { Bike, Outcome, Spell }
+import ./fleet { Clash }
 import ./history { Span }
 import ./journey { Journey }
+
+// How many of a bike's spans show this journey.
+pub spec fn times_shown(journey: Journey, spans: [Span]) -> Int {
+  spans.count(
+    span => span.state == :moving(journey.carrier)
+      and span.from == journey.from
+      and span.to == journey.to
+      and span.start == journey.start
+      and span.end == journey.end
+  )
+}
+
+// A record may be left out only if it's a repeat, or starts during another of the same bike's.
+pub spec fn is_real_clash(clash: Clash, journeys: [Journey]) -> Bool {
+  (journey, earlier) = (clash.journey, clash.earlier)
+  if earlier == journey { return journeys.count(one => one == journey) >= 2 }
+  journeys.has(earlier)
+    and earlier.bike == journey.bike
+    and earlier.start <= journey.start < earlier.end
+}
+
+pub spec fn is_standing_at(moment: Int, spans: [Span]) -> Bool {
+  any span in spans { span.state == :parked and span.start <= moment < span.end }
+}
 
 // A rider takes a bike from the station where one is standing. A van doesn't count, nor does a tie.
 pub spec fn passes_over(ride: Span, stay: Span) -> Bool {
