@@ -43,8 +43,6 @@ pub fn rebuild(journeys: [Journey], fragments: [Fragment] = []) -> Fleet {
         == if _rest.has(wanted.bike) { 0 } else { times_listed(wanted, by_bike) }
     }
 
-    invariant every clash in fleet.clashes { is_real_clash(clash, journeys) }
-
     prove every clash: Clash {
       if is_real_clash(clash, own) { is_real_clash(clash, journeys) }
     }
@@ -52,13 +50,10 @@ pub fn rebuild(journeys: [Journey], fragments: [Fragment] = []) -> Fleet {
     fleet.trace_bike(bike, own)
   }
 
-  for index, fragment in fragments {
+  for fragment in fragments {
     invariant every wanted: Journey {
       fleet.times_used(wanted) == journeys.count(one => one == wanted)
     }
-
-    invariant every clash in fleet.clashes { is_real_clash(clash, journeys) }
-    invariant every done in fragments[..index] { not fleet.has_standing(done) }
 
     fleet.doubt_stay(fragment)
   }

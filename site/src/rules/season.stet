@@ -120,15 +120,7 @@ pub fn Season.suspects(self, strictness: Strictness) -> List<Spell> {
   claim every spell in result { spell.evidence.is_suspect(strictness) }
 
   // Quiet hours alone never make a bike suspect: riders refused it at least three times.
-  claim every spell in result {
-    @bikes.get(spell.bike) is some(one)
-      and is_founded(spell, one, @bikes.values(), @depots)
-      and times_refused(
-        spell.bike,
-        one.history.spans[spell.first_span..spell.past_span],
-        @bikes.values(),
-      ) >= 3
-  }
+  claim every spell in result { @bears_out(spell) }
 
   // Every spell with enough points is listed, just once.
   spec spells = @bikes.values().flat_map(examined => examined.spells)
@@ -139,10 +131,26 @@ pub fn Season.suspects(self, strictness: Strictness) -> List<Spell> {
 
   var found = List<Spell>()
   for _, examined in @bikes {
+    invariant every spell in found { @bears_out(spell) }
+
+    prove every spell in examined.spells {
+      if spell.evidence.is_suspect(strictness) { @bears_out(spell) }
+    }
+
     found.append(examined.spells.filter(spell => spell.evidence.is_suspect(strictness)))
   }
 
   found.sorted_by(spell => (spell.outcome != :waiting, -spell.evidence.points()))
+}
+
+pub spec fn Season.bears_out(self, spell: Spell) -> Bool {
+  one = @bikes.get(spell.bike) else return false
+  is_founded(spell, one, @bikes.values(), @depots)
+    and times_refused(
+      one.name,
+      one.history.spans[spell.first_span..spell.past_span],
+      @bikes.values(),
+    ) >= 3
 }
 
 spec fn may_precede(one: Spell, other: Spell) -> Bool {

@@ -36,10 +36,6 @@ proof fn spells_are_founded(
   claim every spell in one.spells { is_founded(spell, one, bikes.values(), depots) }
   claim pickups_during(spans, stations) == times_passed_over(one.name, spans, bikes.values())
 
-  prove every other in bikes.values() {
-    if other.name == one.name { other.history.spans == spans }
-  }
-
   only_others_pass(one, bikes.values(), stations, 0, spans.size)
   prove every spell in one.spells { is_founded(spell, one, bikes.values(), depots) } by {
     only_others_pass(one, bikes.values(), stations, spell.first_span, spell.past_span)
@@ -66,13 +62,5 @@ proof fn only_others_pass(
 
   prove every stay in own {
     one.history.spans.count(ride => passes_over(ride, stay)) == 0
-  }
-
-  prove every stay in own {
-    pickups_beside(stay, stations) == bikes.sum(other => if other.name == one.name {
-      0
-    } else {
-      other.history.spans.count(ride => passes_over(ride, stay))
-    })
   }
 }
