@@ -130,17 +130,19 @@ fn Fleet.doubt_stay(edit self, fragment: Fragment) {
 
 data Occupant { bike: Text, span_index: Size, start: Int, end: Int }
 
+// `uses` has the times when a bike left the dock, or arrived without becoming an occupant.
+data DockLog { occupants: List<Occupant> = [], uses: List<Int> = [] }
+
 // A dock holds one bike. If a second uses it, the first must have gone without a record.
 fn Fleet.doubt_shared_docks(edit self) {
   claim only_adds_gaps(old self, self)
 
-  uses_by_dock = @uses_by_dock()
-  for dock, occupants in @occupants_by_dock() {
+  for _, log in @dock_logs() {
     invariant only_adds_gaps(old self, self)
 
-    uses = (uses_by_dock.get(dock) else panic("a stay's dock comes from a record")).sorted()
-    arrivals = occupants.map(occupant => occupant.start).sorted()
-    for occupant in occupants {
+    uses = log.uses.sorted()
+    arrivals = log.occupants.map(occupant => occupant.start).sorted()
+    for occupant in log.occupants {
       invariant only_adds_gaps(old self, self)
 
       // One bike may take a dock in the instant that another leaves it.
@@ -158,32 +160,29 @@ fn count_between(times: [Int], start: Int, end: Int) -> Int {
   times.partition_point(at => at < end) - times.partition_point(at => at < start)
 }
 
-// When any bike left each dock, or arrived at it.
-fn Fleet.uses_by_dock(self) -> Map<Place, List<Int>> {
-  var docks = Map<Place, List<Int>>()
-  for _, history in @histories {
-    for span in history.spans {
-      if span.state is not :moving(_) { continue }
-      if span.from.dock is not none { docks.get_or_insert(span.from, []).push(span.start) }
-      if span.to.dock is not none { docks.get_or_insert(span.to, []).push(span.end) }
+fn Fleet.dock_logs(self) -> Map<Place, DockLog> {
+  var logs = Map<Place, DockLog>()
+  for bike, history in @histories {
+    if history.spans.first() is some(first) { log_use(edit logs, first.from, first.start) }
+    for span_index, span in history.spans {
+      if span.state is :moving(_) { continue }
+      if span.state == :parked and span.start < span.end and span.dock() is not none {
+        dock = Place { station: span.from.station, dock: span.dock() }
+        edit log = logs.get_or_insert(dock, DockLog {})
+        log.occupants.push(Occupant { bike, span_index, start: span.start, end: span.end })
+        if span.to.dock is not none { log.uses.push(span.end) }
+      } else {
+        log_use(edit logs, span.from, span.start)
+        log_use(edit logs, span.to, span.end)
+      }
     }
   }
 
-  docks
+  logs
 }
 
-fn Fleet.occupants_by_dock(self) -> Map<Place, List<Occupant>> {
-  var docks = Map<Place, List<Occupant>>()
-  for bike, history in @histories {
-    for span_index, span in history.spans {
-      if span.state != :parked or span.start == span.end or span.dock() is none { continue }
-      dock = Place { station: span.from.station, dock: span.dock() }
-      docks.get_or_insert(dock, [])
-        .push(Occupant { bike, span_index, start: span.start, end: span.end })
-    }
-  }
-
-  docks
+fn log_use(edit logs: Map<Place, DockLog>, place: Place, at: Int) {
+  if place.dock is not none { logs.get_or_insert(place, DockLog {}).uses.push(at) }
 }
 
 // How often a record is in its bike's history, or is reported as left out.

@@ -80,9 +80,9 @@ test "each record is either drawn or reported" (sketches: List<Sketch>) {
 }
 
 test "no dock holds two bikes" (sketches: List<Sketch>) {
-  for _, occupants in rebuild(journeys_of(sketches)).occupants_by_dock() {
-    for one in occupants {
-      expect occupants.count(other => other.start <= one.start < other.end) == 1
+  for _, log in rebuild(journeys_of(sketches)).dock_logs() {
+    for one in log.occupants {
+      expect log.occupants.count(other => other.start <= one.start < other.end) == 1
     }
   }
 }
