@@ -32,6 +32,12 @@ test "a bad row is skipped with its line and a reason" {
   expect sheet.journeys.map(one => one.bike) == ["D"]
 }
 
+test "NULL is an empty cell, and not a station's name" {
+  sheet = read_sheet("a.csv", headings + "A,2026-04-01 08:00,Mill,2026-04-01 09:00,NULL")
+  expect sheet.skipped.map(row => row.reason) == ["It has no to_station."]
+  expect sheet.fragments.map(one => "{one.bike} {words.clock(one.at)}") == ["A 08:00"]
+}
+
 expect read_sheet("a.csv", "") fails Unreadable { reason: "It's empty." }
 
 expect read_sheet("a.csv", "start,end,from") fails Unreadable {

@@ -36,6 +36,12 @@ test "so do those of a season with real suspects" (seed: Int, turns: Turns) {
 
 fn expect_each_minute(season: Season, suspects: [Spell]) {
   for name, stock in stocks_of(season, suspects) {
+    // A stretch is never split in two, and names just the bikes that stood there during it.
+    for i, hollow in stock.hollows {
+      expect i == 0 or stock.hollows[i - 1].end < hollow.start
+      expect stock.bikes_during(hollow) == standing_during(hollow, name, season)
+    }
+
     for at in 0..season.end + 50 * minute by minute {
       here = season.bikes.values().filter(
         bike => bike.history.spans.any(
@@ -50,4 +56,15 @@ fn expect_each_minute(season: Season, suspects: [Spell]) {
       expect (stock.levels.last_where(level => level.at <= at)?.standing else 0) == here.size
     }
   }
+}
+
+fn standing_during(hollow: Hollow, station: Str, season: Season) -> List<Text> {
+  bikes = season.bikes.values().filter(
+    bike => bike.history.spans.any(
+      span => span.state == :parked
+        and span.from.station == station
+        and max(span.start, hollow.start) < min(span.end, hollow.end)
+    )
+  )
+  bikes.map(bike => bike.name).sorted()
 }
