@@ -46,3 +46,9 @@ test "the sample's docks round the corner are found to be unpopular" {
   expect tab.texts(css(".docks .lane-name", showing: "unpopular"))
     == ["Dock 15 unpopular", "Dock 16 unpopular"]
 }
+
+test "a gap is drawn at the station that the bike vanished from, and the one where it turned up" {
+  tab = open_harbor()
+  tab.click(each("Zoo", "Mill"))
+  expect path_of(tab, ".docks .gap") == "M110.0 0H990.0"
+}

@@ -1,5 +1,5 @@
 import test_tabs { BrowserTab, css }
-import ./harbor { click_chart, open_season, path_of }
+import ./harbor { click_chart, open_harbor, open_season, path_of }
 import ./rules/fixtures { ride, van }
 
 with test_tabs
@@ -40,4 +40,25 @@ test "in a gap, a bike is at neither station" {
   expect tab.has_text(css(".rack h2"), "Pier") and tab.count(css(".parked")) == 0
   tab.click("Zoo")
   expect tab.is_visible("No bike is known to be here.")
+}
+
+test "a bike whose dock another has used is drawn in a gap, and not as standing" {
+  tab = open_season([ride("A", "Mill", 0, "Pier/1", 100), ride("B", "Pier/1", 900, "Mill", 1000)])
+  tab.type("Find a station or a bike", "bike a")
+  tab.press("enter")
+  expect path_of(tab, ".followed .gap") == "M100.0 0H1000.0"
+    and path_of(tab, ".followed .stay") == ""
+  expect path_of(tab, ".thread .gap") == "M100.0 1.50L1000.0 1.50"
+    and path_of(tab, ".thread .stay") == ""
+  click_chart(tab, "Timeline of bike A", 0.5, 0.5)
+  expect tab.has_text(css(".whereabouts"), "last seen at Pier, dock 1. Another bike used its dock")
+  expect tab.is_visible("No bike is known to be here.")
+}
+
+test "a bike's last stay is said to be unconfirmed" {
+  tab = open_harbor()
+  click_chart(tab, "Timeline of bike A", 0.7, 0.5)
+  expect tab.has_text(css(".whereabouts"), "at Pier, though no later record confirms it")
+  click_chart(tab, "Timeline of bike A", 0.2, 0.5)
+  expect tab.has_text(css(".whereabouts"), "standing at Pier, for 7 h 22 min in all")
 }

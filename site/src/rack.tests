@@ -1,5 +1,6 @@
 import test_tabs { BrowserTab, css, wait }
-import ./harbor { click_chart, open_harbor }
+import ./harbor { click_chart, open_harbor, open_season }
+import ./rules/fixtures { ride }
 
 with test_tabs
 
@@ -56,4 +57,20 @@ test "a touch that's interrupted chooses nothing" {
   expect heading(tab) == "Pier Wed Apr 1, 08:20"
   click_chart(tab, "Timeline of all stations", 0.7, 0.1)
   expect heading(tab).starts_with("Mill")
+}
+
+test "a bike that arrives in the instant that another is taken isn't said to be passed over" {
+  tab = open_season([ride("A", "Mill", 0, "Pier", 500), ride("B", "Pier", 500, "Mill", 1000)])
+  tab.click("Pier")
+  expect tab.count(css(".parked")) == 2
+  expect tab.is_visible("A rider takes B, with no other to choose.")
+}
+
+test "a suspect isn't drawn as one before its spell began" {
+  tries = List.filled_by(4, i => ride("A", "Pier", 800 + 10 * i, "Pier", 801 + 10 * i))
+  tab = open_season(tries + [ride("A", "Pier", 0, "Mill", 10), ride("A", "Mill", 500, "Pier", 510)])
+  click_chart(tab, "Timeline of bike A", 0.3, 0.5)
+  expect tab.texts(css(".parked:not(.suspect)")) == ["A"]
+  click_chart(tab, "Timeline of bike A", 0.8, 0.5)
+  expect tab.texts(css(".parked.suspect")) == ["A"]
 }

@@ -47,6 +47,15 @@ test "the crew is sent to where a van has moved a suspect" {
     == ["A,Still out,Zoo,7,2026-04-01 00:08:00,2026-04-01 16:40:00,21,1,26"]
 }
 
+test "a suspect that went missing after a move isn't still out, and opens where it was refused" {
+  trips = harbor_trips() + [ride("E", "Zoo/7", 700, "Mill", 710)]
+  tab = open_season(trips, [van("A", "Pier", 600, "Zoo/7", 630)])
+  expect tab.texts(css(".case"))[0].starts_with("Bike A Missing 26 points Zoo, dock 7 ")
+  expect tab.texts(css(".summary li"))[0] == "0 suspects still out"
+  tab.click(css(".case"))
+  expect tab.texts(css(".rack h2")) == ["Pier Wed Apr 1, 08:20"]
+}
+
 test "the explanation gives the number of points that's in force" {
   tab = open_harbor()
   tab.type("Points needed", "Eager: 15+")
