@@ -32,28 +32,38 @@ A station *only looked stocked* while it had bikes and all were suspects. That's
 Where the brief is silent, the page decides:
 
 - A bike that arrives or leaves at the very instant of another's ride isn't passed over.
-- If a bike next leaves from a different station or dock, the whole wait is a gap. So is a stay in which another bike arrived at its dock or left from it, or in which it has a row that's incomplete. Such a row is placed by its start, or else by its end, and one with neither time is only listed.
+- If a bike next leaves from a different station or dock, the whole wait is a gap. So is a stay during which another bike used its dock, and both stays if two bikes arrive at one dock together. So too is a stay in which it has a row that's incomplete. Such a row is placed by its start, or else by its end, and one with neither time is only listed.
 - Of two records that overlap, the one that starts first is kept, and the other is listed as left out. If they were the bike's last and end in different places, it's in a gap from then on.
 - Otherwise a bike stays where it last arrived until the season ends.
+- A suspect is listed where it was last seen, even if a van took it there after it was refused.
 
 ## The rules, and what's proved
 
+The proofs run from the rows that were read to the lists of suspects and gaps. They stop short of reading a file's text, of weighing a pass, and of all that the page draws. They say nothing of a call that panics.
+
 | Rule | Proved | Only tested |
 |-|-|-|
-| A bike is never in two places | No two parts of a bike's history overlap, and a journey is refused just when it starts before the history's end | That each record goes to its own bike's history or is reported, and that the racks are drawn from those histories |
-| Unexplained moves are gaps | A history never jumps and a parked bike never moves. The wait before a journey is added as a gap just when the two places don't match | The other kinds of gap, and drawing them |
-| It's passed over only when someone takes another from the same station while it's available | Given a station's pickups, a stay's passes are exactly those strictly inside it, and only a parked bike gets any. A bike's own ride can't start inside its stay | Gathering each station's pickups, without the vans, and judging each stay by the right station |
-| Quiet hours alone never make it suspect | A stay with no pickups, a gap and a van move each add nothing to a bike's evidence. The evidence for every listed suspect has at least three passes or quick returns | That a quiet month in the middle of a season changes nobody's points |
+| A bike is never in two places | No two parts of a bike's history overlap. Each record is in its own bike's history or is reported as left out, and a history has no other journey. A record is left out only if it has a twin, or starts during another of that bike's | That one of the twins, or the earlier of two that overlap, is kept. That the racks are drawn from those histories |
+| Unexplained moves are gaps | A history never jumps and a parked bike never moves, so each change of place is a record or a gap. The wait before a journey is added as a gap just when the two places don't match. A bike is never standing at the time of one of its incomplete rows. The list of gaps has every gap, and nothing else | The gaps for a shared dock and for last records that disagree. That no stay is later turned into a gap without cause. Drawing them |
+| It's passed over only when someone takes another from the same station while it's available | A spell's passes are exactly the other bikes' rides that left the same station strictly inside that bike's stays. Vans, ties and gaps don't count, and no pass is lost between spells | The marks for passes on the timeline, and the rack's account of each rider |
+| Quiet hours alone never make it suspect | Riders passed over each listed suspect, or brought it straight back, at least three times in that spell of its own history. A stay with no pickups, a gap and a van move each add nothing to its evidence | That a quiet month in the middle of a season changes nobody's points |
 
-It's also proved that the timeline's frame stays within the bounds that it holds, and is at least five minutes long.
+These are proved too:
 
-These are only tested: the weighing of choices and docks, what counts as a quick return, where points start over, that every bike with enough points is listed, the hours that only looked stocked (against a minute-by-minute model), reading and writing files, and all that the page shows.
+- Every row that was read, whole or incomplete, reaches the analysis on the first clock in the files, and a whole one counts as the trip or van move that its file is said to hold.
+- A spell's quick returns are exactly its rides that were back at the same station within three minutes. A spell runs from one proper ride or depot to the next, and the station given for it is where its last stay or gap began.
+- The suspects are exactly the spells with enough points. Those still out come first, and then those with the most points.
+- The timeline's frame stays within the bounds that it holds, and is at least five minutes long.
+
+One thing that those proofs rest on is checked on every call, and isn't proved: only a wait is ever turned into a gap, and never a journey.
+
+These are only tested: how many points a pass is worth (it's proved only to be from 0 to 5), the docks' appeal, a suspect's dock and the time that its spell ends, when the season ends, the hours that only looked stocked (against a minute-by-minute model), reading and writing files, and all that the page shows. The histories, spells, points and suspects are compared with a plain version on random seasons that have suspects, depots and incomplete rows. That version takes the docks' appeal from the real one.
 
 The method has been checked against simulated seasons whose breakdowns are known, and not against a real fleet. The simulated riders choose much as the method supposes. It can miss a broken bike that stands in an unpopular dock or is in a gap. It can accuse a sound one that was locked out, was removed with no record, or is of a kind that riders like less. A season of 300,000 trips took under four seconds to load, during which the page doesn't respond.
 
 ## The code
 
-In site/src, rules/ has the analysis and most of the claims, chart/ turns it into shapes, files/ reads and writes CSV, and sample/ simulates the town. study.stet and focus.stet hold the state, and views/ draws it.
+In site/src, rules/ has the analysis and most of the claims, with the claims' words defined in terms.stet and the plain version in model.tests. chart/ turns it into shapes, files/ reads and writes CSV, and sample/ simulates the town. study.stet and focus.stet hold the state, and views/ draws it.
 
 The page uses Stet's look, data_table, gestures, uploads, icons, dialog, tabs, tooltips and combobox. It leaves these parts:
 

@@ -6,8 +6,8 @@ import ./history { Span }
 import ./journey { Fragment, Journey }
 import ./station { Station, pickups_beside }
 import ./terms {
-  is_founded, is_real_clash, is_spell_of, is_standing_at, times_shown, is_straight_back,
-  passes_over, rides_at, times_passed_over, times_refused,
+  is_founded, is_real_clash, is_spell_of, is_standing_at, is_straight_back, passes_over, rides_at,
+  times_passed_over, times_refused, times_shown,
 }
 
 part proofs/season
