@@ -57,7 +57,7 @@ These are proved too:
 
 One thing that those proofs rest on is checked on every call, and isn't proved: only a wait is ever turned into a gap, and never a journey.
 
-These are only tested: how many points a pass is worth (it's proved only to be from 0 to 5), the docks' appeal, a suspect's dock and the time that its spell ends, when the season ends, the hours that only looked stocked (against a minute-by-minute model), reading and writing files, and all that the page shows. The histories, spells, points and suspects are compared with a plain version on random seasons that have suspects, depots and incomplete rows. That version takes the docks' appeal from the real one.
+These are only tested: how many points a pass is worth (it's proved only that a spell's passes average from 0 to 5), the docks' appeal, a suspect's dock and the time that its spell ends, when the season ends, the hours that only looked stocked (against a minute-by-minute model), reading and writing files, and all that the page shows. The histories, spells, points and suspects are compared with a plain version on random seasons that have suspects, depots and incomplete rows. That version takes the docks' appeal from the real one.
 
 The method has been checked against simulated seasons whose breakdowns are known, and not against a real fleet. The simulated riders choose much as the method supposes. It can miss a broken bike that stands in an unpopular dock or is in a gap. It can accuse a sound one that was locked out, was removed with no record, or is of a kind that riders like less. A season of 300,000 trips took under four seconds to load, during which the page doesn't respond.
 
