@@ -133,3 +133,21 @@ fn delayed(at: Int, cut: Int) -> Int {
 fn cases(season: Season) -> List<(Text, evidence.Evidence)> {
   season.suspects(:eager).map(spell => (spell.bike, spell.evidence))
 }
+
+// Twenty other bikes are taken from Pier, at these minutes, and A is left.
+fn last_of_21(minute_of: fn(Int) -> Int, were_seen_arriving: Bool) -> Season {
+  arrivals = List.filled_by(20, i => ride("N{i}", "Mill", 0, "Pier", 5))
+  rides = List.filled_by(20, i => ride("N{i}", "Pier", minute_of(i), "Mill", 60))
+  after_arrival(if were_seen_arriving { arrivals + rides } else { rides })
+}
+
+// One of them has to be the last, which is log2(21) points.
+expect points(last_of_21(i => 10 + i, true)) == [4]
+
+test "the last of 21 bikes isn't suspect, if nothing says how the others got there" {
+  expect last_of_21(i => 10 + i, false).suspects(:eager).is_empty()
+}
+
+test "nor if the others were all taken in one minute" {
+  expect last_of_21(_ => 10, true).suspects(:eager).is_empty()
+}
