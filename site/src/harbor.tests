@@ -8,8 +8,9 @@ import ./rules/journey { Journey }
 import ./sample/town { opening }
 import ./words
 
-// A stands at Pier from minute 8. It loses to B 21 times, and is brought straight back once. B
-// leaves for good at 500. C gets from Zoo to Mill with no record.
+// A stands at Pier from minute 8. It loses to B 21 times, and is brought straight back once. The
+// first of those is B's first record, and so is worth no points. B leaves for good at 500. C gets
+// from Zoo to Mill with no record.
 pub fn harbor_trips() -> List<Journey> {
   shuttle("B", "Pier", 10, 20) + [
     ride("A", "Mill", 0, "Pier", 8),

@@ -66,7 +66,7 @@ test "a file's rows count as what it's said to hold, whatever its name" {
   choose_file(tab, "crew.csv", csv_of([ride("A", "Pier", 600, "Shop", 630)]))
   tab.type("What crew.csv holds", "Van moves")
   show_season(tab)
-  expect tab.texts(css(".case-title")) == ["Bike A Collected 26 points"]
+  expect tab.texts(css(".case-title")) == ["Bike A Collected 25 points"]
 }
 
 test "the sample's files load as the same season" {

@@ -60,10 +60,28 @@ test "a touch that's interrupted chooses nothing" {
 }
 
 test "a bike that arrives in the instant that another is taken isn't said to be passed over" {
-  tab = open_season([ride("A", "Mill", 0, "Pier", 500), ride("B", "Pier", 500, "Mill", 1000)])
+  tab = open_season([
+    ride("A", "Mill", 0, "Pier", 500), ride("B", "Mill", 0, "Pier", 5),
+    ride("B", "Pier", 500, "Mill", 1000),
+  ])
   tab.click("Pier")
   expect tab.count(css(".parked")) == 2
   expect tab.is_visible("A rider takes B, with no other to choose.")
+}
+
+test "one that leaves in that instant was a choice, though it isn't passed over" {
+  arrivals = ["A", "B", "C"].map(bike => ride(bike, "Mill", 0, "Pier", 5))
+  tab = open_season(arrivals + ["A", "B"].map(bike => ride(bike, "Pier", 500, "Mill", 1000)))
+  tab.click("Pier")
+  expect tab.texts(css(".parked")) == ["A 33%", "B 33%", "C 33%"]
+  expect tab.has_text(css(".caption"), "A rider takes A and passes over 1 other.")
+}
+
+test "no chances are given when the bike that's taken wasn't known to be there" {
+  tab = open_season([ride("A", "Mill", 0, "Pier", 5), ride("B", "Pier", 500, "Mill", 1000)])
+  tab.click("Pier")
+  expect tab.texts(css(".parked")) == ["A", "B"]
+  expect tab.has_text(css(".caption"), "takes B, which wasn't known to be standing here.")
 }
 
 test "a suspect isn't drawn as one before its spell began" {

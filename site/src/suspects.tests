@@ -11,7 +11,7 @@ with test_tabs
 test "a suspect is listed with the case against it" {
   tab = open_harbor()
   expect tab.texts(css(".case"))
-    == ["Bike A Still out 26 points Pier · since Apr 1 Passed over 21 times 1 quick return"]
+    == ["Bike A Still out 25 points Pier · since Apr 1 Passed over 21 times 1 quick return"]
 }
 
 test "asking for more evidence clears the bike, and the hours that rested on it" {
@@ -25,7 +25,7 @@ test "a bike that's still out comes before a worse one that was collected" {
   trips = harbor_trips() + shuttle("F", "Dam", 10, 30) + [ride("E", "Zoo", 0, "Dam", 5)]
   tab = open_season(trips, [van("E", "Dam", 605, "Shop", 620)])
   expect tab.texts(css(".case-title"))
-    == ["Bike A Still out 26 points", "Bike E Collected 30 points"]
+    == ["Bike A Still out 25 points", "Bike E Collected 29 points"]
   expect tab.texts(css(".summary b"))[0] == "1"
   tab.click(css(".case", showing: "Bike E"))
   expect tab.texts(css(".case[aria-current=true] b")) == ["Bike E"]
@@ -36,7 +36,7 @@ test "the crew's list says where each suspect is" {
   tab = open_harbor()
   tab.click("Download for the crew")
   expect tab.downloads()[0].text().lines()[1..]
-    == ["A,Still out,Pier,,2026-04-01 00:08:00,2026-04-01 16:40:00,21,1,26"]
+    == ["A,Still out,Pier,,2026-04-01 00:08:00,2026-04-01 16:40:00,21,1,25"]
 }
 
 test "the crew is sent to where a van has moved a suspect" {
@@ -44,13 +44,13 @@ test "the crew is sent to where a van has moved a suspect" {
   expect tab.has_text(css(".case"), "Zoo, dock 7 · since Apr 1")
   tab.click("Download for the crew")
   expect tab.downloads()[0].text().lines()[1..]
-    == ["A,Still out,Zoo,7,2026-04-01 00:08:00,2026-04-01 16:40:00,21,1,26"]
+    == ["A,Still out,Zoo,7,2026-04-01 00:08:00,2026-04-01 16:40:00,21,1,25"]
 }
 
 test "a suspect that went missing after a move isn't still out, and opens where it was refused" {
   trips = harbor_trips() + [ride("E", "Zoo/7", 700, "Mill", 710)]
   tab = open_season(trips, [van("A", "Pier", 600, "Zoo/7", 630)])
-  expect tab.texts(css(".case"))[0].starts_with("Bike A Missing 26 points Zoo, dock 7 ")
+  expect tab.texts(css(".case"))[0].starts_with("Bike A Missing 25 points Zoo, dock 7 ")
   expect tab.texts(css(".summary li"))[0] == "0 suspects still out"
   tab.click(css(".case"))
   expect tab.texts(css(".rack h2")) == ["Pier Wed Apr 1, 08:20"]
@@ -68,13 +68,13 @@ test "the explanation gives the number of points that's in force" {
 test "a suspect's bar is split between its passes and its quick returns" {
   tab = open_harbor()
   whole = tab.bounding_box(css(".weight")).width
-  expect (tab.bounding_box(css(".weight .by-passes")).width / whole).is_near(21.0 / 26.0, 0.01)
-  expect (tab.bounding_box(css(".weight .by-returns")).width / whole).is_near(5.0 / 26.0, 0.01)
+  expect (tab.bounding_box(css(".weight .by-passes")).width / whole).is_near(20.0 / 25.0, 0.01)
+  expect (tab.bounding_box(css(".weight .by-returns")).width / whole).is_near(5.0 / 25.0, 0.01)
 }
 
 test "a bike that's ridden again is drawn as a suspect only until its last refusal" {
   tab = open_season(harbor_trips() + [ride("A", "Pier", 800, "Mill", 810)])
-  expect tab.texts(css(".case-title")) == ["Bike A Ridden again 26 points"]
+  expect tab.texts(css(".case-title")) == ["Bike A Ridden again 25 points"]
   expect path_of(tab, ".followed .suspect-stay") == "M8.0 0H450.0M452.0 0H500.0"
   expect path_of(tab, "[data-station=Pier] .doubtful").ends_with("V1.0H500.0V0.0H800.0V0Z")
   click_chart(tab, "Timeline of all stations", 0.7, 0.5)

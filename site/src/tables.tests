@@ -21,7 +21,7 @@ test "the hours that only looked stocked are listed longest first, and lead to t
 
 test "every bike has its rides, passes, quick returns, gaps and points" {
   tab = open_harbor()
-  expect rows(tab, "All bikes") == ["A 2 21 1 0 26", "B 21 2 0 0 1", "C 2 0 0 1 0", "D 0 0 0 0 0"]
+  expect rows(tab, "All bikes") == ["A 2 21 1 0 25", "B 21 2 0 0 1", "C 2 0 0 1 0", "D 0 0 0 0 0"]
   tab.click(css("tbody button", text: "D"))
   expect tab.texts(css(".followed b")) == ["Bike D"]
 }

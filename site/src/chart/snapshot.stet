@@ -1,11 +1,11 @@
 // What someone standing at a station would have seen at one moment.
-import ../rules/station { Station, Stay }
+import ../rules/station { Station }
 import ./berths { Layout }
 
-// While a rider chooses, each bike has a chance of being taken.
-pub type Fate = standing | passed_over(chance: F64) | taken(chance: F64)
+pub type Fate = standing | passed_over | taken
 
-pub data Sighting { bike: Text, fate: Fate }
+// While a rider chooses, each of the choices has a chance of being taken, if they're known.
+pub data Sighting { bike: Text, fate: Fate = :standing, chance: F64? = none }
 
 pub data Slot { dock: Text? = none, is_unpopular: Bool = false, sighting: Sighting? }
 
@@ -13,32 +13,35 @@ pub fn slots_at(station: Station, layout: Layout, at: Int, pickup: Int?) -> List
   var slots = layout.berths.map(berth => Slot {
     dock: berth.name,
     is_unpopular: berth.is_unpopular(),
-    sighting: berth.stay_at(at)
-      .map(stay => Sighting { bike: stay.bike, fate: fate_of(stay, station, pickup) }),
+    sighting: berth.stay_at(at).map(stay => Sighting { bike: stay.bike }),
   })
 
   position = pickup else return slots
   taken = station.pickups.all[position]
 
-  // A ride can be recorded as taking no time, and then the bike is already standing here again.
-  for edit slot in slots {
-    if slot.sighting?.bike == taken.bike { slot.sighting = none }
+  // The choices are the bikes that were there a second ago, though some may be leaving now.
+  for index, berth in layout.berths {
+    stay = berth.stay_at(at - 1) else continue
+    if stay.bike == taken.bike { continue }
+    fate: Fate = if stay.passes.has(position) { :passed_over } else { :standing }
+    chance = station.chance(stay.dock, position)
+    put(edit slots, index, Sighting { bike: stay.bike, fate, chance })
   }
 
-  sighting = Sighting { bike: taken.bike, fate: :taken(station.chance(taken.dock, position)) }
-  if layout.berth_of(taken) is some(berth) and slots[berth].sighting is none {
-    slots[berth].sighting = sighting
-  } else {
-    slots.push(Slot { sighting })
-  }
-
+  chance = station.chance(taken.dock, position)
+  put(edit slots, layout.berth_of(taken), Sighting { bike: taken.bike, fate: :taken, chance })
   slots
 }
 
-fn fate_of(stay: Stay, station: Station, pickup: Int?) -> Fate {
-  if pickup is some(position) and stay.passes.has(position) {
-    return :passed_over(station.chance(stay.dock, position))
+// A bike is drawn once, even if its ride took no time and it's already standing here again.
+fn put(edit slots: List<Slot>, berth: Int?, sighting: Sighting) {
+  for edit slot in slots {
+    if slot.sighting?.bike == sighting.bike { slot.sighting = none }
   }
 
-  :standing
+  if berth is some(index) and slots[index].sighting is none {
+    slots[index].sighting = sighting
+  } else {
+    slots.push(Slot { sighting })
+  }
 }

@@ -29,15 +29,20 @@ fn expect_each_bike_once(season: Season, at: Int) {
   }
 }
 
-test "the chances that a rider is shown add up to one" (sketches: List<Sketch>) {
+test "the chances that a rider is shown add up to one, if the choices are known" (
+  sketches: List<Sketch>,
+) {
   for _, station in analyze(journeys_of(sketches)).stations {
     for position, pickup in station.pickups.all {
-      var total = 0.0
-      for slot in slots_at(station, layout_of(station), pickup.at, position) {
-        if slot.sighting?.fate is some(:passed_over(chance) | :taken(chance)) { total += chance }
+      shown =
+        slots_at(station, layout_of(station), pickup.at, position).filter_map(slot => slot.sighting)
+      expect shown.all(one => shown.count(other => other.bike == one.bike) == 1)
+      chances = shown.filter_map(one => one.chance)
+      if pickup.stay is some(stay) and station.stays[stay].start < pickup.at {
+        expect chances.sum().is_near(1.0, 1e-9)
+      } else {
+        expect chances.is_empty()
       }
-
-      expect total.is_near(1.0, 1e-9)
     }
   }
 }
@@ -50,5 +55,5 @@ test "a bike that's back in the same instant is drawn once" {
   ])
   pier = season.stations.get("Pier") else panic("Pier is a station")
   drawn = slots_at(pier, layout_of(pier), 9 * minute, 0).filter_map(slot => slot.sighting)
-  expect drawn == [Sighting { bike: "A", fate: :taken(1.0) }]
+  expect drawn == [Sighting { bike: "A", fate: :taken, chance: 1.0 }]
 }

@@ -2,6 +2,7 @@
 //
 // The model is that a rider picks among the bikes there in proportion to their docks' appeal. Each
 // round raises the appeal of a dock that was chosen more often than expected, and lowers the rest.
+import ./pickups { Run }
 import ./station { Station }
 
 const rounds = 8
@@ -21,26 +22,31 @@ pub fn learn(edit station: Station) {
   }
 }
 
-fn offers(station: Station) -> List<F64> {
-  var totals = station.pickups.all.map(pickup => station.docks[pickup.dock].appeal)
+fn offers(station: Station) -> List<F64?> {
+  var totals = List.filled(station.pickups.all.size, 0.0)
   for stay in station.stays {
     appeal = station.docks[stay.dock].appeal
-    for pickup in stay.passes.first..stay.passes.past { totals[pickup] += appeal }
+    for pickup in stay.choosers.first..stay.choosers.past { totals[pickup] += appeal }
   }
 
-  totals
+  List.filled_by(totals.size, position => {
+    own_stay = station.stays[try station.pickups.all[position].stay]
+    if own_stay.choosers.has(position) { some(totals[position]) } else { none }
+  })
 }
 
 fn improve(edit station: Station) {
   var taken = List.filled(station.docks.size, 0.0)
   var expected = List.filled(station.docks.size, 0.0)
   for position, pickup in station.pickups.all {
-    taken[pickup.dock] += 1.0
-    expected[pickup.dock] += station.chance(pickup.dock, position)
+    if station.offers[position] is not none { taken[pickup.dock] += 1.0 }
   }
 
   for stay in station.stays {
-    expected[stay.dock] += min(station.chances_missed(stay), most_blame_for_one_stay)
+    missed = station.expected_takers(stay.dock, stay.passes)
+    as_it_left = Run { first: stay.passes.past, past: stay.choosers.past }
+    expected[stay.dock] += min(missed, most_blame_for_one_stay)
+    expected[stay.dock] += station.expected_takers(stay.dock, as_it_left)
   }
 
   var total = 0.0

@@ -17,7 +17,7 @@ test "with no docks recorded, each of the choices has an equal chance" {
   station = pier(
     List.filled_by(idle, i => ride("I{i}", "Mill", 0, "Pier", 5)) + shuttle("B", "Pier", 10, 4)
   )
-  expect station.chance(0, 2).is_near(1.0 / F64(idle + 1), 1e-9)
+  expect station.chance(0, 2) is some(chance) and chance.is_near(1.0 / F64(idle + 1), 1e-9)
 }
 
 test "a dock that's chosen a fifth as often as another gets about a fifth of its appeal" {

@@ -60,7 +60,7 @@ pub fn Evidence.observe(edit self, span: Span, station: Station) {
   run = station.pickups.passing(span.start, span.end)
   for pickup in run.first..run.past {
     @passes += 1
-    @pass_surprise += surprise(station.chance(dock, pickup))
+    if station.chance(dock, pickup) is some(chance) { @pass_surprise += surprise(chance) }
   }
 }
 

@@ -118,14 +118,20 @@ fn appeal_at(season: Season, place: Place) -> F64 {
 // In thousandths of a point. The ride at `index` of `rider` passes over `stay`.
 fn surprise_of(stay: Span, rider: [Span], index: Int, all: [Span], season: Season) -> Int {
   ride = rider[index]
-  was_standing = index > 0 and rider[index - 1].state == :parked
-  var offered = appeal_at(season, if was_standing { place_of(rider[index - 1]) } else { ride.from })
+  if index == 0 or not is_a_choice(ride, rider[index - 1]) { return 0 }
+  var offered = 0.0
   for other in all {
-    if passes_over(ride, other) { offered += appeal_at(season, place_of(other)) }
+    if is_a_choice(ride, other) { offered += appeal_at(season, place_of(other)) }
   }
 
   chance = appeal_at(season, place_of(stay)) / offered
   min((-1000.0 * (1.0 - chance).log2()).round(), 5000.0).to_int() else panic("it's a number")
+}
+
+fn is_a_choice(ride: Span, stay: Span) -> Bool {
+  stay.state == :parked
+    and ride.from.station == stay.from.station
+    and stay.start < ride.start <= stay.end
 }
 
 fn passes_over(ride: Span, stay: Span) -> Bool {

@@ -37,3 +37,13 @@ pub fn Pickups.passing(self, start: Int, end: Int) -> Run {
   past = @all.partition_point(pickup => pickup.at < end)
   Run { first, past: max(first, past) }
 }
+
+// The riders who could have chosen a bike that stood here from `start` to `end`: those who passed
+// it over, and then those who came in the instant that it left.
+pub fn Pickups.choosing(self, start: Int, end: Int) -> Run {
+  claim every i in 0..@all.size { result.has(i) == (start < @all[i].at <= end) }
+
+  first = @all.partition_point(pickup => pickup.at <= start)
+  past = @all.partition_point(pickup => pickup.at <= end)
+  Run { first, past: max(first, past) }
+}

@@ -3,9 +3,9 @@ import ./drawn { Turns, draw_season }
 import ./fixtures { Sketch, journeys_of, place, ride, shuttle, van }
 import ./journey { day, minute }
 
-// Bike A arrives at Pier at minute 5, and then these happen.
+// Bikes A and B arrive at Pier at minute 5, and then these happen.
 fn after_arrival(journeys: List<Journey>) -> Season {
-  analyze(journeys + [ride("A", "Mill", 0, "Pier", 5)])
+  analyze(journeys + [ride("A", "Mill", 0, "Pier", 5), ride("B", "Mill", 0, "Pier", 5)])
 }
 
 fn points(season: Season) -> List<Int> {
@@ -138,7 +138,9 @@ fn cases(season: Season) -> List<(Text, evidence.Evidence)> {
 fn last_of_21(minute_of: fn(Int) -> Int, were_seen_arriving: Bool) -> Season {
   arrivals = List.filled_by(20, i => ride("N{i}", "Mill", 0, "Pier", 5))
   rides = List.filled_by(20, i => ride("N{i}", "Pier", minute_of(i), "Mill", 60))
-  after_arrival(if were_seen_arriving { arrivals + rides } else { rides })
+  analyze(
+    [ride("A", "Mill", 0, "Pier", 5)] + rides + if were_seen_arriving { arrivals } else { [] }
+  )
 }
 
 // One of them has to be the last, which is log2(21) points.

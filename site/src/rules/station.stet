@@ -6,7 +6,14 @@ import ./history { History, Span }
 import ./pickups { Pickup, Pickups, Run }
 import ./terms { passes_over }
 
-pub data Stay { bike: Text, dock: Size, start: Int, end: Int, passes: Run = Run {} }
+pub data Stay {
+  bike: Text,
+  dock: Size,
+  start: Int,
+  end: Int,
+  passes: Run = Run {},
+  choosers: Run = Run {},
+}
 
 // One dock with no name stands for all those that the records leave out. `appeal` is how
 // readily riders take a bike from it, where the station's average dock has 1.
@@ -17,8 +24,10 @@ pub data Station {
   docks: List<Dock>,
   stays: List<Stay>,
   pickups: Pickups,
-  // For each pickup, the total appeal of the bikes there were to choose from.
-  offers: List<F64> = [],
+  // For each pickup, the total appeal of the bikes there were to choose from. It's none if the bike
+  // that was taken wasn't known to be among them, since any number of others may have been there
+  // too.
+  offers: List<F64?> = [],
 }
 
 pub fn Station.dock_position(self, name: Text?) -> Size {
@@ -26,12 +35,17 @@ pub fn Station.dock_position(self, name: Text?) -> Size {
 }
 
 // The chance that the rider of a pickup would take a sound bike from this dock.
-pub fn Station.chance(self, dock: Int, pickup: Int) -> F64 { @docks[dock].appeal / @offers[pickup] }
+pub fn Station.chance(self, dock: Int, pickup: Int) -> F64? {
+  @docks[dock].appeal / (try @offers[pickup])
+}
 
-// How many of the riders who passed over a stay would be expected to take a sound bike there.
-pub fn Station.chances_missed(self, stay: Stay) -> F64 {
+// How many of these riders would be expected to take a sound bike from this dock.
+pub fn Station.expected_takers(self, dock: Int, riders: Run) -> F64 {
   var total = 0.0
-  for pickup in stay.passes.first..stay.passes.past { total += @chance(stay.dock, pickup) }
+  for pickup in riders.first..riders.past {
+    if @chance(dock, pickup) is some(chance) { total += chance }
+  }
+
   total
 }
 
@@ -109,7 +123,12 @@ fn StationDraft.finish(self, name: Str) -> Station {
   }
 
   pickups = Pickups(@pickups)
-  stays = @stays.map(stay => Stay { ..stay, passes: pickups.passing(stay.start, stay.end) })
+  stays = @stays.map(stay => Stay {
+    ..stay,
+    passes: pickups.passing(stay.start, stay.end),
+    choosers: pickups.choosing(stay.start, stay.end),
+  })
+
   var station = Station { name, docks: @docks, stays, pickups }
   appeal.learn(edit station)
   station

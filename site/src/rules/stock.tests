@@ -4,7 +4,7 @@ import ./journey { Journey, minute }
 import ./season { analyze }
 
 fn stock_at_pier(journeys: List<Journey>) -> Stock {
-  season = analyze(journeys + [ride("A", "Mill", 0, "Pier", 5)])
+  season = analyze(journeys + [ride("A", "Mill", 0, "Pier", 5), ride("B", "Mill", 0, "Pier", 5)])
   stocks_of(season, season.suspects(:balanced)).get("Pier") else panic("Pier is a station")
 }
 
@@ -12,8 +12,8 @@ test "a station only looks stocked while its one good bike is out" {
   stock = stock_at_pier(shuttle("B", "Pier", 10, 20) + [van("A", "Pier", 395, "Shop", 500)])
   minutes = stock.hollows.map(hollow => (hollow.start / minute, hollow.end / minute))
   expect minutes.size == 20
-  expect [minutes[0], minutes[1], minutes[19]] == [(5, 20), (30, 40), (390, 395)]
-  expect stock.hollow_time() == 200 * minute
+  expect [minutes[0], minutes[1], minutes[19]] == [(10, 20), (30, 40), (390, 395)]
+  expect stock.hollow_time() == 195 * minute
   expect stock.bikes_during(stock.hollows[0]) == ["A"]
 }
 

@@ -33,7 +33,8 @@ view Steps() {
   <p>
     <b>"Each pass is weighed. "</b>
     "One point is as unlucky as losing a coin toss. So losing to the only other bike is 1 point, "
-    "and being one of ten is 0.15. It's less in a dock that riders seldom choose."
+    "and being one of ten is 0.15. It's less in a dock that riders seldom choose, and "
+    "nothing if the bike that was taken wasn't known to be there."
   </p>
   <p>
     <b>"It's brought straight back. "</b>

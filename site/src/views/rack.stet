@@ -1,6 +1,6 @@
 // The chosen station at the chosen moment, with buttons to step from one rider to the next.
 import icons { Icon }
-import ../chart/snapshot { Fate, Sighting, Slot, slots_at }
+import ../chart/snapshot { Sighting, Slot, slots_at }
 import ../focus
 import ../study
 import ../words
@@ -80,26 +80,21 @@ view Parked(sighting: Sighting) {
   <button
     class="plain parked"
     class.suspect={@is_suspect}
-    class.taken={sighting.fate is :taken(_)}
+    class.taken={sighting.fate == :taken}
     aria-label="Follow bike {sighting.bike}{if @is_suspect { ", a suspect" } else { "" }}"
     aria-current={focus.bike_name == sighting.bike}
     on.click={focus.choose_bike(sighting.bike)}
   >
     <b>{sighting.bike}</b>
-    <small>{chance_text(sighting.fate)}</small>
-    <Bicycle is_flat={@is_suspect} has_rider={sighting.fate is :taken(_)}/>
+    <small>
+      if sighting.chance is some(chance) { "{(chance * 100.0).to_fixed(0)}%" }
+    </small>
+    <Bicycle is_flat={@is_suspect} has_rider={sighting.fate == :taken}/>
   </button>
 }
 
-fn chance_text(fate: Fate) -> Text {
-  match fate {
-    :standing => ""
-    :passed_over(chance) | :taken(chance) => "{(chance * 100.0).to_fixed(0)}%"
-  }
-}
-
 fn caption(sightings: [Sighting], only_looks_stocked: Bool) -> Text {
-  taken = sightings.first_where(one => one.fate is :taken(_)) else {
+  taken = sightings.first_where(one => one.fate == :taken) else {
     if sightings.is_empty() { return "No bike is known to be here." }
     count = sightings.size.with_noun("bike stands", "bikes stand")
     return if only_looks_stocked {
@@ -109,11 +104,16 @@ fn caption(sightings: [Sighting], only_looks_stocked: Bool) -> Text {
     }
   }
 
-  passed = sightings.count(one => one.fate is :passed_over(_))
-  if passed == 0 {
+  if taken.chance is none {
+    return "A rider takes {taken.bike}, which wasn't known to be standing here. "
+      + "So nobody knows how many choices there were, and no bike gets points."
+  }
+
+  if sightings.count(one => one.chance is not none) == 1 {
     return "A rider takes {taken.bike}, with no other to choose."
   }
 
+  passed = sightings.count(one => one.fate == :passed_over)
   "A rider takes {taken.bike} and passes over {passed.with_noun("other", "others")}. "
     + "The percentages are each bike's chance of being picked, if all were sound."
 }
