@@ -153,3 +153,14 @@ test "the last of 21 bikes isn't suspect, if nothing says how the others got the
 test "nor if the others were all taken in one minute" {
   expect last_of_21(_ => 10, true).suspects(:eager).is_empty()
 }
+
+// The docks' clocks differ a little, so A's next ride seems to start before it has arrived.
+test "a bike isn't passed over during a ride of its own that was left out" {
+  away = [ride("A", "Pier", 4, "Pier", 600), ride("A", "Pier", 700, "Mill", 710)]
+  expect points(after_arrival(shuttle("B", "Pier", 10, 25) + away)).is_empty()
+}
+
+test "nor after one that never ended" {
+  journeys = [ride("A", "Mill", 0, "Pier", 5)] + shuttle("B", "Pier", 10, 25)
+  expect points(analyze(journeys, [Fragment { bike: "A", at: 5 * minute - 2 }])).is_empty()
+}
