@@ -7,7 +7,7 @@ import ./journey { Fragment, Journey }
 import ./station { Station, pickups_beside }
 import ./terms {
   is_founded, is_real_clash, is_spell_of, is_standing_at, is_straight_back, passes_over, rides_at,
-  times_passed_over, times_refused, times_shown,
+  stands_after, stands_during, times_passed_over, times_refused, times_shown,
 }
 
 part proofs/season
@@ -43,9 +43,11 @@ pub fn analyze(journeys: [Journey], fragments: [Fragment] = []) -> Season {
 
   claim every clash in result.clashes { is_real_clash(clash, journeys) }
 
-  // A bike is never standing at the time of one of its incomplete rows.
+  // A bike is never standing while a row says that it's away, even one that was left out.
+  claim every journey in journeys { not stands_during(journey, result.spans_of(journey.bike)) }
   claim every fragment in fragments {
     not is_standing_at(fragment.at, result.spans_of(fragment.bike))
+      and not stands_after(fragment.at, result.spans_of(fragment.bike))
   }
 
   claim every place: Text {

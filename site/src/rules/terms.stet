@@ -29,6 +29,20 @@ pub spec fn is_standing_at(moment: Int, spans: [Span]) -> Bool {
   any span in spans { span.state == :parked and span.start <= moment < span.end }
 }
 
+// The record's last minute isn't counted, since a copy of it may have had its times rounded.
+pub spec fn stands_during(journey: Journey, spans: [Span]) -> Bool {
+  any moment: Int {
+    journey.start <= moment <= journey.end - 60 and is_standing_at(moment, spans)
+  }
+}
+
+// Whether a bike stands where a journey left it, though it set off again before that had ended.
+pub spec fn stands_after(moment: Int, spans: [Span]) -> Bool {
+  any span in spans {
+    span.state is :moving(_) and span.start < moment < span.end and is_standing_at(span.end, spans)
+  }
+}
+
 // A rider takes a bike from the station where one is standing. A van doesn't count, nor does a tie.
 pub spec fn passes_over(ride: Span, stay: Span) -> Bool {
   ride.state == :moving(:rider)
