@@ -32,8 +32,8 @@ A station *only looked stocked* while it had bikes and all were suspects. That's
 Where the brief is silent, the page decides:
 
 - A bike that arrives or leaves at the very instant of another's ride isn't passed over.
-- If a bike next leaves from a different station or dock, the whole wait is a gap. So is a stay during which another bike used its dock, and both stays if two bikes arrive at one dock together. So too is a stay in which it has a row that's incomplete. Such a row is placed by its start, or else by its end, and one with neither time is only listed.
-- Of two records that overlap, the one that starts first is kept, and the other is listed as left out. If they were the bike's last and end in different places, it's in a gap from then on.
+- If a bike next leaves from a different station or dock, the whole wait is a gap. So is a stay during which another bike used its dock, and both stays if two bikes arrive at one dock together. So too is a stay in which it has a row that's incomplete. Such a row is placed by its start, or else by its end, and one with neither time is only listed. If it falls in the middle of a journey, the stay after that is the gap.
+- Of two records that overlap, the one that starts first is kept, and the other is listed as left out. A stay is a gap if the one that's left out has the bike away for any of it, not counting that record's last minute. If they were the bike's last and end in different places, it's in a gap from then on.
 - Otherwise a bike stays where it last arrived until the season ends.
 - A suspect is listed where it was last seen, even if a van took it there after it was refused.
 
@@ -44,7 +44,7 @@ The proofs run from the rows that were read to the lists of suspects and gaps. T
 | Rule | Proved | Only tested |
 |-|-|-|
 | A bike is never in two places | No two parts of a bike's history overlap. Each record is in its own bike's history or is reported as left out, and a history has no other journey. A record is left out only if it has a twin, or starts during another of that bike's | That one of the twins, or the earlier of two that overlap, is kept. That the racks are drawn from those histories |
-| Unexplained moves are gaps | A history never jumps and a parked bike never moves, so each change of place is a record or a gap. The wait before a journey is added as a gap just when the two places don't match. A bike is never standing at the time of one of its incomplete rows. The list of gaps has every gap, and nothing else | The gaps for a shared dock and for last records that disagree. That no stay is later turned into a gap without cause. Drawing them |
+| Unexplained moves are gaps | A history never jumps and a parked bike never moves, so each change of place is a record or a gap. The wait before a journey is added as a gap just when the two places don't match. A bike is never standing during one of its records, even one that was left out, apart from that record's last minute. Nor is it standing at the time of one of its incomplete rows, or at the end of a journey that has one in the middle. The list of gaps has every gap, and nothing else | The gaps for a shared dock and for last records that disagree. That no stay is later turned into a gap without cause. Drawing them |
 | It's passed over only when someone takes another from the same station while it's available | A spell's passes are exactly the other bikes' rides that left the same station strictly inside that bike's stays. Vans, ties and gaps don't count, and no pass is lost between spells | The marks for passes on the timeline, and the rack's account of each rider |
 | Quiet hours alone never make it suspect | Riders passed over each listed suspect, or brought it straight back, at least three times in that spell of its own history. A stay with no pickups, a gap and a van move each add nothing to its evidence | That a quiet month in the middle of a season changes nobody's points |
 

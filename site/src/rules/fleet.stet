@@ -1,7 +1,7 @@
 // Rebuilds every bike's history from records that may be unsorted, repeated or contradictory.
-import ./history { History, Span }
-import ./journey { Fragment, Journey, Place, day }
-import ./terms { is_real_clash, is_standing_at, times_shown }
+import ./history { Doubt, History, Span }
+import ./journey { Fragment, Journey, Place, day, minute }
+import ./terms { is_real_clash, is_standing_at, stands_after, stands_during, times_shown }
 
 // A record that was left out, because it repeats an earlier one or began before that had ended.
 pub data Clash { journey: Journey, earlier: Journey }
@@ -19,7 +19,11 @@ pub fn rebuild(journeys: [Journey], fragments: [Fragment] = []) -> Fleet {
   }
 
   claim every clash in result.clashes { is_real_clash(clash, journeys) }
-  claim every fragment in fragments { not result.has_standing(fragment) }
+  claim every clash in result.clashes {
+    not stands_during(clash.journey, result.spans_of(clash.journey.bike))
+  }
+
+  claim every fragment in fragments { result.heeds(fragment) }
 
   var by_bike = Map<Text, List<Journey>>()
   for index, journey in journeys {
@@ -50,14 +54,8 @@ pub fn rebuild(journeys: [Journey], fragments: [Fragment] = []) -> Fleet {
     fleet.trace_bike(bike, own)
   }
 
-  for fragment in fragments {
-    invariant every wanted: Journey {
-      fleet.times_used(wanted) == journeys.count(one => one == wanted)
-    }
-
-    fleet.doubt_stay(fragment)
-  }
-
+  fleet.heed_clashes()
+  fleet.heed_fragments(fragments)
   fleet.doubt_shared_docks()
   fleet
 }
@@ -117,15 +115,52 @@ fn Fleet.trace_bike(edit self, bike: Str, journeys: [Journey]) {
   @histories[bike] = history
 }
 
-// A bike that was ridden off and never docked mustn't seem to be standing where it was.
-fn Fleet.doubt_stay(edit self, fragment: Fragment) {
-  claim only_adds_gaps(old self, self) and not @has_standing(fragment)
-
-  if edit @histories.get(fragment.bike) is some(history) {
-    index = history.spans.find_where(span => span.state == :parked and span.covers(fragment.at))
-      else return
-    history.doubt(index, :unreadable)
+// A record that was left out may be the true one, so its bike isn't known to stand during it. Its
+// last minute is spared, or a copy of a file with rounded times would make a gap of every stay.
+fn Fleet.heed_clashes(edit self) {
+  claim only_adds_gaps(old self, self)
+  claim every clash in @clashes {
+    not stands_during(clash.journey, @spans_of(clash.journey.bike))
   }
+
+  for clash in copy @clashes {
+    invariant only_adds_gaps(old self, self)
+
+    @doubt_stays(clash.journey.bike, clash.journey.start, clash.journey.end - minute, :disputed)
+  }
+}
+
+// A bike that was ridden off and never docked mustn't seem to be standing where it was.
+fn Fleet.heed_fragments(edit self, fragments: [Fragment]) {
+  claim only_adds_gaps(old self, self)
+  claim every fragment in fragments { @heeds(fragment) }
+
+  for index, fragment in fragments {
+    invariant only_adds_gaps(old self, self)
+    invariant every done in fragments[..index] { @heeds(done) }
+
+    @heed_fragment(fragment)
+  }
+}
+
+fn Fleet.heed_fragment(edit self, fragment: Fragment) {
+  claim only_adds_gaps(old self, self) and @heeds(fragment)
+  claim every other: Fragment {
+    if (old self).heeds(other) { @heeds(other) }
+  }
+
+  // Docks' clocks differ, so it may seem to set off before its last journey has ended.
+  journey = @histories.get(fragment.bike)?.spans
+    .first_where(span => span.state is :moving(_) and span.start < fragment.at < span.end)
+  at = journey?.end else fragment.at
+  @doubt_stays(fragment.bike, at, at, :unreadable)
+}
+
+fn Fleet.doubt_stays(edit self, bike: Str, first: Int, last: Int, doubt: Doubt) {
+  claim only_adds_gaps(old self, self)
+  claim every moment in first..=last { not is_standing_at(moment, @spans_of(bike)) }
+
+  if edit @histories.get(bike) is some(history) { history.doubt_stays(first, last, doubt) }
 }
 
 data Occupant { bike: Text, span_index: Size, start: Int, end: Int }
@@ -196,8 +231,13 @@ pub spec fn Fleet.times_used(self, journey: Journey) -> Int {
   shown + @clashes.count(clash => clash.journey == journey)
 }
 
-pub spec fn Fleet.has_standing(self, fragment: Fragment) -> Bool {
-  @histories.get(fragment.bike) is some(history) and is_standing_at(fragment.at, history.spans)
+pub spec fn Fleet.spans_of(self, bike: Text) -> [Span] {
+  if @histories.get(bike) is some(history) { history.spans } else { [] }
+}
+
+pub spec fn Fleet.heeds(self, fragment: Fragment) -> Bool {
+  spans = @spans_of(fragment.bike)
+  not is_standing_at(fragment.at, spans) and not stands_after(fragment.at, spans)
 }
 
 spec fn times_listed(journey: Journey, by_bike: Map<Text, List<Journey>>) -> Int {
@@ -208,7 +248,9 @@ spec fn times_listed(journey: Journey, by_bike: Map<Text, List<Journey>>) -> Int
 spec fn only_adds_gaps(before: Fleet, after: Fleet) -> Bool {
   after.clashes == before.clashes
     and (every journey: Journey { after.times_used(journey) == before.times_used(journey) })
-    and every fragment: Fragment {
-      before.has_standing(fragment) or not after.has_standing(fragment)
+    and every bike: Text {
+      every span in after.spans_of(bike) {
+        span.state is :gap(_) or before.spans_of(bike).has(span)
+      }
     }
 }

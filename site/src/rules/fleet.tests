@@ -27,10 +27,27 @@ test "two records in one instant count once each, when a file is loaded twice" {
 }
 
 test "a bike whose last records disagree is in a gap, until it next leaves" {
-  clashing: List<Journey> = [ride("A", "Mill", 0, "Pier", 10), ride("A", "Mill", 5, "Zoo", 20)]
+  clashing: List<Journey> = [ride("A", "Mill", 0, "Pier", 10), ride("A", "Mill", 5, "Zoo", 10)]
   expect states(rebuild(clashing), "A") == [:moving(:rider), :gap(:disputed)]
   settled = rebuild(clashing + [ride("A", "Pier", 30, "Mill", 40)])
   expect states(settled, "A") == [:moving(:rider), :parked, :moving(:rider), :parked]
+}
+
+test "leaving again doesn't settle where it was during a record that was left out" {
+  fleet = rebuild([
+    ride("A", "Mill", 0, "Pier", 10),
+    ride("A", "Mill", 5, "Zoo", each(11, 20)),
+    ride("A", "Pier", 30, "Mill", 40),
+  ])
+  expect states(fleet, "A") == [:moving(:rider), :gap(:disputed), :moving(:rider), :parked]
+}
+
+test "a copy of a record that has lost its seconds, or its end, makes no gap" {
+  rounded = ride("A", "Mill", 0, "Pier", 10)
+  exact = Journey { ..rounded, start: rounded.start + 59, end: rounded.end + 59 }
+  later = ride("B", "Pier", 50, "Mill", 60)
+  fleet = rebuild([exact, rounded, later], [Fragment { bike: "A", at: rounded.start }])
+  expect states(fleet, "A") == [:moving(:rider), :parked]
 }
 
 test "a bike can't still be in a dock that another arrives at" {

@@ -5,7 +5,7 @@ import ./journey { Carrier, Journey, Place }
 pub table Doubt | text: Str {
   moved         | "Turned up somewhere else"
   displaced     | "Another bike used its dock"
-  disputed      | "Its last records disagree"
+  disputed      | "Its records disagree"
   unreadable    | "Its next record is incomplete"
 }
 
@@ -88,6 +88,22 @@ pub fn History.doubt(edit self, index: Size, doubt: Doubt) {
   claim @spans == (old @spans).with_item_at(index, Span { ..old @spans[index], state: :gap(doubt) })
 
   @spans[index].state = :gap(doubt)
+}
+
+// Does so for every stay that has a moment from `first` to `last`.
+pub fn History.doubt_stays(edit self, first: Int, last: Int, doubt: Doubt) {
+  claim @spans.size == (old @spans).size
+  claim every i, span in old @spans {
+    is_met = span.state == :parked and max(span.start, first) <= min(span.end - 1, last)
+    @spans[i] == if is_met { Span { ..span, state: :gap(doubt) } } else { span }
+  }
+
+  from = @spans.partition_point(span => span.end <= first)
+  past = @spans.partition_point(span => span.start <= last)
+  for index in from..past {
+    span = @spans[index]
+    if span.state == :parked and span.start < span.end and first <= last { @doubt(index, doubt) }
+  }
 }
 
 pub proof fn never_in_two_places(history: History, moment: Int, one: Size, other: Size) {

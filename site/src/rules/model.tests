@@ -27,6 +27,11 @@ fn place_of(stay: Span) -> Place {
   if stay.state == :parked and stay.from.dock is none { stay.to } else { stay.from }
 }
 
+// Whether the row starts in the middle of a journey that ends as this stay begins.
+fn set_off_early(row: Fragment, kept: [Journey], start: Int, end: Int) -> Bool {
+  start < end and kept.any(one => one.start < row.at < one.end and one.end == start)
+}
+
 // A bike's history, going by its own rows alone.
 fn own_spans(records: Drawn, bike: Str) -> List<Span> {
   last_start = records.journeys.map(one => one.start).max() else 0
@@ -45,11 +50,18 @@ fn own_spans(records: Drawn, bike: Str) -> List<Span> {
         and start <= other.start < end
         and differ(other.to, to)
     )
+    is_contradicted = records.journeys.any(
+      other => other.bike == bike and max(other.start, end) <= min(other.end - 60, found_at - 1)
+    )
+    has_incomplete_row = records.fragments.any(
+      row => row.bike == bike
+        and (end <= row.at < found_at or set_off_early(row, kept, end, found_at))
+    )
     state: State = if differ(to, found_in) {
       :gap(:moved)
-    } else if next is none and is_disputed {
+    } else if (next is none and is_disputed) or is_contradicted {
       :gap(:disputed)
-    } else if records.fragments.any(row => row.bike == bike and end <= row.at < found_at) {
+    } else if has_incomplete_row {
       :gap(:unreadable)
     } else {
       :parked
@@ -74,7 +86,11 @@ fn intrudes(other: Span, stay: Span) -> Bool {
 }
 
 fn histories_of(records: Drawn) -> Map<Text, List<Span>> {
-  own = Map.of(records.journeys, one => (one.bike, own_spans(records, one.bike)))
+  var own = Map<Text, List<Span>>()
+  for one in records.journeys {
+    if not own.has(one.bike) { own[one.bike] = own_spans(records, one.bike) }
+  }
+
   var histories = Map<Text, List<Span>>()
   for bike, spans in own {
     others = spans_of_others(own, bike)
