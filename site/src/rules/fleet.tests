@@ -26,6 +26,20 @@ test "two records in one instant count once each, when a file is loaded twice" {
   expect twice.clashes == once.map(journey => Clash { journey, earlier: journey })
 }
 
+// Files that give only minutes have such rides, and some files have the newest row first.
+test "two rides in one instant leave no gap, whichever row comes first" {
+  journeys: List<Journey> = [
+    ride("A", "Mill", 0, "Pier/3", 5), ride("A", "Pier/3", 9, "Pier/2", 9),
+    ride("A", "Pier/2", 9, "Pier/1", 9), ride("A", "Pier/1", 30, "Mill", 40),
+  ]
+  expect not states(rebuild(each(journeys, journeys.reversed())), "A").has(:gap(:moved))
+}
+
+test "a move that's listed both as a trip and as a van's is the van's, whichever file comes first" {
+  both: List<Journey> = [van("A", "Mill", 0, "Pier", 10), ride("A", "Mill", 0, "Pier", 10)]
+  expect states(rebuild(each(both, both.reversed())), "A") == [:moving(:van), :parked]
+}
+
 test "a bike whose last records disagree is in a gap, until it next leaves" {
   clashing: List<Journey> = [ride("A", "Mill", 0, "Pier", 10), ride("A", "Mill", 5, "Zoo", 10)]
   expect states(rebuild(clashing), "A") == [:moving(:rider), :gap(:disputed)]
