@@ -1,3 +1,4 @@
+import random
 import ./fixtures { Sketch, journeys_of, ride, van }
 import ./history { State }
 
@@ -24,6 +25,37 @@ test "two records in one instant count once each, when a file is loaded twice" {
   twice = rebuild(once + once)
   expect twice.histories == rebuild(once).histories
   expect twice.clashes == once.map(journey => Clash { journey, earlier: journey })
+}
+
+fn shuffled(take journeys: List<Journey>, seed: Int) -> List<Journey> {
+  var rng = random.new(seed), rows = journeys
+  rng.shuffle(edit rows)
+  rows
+}
+
+test "the order of the rows changes no history" (sketches: List<Sketch>, seed: Int) {
+  // There are only four times, so that most records are tied with another.
+  journeys =
+    journeys_of(sketches.map(one => Sketch { ..one, start: one.start % 2, length: one.length % 2 }))
+  expect rebuild(shuffled(journeys, seed)).histories == rebuild(journeys).histories
+}
+
+test "a bike whose every move is recorded has no gap, even with two moves in an instant" (
+  moves: List<Sketch>,
+  seed: Int,
+) {
+  places = each(["Pier/1", "Pier/2", "Mill/1"], ["Pier", "Mill", "Zoo"])
+  var here = places[0]
+  var journeys: List<Journey> = [ride("A", "Dam", 0, here, 1)]
+  for i, move in moves {
+    (to, at) = (places[move.to % 3], 2 + i / 2)
+    journeys.push(
+      if move.is_van { van("A", here, at, to, at) } else { ride("A", here, at, to, at) }
+    )
+    here = to
+  }
+
+  expect not states(rebuild(shuffled(journeys, seed)), "A").any(state => state is :gap(_))
 }
 
 // Files that give only minutes have such rides, and some files have the newest row first.
