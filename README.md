@@ -33,6 +33,7 @@ Where the brief is silent, the page decides:
 
 - A bike that arrives or leaves at the very instant of another's ride isn't passed over.
 - If a bike next leaves from a different station or dock, the whole wait is a gap. So is a stay during which another bike used its dock, and both stays if two bikes arrive at one dock together. So too is a stay in which it has a row that's incomplete. Such a row is placed by its start, or else by its end, and one with neither time is only listed. If it falls in the middle of a journey, the stay after that is the gap.
+- The order of the rows changes no history. Of a bike's records with the same times, the first is the one that leaves from where the last ended, then the one that stays in its dock or its station, and then a van's.
 - Of two records that overlap, the one that starts first is kept, and the other is listed as left out. A stay is a gap if the one that's left out has the bike away for any of it, not counting that record's last minute. If they were the bike's last and end in different places, it's in a gap from then on.
 - Otherwise a bike stays where it last arrived until the season ends.
 - A suspect is listed where it was last seen, even if a van took it there after it was refused.

@@ -77,11 +77,11 @@ fn Fleet.trace_bike(edit self, bike: Str, journeys: [Journey]) {
   claim every clash in @clashes { (old @clashes).has(clash) or is_real_clash(clash, journeys) }
   claim every other, _ in @histories { other == bike or (old @histories).has(other) }
 
-  in_order = journeys.sorted_by(journey => (journey.start, journey.end))
-  var history = History(), latest = 0, first_tie = 0, is_disputed = false
+  in_order = in_order_made(journeys)
+  var history = History(), latest = 0, is_disputed = false
   for index, journey in in_order {
     invariant identical(@histories, old @histories)
-    invariant 0 <= first_tie <= index and 0 <= latest
+    invariant 0 <= latest
     invariant if index == 0 {
       history.spans.is_empty() and latest == 0
     } else {
@@ -95,10 +95,7 @@ fn Fleet.trace_bike(edit self, bike: Str, journeys: [Journey]) {
           + in_order[..index].count(one => one == wanted)
     }
 
-    // A repeat sorts among the records that have the same times, but maybe not beside its twin.
-    tied = in_order[first_tie]
-    if (journey.start, journey.end) != (tied.start, tied.end) { first_tie = index }
-    if in_order[first_tie..index].has(journey) {
+    if index > 0 and in_order[index - 1] == journey {
       @clashes.push(Clash { journey, earlier: journey })
     } else if history.add(journey) {
       latest = index
@@ -113,6 +110,43 @@ fn Fleet.trace_bike(edit self, bike: Str, journeys: [Journey]) {
   history.park_until(@end)
   if is_disputed { history.doubt(history.spans.size - 1, :disputed) }
   @histories[bike] = history
+}
+
+// Sorts one bike's records by time. The order of the rows never settles a tie.
+fn in_order_made(journeys: [Journey]) -> List<Journey> {
+  claim is_permutation(result, journeys)
+  claim every later in 0..result.size {
+    every earlier in 0..later { result[earlier].start <= result[later].start }
+  }
+
+  var ordered = journeys.sorted_by(journey => (journey.start, journey.end))
+  for next in 0..ordered.size {
+    for other in next + 1..ordered.size {
+      (best, rival, previous) = (ordered[next], ordered[other], ordered[..next].last())
+      if previous == best or (rival.start, rival.end) != (best.start, best.end) { break }
+
+      // A repeat goes beside its twin.
+      if previous == rival or tie_rank(rival, previous?.to) < tie_rank(best, previous?.to) {
+        ordered.swap(next, other)
+      }
+    }
+  }
+
+  ordered
+}
+
+// First is a record that leaves from where the bike is, and takes it least far, so that the rest
+// can follow on. Then a van's, since a file of trips may list van moves too. The names settle the
+// rest.
+fn tie_rank(journey: Journey, here: Place?) -> (Bool, Bool, Bool, Bool, (Str, Str, Str, Str)) {
+  Journey { from, to, carrier, .. } = journey
+  (
+    here is some(place) and not place.matches(from),
+    not from.matches(to),
+    from.station != to.station,
+    carrier != :van,
+    (from.station, from.dock else "", to.station, to.dock else ""),
+  )
 }
 
 // A record that was left out may be the true one, so its bike isn't known to stand during it. Its

@@ -9,11 +9,26 @@ import ./journey { Fragment, Journey, Place }
 import ./season { Season, analyze }
 
 fn kept_journeys(records: Drawn, bike: Str) -> List<Journey> {
-  var kept = List<Journey>()
-  for one in records.journeys
-      .filter(one => one.bike == bike)
-      .sorted_by(one => (one.start, one.end)) {
-    if kept.all(earlier => earlier != one and earlier.end <= one.start) { kept.push(one) }
+  var kept = List<Journey>(), here: Place? = none
+  var left = records.journeys.filter(one => one.bike == bike)
+  while not left.is_empty() {
+    next = left
+      .sorted_by(
+        one => (one.from.station, one.from.dock else "", one.to.station, one.to.dock else "")
+      )
+      .sorted_by(
+        one => (
+          one.start,
+          one.end,
+          here is some(place) and differ(place, one.from),
+          differ(one.from, one.to),
+          one.from.station != one.to.station,
+          one.carrier == :rider,
+        )
+      )[0]
+    if kept.all(earlier => earlier.end <= next.start) { kept.push(next) }
+    left.retain(one => one != next)
+    here = next.to
   }
 
   kept
