@@ -21,6 +21,12 @@ test "a bike that isn't suspect is real stock" {
   expect stock_at_pier(shuttle("B", "Pier", 10, 19)).hollows.is_empty()
 }
 
+test "a log of van moves that runs on for months after the trips adds no hours" {
+  trips = shuttle("B", "Pier", 10, 20) + [ride("B", "Pier", 500, "Mill", 510)]
+  moves = [van("C", "Zoo", 86_400, "Mill", 86_410)]
+  expect stock_at_pier(trips + moves).hollow_time() == stock_at_pier(trips).hollow_time()
+}
+
 test "the hours match those from looking at each minute" (sketches: List<Sketch>) {
   season = analyze(journeys_of(sketches))
 
