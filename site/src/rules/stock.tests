@@ -40,6 +40,26 @@ test "so do those of a season with real suspects" (seed: Int, turns: Turns) {
   expect_each_minute(season, season.suspects(:eager))
 }
 
+test "the hours all fall within the trips, however far the van log runs either way" (
+  seed: Int,
+  turns: Turns,
+  days: u8,
+) {
+  journeys = draw_season(seed, turns).journeys
+  beyond = (Int(days) + 1) * 1440
+  early = journeys
+    .filter(one => one.start == 0)
+    .map(one => van(one.bike, "Shop", -beyond, "Mill", -beyond))
+  season = analyze(journeys + early + [van("Z", "Shop", 10 * beyond, "Mill", 10 * beyond)])
+  trips = journeys.filter(one => one.carrier == :rider)
+  for _, stock in stocks_of(season, season.bikes.values().flat_map(bike => bike.spells)) {
+    for hollow in stock.hollows {
+      expect trips.any(trip => trip.start <= hollow.start)
+        and trips.any(trip => hollow.end <= trip.end)
+    }
+  }
+}
+
 fn expect_each_minute(season: Season, suspects: [Spell]) {
   for name, stock in stocks_of(season, suspects) {
     // A stretch is never split in two, and names just the bikes that stood there during it.
