@@ -38,7 +38,7 @@ pub fn rebuild(journeys: [Journey], fragments: [Fragment] = []) -> Fleet {
     by_bike.get_or_insert(journey.bike, []).push(journey)
   }
 
-  (start, end) = bounds(journeys)
+  (start, end) = bounds(journeys.map(journey => (journey.start, journey.end)))
   var fleet = Fleet { start, end }
   for bike, own in by_bike {
     invariant every done, _ in fleet.histories { not _rest.has(done) }
@@ -60,12 +60,13 @@ pub fn rebuild(journeys: [Journey], fragments: [Fragment] = []) -> Fleet {
   fleet
 }
 
-// A bike that's found weeks after the records stop mustn't add those weeks to the season.
-fn bounds(journeys: [Journey]) -> (Int, Int) {
-  first = journeys.min_by(journey => journey.start) else return (0, 0)
-  last_to_leave = journeys.max_by(journey => journey.start) else return (0, 0)
-  last_to_arrive = journeys.max_by(journey => journey.end) else return (0, 0)
-  (first.start, min(last_to_arrive.end, last_to_leave.start + day))
+// The period that's covered by journeys with these starts and ends. A bike that's found weeks after
+// the records stop mustn't add those weeks to it.
+pub fn bounds(times: [(Int, Int)]) -> (Int, Int) {
+  (first_start, _) = times.min_by(((start, _)) => start) else return (0, 0)
+  (last_start, _) = times.max_by(((start, _)) => start) else return (0, 0)
+  (_, last_end) = times.max_by(((_, end)) => end) else return (0, 0)
+  (first_start, min(last_end, last_start + day))
 }
 
 fn Fleet.trace_bike(edit self, bike: Str, journeys: [Journey]) {

@@ -16,6 +16,9 @@ part proofs/season
 pub type Season {
   pub readonly start: Int,
   pub readonly end: Int,
+  // The part of it that the trips cover. A log of van moves may run longer.
+  pub readonly trips_start: Int,
+  pub readonly trips_end: Int,
   pub readonly bikes: Map<Text, Bike>,
   pub readonly stations: Map<Text, Station>,
   pub readonly depots: Set<Text>,
@@ -84,9 +87,17 @@ pub fn analyze(journeys: [Journey], fragments: [Fragment] = []) -> Season {
     spells_are_founded(one, bikes, stations, depots)
   }
 
+  (trips_start, trips_end) = fleet.bounds(journeys.filter_map(one => if one.carrier == :rider {
+    some((one.start, one.end))
+  } else {
+    none
+  }))
+
   Season {
     start: rebuilt.start,
     end: rebuilt.end,
+    trips_start,
+    trips_end,
     bikes,
     stations,
     depots,

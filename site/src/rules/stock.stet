@@ -36,7 +36,7 @@ pub fn stocks_of(season: Season, suspects: [Spell]) -> Map<Text, Stock> {
     if season.depots.has(name) { continue }
     own = stands.get(name) else List<Stand>()
     levels = levels_of(station, own)
-    stocks[name] = Stock { station: name, stands: own, levels, hollows: hollows_of(levels) }
+    stocks[name] = Stock { station: name, stands: own, levels, hollows: hollows_of(levels, season) }
   }
 
   stocks
@@ -82,14 +82,16 @@ fn levels_of(station: Station, stands: [Stand]) -> List<Level> {
   levels
 }
 
-fn hollows_of(levels: [Level]) -> List<Hollow> {
+// Before the trips begin and after they stop, nothing says which bikes came and went.
+fn hollows_of(levels: [Level], season: Season) -> List<Hollow> {
   var hollows = List<Hollow>()
   for i in 1..levels.size {
-    if not levels[i - 1].only_looks_stocked() { continue }
-    if hollows.last()?.end == levels[i - 1].at {
-      hollows[hollows.size - 1].end = levels[i].at
+    (start, end) = (max(levels[i - 1].at, season.trips_start), min(levels[i].at, season.trips_end))
+    if start >= end or not levels[i - 1].only_looks_stocked() { continue }
+    if hollows.last()?.end == start {
+      hollows[hollows.size - 1].end = end
     } else {
-      hollows.push(Hollow { start: levels[i - 1].at, end: levels[i].at })
+      hollows.push(Hollow { start, end })
     }
   }
 

@@ -31,13 +31,17 @@ test "the hours match those from looking at each minute" (sketches: List<Sketch>
   season = analyze(journeys_of(sketches))
 
   // So few rides seldom make a suspect, and so every spell is treated as one.
-  expect_each_minute(season, season.bikes.values().flat_map(bike => bike.spells))
+  expect_each_minute(
+    journeys_of(sketches),
+    season,
+    season.bikes.values().flat_map(bike => bike.spells),
+  )
 }
 
 test "so do those of a season with real suspects" (seed: Int, turns: Turns) {
   drawn = draw_season(seed, turns)
   season = analyze(drawn.journeys, drawn.fragments)
-  expect_each_minute(season, season.suspects(:eager))
+  expect_each_minute(drawn.journeys, season, season.suspects(:eager))
 }
 
 test "the hours all fall within the trips, however far the van log runs either way" (
@@ -60,7 +64,8 @@ test "the hours all fall within the trips, however far the van log runs either w
   }
 }
 
-fn expect_each_minute(season: Season, suspects: [Spell]) {
+fn expect_each_minute(journeys: [Journey], season: Season, suspects: [Spell]) {
+  trips = journeys.filter(one => one.carrier == :rider)
   for name, stock in stocks_of(season, suspects) {
     // A stretch is never split in two, and names just the bikes that stood there during it.
     for i, hollow in stock.hollows {
@@ -77,7 +82,8 @@ fn expect_each_minute(season: Season, suspects: [Spell]) {
       are_suspect = here.all(
         bike => suspects.any(spell => spell.bike == bike.name and spell.start <= at < spell.end)
       )
-      expected = if are_suspect and not here.is_empty() { 1 } else { 0 }
+      has_trips = trips.any(trip => trip.start <= at) and trips.any(trip => at < trip.end)
+      expected = if has_trips and are_suspect and not here.is_empty() { 1 } else { 0 }
       expect stock.hollows.count(hollow => hollow.start <= at < hollow.end) == expected
       expect (stock.levels.last_where(level => level.at <= at)?.standing else 0) == here.size
     }
