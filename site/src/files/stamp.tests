@@ -24,6 +24,9 @@ test "anything doubtful is refused" {
     "2026-04-01",
     "2026-02-30 08:15",
     "2026-04-01 8:15 PM",
+    "2026-04-01 8:15:00.000 PM",
+    "2026-04-01 08:15:00.0 Europe/Paris",
+    "2026-04-01 08:15.30",
     "1970-01-01 00:00",
     "9999-12-31 00:00",
     "2026-04-01 08:15+2",
