@@ -22,7 +22,7 @@ pub fn parse(text: Str) -> Stamp? {
   date = try time.Date.parse(date_text)
   if not (first_year <= date.year <= last_year) { return none }
   (clock_text, offset) = try split_offset(rest)
-  clock = try time.TimeOfDay.parse(padded(clock_text.trim().cut('.').0))
+  clock = try time.TimeOfDay.parse(padded(clock_text.trim()))
   Stamp { local: date.day_number() * day + clock.ms_since_midnight() / 1000, offset }
 }
 
