@@ -38,6 +38,11 @@ test "NULL is an empty cell, and not a station's name" {
   expect sheet.fragments.map(one => "{one.bike} {words.clock(one.at)}") == ["A 08:00"]
 }
 
+test "so is NA, as R writes it" {
+  sheet = read_sheet("a.csv", headings + "A,2026-04-01 08:00,NA,2026-04-01 08:02,NA")
+  expect sheet.skipped.map(row => row.reason) == ["It has no from_station."]
+}
+
 expect read_sheet("a.csv", "") fails Unreadable { reason: "It's empty." }
 
 expect read_sheet("a.csv", "start,end,from") fails Unreadable {
