@@ -43,6 +43,19 @@ test "so is NA, as R writes it" {
   expect sheet.skipped.map(row => row.reason) == ["It has no from_station."]
 }
 
+test "however an export marks a missing value, in any column, it's read as an empty cell" {
+  // These come from SQL, R, pandas, Python, Excel and Postgres, and the last is a no-break space.
+  mark = each("NULL", "null", "NA", "NaN", "nan", "None", "N/A", "#N/A", "\\N", "\u{a0}")
+  column = each(0..7)
+  expect sheet_with(column, mark) == sheet_with(column, "")
+}
+
+fn sheet_with(column: Int, cell: Str) -> Sheet {
+  var cells: List<Text> = ["A", "2026-04-01 08:00", "Mill", "1", "2026-04-01 08:10", "Pier", "2"]
+  cells[column] = cell
+  read_sheet("a.csv", [Column.all.map(one => one.heading).join(","), cells.join(",")].join("\n"))
+}
+
 expect read_sheet("a.csv", "") fails Unreadable { reason: "It's empty." }
 
 expect read_sheet("a.csv", "start,end,from") fails Unreadable {
