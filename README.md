@@ -21,7 +21,7 @@ It opens on three simulated months in a made-up town.
       bike,start_time,from_station,from_dock,end_time,to_station,to_dock
       241,2026-04-01 08:15:05,Mill Lane,3,2026-04-01 08:31:40,Lido,6
 
-  Docks are optional, and common headings such as `started_at` and `Bike ID` work too. Dates are year first, from 1990 to 2098. Times with offsets from UTC are all shown at the first offset in the files, with no change for daylight saving.
+  Docks are optional, and common headings such as `started_at` and `Bike ID` work too. A cell such as `NULL`, `NA` or `NaN` counts as empty. Dates are written as above, from 1990 to 2098. Times with offsets from UTC are all shown at the first offset in the files, with no change for daylight saving.
 
 ## How a bike is judged
 

@@ -1,5 +1,6 @@
 // Reads a CSV file of trips or van moves.
 import csv
+import unicode
 import ../rules/journey { Carrier, Fragment, Journey, Place }
 import ./stamp
 
@@ -75,11 +76,14 @@ fn layout_of(headings: [Text]) -> List<Int?> {
   layout
 }
 
+// What exports put in a cell that has no value.
+const missing_marks = ["", "NULL", "null", "NA", "N/A", "#N/A", "NaN", "nan", "None", "\\N"]
+
 type Row { cells: [Text], layout: [Int?] }
 
 fn Row.optional(self, column: Column) -> Text? {
-  text = (try @cells.get(try @layout[Int(column)])).trim()
-  if text.is_empty() or text == "NULL" { none } else { text }
+  text = unicode.trim(try @cells.get(try @layout[Int(column)]))
+  if missing_marks.has(text) { none } else { text }
 }
 
 fn Row.required(self, column: Column) -> Text {
