@@ -69,6 +69,19 @@ test "a file's rows count as what it's said to hold, whatever its name" {
   expect tab.texts(css(".case-title")) == ["Bike A Collected 25 points"]
 }
 
+test "a corrected file still holds what it was said to, and is said to replace the old one" {
+  tab = open_tab("/")
+  tab.click("Load your data")
+  choose_file(tab, "trips.csv", csv_of(harbor_trips()))
+  choose_file(tab, "crew.csv", csv_of([ride("A", "Pier", 600, "Shpo", 630)]))
+  tab.type("What crew.csv holds", "Van moves")
+  choose_file(tab, "crew.csv", csv_of([ride("A", "Pier", 600, "Shop", 630)]))
+  notices = tab.texts(css(".loader [role=status].alert"))
+  show_season(tab)
+  expect tab.texts(css(".case-title")) == ["Bike A Collected 25 points"]
+  expect notices == ["crew.csv replaced the earlier file of that name. To use both, rename one."]
+}
+
 test "the sample's files load as the same season" {
   set_time_limit(120s)
   tab = open_tab("/")
