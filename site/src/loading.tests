@@ -82,6 +82,29 @@ test "a corrected file still holds what it was said to, and is said to replace t
   expect notices == ["crew.csv replaced the earlier file of that name. To use both, rename one."]
 }
 
+test "what a file holds changes only when the person changes it" {
+  (name, kind, value) = each(("crew.csv", "Van moves", "van"), ("van-nuys.csv", "Trips", "rider"))
+  text = csv_of(harbor_trips())
+  tab = open_harbor()
+  tab.click("Load your data")
+  choose_file(tab, name, text)
+  tab.type("What {name} holds", kind)
+  for step in 0..7 {
+    match step {
+      0 => choose_file(tab, "other.csv", text)
+      1 => choose_file(tab, "trips.csv", text)
+      2 => tab.click("Remove vans.csv")
+      3 => choose_file(tab, name, "not,a,season")
+      4 => choose_file(tab, name, text)
+      5 => tab.click("Cancel")
+      else => show_season(tab)
+    }
+
+    if step >= 5 { tab.click("Load your data") }
+    expect tab.value("What {name} holds") == value
+  }
+}
+
 test "the sample's files load as the same season" {
   set_time_limit(120s)
   tab = open_tab("/")
