@@ -16,7 +16,7 @@ It opens on three simulated months in a made-up town.
 - **Click the timeline** to see a rack at that moment. Drag to move, and pinch, double-click or Ctrl-scroll to zoom, down to five minutes. The keys are Left, Right, +, - and 0.
 - **Click a bike** to follow it through its stays, rides, van moves and gaps.
 - **The tables** list the hours, every bike, the gaps and any rows that were left out. The suspects and the hours download as CSV.
-- **Load your data** takes any number of UTF-8 CSV files, each of trips or of van moves:
+- **Load your data** takes any number of UTF-8 CSV files, each of trips or of van moves. One with the same name as an earlier file replaces it.
 
       bike,start_time,from_station,from_dock,end_time,to_station,to_dock
       241,2026-04-01 08:15:05,Mill Lane,3,2026-04-01 08:31:40,Lido,6

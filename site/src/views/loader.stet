@@ -13,12 +13,14 @@ import ../study
 var is_open = false
 var sheets: List<Sheet> = []
 var refusals: List<Text> = []
+var replaced: List<Text> = []
 
 live has_trips = @sheets.any(one => one.carrier == :rider and not one.journeys.is_empty())
 
 pub fn open_with(files: [File]) {
   @is_open = true
   @refusals = []
+  @replaced = []
   for file in files { read_file(file) }
 }
 
@@ -37,8 +39,12 @@ action read_file(file: File) {
     return
   }
 
-  @sheets.retain(one => one.name != name)
-  @sheets.push(added)
+  if @sheets.find_where(one => one.name == name) is some(position) {
+    @sheets[position] = Sheet { ..added, carrier: @sheets[position].carrier }
+    @replaced.push(name)
+  } else {
+    @sheets.push(added)
+  }
 }
 
 action show_sheets() {
@@ -73,6 +79,9 @@ pub view Loader() {
         <small>"or drop them here. They never leave this browser."</small>
       </uploads.DropZone>
       for i, refusal in @refusals key i { <p class="alert danger" role="alert">{refusal}</p> }
+      for i, name in @replaced key i {
+        <p class="alert" role="status">"{name} replaced the earlier file of that name. To use both, rename one."</p>
+      }
       if not @sheets.is_empty() { <SheetList/> }
       <footer class="row">
         if not study.is_sample {
