@@ -30,6 +30,14 @@ test "a click on a station's row shows it at that moment" {
   expect heading(tab) == "Mill Wed Apr 1, 16:30"
 }
 
+test "the keys alone can show the rack at a moment when no rider came" {
+  tab = open_harbor()
+  tab.press_in("Timeline of all stations", "+")
+  for _ in 0..10 { tab.press("right") }
+  tab.press("enter")
+  expect tab.is_visible("1 bike stands here, but the station only looks stocked.")
+}
+
 test "a replay starts over from the end, pauses, and stops at the last rider" {
   tab = open_harbor()
   tab.click("Replay")
