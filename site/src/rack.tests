@@ -38,6 +38,24 @@ test "the keys alone can show the rack at a moment when no rider came" {
   expect tab.is_visible("1 bike stands here, but the station only looks stocked.")
 }
 
+test "on each timeline, Enter chooses the moment that a click in the middle does" {
+  (chart, tab_name) = each(
+    ("Timeline of all stations", "All stations"),
+    ("Timeline of docks", "Docks at Pier"),
+    ("Timeline of bike A", "All stations"),
+  )
+  (by_key, by_click) = (open_harbor(), open_harbor())
+  for tab in [by_key, by_click] {
+    tab.click(tab_name)
+    tab.click("Hour")
+    tab.press_in(chart, "right")
+  }
+
+  by_key.press_in(chart, "enter")
+  click_chart(by_click, chart, 0.505, 0.5)
+  expect [heading(by_key), heading(by_click)] == ["Pier Wed Apr 1, 08:26", "Pier Wed Apr 1, 08:26"]
+}
+
 test "a replay starts over from the end, pauses, and stops at the last rider" {
   tab = open_harbor()
   tab.click("Replay")
