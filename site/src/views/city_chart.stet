@@ -5,7 +5,7 @@ import ../focus
 import ../study
 import ../words
 import ./followed { FollowedThread }
-import ./surface { Surface }
+import ./surface { Surface, Tap }
 
 pub view CityChart() {
   <div class="rows city">
@@ -14,9 +14,14 @@ pub view CityChart() {
     <Surface
       label="Timeline of all stations"
       rows={study.station_names.size}
-      on.tap={focus.point_at(study.station_names[value.row], value.at)}
+      on.tap={choose(value)}
     />
   </div>
+}
+
+fn choose(tap: Tap) {
+  station = tap.row.map(row => study.station_names[row]) else focus.cursor.station
+  focus.point_at(station, tap.at)
 }
 
 view StationRow(name: Str) {

@@ -3,7 +3,8 @@ import extra/gestures { Motion }
 import ../chart/shapes { percent }
 import ../focus
 
-pub data Tap { at: Int, row: Int }
+// Enter taps the middle of the time that's shown, in no row.
+pub data Tap { at: Int, row: Int? }
 
 pub view Surface(label: Str, rows: Int, on.tap: Tap) {
   var pointers = gestures.Pointers.new()
@@ -20,6 +21,7 @@ pub view Surface(label: Str, rows: Int, on.tap: Tap) {
     on.dblclick={follow(Motion { x: event.x, y: event.y, scale: 4.0 }, event.width)}
     on.wheel={turn_wheel(event)}
     on.keydown={press_key(event)}
+    on.keydown.enter={on.tap(Tap { at: focus.shown.time_at(0.5), row: none })}
   >
     if focus.shown.has(focus.cursor.at) {
       <div class="cursor" style.left="{percent(focus.shown, focus.cursor.at)}%"></div>

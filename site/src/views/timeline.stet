@@ -41,7 +41,8 @@ pub view Timeline() {
     <footer>
       <Legend/>
       <small class="muted">
-        "Click to choose a moment. Drag to move. Pinch, double-click or Ctrl-scroll to zoom."
+        "Click to choose a moment. Drag to move. Pinch, double-click or Ctrl-scroll to zoom. "
+        "With the keys, Left and Right move, + and - zoom, and Enter chooses the middle."
       </small>
     </footer>
   </section>
