@@ -62,3 +62,11 @@ test "a bike's last stay is said to be unconfirmed" {
   click_chart(tab, "Timeline of bike A", 0.2, 0.5)
   expect tab.has_text(css(".whereabouts"), "standing at Pier, for 7 h 22 min in all")
 }
+
+test "a bike is still where it was left in the season's last instant" {
+  tab = open_season([ride("A", "Mill", 0, "Pier", 5), ride("B", "Pier", 500, "Pier", 500)])
+  tab.click("Pier")
+  tab.click("Next rider")
+  tab.click("Follow bike A")
+  expect tab.has_text(css(".whereabouts"), "08:20: at Pier, though no later record confirms it")
+}
