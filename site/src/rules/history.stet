@@ -41,6 +41,16 @@ pub fn History.new() -> History {
   History { spans: [] }
 }
 
+// What the bike was doing at a moment, or else what it did last.
+pub fn History.span_at(self, moment: Int) -> Span? {
+  claim (result is none) == @spans.all(span => moment < span.start)
+  claim every span in @spans {
+    if span.covers(moment) { result == span }
+  }
+
+  @spans.first_where(span => span.covers(moment))
+}
+
 // Adds a journey, and the wait that led up to it. Returns false, and adds nothing, if the journey
 // began before the last one had ended.
 pub fn History.add(edit self, journey: Journey) -> Bool {

@@ -58,7 +58,8 @@ view DockLane(row: DockRow) {
 
 fn choose(tap: Tap) {
   station = focus.station else return
-  if tap.row is some(row) and focus.layout?.berths.get(row - heading_rows)?.stay_at(tap.at) is some(stay) {
+  if tap.row is some(row)
+      and focus.layout?.berths.get(row - heading_rows)?.stay_at(tap.at) is some(stay) {
     focus.choose_bike(stay.bike)
   }
 

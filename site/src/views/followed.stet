@@ -5,14 +5,14 @@ import ../chart/shapes { Stretch, bars, label_for, marks }
 import ../chart/thread { thread_of }
 import ../focus
 import ../rules/evidence { is_quick_return }
-import ../rules/history { Span }
+import ../rules/history { History, Span }
 import ../study
 import ../words
 import ./surface { Surface }
 import ./track { Track }
 
-live spans = study.current.bikes.get(focus.bike_name else "")?.history.spans else []
-live in_view = @spans.filter(span => focus.shown.overlaps(span.start, span.end))
+live history = study.current.bikes.get(focus.bike_name else "")?.history else History()
+live in_view = @history.spans.filter(span => focus.shown.overlaps(span.start, span.end))
 
 pub view FollowedRow() {
   name = focus.bike_name else return
@@ -63,7 +63,7 @@ fn suspect_stretches(name: Str) -> List<Stretch> {
 }
 
 fn go_to_bike(at: Int) {
-  station = @spans.first_where(span => span.covers(at))?.from.station else focus.cursor.station
+  station = @history.span_at(at)?.from.station else focus.cursor.station
   focus.point_at(station, at)
 }
 
@@ -77,7 +77,7 @@ fn short_text(span: Span) -> Text {
 }
 
 fn whereabouts(at: Int) -> Text {
-  span = @spans.first_where(one => one.covers(at)) else return "not in the records yet"
+  span = @history.span_at(at) else return "not in the records yet"
   match span.state {
     :parked if span.end >= study.current.end =>
       "at {span.from.station}, though no later record confirms it"

@@ -80,7 +80,9 @@ pub view Loader() {
       </uploads.DropZone>
       for i, refusal in @refusals key i { <p class="alert danger" role="alert">{refusal}</p> }
       for i, name in @replaced key i {
-        <p class="alert" role="status">"{name} replaced the earlier file of that name. To use both, rename one."</p>
+        <p class="alert" role="status">
+          "{name} replaced the earlier file of that name. To use both, rename one."
+        </p>
       }
       if not @sheets.is_empty() { <SheetList/> }
       <footer class="row">
