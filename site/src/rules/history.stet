@@ -48,7 +48,7 @@ pub fn History.span_at(self, moment: Int) -> Span? {
     if span.covers(moment) { result == span }
   }
 
-  @spans.first_where(span => span.covers(moment))
+  @spans.last_where(span => span.start <= moment)
 }
 
 // Adds a journey, and the wait that led up to it. Returns false, and adds nothing, if the journey
