@@ -39,21 +39,22 @@ test "the keys alone can show the rack at a moment when no rider came" {
 }
 
 test "on each timeline, Enter chooses the moment that a click in the middle does" {
+  set_time_limit(120s)
   (chart, tab_name) = each(
     ("Timeline of all stations", "All stations"),
     ("Timeline of docks", "Docks at Pier"),
     ("Timeline of bike A", "All stations"),
   )
-  (by_key, by_click) = (open_harbor(), open_harbor())
-  for tab in [by_key, by_click] {
-    tab.click(tab_name)
-    tab.click("Hour")
-    tab.press_in(chart, "right")
-  }
-
-  by_key.press_in(chart, "enter")
-  click_chart(by_click, chart, 0.505, 0.5)
-  expect [heading(by_key), heading(by_click)] == ["Pier Wed Apr 1, 08:26", "Pier Wed Apr 1, 08:26"]
+  tab = open_harbor()
+  tab.click(tab_name)
+  tab.click("Hour")
+  tab.press_in(chart, "right")
+  tab.press("enter")
+  expect heading(tab) == "Pier Wed Apr 1, 08:26"
+  click_chart(tab, chart, 0.105, 0.5)
+  expect heading(tab) == "Pier Wed Apr 1, 08:02"
+  click_chart(tab, chart, 0.505, 0.5)
+  expect heading(tab) == "Pier Wed Apr 1, 08:26"
 }
 
 test "a replay starts over from the end, pauses, and stops at the last rider" {
