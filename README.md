@@ -8,6 +8,18 @@ It's written in Stet, whose pages are experimental, and has been tried only in C
     stet prove          # proves the claims
     stet test           # runs the tests, which need Chromium
 
+## Questions for the owner
+
+The brief doesn't settle these, and each can change what an operator is told.
+
+1. **Should a bike be listed if it's refused for weeks and then moved with no record?** The whole wait is a gap, so it isn't. The same goes for a stay whose dock another bike uses, even for a second. Counting such a wait would find more broken bikes, and accuse some that had already gone.
+2. **Should a bike that's never seen again be "Still out"?** It stands where it last arrived, so one that was stolen or retired is accused, unless another bike uses its dock. It could be listed apart, as unconfirmed.
+3. **Should the operator name the depots?** A depot is any place that no trip uses. So one test ride makes a workshop a station, and a van move to "mill" in place of "Mill" shows a suspect as collected. Names are matched exactly, so bikes 007 and 7 are two bikes.
+4. **Should a long stretch with no trips count toward the hours that only looked stocked?** It does, so one trip that's dated 2062 by mistake adds 36 years. Such stretches could be left out, past a length that you choose.
+5. **Should a station only look stocked while a bike that's in a gap may be there?** It does, since only known bikes count. Without van moves, the hours can be too high.
+6. **Should a trip that stayed open for days give way to the rides during it?** It starts first, so it's kept and they're left out, with their passes.
+7. **Should the operator name a time zone?** Times with no offset are taken to be on the clock of those that have one. So local trips and a van log in UTC are hours apart, with no warning.
+
 ## Using it
 
 It opens on three simulated months in a made-up town.
@@ -44,23 +56,23 @@ The proofs run from the rows that were read to the lists of suspects and gaps. T
 
 | Rule | Proved | Only tested |
 |-|-|-|
-| A bike is never in two places | No two parts of a bike's history overlap. Each record is in its own bike's history or is reported as left out, and a history has no other journey. A record is left out only if it has a twin, or starts during another of that bike's | That one of the twins, or the earlier of two that overlap, is kept. That the racks are drawn from those histories |
+| A bike is never in two places | No two parts of a bike's history overlap. Each record is in its own bike's history or is reported as left out, and a history has no other journey. A record is left out only if it has a twin, or starts during another of that bike's | That one of the twins, or the earlier of two that overlap, is kept. That the order of the rows changes no history. That the racks are drawn from those histories |
 | Unexplained moves are gaps | A history never jumps and a parked bike never moves, so each change of place is a record or a gap. The wait before a journey is added as a gap just when the two places don't match. A bike is never standing during one of its records, even one that was left out, apart from that record's last minute. Nor is it standing at the time of one of its incomplete rows, or at the end of a journey that has one in the middle. The list of gaps has every gap, and nothing else | The gaps for a shared dock and for last records that disagree. That no stay is later turned into a gap without cause. Drawing them |
 | It's passed over only when someone takes another from the same station while it's available | A spell's passes are exactly the other bikes' rides that left the same station strictly inside that bike's stays. Vans, ties and gaps don't count, and no pass is lost between spells | The marks for passes on the timeline, and the rack's account of each rider |
 | Quiet hours alone never make it suspect | Riders passed over each listed suspect, or brought it straight back, at least three times in that spell of its own history. A stay with no pickups, a gap and a van move each add nothing to its evidence | That a quiet month in the middle of a season changes nobody's points |
 
 These are proved too:
 
-- Every row that was read, whole or incomplete, reaches the analysis on the first clock in the files, and a whole one counts as the trip or van move that its file is said to hold.
+- Every whole row that was read, and every incomplete one that has a bike and a time, reaches the analysis on the first clock in the files, and a whole one counts as the trip or van move that its file is said to hold.
 - A spell's quick returns are exactly its rides that were back at the same station within three minutes. A spell runs from one proper ride or depot to the next, and the station given for it is where its last stay or gap began.
 - The suspects are exactly the spells with enough points. Those still out come first, and then those with the most points.
 - The timeline's frame stays within the bounds that it holds, and is at least five minutes long.
 
 One thing that those proofs rest on is checked on every call, and isn't proved: only a wait is ever turned into a gap, and never a journey.
 
-These are only tested: how many points a pass is worth (it's proved only that a spell's passes average from 0 to 5), the docks' appeal, a suspect's dock and the time that its spell ends, when the season ends, the hours that only looked stocked (against a minute-by-minute model), reading and writing files, and all that the page shows. The histories, spells, points and suspects are compared with a plain version on random seasons that have suspects, depots and incomplete rows. That version takes the docks' appeal from the real one.
+These are only tested: how many points a pass is worth (it's proved only that a spell's passes average from 0 to 5, and tested that sound bikes run up points no more often than chance allows, even with unlogged vans and rounded times), the docks' appeal, a suspect's dock and the time that its spell ends, when the season ends, the hours that only looked stocked (against a minute-by-minute model), reading and writing files, and all that the page shows. The histories, spells, points and suspects are compared with a plain version on random seasons that have suspects, depots and incomplete rows. That version takes the docks' appeal from the real one.
 
-The method has been checked against simulated seasons whose breakdowns are known, and not against a real fleet. The simulated riders choose much as the method supposes. It can miss a broken bike that stands in an unpopular dock or is in a gap. It can accuse a sound one that was locked out, was removed with no record, or is of a kind that riders like less. A season of 300,000 trips took under four seconds to load, during which the page doesn't respond.
+The method has been checked against simulated seasons whose breakdowns are known, and not against a real fleet. The simulated riders choose much as the method supposes. It can miss a broken bike that stands in an unpopular dock, is in a gap, or stands among bikes that nearly all came with no record. It can accuse a sound one that was locked out, was removed with no record, or is of a kind that riders like less. A season of 300,000 trips took about six seconds to load, and one of 1.9 million about forty, during which the page doesn't respond.
 
 ## The code
 
