@@ -39,3 +39,12 @@ pub fn journeys_of(sketches: [Sketch]) -> List<Journey> {
 pub fn shuttle(bike: Str, home: Str, start: Int, rides: Size) -> List<Journey> {
   List.filled_by(rides, i => ride(bike, home, start + 20 * i, home, start + 20 * i + 10))
 }
+
+// The same journeys, if each minute lasted for `step`.
+pub fn slowed(journeys: [Journey], step: Int) -> List<Journey> {
+  journeys.map(one => Journey {
+    ..one,
+    start: one.start / minute * step,
+    end: one.end / minute * step,
+  })
+}

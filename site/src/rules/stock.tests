@@ -1,6 +1,6 @@
 import ./drawn { Turns, draw_season }
-import ./fixtures { Sketch, journeys_of, ride, shuttle, van }
-import ./journey { Journey, minute }
+import ./fixtures { Sketch, journeys_of, ride, shuttle, slowed, van }
+import ./journey { Journey, hour, minute }
 import ./season { analyze }
 
 fn stock_at_pier(journeys: List<Journey>) -> Stock {
@@ -64,7 +64,34 @@ test "the hours all fall within the trips, however far the van log runs either w
   }
 }
 
-fn expect_each_minute(journeys: [Journey], season: Season, suspects: [Spell]) {
+// Each step divides a day, so that some lulls are exactly a day long. The last makes most trips
+// longer than that.
+test "they match too when the records are so far apart that the town falls silent" (
+  sketches: List<Sketch>,
+) {
+  step = each(4 * hour, 12 * hour, 24 * hour)
+  journeys = slowed(journeys_of(sketches), step)
+  season = analyze(journeys)
+  expect_each_minute(journeys, season, season.bikes.values().flat_map(bike => bike.spells), step)
+}
+
+test "and when a season with real suspects is slowed down" (seed: Int, turns: Turns) {
+  step = each(12 * minute, 6 * hour)
+  journeys = slowed(draw_season(seed, turns).journeys, step)
+  season = analyze(journeys)
+  expect_each_minute(journeys, season, season.suspects(:eager), step)
+}
+
+// Whether the trips say which bikes came and went at this moment.
+fn is_covered(at: Int, trips: [Journey]) -> Bool {
+  times = trips.flat_map(trip => [trip.start, trip.end])
+  before = times.filter(time => time <= at).max() else return false
+  after = times.filter(time => at < time).min() else return false
+  after - before <= 86_400 and trips.any(trip => at < trip.start + 86_400)
+}
+
+// `step` is how long a minute has been made to last.
+fn expect_each_minute(journeys: [Journey], season: Season, suspects: [Spell], step: Int = minute) {
   trips = journeys.filter(one => one.carrier == :rider)
   for name, stock in stocks_of(season, suspects) {
     // A stretch is never split in two, and names just the bikes that stood there during it.
@@ -73,7 +100,7 @@ fn expect_each_minute(journeys: [Journey], season: Season, suspects: [Spell]) {
       expect stock.bikes_during(hollow) == standing_during(hollow, name, season)
     }
 
-    for at in 0..season.end + 50 * minute by minute {
+    for at in 0..season.end + 50 * step by step {
       here = season.bikes.values().filter(
         bike => bike.history.spans.any(
           span => span.state == :parked and span.from.station == name and span.covers(at)
@@ -82,8 +109,7 @@ fn expect_each_minute(journeys: [Journey], season: Season, suspects: [Spell]) {
       are_suspect = here.all(
         bike => suspects.any(spell => spell.bike == bike.name and spell.start <= at < spell.end)
       )
-      has_trips = trips.any(trip => trip.start <= at) and trips.any(trip => at < trip.end)
-      expected = if has_trips and are_suspect and not here.is_empty() { 1 } else { 0 }
+      expected = if are_suspect and not here.is_empty() and is_covered(at, trips) { 1 } else { 0 }
       expect stock.hollows.count(hollow => hollow.start <= at < hollow.end) == expected
       expect (stock.levels.last_where(level => level.at <= at)?.standing else 0) == here.size
     }
