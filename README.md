@@ -41,6 +41,8 @@ Each pass counts for how surprising it was: `-log2(1 - p)` points, up to 5, wher
 
 A station *only looked stocked* while it had bikes and all were suspects, going by those that are known to have stood there, and only from the first trip to the last. That's in hindsight: a suspect counts from when it arrived. If it was ridden again, it counts only until its last refusal.
 
+A *silence* is more than 24 hours in which no trip starts or ends anywhere in town, from the start or end before it to the one after. Every whole trip counts, even one that's left out, and van moves and incomplete rows don't. No part of a silence only looked stocked, so a stretch that spans one becomes two. It changes no history, gap, points or suspect.
+
 Where the brief is silent, the page decides:
 
 - A bike that arrives or leaves at the very instant of another's ride isn't passed over.

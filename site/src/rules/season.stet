@@ -4,6 +4,7 @@ import ./evidence { Strictness }
 import ./fleet { Clash }
 import ./history { Span }
 import ./journey { Fragment, Journey }
+import ./silences { Silences }
 import ./station { Station, pickups_beside }
 import ./terms {
   is_founded, is_real_clash, is_spell_of, is_standing_at, is_straight_back, passes_over, rides_at,
@@ -19,6 +20,7 @@ pub type Season {
   // The part of it that the trips cover. A log of van moves may run longer.
   pub readonly trips_start: Int,
   pub readonly trips_end: Int,
+  pub readonly silences: Silences,
   pub readonly bikes: Map<Text, Bike>,
   pub readonly stations: Map<Text, Station>,
   pub readonly depots: Set<Text>,
@@ -98,6 +100,7 @@ pub fn analyze(journeys: [Journey], fragments: [Fragment] = []) -> Season {
     end: rebuilt.end,
     trips_start,
     trips_end,
+    silences: Silences(journeys),
     bikes,
     stations,
     depots,

@@ -1,6 +1,7 @@
 // How many bikes stood at each station, and when all of them were suspects.
 import ./bike { Spell }
 import ./season { Season }
+import ./silences { Silences }
 import ./station { Station }
 
 // A stretch of time that one suspect bike spent standing at a station.
@@ -82,7 +83,7 @@ fn levels_of(station: Station, stands: [Stand]) -> List<Level> {
   levels
 }
 
-// Before the trips begin and after they stop, nothing says which bikes came and went.
+// Before the trips begin, after they stop and in a silence, nothing says which bikes came and went.
 fn hollows_of(levels: [Level], season: Season) -> List<Hollow> {
   var hollows = List<Hollow>()
   for i in 1..levels.size {
@@ -95,5 +96,16 @@ fn hollows_of(levels: [Level], season: Season) -> List<Hollow> {
     }
   }
 
-  hollows
+  hollows.flat_map(hollow => hollow.outside(season.silences))
+}
+
+fn Hollow.outside(self, silences: Silences) -> List<Hollow> {
+  var parts = List<Hollow>(), start = @start
+  for silence in silences.during(@start, @end) {
+    if start < silence.start { parts.push(Hollow { start, end: silence.start }) }
+    start = silence.end
+  }
+
+  if start < @end { parts.push(Hollow { start, end: @end }) }
+  parts
 }
