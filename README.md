@@ -27,6 +27,7 @@ It opens on three simulated months in a made-up town.
 - **Choose a suspect** to see its station dock by dock. **Replay** shows one rider after another passing it over.
 - **Click the timeline** to see a rack at that moment. Drag to move, and pinch, double-click or Ctrl-scroll to zoom, down to five minutes. The keys are Left, Right, +, - and 0, and Enter chooses the moment in the middle.
 - **Click a bike** to follow it through its stays, rides, van moves and gaps.
+- **A notice** above the suspects gives the start and end of each silence, longest first, since it may mean a missing file or a wrong year.
 - **The tables** list the hours, every bike, the gaps and any rows that were left out. The suspects and the hours download as CSV.
 - **Load your data** takes any number of UTF-8 CSV files, each of trips or of van moves. One with the same name as an earlier file replaces it.
 

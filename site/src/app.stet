@@ -6,6 +6,7 @@ import ./views/finder { Finder }
 import ./views/loader { Loader }
 import ./views/method { Method }
 import ./views/rack { Rack }
+import ./views/silence_notice { SilenceNotice }
 import ./views/summary { Summary }
 import ./views/suspects { Suspects }
 import ./views/tables { Tables }
@@ -16,6 +17,7 @@ view Page() {
     <Masthead/>
     <main>
       <div class="row"><Summary/><Finder/></div>
+      <SilenceNotice key={study.seasons_opened}/>
       <div class="desk">
         <Suspects/>
         <div class="scene" id="scene"><Rack/><Timeline/></div>

@@ -21,7 +21,8 @@ pub fn harbor_trips() -> List<Journey> {
   ]
 }
 
-// A smaller season still. A stands at Pier from minute 5, and loses to B 25 times, until minute 500.
+// A smaller season still. A stands at Pier from minute 5, and loses to B 25 times, until
+// minute 500.
 pub fn pier_trips() -> List<Journey> {
   [ride("A", "Mill", 0, "Pier", 5)] + shuttle("B", "Pier", 10, 25)
 }

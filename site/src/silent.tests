@@ -1,7 +1,8 @@
 import test_tabs { BrowserTab, css }
-import ./harbor { open_season, pier_trips }
+import ./harbor { click_chart, open_records, open_season, path_of, pier_trips }
+import ./rules/drawn { Drawn }
 import ./rules/fixtures { ride, van }
-import ./rules/journey { Journey, day, hour, minute }
+import ./rules/journey { Fragment, Journey, day, hour, minute }
 
 with test_tabs
 
@@ -20,9 +21,19 @@ fn trips_resuming_on(date: Int) -> List<Journey> {
 
 fn total(tab: BrowserTab) -> Text { tab.texts(css(".of-hollows b")).join("") }
 
+fn silences(tab: BrowserTab) -> List<Text> { tab.texts(css(".silences li")) }
+
+const may_missing = "Apr 1, 2026, 10:10 – Jun 1, 2026, 10:00 (60 d 23 h)"
+
+test "a season with no silence has no notice" {
+  tab = open_season(pier_trips())
+  expect total(tab) == "4.3" and tab.texts(css(".case-title")) == ["Bike A Still out 24 points"]
+  expect tab.count(css(".silences")) == 0
+}
+
 test "a month with no trips adds no hours, and cuts the stretch that spans it in two" {
   tab = open_season(trips_resuming_on(june_1))
-  expect total(tab) == "4.6"
+  expect total(tab) == "4.6" and silences(tab) == [may_missing]
   expect tab.texts(css(".city .lane-name")) == ["Mill", "Pier 4.6 h"]
   expect tab.texts(css(".case-title")) == ["Bike A Still out 25 points"]
   tab.click(css("th button", text: "From"))
@@ -37,16 +48,47 @@ test "a month with no trips adds no hours, and cuts the stretch that spans it in
 }
 
 test "nor does a trip with the wrong year" {
-  expect total(open_season(trips_resuming_on(april_1_2062))) == "4.6"
+  tab = open_season(trips_resuming_on(april_1_2062))
+  expect total(tab) == "4.6"
+  expect silences(tab) == ["Apr 1, 2026, 10:10 – Apr 1, 2062, 10:00 (13148 d 23 h)"]
 }
 
 test "exactly 24 hours with no trips all count, but with a second more none do" {
-  (late, hours) = each((0, "28.6"), (1, "4.6"))
+  (late, hours, count) = each((0, "28.6", 0), (1, "4.6", 1))
   tab = open_season(trips_resuming(day + 610 * minute + late, day + 620 * minute))
-  expect total(tab) == hours
+  expect total(tab) == hours and silences(tab).size == count
 }
 
 test "van moves don't break a silence" {
   moves = List.filled_by(60, i => van("D", "Shop", 1440 * i + 1980, "Mill", 1440 * i + 2010))
-  expect total(open_season(trips_resuming_on(june_1), moves)) == "4.6"
+  tab = open_season(trips_resuming_on(june_1), moves)
+  expect total(tab) == "4.6" and silences(tab) == [may_missing]
+}
+
+test "nor does an incomplete row, but a trip that's left out does" {
+  trips =
+    pier_trips() + [ride("B", "Pier", 495, "Mill", 1440), ride("C", "Mill", 4320, "Zoo", 4330)]
+  tab = open_records(Drawn { journeys: trips, fragments: [Fragment { bike: "D", at: 2 * day }] })
+  expect tab.is_visible("2 rows left out")
+  expect silences(tab) == ["Apr 2, 2026, 00:00 – Apr 4, 2026, 00:00 (2 d)"]
+}
+
+test "each silence is listed, longest first, even one that a last trip's end makes" {
+  mistyped = Journey { ..ride("D", "Mill", 0, "Zoo", 0), start: 62 * day, end: april_1_2062 }
+  tab = open_season(trips_resuming_on(june_1) + [mistyped])
+  expect tab.texts(css(".silences b")) == ["2 silences."]
+  expect silences(tab) == ["Jun 2, 2026, 00:00 – Apr 1, 2062, 00:00 (13087 d)", may_missing]
+  expect total(tab) == "18.4"
+}
+
+test "a silence is blank on the timeline, and the rack doesn't say that it only looks stocked" {
+  // The season lasts 10,000 minutes, so x is a tenth of the minute.
+  tab = open_season(trips_resuming(9000 * minute, 10_000 * minute))
+  expect path_of(tab, "[data-station=Pier] .hollow").ends_with("M60.0 0H61.0M900.0 0H1000.0")
+  click_chart(tab, "Timeline of all stations", 0.5, 0.75)
+  expect tab.is_visible("1 bike stands here.")
+  click_chart(tab, "Timeline of all stations", 0.95, 0.75)
+  expect tab.is_visible("1 bike stands here, but the station only looks stocked.")
+  tab.click("Docks at Pier")
+  expect path_of(tab, ".docks .hollow").ends_with("M60.0 0H61.0M900.0 0H1000.0")
 }

@@ -22,6 +22,8 @@ pub fn moment(at: Int) -> Text {
   "{weekdays[date_of(at).weekday() - 1]} {date(at)}, {clock(at)}"
 }
 
+pub fn full_moment(at: Int) -> Text { "{full_date(at)}, {clock(at)}" }
+
 // The form that files use.
 pub fn timestamp(at: Int) -> Text { "{date_of(at)} {clock(at)}:{(at % minute).zero_pad(2)}" }
 

@@ -17,6 +17,11 @@ html, body { background: var(--paper); color: var(--ink) }
 .finder { width: 15rem; margin-left: auto }
 .finder input { width: 100% }
 
+.silences { display: block }
+.silences p { margin: 0 0 4px }
+.silences ul { max-height: 6.5lh; margin: 0; padding: 0; overflow-y: auto; list-style: none }
+.silences li { margin: 0 }
+
 .method h2 { outline: none }
 .method h2 + p { color: inherit }
 .method .bicycle { width: 52px; height: 47px; margin-top: -14px; color: var(--suspect-text) }

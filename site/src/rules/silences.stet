@@ -27,6 +27,10 @@ pub fn Silences.new(journeys: [Journey]) -> Silences {
   Silences { all }
 }
 
+pub fn Silences.longest_first(self) -> List<Silence> {
+  @all.sorted_by(silence => silence.start - silence.end)
+}
+
 // Those that have a moment from `start` up to, but not including, `end`.
 pub fn Silences.during(self, start: Int, end: Int) -> [Silence] {
   require start < end
