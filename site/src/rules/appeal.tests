@@ -2,6 +2,7 @@ import random
 import ./fixtures { ride, shuttle }
 import ./fleet { rebuild }
 import ./journey { Journey }
+import ./season { analyze }
 import ./station { stations_of }
 
 fn pier(journeys: [Journey]) -> Station {
@@ -36,4 +37,23 @@ test "a dock that's chosen a fifth as often as another gets about a fifth of its
 test "a bike that's never taken can't put all the blame on its dock" {
   station = pier(shuttle("B", "Pier/2", 10, 500) + [ride("A", "Mill", 0, "Pier/1", 5)])
   expect appeal_of(station, "1").is_near(1.0 / 3.0, 0.01)
+}
+
+// A stands in dock 1 on the second day, and loses to B in dock 2 twelve times.
+fn second_day() -> List<Journey> {
+  [ride("A", "Mill", 1440, "Pier/1", 1445), ride("B", "Mill", 1440, "Pier/2", 1445)]
+    + shuttle("B", "Pier/2", 1450, 12)
+}
+
+// The only record of each of sixty bikes, on the first day.
+fn first_records(from: fn(Int) -> Text) -> List<Journey> {
+  List.filled_by(60, i => ride("N{i}", from(i), 10 + 10 * i, "Lido", 15 + 10 * i))
+}
+
+test "rides on bikes that weren't known to be in a dock don't count against the next one there" {
+  earlier = each(List<Journey>(), first_records(_ => "Pier/1"))
+  season = analyze(earlier + second_day())
+  spells = season.bikes.get("A")?.spells else panic("A is a bike")
+  expect spells.map(spell => (spell.evidence.passes, spell.evidence.points())) == [(12, 4)]
+  expect season.suspects(:eager).is_empty()
 }
