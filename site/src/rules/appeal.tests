@@ -57,3 +57,10 @@ test "rides on bikes that weren't known to be in a dock don't count against the 
   expect spells.map(spell => (spell.evidence.passes, spell.evidence.points())) == [(12, 4)]
   expect season.suspects(:eager).is_empty()
 }
+
+test "nor do they clear a suspect, if they leave from docks where no bike is known to have stood" {
+  refused = second_day() + shuttle("B", "Pier/2", 1690, 58)
+  season = analyze(first_records(i => "Pier/{3 + i % 20}") + refused)
+  expect analyze(refused).suspects(:balanced).map(spell => spell.evidence.points()) == [21]
+  expect season.suspects(:balanced).map(spell => spell.evidence.points()) == [21]
+}
