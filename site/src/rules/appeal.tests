@@ -1,7 +1,8 @@
 import random
-import ./fixtures { ride, shuttle }
+import ./drawn { Turns, draw_season }
+import ./fixtures { ride, shuttle, van }
 import ./fleet { rebuild }
-import ./journey { Journey }
+import ./journey { Carrier, Journey, minute }
 import ./season { analyze }
 import ./station { stations_of }
 
@@ -63,4 +64,42 @@ test "nor do they clear a suspect, if they leave from docks where no bike is kno
   season = analyze(first_records(i => "Pier/{3 + i % 20}") + refused)
   expect analyze(refused).suspects(:balanced).map(spell => spell.evidence.points()) == [21]
   expect season.suspects(:balanced).map(spell => spell.evidence.points()) == [21]
+}
+
+// Why a bike isn't known to be standing where it leaves from.
+type Unseen = first_record | after_gap | just_arrived
+
+// Such a bike, which leaves Pier at the same time as one of the season's journeys starts.
+data Stranger { why: Unseen, dock: u8, beside: u8 }
+
+fn with_strangers(journeys: [Journey], strangers: [Stranger], carrier: Carrier) -> List<Journey> {
+  var all: List<Journey> = journeys
+  for i, stranger in strangers {
+    // The drawn seasons use only docks 1 to 3.
+    from = if stranger.dock % 8 == 0 { "Pier" } else { "Pier/{stranger.dock % 8}" }
+    at = journeys[stranger.beside % journeys.size].start / minute
+    match stranger.why {
+      :first_record => {}
+      :after_gap => all.push(van("N{i}", "Zoo", at - 2, "Zoo", at - 1))
+      :just_arrived => all.push(van("N{i}", "Zoo", at - 1, from, at))
+    }
+
+    all.push(Journey { ..ride("N{i}", from, at, "Lido", at), carrier })
+  }
+
+  all
+}
+
+// A van's crew says nothing of which docks riders like, but leaves just the same stays and gaps.
+test "a ride on a bike that wasn't known to be there changes no appeal, any more than a van does" (
+  seed: Int,
+  turns: Turns,
+  strangers: List<Stranger>,
+) {
+  // Z makes sure that Pier is a station.
+  journeys = draw_season(seed, turns).journeys + [van("Z", "Zoo", 0, "Pier", 0)]
+  carted = pier(with_strangers(journeys, strangers, :van))
+  for dock in pier(with_strangers(journeys, strangers, :rider)).docks {
+    expect dock.appeal == (carted.docks.first_where(one => one.name == dock.name)?.appeal else 1.0)
+  }
 }
