@@ -38,7 +38,7 @@ It opens on three simulated months in a made-up town.
 
 ## How a bike is judged
 
-Each pass counts for how surprising it was: `-log2(1 - p)` points, up to 5, where `p` is the chance that a sound bike in that dock would have been taken. That falls with the number of choices, and in docks that riders avoid, which are learned from the trips. The choices are the bikes that stood there just before, including any that leave in the same instant. If the bike that was taken isn't one of them, as after a gap or at its first record, nobody knows how many there were, and the pass is worth no points. A ride that's back at the same station within three minutes adds 5 points. Points start over at a proper ride, or a van move to or from a depot, which is any place that no trip uses. A bike is suspect at 20 points, or at 15 or 40 if you choose.
+Each pass counts for how surprising it was: `-log2(1 - p)` points, up to 5, where `p` is the chance that a sound bike in that dock would have been taken. That falls with the number of choices, and in docks that riders avoid, which are learned from the trips. The choices are the bikes that stood there just before, including any that leave in the same instant. If the bike that was taken isn't one of them, as after a gap or at its first record, nobody knows how many there were, and the pass is worth no points. Nor does such a ride change the appeal of any dock at the station that it leaves: only the docks where a bike is known to have stood are compared. A ride that's back at the same station within three minutes adds 5 points. Points start over at a proper ride, or a van move to or from a depot, which is any place that no trip uses. A bike is suspect at 20 points, or at 15 or 40 if you choose.
 
 A station *only looked stocked* while it had bikes and all were suspects, going by those that are known to have stood there, and only from the first trip to the last. That's in hindsight: a suspect counts from when it arrived. If it was ridden again, it counts only until its last refusal.
 

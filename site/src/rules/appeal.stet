@@ -15,9 +15,10 @@ const prior_pickups = 6.0
 const most_blame_for_one_stay = 3.0
 
 pub fn learn(edit station: Station) {
+  stood_in = Set.of(station.stays.map(stay => stay.dock))
   station.offers = offers(station)
   for _ in 0..rounds {
-    improve(edit station)
+    improve(edit station, stood_in)
     station.offers = offers(station)
   }
 }
@@ -35,7 +36,7 @@ fn offers(station: Station) -> List<F64?> {
   })
 }
 
-fn improve(edit station: Station) {
+fn improve(edit station: Station, stood_in: Set<Size>) {
   var taken = List.filled(station.docks.size, 0.0)
   var expected = List.filled(station.docks.size, 0.0)
   for position, pickup in station.pickups.all {
@@ -49,12 +50,14 @@ fn improve(edit station: Station) {
     expected[stay.dock] += station.expected_takers(stay.dock, as_it_left)
   }
 
+  // A dock where no bike is known to have stood is left out, or it would shift the average.
   var total = 0.0
-  for i, edit dock in station.docks {
+  for i in stood_in {
+    edit dock = station.docks[i]
     dock.appeal = (taken[i] + prior_pickups) / (expected[i] / dock.appeal + prior_pickups)
     total += dock.appeal
   }
 
-  average = total / F64(station.docks.size)
-  for edit dock in station.docks { dock.appeal /= average }
+  average = total / F64(stood_in.size)
+  for i in stood_in { station.docks[i].appeal /= average }
 }
