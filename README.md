@@ -28,7 +28,7 @@ It opens on three simulated months in a made-up town.
 - **Click the timeline** to see a rack at that moment. Drag to move, and pinch, double-click or Ctrl-scroll to zoom, down to five minutes. The keys are Left, Right, +, - and 0, and Enter chooses the moment in the middle.
 - **Click a bike** to follow it through its stays, rides, van moves and gaps.
 - **A notice** above the suspects gives the start and end of each silence, longest first, since it may mean a missing file or a wrong year.
-- **The tables** list the hours, every bike, the gaps and any rows that were left out. The suspects and the hours download as CSV.
+- **The tables** list the hours, every bike, the gaps, the depots and any rows that were left out. The suspects and the hours download as CSV.
 - **Load your data** takes any number of UTF-8 CSV files, each of trips or of van moves. One with the same name as an earlier file replaces it.
 
       bike,start_time,from_station,from_dock,end_time,to_station,to_dock
@@ -39,6 +39,8 @@ It opens on three simulated months in a made-up town.
 ## How a bike is judged
 
 Each pass counts for how surprising it was: `-log2(1 - p)` points, up to 5, where `p` is the chance that a sound bike in that dock would have been taken. That falls with the number of choices, and in docks that riders avoid, which are learned from the trips. The choices are the bikes that stood there just before, including any that leave in the same instant. If the bike that was taken isn't one of them, as after a gap or at its first record, nobody knows how many there were, and the pass is worth no points. Nor does such a ride change the appeal of any dock at the station that it leaves: only the docks where a bike is known to have stood are compared. A ride that's back at the same station within three minutes adds 5 points. Points start over at a proper ride, or a van move to or from a depot, which is any place that no trip uses. A bike is suspect at 20 points, or at 15 or 40 if you choose.
+
+Depots are guessed, and names are matched exactly, so bikes 007 and 7 are two bikes. One test ride makes a workshop a station, and a van move to "mill" in place of "Mill" shows a suspect as collected. To help you spot that, the main figures count the depots, and a table gives each one's van moves, most first and then by name, whatever its case. A move counts once for each depot that it touches. One that's left out doesn't count, so a place that only such a move names isn't a depot.
 
 A station *only looked stocked* while it had bikes and all were suspects, going by those that are known to have stood there, and only from the first trip to the last. That's in hindsight: a suspect counts from when it arrived. If it was ridden again, it counts only until its last refusal.
 

@@ -3,7 +3,7 @@ import fields
 import ./rules/bike { Bike }
 import ./rules/fleet { Clash }
 import ./rules/journey { Journey }
-import ./rules/season { Gap }
+import ./rules/season { Gap, Season }
 import ./rules/stock { Stock }
 import ./words
 
@@ -66,6 +66,24 @@ pub fn gap_row(position: Int, gap: Gap) -> GapRow {
     to: if doubt == :moved { words.place(span.to) } else { "" },
     reason: doubt.text,
   }
+}
+
+pub data DepotRow { name: Text, moves: Int }
+pub DepotRow is fields.Fields
+
+pub fn depot_rows(season: Season) -> List<DepotRow> {
+  var moves = Map<Text, Int>()
+  for _, bike in season.bikes {
+    for span in bike.history.spans {
+      if span.state != :moving(:van) { continue }
+      moves.get_or_insert(span.from.station, 0) += 1
+      if span.to.station != span.from.station { moves.get_or_insert(span.to.station, 0) += 1 }
+    }
+  }
+
+  var rows = List<DepotRow>()
+  for name in season.depots { rows.push(DepotRow { name, moves: moves.get(name) else 0 }) }
+  rows
 }
 
 pub data LeftOutRow { position: Int, record: Text, reason: Text }

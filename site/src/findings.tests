@@ -1,3 +1,4 @@
+import ./rules/drawn { Turns, draw_season }
 import ./rules/fixtures { ride, shuttle }
 import ./rules/journey { minute }
 import ./rules/season { analyze }
@@ -19,4 +20,20 @@ test "a hollow stretch is one row, which names every suspect that stood there" {
   rows = hollow_rows(stocks_of(season, season.suspects(:balanced)))
   expect rows.map(row => "{row.station} {row.start / minute} {row.length / minute} {row.bikes}")
     == ["Pier 0 60 A, Z", "Pier 70 30 A, Z"]
+}
+
+test "the depots and their moves match those from the rows that were kept" (
+  seed: Int,
+  turns: Turns,
+) {
+  journeys = draw_season(seed, turns).journeys
+  season = analyze(journeys)
+  rows = depot_rows(season)
+  for place in ["Mill", "Pier", "Shop"] {
+    touching = journeys.filter(one => one.from.station == place or one.to.station == place)
+    moves = touching.size - season.clashes.count(clash => touching.has(clash.journey))
+    is_depot = moves > 0 and touching.all(one => one.carrier == :van)
+    expect rows.filter(row => row.name == place).map(row => row.moves)
+      == if is_depot { [moves] } else { List<Int>() }
+  }
 }

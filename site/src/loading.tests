@@ -13,6 +13,7 @@ test "loaded files replace the sample, until it's brought back" {
     "25 rides",
     "4 bikes",
     "3 stations",
+    "1 depot",
     "1 gap",
   ]
   tab.click("Load your data")

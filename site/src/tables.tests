@@ -1,6 +1,6 @@
 import test_tabs { BrowserTab, css, role }
-import ./harbor { choose_file, csv_of, open_harbor, show_season }
-import ./rules/fixtures { ride }
+import ./harbor { choose_file, csv_of, open_harbor, open_season, pier_trips, show_season }
+import ./rules/fixtures { ride, van }
 
 with test_tabs
 
@@ -31,6 +31,33 @@ test "an unexplained move is listed as a gap" {
   expect rows(tab, "Gaps") == ["C Wed Apr 1, 01:50 14 h 40 min Zoo Mill Turned up somewhere else"]
   tab.click(css("tbody button"))
   expect tab.has_text(css(".whereabouts"), "in a gap, somewhere between Zoo and Mill")
+}
+
+test "a season with no depot says so" {
+  tab = open_season(pier_trips())
+  expect tab.is_visible("0 depots")
+  tab.click(role(:tab, "Depots"))
+  expect tab.is_visible("No place was taken to be a depot.")
+}
+
+test "a misspelled station shows up as a depot, and a repeated move counts once" {
+  to_shop = List.filled(each(1, 2), van("D", "Mill", 540, "Shop", 570))
+  tab = open_season(
+    pier_trips(),
+    [van("A", "Pier", 540, "mill", 570), van("C", "Shop", 540, "Mill", 570)] + to_shop,
+  )
+  expect tab.is_visible("2 depots") and rows(tab, "Depots") == ["Shop 2", "mill 1"]
+  expect tab.texts(css(".case-title")) == ["Bike A Collected 24 points"]
+}
+
+test "a move counts once at each depot that it touches, and a tie goes by name" {
+  tab = open_season(pier_trips(), [
+    van("D", "Barn/1", 0, "Barn/2", 10),
+    van("C", "Yard", 0, "annex", 10),
+    van("C", "annex", 5, "Attic", 15),  // This one is left out.
+    van("E", "Yard", 0, "Mill", 10),
+  ])
+  expect tab.is_visible("3 depots") and rows(tab, "Depots") == ["Yard 2", "annex 1", "Barn 1"]
 }
 
 test "rows that are broken, repeated or impossible are listed, and aren't counted" {

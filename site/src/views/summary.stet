@@ -19,6 +19,7 @@ pub view Summary() {
     <Figure count={@rides} one="ride" many="rides"/>
     <Figure count={study.current.bikes.size} one="bike" many="bikes"/>
     <Figure count={study.stocks.size} one="station" many="stations"/>
+    <Figure count={study.current.depots.size} one="depot" many="depots"/>
     <Figure count={study.gaps.size} one="gap" many="gaps"/>
     if study.rows_left_out > 0 {
       <Figure count={study.rows_left_out} one="row left out" many="rows left out"/>

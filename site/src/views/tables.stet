@@ -1,10 +1,10 @@
-// The findings in full. A row's first cell shows it on the timeline.
+// The findings in full. Where a row is on the timeline, its first cell shows it there.
 import icons { Icon }
 import extra/data_table { DataTable, column }
 import widgets/tabs
 import ../files/download { download_csv }
 import ../files/writing { hollows_csv }
-import ../findings { LeftOutRow, bike_row, clash_row, gap_row, hollow_rows }
+import ../findings { LeftOutRow, bike_row, clash_row, depot_rows, gap_row, hollow_rows }
 import ../focus
 import ../study
 import ../words
@@ -13,6 +13,7 @@ table Topic | label: Str {
   hollows   | "Only looked stocked"
   bikes     | "All bikes"
   gaps      | "Gaps"
+  depots    | "Depots"
   left_out  | "Left out"
 }
 
@@ -34,6 +35,7 @@ pub view Tables() {
         :hollows => <Hollows/>
         :bikes => <Bikes/>
         :gaps => <Gaps/>
+        :depots => <Depots/>
         :left_out => <LeftOut/>
       }
     </tabs.Panel>
@@ -141,6 +143,21 @@ view Gaps() {
       }
     }
   </DataTable>
+}
+
+view Depots() {
+  live rows = depot_rows(study.current.value)
+  live table = data_table.table(
+    @rows,
+    row => row.name,
+    [column("name", "Depot"), column("moves", "Van moves", searchable: false)],
+    default_sort: "-moves,name",
+  )
+
+  <p class="muted">
+    "The places that vans use and no trip does. A move to or from one starts a bike's points over, so check that none is a station under another spelling."
+  </p>
+  <DataTable table={@table} label="Depots" empty="No place was taken to be a depot."/>
 }
 
 view LeftOut() {
