@@ -36,6 +36,8 @@ It opens on three simulated months in a made-up town.
 
   Docks are optional, and common headings such as `started_at` and `Bike ID` work too. A cell such as `NULL`, `NA` or `NaN` counts as empty. Dates are written as above, from 1990 to 2098. Times with offsets from UTC are all shown at the first offset in the files, with no change for daylight saving.
 
+  You don't name a time zone. A time with no offset is given its own file's first offset, or else the first in any file. If the files have both sorts of time, the loader names each file that has one with no offset, and the offset that it will be given, and you can still go on. That counts the times in incomplete rows, unless the row has no bike.
+
 ## How a bike is judged
 
 Each pass counts for how surprising it was: `-log2(1 - p)` points, up to 5, where `p` is the chance that a sound bike in that dock would have been taken. That falls with the number of choices, and in docks that riders avoid, which are learned from the trips. The choices are the bikes that stood there just before, including any that leave in the same instant. If the bike that was taken isn't one of them, as after a gap or at its first record, nobody knows how many there were, and the pass is worth no points. Nor does such a ride change the appeal of any dock at the station that it leaves: only the docks where a bike is known to have stood are compared. A ride that's back at the same station within three minutes adds 5 points. Points start over at a proper ride, or a van move to or from a depot, which is any place that no trip uses. A bike is suspect at 20 points, or at 15 or 40 if you choose.

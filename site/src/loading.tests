@@ -1,5 +1,5 @@
-import test_tabs { css, open_tab, role }
-import ./harbor { choose_file, csv_of, harbor_trips, open_harbor, show_season }
+import test_tabs { BrowserTab, css, open_tab, role }
+import ./harbor { choose_file, csv_of, harbor_trips, open_harbor, pier_trips, show_season }
 import ./rules/fixtures { ride }
 
 with test_tabs
@@ -104,6 +104,58 @@ test "what a file holds changes only when the person changes it" {
     if step >= 5 { tab.click("Load your data") }
     expect tab.value("What {name} holds") == value
   }
+}
+
+// A file with a row for each of these offsets, which follows both of the row's times.
+fn file_with(offsets: [Str]) -> Text {
+  rows = offsets.map(one => "V,2026-04-01 09:00{one},Shop,,2026-04-01 09:30{one},Mill,\r\n")
+  csv_of([]) + rows.join("")
+}
+
+fn clock_warnings(tab: BrowserTab) -> List<Text> { tab.texts(css(".clocks li")) }
+
+test "a warning of mixed clocks follows the files, and doesn't stop the season being shown" {
+  as_utc: List<Text> = ["trips.csv has times with no offset, which will be taken as UTC."]
+  tab = open_tab("/")
+  tab.click("Load your data")
+  choose_file(tab, "trips.csv", csv_of(pier_trips()))
+  expect tab.count(css(".clocks")) == 0
+  choose_file(tab, "vans.csv", file_with(["Z"]))
+  expect clock_warnings(tab) == as_utc
+  choose_file(tab, "vans.csv", file_with([""]))
+  expect tab.count(css(".clocks")) == 0
+  choose_file(tab, "vans.csv", file_with(["Z"]))
+  show_season(tab)
+  expect tab.texts(css(".source")) == ["trips.csv, vans.csv"]
+  tab.click("Load your data")
+  expect clock_warnings(tab) == as_utc
+  tab.click("Remove vans.csv")
+  expect tab.count(css(".clocks")) == 0
+}
+
+test "one file with both sorts of time gets the warning, but different offsets don't" {
+  tab = open_tab("/")
+  tab.click("Load your data")
+  choose_file(tab, "trips.csv", file_with(["-04:00", ""]))
+  expect clock_warnings(tab)
+    == ["trips.csv has times with no offset, which will be taken as UTC-04:00."]
+  choose_file(tab, "trips.csv", file_with(["-04:00", "+02:00"]))
+  expect tab.count(css(".clocks")) == 0
+}
+
+test "each file is named with its own first offset, or else the first in any file" {
+  tab = open_tab("/")
+  tab.click("Load your data")
+  choose_file(tab, "april.csv", file_with([""]))
+  choose_file(tab, "may.csv", file_with(["Z"]))
+  choose_file(tab, "june.csv", file_with(["", "+05:45", "Z"]))
+  expect clock_warnings(tab) == [
+    "april.csv has times with no offset, which will be taken as UTC.",
+    "june.csv has times with no offset, which will be taken as UTC+05:45.",
+  ]
+  tab.click("Remove may.csv")
+  expect clock_warnings(tab)[0]
+    == "april.csv has times with no offset, which will be taken as UTC+05:45."
 }
 
 test "the sample's files load as the same season" {

@@ -50,6 +50,12 @@ fn with_rest(whole: Str, rest: Int, unit: Str) -> Text {
 
 pub fn hours(seconds: Int) -> Text { (F64(seconds) / F64(hour)).to_fixed(1) }
 
+pub fn utc_offset(seconds: Int) -> Text {
+  if seconds == 0 { return "UTC" }
+  (sign, size) = (if seconds < 0 { "-" } else { "+" }, seconds.abs())
+  "UTC{sign}{(size / hour).zero_pad(2)}:{(size % hour / minute).zero_pad(2)}"
+}
+
 pub fn place(spot: Place) -> Text {
   if spot.dock is some(dock) { "{spot.station}, dock {dock}" } else { spot.station }
 }
@@ -63,3 +69,6 @@ expect period(0, 400 * day) == "Jan 1, 1970 – Feb 5, 1971"
 
 expect [59, 60, hour, 90 * minute, day, 50 * hour].map(duration)
   == ["59 s", "1 min", "1 h", "1 h 30 min", "1 d", "2 d 2 h"]
+
+expect [0, -4 * hour, 345 * minute, -30 * minute].map(utc_offset)
+  == ["UTC", "UTC-04:00", "UTC+05:45", "UTC-00:30"]

@@ -17,10 +17,10 @@ html, body { background: var(--paper); color: var(--ink) }
 .finder { width: 15rem; margin-left: auto }
 .finder input { width: 100% }
 
-.silences { display: block }
-.silences p { margin: 0 0 4px }
-.silences ul { max-height: 6.5lh; margin: 0; padding: 0; overflow-y: auto; list-style: none }
-.silences li { margin: 0 }
+:is(.silences, .clocks) { display: block }
+:is(.silences, .clocks) p { margin: 0 0 4px }
+:is(.silences, .clocks) :is(ul, li) { margin: 0; padding: 0; list-style: none }
+.silences ul { max-height: 6.5lh; overflow-y: auto }
 
 .method h2 { outline: none }
 .method h2 + p { color: inherit }

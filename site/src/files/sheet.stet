@@ -24,6 +24,7 @@ pub data Sheet {
   fragments: List<Fragment> = [],
   skipped: List<SkippedRow> = [],
   clock: Int? = none,  // The first offset from UTC in the file. All its times are on that clock.
+  has_bare_time: Bool = false,  // Whether a time was read that has no offset.
 }
 
 pub data Unreadable { reason: Text }
@@ -127,7 +128,21 @@ fn Sheet.time_in(edit self, row: Row, column: Column) -> Int {
   }
 
   if @clock is none { @clock = found.offset }
+  if found.offset is none { @has_bare_time = true }
   found.on_clock(@clock)
+}
+
+fn first_clock_of(sheets: [Sheet]) -> Int? { sheets.filter_map(sheet => sheet.clock).first() }
+
+// The offset from UTC that a file's times are given, where they have none.
+pub data ClockGuess { key file: Text, offset: Int }
+
+// There's nothing to guess if all the times have offsets, or none do.
+pub fn clock_guesses(sheets: [Sheet]) -> List<ClockGuess> {
+  clock = first_clock_of(sheets) else return []
+  sheets
+    .filter(sheet => sheet.has_bare_time)
+    .map(sheet => ClockGuess { file: sheet.name, offset: sheet.clock else clock })
 }
 
 pub data Records { journeys: List<Journey> = [], fragments: List<Fragment> = [] }
@@ -142,7 +157,7 @@ pub fn combine(sheets: [Sheet]) -> Records {
   claim result.fragments.map(one => Away { bike: one.bike, at: one.at })
     == sheets.flat_map(sheet => timed_fragments(sheet, first_clock))
 
-  clock = sheets.filter_map(sheet => sheet.clock).first()
+  clock = first_clock_of(sheets)
   var records = Records {}
   for sheet in sheets {
     shift = stamp.Stamp { local: 0, offset: sheet.clock }.on_clock(clock)

@@ -3,12 +3,13 @@ import icons { Icon }
 import uploads
 import widgets/dialog
 import ../files/download { download_csv }
-import ../files/sheet { Sheet, read_sheet }
+import ../files/sheet { Sheet, clock_guesses, read_sheet }
 import ../files/writing { journeys_csv }
 import ../focus
 import ../rules/journey { Carrier }
 import ../sample/simulation
 import ../study
+import ../words
 
 var is_open = false
 var sheets: List<Sheet> = []
@@ -85,6 +86,7 @@ pub view Loader() {
         </p>
       }
       if not @sheets.is_empty() { <SheetList/> }
+      <ClockWarning/>
       <footer class="row">
         if not study.is_sample {
           <button
@@ -154,4 +156,25 @@ view SheetList() {
     }
   </ul>
   if not @has_trips { <p class="muted">"Add a file of trips to go on."</p> }
+}
+
+view ClockWarning() {
+  live guesses = clock_guesses(@sheets)
+
+  if not @guesses.is_empty() {
+    <div class="alert warning clocks" role="alert">
+      <p>
+        <b>"Some times have an offset from UTC, and some don't. "</b>
+        "If they're on different clocks, the records will be hours apart."
+      </p>
+      <ul>
+        for guess in @guesses {
+          <li>
+            "{guess.file} has times with no offset, which will be taken as "
+            "{words.utc_offset(guess.offset)}."
+          </li>
+        }
+      </ul>
+    </div>
+  }
 }
