@@ -59,7 +59,7 @@ Where the brief is silent, the page decides:
 
 ## The rules, and what's proved
 
-The proofs run from the rows that were read to the lists of suspects and gaps. They stop short of reading a file's text, of weighing a pass, and of all that the page draws. They say nothing of a call that panics.
+The proofs run from the rows that were read to the lists of suspects, gaps, silences and depots. They stop short of reading a file's text, of weighing a pass, and of all that the page draws. They say nothing of a call that panics.
 
 | Rule | Proved | Only tested |
 |-|-|-|
@@ -73,11 +73,13 @@ These are proved too:
 - Every whole row that was read, and every incomplete one that has a bike and a time, reaches the analysis on the first clock in the files, and a whole one counts as the trip or van move that its file is said to hold.
 - A spell's quick returns are exactly its rides that were back at the same station within three minutes. A spell runs from one proper ride or depot to the next, and the station given for it is where its last stay or gap began.
 - The suspects are exactly the spells with enough points. Those still out come first, and then those with the most points.
+- The silences are exactly the stretches of more than 24 hours from one trip's start or end to the next. No moment of one is among a station's times that only looked stocked. Any other moment within the trips is among them just when the station's counts have bikes that are all suspects. Making those counts, and finding when the trips begin and end, are only tested.
+- The rows for the table of depots are exactly the places that the analysis treats as depots, each once, with the number of van moves in the histories that start or end there. Their order is only tested.
 - The timeline's frame stays within the bounds that it holds, and is at least five minutes long.
 
 One thing that those proofs rest on is checked on every call, and isn't proved: only a wait is ever turned into a gap, and never a journey.
 
-These are only tested: how many points a pass is worth (it's proved only that a spell's passes average from 0 to 5, and tested that sound bikes run up points no more often than chance allows, even with unlogged vans and rounded times), the docks' appeal, a suspect's dock and the time that its spell ends, when the season ends, the hours that only looked stocked (against a minute-by-minute model), reading and writing files, and all that the page shows. The histories, spells, points and suspects are compared with a plain version on random seasons that have suspects, depots and incomplete rows. That version takes the docks' appeal from the real one.
+These are only tested: how many points a pass is worth (it's proved only that a spell's passes average from 0 to 5, and tested that sound bikes run up points no more often than chance allows, even with unlogged vans and rounded times), the docks' appeal (including that a ride on a bike that wasn't known to be there changes it no more than a van move would), a suspect's dock and the time that its spell ends, when the season ends, the rest of the hours that only looked stocked (against a minute-by-minute model), reading and writing files, the warning of mixed clocks (that the files are read just as if they gave the offsets that it names), and all that the page shows. The histories, spells, points and suspects are compared with a plain version on random seasons that have suspects, depots and incomplete rows. That version takes the docks' appeal from the real one.
 
 The method has been checked against simulated seasons whose breakdowns are known, and not against a real fleet. The simulated riders choose much as the method supposes. It can miss a broken bike that stands in an unpopular dock, is in a gap, or stands among bikes that nearly all came with no record. It can accuse a sound one that was locked out, was removed with no record, or is of a kind that riders like less. A season of 300,000 trips took about six seconds to load, and one of 1.9 million about forty, during which the page doesn't respond.
 

@@ -2,9 +2,11 @@
 import fields
 import ./rules/bike { Bike }
 import ./rules/fleet { Clash }
+import ./rules/history { Span }
 import ./rules/journey { Journey }
 import ./rules/season { Gap, Season }
 import ./rules/stock { Stock }
+import ./rules/terms { van_moves_at }
 import ./words
 
 pub data HollowRow { station: Text, start: Int, length: Int, bikes: Text }
@@ -72,18 +74,46 @@ pub data DepotRow { name: Text, moves: Int }
 pub DepotRow is fields.Fields
 
 pub fn depot_rows(season: Season) -> List<DepotRow> {
+  // Each place that the analysis treats as a depot is listed once, and no other is.
+  claim every place: Text {
+    result.count(row => row.name == place) == if season.depots.has(place) { 1 } else { 0 }
+  }
+
+  claim every row in result {
+    row.moves == season.bikes.values().sum(bike => van_moves_at(row.name, bike.history.spans))
+  }
+
   var moves = Map<Text, Int>()
   for _, bike in season.bikes {
-    for span in bike.history.spans {
-      if span.state != :moving(:van) { continue }
-      moves.get_or_insert(span.from.station, 0) += 1
-      if span.to.station != span.from.station { moves.get_or_insert(span.to.station, 0) += 1 }
+    invariant every place: Text {
+      (moves.get(place) else 0)
+          + _rest.entry_list().sum(entry => van_moves_at(place, entry.value.history.spans))
+        == season.bikes.values().sum(one => van_moves_at(place, one.history.spans))
     }
+
+    count_van_moves(edit moves, bike.history.spans)
   }
 
   var rows = List<DepotRow>()
   for name in season.depots { rows.push(DepotRow { name, moves: moves.get(name) else 0 }) }
   rows
+}
+
+fn count_van_moves(edit moves: Map<Text, Int>, spans: [Span]) {
+  claim every place: Text {
+    (moves.get(place) else 0) == ((old moves).get(place) else 0) + van_moves_at(place, spans)
+  }
+
+  for index, span in spans {
+    invariant every place: Text {
+      (moves.get(place) else 0)
+        == ((old moves).get(place) else 0) + van_moves_at(place, spans[..index])
+    }
+
+    if span.state != :moving(:van) { continue }
+    moves.get_or_insert(span.from.station, 0) += 1
+    if span.to.station != span.from.station { moves.get_or_insert(span.to.station, 0) += 1 }
+  }
 }
 
 pub data LeftOutRow { position: Int, record: Text, reason: Text }

@@ -4,11 +4,11 @@ import ./evidence { Strictness }
 import ./fleet { Clash }
 import ./history { Span }
 import ./journey { Fragment, Journey }
-import ./silences { Silences }
+import ./silences { Silence, Silences }
 import ./station { Station, pickups_beside }
 import ./terms {
-  is_founded, is_real_clash, is_spell_of, is_standing_at, is_straight_back, passes_over, rides_at,
-  stands_after, stands_during, times_passed_over, times_refused, times_shown,
+  is_founded, is_real_clash, is_silence, is_spell_of, is_standing_at, is_straight_back, passes_over,
+  rides_at, stands_after, stands_during, times_passed_over, times_refused, times_shown,
 }
 
 part proofs/season
@@ -58,6 +58,10 @@ pub fn analyze(journeys: [Journey], fragments: [Fragment] = []) -> Season {
   claim every place: Text {
     result.depots.has(place)
       == (result.stations.has(place) and not journeys.any(one => rides_at(one, place)))
+  }
+
+  claim every one: Silence {
+    result.silences.all.has(one) == is_silence(one.start, one.end, journeys)
   }
 
   rebuilt = fleet.rebuild(journeys, fragments)

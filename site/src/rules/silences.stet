@@ -1,5 +1,6 @@
 // The times when the whole town's trips stop, as they do where a file is missing.
 import ./journey { Journey, day }
+import ./terms { is_silence, is_trip_time }
 
 pub const longest_lull = day
 
@@ -7,24 +8,59 @@ pub const longest_lull = day
 pub data Silence { start: Int, end: Int } where start < end
 
 pub type Silences { pub readonly all: List<Silence> }
-
-pub fn Silences.new(journeys: [Journey]) -> Silences {
-  var times = List<Int>()
-  for journey in journeys {
-    if journey.carrier != :rider { continue }
-    times.push(journey.start)
-    times.push(journey.end)
+  claim every later in 0..@all.size {
+    every earlier in 0..later { @all[earlier].end <= @all[later].start }
   }
 
-  times.sort()
+pub spec fn Silences.covers(self, moment: Int) -> Bool {
+  any silence in @all { silence.start <= moment < silence.end }
+}
+
+pub fn Silences.new(journeys: [Journey]) -> Silences {
+  claim every one: Silence {
+    result.all.has(one) == is_silence(one.start, one.end, journeys)
+  }
+
+  times = trip_times(journeys)
   var all = List<Silence>()
   for i in 1..times.size {
+    invariant every one: Silence {
+      all.has(one)
+        == (is_silence(one.start, one.end, journeys)
+          and i <= times.size
+          and one.end <= times[i - 1])
+    }
+
+    prove is_trip_time(times[i - 1], journeys) and is_trip_time(times[i], journeys)
+    prove every moment: Int {
+      if times[i - 1] < moment < times[i] { not is_trip_time(moment, journeys) }
+    }
+
     if times[i] - times[i - 1] > longest_lull {
       all.push(Silence { start: times[i - 1], end: times[i] })
     }
   }
 
   Silences { all }
+}
+
+fn trip_times(journeys: [Journey]) -> List<Int> {
+  claim every moment: Int { result.has(moment) == is_trip_time(moment, journeys) }
+  claim every later in 0..result.size {
+    every earlier in 0..later { result[earlier] <= result[later] }
+  }
+
+  var times = List<Int>()
+  for index, journey in journeys {
+    invariant every moment: Int { times.has(moment) == is_trip_time(moment, journeys[..index]) }
+
+    if journey.carrier != :rider { continue }
+    times.push(journey.start)
+    times.push(journey.end)
+  }
+
+  times.sort()
+  times
 }
 
 pub fn Silences.longest_first(self) -> List<Silence> {
@@ -34,6 +70,13 @@ pub fn Silences.longest_first(self) -> List<Silence> {
 // Those that have a moment from `start` up to, but not including, `end`.
 pub fn Silences.during(self, start: Int, end: Int) -> [Silence] {
   require start < end
+  claim every one: Silence {
+    result.has(one) == (@all.has(one) and start < one.end and one.start < end)
+  }
+
+  claim every later in 0..result.size {
+    every earlier in 0..later { result[earlier].end <= result[later].start }
+  }
 
   first = @all.partition_point(silence => silence.end <= start)
   past = @all.partition_point(silence => silence.start < end)

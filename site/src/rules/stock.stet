@@ -13,7 +13,7 @@ pub data Level { at: Int, standing: Int, suspect: Int }
 pub fn Level.only_looks_stocked(self) -> Bool { @standing > 0 and @suspect == @standing }
 
 // A stretch in which a station had bikes, but none that riders would take.
-pub data Hollow { start: Int, end: Int }
+pub data Hollow { start: Int, end: Int } where start < end
 
 pub data Stock { station: Text, stands: List<Stand>, levels: List<Level>, hollows: List<Hollow> }
 
@@ -31,6 +31,17 @@ pub fn Stock.bikes_during(self, hollow: Hollow) -> List<Text> {
 
 // The stock of every station but the depots, where no rider comes to be let down.
 pub fn stocks_of(season: Season, suspects: [Spell]) -> Map<Text, Stock> {
+  // No moment of a silence ever counts, and a silence takes away no other moment.
+  claim every _, stock in result {
+    every moment: Int {
+      if season.silences.covers(moment) {
+        not is_hollow(moment, stock.hollows)
+      } else {
+        is_hollow(moment, stock.hollows) == has_only_suspects(moment, stock.levels, season)
+      }
+    }
+  }
+
   stands = stands_by_station(season, suspects)
   var stocks = Map<Text, Stock>()
   for name, station in season.stations {
@@ -85,8 +96,17 @@ fn levels_of(station: Station, stands: [Stand]) -> List<Level> {
 
 // Before the trips begin, after they stop and in a silence, nothing says which bikes came and went.
 fn hollows_of(levels: [Level], season: Season) -> List<Hollow> {
+  claim every moment: Int {
+    is_hollow(moment, result)
+      == (has_only_suspects(moment, levels, season) and not season.silences.covers(moment))
+  }
+
   var hollows = List<Hollow>()
   for i in 1..levels.size {
+    invariant every moment: Int {
+      is_hollow(moment, hollows) == has_only_suspects(moment, levels[..min(i, levels.size)], season)
+    }
+
     (start, end) = (max(levels[i - 1].at, season.trips_start), min(levels[i].at, season.trips_end))
     if start >= end or not levels[i - 1].only_looks_stocked() { continue }
     if hollows.last()?.end == start {
@@ -100,12 +120,35 @@ fn hollows_of(levels: [Level], season: Season) -> List<Hollow> {
 }
 
 fn Hollow.outside(self, silences: Silences) -> List<Hollow> {
+  claim every moment: Int {
+    is_hollow(moment, result) == (@start <= moment < @end and not silences.covers(moment))
+  }
+
   var parts = List<Hollow>(), start = @start
-  for silence in silences.during(@start, @end) {
+  met = silences.during(@start, @end)
+  for index, silence in met {
+    invariant start == if index == 0 { @start } else { met[index - 1].end }
+    invariant every moment: Int {
+      is_hollow(moment, parts)
+        == (@start <= moment < min(start, @end) and not silences.covers(moment))
+    }
+
     if start < silence.start { parts.push(Hollow { start, end: silence.start }) }
     start = silence.end
   }
 
   if start < @end { parts.push(Hollow { start, end: @end }) }
   parts
+}
+
+spec fn is_hollow(moment: Int, hollows: [Hollow]) -> Bool {
+  any hollow in hollows { hollow.start <= moment < hollow.end }
+}
+
+// Whether a moment is within the trips, and the levels have bikes then that are all suspects.
+spec fn has_only_suspects(moment: Int, levels: [Level], season: Season) -> Bool {
+  season.trips_start <= moment < season.trips_end and any i in 1..levels.size {
+    levels[i - 1].at <= moment < levels[i].at
+      and 0 < levels[i - 1].standing == levels[i - 1].suspect
+  }
 }

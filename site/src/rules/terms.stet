@@ -110,3 +110,26 @@ pub spec fn is_founded(spell: Spell, bike: Bike, bikes: [Bike], depots: Set<Text
 pub spec fn times_refused(name: Text, spans: [Span], bikes: [Bike]) -> Int {
   times_passed_over(name, spans, bikes) + spans.count(is_straight_back)
 }
+
+pub spec fn is_trip_time(moment: Int, journeys: [Journey]) -> Bool {
+  any one in journeys {
+    one.carrier == :rider and (one.start == moment or one.end == moment)
+  }
+}
+
+// A silence runs from one trip's start or end to the next, if that's more than 24 hours later.
+pub spec fn is_silence(start: Int, end: Int, journeys: [Journey]) -> Bool {
+  end - start > 86_400
+    and is_trip_time(start, journeys)
+    and is_trip_time(end, journeys)
+    and every moment: Int {
+      if start < moment < end { not is_trip_time(moment, journeys) }
+    }
+}
+
+// How many of a bike's van moves start or end at a place.
+pub spec fn van_moves_at(place: Text, spans: [Span]) -> Int {
+  spans.count(
+    span => span.state == :moving(:van) and (span.from.station == place or span.to.station == place)
+  )
+}
