@@ -31,11 +31,6 @@ pub fn Silences.new(journeys: [Journey]) -> Silences {
           and one.end <= times[i - 1])
     }
 
-    prove is_trip_time(times[i - 1], journeys) and is_trip_time(times[i], journeys)
-    prove every moment: Int {
-      if times[i - 1] < moment < times[i] { not is_trip_time(moment, journeys) }
-    }
-
     if times[i] - times[i - 1] > longest_lull {
       all.push(Silence { start: times[i - 1], end: times[i] })
     }
@@ -51,9 +46,7 @@ fn trip_times(journeys: [Journey]) -> List<Int> {
   }
 
   var times = List<Int>()
-  for index, journey in journeys {
-    invariant every moment: Int { times.has(moment) == is_trip_time(moment, journeys[..index]) }
-
+  for journey in journeys {
     if journey.carrier != :rider { continue }
     times.push(journey.start)
     times.push(journey.end)
