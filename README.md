@@ -8,18 +8,6 @@ It's written in Stet, whose pages are experimental, and has been tried only in C
     stet prove          # proves the claims
     stet test           # runs the tests, which need Chromium
 
-## Questions for the owner
-
-The brief doesn't settle these, and each can change what an operator is told.
-
-1. **Should a bike be listed if it's refused for weeks and then moved with no record?** The whole wait is a gap, so it isn't. The same goes for a stay whose dock another bike uses, even for a second. Counting such a wait would find more broken bikes, and accuse some that had already gone.
-2. **Should a bike that's never seen again be "Still out"?** It stands where it last arrived, so one that was stolen or retired is accused, unless another bike uses its dock. It could be listed apart, as unconfirmed.
-3. **Should the operator name the depots?** A depot is any place that no trip uses. So one test ride makes a workshop a station, and a van move to "mill" in place of "Mill" shows a suspect as collected. Names are matched exactly, so bikes 007 and 7 are two bikes.
-4. **Should a long stretch with no trips count toward the hours that only looked stocked?** It does, so one trip that's dated 2062 by mistake adds 36 years. Such stretches could be left out, past a length that you choose.
-5. **Should a station only look stocked while a bike that's in a gap may be there?** It does, since only known bikes count. Without van moves, the hours can be too high.
-6. **Should a trip that stayed open for days give way to the rides during it?** It starts first, so it's kept and they're left out, with their passes.
-7. **Should the operator name a time zone?** Times with no offset are taken to be on the clock of those that have one. So local trips and a van log in UTC are hours apart, with no warning.
-
 ## Using it
 
 It opens on three simulated months in a made-up town.
@@ -40,21 +28,22 @@ It opens on three simulated months in a made-up town.
 
 ## How a bike is judged
 
-Each pass counts for how surprising it was: `-log2(1 - p)` points, up to 5, where `p` is the chance that a sound bike in that dock would have been taken. That falls with the number of choices, and in docks that riders avoid, which are learned from the trips. The choices are the bikes that stood there just before, including any that leave in the same instant. If the bike that was taken isn't one of them, as after a gap or at its first record, nobody knows how many there were, and the pass is worth no points. Nor does such a ride change the appeal of any dock at the station that it leaves: only the docks where a bike is known to have stood are compared. A ride that's back at the same station within three minutes adds 5 points. Points start over at a proper ride, or a van move to or from a depot, which is any place that no trip uses. A bike is suspect at 20 points, or at 15 or 40 if you choose.
+Each pass counts for how surprising it was: `-log2(1 - p)` points, up to 5, where `p` is the chance that a sound bike in that dock would have been taken. That falls with the number of choices, and in docks that riders avoid, which are learned from the trips. The choices are the bikes that stood there just before, including any that leave in the same instant. If the bike that was taken isn't one of them, as after a gap or at its first record, nobody knows how many there were, and the pass is worth no points. Nor does such a ride say anything about which docks riders like. It still shows that a dock was used, and where its bike stands next, just as a van move would. A ride that's back at the same station within three minutes adds 5 points. Points start over at a proper ride, or a van move to or from a depot, which is any place that no trip uses. A bike is suspect at 20 points, or at 15 or 40 if you choose.
 
 Depots are guessed, and names are matched exactly, so bikes 007 and 7 are two bikes. One test ride makes a workshop a station, and a van move to "mill" in place of "Mill" shows a suspect as collected. To help you spot that, the main figures count the depots, and a table gives each one's van moves, most first and then by name, whatever its case. A move counts once for each depot that it touches. One that's left out doesn't count, so a place that only such a move names isn't a depot.
 
-A station *only looked stocked* while it had bikes and all were suspects, going by those that are known to have stood there, and only from the first trip to the last. That's in hindsight: a suspect counts from when it arrived. If it was ridden again, it counts only until its last refusal.
+A station *only looked stocked* while it had bikes and all were suspects, going by those that are known to have stood there, and only from the first trip to the last. That's in hindsight: a suspect counts from when it arrived. If it was ridden again, it counts only until its last refusal. A bike that's in a gap isn't stock, even if it may have been there, so without van moves the hours can be too high.
 
 A *silence* is more than 24 hours in which no trip starts or ends anywhere in town, from the start or end before it to the one after. Every whole trip counts, even one that's left out, and van moves and incomplete rows don't. No part of a silence only looked stocked, so a stretch that spans one becomes two. It changes no history, gap, points or suspect.
 
-Where the brief is silent, the page decides:
+These rules settle what the brief leaves open:
 
 - A bike that arrives or leaves at the very instant of another's ride isn't passed over.
 - If a bike next leaves from a different station or dock, the whole wait is a gap. So is a stay during which another bike used its dock, and both stays if two bikes arrive at one dock together. So too is a stay in which it has a row that's incomplete. Such a row is placed by its start, or else by its end, and one with neither time is only listed. If it falls in the middle of a journey, the stay after that is the gap.
+- A wait that's a gap accuses nobody. So a bike that's refused for weeks isn't listed if it's then moved with no record, or if another bike uses its dock, even for a second.
 - The order of the rows changes no history. Of a bike's records with the same times, the first is the one that leaves from where the last ended, then the one that stays in its dock or its station, and then a van's.
-- Of two records that overlap, the one that starts first is kept, and the other is listed as left out. A stay is a gap if the one that's left out has the bike away for any of it, not counting that record's last minute. If they were the bike's last and end in different places, it's in a gap from then on.
-- Otherwise a bike stays where it last arrived until the season ends.
+- Of two records that overlap, the one that starts first is kept, and the other is listed as left out. So a trip that stayed open for days displaces the rides during it, with their passes. A stay is a gap if the one that's left out has the bike away for any of it, not counting that record's last minute. If they were the bike's last and end in different places, it's in a gap from then on.
+- Otherwise a bike stays where it last arrived until the season ends. A suspect that's never seen again is "Still out", even if it was stolen or retired, unless another bike uses its dock.
 - A suspect is listed where it was last seen, even if a van took it there after it was refused.
 
 ## The rules, and what's proved
