@@ -82,3 +82,4 @@ The page uses Stet's look, data_table, gestures, uploads, icons, dialog, tabs, t
 - widgets/shortcuts is for keys that work across a page. The timeline's keys apply only while it has the focus, and extra/gestures reads them.
 - widgets/toasts would take a file's problem away from the list of files, where it's needed.
 - extra/panes and widgets/menus: the suspects' column has nothing to gain from resizing, and the two choices are plain selects.
+- extra/data_table isn't used for the silences, which are a plain list in a notice, with nothing to search or sort.
