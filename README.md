@@ -13,7 +13,7 @@ It's written in Stet, whose pages are experimental, and has been tried only in C
 It opens on three simulated months in a made-up town.
 
 - **Choose a suspect** to see its station dock by dock. **Replay** shows one rider after another passing it over.
-- **Click the timeline** to see a rack at that moment. Drag to move, and pinch, double-click or Ctrl-scroll to zoom, down to five minutes. The keys are Left, Right, +, - and 0, and Enter chooses the moment in the middle.
+- **Click the timeline** to see a rack at that moment. Drag to move, and pinch, double-click or Ctrl-scroll to zoom, down to five minutes. The keys are Left, Right, +, - and 0, and Enter chooses the moment in the middle. Stations go by name, with S2 before S10.
 - **Click a bike** to follow it through its stays, rides, van moves and gaps.
 - **A notice** above the suspects gives the start and end of each silence, longest first, since it may mean a missing file or a wrong year.
 - **The tables** list the hours, every bike, the gaps, the depots and any rows that were left out. The suspects and the hours download as CSV.
@@ -26,13 +26,43 @@ It opens on three simulated months in a made-up town.
 
   You don't name a time zone. A time with no offset is given its own file's first offset, or else the first in any file. If the files have both sorts of time, the loader names each file that has one with no offset, and the offset that it will be given, and you can still go on. That counts the times in incomplete rows, unless the row has no bike.
 
+## The crew's log
+
+A file with the columns `bike`, `time` and `event`, and without all of a trip's, is a *log*. It may have `station`, and you can load several. **Download for the crew** ends with empty `time` and `event` columns, so it can be filled in and loaded as one.
+
+    bike,time,event,station
+    241,2026-04-03 10:00,locked,
+    187,2026-04-03 10:20,absent,Lido
+
+| Event, in capitals or not | What it does |
+|-|-|
+| `locked` | Riders can't take the bike until its next `unlocked`, `mended` or `sound`, or until it starts a trip or leaves a depot. It holds its dock and keeps its points. But it isn't passed over, isn't a choice, says nothing of which docks riders like, and isn't stock. A suspect that's standing locked when the season ends is "Locked", and isn't still out |
+| `unlocked` | Ends a lock, and leaves the points as they are |
+| `mended` | Its points start over. A suspect stays listed, as "Mended", and counts in the hours until then |
+| `sound` | Its points start over. A suspect stays listed, as "Found sound", but is counted and drawn as a sound bike for that whole spell |
+| `absent` | If the bike is standing at `station` at that time, locked or not, that whole stay is a gap. Otherwise nothing changes |
+
+- An entry after the season's end takes effect at its end. One made during a journey, or as it starts, takes effect as it ends, except for `absent`.
+- A bike's entries apply in order of their own times, and at one time in the order `mended`, `sound`, `unlocked`, `locked`. Locking a locked bike, or unlocking a free one, changes nothing.
+- A ride at the very instant when a bike is locked, freed or checked doesn't pass it over. The bike is among that rider's choices if it was standing free just before.
+- A ride on a locked bike is like one on a bike that wasn't known to be there.
+- A row is listed as left out if its time or event can't be read, its bike has no trip or van move, or it's `absent` with no station. One with neither time nor event is ignored.
+- Entries never lengthen the season, end a silence or make a station or depot. No entry but `absent` changes where a bike was, or any gap, and the order of a log's rows changes nothing.
+
+These rules settle what the ticket for the log left open:
+
+- A log's times are read as in other files, with the same warning, but for two things that keep that last rule true. A log's first offset is that of its earliest time that has one, wherever the row is. And the logs come after the trips and van moves when the first offset in any file is looked for.
+- A lock lasts through a gap, and through a van move between stations. One from before a bike's first record counts too. A row that's left out or incomplete doesn't end a lock. A gap that leads away from a depot does, unless the lock was made during that gap.
+- A check during a gap ends the spell at its own time. One that comes after a proper ride or a depot has ended the spell doesn't change how that's listed.
+- A wait that's already a gap keeps its reason, and a bike that's `absent` doesn't undo another's gap for a shared dock.
+
 ## How a bike is judged
 
-Each pass counts for how surprising it was: `-log2(1 - p)` points, up to 5, where `p` is the chance that a sound bike in that dock would have been taken. That falls with the number of choices, and in docks that riders avoid, which are learned from the trips. The choices are the bikes that stood there just before, including any that leave in the same instant. If the bike that was taken isn't one of them, as after a gap or at its first record, nobody knows how many there were, and the pass is worth no points. Nor does such a ride say anything about which docks riders like. It still shows that a dock was used, and where its bike stands next, just as a van move would. A ride that's back at the same station within three minutes adds 5 points. Points start over at a proper ride, or a van move to or from a depot, which is any place that no trip uses. A bike is suspect at 20 points, or at 15 or 40 if you choose.
+Each pass counts for how surprising it was: `-log2(1 - p)` points, up to 5, where `p` is the chance that a sound bike in that dock would have been taken. That falls with the number of choices, and in docks that riders avoid, which are learned from the trips. The choices are the bikes that stood there just before, including any that leave in the same instant. If the bike that was taken isn't one of them, as after a gap or at its first record, nobody knows how many there were, and the pass is worth no points. Nor does such a ride say anything about which docks riders like. It still shows that a dock was used, and where its bike stands next, just as a van move would. A ride that's back at the same station within three minutes adds 5 points. Points start over at a proper ride, a check by the crew, or a van move to or from a depot, which is any place that no trip uses. A bike is suspect at 20 points, or at 15 or 40 if you choose.
 
 Depots are guessed, and names are matched exactly, so bikes 007 and 7 are two bikes. One test ride makes a workshop a station, and a van move to "mill" in place of "Mill" shows a suspect as collected. To help you spot that, the main figures count the depots, and a table gives each one's van moves, most first and then by name, whatever its case. A move counts once for each depot that it touches. One that's left out doesn't count, so a place that only such a move names isn't a depot.
 
-A station *only looked stocked* while it had bikes and all were suspects, going by those that are known to have stood there, and only from the first trip to the last. That's in hindsight: a suspect counts from when it arrived. If it was ridden again, it counts only until its last refusal. A bike that's in a gap isn't stock, even if it may have been there, so without van moves the hours can be too high.
+A station *only looked stocked* while it had bikes that weren't locked and all were suspects, going by those that are known to have stood there, and only from the first trip to the last. That's in hindsight: a suspect counts from when it arrived. If it was ridden again, it counts only until its last refusal. A bike that's in a gap isn't stock, even if it may have been there, so without van moves the hours can be too high.
 
 A *silence* is more than 24 hours in which no trip starts or ends anywhere in town, from the start or end before it to the one after. Every whole trip counts, even one that's left out, and van moves and incomplete rows don't. No part of a silence only looked stocked, so a stretch that spans one becomes two. It changes no history, gap, points or suspect.
 
@@ -43,7 +73,7 @@ These rules settle what the brief leaves open:
 - A wait that's a gap accuses nobody. So a bike that's refused for weeks isn't listed if it's then moved with no record, or if another bike uses its dock, even for a second.
 - The order of the rows changes no history. Of a bike's records with the same times, the first is the one that leaves from where the last ended, then the one that stays in its dock or its station, and then a van's.
 - Of two records that overlap, the one that starts first is kept, and the other is listed as left out. So a trip that stayed open for days displaces the rides during it, with their passes. A stay is a gap if the one that's left out has the bike away for any of it, not counting that record's last minute. If they were the bike's last and end in different places, it's in a gap from then on.
-- Otherwise a bike stays where it last arrived until the season ends. A suspect that's never seen again is "Still out", even if it was stolen or retired, unless another bike uses its dock.
+- Otherwise a bike stays where it last arrived until the season ends. A suspect that's never seen again is "Still out", even if it was stolen or retired, unless another bike uses its dock or the crew's log says otherwise.
 - A suspect is listed where it was last seen, even if a van took it there after it was refused.
 
 ## The rules, and what's proved
