@@ -1,5 +1,6 @@
 import test_tabs { BrowserTab, css, open_tab }
-import ./harbor { open_harbor }
+import ./harbor { open_harbor, open_season }
+import ./rules/fixtures { ride }
 
 with test_tabs
 
@@ -28,6 +29,13 @@ test "each station's row shows its own stock" {
   hollows = tab.attribute(css("[data-station=Pier] .hollow"), "d") else ""
   expect hollows.starts_with("M8.0 0H20.0M30.0 0H40.0")
     and hollows.ends_with("H400.0M500.0 0H1000.0")
+}
+
+test "the stations go by name, whatever its case, with numbers in order" {
+  tab = open_season([
+    ride("A", "S10", 0, "S2", 5), ride("B", "Zoo", 0, "s3", 5), ride("C", "mill", 0, "S1", 5),
+  ])
+  expect tab.texts(css(".city .lane-name")) == ["mill", "S1", "S2", "s3", "S10", "Zoo"]
 }
 
 test "keys and drags move the timeline" {

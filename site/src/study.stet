@@ -1,4 +1,5 @@
 // The season that's open, and what has been found in it.
+import extra/text_order
 import ./files/sheet { Sheet, SkippedRow, combine }
 import ./rules/evidence { Strictness }
 import ./rules/season { Season, analyze }
@@ -18,7 +19,7 @@ pub live is_sample = @sources.is_empty()
 pub live suspects = @current.suspects(@strictness)
 pub live gaps = @current.gaps()
 pub live stocks = stocks_of(@current.value, @suspects)
-pub live station_names = @stocks.keys().sorted_by(name => name.lower_ascii())
+pub live station_names = @stocks.keys().sorted_by(name => text_order.sort_key(name))
 pub live rows_left_out = @current.clashes.size + @sources.sum(source => source.skipped.size)
 
 fn sample() -> Season {
