@@ -2,12 +2,19 @@
 // bikes from place to place, so most waits are stays, and spells run long enough to make suspects.
 import random { Rng }
 import ./bike { Outcome }
-import ./fixtures { ride, van }
+import ./entry { Entry, Event }
+import ./fixtures { logged, place, ride, van }
 import ./history { Doubt }
 import ./journey { Fragment, Journey, minute }
-import ./season { analyze }
+import ./season { Season, analyze }
 
-pub data Drawn { journeys: List<Journey> = [], fragments: List<Fragment> = [] }
+pub data Drawn {
+  journeys: List<Journey> = [],
+  fragments: List<Fragment> = [],
+  entries: List<Entry> = [],
+}
+
+pub fn Drawn.season(self) -> Season { analyze(@journeys, @fragments, @entries) }
 
 pub type Turns = Int where 0 <= it <= 40
 
@@ -40,6 +47,24 @@ pub fn draw_season(seed: Int, turns: Turns) -> Drawn {
 
   play.rng.shuffle(edit play.drawn.journeys)
   play.drawn
+}
+
+// The same season, with a log. Most entries are in the instant that some journey starts or ends, or
+// a minute from it, and a few are before the season or after it.
+pub fn draw_logged_season(seed: Int, turns: Turns) -> Drawn {
+  var drawn = draw_season(seed, turns), rng = random.new(~seed)
+  times = drawn.journeys.flat_map(one => [one.start / minute, one.end / minute])
+  for _ in 0..rng.below(turns + 1) {
+    nudge = [0, 0, 0, 0, -1, 1, 1, 30, 500][rng.below(9)]
+    at = times[rng.below(times.size)] + nudge
+    station = place(stations[rng.below(stations.size)]).station
+    for _ in 0..=rng.below(4) / 3 {
+      event = Event.all[rng.below(Event.all.size)]
+      drawn.entries.push(logged(bikes[rng.below(bikes.size)], event, at, station))
+    }
+  }
+
+  drawn
 }
 
 fn Play.take_turn(edit self, turn: Turn, bike: Int) {
@@ -87,10 +112,8 @@ fn Play.record(edit self, bike: Int, to: Text, journey: Journey) {
 
 // The tests that use these seasons would pass on empty ones too.
 test "most drawn seasons have a suspect, and between them have every outcome and kind of gap" {
-  seasons = List.filled_by(100, seed => {
-    drawn = draw_season(seed, 30)
-    analyze(drawn.journeys, drawn.fragments)
-  })
+  seasons = List.filled_by(100, seed => draw_season(seed, 30).season())
+  with_logs = List.filled_by(100, seed => draw_logged_season(seed, 30).season())
 
   expect seasons.count(season => not season.suspects(:balanced).is_empty()) > 50
   expect seasons.count(season => not season.suspects(:cautious).is_empty()) >= 5
@@ -99,6 +122,7 @@ test "most drawn seasons have a suspect, and between them have every outcome and
   }
 
   for doubt in Doubt.all {
-    expect seasons.count(season => season.gaps().any(gap => gap.span.state == :gap(doubt))) >= 5
+    among = if doubt == :absent { with_logs } else { seasons }
+    expect among.count(season => season.gaps().any(gap => gap.span.state == :gap(doubt))) >= 5
   }
 }

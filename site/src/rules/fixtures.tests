@@ -1,4 +1,5 @@
 // Short ways to write journeys in tests. Times are in minutes, and "Pier/3" is dock 3 at Pier.
+import ./entry { Entry, Event }
 import ./journey { Journey, Place, minute }
 
 pub fn place(text: Str) -> Place {
@@ -21,6 +22,10 @@ pub fn van(bike: Str, from: Str, start: Int, to: Str, end: Int) -> Journey {
   Journey { ..ride(bike, from, start, to, end), carrier: :van }
 }
 
+pub fn logged(bike: Str, event: Event, at: Int, station: Text? = none) -> Entry {
+  Entry { bike, at: at * minute, event, station }
+}
+
 // A generated journey. There are few bikes, places and times, so ties and clashes are common.
 pub data Sketch { bike: u8, from: u8, to: u8, start: u8, length: u8, is_van: Bool }
 
@@ -32,6 +37,16 @@ pub fn journeys_of(sketches: [Sketch]) -> List<Journey> {
     start = Int(sketch.start % 40)
     journey = ride("B{sketch.bike % 4}", from, start, to, start + Int(sketch.length % 6))
     Journey { ..journey, carrier: if sketch.is_van { :van } else { :rider } }
+  })
+}
+
+// A generated entry for those journeys. Some are for a bike that has none, or are after the end.
+pub data Jotting { bike: u8, event: Event, at: u8, is_at_mill: Bool }
+
+pub fn entries_of(jottings: [Jotting]) -> List<Entry> {
+  jottings.map(one => {
+    station = if one.is_at_mill { "Mill" } else { "Pier" }
+    logged("B{one.bike % 5}", one.event, Int(one.at % 50), station)
   })
 }
 

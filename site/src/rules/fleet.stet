@@ -1,4 +1,5 @@
 // Rebuilds every bike's history from records that may be unsorted, repeated or contradictory.
+import ./entry { Entry }
 import ./history { Doubt, History, Span }
 import ./journey { Fragment, Journey, Place, day, minute }
 import ./terms { is_real_clash, is_standing_at, stands_after, stands_during, times_shown }
@@ -196,6 +197,16 @@ fn Fleet.doubt_stays(edit self, bike: Str, first: Int, last: Int, doubt: Doubt) 
   claim every moment in first..=last { not is_standing_at(moment, @spans_of(bike)) }
 
   if edit @histories.get(bike) is some(history) { history.doubt_stays(first, last, doubt) }
+}
+
+// This comes after all else is settled, so it makes no gap but the stay that the crew looked for.
+pub fn Fleet.heed_absences(edit self, entries: [Entry]) {
+  season_end = @end
+  for entry in entries {
+    if entry.event == :absent and edit @histories.get(entry.bike) is some(history) {
+      history.doubt_stay_at(min(entry.at, season_end), entry.station, :absent)
+    }
+  }
 }
 
 data Occupant { bike: Text, span_index: Size, start: Int, end: Int }

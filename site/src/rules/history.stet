@@ -7,6 +7,7 @@ pub table Doubt | text: Str {
   displaced     | "Another bike used its dock"
   disputed      | "Its records disagree"
   unreadable    | "Its next record is incomplete"
+  absent        | "The crew didn't find it"
 }
 
 pub type State = parked | moving(Carrier) | gap(Doubt)
@@ -114,6 +115,14 @@ pub fn History.doubt_stays(edit self, first: Int, last: Int, doubt: Doubt) {
     span = @spans[index]
     if span.state == :parked and span.start < span.end and first <= last { @doubt(index, doubt) }
   }
+}
+
+// Does so for the stay that the bike is in at a moment, or else ended with, if that's at `station`.
+pub fn History.doubt_stay_at(edit self, moment: Int, station: Text?, doubt: Doubt) {
+  begun = @spans.partition_point(span => span.start <= moment)
+  if begun == 0 { return }
+  span = @spans[begun - 1]
+  if span.state == :parked and station == span.from.station { @doubt(begun - 1, doubt) }
 }
 
 pub proof fn never_in_two_places(history: History, moment: Int, one: Size, other: Size) {

@@ -1,12 +1,12 @@
 // A slow, plain version of the analysis, written from README.md. It shares only records with the
 // real one, and calls none of its functions, so that a slip there isn't repeated here.
 import ./bike { Outcome }
-import ./drawn { Drawn, Turns, draw_season }
+import ./drawn { Drawn, Turns, draw_logged_season, draw_season }
 import ./evidence { Strictness }
-import ./fixtures { Sketch, journeys_of }
+import ./fixtures { Jotting, Sketch, entries_of, journeys_of }
 import ./history { Span, State }
 import ./journey { Fragment, Journey, Place }
-import ./season { Season, analyze }
+import ./season { Season }
 
 fn kept_journeys(records: Drawn, bike: Str) -> List<Journey> {
   var kept = List<Journey>(), here: Place? = none
@@ -47,10 +47,14 @@ fn set_off_early(row: Fragment, kept: [Journey], start: Int, end: Int) -> Bool {
   start < end and kept.any(one => one.start < row.at < one.end and one.end == start)
 }
 
+fn end_of(records: Drawn) -> Int {
+  last_start = records.journeys.map(one => one.start).max() else 0
+  min(records.journeys.map(one => one.end).max() else 0, last_start + 86_400)
+}
+
 // A bike's history, going by its own rows alone.
 fn own_spans(records: Drawn, bike: Str) -> List<Span> {
-  last_start = records.journeys.map(one => one.start).max() else 0
-  season_end = min(records.journeys.map(one => one.end).max() else 0, last_start + 86_400)
+  season_end = end_of(records)
   kept = kept_journeys(records, bike)
   var spans = List<Span>()
   for i, one in kept {
@@ -109,13 +113,32 @@ fn histories_of(records: Drawn) -> Map<Text, List<Span>> {
   var histories = Map<Text, List<Span>>()
   for bike, spans in own {
     others = spans_of_others(own, bike)
-    histories[bike] = spans.map(span => {
-      is_displaced = span.state == :parked and others.any(other => intrudes(other, span))
-      if is_displaced { Span { ..span, state: :gap(:displaced) } } else { span }
+    histories[bike] = List.filled_by(spans.size, i => {
+      span = spans[i]
+      if span.state != :parked { return span }
+      if others.any(other => intrudes(other, span)) {
+        return Span { ..span, state: :gap(:displaced) }
+      }
+
+      is_absent = was_not_found(records, bike, span, i == spans.size - 1)
+      if is_absent { Span { ..span, state: :gap(:absent) } } else { span }
     })
   }
 
   histories
+}
+
+fn was_not_found(records: Drawn, bike: Str, stay: Span, is_last: Bool) -> Bool {
+  season_end = end_of(records)
+  records.entries.any(one => {
+    is_then = if one.at >= season_end {
+      is_last and stay.start <= season_end
+    } else {
+      stay.start <= one.at < stay.end
+    }
+
+    one.bike == bike and one.event == :absent and one.station == stay.from.station and is_then
+  })
 }
 
 fn spans_of_others(histories: Map<Text, List<Span>>, bike: Str) -> List<Span> {
@@ -229,7 +252,7 @@ fn is_depot(records: Drawn, place: Place) -> Bool {
 // The bikes come in the order of their first rows, which settles ties.
 pub fn plain_suspects(records: Drawn, least_points: Int) -> List<Case> {
   histories = histories_of(records)
-  season = analyze(records.journeys, records.fragments)
+  season = records.season()
   cases = histories.keys()
     .flat_map(bike => cases_of(records, bike, histories, season))
     .filter(case => case.points >= least_points)
@@ -252,7 +275,7 @@ fn case_of(spell: bike.Spell) -> Case {
 }
 
 fn expect_agreement(records: Drawn) {
-  season = analyze(records.journeys, records.fragments)
+  season = records.season()
   histories = histories_of(records)
   expect season.bikes.keys() == histories.keys()
   for name, found in season.bikes {
@@ -278,4 +301,12 @@ test "so do those of rows that are full of ties and clashes" (
 ) {
   fragments = journeys_of(broken).map(one => Fragment { bike: one.bike, at: one.start })
   expect_agreement(Drawn { journeys: journeys_of(whole), fragments })
+}
+
+test "they match with a crew's log too" (seed: Int, turns: Turns) {
+  expect_agreement(draw_logged_season(seed, turns))
+}
+
+test "and with a log that's full of ties" (whole: List<Sketch>, jottings: List<Jotting>) {
+  expect_agreement(Drawn { journeys: journeys_of(whole), entries: entries_of(jottings) })
 }

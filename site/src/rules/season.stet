@@ -1,5 +1,6 @@
 // Everything that can be worked out from the records, before choosing how strict to be.
 import ./bike { Bike, Spell, is_tallied, pickups_during }
+import ./entry { Entry }
 import ./evidence { Strictness }
 import ./fleet { Clash }
 import ./history { Span }
@@ -25,6 +26,9 @@ pub type Season {
   pub readonly stations: Map<Text, Station>,
   pub readonly depots: Set<Text>,
   pub readonly clashes: List<Clash>,
+  // The crew's entries, in order. A stray is one whose bike has no trip or van move.
+  pub readonly entries: List<Entry>,
+  pub readonly strays: List<Entry>,
 }
   claim every name, one in @bikes { one.name == name }
   claim every _, one in @bikes {
@@ -38,7 +42,7 @@ pub type Season {
         == one.history.spans.count(is_straight_back)
   }
 
-pub fn analyze(journeys: [Journey], fragments: [Fragment] = []) -> Season {
+pub fn analyze(journeys: [Journey], fragments: [Fragment] = [], entries: [Entry] = []) -> Season {
   // Each record is in its own bike's history or is reported, and no other journey is in a history.
   claim every journey: Journey {
     times_shown(journey, result.spans_of(journey.bike))
@@ -64,7 +68,9 @@ pub fn analyze(journeys: [Journey], fragments: [Fragment] = []) -> Season {
     result.silences.all.has(one) == is_silence(one.start, one.end, journeys)
   }
 
-  rebuilt = fleet.rebuild(journeys, fragments)
+  log = entry.in_order(entries)
+  var rebuilt = fleet.rebuild(journeys, fragments)
+  rebuilt.heed_absences(log)
   stations = station.stations_of(rebuilt)
   depots = depots_of(journeys, stations.keys())
   var bikes = Map<Text, Bike>()
@@ -99,6 +105,8 @@ pub fn analyze(journeys: [Journey], fragments: [Fragment] = []) -> Season {
     none
   }))
 
+  kept = log.filter(one => bikes.has(one.bike))
+  strays = log.filter(one => not bikes.has(one.bike))
   Season {
     start: rebuilt.start,
     end: rebuilt.end,
@@ -109,6 +117,8 @@ pub fn analyze(journeys: [Journey], fragments: [Fragment] = []) -> Season {
     stations,
     depots,
     clashes: rebuilt.clashes,
+    entries: kept,
+    strays,
   }
 }
 
