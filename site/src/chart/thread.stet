@@ -23,7 +23,7 @@ pub fn thread_of(frame: Frame, in_view: [Span], stations: [Text]) -> Thread {
     (from, to) = (height_of(span.from.station, stations), height_of(span.to.station, stations))
     line = line_between(frame.x(span.start), from, frame.x(span.end), to)
     match span.state {
-      :parked => thread.stays.add(line)
+      :parked | :locked => thread.stays.add(line)
       :moving(:rider) if is_quick_return(span) => thread.quick_returns.add(line)
       :moving(:rider) => thread.rides.add(line)
       :moving(:van) => thread.vans.add(line)

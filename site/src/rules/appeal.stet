@@ -15,7 +15,8 @@ const prior_pickups = 6.0
 const most_blame_for_one_stay = 3.0
 
 pub fn learn(edit station: Station) {
-  stood_in = Set.of(station.stays.map(stay => stay.dock))
+  stood_in =
+    Set.of(station.stays.filter_map(stay => if stay.is_locked { none } else { some(stay.dock) }))
   station.offers = offers(station)
   for _ in 0..rounds {
     improve(edit station, stood_in)
@@ -43,14 +44,18 @@ fn improve(edit station: Station, stood_in: Set<Size>) {
     if station.offers[position] is not none { taken[pickup.dock] += 1.0 }
   }
 
+  // The pieces of one stay come together, and share its limit.
+  var blame_left = 0.0
   for stay in station.stays {
-    missed = station.expected_takers(stay.dock, stay.passes)
+    if stay.start == stay.since { blame_left = most_blame_for_one_stay }
+    missed = min(station.expected_takers(stay.dock, stay.passes), blame_left)
+    blame_left -= missed
     as_it_left = Run { first: stay.passes.past, past: stay.choosers.past }
-    expected[stay.dock] += min(missed, most_blame_for_one_stay)
+    expected[stay.dock] += missed
     expected[stay.dock] += station.expected_takers(stay.dock, as_it_left)
   }
 
-  // A dock where no bike is known to have stood is left out, or it would shift the average.
+  // A dock where no bike is known to have stood free is left out, or it would shift the average.
   var total = 0.0
   for i in stood_in {
     edit dock = station.docks[i]

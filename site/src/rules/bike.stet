@@ -1,4 +1,4 @@
-// Cuts a bike's history into spells, and weighs the evidence in each.
+// Cuts a bike's course into spells, and weighs the evidence in each.
 import ./evidence { Evidence, is_quick_return }
 import ./history { History, Span }
 import ./journey { Place }
@@ -7,6 +7,7 @@ import ./terms { is_spell_of, is_straight_back, starts_over }
 
 pub table Outcome | label: Str {
   waiting         | "Still out"
+  locked          | "Locked"
   missing         | "Missing"
   collected       | "Collected"
   ridden          | "Ridden again"
@@ -16,8 +17,8 @@ pub table Outcome | label: Str {
 // season's average, so each spell is judged by itself.
 pub data Spell {
   bike: Text,
-  // It's made of the history's spans from here up to, but not including, `past_span`.
-  first_span: Size,  // Where it lies in the bike's history, up to but not including `past_span`.
+  // It's made of the course's spans from here up to, but not including, `past_span`.
+  first_span: Size,
   past_span: Size,
   start: Int,
   end: Int,
@@ -28,16 +29,14 @@ pub data Spell {
   refused_in: Text,
 }
 
-// A gap may end at another station, so only its start says where the bike was seen.
 pub fn Spell.last_place(self) -> Place {
   claim result.station == @last_seen.from.station
 
-  if @last_seen.state != :parked { return @last_seen.from }
-  Place { station: @last_seen.from.station, dock: @last_seen.dock() }
+  @last_seen.place()
 }
 
 // `spells` has those in which anything counted against the bike.
-pub data Bike { name: Text, history: History, spells: List<Spell> }
+pub data Bike { name: Text, history: History, course: History, spells: List<Spell> }
 
 pub fn Bike.rides(self) -> Int { @history.spans.count(span => span.state == :moving(:rider)) }
 
@@ -53,11 +52,14 @@ pub fn Bike.worst_spell(self) -> Spell? { @spells.max_by(spell => spell.evidence
 pub fn examine(
   name: Str,
   history: History,
+  course: History,
   stations: Map<Text, Station>,
   depots: Set<Text>,
 ) -> Bike {
-  spec spans = history.spans
-  claim result.name == name and identical(result.history, history)
+  spec spans = course.spans
+  claim result.name == name
+    and identical(result.history, history)
+    and identical(result.course, course)
   claim every spell in result.spells {
     spell.bike == name and is_spell_of(spell, spans, depots) and is_tallied(spell, spans, stations)
   }
@@ -67,7 +69,7 @@ pub fn examine(
   claim result.spells.sum(spell => spell.evidence.quick_returns) == spans.count(is_straight_back)
 
   var spells = List<Spell>(), first = 0
-  for index, span in history.spans {
+  for index, span in course.spans {
     invariant 0 <= first <= index
     invariant first == 0 or starts_over(spans[first - 1], depots)
     invariant every i in first..index { not starts_over(spans[i], depots) }
@@ -82,20 +84,24 @@ pub fn examine(
       == spans[..first].count(is_straight_back)
 
     outcome = ending(span, depots) else continue
-    if weigh(name, history.spans[first..index], first, stations, outcome) is some(spell) {
+    if weigh(name, course.spans[first..index], first, stations, outcome) is some(spell) {
       spells.push(spell)
     }
 
     first = index + 1
   }
 
-  is_missing = history.spans.last()?.state is some(:gap(_))
-  unended: Outcome = if is_missing { :missing } else { :waiting }
-  if weigh(name, history.spans[first..], first, stations, unended) is some(spell) {
+  unended: Outcome = match course.spans.last()?.state {
+    some(:gap(_)) => :missing
+    some(:locked) => :locked
+    else => :waiting
+  }
+
+  if weigh(name, course.spans[first..], first, stations, unended) is some(spell) {
     spells.push(spell)
   }
 
-  Bike { name, history, spells }
+  Bike { name, history, course, spells }
 }
 
 // A van that only moves a bike to another station hasn't mended it, so its spell goes on.
@@ -107,7 +113,7 @@ fn ending(span: Span, depots: Set<Text>) -> Outcome? {
   }
 }
 
-// `spans` are those of the bike's history from position `first_span` on.
+// `spans` are those of the bike's course from position `first_span` on.
 fn weigh(
   bike: Str,
   spans: [Span],

@@ -118,7 +118,8 @@ test "most drawn seasons have a suspect, and between them have every outcome and
   expect seasons.count(season => not season.suspects(:balanced).is_empty()) > 50
   expect seasons.count(season => not season.suspects(:cautious).is_empty()) >= 5
   for outcome in Outcome.all {
-    expect seasons.count(season => season.suspects(:eager).any(one => one.outcome == outcome)) >= 5
+    among = if outcome is :locked { with_logs } else { seasons }
+    expect among.count(season => season.suspects(:eager).any(one => one.outcome == outcome)) >= 5
   }
 
   for doubt in Doubt.all {

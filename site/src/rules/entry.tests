@@ -2,7 +2,7 @@
 import random
 import ./drawn { Drawn, Turns, draw_logged_season }
 import ./evidence { Strictness }
-import ./fixtures { logged, ride, shuttle }
+import ./fixtures { logged, ride, shuttle, van }
 import ./journey { Journey, minute }
 import ./season { Season, analyze }
 import ./stock { stocks_of }
@@ -34,6 +34,27 @@ fn gaps(season: Season) -> List<Text> {
 
 expect tally(base([]), "A") == (25, 24) and verdict(base([])) == ("A Still out", 255)
 
+test "case 1: a bike isn't passed over while it's locked, or in the instant of either entry" {
+  (from, until, minutes) = each((120, 240, 195), (130, 230, 205))
+  season = base([logged("A", :locked, from), logged("A", :unlocked, until)])
+  expect tally(season, "A") == (19, 18) and verdict(season) == ("", 0)
+  expect verdict(season, :eager) == ("A Still out", minutes)
+}
+
+test "case 2: a locked bike isn't one of the choices, and isn't stock" {
+  second = [ride("C", "Mill", 0, "Pier", 5)]
+  expect tally(base([], second), each("A", "C")) == (25, 14) and verdict(base([], second)).0 == ""
+  season = base([logged("C", :locked, 5)], second)
+  expect tally(season, "C") == (0, 0) and tally(season, "A") == (25, 24)
+  expect verdict(season) == ("A Still out", 255)
+}
+
+test "case 3: a suspect that's locked at the end isn't still out" {
+  log = [logged("A", :locked, 420)]
+  expect tally(base(log), "A") == (21, 20) and verdict(base(log)) == ("A Locked", 215)
+  expect verdict(base(log, [van("A", "Pier", 540, "Shop", 570)])) == ("A Collected", 215)
+}
+
 test "case 5: a bike that the crew didn't find was in a gap for that whole stay" {
   season = base([logged("A", :absent, each(5, 200, 500, 540), "Pier")])
   expect gaps(season) == ["A 5 500 absent"]
@@ -45,6 +66,57 @@ test "case 5: nothing changes if it wasn't standing there at the time" {
   season = base([logged("A", :absent, at, station)])
   expect gaps(season).is_empty()
   expect tally(season, "A") == (25, 24) and verdict(season) == ("A Still out", 255)
+}
+
+test "case 6: a lock begins as the journey ends, and a ride on a locked bike is worth no points" {
+  season = base([logged("B", :locked, each(10, 15, 20))])
+  locks = season.bikes.get("B")?.course.spans.filter(span => span.state == :locked) else []
+  expect locks.map(span => (span.start / minute, span.end / minute)) == [(20, 30)]
+  expect tally(season, "A") == (25, 23) and verdict(season) == ("A Still out", 265)
+}
+
+test "case 7: leaving a depot frees a bike, and a van move between stations doesn't" {
+  (place, expected) = each(("Shop", (19, 19)), ("Mill", (0, 0)))
+  moves = [van("A", "Pier", 60, place, 80), van("A", place, 100, "Pier", 120)]
+  expect tally(base([logged("A", :locked, 5)], moves), "A") == expected
+}
+
+test "leaving a depot with no record frees it too, unless it was locked during that gap" {
+  (at, expected) = each((5, (19, 19)), (70, (19, 19)), (90, (0, 0)))
+  moves = [van("A", "Pier", 6, "Shop", 80), van("A", "Mill", 100, "Pier", 120)]
+  expect tally(base([logged("A", :locked, at)], moves), "A") == expected
+}
+
+test "a lock from before a bike's first record lasts through a van move, but not a trip" {
+  log = [logged("A", :locked, -60), logged("C", :locked, -60)]
+  season = base(log, [van("C", "Mill", 0, "Pier", 5)])
+  expect tally(season, "A") == (25, 24) and tally(season, "C") == (0, 0)
+}
+
+test "a bike is a choice in the instant that it's locked, and not in the one that it's freed" {
+  second = [ride("C", "Mill", 0, "Pier", 5)]
+
+  // One of A's 24 points is only 0.58 if C is a choice for that rider.
+  expect tally(base([logged("C", :locked, 30)], second), "A") == (25, 23)
+  expect tally(base([logged("C", :locked, 5), logged("C", :unlocked, 490)], second), "A")
+    == (25, 24)
+}
+
+test "locking a locked bike, or unlocking a free one, changes nothing, even as a rider comes" {
+  expect base([logged("A", :unlocked, 130)]).bikes == base([]).bikes
+  lock = logged("A", :locked, 420)
+  expect base([lock, logged("A", :locked, 430)]).bikes == base([lock]).bikes
+}
+
+test "entries go by their own times, even after the end, and at one time a lock is last" {
+  expect verdict(base([logged("A", :unlocked, 700), logged("A", :locked, 600)])).0 == "A Still out"
+  expect verdict(base([logged("A", :locked, 700), logged("A", :unlocked, each(600, 700))]))
+    == ("A Locked", 255)
+}
+
+test "a locked bike can be absent too" {
+  expect gaps(base([logged("A", :locked, 420), logged("A", :absent, 450, "Pier")]))
+    == ["A 5 500 absent"]
 }
 
 test "a bike isn't standing as its ride starts, but is as it ends, even at the season's end" {

@@ -43,16 +43,16 @@ pub fn Evidence.new() -> Evidence {
   Evidence {}
 }
 
-// Adds what happened in one span of a bike's history, which began at `station`.
+// Adds what happened in one span of a bike's course, which began at `station`.
 pub fn Evidence.observe(edit self, span: Span, station: Station) {
   spec riders = station.pickups.all.count(pickup => span.start < pickup.at < span.end)
   spec was_quiet = not station.pickups.all.any(pickup => span.start < pickup.at < span.end)
   claim @passes == old @passes + (if span.state == :parked { riders } else { 0 })
   claim @quick_returns == old @quick_returns + (if is_straight_back(span) { 1 } else { 0 })
 
-  // Quiet hours, gaps and van moves add nothing.
+  // Quiet hours, locks, gaps and van moves add nothing.
   claim if span.state == :parked and was_quiet { identical(self, old self) }
-  claim if span.state is :gap(_) | :moving(:van) { identical(self, old self) }
+  claim if span.state is :locked | :gap(_) | :moving(:van) { identical(self, old self) }
 
   if is_quick_return(span) { @quick_returns += 1 }
   if span.state != :parked { return }

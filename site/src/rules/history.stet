@@ -10,7 +10,8 @@ pub table Doubt | text: Str {
   absent        | "The crew didn't find it"
 }
 
-pub type State = parked | moving(Carrier) | gap(Doubt)
+// Only a bike's course (course.stet) tells a locked bike from one that's parked and free to take.
+pub type State = parked | locked | moving(Carrier) | gap(Doubt)
 
 // A span includes its start, and stops just short of its end.
 pub data Span { state: State, from: Place, to: Place, start: Int, end: Int } where start <= end
@@ -20,6 +21,14 @@ pub fn Span.covers(self, moment: Int) -> Bool { @start <= moment < @end }
 // A parked bike's dock may be known from its arrival or from its departure.
 pub fn Span.dock(self) -> Text? {
   if @from.dock is none { @to.dock } else { @from.dock }
+}
+
+// A gap may end at another station, so only its start says where the bike was seen.
+pub fn Span.place(self) -> Place {
+  claim result.station == @from.station
+
+  if @state is not :parked | :locked { return @from }
+  Place { station: @from.station, dock: @dock() }
 }
 
 pub type History { pub readonly spans: List<Span> }
@@ -33,7 +42,7 @@ pub type History { pub readonly spans: List<Span> }
   }
   // A parked bike stays put. So each change of place is a ride, a van move or a gap.
   claim every span in @spans {
-    if span.state == :parked { span.from.matches(span.to) }
+    if span.state is :parked | :locked { span.from.matches(span.to) }
   }
 
 pub fn History.new() -> History {
@@ -84,6 +93,15 @@ fn wait_between(last: Span, next: Journey) -> Span {
 
   state: State = if last.to.matches(next.from) { :parked } else { :gap(:moved) }
   Span { state, from: last.to, to: next.from, start: last.end, end: next.start }
+}
+
+// Adds a span that carries on from the last.
+pub fn History.append(edit self, span: Span) {
+  require if @spans.last() is some(last) { last.end == span.start and last.to == span.from }
+  require if span.state is :parked | :locked { span.from.matches(span.to) }
+  claim @spans == old @spans + [span]
+
+  @spans.push(span)
 }
 
 // Leaves the bike where it last arrived. One that nobody ever takes again has no later record.

@@ -2,6 +2,7 @@
 // real one, and calls none of its functions, so that a slip there isn't repeated here.
 import ./bike { Outcome }
 import ./drawn { Drawn, Turns, draw_logged_season, draw_season }
+import ./entry { Entry, Event }
 import ./evidence { Strictness }
 import ./fixtures { Jotting, Sketch, entries_of, journeys_of }
 import ./history { Span, State }
@@ -100,7 +101,7 @@ fn intrudes(other: Span, stay: Span) -> Bool {
       place_of(other) == dock and other.start < other.end and stay.start <= other.start < stay.end
     :moving(_) => (other.from == dock and stay.start < other.start < stay.end)
       or (other.to == dock and stay.start < other.end < stay.end)
-    :gap(_) => false
+    else => false
   }
 }
 
@@ -150,6 +151,59 @@ fn spans_of_others(histories: Map<Text, List<Span>>, bike: Str) -> List<Span> {
   spans
 }
 
+// A bike's entries, other than `absent`, in the order in which they apply.
+fn log_of(records: Drawn, bike: Str) -> List<Entry> {
+  events = [Event.mended, :sound, :unlocked, :locked]
+  events
+    .flat_map(event => records.entries.filter(one => one.bike == bike and one.event == event))
+    .sorted_by(one => one.at)
+}
+
+// The position of the wait in which an entry takes effect. It's 0 for one before the first record.
+fn wait_for(entry: Entry, spans: [Span], season_end: Int) -> Int {
+  at = min(entry.at, season_end)
+  (spans.find_last_where(span => span.state is :moving(_) and span.start <= at) else -1) + 1
+}
+
+// A part of a bike's history in which the crew's log changes nothing.
+data Piece { span: Span, is_locked: Bool }
+
+fn pieces_of(records: Drawn, bike: Str, spans: [Span]) -> List<Piece> {
+  (log, season_end) = (log_of(records, bike), end_of(records))
+  var pieces = List<Piece>(), is_locked = false
+  for i, span in spans {
+    own = log.filter(one => wait_for(one, spans, season_end) == i)
+    leaves_depot = is_depot(records, span.from) and span.to.station != span.from.station
+    if span.state is :moving(_) {
+      for entry in own { is_locked = entry.event == :locked }
+      pieces.push(Piece { span, is_locked })
+      if span.state == :moving(:rider) or leaves_depot { is_locked = false }
+      continue
+    }
+
+    var start = span.start
+    if leaves_depot { is_locked = false }
+    for entry in own {
+      locks = entry.event == :locked and not (leaves_depot and entry.at < span.start)
+      if locks == is_locked { continue }
+      at = max(min(entry.at, season_end), span.start)
+      pieces.push(Piece { span: Span { ..span, start, end: at }, is_locked })
+      start = at
+      is_locked = locks
+    }
+
+    pieces.push(Piece { span: Span { ..span, start }, is_locked })
+  }
+
+  pieces
+}
+
+fn pieces_by_bike(records: Drawn) -> Map<Text, List<Piece>> {
+  var pieces = Map<Text, List<Piece>>()
+  for bike, spans in histories_of(records) { pieces[bike] = pieces_of(records, bike, spans) }
+  pieces
+}
+
 // A spell, as the page and the crew's list give it.
 pub data Case {
   bike: Text,
@@ -170,20 +224,22 @@ fn appeal_at(season: Season, place: Place) -> F64 {
 }
 
 // In thousandths of a point. The ride at `index` of `rider` passes over `stay`.
-fn surprise_of(stay: Span, rider: [Span], index: Int, all: [Span], season: Season) -> Int {
-  ride = rider[index]
+fn surprise_of(stay: Span, rider: [Piece], index: Int, all: [Piece], season: Season) -> Int {
+  ride = rider[index].span
   if index == 0 or not is_a_choice(ride, rider[index - 1]) { return 0 }
   var offered = 0.0
   for other in all {
-    if is_a_choice(ride, other) { offered += appeal_at(season, place_of(other)) }
+    if is_a_choice(ride, other) { offered += appeal_at(season, place_of(other.span)) }
   }
 
   chance = appeal_at(season, place_of(stay)) / offered
   min((-1000.0 * (1.0 - chance).log2()).round(), 5000.0).to_int() else panic("it's a number")
 }
 
-fn is_a_choice(ride: Span, stay: Span) -> Bool {
+fn is_a_choice(ride: Span, piece: Piece) -> Bool {
+  stay = piece.span
   stay.state == :parked
+    and not piece.is_locked
     and ride.from.station == stay.from.station
     and stay.start < ride.start <= stay.end
 }
@@ -198,12 +254,13 @@ fn passes_over(ride: Span, stay: Span) -> Bool {
 fn cases_of(
   records: Drawn,
   bike: Str,
-  histories: Map<Text, List<Span>>,
+  histories: Map<Text, List<Piece>>,
   season: Season,
 ) -> List<Case> {
   all = histories.values().flat_map(spans => spans)
   var cases = List<Case>(), open: Case? = none, thousandths = 0
-  for span in histories.get(bike) else panic("no such bike") {
+  for piece in histories.get(bike) else panic("no such bike") {
+    span = piece.span
     var case = open.take() else Case { bike, place: span.from, start: span.start }
     is_quick = span.from.station == span.to.station and span.end - span.start <= 180
     if span.state == :moving(:rider) and not is_quick {
@@ -225,15 +282,21 @@ fn cases_of(
     }
 
     for other, rider in histories {
-      for index, ride in rider {
-        if other == bike or not passes_over(ride, span) { continue }
+      for index, taken in rider {
+        ride = taken.span
+        if other == bike or piece.is_locked or not passes_over(ride, span) { continue }
         case.passes += 1
         case.refusal = (max(ride.start, case.refusal?.0 else 0), span.from.station)
         thousandths += surprise_of(span, rider, index, all, season)
       }
     }
 
-    outcome: Outcome = if span.state == :parked { :waiting } else { :missing }
+    outcome: Outcome = match span.state {
+      :parked if piece.is_locked => :locked
+      :parked => :waiting
+      else => :missing
+    }
+
     points = thousandths / 1000 + 5 * case.quick_returns
     open = Case { ..case, outcome, points, place: place_of(span), end: span.end }
   }
@@ -251,7 +314,7 @@ fn is_depot(records: Drawn, place: Place) -> Bool {
 
 // The bikes come in the order of their first rows, which settles ties.
 pub fn plain_suspects(records: Drawn, least_points: Int) -> List<Case> {
-  histories = histories_of(records)
+  histories = pieces_by_bike(records)
   season = records.season()
   cases = histories.keys()
     .flat_map(bike => cases_of(records, bike, histories, season))
@@ -276,11 +339,11 @@ fn case_of(spell: bike.Spell) -> Case {
 
 fn expect_agreement(records: Drawn) {
   season = records.season()
-  histories = histories_of(records)
+  (histories, pieces) = (histories_of(records), pieces_by_bike(records))
   expect season.bikes.keys() == histories.keys()
   for name, found in season.bikes {
     expect found.history.spans == histories.get(name)
-    expect found.spells.map(case_of) == cases_of(records, name, histories, season)
+    expect found.spells.map(case_of) == cases_of(records, name, pieces, season)
   }
 
   for (strictness, points) in [(Strictness.eager, 15), (:balanced, 20), (:cautious, 40)] {

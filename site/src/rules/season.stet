@@ -1,5 +1,6 @@
 // Everything that can be worked out from the records, before choosing how strict to be.
 import ./bike { Bike, Spell, is_tallied, pickups_during }
+import ./course
 import ./entry { Entry }
 import ./evidence { Strictness }
 import ./fleet { Clash }
@@ -37,9 +38,9 @@ pub type Season {
   // Every pass and quick return is in a spell.
   claim every name, one in @bikes {
     one.spells.sum(spell => spell.evidence.passes)
-        == times_passed_over(name, one.history.spans, @bikes.values())
+        == times_passed_over(name, one.course.spans, @bikes.values())
       and one.spells.sum(spell => spell.evidence.quick_returns)
-        == one.history.spans.count(is_straight_back)
+        == one.course.spans.count(is_straight_back)
   }
 
 pub fn analyze(journeys: [Journey], fragments: [Fragment] = [], entries: [Entry] = []) -> Season {
@@ -71,12 +72,14 @@ pub fn analyze(journeys: [Journey], fragments: [Fragment] = [], entries: [Entry]
   log = entry.in_order(entries)
   var rebuilt = fleet.rebuild(journeys, fragments)
   rebuilt.heed_absences(log)
-  stations = station.stations_of(rebuilt)
-  depots = depots_of(journeys, stations.keys())
+  public = places_ridden(journeys)
+  courses = course.courses_of(rebuilt.histories, log, public)
+  stations = station.stations_of(courses)
+  depots = Set.of(stations.keys().filter(place => not public.has(place)))
   var bikes = Map<Text, Bike>()
-  for name, history in rebuilt.histories {
-    invariant bikes.values().map(one => one.history) + _rest.entry_list().map(entry => entry.value)
-      == rebuilt.histories.values()
+  for name, own_course in courses {
+    invariant bikes.values().map(one => one.course) + _rest.entry_list().map(entry => entry.value)
+      == courses.values()
     invariant every other, _ in bikes { not _rest.has(other) }
 
     invariant every other, one in bikes { one.name == other and is_examined(one, stations, depots) }
@@ -86,15 +89,16 @@ pub fn analyze(journeys: [Journey], fragments: [Fragment] = [], entries: [Entry]
         == if _rest.has(other) { none } else { rebuilt.histories.get(other) }
     }
 
-    bikes[name] = bike.examine(name, history, stations, depots)
+    history = rebuilt.histories.get(name) else panic("a course is made from a history")
+    bikes[name] = bike.examine(name, history, own_course, stations, depots)
   }
 
-  prove bikes.values().map(one => one.history) == rebuilt.histories.values()
+  prove bikes.values().map(one => one.course) == courses.values()
   prove lists_the_rides(stations, bikes.values())
   prove every name, one in bikes {
     (every spell in one.spells { is_founded(spell, one, bikes.values(), depots) })
-      and pickups_during(one.history.spans, stations)
-        == times_passed_over(name, one.history.spans, bikes.values())
+      and pickups_during(one.course.spans, stations)
+        == times_passed_over(name, one.course.spans, bikes.values())
   } by {
     spells_are_founded(one, bikes, stations, depots)
   }
@@ -126,9 +130,9 @@ pub spec fn Season.spans_of(self, name: Text) -> [Span] {
   if @bikes.get(name) is some(one) { one.history.spans } else { [] }
 }
 
-fn depots_of(journeys: [Journey], places: [Text]) -> Set<Text> {
+fn places_ridden(journeys: [Journey]) -> Set<Text> {
   claim every place: Text {
-    result.has(place) == (places.has(place) and not journeys.any(one => rides_at(one, place)))
+    result.has(place) == journeys.any(one => rides_at(one, place))
   }
 
   var public = Set<Text>()
@@ -142,7 +146,7 @@ fn depots_of(journeys: [Journey], places: [Text]) -> Set<Text> {
     public.add(journey.to.station)
   }
 
-  Set.of(places.filter(place => not public.has(place)))
+  public
 }
 
 // Those that a mechanic could still go and fetch come first, and then the strongest cases.
@@ -178,7 +182,7 @@ pub spec fn Season.bears_out(self, spell: Spell) -> Bool {
   is_founded(spell, one, @bikes.values(), @depots)
     and times_refused(
       one.name,
-      one.history.spans[spell.first_span..spell.past_span],
+      one.course.spans[spell.first_span..spell.past_span],
       @bikes.values(),
     ) >= 3
 }

@@ -1,16 +1,18 @@
 // The season as each station saw it: which bikes stood there, and which were taken.
 import ./appeal
 import ./evidence { is_quick_return }
-import ./fleet { Fleet }
 import ./history { History, Span }
 import ./pickups { Pickup, Pickups, Run }
 import ./terms { passes_over }
 
+// The crew's log may cut a stay into several of these, and `since` is when the first of them began.
 pub data Stay {
   bike: Text,
   dock: Size,
+  since: Int,
   start: Int,
   end: Int,
+  is_locked: Bool,
   passes: Run = Run {},
   choosers: Run = Run {},
 }
@@ -49,19 +51,19 @@ pub fn Station.expected_takers(self, dock: Int, riders: Run) -> F64 {
   total
 }
 
-pub fn stations_of(fleet: Fleet) -> Map<Text, Station> {
+pub fn stations_of(courses: Map<Text, History>) -> Map<Text, Station> {
   // Whenever and wherever a bike might stand, the pickups beside it are the fleet's rides from
   // there.
   claim every stay: Span {
-    pickups_beside(stay, result) == fleet.histories.values()
-      .sum(history => history.spans.count(ride => passes_over(ride, stay)))
+    pickups_beside(stay, result)
+      == courses.values().sum(history => history.spans.count(ride => passes_over(ride, stay)))
   }
 
   var drafts = Map<Text, StationDraft>()
-  for bike, history in fleet.histories { add_history(edit drafts, bike, history) }
+  for bike, history in courses { add_history(edit drafts, bike, history) }
   prove every stay: Span {
-    drafted_beside(stay, drafts) == fleet.histories.values()
-      .sum(history => history.spans.count(ride => passes_over(ride, stay)))
+    drafted_beside(stay, drafts)
+      == courses.values().sum(history => history.spans.count(ride => passes_over(ride, stay)))
   }
 
   var stations = Map<Text, Station>()
@@ -93,12 +95,11 @@ fn add_history(edit drafts: Map<Text, StationDraft>, bike: Str, history: History
     }
 
     edit draft = drafts.get_or_insert(span.from.station, StationDraft {})
-    if span.state == :parked {
-      dock = draft.dock_named(span.dock())
-      draft.stays.push(Stay { bike, dock, start: span.start, end: span.end })
+    was_standing = span_index > 0 and history.spans[span_index - 1].state is :parked | :locked
+    if span.state is :parked | :locked {
+      if was_standing { draft.carry_on(span) } else { draft.begin_stay(bike, span) }
     } else if span.state == :moving(:rider) {
-      was_parked = span_index > 0 and history.spans[span_index - 1].state == :parked
-      stay: Size? = if was_parked { draft.stays.size - 1 } else { none }
+      stay: Size? = if was_standing { draft.stays.size - 1 } else { none }
       dock = if stay is some(at) { draft.stays[at].dock } else { draft.dock_named(span.from.dock) }
       draft.pickups.push(Pickup {
         at: span.start,
@@ -109,6 +110,21 @@ fn add_history(edit drafts: Map<Text, StationDraft>, bike: Str, history: History
       })
     }
   }
+}
+
+fn StationDraft.begin_stay(edit self, bike: Str, span: Span) {
+  Span { state, start, end, .. } = span
+  dock = @dock_named(span.dock())
+  @stays.push(Stay { bike, dock, since: start, start, end, is_locked: state == :locked })
+}
+
+// Adds the next piece of the last stay. A piece that takes no time is kept only if it's the whole
+// stay, or else a bike that's locked as it arrives would seem to have stood free in its dock.
+fn StationDraft.carry_on(edit self, span: Span) {
+  Span { state, start, end, .. } = span
+  last = @stays.size - 1
+  piece = Stay { ..@stays[last], start, end, is_locked: state == :locked }
+  if piece.since == start { @stays[last] = piece } else if start < end { @stays.push(piece) }
 }
 
 fn StationDraft.dock_named(edit self, name: Text?) -> Size {
@@ -123,10 +139,13 @@ fn StationDraft.finish(self, name: Str) -> Station {
   }
 
   pickups = Pickups(@pickups)
-  stays = @stays.map(stay => Stay {
-    ..stay,
-    passes: pickups.passing(stay.start, stay.end),
-    choosers: pickups.choosing(stay.start, stay.end),
+  stays = @stays.map(stay => {
+    if stay.is_locked { return stay }
+    Stay {
+      ..stay,
+      passes: pickups.passing(stay.start, stay.end),
+      choosers: pickups.choosing(stay.start, stay.end),
+    }
   })
 
   var station = Station { name, docks: @docks, stays, pickups }

@@ -3,7 +3,7 @@ import ./fleet { rebuild }
 import ./journey { Journey }
 
 fn passes(journeys: [Journey], bike: Str) -> Int {
-  stations_of(rebuild(journeys))
+  stations_of(rebuild(journeys).histories)
     .values()
     .sum(
       station => station.stays

@@ -58,7 +58,7 @@ fn stands_by_station(season: Season, suspects: [Spell]) -> Map<Text, List<Stand>
   var stands = Map<Text, List<Stand>>()
   for spell in suspects {
     bike = season.bikes.get(spell.bike) else panic("a suspect is one of the season's bikes")
-    for span in bike.history.spans {
+    for span in bike.course.spans {
       (start, end) = (max(span.start, spell.start), min(span.end, spell.end))
       if span.state == :parked and start < end {
         stands.get_or_insert(span.from.station, []).push(Stand { bike: spell.bike, start, end })
@@ -72,6 +72,7 @@ fn stands_by_station(season: Season, suspects: [Spell]) -> Map<Text, List<Stand>
 fn levels_of(station: Station, stands: [Stand]) -> List<Level> {
   var changes = List<Level>()
   for stay in station.stays {
+    if stay.is_locked { continue }
     changes.push(Level { at: stay.start, standing: 1, suspect: 0 })
     changes.push(Level { at: stay.end, standing: -1, suspect: 0 })
   }

@@ -51,12 +51,12 @@ pub spec fn passes_over(ride: Span, stay: Span) -> Bool {
     and stay.start < ride.start < stay.end
 }
 
-// How often riders took another bike while this one stood there, in these spans of its history.
+// How often riders took another bike while this one stood there, in these spans of its course.
 pub spec fn times_passed_over(name: Text, spans: [Span], bikes: [Bike]) -> Int {
   spans.sum(stay => bikes.sum(other => if other.name == name {
     0
   } else {
-    other.history.spans.count(ride => passes_over(ride, stay))
+    other.course.spans.count(ride => passes_over(ride, stay))
   }))
 }
 
@@ -94,19 +94,21 @@ spec fn outcome_of(last: Span, next: Span?) -> Outcome {
   match next?.state {
     some(:moving(:rider)) => :ridden
     some(_) => :collected
-    none => if last.state is :gap(_) { :missing } else { :waiting }
+    none if last.state is :gap(_) => :missing
+    none if last.state == :locked => :locked
+    none => :waiting
   }
 }
 
-// A spell is part of its own bike's history, and counts just what riders did in that part.
+// A spell is part of its own bike's course, and counts just what riders did in that part.
 pub spec fn is_founded(spell: Spell, bike: Bike, bikes: [Bike], depots: Set<Text>) -> Bool {
-  if spell.bike != bike.name or not is_spell_of(spell, bike.history.spans, depots) { return false }
-  own = bike.history.spans[spell.first_span..spell.past_span]
+  if spell.bike != bike.name or not is_spell_of(spell, bike.course.spans, depots) { return false }
+  own = bike.course.spans[spell.first_span..spell.past_span]
   spell.evidence.passes == times_passed_over(bike.name, own, bikes)
     and spell.evidence.quick_returns == own.count(is_straight_back)
 }
 
-// How often riders passed a bike over or brought it straight back, in these spans of its history.
+// How often riders passed a bike over or brought it straight back, in these spans of its course.
 pub spec fn times_refused(name: Text, spans: [Span], bikes: [Bike]) -> Int {
   times_passed_over(name, spans, bikes) + spans.count(is_straight_back)
 }

@@ -69,7 +69,7 @@ fn go_to_bike(at: Int) {
 
 fn short_text(span: Span) -> Text {
   match span.state {
-    :parked => span.from.station
+    :parked | :locked => span.from.station
     :moving(:rider) => "Ride"
     :moving(:van) => "Van"
     :gap(_) => ""
@@ -81,7 +81,8 @@ fn whereabouts(at: Int) -> Text {
   match span.state {
     :parked if span.end >= study.current.end =>
       "at {span.from.station}, though no later record confirms it"
-    :parked => "standing at {span.from.station}, for {words.duration(span.end - span.start)} in all"
+    :parked | :locked =>
+      "standing at {span.from.station}, for {words.duration(span.end - span.start)} in all"
     :moving(:rider) if is_quick_return(span) => "being brought straight back to {span.to.station}"
     :moving(:rider) => "on a ride from {span.from.station} to {span.to.station}"
     :moving(:van) => "in a van from {span.from.station} to {span.to.station}"

@@ -4,13 +4,13 @@ part of season
 spec fn lists_the_rides(stations: Map<Text, Station>, bikes: [Bike]) -> Bool {
   every stay: Span {
     pickups_beside(stay, stations)
-      == bikes.sum(other => other.history.spans.count(ride => passes_over(ride, stay)))
+      == bikes.sum(other => other.course.spans.count(ride => passes_over(ride, stay)))
   }
 }
 
 // What `examine` claims.
 spec fn is_examined(one: Bike, stations: Map<Text, Station>, depots: Set<Text>) -> Bool {
-  spans = one.history.spans
+  spans = one.course.spans
   one.spells.sum(spell => spell.evidence.passes) == pickups_during(spans, stations)
     and one.spells.sum(spell => spell.evidence.quick_returns) == spans.count(is_straight_back)
     and every spell in one.spells {
@@ -26,7 +26,7 @@ proof fn spells_are_founded(
   stations: Map<Text, Station>,
   depots: Set<Text>,
 ) {
-  spec spans = one.history.spans
+  spec spans = one.course.spans
 
   require every name, other in bikes { other.name == name }
   require bikes.get(one.name) is some(found) and identical(found, one)
@@ -50,17 +50,15 @@ proof fn only_others_pass(
   first: Size,
   past: Size,
 ) {
-  require first <= past <= one.history.spans.size
+  require first <= past <= one.course.spans.size
   require every other in bikes {
-    if other.name == one.name { other.history.spans == one.history.spans }
+    if other.name == one.name { other.course.spans == one.course.spans }
   }
 
   require lists_the_rides(stations, bikes)
 
-  spec own = one.history.spans[first..past]
+  spec own = one.course.spans[first..past]
   claim pickups_during(own, stations) == times_passed_over(one.name, own, bikes)
 
-  prove every stay in own {
-    one.history.spans.count(ride => passes_over(ride, stay)) == 0
-  }
+  prove every stay in own { one.course.spans.count(ride => passes_over(ride, stay)) == 0 }
 }
