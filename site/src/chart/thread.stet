@@ -28,6 +28,7 @@ pub fn thread_of(frame: Frame, in_view: [Span], stations: [Text]) -> Thread {
       :moving(:rider) => thread.rides.add(line)
       :moving(:van) => thread.vans.add(line)
       :gap(_) => thread.gaps.add(line)
+      :checked(_) => {}
     }
   }
 

@@ -1,6 +1,6 @@
 import random
 import ./drawn { Turns, draw_season }
-import ./entry { Entry }
+import ./entry { Entry, Event }
 import ./fixtures { logged, ride, shuttle, van }
 import ./fleet { rebuild }
 import ./journey { Carrier, Journey, minute }
@@ -45,13 +45,14 @@ fn logged_pier(journeys: [Journey], entries: [Entry]) -> Station {
   analyze(journeys, [], entries).stations.get("Pier") else panic("the journeys use Pier")
 }
 
-test "nor can it by being locked and freed again and again" {
+test "nor can it by being locked and freed, or checked, again and again" {
   journeys = shuttle("B", "Pier/2", 10, 500) + [ride("A", "Mill", 0, "Pier/1", 5)]
+  first = each(Event.locked, :sound)
 
   // No rider comes during a lock, so they all have the same choice as with no log.
   log = List
     .filled_by(40, i => 200 * i)
-    .flat_map(at => [logged("A", :locked, at), logged("A", :unlocked, at + 1)])
+    .flat_map(at => [logged("A", first, at), logged("A", :unlocked, at + 1)])
   expect appeal_of(logged_pier(journeys, log), "1").is_near(1.0 / 3.0, 0.01)
 }
 

@@ -11,10 +11,12 @@ pub table Outcome | label: Str {
   missing         | "Missing"
   collected       | "Collected"
   ridden          | "Ridden again"
+  mended          | "Mended"
+  sound           | "Found sound"
 }
 
-// A stretch in which nobody rode a bike properly. A fault lasts days, and would be lost in a whole
-// season's average, so each spell is judged by itself.
+// A stretch in which nobody rode a bike properly or checked it. A fault lasts days, and would be
+// lost in a whole season's average, so each spell is judged by itself.
 pub data Spell {
   bike: Text,
   // It's made of the course's spans from here up to, but not including, `past_span`.
@@ -28,6 +30,9 @@ pub data Spell {
   refused_at: Int,  // When and where a rider last passed it over or brought it back.
   refused_in: Text,
 }
+
+// A bike that the crew found sound stays on the list, but riders could have taken it.
+pub fn Spell.is_cleared(self) -> Bool { @outcome == :sound }
 
 pub fn Spell.last_place(self) -> Place {
   claim result.station == @last_seen.from.station
@@ -109,6 +114,8 @@ fn ending(span: Span, depots: Set<Text>) -> Outcome? {
   match span.state {
     :moving(:rider) if not is_quick_return(span) => :ridden
     :moving(:van) if depots.has(span.to.station) or depots.has(span.from.station) => :collected
+    :checked(:mended) => :mended
+    :checked(:sound) => :sound
     else => none
   }
 }

@@ -1,7 +1,7 @@
 // A bike's course is its history, with each wait cut wherever the crew's log changes something.
 // The history says where the bike was, and the course says whether riders could take it.
 import ./entry { Entry }
-import ./history { History, Span, State }
+import ./history { Finding, History, Span, State }
 
 // `public` has the places that trips use.
 pub fn courses_of(
@@ -58,13 +58,26 @@ fn cut(edit course: History, wait: Span, entries: [Entry], done: Size, freed_at:
   var rest = Span { ..wait, state: state_of(wait, entries[..done].last(), freed_at) }
   for entry in entries[done..] {
     state = state_of(wait, entry, freed_at)
-    if state == rest.state { continue }
+    check = finding_of(entry)
+    if state == rest.state and check is none { continue }
     at = entry.at.clamp(wait.start, wait.end)
     course.append(Span { ..rest, to: here, end: at })
+    if check is some(finding) {
+      course.append(Span { state: :checked(finding), from: here, to: here, start: at, end: at })
+    }
+
     rest = Span { ..wait, state, from: here, start: at }
   }
 
   course.append(rest)
+}
+
+fn finding_of(entry: Entry) -> Finding? {
+  match entry.event {
+    :mended => :mended
+    :sound => :sound
+    else => none
+  }
 }
 
 // Every other event ends a lock, so only the latest entry matters.

@@ -64,6 +64,12 @@ pub fn draw_logged_season(seed: Int, turns: Turns) -> Drawn {
     }
   }
 
+  // The crew may go round once the season is over.
+  for bike in bikes {
+    event = Event.all[rng.below(Event.all.size)]
+    if rng.chance(0.3) { drawn.entries.push(logged(bike, event, 100_000, "Pier")) }
+  }
+
   drawn
 }
 
@@ -118,7 +124,7 @@ test "most drawn seasons have a suspect, and between them have every outcome and
   expect seasons.count(season => not season.suspects(:balanced).is_empty()) > 50
   expect seasons.count(season => not season.suspects(:cautious).is_empty()) >= 5
   for outcome in Outcome.all {
-    among = if outcome is :locked { with_logs } else { seasons }
+    among = if outcome is :locked | :mended | :sound { with_logs } else { seasons }
     expect among.count(season => season.suspects(:eager).any(one => one.outcome == outcome)) >= 5
   }
 

@@ -2,7 +2,7 @@
 import random
 import ./drawn { Drawn, Turns, draw_logged_season }
 import ./evidence { Strictness }
-import ./fixtures { logged, ride, shuttle, van }
+import ./fixtures { logged, place, ride, shuttle, van }
 import ./journey { Journey, minute }
 import ./season { Season, analyze }
 import ./stock { stocks_of }
@@ -53,6 +53,53 @@ test "case 3: a suspect that's locked at the end isn't still out" {
   log = [logged("A", :locked, 420)]
   expect tally(base(log), "A") == (21, 20) and verdict(base(log)) == ("A Locked", 215)
   expect verdict(base(log, [van("A", "Pier", 540, "Shop", 570)])) == ("A Collected", 215)
+}
+
+fn times(season: Season) -> List<(Int, Int, Int, Int)> {
+  season.suspects(:balanced).map(
+    spell => (
+      spell.start / minute,
+      spell.end / minute,
+      spell.evidence.passes,
+      spell.evidence.points(),
+    )
+  )
+}
+
+test "case 4: a suspect that's checked stays listed, and counts in the hours unless it was sound" {
+  (mended, sound) = (logged("A", :mended, 420), logged("A", :sound, 420))
+  (log, expected): (List<Entry>, (Text, Int)) = each(
+    ([mended], ("A Mended", 215)),
+    ([sound], ("A Found sound", 0)),
+    ([mended, sound], ("A Mended", 215)),
+    ([sound, mended], ("A Mended", 215)),
+  )
+  season = base(log)
+  expect verdict(season) == expected and times(season) == [(5, 420, 21, 20)]
+  expect tally(season, "A") == (25, 20) and gaps(season).is_empty()
+}
+
+test "points start over at a check, which also ends a lock" {
+  season = base([logged("A", :locked, 20), logged("A", each(Event.mended, :sound), 60)])
+  expect times(season) == [(60, 500, 22, 22)] and verdict(season) == ("A Still out", 220)
+}
+
+test "a check in a gap ends the spell at its own time, and leaves the gap whole" {
+  moves = [van("A", "Pier", 420, "Zoo", 430), ride("A", "Mill", 480, "Zoo", 490)]
+  season = base([logged("A", :mended, 450)], moves)
+  expect verdict(season) == ("A Mended", 215) and times(season) == [(5, 450, 21, 20)]
+  expect gaps(season) == ["A 430 480 moved"]
+}
+
+test "a bike that's checked in a van is listed where the van leaves it" {
+  season = base([logged("A", :mended, each(420, 425))], [van("A", "Pier", 420, "Mill/4", 430)])
+  expect times(season) == [(5, 430, 21, 20)]
+  expect season.suspects(:balanced)[0].last_place() == place("Mill/4")
+}
+
+test "a check that's made as a proper ride starts comes too late to end the spell" {
+  season = base([logged("A", :sound, 420)], [ride("A", "Pier", 420, "Mill", 430)])
+  expect verdict(season).0 == "A Ridden again"
 }
 
 test "case 5: a bike that the crew didn't find was in a gap for that whole stay" {
@@ -143,4 +190,25 @@ test "the order of a log's rows changes nothing" (seed: Int, turns: Turns) {
   var rng = random.new(seed), entries = copy drawn.entries
   rng.shuffle(edit entries)
   expect Drawn { ..drawn, entries }.season() == drawn.season()
+}
+
+test "no entry but absent changes where a bike was, or any gap" (seed: Int, turns: Turns) {
+  drawn = draw_logged_season(seed, turns)
+  season = Drawn { ..drawn, entries: drawn.entries.filter(one => one.event != :absent) }.season()
+  unlogged = Drawn { ..drawn, entries: [] }.season()
+  expect season.bikes.map((_, bike) => bike.history)
+    == unlogged.bikes.map((_, bike) => bike.history)
+  expect season.gaps() == unlogged.gaps()
+}
+
+test "no entry changes the season's length, its silences, its stations or its depots" (
+  seed: Int,
+  turns: Turns,
+) {
+  drawn = draw_logged_season(seed, turns)
+  later = ride("Z", "Mill", 5000, "Pier", 5010)
+  entries = drawn.entries + [logged("Z", :mended, 3000, "Zoo"), logged("Z", :locked, 9000)]
+  (one, other) = (analyze(drawn.journeys + [later], [], entries), analyze(drawn.journeys + [later]))
+  expect (one.start, one.end, one.silences) == (other.start, other.end, other.silences)
+  expect one.stations.keys() == other.stations.keys() and one.depots == other.depots
 }

@@ -10,8 +10,11 @@ pub table Doubt | text: Str {
   absent        | "The crew didn't find it"
 }
 
-// Only a bike's course (course.stet) tells a locked bike from one that's parked and free to take.
-pub type State = parked | locked | moving(Carrier) | gap(Doubt)
+pub type Finding = mended | sound
+
+// Only a bike's course (course.stet) has locks, and checks, which take no time. There, a bike
+// that's parked is free to take.
+pub type State = parked | locked | checked(Finding) | moving(Carrier) | gap(Doubt)
 
 // A span includes its start, and stops just short of its end.
 pub data Span { state: State, from: Place, to: Place, start: Int, end: Int } where start <= end

@@ -165,8 +165,8 @@ fn wait_for(entry: Entry, spans: [Span], season_end: Int) -> Int {
   (spans.find_last_where(span => span.state is :moving(_) and span.start <= at) else -1) + 1
 }
 
-// A part of a bike's history in which the crew's log changes nothing.
-data Piece { span: Span, is_locked: Bool }
+// A part of a bike's history in which the crew's log changes nothing. A check may end it.
+data Piece { span: Span, is_locked: Bool, check: Outcome? = none }
 
 fn pieces_of(records: Drawn, bike: Str, spans: [Span]) -> List<Piece> {
   (log, season_end) = (log_of(records, bike), end_of(records))
@@ -185,9 +185,15 @@ fn pieces_of(records: Drawn, bike: Str, spans: [Span]) -> List<Piece> {
     if leaves_depot { is_locked = false }
     for entry in own {
       locks = entry.event == :locked and not (leaves_depot and entry.at < span.start)
-      if locks == is_locked { continue }
+      check: Outcome? = match entry.event {
+        :mended => :mended
+        :sound => :sound
+        else => none
+      }
+
+      if locks == is_locked and check is none { continue }
       at = max(min(entry.at, season_end), span.start)
-      pieces.push(Piece { span: Span { ..span, start, end: at }, is_locked })
+      pieces.push(Piece { span: Span { ..span, start, end: at }, is_locked, check })
       start = at
       is_locked = locks
     }
@@ -202,6 +208,18 @@ fn pieces_by_bike(records: Drawn) -> Map<Text, List<Piece>> {
   var pieces = Map<Text, List<Piece>>()
   for bike, spans in histories_of(records) { pieces[bike] = pieces_of(records, bike, spans) }
   pieces
+}
+
+// The times when each bike stands locked.
+pub fn plain_locks(records: Drawn) -> Map<Text, List<Span>> {
+  var locks = Map<Text, List<Span>>()
+  for bike, pieces in pieces_by_bike(records) {
+    locks[bike] = pieces
+      .filter(piece => piece.is_locked and piece.span.state == :parked)
+      .map(piece => piece.span)
+  }
+
+  locks
 }
 
 // A spell, as the page and the crew's list give it.
@@ -299,6 +317,10 @@ fn cases_of(
 
     points = thousandths / 1000 + 5 * case.quick_returns
     open = Case { ..case, outcome, points, place: place_of(span), end: span.end }
+    if piece.check is some(found) and open.take() is some(checked) {
+      cases.push(Case { ..checked, outcome: found })
+      thousandths = 0
+    }
   }
 
   if open is some(case) { cases.push(case) }

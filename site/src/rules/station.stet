@@ -95,7 +95,7 @@ fn add_history(edit drafts: Map<Text, StationDraft>, bike: Str, history: History
     }
 
     edit draft = drafts.get_or_insert(span.from.station, StationDraft {})
-    was_standing = span_index > 0 and history.spans[span_index - 1].state is :parked | :locked
+    was_standing = span_index > 0 and history.spans[span_index - 1].state is not :moving(_) | :gap(_)
     if span.state is :parked | :locked {
       if was_standing { draft.carry_on(span) } else { draft.begin_stay(bike, span) }
     } else if span.state == :moving(:rider) {

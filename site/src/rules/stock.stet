@@ -57,6 +57,7 @@ pub fn stocks_of(season: Season, suspects: [Spell]) -> Map<Text, Stock> {
 fn stands_by_station(season: Season, suspects: [Spell]) -> Map<Text, List<Stand>> {
   var stands = Map<Text, List<Stand>>()
   for spell in suspects {
+    if spell.is_cleared() { continue }
     bike = season.bikes.get(spell.bike) else panic("a suspect is one of the season's bikes")
     for span in bike.course.spans {
       (start, end) = (max(span.start, spell.start), min(span.end, spell.end))

@@ -1,6 +1,8 @@
-import ./drawn { Turns, draw_season }
-import ./fixtures { Sketch, journeys_of, ride, shuttle, slowed, van }
+import ./drawn { Drawn, Turns, draw_logged_season, draw_season }
+import ./fixtures { Jotting, Sketch, entries_of, journeys_of, ride, shuttle, slowed, van }
+import ./history { Span }
 import ./journey { Journey, hour, minute }
+import ./model { plain_locks }
 import ./season { analyze }
 
 fn stock_at_pier(journeys: List<Journey>) -> Stock {
@@ -42,6 +44,19 @@ test "so do those of a season with real suspects" (seed: Int, turns: Turns) {
   drawn = draw_season(seed, turns)
   season = analyze(drawn.journeys, drawn.fragments)
   expect_each_minute(drawn.journeys, season, season.suspects(:eager))
+}
+
+test "and those of a season with a log" (seed: Int, turns: Turns) {
+  drawn = draw_logged_season(seed, turns)
+  season = drawn.season()
+  expect_each_minute(drawn.journeys, season, season.suspects(:eager), locks: plain_locks(drawn))
+}
+
+test "even one that's full of ties" (sketches: List<Sketch>, jottings: List<Jotting>) {
+  drawn = Drawn { journeys: journeys_of(sketches), entries: entries_of(jottings) }
+  season = drawn.season()
+  spells = season.bikes.values().flat_map(bike => bike.spells)
+  expect_each_minute(drawn.journeys, season, spells, locks: plain_locks(drawn))
 }
 
 test "the hours all fall within the trips, however far the van log runs either way" (
@@ -91,23 +106,33 @@ fn is_covered(at: Int, trips: [Journey]) -> Bool {
 }
 
 // `step` is how long a minute has been made to last.
-fn expect_each_minute(journeys: [Journey], season: Season, suspects: [Spell], step: Int = minute) {
+fn expect_each_minute(
+  journeys: [Journey],
+  season: Season,
+  suspects: [Spell],
+  step: Int = minute,
+  locks: Map<Text, List<Span>> = Map(),
+) {
   trips = journeys.filter(one => one.carrier == :rider)
   for name, stock in stocks_of(season, suspects) {
     // A stretch is never split in two, and names just the bikes that stood there during it.
     for i, hollow in stock.hollows {
       expect i == 0 or stock.hollows[i - 1].end < hollow.start
-      expect stock.bikes_during(hollow) == standing_during(hollow, name, season)
+      expect stock.bikes_during(hollow) == standing_during(hollow, name, season, locks)
     }
 
     for at in 0..season.end + 50 * step by step {
       here = season.bikes.values().filter(
         bike => bike.history.spans.any(
           span => span.state == :parked and span.from.station == name and span.covers(at)
-        )
+        ) and not (locks.get(bike.name)?.any(span => span.covers(at)) else false)
       )
       are_suspect = here.all(
-        bike => suspects.any(spell => spell.bike == bike.name and spell.start <= at < spell.end)
+        bike => suspects.any(
+          spell => spell.bike == bike.name
+            and spell.outcome != :sound
+            and spell.start <= at < spell.end
+        )
       )
       expected = if are_suspect and not here.is_empty() and is_covered(at, trips) { 1 } else { 0 }
       expect stock.hollows.count(hollow => hollow.start <= at < hollow.end) == expected
@@ -116,13 +141,24 @@ fn expect_each_minute(journeys: [Journey], season: Season, suspects: [Spell], st
   }
 }
 
-fn standing_during(hollow: Hollow, station: Str, season: Season) -> List<Text> {
-  bikes = season.bikes.values().filter(
-    bike => bike.history.spans.any(
-      span => span.state == :parked
-        and span.from.station == station
-        and max(span.start, hollow.start) < min(span.end, hollow.end)
+fn standing_during(
+  hollow: Hollow,
+  station: Str,
+  season: Season,
+  locks: Map<Text, List<Span>>,
+) -> List<Text> {
+  bikes = season.bikes.values().filter(bike => {
+    stays =
+      bike.history.spans.filter(span => span.state == :parked and span.from.station == station)
+    time_during(hollow, stays) > time_during(
+      hollow,
+      (locks.get(bike.name) else List<Span>()).filter(span => span.from.station == station),
     )
-  )
+  })
+
   bikes.map(bike => bike.name).sorted()
+}
+
+fn time_during(hollow: Hollow, spans: [Span]) -> Int {
+  spans.sum(span => max(min(span.end, hollow.end) - max(span.start, hollow.start), 0))
 }

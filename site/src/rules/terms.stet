@@ -71,11 +71,11 @@ pub spec fn rides_at(journey: Journey, place: Text) -> Bool {
   journey.carrier == :rider and (journey.from.station == place or journey.to.station == place)
 }
 
-// Points start over at a proper ride, or a van move to or from a depot.
+// Points start over at a proper ride, a check, or a van move to or from a depot.
 pub spec fn starts_over(span: Span, depots: Set<Text>) -> Bool {
   is_proper_ride = span.state == :moving(:rider) and not is_straight_back(span)
   touches_depot = depots.has(span.from.station) or depots.has(span.to.station)
-  is_proper_ride or (span.state == :moving(:van) and touches_depot)
+  is_proper_ride or span.state is :checked(_) or (span.state == :moving(:van) and touches_depot)
 }
 
 // A spell runs from one such fresh start to the next, and its place is where it ended.
@@ -93,6 +93,8 @@ pub spec fn is_spell_of(spell: Spell, spans: [Span], depots: Set<Text>) -> Bool 
 spec fn outcome_of(last: Span, next: Span?) -> Outcome {
   match next?.state {
     some(:moving(:rider)) => :ridden
+    some(:checked(:mended)) => :mended
+    some(:checked(:sound)) => :sound
     some(_) => :collected
     none if last.state is :gap(_) => :missing
     none if last.state == :locked => :locked

@@ -72,7 +72,7 @@ fn short_text(span: Span) -> Text {
     :parked | :locked => span.from.station
     :moving(:rider) => "Ride"
     :moving(:van) => "Van"
-    :gap(_) => ""
+    :gap(_) | :checked(_) => ""
   }
 }
 
@@ -89,6 +89,7 @@ fn whereabouts(at: Int) -> Text {
     :gap(:moved) =>
       "in a gap, somewhere between {words.place(span.from)} and {words.place(span.to)}"
     :gap(doubt) => "in a gap, last seen at {words.place(span.from)}. {doubt.text}"
+    :checked(_) => panic("only a course has checks")
   }
 }
 
