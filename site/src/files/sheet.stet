@@ -1,7 +1,9 @@
-// Reads a CSV file of trips or van moves.
+// Reads a CSV file of trips or van moves, or the crew's log.
 import csv
 import unicode
+import ../rules/entry { Entry, Event }
 import ../rules/journey { Carrier, Fragment, Journey, Place }
+import ./log { log_layout_of, read_log }
 import ./stamp
 
 // A heading is matched by its letters alone, and earlier spellings are preferred.
@@ -20,8 +22,10 @@ pub data SkippedRow { line: Int, reason: Text }
 pub data Sheet {
   name: Text,
   carrier: Carrier,
+  is_log: Bool = false,  // A log has only entries, and any other file has none.
   journeys: List<Journey> = [],
   fragments: List<Fragment> = [],
+  entries: List<Entry> = [],
   skipped: List<SkippedRow> = [],
   clock: Int? = none,  // The first offset from UTC in the file. All its times are on that clock.
   has_bare_time: Bool = false,  // Whether a time was read that has no offset.
@@ -40,8 +44,13 @@ fn read_rows(name: Str, text: Str) -> Sheet {
   repaired = csv.repair(text, separator, csv.Leniency { quotes: :allow_bare })
   var reader = csv.reader(repaired, separator)
   if not reader.next() { fail Unreadable { reason: "It's empty." } }
-  layout = layout_of(reader.row)
   var sheet = Sheet { name, carrier: guess_carrier(name) }
+  layout = layout_of(reader.row) catch problem {
+    columns = log_layout_of(reader.row) else fail problem
+    read_log(edit sheet, edit reader, columns)
+    return sheet
+  }
+
   while reader.next() { sheet.add(Row { cells: reader.row, layout }, reader.line) }
   sheet
 }
@@ -60,12 +69,16 @@ fn letters(text: Str, filler: Str) -> Text {
   kept
 }
 
+pub fn position_of(headings: [Text], spellings: Str) -> Int? {
+  plain = headings.map(heading => letters(heading, ""))
+  spellings.words().list().filter_map(spelling => plain.find(spelling)).first()
+}
+
 // The position of each Column among the headings.
 fn layout_of(headings: [Text]) -> List<Int?> {
-  plain = headings.map(heading => letters(heading, ""))
   var layout = List<Int?>(), missing = List<Text>()
   for column in Column.all {
-    position = column.spellings.words().list().filter_map(spelling => plain.find(spelling)).first()
+    position = position_of(headings, column.spellings)
     if position is none and column is not :from_dock | :to_dock { missing.push(column.heading) }
     layout.push(position)
   }
@@ -80,12 +93,20 @@ fn layout_of(headings: [Text]) -> List<Int?> {
 // What exports put in a cell that has no value.
 const missing_marks = ["", "NULL", "null", "NA", "N/A", "#N/A", "NaN", "nan", "None", "\\N"]
 
-type Row { cells: [Text], layout: [Int?] }
-
-fn Row.optional(self, column: Column) -> Text? {
-  text = unicode.trim(try @cells.get(try @layout[Int(column)]))
+pub fn cell_at(cells: [Text], position: Int?) -> Text? {
+  text = unicode.trim(try cells.get(try position))
   if missing_marks.has(text) { none } else { text }
 }
+
+pub fn stamp_of(text: Str) -> stamp.Stamp fails Unreadable {
+  stamp.parse(text) else fail Unreadable {
+    reason: "“{text.first_bytes(40)}” isn't a time such as 2026-04-01 08:15.",
+  }
+}
+
+type Row { cells: [Text], layout: [Int?] }
+
+fn Row.optional(self, column: Column) -> Text? { cell_at(@cells, @layout[Int(column)]) }
 
 fn Row.required(self, column: Column) -> Text {
   @optional(column) else fail Unreadable { reason: "It has no {column.heading}." }
@@ -122,17 +143,17 @@ fn Sheet.fragment_in(edit self, row: Row) -> Fragment? {
 }
 
 fn Sheet.time_in(edit self, row: Row, column: Column) -> Int {
-  text = row.required(column)
-  found = stamp.parse(text) else fail Unreadable {
-    reason: "“{text.first_bytes(40)}” isn't a time such as 2026-04-01 08:15.",
-  }
-
+  found = stamp_of(row.required(column))
   if @clock is none { @clock = found.offset }
   if found.offset is none { @has_bare_time = true }
   found.on_clock(@clock)
 }
 
-fn first_clock_of(sheets: [Sheet]) -> Int? { sheets.filter_map(sheet => sheet.clock).first() }
+// The logs come last, so that adding one never moves a trip or a van move.
+fn first_clock_of(sheets: [Sheet]) -> Int? {
+  sheets.filter_map(sheet => if sheet.is_log { none } else { sheet.clock }).first()
+    else sheets.filter_map(sheet => sheet.clock).first()
+}
 
 // The offset from UTC that a file's times are given, where they have none.
 pub data ClockGuess { key file: Text, offset: Int }
@@ -145,17 +166,27 @@ pub fn clock_guesses(sheets: [Sheet]) -> List<ClockGuess> {
     .map(sheet => ClockGuess { file: sheet.name, offset: sheet.clock else clock })
 }
 
-pub data Records { journeys: List<Journey> = [], fragments: List<Fragment> = [] }
+pub data Records {
+  journeys: List<Journey> = [],
+  fragments: List<Fragment> = [],
+  entries: List<Entry> = [],
+}
 
 // Puts the sheets' records on one clock. Each takes its sheet's carrier, which may have been
 // corrected since it was guessed.
 pub fn combine(sheets: [Sheet]) -> Records {
-  // No row is lost, whether it's whole or not, and each is on the first clock that any file has.
-  spec first_clock = sheets.filter_map(sheet => sheet.clock).first()
+  // No row is lost, whether it's whole or not, and each is on the first clock that any file has,
+  // where the logs come last.
+  spec first_clock = sheets
+      .filter_map(sheet => if sheet.is_log { none } else { sheet.clock })
+      .first()
+    else sheets.filter_map(sheet => sheet.clock).first()
   claim result.journeys.map(one => timed(one, one.carrier, 0))
     == sheets.flat_map(sheet => timed_journeys(sheet, first_clock))
   claim result.fragments.map(one => Away { bike: one.bike, at: one.at })
     == sheets.flat_map(sheet => timed_fragments(sheet, first_clock))
+  claim result.entries.map(one => noted(one, 0))
+    == sheets.flat_map(sheet => timed_entries(sheet, first_clock))
 
   clock = first_clock_of(sheets)
   var records = Records {}
@@ -173,14 +204,17 @@ pub fn combine(sheets: [Sheet]) -> Records {
     for one in sheet.fragments {
       records.fragments.push(Fragment { ..one, at: one.at + shift })
     }
+
+    for one in sheet.entries { records.entries.push(Entry { ..one, at: one.at + shift }) }
   }
 
   records
 }
 
-// A journey and a fragment, with times that can't overflow as they're moved.
+// A journey, a fragment and an entry, with times that can't overflow as they're moved.
 spec data Timed { bike: Text, carrier: Carrier, from: Place, to: Place, start: Int, end: Int }
 spec data Away { bike: Text, at: Int }
+spec data Noted { bike: Text, at: Int, event: Event, station: Text? }
 
 spec fn timed(one: Journey, carrier: Carrier, shift: Int) -> Timed {
   Timed {
@@ -193,6 +227,10 @@ spec fn timed(one: Journey, carrier: Carrier, shift: Int) -> Timed {
   }
 }
 
+spec fn noted(one: Entry, shift: Int) -> Noted {
+  Noted { bike: one.bike, at: one.at + shift, event: one.event, station: one.station }
+}
+
 spec fn lead(clock: Int?, sheet: Sheet) -> Int {
   if clock is some(wanted) and sheet.clock is some(own) { wanted - own } else { 0 }
 }
@@ -203,4 +241,8 @@ spec fn timed_journeys(sheet: Sheet, clock: Int?) -> [Timed] {
 
 spec fn timed_fragments(sheet: Sheet, clock: Int?) -> [Away] {
   sheet.fragments.map(one => Away { bike: one.bike, at: one.at + lead(clock, sheet) })
+}
+
+spec fn timed_entries(sheet: Sheet, clock: Int?) -> [Noted] {
+  sheet.entries.map(one => noted(one, lead(clock, sheet)))
 }

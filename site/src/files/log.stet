@@ -1,0 +1,67 @@
+// Reads the rows of a CSV file that's the crew's log.
+import csv
+import ../rules/entry { Entry, Event }
+import ./sheet { Column, Sheet, SkippedRow, Unreadable, cell_at, position_of, stamp_of }
+import ./stamp { Stamp }
+
+// The positions of a log's columns.
+pub data LogLayout { bike: Int, time: Int, event: Int, station: Int? }
+
+pub fn log_layout_of(headings: [Text]) -> LogLayout? {
+  LogLayout {
+    bike: try position_of(headings, Column.bike.spellings),
+    time: try position_of(headings, "time"),
+    event: try position_of(headings, "event"),
+    station: position_of(headings, "station"),
+  }
+}
+
+// `stamps` has the times of the rows that were skipped too.
+data Draft { layout: LogLayout, rows: List<(Entry, Stamp)> = [], stamps: List<Stamp> = [] }
+
+// Adds the rows that are left in `reader` to an empty sheet.
+pub fn read_log(edit sheet: Sheet, edit reader: csv.Reader, layout: LogLayout) {
+  var draft = Draft { layout }
+  while reader.next() {
+    draft.add(reader.row) catch problem {
+      sheet.skipped.push(SkippedRow { line: reader.line, reason: problem.reason })
+    }
+  }
+
+  sheet.is_log = true
+  sheet.clock = earliest_offset(draft.stamps)
+  sheet.has_bare_time = draft.stamps.any(stamp => stamp.offset is none)
+  sheet.entries =
+    draft.rows.map(((entry, stamp)) => Entry { ..entry, at: stamp.on_clock(sheet.clock) })
+}
+
+fn Draft.add(edit self, cells: [Text]) fails Unreadable {
+  (time, word) = (cell_at(cells, @layout.time), cell_at(cells, @layout.event))
+  if time is none and word is none { return }
+  bike = name_at(cells, @layout.bike) else fail Unreadable { reason: "It has no bike." }
+  stamp = stamp_of(time else fail Unreadable { reason: "It has no time." })
+  @stamps.push(stamp)
+  event = event_of(word else fail Unreadable { reason: "It has no event." })
+  station = name_at(cells, @layout.station)
+  if event == :absent and station is none {
+    fail Unreadable { reason: "It says absent, but has no station." }
+  }
+
+  @rows.push((Entry { bike, at: stamp.local, event, station }, stamp))
+}
+
+// The crew's download marks a name that a spreadsheet would take for a formula.
+fn name_at(cells: [Text], position: Int?) -> Text? {
+  csv.unescape_formula(try cell_at(cells, position))
+}
+
+fn event_of(word: Str) -> Event fails Unreadable {
+  Event.from_name(word.lower_ascii()) else fail Unreadable {
+    reason: "“{word.first_bytes(40)}” isn't locked, unlocked, mended, sound or absent.",
+  }
+}
+
+// Going by the first row instead would let the order of the rows move the times with no offset.
+fn earliest_offset(stamps: [Stamp]) -> Int? {
+  stamps.filter_map(stamp => stamp.offset.map(offset => (stamp.local - offset, offset))).min()?.1
+}

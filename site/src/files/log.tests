@@ -1,0 +1,109 @@
+import random
+import ../words
+import ./sheet { clock_guesses, combine, read_sheet }
+
+const headings = "bike,time,event,station\n"
+const trip_headings = "bike,start_time,from_station,end_time,to_station\n"
+
+fn described(entry: Entry) -> Text {
+  "{entry.bike} {words.clock(entry.at)} {entry.event.name} {entry.station else "-"}"
+}
+
+test "a log's columns may be in any order, and its events in capitals or not" {
+  text = "Event;Bike ID;Time\n LOCKED ;7;2026-04-01 08:00\nUnlocked;7;2026-04-01T9:30:00\n"
+  sheet = read_sheet("van-crew.csv", text)
+  expect sheet.is_log and sheet.journeys.is_empty() and sheet.skipped.is_empty()
+  expect sheet.entries.map(described) == ["7 08:00 locked -", "7 09:30 unlocked -"]
+}
+
+test "a file with all of a trip's columns isn't a log, but one with only some of them is" {
+  expect not read_sheet("a.csv", "time,event,{trip_headings}").is_log
+  expect read_sheet("a.csv", "bike,from,until,time,event").is_log
+  expect read_sheet("a.csv", "bike,time,station") fails Unreadable { .. }
+}
+
+test "a bad row is skipped with its line and a reason, and one that says nothing is ignored" {
+  rows = """
+    A,,,Pier
+    A,NULL,NA
+    A,soon,locked
+    A,,locked
+    A,2026-04-01 03:00,painted
+    A,2026-04-01 03:00
+    A,2026-04-01 03:00,absent,
+    ,2026-04-01 03:00,locked
+    A,2026-04-01 03:00,absent,Pier
+    """
+  sheet = read_sheet("a.csv", headings + rows)
+  expect sheet.skipped.map(row => "{row.line}: {row.reason}") == [
+    "4: “soon” isn't a time such as 2026-04-01 08:15.",
+    "5: It has no time.",
+    "6: “painted” isn't locked, unlocked, mended, sound or absent.",
+    "7: It has no event.",
+    "8: It says absent, but has no station.",
+    "9: It has no bike.",
+  ]
+  expect sheet.entries.map(described) == ["A 03:00 absent Pier"] and sheet.fragments.is_empty()
+}
+
+test "a name comes back from the crew's download as it was" {
+  name = each("=A", "-5a", "@Home", "'t Zand", "'=A", "007")
+  var out = csv.Writer.for_people(',')
+  out.write_row([name, "2026-04-01 03:00", "absent", name])
+  expect read_sheet("a.csv", headings + out.take_text()).entries.map(described)
+    == ["{name} 03:00 absent {name}"]
+}
+
+test "a hand-written name keeps its apostrophe" {
+  expect read_sheet("a.csv", headings + "A,2026-04-01 03:00,absent,'t Zand").entries[0].station
+    == "'t Zand"
+}
+
+fn trips(suffix: Str) -> Sheet {
+  read_sheet(
+    "trips.csv",
+    "{trip_headings}A,2026-04-01 08:00{suffix},Mill,2026-04-01 08:10{suffix},Pier",
+  )
+}
+
+test "a log is put on the trips' clock, and never moves them, even if it's loaded first" {
+  log = read_sheet("log.csv", headings + "A,2026-04-01 07:00Z,locked")
+  others = [trips(""), trips("+02:00")]
+  records = combine([log] + others)
+  expect records.entries.map(described) == ["A 09:00 locked -"]
+  expect records.journeys == combine(others).journeys
+}
+
+test "mixed clocks are warned of, whether the log or the trips have the offset" {
+  bare = read_sheet("log.csv", headings + "A,2026-04-01 07:00,painted")
+  zoned = read_sheet("log.csv", headings + "A,2026-04-01 07:00+01:00,locked")
+  expect clock_guesses([bare, trips("+01:00")]).map(one => (one.file, one.offset))
+    == [("log.csv", 3600)]
+  expect clock_guesses([zoned, trips("")]).map(one => (one.file, one.offset))
+    == [("trips.csv", 3600)]
+  expect clock_guesses([bare, trips("")]).is_empty()
+    and clock_guesses([zoned, trips("Z")]).is_empty()
+}
+
+test "the order of a log's rows changes no time, whatever their offsets" (
+  times: List<(u8, u8)>,
+  seed: Int,
+) {
+  var rows = times.map(((at, zone)) => {
+    "A,2026-04-01 0{at % 4}:00{["", "Z", "+01:00", "-02:00"][zone % 4]},locked"
+  })
+
+  before = times_in(rows)
+  var rng = random.new(seed)
+  rng.shuffle(edit rows)
+  expect times_in(rows) == before
+}
+
+fn times_in(rows: [Text]) -> List<Int> {
+  log = read_sheet("log.csv", headings + rows.join("\n"))
+  combine([log, trips("")]).entries.map(entry => entry.at).sorted()
+}
+
+test "no text makes the reader panic" (text: Text) {
+  _ = read_sheet("a.csv", "{headings}A,2026-04-01 03:00,{text}") catch _ { return }
+}
