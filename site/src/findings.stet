@@ -1,6 +1,7 @@
 // The findings as flat rows, for tables and downloads.
 import fields
 import ./rules/bike { Bike }
+import ./rules/entry { Entry }
 import ./rules/fleet { Clash }
 import ./rules/history { Span }
 import ./rules/journey { Journey }
@@ -116,6 +117,15 @@ fn count_van_moves(edit moves: Map<Text, Int>, spans: [Span]) {
   }
 }
 
+// `position` is the entry's place in the season's list of them.
+pub data EntryRow { position: Int, bike: Text, at: Int, event: Text, station: Text }
+pub EntryRow is fields.Fields
+
+pub fn entry_row(position: Int, entry: Entry) -> EntryRow {
+  Entry { bike, at, event, station } = entry
+  EntryRow { position, bike, at, event: event.label, station: station else "" }
+}
+
 pub data LeftOutRow { position: Int, record: Text, reason: Text }
 pub LeftOutRow is fields.Fields
 
@@ -130,6 +140,14 @@ pub fn clash_row(position: Int, clash: Clash) -> LeftOutRow {
     position,
     record: "Bike {clash.journey.bike}'s {journey_text(clash.journey)}",
     reason,
+  }
+}
+
+pub fn stray_row(position: Int, entry: Entry) -> LeftOutRow {
+  LeftOutRow {
+    position,
+    record: "Bike {entry.bike}'s entry “{entry.event.name}”, {words.full_moment(entry.at)}",
+    reason: "The bike has no trip or van move.",
   }
 }
 

@@ -3,6 +3,8 @@ import page
 import ./chart/berths { layout_of }
 import ./chart/frame { Frame }
 import ./rules/bike { Spell }
+import ./rules/entry { Entry }
+import ./rules/journey { hour }
 import ./rules/season { Gap }
 import ./study
 
@@ -98,6 +100,14 @@ pub fn show_gap(gap: Gap) {
   @bike_name = gap.bike
   point_at(gap.span.from.station, (gap.span.start + gap.span.end) / 2)
   show_around(gap.span.start, gap.span.end)
+}
+
+pub fn show_entry(entry: Entry) {
+  history = study.current.bikes.get(entry.bike)?.history else return
+  span = history.span_at(entry.at) else history.spans[0]
+  @bike_name = entry.bike
+  point_at(span.from.station, entry.at)
+  show_around(@cursor.at - 6 * hour, @cursor.at + 6 * hour)
 }
 
 pub fn show_bike(name: Str) {

@@ -1,8 +1,9 @@
 // A season for page tests, which is small enough to work out by hand. It lasts 1,000 minutes, so
 // on a chart of all of it, x is the minute.
 import test_tabs { BrowserTab, css, open_tab, wait }
-import ./files/writing { journeys_csv }
+import ./files/writing { entries_csv, journeys_csv }
 import ./rules/drawn { Drawn }
+import ./rules/entry { Entry }
 import ./rules/fixtures { ride, shuttle, van }
 import ./rules/journey { Journey }
 import ./sample/town { opening }
@@ -52,20 +53,29 @@ pub fn open_season(trips: [Journey], moves: [Journey] = []) -> BrowserTab {
   open_files(csv_of(trips), csv_of(moves))
 }
 
+pub fn open_logged(journeys: [Journey], entries: [Entry]) -> BrowserTab {
+  open_records(Drawn { journeys, entries })
+}
+
 // Each fragment becomes a trip with no end.
 pub fn open_records(records: Drawn) -> BrowserTab {
   incomplete = records.fragments.map(one => "{one.bike},{timestamp_of(one.at)}\r\n").join("")
   open_files(
     csv_of(records.journeys.filter(one => one.carrier == :rider)) + incomplete,
     csv_of(records.journeys.filter(one => one.carrier == :van)),
+    records.entries,
   )
 }
 
-fn open_files(trips: Str, moves: Str) -> BrowserTab {
+fn open_files(trips: Str, moves: Str, entries: [Entry] = []) -> BrowserTab {
   tab = open_tab("/")
   tab.click("Load your data")
   choose_file(tab, "trips.csv", trips)
   choose_file(tab, "vans.csv", moves)
+  if not entries.is_empty() {
+    choose_file(tab, "log.csv", entries_csv(entries.map(one => Entry { ..one, at: opening + one.at })))
+  }
+
   show_season(tab)
   tab
 }

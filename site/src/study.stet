@@ -20,7 +20,7 @@ pub live suspects = @current.suspects(@strictness)
 pub live gaps = @current.gaps()
 pub live stocks = stocks_of(@current.value, @suspects)
 pub live station_names = @stocks.keys().sorted_by(name => text_order.sort_key(name))
-pub live rows_left_out = @current.clashes.size + @sources.sum(source => source.skipped.size)
+pub live rows_left_out = @current.clashes.size + @current.strays.size + @sources.sum(source => source.skipped.size)
 
 fn sample() -> Season {
   analyze(simulation.run_season(simulation.usual_seed).journeys)
@@ -34,12 +34,12 @@ pub fn open_sample() {
 
 pub fn open_sheets(sheets: [Sheet]) {
   // Every row reaches the analysis, even one that's incomplete.
-  claim before analyze(journeys, fragments) {
-    journeys == combine(sheets).journeys and fragments == combine(sheets).fragments
+  claim before analyze(journeys, fragments, entries) {
+    journeys == combine(sheets).journeys and fragments == combine(sheets).fragments and entries == combine(sheets).entries
   }
 
   records = combine(sheets)
-  @current = Frozen.of(analyze(records.journeys, records.fragments))
+  @current = Frozen.of(analyze(records.journeys, records.fragments, records.entries))
   @sources = sheets.map(one => Source { name: one.name, skipped: one.skipped })
   @seasons_opened += 1
 }

@@ -36,7 +36,7 @@ test "the crew's list says where each suspect is" {
   tab = open_harbor()
   tab.click("Download for the crew")
   expect tab.downloads()[0].text().lines()[1..]
-    == ["A,Still out,Pier,,2026-04-01 00:08:00,2026-04-01 16:40:00,21,1,25"]
+    == ["A,Still out,Pier,,2026-04-01 00:08:00,2026-04-01 16:40:00,21,1,25,,"]
 }
 
 test "the crew is sent to where a van has moved a suspect" {
@@ -44,7 +44,7 @@ test "the crew is sent to where a van has moved a suspect" {
   expect tab.has_text(css(".case"), "Zoo, dock 7 · since Apr 1")
   tab.click("Download for the crew")
   expect tab.downloads()[0].text().lines()[1..]
-    == ["A,Still out,Zoo,7,2026-04-01 00:08:00,2026-04-01 16:40:00,21,1,25"]
+    == ["A,Still out,Zoo,7,2026-04-01 00:08:00,2026-04-01 16:40:00,21,1,25,,"]
 }
 
 test "a suspect that went missing after a move isn't still out, and opens where it was refused" {
@@ -98,7 +98,7 @@ test "a drawn season's files give the suspects that the plain version finds" {
   rows = expected.map(case => {
     period = "{timestamp_of(case.start)},{timestamp_of(case.end)}"
     "{case.bike},{case.outcome.label},{case.place.station},{case.place.dock else ""},{period},"
-      + "{case.passes},{case.quick_returns},{case.points}"
+      + "{case.passes},{case.quick_returns},{case.points},,"
   })
 
   expect tab.downloads()[0].text().lines()[1..].join("\n") == rows.join("\n")

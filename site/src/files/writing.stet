@@ -2,6 +2,7 @@
 import csv
 import ../findings { HollowRow }
 import ../rules/bike { Spell }
+import ../rules/entry { Entry }
 import ../rules/journey { Journey, minute }
 import ../words
 import ./sheet { Column }
@@ -24,10 +25,21 @@ pub fn journeys_csv(journeys: [Journey]) -> Text {
   out.take_text()
 }
 
+pub fn entries_csv(entries: [Entry]) -> Text {
+  var out = csv.Writer.for_programs(',')
+  out.write_row(["bike", "time", "event", "station"])
+  for one in entries {
+    out.write_row([one.bike, words.timestamp(one.at), one.event.name, one.station else ""])
+  }
+
+  out.take_text()
+}
+
+// The last two columns are for the crew to fill in, which makes the file a log.
 pub fn suspects_csv(suspects: [Spell]) -> Text {
   var out = csv.Writer.for_people(',')
   out.write_row([
-    "bike", "status", "station", "dock", "from", "until", "passed_over", "quick_returns", "points",
+    "bike", "status", "station", "dock", "from", "until", "passed_over", "quick_returns", "points", "time", "event",
   ])
   for spell in suspects {
     out.write_row([
@@ -40,6 +52,8 @@ pub fn suspects_csv(suspects: [Spell]) -> Text {
       "{spell.evidence.passes}",
       "{spell.evidence.quick_returns}",
       "{spell.evidence.points()}",
+      "",
+      "",
     ])
   }
 

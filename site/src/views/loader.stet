@@ -119,6 +119,10 @@ view Instructions() {
     ", or the usual names for them. With " <code>"from_dock, to_dock"</code>
     " too, unpopular docks are allowed for."
   </p>
+  <p>
+    "Add the crew's logs too, with " <code>"bike, time, event"</code> " and perhaps "
+    <code>"station"</code> ". An event is locked, unlocked, mended, sound or absent."
+  </p>
   <p class="row">
     <span class="muted">"To see the format:"</span>
     <button class="link" on.click={download_sample(:rider, "trips.csv")}>"Sample trips"</button>
@@ -135,16 +139,20 @@ view SheetList() {
         <div>
           {one.name}
           <small>
-            "{one.journeys.size.with_noun("row", "rows")} read"
+            "{(one.journeys.size + one.entries.size).with_noun("row", "rows")} read"
             if one.skipped.first() is some(first) {
               ", {one.skipped.size.with_commas()} skipped. Line {first.line}: {first.reason}"
             }
           </small>
         </div>
-        <select aria-label="What {one.name} holds" value={edit @sheets[i].carrier}>
-          <option value="rider">"Trips"</option>
-          <option value="van">"Van moves"</option>
-        </select>
+        if one.is_log {
+          <span class="badge">"Crew's log"</span>
+        } else {
+          <select aria-label="What {one.name} holds" value={edit @sheets[i].carrier}>
+            <option value="rider">"Trips"</option>
+            <option value="van">"Van moves"</option>
+          </select>
+        }
         <button
           class="ghost icon"
           aria-label="Remove {one.name}"

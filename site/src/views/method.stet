@@ -43,11 +43,16 @@ view Steps() {
   </p>
   <p>
     <b>"The points reach {study.strictness.points}. "</b>
-    "They start over at each proper ride, and when a van takes the bike to a depot, which is any "
-    "place that no trip uses."
+    "They start over at each proper ride, when the crew logs it as mended or sound, and when a van "
+    "takes the bike to a depot, which is any place that no trip uses."
+  </p>
+  <p>
+    <b>"A lock holds the count. "</b>
+    "While the crew's log has a bike locked, it keeps its points, but it isn't passed over, isn't "
+    "one of the choices and isn't stock."
   </p>
   <p class="muted">
-    "A suspect is worth a look, and isn't certain to be broken. A bike that was locked out of "
-    "service, or taken away with no record, can look just the same."
+    "A suspect is worth a look, and isn't certain to be broken. A bike that was locked or "
+    "taken away with no record can look just the same."
   </p>
 }

@@ -84,6 +84,6 @@ view Counts(evidence: Evidence) {
 }
 
 fn dates(spell: Spell) -> Text {
-  if spell.outcome is :waiting | :missing { return "since {words.date(spell.start)}" }
+  if spell.outcome is :waiting | :locked | :missing { return "since {words.date(spell.start)}" }
   "{words.date(spell.start)} – {words.date(spell.end)}"
 }

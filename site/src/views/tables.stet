@@ -4,7 +4,7 @@ import extra/data_table { DataTable, column }
 import widgets/tabs
 import ../files/download { download_csv }
 import ../files/writing { hollows_csv }
-import ../findings { LeftOutRow, bike_row, clash_row, depot_rows, gap_row, hollow_rows }
+import ../findings { LeftOutRow, bike_row, clash_row, depot_rows, entry_row, gap_row, hollow_rows, stray_row }
 import ../focus
 import ../study
 import ../words
@@ -14,6 +14,7 @@ table Topic | label: Str {
   bikes     | "All bikes"
   gaps      | "Gaps"
   depots    | "Depots"
+  entries   | "Crew's log"
   left_out  | "Left out"
 }
 
@@ -36,6 +37,7 @@ pub view Tables() {
         :bikes => <Bikes/>
         :gaps => <Gaps/>
         :depots => <Depots/>
+        :entries => <Entries/>
         :left_out => <LeftOut/>
       }
     </tabs.Panel>
@@ -160,13 +162,45 @@ view Depots() {
   <DataTable table={@table} label="Depots" empty="No place was taken to be a depot."/>
 }
 
+view Entries() {
+  live rows = List.filled_by(study.current.entries.size, i => entry_row(i, study.current.entries[i]))
+  live table = data_table.table(
+    @rows,
+    row => "{row.position}",
+    [
+      column("bike", "Bike"),
+      column("at", "Time", searchable: false),
+      column("event", "Event", filter: true),
+      column("station", "Station"),
+    ],
+    default_sort: "at",
+  )
+
+  <p class="muted">"The locks and checks in the crew's logs, at the times that the crew gave."</p>
+  <DataTable
+    table={@table}
+    label="Entries"
+    empty="There are no entries. You can load a log with your trips."
+  >
+    view cell(row, field) {
+      match field {
+        "bike" => <button class="link" on.click={focus.show_entry(study.current.entries[row.position])}>
+          {row.bike}
+        </button>
+        "at" => "{words.full_moment(row.at)}"
+        else => "{@table.cell_text(row, field)}"
+      }
+    }
+  </DataTable>
+}
+
 view LeftOut() {
   live rows = left_out_rows()
   live table = data_table.table(@rows, row => "{row.position}", [
     column("record", "Row"), column("reason", "Why"),
   ])
 
-  <p class="muted">"Rows that couldn't be read, or that would have put a bike in two places."</p>
+  <p class="muted">"Rows that couldn't be read, would have put a bike in two places, or are entries for an unknown bike."</p>
   <DataTable table={@table} label="Rows left out" empty="Every row was used."/>
 }
 
@@ -180,5 +214,6 @@ fn left_out_rows() -> List<LeftOutRow> {
   }
 
   for clash in study.current.clashes { rows.push(clash_row(rows.size, clash)) }
+  for entry in study.current.strays { rows.push(stray_row(rows.size, entry)) }
   rows
 }
