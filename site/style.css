@@ -19,5 +19,7 @@
   --suspect-text: light-dark(#945600, #f5b547);
   --hollow: light-dark(#cc2f45, #ff6b7d);
   --bounce: light-dark(#2456c9, #86aaff);
+  --lock: light-dark(#6b7280, #9aa3b2);
+  --lock-wash: light-dark(#9aa0ab, #5d6573);
   --van: light-dark(#9a4fc0, #d29cf0);
 }

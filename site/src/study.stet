@@ -17,6 +17,7 @@ pub var seasons_opened = 1
 
 pub live is_sample = @sources.is_empty()
 pub live suspects = @current.suspects(@strictness)
+pub live uncleared = @suspects.filter(spell => not spell.is_cleared())
 pub live gaps = @current.gaps()
 pub live stocks = stocks_of(@current.value, @suspects)
 pub live station_names = @stocks.keys().sorted_by(name => text_order.sort_key(name))

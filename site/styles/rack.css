@@ -15,6 +15,9 @@
 .parked b { overflow: hidden; text-overflow: ellipsis; white-space: nowrap }
 .parked small { color: var(--muted-foreground); font-size: 11px }
 .parked.suspect { color: light-dark(#b86a00, var(--suspect)) }
+.parked.locked { color: var(--lock) }
+.parked.locked small { display: flex; align-items: center; justify-content: center; gap: 1px; color: var(--ink); font-size: 10px }
+.parked.locked small svg { flex: none; width: 10px; height: 10px }
 .parked:hover, .parked[aria-current=true] { background: color-mix(in srgb, currentColor 11%, transparent) }
 
 .parked .bicycle { place-self: end center; width: 100%; max-width: 64px; height: auto; overflow: visible }

@@ -28,13 +28,15 @@
 .lane .upward { height: calc(100% - 3px); margin-top: 3px; transform: scaleY(-1) }
 .standing { fill: var(--bike-wash) }
 .doubtful { fill: var(--suspect) }
+.locked-stock { fill: var(--lock-wash); fill-rule: evenodd }
 .hollow { stroke: var(--hollow); stroke-width: 56px }
 .hollow-total { color: var(--hollow); font-size: 11px; font-variant-numeric: tabular-nums }
 
 .docks .lane { height: 26px }
-.stay, .suspect-stay, .gap, .docks .hollow { stroke-width: 20px }
+.stay, .suspect-stay, .lock, .gap, .docks .hollow { stroke-width: 20px }
 .stay { stroke: var(--bike-wash) }
 .suspect-stay { stroke: light-dark(var(--suspect), #99600a) }
+.lock { stroke: var(--lock-wash) }
 .gap { stroke: var(--muted-foreground); stroke-dasharray: 1.5 3 }
 .pass, .pickup, .quick-return { stroke-linecap: round }
 .pass { stroke: var(--ink); stroke-width: 2.5px; opacity: 0.6; transform: translateY(0.5px) }
@@ -62,6 +64,7 @@
 .legend i { width: 14px; height: 10px; border-radius: 2px }
 .key-bike { background: var(--bike-wash) }
 .key-suspect { background: var(--suspect) }
+.key-lock { background: var(--lock-wash) }
 .key-hollow { background: var(--hollow) }
 .legend .key-ride { height: 4px; background: var(--bike) }
 .legend .key-van { height: 4px; background: var(--van) }

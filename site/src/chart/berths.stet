@@ -30,7 +30,7 @@ pub fn layout_of(station: Station) -> Layout {
     stay = station.stays[position]
     if stay.start == stay.end { continue }
     berth = berth_of_dock[stay.dock]
-      else spare_berth(edit berths, stay.start, station.docks[stay.dock].appeal)
+      else spare_berth(edit berths, stay, station.docks[stay.dock].appeal)
     berths[berth].stays.push(stay)
     berth_of_stay[position] = berth
   }
@@ -38,13 +38,18 @@ pub fn layout_of(station: Station) -> Layout {
   Layout { berths, berth_of_stay, berth_of_dock }
 }
 
-fn spare_berth(edit berths: List<Berth>, at: Int, appeal: F64) -> Int {
+fn spare_berth(edit berths: List<Berth>, stay: Stay, appeal: F64) -> Int {
   for position, berth in berths {
-    if berth.name is none and berth.stays.last() is some(last) and last.end < at { return position }
+    if berth.name is none and berth.stays.last() is some(last) and may_follow(stay, last) { return position }
   }
 
   berths.push(Berth { name: none, appeal })
   berths.size - 1
+}
+
+// A bike keeps its place when it's locked, freed or checked.
+fn may_follow(stay: Stay, last: Stay) -> Bool {
+  if stay.since == stay.start { last.end < stay.start } else { last.bike == stay.bike and last.end == stay.start }
 }
 
 pub fn Layout.berth_of(self, pickup: Pickup) -> Int? {

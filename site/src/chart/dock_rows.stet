@@ -13,6 +13,7 @@ pub data DockRow {
   name: Text?,
   is_unpopular: Bool,
   stays: Text,
+  locks: Text,
   suspects: Text,
   passes: Text,
   pickups: Text,
@@ -42,7 +43,8 @@ pub fn dock_rows_of(
     rows.push(DockRow {
       name: berth.name,
       is_unpopular: berth.is_unpopular(),
-      stays: bars(frame, stays.map(stay => Stretch { start: stay.start, end: stay.end })),
+      stays: bars(frame, stretches(stays, false)),
+      locks: bars(frame, stretches(stays, true)),
       suspects: bars(frame, suspect_stretches(berth, stands)),
       passes: if is_crowded { "" } else { marks(frame, pass_times(stays, station)) },
       pickups: if is_crowded { "" } else { marks(frame, kept) },
@@ -52,6 +54,10 @@ pub fn dock_rows_of(
   }
 
   rows
+}
+
+fn stretches(stays: [Stay], are_locked: Bool) -> List<Stretch> {
+  stays.filter_map(stay => if stay.is_locked == are_locked { some(Stretch { start: stay.start, end: stay.end }) } else { none })
 }
 
 fn pass_times(stays: [Stay], station: Station) -> List<Int> {

@@ -5,7 +5,12 @@ import ./berths { Layout }
 pub type Fate = standing | passed_over | taken
 
 // While a rider chooses, each of the choices has a chance of being taken, if they're known.
-pub data Sighting { bike: Text, fate: Fate = :standing, chance: F64? = none }
+pub data Sighting {
+  bike: Text,
+  fate: Fate = :standing,
+  chance: F64? = none,
+  is_locked: Bool = false,
+}
 
 pub data Slot { dock: Text? = none, is_unpopular: Bool = false, sighting: Sighting? }
 
@@ -13,7 +18,8 @@ pub fn slots_at(station: Station, layout: Layout, at: Int, pickup: Int?) -> List
   var slots = layout.berths.map(berth => Slot {
     dock: berth.name,
     is_unpopular: berth.is_unpopular(),
-    sighting: berth.stay_at(at).map(stay => Sighting { bike: stay.bike }),
+    sighting: berth.stay_at(at)
+      .map(stay => Sighting { bike: stay.bike, is_locked: stay.is_locked }),
   })
 
   position = pickup else return slots
@@ -24,12 +30,19 @@ pub fn slots_at(station: Station, layout: Layout, at: Int, pickup: Int?) -> List
     stay = berth.stay_at(at - 1) else continue
     if stay.bike == taken.bike { continue }
     fate: Fate = if stay.passes.has(position) { :passed_over } else { :standing }
-    chance = station.chance(stay.dock, position)
-    put(edit slots, index, Sighting { bike: stay.bike, fate, chance })
+    chance = if stay.is_locked { none } else { station.chance(stay.dock, position) }
+    put(edit slots, index, Sighting { bike: stay.bike, fate, chance, is_locked: stay.is_locked })
   }
 
   chance = station.chance(taken.dock, position)
-  put(edit slots, layout.berth_of(taken), Sighting { bike: taken.bike, fate: :taken, chance })
+  is_locked = taken.stay is some(stay) and station.stays[stay].is_locked
+  put(edit slots, layout.berth_of(taken), Sighting {
+    bike: taken.bike,
+    fate: :taken,
+    chance,
+    is_locked,
+  })
+
   slots
 }
 

@@ -1,6 +1,7 @@
-import ../rules/drawn { Turns, draw_season }
-import ../rules/fixtures { Sketch, journeys_of, ride }
+import ../rules/drawn { Turns, draw_logged_season, draw_season }
+import ../rules/fixtures { Sketch, journeys_of, logged, ride }
 import ../rules/journey { minute }
+import ../rules/model { plain_locks }
 import ../rules/season { Season, analyze }
 import ./berths { layout_of }
 
@@ -15,6 +16,44 @@ test "so is one in a longer season, which has incomplete rows" (seed: Int, turns
   records = draw_season(seed, turns)
   season = analyze(records.journeys, records.fragments)
   for tenth in 0..10 { expect_each_bike_once(season, season.end * tenth / 10) }
+}
+
+test "and one in a season with a log" (seed: Int, turns: Turns) {
+  season = draw_logged_season(seed, turns).season()
+  for tenth in 0..10 { expect_each_bike_once(season, season.end * tenth / 10) }
+}
+
+test "a bike that's locked as a rider comes is shown so, with no chance, and isn't passed over" (
+  seed: Int,
+  turns: Turns,
+) {
+  drawn = draw_logged_season(seed, turns)
+  locks = plain_locks(drawn)
+  for name, station in drawn.season().stations {
+    for position, pickup in station.pickups.all {
+      shown =
+        slots_at(station, layout_of(station), pickup.at, position).filter_map(slot => slot.sighting)
+      chances = shown.filter_map(one => one.chance)
+      expect chances.is_empty() or chances.sum().is_near(1.0, 1e-9)
+      for one in shown {
+        own = locks.get(one.bike) else panic("no such bike")
+        if own.any(span => span.from.station == name and span.start < pickup.at < span.end) {
+          expect one.is_locked and one.chance is none and one.fate == :standing
+        }
+      }
+    }
+  }
+}
+
+test "a bike with no dock keeps its place when it's locked, though an earlier one has come free" {
+  journeys = [
+    ride("A", "Mill", 0, "Pier", 5), ride("B", "Mill", 0, "Pier", 6),
+    ride("A", "Pier", 10, "Mill", 60),
+  ]
+  season = analyze(journeys, [], [logged("B", :locked, 20), logged("B", :sound, 40)])
+  pier = season.stations.get("Pier") else panic("Pier is a station")
+  expect layout_of(pier).berths.map(berth => berth.stays.map(stay => stay.bike).join(""))
+    == ["A", "BBB"]
 }
 
 fn expect_each_bike_once(season: Season, at: Int) {

@@ -7,8 +7,8 @@ import ./station { Station }
 // A stretch of time that one suspect bike spent standing at a station.
 pub data Stand { bike: Text, start: Int, end: Int }
 
-// A station's stock from `at` until the next level.
-pub data Level { at: Int, standing: Int, suspect: Int }
+// A station's stock from `at` until the next level. The locked bikes aren't among the others.
+pub data Level { at: Int, standing: Int, suspect: Int, locked: Int = 0 }
 
 pub fn Level.only_looks_stocked(self) -> Bool { @standing > 0 and @suspect == @standing }
 
@@ -73,9 +73,9 @@ fn stands_by_station(season: Season, suspects: [Spell]) -> Map<Text, List<Stand>
 fn levels_of(station: Station, stands: [Stand]) -> List<Level> {
   var changes = List<Level>()
   for stay in station.stays {
-    if stay.is_locked { continue }
-    changes.push(Level { at: stay.start, standing: 1, suspect: 0 })
-    changes.push(Level { at: stay.end, standing: -1, suspect: 0 })
+    (free, held) = if stay.is_locked { (0, 1) } else { (1, 0) }
+    changes.push(Level { at: stay.start, standing: free, suspect: 0, locked: held })
+    changes.push(Level { at: stay.end, standing: -free, suspect: 0, locked: -held })
   }
 
   for stand in stands {
@@ -84,12 +84,13 @@ fn levels_of(station: Station, stands: [Stand]) -> List<Level> {
   }
 
   changes.sort_by(change => change.at)
-  var levels = List<Level>(), standing = 0, suspect = 0
+  var levels = List<Level>(), standing = 0, suspect = 0, locked = 0
   for i, change in changes {
     standing += change.standing
     suspect += change.suspect
+    locked += change.locked
     if changes.get(i + 1)?.at != change.at {
-      levels.push(Level { at: change.at, standing, suspect })
+      levels.push(Level { at: change.at, standing, suspect, locked })
     }
   }
 

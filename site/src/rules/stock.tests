@@ -137,6 +137,9 @@ fn expect_each_minute(
       expected = if are_suspect and not here.is_empty() and is_covered(at, trips) { 1 } else { 0 }
       expect stock.hollows.count(hollow => hollow.start <= at < hollow.end) == expected
       expect (stock.levels.last_where(level => level.at <= at)?.standing else 0) == here.size
+      expect (stock.levels.last_where(level => level.at <= at)?.locked else 0) == locks.count(
+        (_, spans) => spans.any(span => span.from.station == name and span.covers(at))
+      )
     }
   }
 }

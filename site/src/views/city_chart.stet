@@ -2,6 +2,7 @@
 import ../chart/frame { chart_width }
 import ../chart/shapes { Stretch, area, bars }
 import ../focus
+import ../rules/stock { Level }
 import ../study
 import ../words
 import ./followed { FollowedThread }
@@ -26,7 +27,8 @@ fn choose(tap: Tap) {
 
 view StationRow(name: Str) {
   live stock = study.stocks.get(name)
-  live most = max(@stock?.levels.map(level => level.standing).max() else 1, 1)
+  live most = max(@stock?.levels.map(level => level.standing + level.locked).max() else 1, 1)
+  live has_locks = @stock?.levels.any(level => level.locked > 0) else false
   live hollows = @stock?.hollows.map(one => Stretch { start: one.start, end: one.end }) else []
   live hollow_time = @stock?.hollow_time() else 0
 
@@ -51,7 +53,14 @@ view StationRow(name: Str) {
         <path class="standing" d={area(focus.shown, stock.levels, level => level.standing)}/>
         <path class="hollow" d={bars(focus.shown, @hollows)}/>
         <path class="doubtful" d={area(focus.shown, stock.levels, level => level.suspect)}/>
+        if @has_locks { <path class="locked-stock" d={locked_band(stock.levels)}/> }
       </svg>
     }
   </div>
+}
+
+// The locked bikes are drawn above the rest, between these two outlines.
+fn locked_band(levels: [Level]) -> Text {
+  area(focus.shown, levels, level => level.standing + level.locked)
+    + area(focus.shown, levels, level => level.standing)
 }

@@ -49,6 +49,7 @@ view DockLane(row: DockRow) {
     <Track labels={row.labels}>
       <path class="stay" d={row.stays}/>
       <path class="suspect-stay" d={row.suspects}/>
+      <path class="lock" d={row.locks}/>
       <path class="pass" d={row.passes}/>
       <path class="pickup" d={row.pickups}/>
       <path class="quick-return" d={row.quick_returns}/>

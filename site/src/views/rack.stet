@@ -73,20 +73,24 @@ view Stepper() {
 }
 
 view Parked(sighting: Sighting) {
-  live is_suspect = study.suspects.any(
+  live is_suspect = study.uncleared.any(
     spell => spell.bike == sighting.bike and spell.start <= focus.cursor.at <= spell.end
   )
+
+  lock_note = if sighting.is_locked { ", locked" } else { "" }
 
   <button
     class="plain parked"
     class.suspect={@is_suspect}
+    class.locked={sighting.is_locked}
     class.taken={sighting.fate == :taken}
-    aria-label="Follow bike {sighting.bike}{if @is_suspect { ", a suspect" } else { "" }}"
+    aria-label="Follow bike {sighting.bike}{if @is_suspect { ", a suspect" } else { "" }}{lock_note}"
     aria-current={focus.bike_name == sighting.bike}
     on.click={focus.choose_bike(sighting.bike)}
   >
     <b>{sighting.bike}</b>
     <small>
+      if sighting.is_locked { <Icon name={icons.lock}/>"Locked" }
       if sighting.chance is some(chance) { "{(chance * 100.0).to_fixed(0)}%" }
     </small>
     <Bicycle is_flat={@is_suspect} has_rider={sighting.fate == :taken}/>
@@ -96,12 +100,19 @@ view Parked(sighting: Sighting) {
 fn caption(sightings: [Sighting], only_looks_stocked: Bool) -> Text {
   taken = sightings.first_where(one => one.fate == :taken) else {
     if sightings.is_empty() { return "No bike is known to be here." }
+    locked = sightings.count(one => one.is_locked)
     count = sightings.size.with_noun("bike stands", "bikes stand")
+    locks = if locked == 0 { "" } else { " ({locked} locked)" }
     return if only_looks_stocked {
-      "{count} here, but the station only looks stocked."
+      "{count} here{locks}, but the station only looks stocked."
     } else {
-      "{count} here."
+      "{count} here{locks}."
     }
+  }
+
+  if taken.is_locked {
+    return "A rider takes {taken.bike}, which the crew's log has as locked. "
+      + "So nobody knows how many choices there were, and no bike gets points."
   }
 
   if taken.chance is none {

@@ -92,6 +92,7 @@ view Legend() {
   <ul class="legend">
     <li><i class="key-bike"></i>"Standing"</li>
     <li><i class="key-suspect"></i>"Suspect"</li>
+    <li><i class="key-lock"></i>"Locked"</li>
     if focus.chart == :city {
       <li><i class="key-hollow"></i>"Only looked stocked"</li>
     } else if @riders > most_marked_riders {
