@@ -43,10 +43,38 @@ test "a lock is drawn in its station's row and its dock's, and is in the legend"
   expect path_of(tab, ".docks .hollow").ends_with("M500.0 0H600.0M800.0 0H1000.0")
 }
 
+test "a bike that's followed shows its locks and its own entries" {
+  tab = open_logged(harbor_trips(), [
+    logged("A", :unlocked, 800), logged("A", :locked, 600), logged("B", :sound, 700),
+    logged("A", :absent, 2000, "Zoo"),
+  ])
+  expect tab.texts(css(".entries li")) == [
+    "Apr 1, 2026, 10:00 Locked",
+    "Apr 1, 2026, 13:20 Unlocked",
+    "Apr 2, 2026, 09:20 Absent · Zoo",
+  ]
+  expect path_of(tab, ".followed .entry") == "M600.0 0h0M800.0 0h0M1000.0 0h0"
+  expect path_of(tab, ".followed .lock") == "M600.0 0H800.0"
+  expect path_of(tab, ".followed .suspect-stay") == "M8.0 0H450.0M452.0 0H600.0M800.0 0H1000.0"
+  expect path_of(tab, ".thread .lock") == "M600.0 1.50L800.0 1.50"
+  tab.click("Apr 1, 2026, 10:00")
+  expect tab.has_text(css(".whereabouts"), "10:00: locked and at Pier, though no later record")
+  tab.click("Apr 1, 2026, 13:20")
+  expect tab.has_text(css(".whereabouts"), "13:20: at Pier, though no later record")
+}
+
+test "a suspect is drawn as one from the check that began its spell" {
+  tab = open_logged(harbor_trips(), [logged("A", :mended, 45)])
+  expect path_of(tab, ".followed .suspect-stay") == "M45.0 0H450.0M452.0 0H1000.0"
+  click_chart(tab, "Timeline of bike A", 0.2, 0.5)
+  expect tab.has_text(css(".whereabouts"), "standing at Pier, for 7 h 22 min in all")
+}
+
 test "a bike that was found sound isn't drawn as a suspect" {
   tab = open_logged(harbor_trips(), [logged("A", :sound, 600)])
   expect tab.texts(css(".case-title")) == ["Bike A Found sound 25 points"]
   expect tab.texts(css(".parked:not(.suspect)")) == ["A 50%", "B 50%"]
+  expect path_of(tab, ".followed .suspect-stay") == ""
   tab.click("Docks at Pier")
   expect tab.count(css(".docks .suspect-stay:not([d=''])")) == 0
 }

@@ -54,8 +54,14 @@
 .followed .lane { border: 0 }
 .followed :is(.ride, .van) { stroke-width: 6px; transform: translateY(0.5px) }
 .whereabouts { margin: 0; padding: 0 0 3px var(--names); border-bottom: 1px solid var(--muted-foreground); color: var(--muted-foreground); font-size: 12px }
+.entry { stroke: var(--ink); stroke-width: 7px; stroke-linecap: square; transform: translateY(-0.6px) }
+.whereabouts:has(+ .entries) { padding-bottom: 0; border: 0 }
+.entries { max-height: 3.5lh; margin: 0; padding: 0 0 3px var(--names); overflow-y: auto; border-bottom: 1px solid var(--muted-foreground); font-size: 12px; line-height: 18px; list-style: none; scrollbar-width: thin }
+.entries li { margin: 0 }
+.entries .link { color: inherit; font: inherit; text-decoration-color: var(--rule) }
 .thread { position: absolute; top: 0; left: var(--names); width: calc(100% - var(--names)); height: 100%; stroke-linecap: round }
 .thread .stay { stroke: var(--ink); stroke-width: 3px }
+.thread .lock { stroke: var(--lock); stroke-width: 7px; stroke-linecap: butt }
 .thread :is(.ride, .van) { stroke-width: 1.5px }
 .thread .gap { stroke: var(--ink); stroke-width: 2px; stroke-dasharray: 1 5 }
 
@@ -70,6 +76,7 @@
 .legend .key-van { height: 4px; background: var(--van) }
 .key-gap { background: repeating-linear-gradient(90deg, var(--muted-foreground) 0 1.5px, transparent 1.5px 4px) }
 .legend .key-pickup { width: 7px; height: 7px; border-radius: 50%; background: var(--ink) }
+.legend .key-entry { width: 7px; height: 7px; border-radius: 0; background: var(--ink) }
 .legend .key-pass { width: 3px; height: 3px; background: var(--ink) }
 .legend .key-quick-return { width: 9px; height: 9px; border-radius: 50%; background: var(--bounce) }
 

@@ -9,6 +9,7 @@ const most_spans = 90
 // Row n of the chart runs from y = n to y = n + 1.
 pub data Thread {
   stays: Text = "",
+  locks: Text = "",
   rides: Text = "",
   quick_returns: Text = "",
   vans: Text = "",
@@ -23,7 +24,8 @@ pub fn thread_of(frame: Frame, in_view: [Span], stations: [Text]) -> Thread {
     (from, to) = (height_of(span.from.station, stations), height_of(span.to.station, stations))
     line = line_between(frame.x(span.start), from, frame.x(span.end), to)
     match span.state {
-      :parked | :locked => thread.stays.add(line)
+      :parked => thread.stays.add(line)
+      :locked => thread.locks.add(line)
       :moving(:rider) if is_quick_return(span) => thread.quick_returns.add(line)
       :moving(:rider) => thread.rides.add(line)
       :moving(:van) => thread.vans.add(line)

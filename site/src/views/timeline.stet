@@ -108,6 +108,7 @@ view Legend() {
     if focus.bike_name is not none {
       <li><i class="key-ride"></i>"Ride"</li>
       <li><i class="key-van"></i>"Van"</li>
+      <li><i class="key-entry"></i>"Crew's entry"</li>
     }
   </ul>
 }
