@@ -162,11 +162,13 @@ test "the sample's files load as the same season" {
   set_time_limit(120s)
   tab = open_tab("/")
   figures = tab.texts(css(".summary li"))
+  suspects = tab.texts(css(".case"))
   tab.click("Load your data")
   tab.click("Sample trips")
   tab.click("Sample van moves")
+  tab.click("Sample log")
   for file in tab.downloads() { choose_file(tab, file.name, file.text()) }
   show_season(tab)
-  expect tab.texts(css(".source")) == ["trips.csv, van-moves.csv"]
-  expect tab.texts(css(".summary li")) == figures
+  expect tab.texts(css(".source")) == ["trips.csv, van-moves.csv, crew-log.csv"]
+  expect tab.texts(css(".summary li")) == figures and tab.texts(css(".case")) == suspects
 }

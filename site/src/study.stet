@@ -24,7 +24,8 @@ pub live station_names = @stocks.keys().sorted_by(name => text_order.sort_key(na
 pub live rows_left_out = @current.clashes.size + @current.strays.size + @sources.sum(source => source.skipped.size)
 
 fn sample() -> Season {
-  analyze(simulation.run_season(simulation.usual_seed).journeys)
+  town = simulation.run_season(simulation.usual_seed)
+  analyze(town.journeys, [], town.entries)
 }
 
 pub fn open_sample() {

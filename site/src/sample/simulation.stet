@@ -1,4 +1,4 @@
-// A season of Port Alder's riders, vans and breakdowns.
+// A season of Port Alder's riders, vans and breakdowns, and the crew's log of it.
 import ../rules/journey { Carrier, day, hour, minute }
 import ./town { Breakdown, Cycle, District, Spot, Town, closing, opening }
 
@@ -24,6 +24,7 @@ pub fn run_season(seed: Int) -> Town {
     for clock_hour, usual in riders {
       start = midnight + clock_hour * hour
       if clock_hour is 10 | 20 { van_round(edit town, start) }
+      if clock_hour == 10 and midnight / day % 4 == 0 { inspect(edit town, start) }
       count = (F64(usual) * weather).round().to_int_clamped(0, 100)
       for offset in List.filled_by(count, _ => town.rng.below(hour)).sorted() {
         rider(edit town, start + offset)
@@ -96,9 +97,11 @@ fn van_round(edit town: Town, now: Int) {
       cycle = town.racks[rack].docks[dock] else continue
       if cycle.fault is none or now <= max(cycle.noticed_at, cycle.arrives) { continue }
       if town.rng.chance(0.25) {
-        // The crew mends it where it stands, which leaves no record.
+        // The crew mends it where it stands, which only the log records.
         town.racks[rack].docks[dock] = Cycle { ..cycle, fault: none }
+        town.log(cycle.name, :mended, now, rack)
       } else {
+        town.log(cycle.name, :locked, lock_time(cycle, now), rack)
         town.mend(Spot { rack, dock }, now)
       }
     }
@@ -122,5 +125,31 @@ fn rebalance(edit town: Town, now: Int) {
   dock = town.rng.weighted(is_here) else return
   to = town.free_spot(racks[0]) else return
   carrier: Carrier? = if town.rng.chance(0.05) { none } else { :van }
+  if carrier is none and town.racks[fullest].docks[dock] is some(cycle) {
+    town.log(copy cycle.name, :absent, now + minute, fullest)
+  }
+
   town.move(Spot { rack: fullest, dock }, to, now, now + 35 * minute, carrier)
 }
+
+// The crew looks at the sound bike that has stood longest. Every other time, it had been locked.
+fn inspect(edit town: Town, now: Int) {
+  var idle = List<(Cycle, Int)>()
+  for position, rack in town.racks {
+    for docked in rack.docks {
+      if docked is some(cycle) and cycle.fault is none { idle.push((cycle, position)) }
+    }
+  }
+
+  (cycle, rack) = idle.min_by(((one, _)) => one.arrives) else return
+  if now / day % 8 == 0 {
+    town.log(cycle.name, :locked, lock_time(cycle, now), rack)
+    town.log(cycle.name, :unlocked, now, rack)
+  } else {
+    town.log(cycle.name, :sound, now, rack)
+  }
+}
+
+// A lock is dated in hindsight, within the time since the bike last moved, so that no ride breaks
+// it and the town's trips don't depend on its log.
+fn lock_time(cycle: Cycle, now: Int) -> Int { max(cycle.arrives, now - 2 * day) }

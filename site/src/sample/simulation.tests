@@ -1,3 +1,4 @@
+import ../rules/entry { Event }
 import ../rules/season { analyze }
 
 // The simulation knows which bikes broke, and the analysis sees only their trips.
@@ -17,5 +18,18 @@ test "the bikes that really broke are found, and no others" {
     bike = season.bikes.get(broke.bike) else panic("a bike breaks on a ride")
     if bike.gaps().any(gap => gap.start == broke.at) { continue }
     expect suspects.any(spell => broke.bike == spell.bike and broke.at == spell.start)
+  }
+}
+
+test "the sample's log has every event, is all used, and accuses no sound bike" {
+  set_time_limit(120s)
+  town = run_season(usual_seed)
+  season = analyze(town.journeys, [], town.entries)
+  expect Event.all.all(event => town.entries.any(entry => entry.event == event))
+  expect season.strays.is_empty()
+  suspects = season.suspects(:balanced)
+  expect suspects.any(spell => spell.outcome == :mended)
+  for spell in suspects {
+    expect town.breakdowns.any(broke => broke.bike == spell.bike and broke.at == spell.start)
   }
 }

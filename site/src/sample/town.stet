@@ -1,5 +1,6 @@
 // Port Alder, a made-up town whose bikes are simulated to give the page something to show.
 import random { Rng }
+import ../rules/entry { Entry, Event }
 import ../rules/journey { Carrier, Journey, Place, day, hour }
 
 // The season is April to June of 2026.
@@ -40,6 +41,7 @@ pub data Town {
   rng: Rng,
   racks: List<Rack>,
   journeys: List<Journey> = [],
+  entries: List<Entry> = [],
   breakdowns: List<Breakdown> = [],
 }
 
@@ -86,6 +88,10 @@ pub fn Town.mend(edit self, spot: Spot, now: Int) {
   @record(cycle.name, :van, here, workshop, now, now + hour)
   @record(cycle.name, :van, workshop, here, back - hour, back)
   @racks[spot.rack].docks[spot.dock] = Cycle { name: cycle.name, arrives: back }
+}
+
+pub fn Town.log(edit self, bike: Str, event: Event, at: Int, rack: Int) {
+  @entries.push(Entry { bike, at, event, station: @racks[rack].name })
 }
 
 fn Town.record(

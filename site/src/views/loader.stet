@@ -4,8 +4,9 @@ import uploads
 import widgets/dialog
 import ../files/download { download_csv }
 import ../files/sheet { Sheet, clock_guesses, read_sheet }
-import ../files/writing { journeys_csv }
+import ../files/writing { entries_csv, journeys_csv }
 import ../focus
+import ../rules/entry { in_order }
 import ../rules/journey { Carrier }
 import ../sample/simulation
 import ../study
@@ -66,6 +67,11 @@ fn finish() {
 fn download_sample(carrier: Carrier, name: Str) {
   journeys = simulation.run_season(simulation.usual_seed).journeys
   download_csv(name, journeys_csv(journeys.filter(one => one.carrier == carrier)))
+}
+
+fn download_sample_log() {
+  entries = simulation.run_season(simulation.usual_seed).entries
+  download_csv("crew-log.csv", entries_csv(in_order(entries)))
 }
 
 pub view Loader() {
@@ -129,6 +135,7 @@ view Instructions() {
     <button class="link" on.click={download_sample(:van, "van-moves.csv")}>
       "Sample van moves"
     </button>
+    <button class="link" on.click={download_sample_log()}>"Sample log"</button>
   </p>
 }
 
