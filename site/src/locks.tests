@@ -58,9 +58,10 @@ test "a bike that's followed shows its locks and its own entries" {
   expect path_of(tab, ".followed .suspect-stay") == "M8.0 0H450.0M452.0 0H600.0M800.0 0H1000.0"
   expect path_of(tab, ".thread .lock") == "M600.0 1.50L800.0 1.50"
   tab.click("Apr 1, 2026, 10:00")
-  expect tab.has_text(css(".whereabouts"), "10:00: locked and at Pier, though no later record")
+  unconfirmed = "at Pier, though no later record confirms it"
+  expect tab.texts(css(".whereabouts")) == ["Wed Apr 1, 10:00: {unconfirmed}. It's locked"]
   tab.click("Apr 1, 2026, 13:20")
-  expect tab.has_text(css(".whereabouts"), "13:20: at Pier, though no later record")
+  expect tab.texts(css(".whereabouts")) == ["Wed Apr 1, 13:20: {unconfirmed}"]
 }
 
 test "a suspect is drawn as one from the check that began its spell" {

@@ -106,12 +106,12 @@ fn short_text(span: Span) -> Text {
 
 fn whereabouts(at: Int) -> Text {
   span = @history.span_at(at) else return "not in the records yet"
-  locked = if @course.span_at(at)?.state == :locked { "locked and " } else { "" }
+  locked = if @course.span_at(at)?.state == :locked { ". It's locked" } else { "" }
   match span.state {
     :parked if span.end >= study.current.end =>
-      "{locked}at {span.from.station}, though no later record confirms it"
+      "at {span.from.station}, though no later record confirms it{locked}"
     :parked =>
-      "{locked}standing at {span.from.station}, for {words.duration(span.end - span.start)} in all"
+      "standing at {span.from.station}, for {words.duration(span.end - span.start)} in all{locked}"
     :moving(:rider) if is_quick_return(span) => "being brought straight back to {span.to.station}"
     :moving(:rider) => "on a ride from {span.from.station} to {span.to.station}"
     :moving(:van) => "in a van from {span.from.station} to {span.to.station}"
