@@ -73,7 +73,10 @@ fn open_files(trips: Str, moves: Str, entries: [Entry] = []) -> BrowserTab {
   choose_file(tab, "trips.csv", trips)
   choose_file(tab, "vans.csv", moves)
   if not entries.is_empty() {
-    choose_file(tab, "log.csv", entries_csv(entries.map(one => Entry { ..one, at: opening + one.at })))
+    choose_file(tab, "log.csv", entries_csv(entries.map(one => Entry {
+      ..one,
+      at: opening + one.at,
+    })))
   }
 
   show_season(tab)

@@ -21,7 +21,9 @@ pub live uncleared = @suspects.filter(spell => not spell.is_cleared())
 pub live gaps = @current.gaps()
 pub live stocks = stocks_of(@current.value, @suspects)
 pub live station_names = @stocks.keys().sorted_by(name => text_order.sort_key(name))
-pub live rows_left_out = @current.clashes.size + @current.strays.size + @sources.sum(source => source.skipped.size)
+
+pub live rows_left_out =
+  @current.clashes.size + @current.strays.size + @sources.sum(source => source.skipped.size)
 
 fn sample() -> Season {
   town = simulation.run_season(simulation.usual_seed)
@@ -37,7 +39,9 @@ pub fn open_sample() {
 pub fn open_sheets(sheets: [Sheet]) {
   // Every row reaches the analysis, even one that's incomplete.
   claim before analyze(journeys, fragments, entries) {
-    journeys == combine(sheets).journeys and fragments == combine(sheets).fragments and entries == combine(sheets).entries
+    journeys == combine(sheets).journeys
+      and fragments == combine(sheets).fragments
+      and entries == combine(sheets).entries
   }
 
   records = combine(sheets)

@@ -29,8 +29,8 @@ pub fn layout_of(station: Station) -> Layout {
       .sorted_by(i => station.stays[i].start) {
     stay = station.stays[position]
     if stay.start == stay.end { continue }
-    berth = berth_of_dock[stay.dock]
-      else spare_berth(edit berths, stay, station.docks[stay.dock].appeal)
+    berth =
+      berth_of_dock[stay.dock] else spare_berth(edit berths, stay, station.docks[stay.dock].appeal)
     berths[berth].stays.push(stay)
     berth_of_stay[position] = berth
   }
@@ -40,7 +40,9 @@ pub fn layout_of(station: Station) -> Layout {
 
 fn spare_berth(edit berths: List<Berth>, stay: Stay, appeal: F64) -> Int {
   for position, berth in berths {
-    if berth.name is none and berth.stays.last() is some(last) and may_follow(stay, last) { return position }
+    if berth.name is none and berth.stays.last() is some(last) and may_follow(stay, last) {
+      return position
+    }
   }
 
   berths.push(Berth { name: none, appeal })
@@ -49,7 +51,11 @@ fn spare_berth(edit berths: List<Berth>, stay: Stay, appeal: F64) -> Int {
 
 // A bike keeps its place when it's locked, freed or checked.
 fn may_follow(stay: Stay, last: Stay) -> Bool {
-  if stay.since == stay.start { last.end < stay.start } else { last.bike == stay.bike and last.end == stay.start }
+  if stay.since == stay.start {
+    last.end < stay.start
+  } else {
+    last.bike == stay.bike and last.end == stay.start
+  }
 }
 
 pub fn Layout.berth_of(self, pickup: Pickup) -> Int? {

@@ -57,7 +57,11 @@ pub fn dock_rows_of(
 }
 
 fn stretches(stays: [Stay], are_locked: Bool) -> List<Stretch> {
-  stays.filter_map(stay => if stay.is_locked == are_locked { some(Stretch { start: stay.start, end: stay.end }) } else { none })
+  stays.filter_map(stay => if stay.is_locked == are_locked {
+    some(Stretch { start: stay.start, end: stay.end })
+  } else {
+    none
+  })
 }
 
 fn pass_times(stays: [Stay], station: Station) -> List<Int> {

@@ -39,7 +39,8 @@ pub fn entries_csv(entries: [Entry]) -> Text {
 pub fn suspects_csv(suspects: [Spell]) -> Text {
   var out = csv.Writer.for_people(',')
   out.write_row([
-    "bike", "status", "station", "dock", "from", "until", "passed_over", "quick_returns", "points", "time", "event",
+    "bike", "status", "station", "dock", "from", "until", "passed_over", "quick_returns", "points",
+    "time", "event",
   ])
   for spell in suspects {
     out.write_row([

@@ -2,13 +2,11 @@ import random
 import ./drawn { Turns, draw_season }
 import ./entry { Entry, Event }
 import ./fixtures { logged, ride, shuttle, van }
-import ./fleet { rebuild }
 import ./journey { Carrier, Journey, minute }
 import ./season { analyze }
-import ./station { stations_of }
 
-fn pier(journeys: [Journey]) -> Station {
-  stations_of(rebuild(journeys).histories).get("Pier") else panic("the journeys use Pier")
+fn pier(journeys: [Journey], entries: [Entry] = []) -> Station {
+  analyze(journeys, [], entries).stations.get("Pier") else panic("the journeys use Pier")
 }
 
 fn appeal_of(station: Station, name: Str) -> F64 {
@@ -41,10 +39,6 @@ test "a bike that's never taken can't put all the blame on its dock" {
   expect appeal_of(station, "1").is_near(1.0 / 3.0, 0.01)
 }
 
-fn logged_pier(journeys: [Journey], entries: [Entry]) -> Station {
-  analyze(journeys, [], entries).stations.get("Pier") else panic("the journeys use Pier")
-}
-
 test "nor can it by being locked and freed, or checked, again and again" {
   journeys = shuttle("B", "Pier/2", 10, 500) + [ride("A", "Mill", 0, "Pier/1", 5)]
   first = each(Event.locked, :sound)
@@ -53,7 +47,7 @@ test "nor can it by being locked and freed, or checked, again and again" {
   log = List
     .filled_by(40, i => 200 * i)
     .flat_map(at => [logged("A", first, at), logged("A", :unlocked, at + 1)])
-  expect appeal_of(logged_pier(journeys, log), "1").is_near(1.0 / 3.0, 0.01)
+  expect appeal_of(pier(journeys, log), "1").is_near(1.0 / 3.0, 0.01)
 }
 
 test "a bike that's locked for its whole stay changes no appeal" (seed: Int, turns: Turns) {
@@ -61,7 +55,7 @@ test "a bike that's locked for its whole stay changes no appeal" (seed: Int, tur
   journeys = draw_season(seed, turns).journeys + [van("Z", "Mill", 0, "Pier", 0)]
   arrival = van("L", "Mill", 0, each("Pier", "Pier/9"), 1)
   log = [logged("L", :locked, each(0, 1)), logged("L", :unlocked, 100_000)]
-  for dock in logged_pier(journeys + [arrival], log).docks {
+  for dock in pier(journeys + [arrival], log).docks {
     unlogged = pier(journeys).docks.first_where(one => one.name == dock.name)
     expect dock.appeal == (unlogged?.appeal else 1.0)
   }

@@ -40,8 +40,14 @@ pub fn Spell.last_place(self) -> Place {
   @last_seen.place()
 }
 
-// `spells` has those in which anything counted against the bike.
-pub data Bike { name: Text, history: History, course: History, spells: List<Spell> }
+// A bike with no entries has one value as both its history and its course. `spells` has those in
+// which anything counted against it.
+pub data Bike {
+  name: Text,
+  history: Frozen<History>,
+  course: Frozen<History>,
+  spells: List<Spell> = [],
+}
 
 pub fn Bike.rides(self) -> Int { @history.spans.count(span => span.state == :moving(:rider)) }
 
@@ -53,26 +59,21 @@ pub fn Bike.quick_returns(self) -> Int { @spells.sum(spell => spell.evidence.qui
 
 pub fn Bike.worst_spell(self) -> Spell? { @spells.max_by(spell => spell.evidence.points()) }
 
-// `depots` are the places that only vans go to.
-pub fn examine(
-  name: Str,
-  history: History,
-  course: History,
-  stations: Map<Text, Station>,
-  depots: Set<Text>,
-) -> Bike {
-  spec spans = course.spans
-  claim result.name == name
-    and identical(result.history, history)
-    and identical(result.course, course)
+// Finds a bike's spells. `depots` are the places that only vans go to.
+pub fn examine(bike: Bike, stations: Map<Text, Station>, depots: Set<Text>) -> Bike {
+  spec spans = bike.course.spans
+  claim identical(result, Bike { ..bike, spells: result.spells })
   claim every spell in result.spells {
-    spell.bike == name and is_spell_of(spell, spans, depots) and is_tallied(spell, spans, stations)
+    spell.bike == bike.name
+      and is_spell_of(spell, spans, depots)
+      and is_tallied(spell, spans, stations)
   }
 
   // No pass or quick return is left out of the spells, or is in two of them.
   claim result.spells.sum(spell => spell.evidence.passes) == pickups_during(spans, stations)
   claim result.spells.sum(spell => spell.evidence.quick_returns) == spans.count(is_straight_back)
 
+  Bike { name, history, course, .. } = bike
   var spells = List<Spell>(), first = 0
   for index, span in course.spans {
     invariant 0 <= first <= index

@@ -1,29 +1,29 @@
 // A bike's course is its history, with each wait cut wherever the crew's log changes something.
 // The history says where the bike was, and the course says whether riders could take it.
+import ./bike { Bike }
 import ./entry { Entry }
 import ./history { Finding, History, Span, State }
 
-// `public` has the places that trips use.
-pub fn courses_of(
-  histories: Map<Text, History>,
-  log: [Entry],
-  public: Set<Text>,
-) -> Map<Text, History> {
+// Gives each bike its course, but no spells yet. `public` has the places that trips use.
+pub fn bikes_of(histories: Map<Text, History>, log: [Entry], public: Set<Text>) -> Map<Text, Bike> {
   var by_bike = Map<Text, List<Entry>>()
   for entry in log {
     if entry.event != :absent { by_bike.get_or_insert(entry.bike, []).push(entry) }
   }
 
-  var courses = Map<Text, History>()
-  for bike, history in histories {
-    courses[bike] = if by_bike.get(bike) is some(entries) {
-      course_of(history, entries, public)
+  var bikes = Map<Text, Bike>()
+  for name, own in histories {
+    history = Frozen.of(own)
+    course = if by_bike.get(name) is some(entries) {
+      Frozen.of(course_of(own, entries, public))
     } else {
       history
     }
+
+    bikes[name] = Bike { name, history, course }
   }
 
-  courses
+  bikes
 }
 
 fn course_of(history: History, entries: [Entry], public: Set<Text>) -> History {

@@ -73,27 +73,31 @@ pub fn analyze(journeys: [Journey], fragments: [Fragment] = [], entries: [Entry]
   var rebuilt = fleet.rebuild(journeys, fragments)
   rebuilt.heed_absences(log)
   public = places_ridden(journeys)
-  courses = course.courses_of(rebuilt.histories, log, public)
-  stations = station.stations_of(courses)
+  unexamined = course.bikes_of(rebuilt.histories, log, public)
+  stations = station.stations_of(unexamined)
   depots = Set.of(stations.keys().filter(place => not public.has(place)))
   var bikes = Map<Text, Bike>()
-  for name, own_course in courses {
-    invariant bikes.values().map(one => one.course) + _rest.entry_list().map(entry => entry.value)
-      == courses.values()
+  for name, next in unexamined {
+    invariant bikes.values().map(one => one.course)
+        + _rest.entry_list().map(item => item.value.course)
+      == unexamined.values().map(one => one.course)
     invariant every other, _ in bikes { not _rest.has(other) }
 
     invariant every other, one in bikes { one.name == other and is_examined(one, stations, depots) }
 
     invariant every other: Text {
-      bikes.get(other)?.history
-        == if _rest.has(other) { none } else { rebuilt.histories.get(other) }
+      bikes.get(other).map(one => (one.history, one.course))
+        == if _rest.has(other) {
+          none
+        } else {
+          unexamined.get(other).map(one => (one.history, one.course))
+        }
     }
 
-    history = rebuilt.histories.get(name) else panic("a course is made from a history")
-    bikes[name] = bike.examine(name, history, own_course, stations, depots)
+    bikes[name] = bike.examine(next, stations, depots)
   }
 
-  prove bikes.values().map(one => one.course) == courses.values()
+  prove bikes.values().map(one => one.course) == unexamined.values().map(one => one.course)
   prove lists_the_rides(stations, bikes.values())
   prove every name, one in bikes {
     (every spell in one.spells { is_founded(spell, one, bikes.values(), depots) })

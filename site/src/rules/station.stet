@@ -1,5 +1,6 @@
 // The season as each station saw it: which bikes stood there, and which were taken.
 import ./appeal
+import ./bike { Bike }
 import ./evidence { is_quick_return }
 import ./history { History, Span }
 import ./pickups { Pickup, Pickups, Run }
@@ -51,19 +52,19 @@ pub fn Station.expected_takers(self, dock: Int, riders: Run) -> F64 {
   total
 }
 
-pub fn stations_of(courses: Map<Text, History>) -> Map<Text, Station> {
+pub fn stations_of(bikes: Map<Text, Bike>) -> Map<Text, Station> {
   // Whenever and wherever a bike might stand, the pickups beside it are the fleet's rides from
   // there.
   claim every stay: Span {
     pickups_beside(stay, result)
-      == courses.values().sum(history => history.spans.count(ride => passes_over(ride, stay)))
+      == bikes.values().sum(bike => bike.course.spans.count(ride => passes_over(ride, stay)))
   }
 
   var drafts = Map<Text, StationDraft>()
-  for bike, history in courses { add_history(edit drafts, bike, history) }
+  for name, bike in bikes { add_course(edit drafts, name, bike.course.value) }
   prove every stay: Span {
     drafted_beside(stay, drafts)
-      == courses.values().sum(history => history.spans.count(ride => passes_over(ride, stay)))
+      == bikes.values().sum(bike => bike.course.spans.count(ride => passes_over(ride, stay)))
   }
 
   var stations = Map<Text, Station>()
@@ -81,21 +82,21 @@ pub fn stations_of(courses: Map<Text, History>) -> Map<Text, Station> {
 
 data StationDraft { docks: List<Dock> = [], stays: List<Stay> = [], pickups: List<Pickup> = [] }
 
-fn add_history(edit drafts: Map<Text, StationDraft>, bike: Str, history: History) {
+fn add_course(edit drafts: Map<Text, StationDraft>, bike: Str, course: History) {
   claim every stay: Span {
     drafted_beside(stay, drafts)
-      == drafted_beside(stay, old drafts) + history.spans.count(ride => passes_over(ride, stay))
+      == drafted_beside(stay, old drafts) + course.spans.count(ride => passes_over(ride, stay))
   }
 
-  for span_index, span in history.spans {
+  for span_index, span in course.spans {
     invariant every one: Span {
       drafted_beside(one, drafts)
         == drafted_beside(one, old drafts)
-          + history.spans[..span_index].count(ride => passes_over(ride, one))
+          + course.spans[..span_index].count(ride => passes_over(ride, one))
     }
 
     edit draft = drafts.get_or_insert(span.from.station, StationDraft {})
-    was_standing = span_index > 0 and history.spans[span_index - 1].state is not :moving(_) | :gap(_)
+    was_standing = span_index > 0 and course.spans[span_index - 1].state is not :moving(_) | :gap(_)
     if span.state is :parked | :locked {
       if was_standing { draft.carry_on(span) } else { draft.begin_stay(bike, span) }
     } else if span.state == :moving(:rider) {

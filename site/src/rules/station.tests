@@ -1,9 +1,10 @@
 import ./fixtures { Sketch, journeys_of, ride, van }
 import ./fleet { rebuild }
 import ./journey { Journey }
+import ./season { analyze }
 
 fn passes(journeys: [Journey], bike: Str) -> Int {
-  stations_of(rebuild(journeys).histories)
+  analyze(journeys).stations
     .values()
     .sum(
       station => station.stays

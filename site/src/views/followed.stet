@@ -12,15 +12,16 @@ import ../words
 import ./surface { Surface }
 import ./track { Track }
 
-live history = study.current.bikes.get(focus.bike_name else "")?.history else History()
+live history = study.current.bikes.get(focus.bike_name else "")?.history else Frozen.of(History())
 live in_view = @history.spans.filter(span => focus.shown.overlaps(span.start, span.end))
 live entries = study.current.entries.filter(entry => focus.bike_name == entry.bike)
 
 // The stays come from its course, which has the locks. A gap stays whole, as in its history.
-live course = study.current.bikes.get(focus.bike_name else "")?.course else History()
+live course = study.current.bikes.get(focus.bike_name else "")?.course else Frozen.of(History())
 
-live stays = @course.spans
-  .filter(span => span.state is :parked | :locked and focus.shown.overlaps(span.start, span.end))
+live stays = @course.spans.filter(
+  span => span.state is :parked | :locked and focus.shown.overlaps(span.start, span.end)
+)
 
 live drawn = @stays + @in_view.filter(span => span.state != :parked)
 
@@ -65,7 +66,9 @@ view Entries() {
   <ul class="entries" aria-label="The crew's entries for this bike">
     for i, entry in @entries key i row_height 18 {
       <li>
-        <button class="link" on.click={focus.show_entry(entry)}>{words.full_moment(entry.at)}</button>
+        <button class="link" on.click={focus.show_entry(entry)}>
+          {words.full_moment(entry.at)}
+        </button>
         " {entry.event.label}"
         if entry.station is some(station) { " · {station}" }
       </li>

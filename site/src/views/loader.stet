@@ -123,7 +123,9 @@ view Instructions() {
     "Add CSV files of trips, and of van moves if you have them. Each needs the columns "
     <code>"bike, start_time, from_station, end_time, to_station"</code>
     ", or the usual names for them. With " <code>"from_dock, to_dock"</code>
-    " too, unpopular docks are allowed for. The crew's logs need " <code>"bike, time, event"</code> " and perhaps "
+    " too, unpopular docks are allowed for. The crew's logs need "
+    <code>"bike, time, event"</code>
+    " and perhaps "
     <code>"station"</code> ". An event is locked, unlocked, mended, sound or absent."
   </p>
   <p class="row">

@@ -4,7 +4,9 @@ import extra/data_table { DataTable, column }
 import widgets/tabs
 import ../files/download { download_csv }
 import ../files/writing { hollows_csv }
-import ../findings { LeftOutRow, bike_row, clash_row, depot_rows, entry_row, gap_row, hollow_rows, stray_row }
+import ../findings {
+  LeftOutRow, bike_row, clash_row, depot_rows, entry_row, gap_row, hollow_rows, stray_row,
+}
 import ../focus
 import ../study
 import ../words
@@ -163,7 +165,8 @@ view Depots() {
 }
 
 view Entries() {
-  live rows = List.filled_by(study.current.entries.size, i => entry_row(i, study.current.entries[i]))
+  live rows =
+    List.filled_by(study.current.entries.size, i => entry_row(i, study.current.entries[i]))
   live table = data_table.table(
     @rows,
     row => "{row.position}",
@@ -184,7 +187,10 @@ view Entries() {
   >
     view cell(row, field) {
       match field {
-        "bike" => <button class="link" on.click={focus.show_entry(study.current.entries[row.position])}>
+        "bike" => <button
+          class="link"
+          on.click={focus.show_entry(study.current.entries[row.position])}
+        >
           {row.bike}
         </button>
         "at" => "{words.full_moment(row.at)}"
@@ -200,7 +206,9 @@ view LeftOut() {
     column("record", "Row"), column("reason", "Why"),
   ])
 
-  <p class="muted">"Rows that couldn't be read, would have put a bike in two places, or are entries for an unknown bike."</p>
+  <p class="muted">
+    "Rows that couldn't be read, would have put a bike in two places, or are entries for an unknown bike."
+  </p>
   <DataTable table={@table} label="Rows left out" empty="Every row was used."/>
 }
 
