@@ -13,5 +13,18 @@ pub data Entry { bike: Text, at: Int, event: Event, station: Text? = none }
 
 // The order in which entries apply. That of the rows never settles a tie.
 pub fn in_order(entries: [Entry]) -> List<Entry> {
+  claim is_permutation(result, entries) and is_in_order(result)
+
   entries.sorted_by(one => (one.at, Int(one.event), one.bike[..], one.station else ""))
+}
+
+// They go by time, and nothing that ends a lock comes after one at the same time.
+pub spec fn is_in_order(entries: [Entry]) -> Bool {
+  every later in 0..entries.size {
+    every earlier in 0..later {
+      (one, other) = (entries[earlier], entries[later])
+      one.at < other.at
+        or (one.at == other.at and (one.event != :locked or other.event is :locked | :absent))
+    }
+  }
 }

@@ -2,7 +2,9 @@
 import ./entry { Entry }
 import ./history { Doubt, History, Span }
 import ./journey { Fragment, Journey, Place, day, minute }
-import ./terms { is_real_clash, is_standing_at, stands_after, stands_during, times_shown }
+import ./terms {
+  heeds_absences, is_real_clash, is_standing_at, stands_after, stands_during, times_shown,
+}
 
 // A record that was left out, because it repeats an earlier one or began before that had ended.
 pub data Clash { journey: Journey, earlier: Journey }
@@ -201,8 +203,18 @@ fn Fleet.doubt_stays(edit self, bike: Str, first: Int, last: Int, doubt: Doubt) 
 
 // This comes after all else is settled, so it makes no gap but the stay that the crew looked for.
 pub fn Fleet.heed_absences(edit self, entries: [Entry]) {
+  claim only_adds_gaps(old self, self) and (@start, @end) == (old @start, old @end)
+  claim every bike: Text {
+    heeds_absences(bike, (old self).spans_of(bike), @spans_of(bike), entries, @end)
+  }
+
   season_end = @end
-  for entry in entries {
+  for index, entry in entries {
+    invariant only_adds_gaps(old self, self)
+    invariant every bike: Text {
+      heeds_absences(bike, (old self).spans_of(bike), @spans_of(bike), entries[..index], @end)
+    }
+
     if entry.event == :absent and edit @histories.get(entry.bike) is some(history) {
       history.doubt_stay_at(min(entry.at, season_end), entry.station, :absent)
     }

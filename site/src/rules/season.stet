@@ -9,8 +9,9 @@ import ./journey { Fragment, Journey }
 import ./silences { Silence, Silences }
 import ./station { Station, pickups_beside }
 import ./terms {
-  is_founded, is_real_clash, is_silence, is_spell_of, is_standing_at, is_straight_back, passes_over,
-  rides_at, stands_after, stands_during, times_passed_over, times_refused, times_shown,
+  follows_log, heeds_absences, is_founded, is_real_clash, is_silence, is_spell_of, is_standing_at,
+  is_straight_back, passes_over, rides_at, stands_after, stands_during, times_passed_over,
+  times_refused, times_shown,
 }
 
 part proofs/season
@@ -60,6 +61,20 @@ pub fn analyze(journeys: [Journey], fragments: [Fragment] = [], entries: [Entry]
       and not stands_after(fragment.at, result.spans_of(fragment.bike))
   }
 
+  // The log changes no history, except that a stay in which a bike was absent is a gap.
+  spec unlogged = fleet.rebuild(journeys, fragments)
+  claim result.start == unlogged.start and result.end == unlogged.end
+  claim every name: Text {
+    heeds_absences(name, unlogged.spans_of(name), result.spans_of(name), entries, result.end)
+  }
+
+  // A bike can be passed over just while it's standing and isn't locked.
+  claim every _, one in result.bikes { follows_log(one, entries, places_ridden(journeys)) }
+
+  // Each entry is listed, or is left out because its bike has no history.
+  claim is_permutation(result.entries, entries.filter(one => result.bikes.has(one.bike)))
+  claim is_permutation(result.strays, entries.filter(one => not result.bikes.has(one.bike)))
+
   claim every place: Text {
     result.depots.has(place)
       == (result.stations.has(place) and not journeys.any(one => rides_at(one, place)))
@@ -75,7 +90,78 @@ pub fn analyze(journeys: [Journey], fragments: [Fragment] = [], entries: [Entry]
   public = places_ridden(journeys)
   unexamined = course.bikes_of(rebuilt.histories, log, public)
   stations = station.stations_of(unexamined)
-  depots = Set.of(stations.keys().filter(place => not public.has(place)))
+  depots = depots_of(stations.keys(), public)
+  bikes = examine_all(unexamined, stations, depots)
+  prove every name: Text { spans_in(bikes, name) == rebuilt.spans_of(name) }
+  prove every name: Text {
+    heeds_absences(name, unlogged.spans_of(name), rebuilt.spans_of(name), entries, rebuilt.end)
+  } by {
+    absences_ignore_order(
+      name,
+      unlogged.spans_of(name),
+      rebuilt.spans_of(name),
+      log,
+      entries,
+      rebuilt.end,
+    )
+  }
+
+  prove every _, one in bikes { follows_log(one, log, public) }
+  prove every _, one in bikes { follows_log(one, entries, public) } by {
+    locks_ignore_order(one, log, entries, public)
+  }
+
+  prove every clash in rebuilt.clashes {
+    not stands_during(clash.journey, rebuilt.spans_of(clash.journey.bike))
+  }
+
+  prove every journey in journeys { not stands_during(journey, rebuilt.spans_of(journey.bike)) }
+  prove every fragment in fragments { rebuilt.heeds(fragment) }
+
+  (trips_start, trips_end) = fleet.bounds(journeys.filter_map(one => if one.carrier == :rider {
+    some((one.start, one.end))
+  } else {
+    none
+  }))
+
+  kept = log.filter(one => bikes.has(one.bike))
+  strays = log.filter(one => not bikes.has(one.bike))
+  Season {
+    start: rebuilt.start,
+    end: rebuilt.end,
+    trips_start,
+    trips_end,
+    silences: Silences(journeys),
+    bikes,
+    stations,
+    depots,
+    clashes: rebuilt.clashes,
+    entries: kept,
+    strays,
+  }
+}
+
+fn examine_all(
+  unexamined: Map<Text, Bike>,
+  stations: Map<Text, Station>,
+  depots: Set<Text>,
+) -> Map<Text, Bike> {
+  proved require every name, one in unexamined { one.name == name }
+  proved require lists_the_rides(stations, unexamined.values())
+  claim every name: Text {
+    result.get(name).map(one => (one.history, one.course))
+      == unexamined.get(name).map(one => (one.history, one.course))
+  }
+
+  claim every name, one in result {
+    one.name == name
+      and (every spell in one.spells { is_founded(spell, one, result.values(), depots) })
+      and one.spells.sum(spell => spell.evidence.passes)
+        == times_passed_over(name, one.course.spans, result.values())
+      and one.spells.sum(spell => spell.evidence.quick_returns)
+        == one.course.spans.count(is_straight_back)
+  }
+
   var bikes = Map<Text, Bike>()
   for name, next in unexamined {
     invariant bikes.values().map(one => one.course)
@@ -107,31 +193,17 @@ pub fn analyze(journeys: [Journey], fragments: [Fragment] = [], entries: [Entry]
     spells_are_founded(one, bikes, stations, depots)
   }
 
-  (trips_start, trips_end) = fleet.bounds(journeys.filter_map(one => if one.carrier == :rider {
-    some((one.start, one.end))
-  } else {
-    none
-  }))
-
-  kept = log.filter(one => bikes.has(one.bike))
-  strays = log.filter(one => not bikes.has(one.bike))
-  Season {
-    start: rebuilt.start,
-    end: rebuilt.end,
-    trips_start,
-    trips_end,
-    silences: Silences(journeys),
-    bikes,
-    stations,
-    depots,
-    clashes: rebuilt.clashes,
-    entries: kept,
-    strays,
-  }
+  bikes
 }
 
-pub spec fn Season.spans_of(self, name: Text) -> [Span] {
-  if @bikes.get(name) is some(one) { one.history.spans } else { [] }
+pub spec fn Season.spans_of(self, name: Text) -> [Span] { spans_in(@bikes, name) }
+
+fn depots_of(places: [Text], public: Set<Text>) -> Set<Text> {
+  claim every place: Text {
+    result.has(place) == (places.has(place) and not public.has(place))
+  }
+
+  Set.of(places.filter(place => not public.has(place)))
 }
 
 fn places_ridden(journeys: [Journey]) -> Set<Text> {

@@ -1,6 +1,7 @@
 // What the words in SPEC.md and README.md mean, for claims to use. None of this is ever run, and it
 // calls none of the code that it judges, so one slip can't change both.
 import ./bike { Bike, Outcome, Spell }
+import ./entry { Entry }
 import ./fleet { Clash }
 import ./history { Span }
 import ./journey { Journey }
@@ -129,6 +130,90 @@ pub spec fn is_silence(start: Int, end: Int, journeys: [Journey]) -> Bool {
     and every moment: Int {
       if start < moment < end { not is_trip_time(moment, journeys) }
     }
+}
+
+// In a history, whether the bike stands at a station. In a course, whether it stands there free.
+pub spec fn is_parked_at(moment: Int, station: Text, spans: [Span]) -> Bool {
+  any span in spans {
+    span.state == :parked and span.from.station == station and span.start <= moment < span.end
+  }
+}
+
+// Whether the crew has locked a bike by this moment, and nothing has freed it since. A lock
+// outlasts whatever else is at its own time. `public` has the places that trips use.
+pub spec fn is_locked_at(
+  moment: Int,
+  name: Text,
+  entries: [Entry],
+  spans: [Span],
+  public: Set<Text>,
+) -> Bool {
+  any lock in entries {
+    lock.bike == name
+      and lock.event == :locked
+      and lock.at <= moment
+      and not (any other in entries {
+        other.bike == name
+          and other.event is :unlocked | :mended | :sound
+          and lock.at < other.at <= moment
+      })
+      and not (any span in spans { ends_a_lock(span, public) and lock.at < span.start <= moment })
+  }
+}
+
+// The bike starts a trip, or leaves a depot.
+pub spec fn ends_a_lock(span: Span, public: Set<Text>) -> Bool {
+  leaves_depot = not public.has(span.from.station) and span.to.station != span.from.station
+  span.state == :moving(:rider) or leaves_depot
+}
+
+pub spec fn is_journey(span: Span) -> Bool { span.state is :moving(_) }
+
+// A bike's course has the journeys of its history, and has it free just when it stands unlocked.
+pub spec fn follows_log(bike: Bike, entries: [Entry], public: Set<Text>) -> Bool {
+  (history, course) = (bike.history.spans, bike.course.spans)
+  course.filter(is_journey) == history.filter(is_journey)
+    and (if not entries.any(entry => entry.bike == bike.name) { course == history })
+    and every moment: Int {
+      every station: Text {
+        is_parked_at(moment, station, course)
+          == (is_parked_at(moment, station, history)
+            and not is_locked_at(moment, bike.name, entries, history, public))
+      }
+    }
+}
+
+// Whether the crew looked for a bike during one of its stays, at that station, and didn't find it.
+pub spec fn was_missed(
+  name: Text,
+  spans: [Span],
+  i: Int,
+  entries: [Entry],
+  season_end: Int,
+) -> Bool {
+  stay = spans[i]
+  stay.state == :parked and any entry in entries {
+    at = min(entry.at, season_end)
+    entry.bike == name
+      and entry.event == :absent
+      and entry.station == stay.from.station
+      and stay.start <= at
+      and (at < stay.end or i == spans.size - 1)
+  }
+}
+
+// Those stays have become gaps, and nothing else in a bike's history has changed.
+pub spec fn heeds_absences(
+  name: Text,
+  before: [Span],
+  after: [Span],
+  entries: [Entry],
+  season_end: Int,
+) -> Bool {
+  after.size == before.size and every i, span in before {
+    is_gap = was_missed(name, before, i, entries, season_end)
+    after[i] == if is_gap { Span { ..span, state: :gap(:absent) } } else { span }
+  }
 }
 
 // How many of a bike's van moves start or end at a place.

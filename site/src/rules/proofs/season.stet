@@ -62,3 +62,28 @@ proof fn only_others_pass(
 
   prove every stay in own { one.course.spans.count(ride => passes_over(ride, stay)) == 0 }
 }
+
+spec fn spans_in(bikes: Map<Text, Bike>, name: Text) -> [Span] {
+  if bikes.get(name) is some(one) { one.history.spans } else { [] }
+}
+
+proof fn absences_ignore_order(
+  name: Text,
+  before: [Span],
+  after: [Span],
+  log: [Entry],
+  entries: [Entry],
+  end: Int,
+) {
+  require is_permutation(log, entries) and heeds_absences(name, before, after, log, end)
+  claim heeds_absences(name, before, after, entries, end)
+
+  prove every one: Entry { log.has(one) == entries.has(one) }
+}
+
+proof fn locks_ignore_order(one: Bike, log: [Entry], entries: [Entry], public: Set<Text>) {
+  require is_permutation(log, entries) and follows_log(one, log, public)
+  claim follows_log(one, entries, public)
+
+  prove every other: Entry { log.has(other) == entries.has(other) }
+}
