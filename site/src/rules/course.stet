@@ -120,13 +120,11 @@ fn cut(edit course: History, wait: Span, entries: [Entry], done: Size, due: Size
 
   here = wait.place()
   var rest = Span { ..wait, state: state_of(wait, entries[..done].last(), freed_at) }
-  proof latest_entry_decides(entries, done, wait, freed_at)
   for next in done..due {
     invariant rest.end == wait.end
       and rest.from.station == wait.from.station
       and wait.start <= rest.start
     invariant rest.state == state_of(wait, entries[..next].last(), freed_at)
-    invariant rest.start == wait.start or (0 < next and rest.start <= entries[next - 1].at)
     invariant course.spans.filter(is_journey) == (old course.spans).filter(is_journey)
     invariant every moment in rest.start..wait.end {
       if next == entries.size or moment < entries[next].at {

@@ -77,13 +77,9 @@ proof fn absences_ignore_order(
 ) {
   require is_permutation(log, entries) and heeds_absences(name, before, after, log, end)
   claim heeds_absences(name, before, after, entries, end)
-
-  prove every one: Entry { log.has(one) == entries.has(one) }
 }
 
 proof fn locks_ignore_order(one: Bike, log: [Entry], entries: [Entry], public: Set<Text>) {
   require is_permutation(log, entries) and follows_log(one, log, public)
   claim follows_log(one, entries, public)
-
-  prove every other: Entry { log.has(other) == entries.has(other) }
 }
