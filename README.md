@@ -10,14 +10,14 @@ It's written in Stet, whose pages are experimental, and has been tried only in C
 
 ## Using it
 
-It opens on three simulated months in a made-up town.
+It opens on three simulated months in a made-up town, with its crew's log.
 
 - **Choose a suspect** to see its station dock by dock. **Replay** shows one rider after another passing it over.
 - **Click the timeline** to see a rack at that moment. Drag to move, and pinch, double-click or Ctrl-scroll to zoom, down to five minutes. The keys are Left, Right, +, - and 0, and Enter chooses the moment in the middle. Stations go by name, with S2 before S10.
-- **Click a bike** to follow it through its stays, rides, van moves and gaps.
+- **Click a bike** to follow it through its stays, rides, van moves, gaps and locks, and to see the crew's entries for it.
 - **A notice** above the suspects gives the start and end of each silence, longest first, since it may mean a missing file or a wrong year.
-- **The tables** list the hours, every bike, the gaps, the depots and any rows that were left out. The suspects and the hours download as CSV.
-- **Load your data** takes any number of UTF-8 CSV files, each of trips or of van moves. One with the same name as an earlier file replaces it.
+- **The tables** list the hours, every bike, the gaps, the depots, the crew's entries and any rows that were left out. The suspects and the hours download as CSV.
+- **Load your data** takes any number of UTF-8 CSV files, each of trips, of van moves or of the crew's entries. One with the same name as an earlier file replaces it.
 
       bike,start_time,from_station,from_dock,end_time,to_station,to_dock
       241,2026-04-01 08:15:05,Mill Lane,3,2026-04-01 08:31:40,Lido,6
@@ -54,6 +54,7 @@ These rules settle what the ticket for the log left open:
 - A log's times are read as in other files, with the same warning, but for two things that keep that last rule true. A log's first offset is that of its earliest time that has one, wherever the row is. And the logs come after the trips and van moves when the first offset in any file is looked for.
 - A lock lasts through a gap, and through a van move between stations. One from before a bike's first record counts too. A row that's left out or incomplete doesn't end a lock. A gap that leads away from a depot does, unless the lock was made during that gap.
 - A check during a gap ends the spell at its own time. One that comes after a proper ride or a depot has ended the spell doesn't change how that's listed.
+- A name that the crew's download marked with a `'`, so that a spreadsheet wouldn't run it, is read back without the mark.
 - A wait that's already a gap keeps its reason, and a bike that's `absent` doesn't undo another's gap for a shared dock.
 
 ## How a bike is judged
@@ -84,13 +85,15 @@ The proofs run from the rows that were read to the lists of suspects, gaps, sile
 |-|-|-|
 | A bike is never in two places | No two parts of a bike's history overlap. Each record is in its own bike's history or is reported as left out, and a history has no other journey. A record is left out only if it has a twin, or starts during another of that bike's | That one of the twins, or the earlier of two that overlap, is kept. That the order of the rows changes no history. That the racks are drawn from those histories |
 | Unexplained moves are gaps | A history never jumps and a parked bike never moves, so each change of place is a record or a gap. The wait before a journey is added as a gap just when the two places don't match. A bike is never standing during one of its records, even one that was left out, apart from that record's last minute. Nor is it standing at the time of one of its incomplete rows, or at the end of a journey that has one in the middle. The list of gaps has every gap, and nothing else | The gaps for a shared dock and for last records that disagree. That no stay is later turned into a gap without cause. Drawing them |
-| It's passed over only when someone takes another from the same station while it's available | A spell's passes are exactly the other bikes' rides that left the same station strictly inside that bike's stays. Vans, ties and gaps don't count, and no pass is lost between spells | The marks for passes on the timeline, and the rack's account of each rider |
-| Quiet hours alone never make it suspect | Riders passed over each listed suspect, or brought it straight back, at least three times in that spell of its own history. A stay with no pickups, a gap and a van move each add nothing to its evidence | That a quiet month in the middle of a season changes nobody's points |
+| It's passed over only when someone takes another from the same station while it's available | A spell's passes are exactly the other bikes' rides that left the same station strictly inside the parts of that bike's stays in which it's free. For a bike with no entries, those are its whole stays. Vans, ties and gaps don't count, and no pass is lost between spells | That a stay is cut into parts only where it's locked, freed or checked. The marks for passes on the timeline, and the rack's account of each rider |
+| Quiet hours alone never make it suspect | Riders passed over each listed suspect, or brought it straight back, at least three times in that spell of its own history. A stay with no pickups, a lock, a gap and a van move each add nothing to its evidence | That a quiet month in the middle of a season changes nobody's points |
+| A locked bike is never passed over, a choice or stock | At each moment of a stay, a bike is free just when no lock holds by the rules above, and it's passed over only while it's free | That it's no choice, no stock, and changes no appeal |
+| No entry but `absent` changes where a bike was, or any gap | Each history is the one that there would be with no log, except that just the stays in which the bike was absent are gaps. The season's start and end are the same too, and the silences and depots are as they're defined without it | That the order of a log's rows changes nothing. That a log doesn't move the times in other files |
 
 These are proved too:
 
-- Every whole row that was read, and every incomplete one that has a bike and a time, reaches the analysis on the first clock in the files, and a whole one counts as the trip or van move that its file is said to hold.
-- A spell's quick returns are exactly its rides that were back at the same station within three minutes. A spell runs from one proper ride or depot to the next, and the station given for it is where its last stay or gap began.
+- Every whole row that was read, and every incomplete trip or van move that has a bike and a time, reaches the analysis on the first clock in the files. A whole trip or van move counts as what its file is said to hold. Each entry is then in the season's list of entries, or is left out if its bike has no history.
+- A spell's quick returns are exactly its rides that were back at the same station within three minutes. A spell runs from one proper ride, check or depot to the next, and the station given for it is where its last stay or gap began. That the checks are just the log's, at the right times, is only tested, as are whether a suspect ends the season locked, and the hours of one that's mended or found sound.
 - The suspects are exactly the spells with enough points. Those still out come first, and then those with the most points.
 - The silences are exactly the stretches of more than 24 hours from one trip's start or end to the next. No moment of one is among a station's times that only looked stocked. Any other moment within the trips is among them just when the station's counts have bikes that are all suspects. Making those counts, and finding when the trips begin and end, are only tested.
 - The rows for the table of depots are exactly the places that the analysis treats as depots, each once, with the number of van moves in the histories that start or end there. Their order is only tested.
@@ -98,13 +101,13 @@ These are proved too:
 
 One thing that those proofs rest on is checked on every call, and isn't proved: only a wait is ever turned into a gap, and never a journey.
 
-These are only tested: how many points a pass is worth (it's proved only that a spell's passes average from 0 to 5, and tested that sound bikes run up points no more often than chance allows, even with unlogged vans and rounded times), the docks' appeal (including that a ride on a bike that wasn't known to be there changes it no more than a van move would), a suspect's dock and the time that its spell ends, when the season ends, the rest of the hours that only looked stocked (against a minute-by-minute model), reading and writing files, the warning of mixed clocks (that the files are read just as if they gave the offsets that it names), and all that the page shows. The histories, spells, points and suspects are compared with a plain version on random seasons that have suspects, depots and incomplete rows. That version takes the docks' appeal from the real one.
+These are only tested: how many points a pass is worth (it's proved only that a spell's passes average from 0 to 5, and tested that sound bikes run up points no more often than chance allows, even with unlogged vans and rounded times), the docks' appeal (including that a ride on a bike that wasn't known to be there changes it no more than a van move would), a suspect's dock and the time that its spell ends, when the season ends, the rest of the hours that only looked stocked (against a minute-by-minute model), reading and writing files, the warning of mixed clocks (that the files are read just as if they gave the offsets that it names), and all that the page shows. The histories, spells, points and suspects are compared with a plain version on random seasons that have suspects, depots, incomplete rows and logs. That version takes the docks' appeal from the real one.
 
-The method has been checked against simulated seasons whose breakdowns are known, and not against a real fleet. The simulated riders choose much as the method supposes. It can miss a broken bike that stands in an unpopular dock, is in a gap, or stands among bikes that nearly all came with no record. It can accuse a sound one that was locked out, was removed with no record, or is of a kind that riders like less. A season of 300,000 trips took about six seconds to load, and one of 1.9 million about forty, during which the page doesn't respond.
+The method has been checked against simulated seasons whose breakdowns are known, and not against a real fleet. The simulated riders choose much as the method supposes. It can miss a broken bike that stands in an unpopular dock, is in a gap, or stands among bikes that nearly all came with no record. It can accuse a sound one that was locked out or removed with no record, or is of a kind that riders like less. A season of 300,000 trips took about six seconds to load, and one of 1.9 million about forty, during which the page doesn't respond.
 
 ## The code
 
-In site/src, rules/ has the analysis and most of the claims, with the claims' words defined in terms.stet and the plain version in model.tests. chart/ turns it into shapes, files/ reads and writes CSV, and sample/ simulates the town. study.stet and focus.stet hold the state, and views/ draws it.
+In site/src, rules/ has the analysis and most of the claims, with the claims' words defined in terms.stet and the plain version in model.tests. A bike's *history* says where it was, and its *course* is that history cut at the crew's locks and checks. chart/ turns it into shapes, files/ reads and writes CSV, and sample/ simulates the town. study.stet and focus.stet hold the state, and views/ draws it.
 
 The page uses Stet's look, data_table, gestures, uploads, icons, dialog, tabs, tooltips and combobox. It leaves these parts:
 
@@ -112,4 +115,4 @@ The page uses Stet's look, data_table, gestures, uploads, icons, dialog, tabs, t
 - widgets/shortcuts is for keys that work across a page. The timeline's keys apply only while it has the focus, and extra/gestures reads them.
 - widgets/toasts would take a file's problem away from the list of files, where it's needed.
 - extra/panes and widgets/menus: the suspects' column has nothing to gain from resizing, and the two choices are plain selects.
-- extra/data_table isn't used for the silences, which are a plain list in a notice, with nothing to search or sort.
+- extra/data_table isn't used for the silences, which are a plain list in a notice, with nothing to search or sort. Nor is it for a followed bike's entries, which are a few lines under its row. All the entries are in a data_table.
