@@ -28,11 +28,12 @@ It opens on three simulated months in a made-up town, with its crew's log.
 
 ## The crew's log
 
-A file with the columns `bike`, `time` and `event`, and without all of a trip's, is a *log*. It may have `station`, and you can load several. **Download for the crew** ends with empty `time` and `event` columns, so it can be filled in and loaded as one.
+A file with the columns `bike`, `time` and `event`, and without all of a trip's, is a *log*. It may have `station`, and you can load several. **Download for the crew** ends with empty `time` and `event` columns, so it can be filled in and loaded as one. It's named by the day on which the season ends, as in `suspect-bikes-2026-04-01.csv`.
 
     bike,time,event,station
     241,2026-04-03 10:00,locked,
     187,2026-04-03 10:20,absent,Lido
+    187,2026-04-05 14:00,seen,Mill Lane
 
 | Event, in capitals or not | What it does |
 |-|-|
@@ -40,14 +41,15 @@ A file with the columns `bike`, `time` and `event`, and without all of a trip's,
 | `unlocked` | Ends a lock, and leaves the points as they are |
 | `mended` | Its points start over. A suspect stays listed, as "Mended", and counts in the hours until then |
 | `sound` | Its points start over. A suspect stays listed, as "Found sound", but is counted and drawn as a sound bike for that whole spell |
-| `absent` | If the bike is standing at `station` at that time, locked or not, that whole stay is a gap. Otherwise nothing changes |
+| `absent` | If the bike is standing at `station` at that time, locked or not, that whole stay is a gap, back to when it was last `seen`. Otherwise nothing changes |
+| `seen` | From then on the bike stands at `station`, as if it had just arrived, though that's no ride or van move. It keeps its points and any lock. If it was in a gap, the gap ends there and keeps its reason, and the entry gives no dock. If it was already standing there, it keeps its dock |
 
 - An entry after the season's end takes effect at its end. One made during a journey, or as it starts, takes effect as it ends, except for `absent`.
-- A bike's entries apply in order of their own times, and at one time in the order `mended`, `sound`, `unlocked`, `locked`. Locking a locked bike, or unlocking a free one, changes nothing.
-- A ride at the very instant when a bike is locked, freed or checked doesn't pass it over. The bike is among that rider's choices if it was standing free just before.
+- A bike's entries apply in order of their own times, and at one time in the order `absent`, `seen`, `mended`, `sound`, `unlocked`, `locked`. Locking a locked bike, or unlocking a free one, changes nothing.
+- A ride at the very instant when a bike is locked, freed, checked or seen doesn't pass it over. The bike is among that rider's choices if it was standing free just before.
 - A ride on a locked bike is like one on a bike that wasn't known to be there.
-- A row is listed as left out if its time or event can't be read, its bike has no trip or van move, or it's `absent` with no station. One with neither time nor event is ignored.
-- Entries never lengthen the season, end a silence or make a station or depot. No entry but `absent` changes where a bike was, or any gap, and the order of a log's rows changes nothing.
+- A row is listed as left out if its time or event can't be read, its bike has no trip or van move, or it's `absent` or `seen` with no station. So is a `seen` at a place that no trip uses, or from before the bike's first record. One with neither time nor event is ignored.
+- Entries never lengthen the season, end a silence or make a station or depot. No entry but `absent` or `seen` changes where a bike was, or any gap, and the order of a log's rows changes nothing.
 
 These rules settle what the ticket for the log left open:
 
@@ -56,6 +58,16 @@ These rules settle what the ticket for the log left open:
 - A check during a gap ends the spell at its own time. One that comes after a proper ride or a depot has ended the spell doesn't change how that's listed.
 - A name that the crew's download marked with a `'`, so that a spreadsheet wouldn't run it, is read back without the mark.
 - A wait that's already a gap keeps its reason, and a bike that's `absent` doesn't undo another's gap for a shared dock.
+
+And these settle what the ticket for `seen` left open:
+
+- If the bike was standing at another station, that's an unexplained move. Its stay there is a gap, back to when it arrived or was last seen. That holds for an entry after the season's end too.
+- The stay that a `seen` begins is judged like any other. It's a gap if the bike next leaves from another station, or if a row that's incomplete or left out has it away during that stay. If it has no dock, it takes the one that the bike next leaves from, and is a gap if another bike's records have that dock in use during it. A further `seen` at that station ends the stay, so what comes later can't make it a gap.
+- A wait that the records make a gap stays one until the bike is first seen, even at the station where it was left.
+- A `seen` during a journey, or as it starts, changes nothing if the journey ends at that station. Otherwise it's left out, since the journey's end is the later word on where the bike is.
+- If a bike is seen at two stations at one time, both entries are left out. So is one at a place that only a left-out trip names, which would otherwise become a station.
+- A locked bike that's at a depot and is then seen at a station has left the depot. It's that gap that ends the lock, as above.
+- A `seen` never changes where another bike was.
 
 ## How a bike is judged
 
