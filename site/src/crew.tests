@@ -1,7 +1,7 @@
 // The numbered cases are those of the ticket for the crew's log.
 import test_tabs { BrowserTab, css, role }
 import ./harbor { choose_file, open_logged, open_season, pier_trips, show_season }
-import ./rules/fixtures { logged }
+import ./rules/fixtures { logged, ride }
 
 with test_tabs
 
@@ -63,6 +63,15 @@ test "case 8: the crew's file loads as a log, whether or not it's been filled in
   expect tab.texts(css(".summary li"))[1..] == figures[1..] + ["3 rows left out"]
   expect crew_file(tab).lines()[1..] == [mended]
   expect rows(tab, "Crew's log") == ["A Apr 5, 2026, 09:00 Mended Pier"]
+}
+
+test "the crew's file is named by the season's last day, which a later entry doesn't move" {
+  set_time_limit(120s)
+  (end, name) = each((1439, "suspect-bikes-2026-04-01.csv"), (1445, "suspect-bikes-2026-04-02.csv"))
+  trips = pier_trips() + [ride("C", "Mill", 1430, "Mill", end)]
+  tab = open_logged(trips, [logged("A", :mended, 9000)])
+  tab.click("Download for the crew")
+  expect tab.downloads().map(file => file.name) == [name]
 }
 
 test "the entries are listed in order, even those that change nothing, and lead to the timeline" {

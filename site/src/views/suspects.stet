@@ -38,13 +38,19 @@ pub view Suspects() {
       <footer>
         <button
           class="ghost small"
-          on.click={download_csv("suspect-bikes.csv", suspects_csv(study.suspects))}
+          on.click={download_for_crew()}
         >
           <Icon name={icons.download}/>"Download for the crew"
         </button>
       </footer>
     }
   </section>
+}
+
+// The date keeps one round's file from replacing another's when they're loaded as logs.
+fn download_for_crew() {
+  last_day = words.date_of(study.current.end)
+  download_csv("suspect-bikes-{last_day}.csv", suspects_csv(study.suspects))
 }
 
 view Case(spell: Spell, most_points: Int) {
