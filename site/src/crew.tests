@@ -56,7 +56,7 @@ test "case 8: the crew's file loads as a log, whether or not it's been filled in
   at = "2026-04-01 03:00"
   add_log(tab, "more.csv", "bike,time,event\nZ,{at},locked\nA,{at},painted\nA,{at},absent")
   expect rows(tab, "Left out") == [
-    "more.csv, line 3 “painted” isn't locked, unlocked, mended, sound or absent.",
+    "more.csv, line 3 “painted” isn't locked, unlocked, mended, sound, absent or seen.",
     "more.csv, line 4 It says absent, but has no station.",
     "Bike Z's entry “locked”, Apr 1, 2026, 03:00 The bike has no trip or van move.",
   ]

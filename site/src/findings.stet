@@ -7,6 +7,7 @@ import ./rules/history { Span }
 import ./rules/journey { Journey }
 import ./rules/season { Gap, Season }
 import ./rules/stock { Stock }
+import ./rules/strays { Stray }
 import ./rules/terms { van_moves_at }
 import ./words
 
@@ -143,11 +144,20 @@ pub fn clash_row(position: Int, clash: Clash) -> LeftOutRow {
   }
 }
 
-pub fn stray_row(position: Int, entry: Entry) -> LeftOutRow {
+pub fn stray_row(position: Int, stray: Stray) -> LeftOutRow {
+  Stray { entry, flaw } = stray
+  reason: Text = match flaw {
+    :unknown_bike => "The bike has no trip or van move."
+    :unknown_station => "No trip that was kept uses “{entry.station else ""}”."
+    :too_early => "It's from before the bike's first record."
+    :under_way(journey) => "The bike was on a {journey_text(journey)}."
+    :contradicted => "Another entry has it at another station then."
+  }
+
   LeftOutRow {
     position,
     record: "Bike {entry.bike}'s entry “{entry.event.name}”, {words.full_moment(entry.at)}",
-    reason: "The bike has no trip or van move.",
+    reason,
   }
 }
 

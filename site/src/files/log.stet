@@ -43,8 +43,8 @@ fn Draft.add(edit self, cells: [Text]) fails Unreadable {
   @stamps.push(stamp)
   event = event_of(word else fail Unreadable { reason: "It has no event." })
   station = name_at(cells, @layout.station)
-  if event == :absent and station is none {
-    fail Unreadable { reason: "It says absent, but has no station." }
+  if event.is_about_place() and station is none {
+    fail Unreadable { reason: "It says {event.name}, but has no station." }
   }
 
   @rows.push((Entry { bike, at: stamp.local, event, station }, stamp))
@@ -57,7 +57,7 @@ fn name_at(cells: [Text], position: Int?) -> Text? {
 
 fn event_of(word: Str) -> Event fails Unreadable {
   Event.from_name(word.lower_ascii()) else fail Unreadable {
-    reason: "“{word.first_bytes(40)}” isn't locked, unlocked, mended, sound or absent.",
+    reason: "“{word.first_bytes(40)}” isn't locked, unlocked, mended, sound, absent or seen.",
   }
 }
 

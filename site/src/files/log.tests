@@ -33,17 +33,21 @@ test "a bad row is skipped with its line and a reason, and one that says nothing
     A,2026-04-01 03:00,absent,
     ,2026-04-01 03:00,locked
     A,2026-04-01 03:00,absent,Pier
+    A,2026-04-01 03:00,seen,
+    A,2026-04-01 04:00,SEEN,Mill
     """
   sheet = read_sheet("a.csv", headings + rows)
   expect sheet.skipped.map(row => "{row.line}: {row.reason}") == [
     "4: “soon” isn't a time such as 2026-04-01 08:15.",
     "5: It has no time.",
-    "6: “painted” isn't locked, unlocked, mended, sound or absent.",
+    "6: “painted” isn't locked, unlocked, mended, sound, absent or seen.",
     "7: It has no event.",
     "8: It says absent, but has no station.",
     "9: It has no bike.",
+    "11: It says seen, but has no station.",
   ]
-  expect sheet.entries.map(described) == ["A 03:00 absent Pier"] and sheet.fragments.is_empty()
+  expect sheet.entries.map(described) == ["A 03:00 absent Pier", "A 04:00 seen Mill"]
+    and sheet.fragments.is_empty()
 }
 
 test "a name comes back from the crew's download as it was" {

@@ -19,12 +19,12 @@ pub fn bikes_of(histories: Map<Text, History>, log: [Entry], public: Set<Text>) 
   var by_bike = Map<Text, List<Entry>>()
   for index, entry in log {
     invariant every name: Text {
-      listed(name, by_bike) == log[..index].filter(one => one.bike == name and one.event != :absent)
+      listed(name, by_bike) == log[..index].filter(one => one.bike == name and not one.event.is_about_place())
     }
 
     invariant every _, own in by_bike { not own.is_empty() }
 
-    if entry.event != :absent { by_bike.get_or_insert(entry.bike, []).push(entry) }
+    if not entry.event.is_about_place() { by_bike.get_or_insert(entry.bike, []).push(entry) }
   }
 
   var bikes = Map<Text, Bike>()

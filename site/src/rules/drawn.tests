@@ -21,6 +21,10 @@ pub type Turns = Int where 0 <= it <= 40
 const bikes = ["A", "B", "C", "D"]
 const stations = ["Pier", "Pier", "Pier", "Pier/1", "Pier/2", "Pier/3", "Mill", "Mill/1"]
 
+// Sightings are drawn apart from these, so that they don't crowd out the locks and checks.
+const events = [Event.mended, :sound, :unlocked, :locked, :absent]
+const nudges = [0, 0, 0, 0, -1, 1, 1, 30, 500]
+
 table Turn        | weight: F64 {
   proper_ride     | 2.0
   run_of_rides    | 2.0
@@ -55,19 +59,30 @@ pub fn draw_logged_season(seed: Int, turns: Turns) -> Drawn {
   var drawn = draw_season(seed, turns), rng = random.new(~seed)
   times = drawn.journeys.flat_map(one => [one.start / minute, one.end / minute])
   for _ in 0..rng.below(turns + 1) {
-    nudge = [0, 0, 0, 0, -1, 1, 1, 30, 500][rng.below(9)]
+    nudge = nudges[rng.below(nudges.size)]
     at = times[rng.below(times.size)] + nudge
     station = place(stations[rng.below(stations.size)]).station
     for _ in 0..=rng.below(4) / 3 {
-      event = Event.all[rng.below(Event.all.size)]
+      event = events[rng.below(events.size)]
       drawn.entries.push(logged(bikes[rng.below(bikes.size)], event, at, station))
     }
   }
 
   // The crew may go round once the season is over.
   for bike in bikes {
-    event = Event.all[rng.below(Event.all.size)]
+    event = events[rng.below(events.size)]
     if rng.chance(0.3) { drawn.entries.push(logged(bike, event, 100_000, "Pier")) }
+  }
+
+  for _ in 0..if rng.chance(0.3) { 0 } else { rng.below(turns + 1) } {
+    at = times[rng.below(times.size)] + nudges[rng.below(nudges.size)]
+    station = ["Pier", "Pier", "Pier", "Mill", "Mill", "Shop"][rng.below(6)]
+    bike = bikes[rng.below(bikes.size)]
+    if rng.chance(0.3) {
+      drawn.entries.push(logged(bike, :absent, at - rng.below(3), "Pier"))
+    }
+
+    drawn.entries.push(logged(bike, :seen, at, station))
   }
 
   drawn

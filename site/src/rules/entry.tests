@@ -6,6 +6,7 @@ import ./fixtures { logged, place, ride, shuttle, van }
 import ./journey { Journey, minute }
 import ./season { Season, analyze }
 import ./stock { stocks_of }
+import ./strays { Stray }
 
 // A stands at Pier from minute 5, and loses to B 25 times, until minute 500.
 fn base(entries: [Entry], more: [Journey] = []) -> Season {
@@ -180,7 +181,7 @@ test "a wait that's already a gap keeps its reason" {
 test "an entry for a bike with no journey is set aside, and none makes a station or a depot" {
   (stray, late) = (logged("Z", :locked, 180, "Zoo"), logged("A", :absent, 9000, "Shop"))
   season = base([late, stray])
-  expect season.strays == [stray] and season.entries == [late]
+  expect season.strays == [Stray { entry: stray, flaw: :unknown_bike }] and season.entries == [late]
   expect season.bikes.keys() == ["A", "B"] and season.stations.keys() == ["Mill", "Pier"]
   expect season.end == 500 * minute and season.depots.size == 0
 }

@@ -61,7 +61,7 @@ pub fn History.span_at(self, moment: Int) -> Span? {
     if span.covers(moment) { result == span }
   }
 
-  @spans.last_where(span => span.start <= moment)
+  @spans[..@spans.partition_point(span => span.start <= moment)].last()
 }
 
 // Adds a journey, and the wait that led up to it. Returns false, and adds nothing, if the journey

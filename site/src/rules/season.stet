@@ -8,6 +8,7 @@ import ./history { Span }
 import ./journey { Fragment, Journey }
 import ./silences { Silence, Silences }
 import ./station { Station, pickups_beside }
+import ./strays { Stray, sift }
 import ./terms {
   follows_log, heeds_absences, is_founded, is_real_clash, is_silence, is_spell_of, is_standing_at,
   is_straight_back, passes_over, rides_at, stands_after, stands_during, times_passed_over,
@@ -28,9 +29,9 @@ pub type Season {
   pub readonly stations: Map<Text, Station>,
   pub readonly depots: Set<Text>,
   pub readonly clashes: List<Clash>,
-  // The crew's entries, in order. A stray is one whose bike has no trip or van move.
+  // The crew's entries, in order. A stray is one that can't be used.
   pub readonly entries: List<Entry>,
-  pub readonly strays: List<Entry>,
+  pub readonly strays: List<Stray>,
 }
   claim every name, one in @bikes { one.name == name }
   claim every _, one in @bikes {
@@ -71,9 +72,12 @@ pub fn analyze(journeys: [Journey], fragments: [Fragment] = [], entries: [Entry]
   // A bike can be passed over just while it's standing and isn't locked.
   claim every _, one in result.bikes { follows_log(one, entries, places_ridden(journeys)) }
 
-  // Each entry is listed, or is left out because its bike has no history.
-  claim is_permutation(result.entries, entries.filter(one => result.bikes.has(one.bike)))
-  claim is_permutation(result.strays, entries.filter(one => not result.bikes.has(one.bike)))
+  // Each entry is listed or left out. Any but `seen` is left out just if its bike has no history.
+  claim is_permutation(result.entries + result.strays.map(one => one.entry), entries)
+  claim every one in result.entries { result.bikes.has(one.bike) }
+  claim every one in result.strays {
+    one.entry.event == :seen or not result.bikes.has(one.entry.bike)
+  }
 
   claim every place: Text {
     result.depots.has(place)
@@ -84,10 +88,10 @@ pub fn analyze(journeys: [Journey], fragments: [Fragment] = [], entries: [Entry]
     result.silences.all.has(one) == is_silence(one.start, one.end, journeys)
   }
 
-  log = entry.in_order(entries)
   var rebuilt = fleet.rebuild(journeys, fragments)
-  rebuilt.heed_absences(log)
   public = places_ridden(journeys)
+  (log, strays) = sift(entry.in_order(entries), rebuilt, public)
+  rebuilt.heed_absences(log)
   unexamined = course.bikes_of(rebuilt.histories, log, public)
   stations = station.stations_of(unexamined)
   depots = depots_of(stations.keys(), public)
@@ -124,8 +128,6 @@ pub fn analyze(journeys: [Journey], fragments: [Fragment] = [], entries: [Entry]
     none
   }))
 
-  kept = log.filter(one => bikes.has(one.bike))
-  strays = log.filter(one => not bikes.has(one.bike))
   Season {
     start: rebuilt.start,
     end: rebuilt.end,
@@ -136,7 +138,7 @@ pub fn analyze(journeys: [Journey], fragments: [Fragment] = [], entries: [Entry]
     stations,
     depots,
     clashes: rebuilt.clashes,
-    entries: kept,
+    entries: log,
     strays,
   }
 }

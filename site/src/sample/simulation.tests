@@ -21,11 +21,11 @@ test "the bikes that really broke are found, and no others" {
   }
 }
 
-test "the sample's log has every event, is all used, and accuses no sound bike" {
+test "the sample's log has every event but seen, is all used, and accuses no sound bike" {
   set_time_limit(120s)
   town = run_season(usual_seed)
   season = analyze(town.journeys, [], town.entries)
-  expect Event.all.all(event => town.entries.any(entry => entry.event == event))
+  expect Event.all.all(event => event == :seen or town.entries.any(entry => entry.event == event))
   expect season.strays.is_empty()
   suspects = season.suspects(:balanced)
   expect suspects.any(spell => spell.outcome == :mended)

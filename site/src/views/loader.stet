@@ -126,7 +126,7 @@ view Instructions() {
     " too, unpopular docks are allowed for. The crew's logs need "
     <code>"bike, time, event"</code>
     " and perhaps "
-    <code>"station"</code> ". An event is locked, unlocked, mended, sound or absent."
+    <code>"station"</code> ". An event is locked, unlocked, mended, sound, absent or seen."
   </p>
   <p class="row">
     <span class="muted">"To see the format:"</span>

@@ -207,7 +207,7 @@ view LeftOut() {
   ])
 
   <p class="muted">
-    "Rows that couldn't be read, would have put a bike in two places, or are entries for an unknown bike."
+    "Rows that couldn't be read, would have put a bike in two places, or are entries that fit no bike or station."
   </p>
   <DataTable table={@table} label="Rows left out" empty="Every row was used."/>
 }
@@ -222,6 +222,6 @@ fn left_out_rows() -> List<LeftOutRow> {
   }
 
   for clash in study.current.clashes { rows.push(clash_row(rows.size, clash)) }
-  for entry in study.current.strays { rows.push(stray_row(rows.size, entry)) }
+  for stray in study.current.strays { rows.push(stray_row(rows.size, stray)) }
   rows
 }

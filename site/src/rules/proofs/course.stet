@@ -6,7 +6,7 @@ spec fn listed(name: Text, by_bike: Map<Text, List<Entry>>) -> [Entry] {
 }
 
 spec fn is_own_log(entries: [Entry]) -> Bool {
-  is_in_order(entries) and every entry in entries { entry.event != :absent }
+  is_in_order(entries) and every entry in entries { not entry.event.is_about_place() }
 }
 
 // A lock among one bike's entries that none of the others has ended by this moment.
@@ -57,7 +57,7 @@ proof fn own_entries_decide(
   spans: [Span],
   public: Set<Text>,
 ) {
-  require is_in_order(log) and own == log.filter(one => one.bike == name and one.event != :absent)
+  require is_in_order(log) and own == log.filter(one => one.bike == name and not one.event.is_about_place())
   claim is_own_log(own)
   claim every moment: Int {
     is_held(moment, own, spans, public) == is_locked_at(moment, name, log, spans, public)
