@@ -62,7 +62,7 @@ These rules settle what the ticket for the log left open:
 And these settle what the ticket for `seen` left open:
 
 - If the bike was standing at another station, that's an unexplained move. Its stay there is a gap, back to when it arrived or was last seen. That holds for an entry after the season's end too.
-- The stay that a `seen` begins is judged like any other. It's a gap if the bike next leaves from another station, or if a row that's incomplete or left out has it away during that stay. If it has no dock, it takes the one that the bike next leaves from, and is a gap if another bike's records have that dock in use during it. A further `seen` at that station ends the stay, so what comes later can't make it a gap.
+- The stay that a `seen` begins is judged like any other. It's a gap if the bike next leaves from another station, or if a row that's incomplete or left out has it away during that stay. If it has no dock, it takes the one that the bike next leaves from, and is a gap if another bike's records have that dock in use during it. A further `seen` at that station confirms the stay so far, so what comes later can't make that a gap. If the dock is in doubt, that part has none.
 - A wait that the records make a gap stays one until the bike is first seen, even at the station where it was left.
 - A `seen` during a journey, or as it starts, changes nothing if the journey ends at that station. Otherwise it's left out, since the journey's end is the later word on where the bike is.
 - If a bike is seen at two stations at one time, both entries are left out. So is one at a place that only a left-out trip names, which would otherwise become a station.

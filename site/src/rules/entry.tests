@@ -1,29 +1,15 @@
 // The numbered cases are those of the ticket for the crew's log.
 import random
 import ./drawn { Drawn, Turns, draw_logged_season }
-import ./evidence { Strictness }
 import ./fixtures { logged, place, ride, shuttle, van }
 import ./journey { Journey, minute }
+import ./readings { tally, verdict }
 import ./season { Season, analyze }
-import ./stock { stocks_of }
 import ./strays { Stray }
 
 // A stands at Pier from minute 5, and loses to B 25 times, until minute 500.
 fn base(entries: [Entry], more: [Journey] = []) -> Season {
   analyze([ride("A", "Mill", 0, "Pier", 5)] + shuttle("B", "Pier", 10, 25) + more, [], entries)
-}
-
-// A bike's passes, and the points of its worst spell.
-fn tally(season: Season, name: Str) -> (Int, Int) {
-  bike = season.bikes.get(name) else panic("no such bike")
-  (bike.passes(), bike.worst_spell()?.evidence.points() else 0)
-}
-
-// The suspects, and the minutes that only looked stocked.
-fn verdict(season: Season, strictness: Strictness = :balanced) -> (Text, Int) {
-  suspects = season.suspects(strictness)
-  hollow_time = stocks_of(season, suspects).values().sum(stock => stock.hollow_time())
-  (suspects.map(spell => "{spell.bike} {spell.outcome.label}").join(", "), hollow_time / minute)
 }
 
 fn gaps(season: Season) -> List<Text> {
@@ -193,9 +179,13 @@ test "the order of a log's rows changes nothing" (seed: Int, turns: Turns) {
   expect Drawn { ..drawn, entries }.season() == drawn.season()
 }
 
-test "no entry but absent changes where a bike was, or any gap" (seed: Int, turns: Turns) {
+test "no entry but absent or seen changes where a bike was, or any gap" (seed: Int, turns: Turns) {
   drawn = draw_logged_season(seed, turns)
-  season = Drawn { ..drawn, entries: drawn.entries.filter(one => one.event != :absent) }.season()
+  season = Drawn {
+    ..drawn,
+    entries: drawn.entries.filter(one => one.event is not :absent | :seen),
+  }.season()
+
   unlogged = Drawn { ..drawn, entries: [] }.season()
   expect season.bikes.map((_, bike) => bike.history)
     == unlogged.bikes.map((_, bike) => bike.history)
@@ -211,5 +201,6 @@ test "no entry changes the season's length, its silences, its stations or its de
   entries = drawn.entries + [logged("Z", :mended, 3000, "Zoo"), logged("Z", :locked, 9000)]
   (one, other) = (analyze(drawn.journeys + [later], [], entries), analyze(drawn.journeys + [later]))
   expect (one.start, one.end, one.silences) == (other.start, other.end, other.silences)
-  expect one.stations.keys() == other.stations.keys() and one.depots == other.depots
+  expect one.stations.keys().sorted() == other.stations.keys().sorted()
+    and one.depots == other.depots
 }

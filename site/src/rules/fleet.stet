@@ -1,10 +1,7 @@
 // Rebuilds every bike's history from records that may be unsorted, repeated or contradictory.
-import ./entry { Entry }
 import ./history { Doubt, History, Span }
 import ./journey { Fragment, Journey, Place, day, minute }
-import ./terms {
-  heeds_absences, is_real_clash, is_standing_at, stands_after, stands_during, times_shown,
-}
+import ./terms { is_real_clash, is_standing_at, stands_after, stands_during, times_shown }
 
 // A record that was left out, because it repeats an earlier one or began before that had ended.
 pub data Clash { journey: Journey, earlier: Journey }
@@ -187,11 +184,15 @@ fn Fleet.heed_fragment(edit self, fragment: Fragment) {
     if (old self).heeds(other) { @heeds(other) }
   }
 
-  // Docks' clocks differ, so it may seem to set off before its last journey has ended.
+  at = @time_away(fragment)
+  @doubt_stays(fragment.bike, at, at, :unreadable)
+}
+
+// Docks' clocks differ, so a bike may seem to set off before its last journey has ended.
+pub fn Fleet.time_away(self, fragment: Fragment) -> Int {
   journey = @histories.get(fragment.bike)?.spans
     .first_where(span => span.state is :moving(_) and span.start < fragment.at < span.end)
-  at = journey?.end else fragment.at
-  @doubt_stays(fragment.bike, at, at, :unreadable)
+  journey?.end else fragment.at
 }
 
 fn Fleet.doubt_stays(edit self, bike: Str, first: Int, last: Int, doubt: Doubt) {
@@ -199,26 +200,6 @@ fn Fleet.doubt_stays(edit self, bike: Str, first: Int, last: Int, doubt: Doubt) 
   claim every moment in first..=last { not is_standing_at(moment, @spans_of(bike)) }
 
   if edit @histories.get(bike) is some(history) { history.doubt_stays(first, last, doubt) }
-}
-
-// This comes after all else is settled, so it makes no gap but the stay that the crew looked for.
-pub fn Fleet.heed_absences(edit self, entries: [Entry]) {
-  claim only_adds_gaps(old self, self) and (@start, @end) == (old @start, old @end)
-  claim every bike: Text {
-    heeds_absences(bike, (old self).spans_of(bike), @spans_of(bike), entries, @end)
-  }
-
-  season_end = @end
-  for index, entry in entries {
-    invariant only_adds_gaps(old self, self)
-    invariant every bike: Text {
-      heeds_absences(bike, (old self).spans_of(bike), @spans_of(bike), entries[..index], @end)
-    }
-
-    if entry.event == :absent and edit @histories.get(entry.bike) is some(history) {
-      history.doubt_stay_at(min(entry.at, season_end), entry.station, :absent)
-    }
-  }
 }
 
 data Occupant { bike: Text, span_index: Size, start: Int, end: Int }

@@ -138,23 +138,6 @@ pub fn History.doubt_stays(edit self, first: Int, last: Int, doubt: Doubt) {
   }
 }
 
-// Does so for the stay that the bike is in at a moment, or else ended with, if that's at `station`.
-pub fn History.doubt_stay_at(edit self, moment: Int, station: Text?, doubt: Doubt) {
-  claim @spans.size == (old @spans).size
-  claim every i, span in old @spans {
-    is_met = span.state == :parked
-      and station == span.from.station
-      and span.start <= moment
-      and (moment < span.end or i == @spans.size - 1)
-    @spans[i] == if is_met { Span { ..span, state: :gap(doubt) } } else { span }
-  }
-
-  begun = @spans.partition_point(span => span.start <= moment)
-  if begun == 0 { return }
-  span = @spans[begun - 1]
-  if span.state == :parked and station == span.from.station { @doubt(begun - 1, doubt) }
-}
-
 pub proof fn never_in_two_places(history: History, moment: Int, one: Size, other: Size) {
   require one < history.spans.size and other < history.spans.size
   require history.spans[one].covers(moment) and history.spans[other].covers(moment)

@@ -48,6 +48,18 @@ fn set_off_early(row: Fragment, kept: [Journey], start: Int, end: Int) -> Bool {
   start < end and kept.any(one => one.start < row.at < one.end and one.end == start)
 }
 
+fn has_incomplete_row(records: Drawn, bike: Str, kept: [Journey], start: Int, end: Int) -> Bool {
+  records.fragments.any(
+    row => row.bike == bike and (start <= row.at < end or set_off_early(row, kept, start, end))
+  )
+}
+
+fn is_contradicted(records: Drawn, bike: Str, start: Int, end: Int) -> Bool {
+  records.journeys.any(
+    other => other.bike == bike and max(other.start, start) <= min(other.end - 60, end - 1)
+  )
+}
+
 fn end_of(records: Drawn) -> Int {
   last_start = records.journeys.map(one => one.start).max() else 0
   min(records.journeys.map(one => one.end).max() else 0, last_start + 86_400)
@@ -70,18 +82,11 @@ fn own_spans(records: Drawn, bike: Str) -> List<Span> {
         and start <= other.start < end
         and differ(other.to, to)
     )
-    is_contradicted = records.journeys.any(
-      other => other.bike == bike and max(other.start, end) <= min(other.end - 60, found_at - 1)
-    )
-    has_incomplete_row = records.fragments.any(
-      row => row.bike == bike
-        and (end <= row.at < found_at or set_off_early(row, kept, end, found_at))
-    )
     state: State = if differ(to, found_in) {
       :gap(:moved)
-    } else if (next is none and is_disputed) or is_contradicted {
+    } else if (next is none and is_disputed) or is_contradicted(records, bike, end, found_at) {
       :gap(:disputed)
-    } else if has_incomplete_row {
+    } else if has_incomplete_row(records, bike, kept, end, found_at) {
       :gap(:unreadable)
     } else {
       :parked
@@ -105,7 +110,7 @@ fn intrudes(other: Span, stay: Span) -> Bool {
   }
 }
 
-fn histories_of(records: Drawn) -> Map<Text, List<Span>> {
+fn unlogged_histories(records: Drawn) -> Map<Text, List<Span>> {
   var own = Map<Text, List<Span>>()
   for one in records.journeys {
     if not own.has(one.bike) { own[one.bike] = own_spans(records, one.bike) }
@@ -114,32 +119,130 @@ fn histories_of(records: Drawn) -> Map<Text, List<Span>> {
   var histories = Map<Text, List<Span>>()
   for bike, spans in own {
     others = spans_of_others(own, bike)
-    histories[bike] = List.filled_by(spans.size, i => {
-      span = spans[i]
-      if span.state != :parked { return span }
-      if others.any(other => intrudes(other, span)) {
-        return Span { ..span, state: :gap(:displaced) }
-      }
-
-      is_absent = was_not_found(records, bike, span, i == spans.size - 1)
-      if is_absent { Span { ..span, state: :gap(:absent) } } else { span }
+    histories[bike] = spans.map(span => {
+      is_displaced = span.state == :parked and others.any(other => intrudes(other, span))
+      if is_displaced { Span { ..span, state: :gap(:displaced) } } else { span }
     })
   }
 
   histories
 }
 
-fn was_not_found(records: Drawn, bike: Str, stay: Span, is_last: Bool) -> Bool {
-  season_end = end_of(records)
-  records.entries.any(one => {
-    is_then = if one.at >= season_end {
-      is_last and stay.start <= season_end
+fn histories_of(records: Drawn) -> Map<Text, List<Span>> {
+  var histories = Map<Text, List<Span>>()
+  unlogged = unlogged_histories(records)
+  for bike, spans in unlogged {
+    for i, span in spans {
+      found = if span.state is :moving(_) {
+        [span]
+      } else {
+        logged_wait(records, unlogged, bike, i)
+      }
+
+      histories.get_or_insert(bike, []).extend(found)
+    }
+  }
+
+  histories
+}
+
+// The position of the span that a bike is in when an entry is made, or when the season ends.
+fn position_at(entry: Entry, spans: [Span], season_end: Int) -> Int? {
+  spans.find_last_where(span => span.start <= min(entry.at, season_end))
+}
+
+fn is_credible(entry: Entry, records: Drawn, unlogged: Map<Text, List<Span>>) -> Bool {
+  spans = unlogged.get(entry.bike) else return false
+  span = spans[position_at(entry, spans, end_of(records)) else return false]
+  station = entry.station else return false
+  entry.event == :seen
+    and not is_depot(records, Place { station })
+    and unlogged.any(
+      (_, other) => other.any(one => [one.from.station, one.to.station].has(station))
+    )
+    and (span.state is not :moving(_) or span.to.station == station)
+}
+
+fn is_used(entry: Entry, records: Drawn, unlogged: Map<Text, List<Span>>) -> Bool {
+  if entry.event != :seen { return unlogged.has(entry.bike) }
+  is_credible(entry, records, unlogged)
+    and not records.entries.any(
+      other => (other.bike, other.at) == (entry.bike, entry.at)
+        and other.station != entry.station
+        and is_credible(other, records, unlogged)
+    )
+}
+
+// The stays and gaps that the log makes of the wait at this position.
+fn logged_wait(
+  records: Drawn,
+  unlogged: Map<Text, List<Span>>,
+  bike: Str,
+  position: Int,
+) -> List<Span> {
+  spans = unlogged.get(bike) else panic("no such bike")
+  (wait, season_end) = (spans[position], end_of(records))
+  departure = spans.get(position + 1)?.from
+  own = records.entries
+    .filter(one => one.bike == bike and position_at(one, spans, season_end) == position)
+    .sorted_by(one => one.at)
+  sightings = own.filter(one => one.event == :seen and is_used(one, records, unlogged))
+  var found = List<Span>(), from = wait.from
+  for i in 0..=sightings.size {
+    (since, until) = (sightings.get(i - 1), sightings.get(i))
+    start = since.map(one => min(one.at, season_end)) else wait.start
+    end = until.map(one => min(one.at, season_end)) else wait.end
+    is_missed = own.any(
+      one => one.event == :absent
+        and one.station == from.station
+        and not (since is some(last) and one.at <= last.at)
+        and one.at <= (until?.at else one.at)
+    )
+    left_from = departure else if since is none { wait.to } else { from }
+    leaves_here = not differ(from, left_from)
+    place = if from.dock is none and leaves_here { left_from } else { from }
+    is_shared = wait.state != :parked
+      and spans_of_others(unlogged, bike).any(other => shares(other, place, start, wait.end))
+    state: State = if since is none and wait.state != :parked {
+      wait.state
+    } else if until is none and not leaves_here {
+      :gap(:moved)
+    } else if is_contradicted(records, bike, start, end) {
+      :gap(:disputed)
+    } else if has_incomplete_row(records, bike, kept_journeys(records, bike), start, end) {
+      :gap(:unreadable)
+    } else if until is none and is_shared {
+      :gap(:displaced)
+    } else if is_missed {
+      :gap(:absent)
+    } else if until is some(next) and next.station != from.station {
+      :gap(:moved)
     } else {
-      stay.start <= one.at < stay.end
+      :parked
     }
 
-    one.bike == bike and one.event == :absent and one.station == stay.from.station and is_then
-  })
+    to = match until?.station {
+      some(station) => if state == :parked and not is_shared { place } else { Place { station } }
+      none => left_from
+    }
+
+    if until is not none and state == :parked and start == end { continue }
+    found.push(Span { state, from, to, start, end })
+    from = to
+  }
+
+  found
+}
+
+// Whether another bike has this dock at some time from `start` to `end`.
+fn shares(other: Span, dock: Place, start: Int, end: Int) -> Bool {
+  if dock.dock is none or start == end { return false }
+  match other.state {
+    :parked => place_of(other) == dock and other.start < end and start < other.end
+    :moving(_) => (other.from == dock and start < other.start <= end)
+      or (other.to == dock and start < other.end < end)
+    else => false
+  }
 }
 
 fn spans_of_others(histories: Map<Text, List<Span>>, bike: Str) -> List<Span> {
@@ -151,7 +254,7 @@ fn spans_of_others(histories: Map<Text, List<Span>>, bike: Str) -> List<Span> {
   spans
 }
 
-// A bike's entries, other than `absent`, in the order in which they apply.
+// A bike's entries, other than `absent` and `seen`, in the order in which they apply.
 fn log_of(records: Drawn, bike: Str) -> List<Entry> {
   events = [Event.mended, :sound, :unlocked, :locked]
   events
@@ -162,7 +265,8 @@ fn log_of(records: Drawn, bike: Str) -> List<Entry> {
 // The position of the wait in which an entry takes effect. It's 0 for one before the first record.
 fn wait_for(entry: Entry, spans: [Span], season_end: Int) -> Int {
   at = min(entry.at, season_end)
-  (spans.find_last_where(span => span.state is :moving(_) and span.start <= at) else -1) + 1
+  position = spans.find_last_where(span => span.start <= at) else return 0
+  if spans[position].state is :moving(_) { position + 1 } else { position }
 }
 
 // A part of a bike's history in which the crew's log changes nothing. A check may end it.
@@ -363,6 +467,11 @@ fn expect_agreement(records: Drawn) {
   season = records.season()
   (histories, pieces) = (histories_of(records), pieces_by_bike(records))
   expect season.bikes.keys() == histories.keys()
+  unlogged = unlogged_histories(records)
+  for entry in records.entries {
+    expect season.entries.has(entry) == is_used(entry, records, unlogged)
+  }
+
   for name, found in season.bikes {
     expect found.history.spans == histories.get(name)
     expect found.spells.map(case_of) == cases_of(records, name, pieces, season)

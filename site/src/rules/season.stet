@@ -14,6 +14,7 @@ import ./terms {
   is_straight_back, passes_over, rides_at, stands_after, stands_during, times_passed_over,
   times_refused, times_shown,
 }
+import ./whereabouts
 
 part proofs/season
 
@@ -91,7 +92,7 @@ pub fn analyze(journeys: [Journey], fragments: [Fragment] = [], entries: [Entry]
   var rebuilt = fleet.rebuild(journeys, fragments)
   public = places_ridden(journeys)
   (log, strays) = sift(entry.in_order(entries), rebuilt, public)
-  rebuilt.heed_absences(log)
+  whereabouts.heed_crew(edit rebuilt, fragments, log.filter(one => one.event.is_about_place()))
   unexamined = course.bikes_of(rebuilt.histories, log, public)
   stations = station.stations_of(unexamined)
   depots = depots_of(stations.keys(), public)

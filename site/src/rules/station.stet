@@ -98,7 +98,12 @@ fn add_course(edit drafts: Map<Text, StationDraft>, bike: Str, course: History) 
     edit draft = drafts.get_or_insert(span.from.station, StationDraft {})
     was_standing = span_index > 0 and course.spans[span_index - 1].state is not :moving(_) | :gap(_)
     if span.state is :parked | :locked {
-      if was_standing { draft.carry_on(span) } else { draft.begin_stay(bike, span) }
+      // A bike that's seen again may be in a dock that it wasn't known to be in before.
+      if was_standing and course.spans[span_index - 1].dock() == span.dock() {
+        draft.carry_on(span)
+      } else {
+        draft.begin_stay(bike, span)
+      }
     } else if span.state == :moving(:rider) {
       stay: Size? = if was_standing { draft.stays.size - 1 } else { none }
       dock = if stay is some(at) { draft.stays[at].dock } else { draft.dock_named(span.from.dock) }
