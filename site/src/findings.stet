@@ -61,13 +61,14 @@ pub GapRow is fields.Fields
 pub fn gap_row(position: Int, gap: Gap) -> GapRow {
   span = gap.span
   :gap(doubt) = span.state else panic("a Gap holds a gap")
+  has_moved = doubt == :moved or span.to.station != span.from.station
   GapRow {
     position,
     bike: gap.bike,
     start: span.start,
     length: span.end - span.start,
     from: words.place(span.from),
-    to: if doubt == :moved { words.place(span.to) } else { "" },
+    to: if has_moved { words.place(span.to) } else { "" },
     reason: doubt.text,
   }
 }

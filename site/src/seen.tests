@@ -1,6 +1,6 @@
 // The numbered cases are those of the ticket for `seen`.
 import test_tabs { BrowserTab, css, role }
-import ./harbor { choose_file, open_season, show_season }
+import ./harbor { choose_file, click_chart, open_season, path_of, show_season }
 import ./rules/fixtures { ride, shuttle }
 
 with test_tabs
@@ -20,6 +20,40 @@ fn rows(tab: BrowserTab, topic: Str) -> List<Text> {
 }
 
 const absent = "A,2026-04-01 00:30,absent,Lido"
+const seen = "A,2026-04-01 01:00,Seen,Pier"
+
+test "case 1: a bike that's seen is back on the page" {
+  tab = open_with_log([absent, seen])
+  expect tab.texts(css(".case"))
+    == ["Bike A Still out 22 points Pier · since Apr 1 Passed over 22 times"]
+  expect tab.texts(css(".summary b")) == ["1", "3.7", "26", "2", "3", "0", "1"]
+  expect rows(tab, "Gaps") == ["A Wed Apr 1, 00:05 55 min Lido Pier The crew didn't find it"]
+  expect tab.texts(css(".entries li"))
+    == ["Apr 1, 2026, 00:30 Absent · Lido", "Apr 1, 2026, 01:00 Seen · Pier"]
+  expect path_of(tab, ".followed .entry") == "M60.0 0h0M120.0 0h0"
+  expect path_of(tab, ".followed .suspect-stay") == "M120.0 0H1000.0"
+  expect path_of(tab, ".thread .gap") == "M10.0 0.50L120.0 2.50"
+  tab.click("Download for the crew")
+  expect tab.downloads().map(file => file.name) == ["suspect-bikes-2026-04-01.csv"]
+  expect rows(tab, "Crew's log")[1] == "A Apr 1, 2026, 01:00 Seen Pier"
+  tab.click(css("tbody tr:nth-child(2) button"))
+  expect tab.texts(css(".rack h2")) == ["Pier Wed Apr 1, 01:00"]
+}
+
+test "case 4: one that was locked is shown so where it's seen" {
+  tab = open_with_log([absent, seen, "A,2026-04-01 00:20,locked", "A,2026-04-01 03:00,unlocked"])
+  click_chart(tab, "Timeline of all stations", 0.251, 0.85)
+  expect tab.texts(css(".rack h2")) == ["Pier Wed Apr 1, 02:05"]
+  expect tab.texts(css(".parked")) == ["A Locked", "B"] and tab.count(css(".case")) == 0
+}
+
+test "a sighting confirms a stay, and doesn't shorten it" {
+  tab = open_with_log([seen, "A,2026-04-01 03:00,seen,Pier", "A,2026-04-05 09:00,seen,Pier"])
+  for across in [0.2, 0.8] {
+    click_chart(tab, "Timeline of bike A", across, 0.5)
+    expect tab.has_text(css(".whereabouts"), "standing at Pier, for 7 h 20 min in all")
+  }
+}
 
 test "case 7: an entry that can't be used is left out, with its reason" {
   tab = open_with_log([

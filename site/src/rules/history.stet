@@ -64,6 +64,14 @@ pub fn History.span_at(self, moment: Int) -> Span? {
   @spans[..@spans.partition_point(span => span.start <= moment)].last()
 }
 
+// The length of the stay that the bike is in at a moment, which sightings may have cut into several.
+pub fn History.time_standing(self, moment: Int) -> Int {
+  begun = @spans.partition_point(span => span.start <= moment)
+  before = @spans[..begun].last_where(span => span.state != :parked) else return 0
+  after = @spans[begun..].first_where(span => span.state != :parked)
+  (after?.start else @spans[@spans.size - 1].end) - before.end
+}
+
 // Adds a journey, and the wait that led up to it. Returns false, and adds nothing, if the journey
 // began before the last one had ended.
 pub fn History.add(edit self, journey: Journey) -> Bool {

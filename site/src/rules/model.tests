@@ -186,6 +186,7 @@ fn logged_wait(
   own = records.entries
     .filter(one => one.bike == bike and position_at(one, spans, season_end) == position)
     .sorted_by(one => one.at)
+  if own.is_empty() { return [wait] }
   sightings = own.filter(one => one.event == :seen and is_used(one, records, unlogged))
   var found = List<Span>(), from = wait.from
   for i in 0..=sightings.size {

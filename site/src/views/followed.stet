@@ -111,10 +111,10 @@ fn whereabouts(at: Int) -> Text {
   span = @history.span_at(at) else return "not in the records yet"
   locked = if @course.span_at(at)?.state == :locked { ". It's locked" } else { "" }
   match span.state {
-    :parked if span.end >= study.current.end =>
+    :parked if span.end >= study.current.end and not was_seen_until_the_end(span) =>
       "at {span.from.station}, though no later record confirms it{locked}"
     :parked =>
-      "standing at {span.from.station}, for {words.duration(span.end - span.start)} in all{locked}"
+      "standing at {span.from.station}, for {words.duration(@history.time_standing(at))} in all{locked}"
     :moving(:rider) if is_quick_return(span) => "being brought straight back to {span.to.station}"
     :moving(:rider) => "on a ride from {span.from.station} to {span.to.station}"
     :moving(:van) => "in a van from {span.from.station} to {span.to.station}"
@@ -123,6 +123,12 @@ fn whereabouts(at: Int) -> Text {
     :gap(doubt) => "in a gap, last seen at {words.place(span.from)}. {doubt.text}"
     :locked | :checked(_) => panic("only a course has locks and checks")
   }
+}
+
+// Only a sighting puts another wait after a stay.
+fn was_seen_until_the_end(stay: Span) -> Bool {
+  position = @history.spans.find(stay) else return false
+  @history.spans.get(position + 1)?.state is some(:parked | :gap(_))
 }
 
 pub view FollowedThread() {

@@ -51,6 +51,11 @@ view Steps() {
     "While the crew's log has a bike locked, it keeps its points, but it isn't passed over, isn't "
     "one of the choices and isn't stock."
   </p>
+  <p>
+    <b>"A sighting resumes it. "</b>
+    "Nothing counts against a bike in a gap. Once the crew logs it as seen, it stands at that "
+    "station, with the points that it had."
+  </p>
   <p class="muted">
     "A suspect is worth a look, and isn't certain to be broken. A bike that was locked or "
     "taken away with no record can look just the same."
