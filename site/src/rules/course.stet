@@ -19,7 +19,8 @@ pub fn bikes_of(histories: Map<Text, History>, log: [Entry], public: Set<Text>) 
   var by_bike = Map<Text, List<Entry>>()
   for index, entry in log {
     invariant every name: Text {
-      listed(name, by_bike) == log[..index].filter(one => one.bike == name and not one.event.is_about_place())
+      listed(name, by_bike)
+        == log[..index].filter(one => one.bike == name and not one.event.is_about_place())
     }
 
     invariant every _, own in by_bike { not own.is_empty() }

@@ -64,7 +64,8 @@ pub fn History.span_at(self, moment: Int) -> Span? {
   @spans[..@spans.partition_point(span => span.start <= moment)].last()
 }
 
-// The length of the stay that the bike is in at a moment, which sightings may have cut into several.
+// The length of the stay that the bike is in at a moment, which sightings may have cut into
+// several.
 pub fn History.time_standing(self, moment: Int) -> Int {
   begun = @spans.partition_point(span => span.start <= moment)
   before = @spans[..begun].last_where(span => span.state != :parked) else return 0

@@ -1,6 +1,6 @@
 // What the records say against a stay that only the crew's sighting begins. `rebuild` has already
 // held these against every other stay.
-import ./fleet { Fleet }
+import ./fleet { Clash, Fleet }
 import ./history { Doubt, Span }
 import ./journey { Fragment, Journey, Place, minute }
 
@@ -14,14 +14,33 @@ pub type Objections { aways: Map<Text, List<Away>>, holds: Map<Place, List<Hold>
 
 // They're gathered only for these bikes.
 pub fn Objections.new(fleet: Fleet, fragments: [Fragment], bikes: Set<Text>) -> Objections {
+  claim every clash in fleet.clashes {
+    every moment in clash.journey.start..=clash.journey.end - 60 {
+      if bikes.has(clash.journey.bike) { result.is_away(clash.journey.bike, moment) }
+    }
+  }
+
+  claim every one in fragments {
+    if bikes.has(one.bike) { result.is_away(one.bike, fleet.time_away(one)) }
+  }
+
   var aways = Map<Text, List<Away>>()
-  for clash in fleet.clashes {
+  for index, clash in fleet.clashes {
+    invariant lists_clashes(aways, fleet.clashes[..index], bikes)
+
     Journey { bike, start, end, .. } = clash.journey
     if not bikes.has(bike) { continue }
     aways.get_or_insert(bike, []).push(Away { first: start, last: end - minute, doubt: :disputed })
   }
 
-  for fragment in fragments {
+  for index, fragment in fragments {
+    invariant lists_clashes(aways, fleet.clashes, bikes)
+    invariant every one in fragments[..index] {
+      if bikes.has(one.bike) {
+        lists(aways, one.bike, fleet.time_away(one), fleet.time_away(one))
+      }
+    }
+
     if not bikes.has(fragment.bike) { continue }
     at = fleet.time_away(fragment)
     aways.get_or_insert(fragment.bike, []).push(Away { first: at, last: at, doubt: :unreadable })
@@ -59,6 +78,10 @@ fn hold(edit holds: Map<Place, List<Hold>>, dock: Place, bike: Str, start: Int, 
 }
 
 pub fn Objections.doubt_about(self, bike: Str, stay: Span) -> Doubt? {
+  claim if result is none {
+    every moment in stay.start..stay.end { not @is_away(bike, moment) }
+  }
+
   own = try @aways.get(bike)
   own.first_where(away => max(stay.start, away.first) <= min(stay.end - 1, away.last))?.doubt
 }
@@ -70,4 +93,20 @@ pub fn Objections.is_dock_taken(self, bike: Str, stay: Span) -> Bool {
   later = holds[holds.partition_point(one => one.end <= stay.start)..]
   next = later.first_where(one => one.bike != bike) else return false
   stay.start < stay.end and next.start < stay.end
+}
+
+pub spec fn Objections.is_away(self, bike: Str, moment: Int) -> Bool {
+  own = @aways.get(bike) else return false
+  any away in own { away.first <= moment <= away.last }
+}
+
+spec fn lists(aways: Map<Text, List<Away>>, bike: Text, first: Int, last: Int) -> Bool {
+  aways.get(bike) is some(own) and any away in own { away.first == first and away.last == last }
+}
+
+spec fn lists_clashes(aways: Map<Text, List<Away>>, clashes: [Clash], bikes: Set<Text>) -> Bool {
+  every clash in clashes {
+    one = clash.journey
+    if bikes.has(one.bike) { lists(aways, one.bike, one.start, one.end - 60) }
+  }
 }

@@ -10,9 +10,9 @@ import ./silences { Silence, Silences }
 import ./station { Station, pickups_beside }
 import ./strays { Stray, sift }
 import ./terms {
-  follows_log, heeds_absences, is_founded, is_real_clash, is_silence, is_spell_of, is_standing_at,
-  is_straight_back, passes_over, rides_at, stands_after, stands_during, times_passed_over,
-  times_refused, times_shown,
+  can_be_used, follows_log, heeds_entries, is_journey, is_founded, is_real_clash, is_silence,
+  is_spell_of, is_standing_at, is_straight_back, passes_over, rides_at, stands_after, stands_during,
+  times_passed_over, times_refused, times_shown,
 }
 import ./whereabouts
 
@@ -63,22 +63,22 @@ pub fn analyze(journeys: [Journey], fragments: [Fragment] = [], entries: [Entry]
       and not stands_after(fragment.at, result.spans_of(fragment.bike))
   }
 
-  // The log changes no history, except that a stay in which a bike was absent is a gap.
+  // A bike stands only where its records have it, or where it was seen. If it was never seen, the
+  // log changes nothing in its history, except that a stay in which it was absent is a gap.
   spec unlogged = fleet.rebuild(journeys, fragments)
   claim result.start == unlogged.start and result.end == unlogged.end
   claim every name: Text {
-    heeds_absences(name, unlogged.spans_of(name), result.spans_of(name), entries, result.end)
+    heeds_entries(name, unlogged.spans_of(name), result.spans_of(name), result.entries, result.end)
   }
 
   // A bike can be passed over just while it's standing and isn't locked.
   claim every _, one in result.bikes { follows_log(one, entries, places_ridden(journeys)) }
 
-  // Each entry is listed or left out. Any but `seen` is left out just if its bike has no history.
+  // Each entry is listed, or is left out because it can't be used.
+  spec ridden = places_ridden(journeys)
   claim is_permutation(result.entries + result.strays.map(one => one.entry), entries)
-  claim every one in result.entries { result.bikes.has(one.bike) }
-  claim every one in result.strays {
-    one.entry.event == :seen or not result.bikes.has(one.entry.bike)
-  }
+  claim every one in result.entries { can_be_used(one, entries, unlogged, ridden) }
+  claim every one in result.strays { not can_be_used(one.entry, entries, unlogged, ridden) }
 
   claim every place: Text {
     result.depots.has(place)
@@ -91,29 +91,24 @@ pub fn analyze(journeys: [Journey], fragments: [Fragment] = [], entries: [Entry]
 
   var rebuilt = fleet.rebuild(journeys, fragments)
   public = places_ridden(journeys)
-  (log, strays) = sift(entry.in_order(entries), rebuilt, public)
-  whereabouts.heed_crew(edit rebuilt, fragments, log.filter(one => one.event.is_about_place()))
+  (log, strays) = sift(entries, rebuilt, public)
+  whereabouts.heed_crew(edit rebuilt, fragments, log)
   unexamined = course.bikes_of(rebuilt.histories, log, public)
   stations = station.stations_of(unexamined)
   depots = depots_of(stations.keys(), public)
   bikes = examine_all(unexamined, stations, depots)
   prove every name: Text { spans_in(bikes, name) == rebuilt.spans_of(name) }
-  prove every name: Text {
-    heeds_absences(name, unlogged.spans_of(name), rebuilt.spans_of(name), entries, rebuilt.end)
-  } by {
-    absences_ignore_order(
-      name,
-      unlogged.spans_of(name),
-      rebuilt.spans_of(name),
-      log,
-      entries,
-      rebuilt.end,
-    )
-  }
-
   prove every _, one in bikes { follows_log(one, log, public) }
   prove every _, one in bikes { follows_log(one, entries, public) } by {
     locks_ignore_order(one, log, entries, public)
+  }
+
+  prove every journey: Journey { rebuilt.times_used(journey) == unlogged.times_used(journey) } by {
+    same_journeys_are_shown(
+      journey,
+      unlogged.spans_of(journey.bike),
+      rebuilt.spans_of(journey.bike),
+    )
   }
 
   prove every clash in rebuilt.clashes {

@@ -2,7 +2,7 @@
 // calls none of the code that it judges, so one slip can't change both.
 import ./bike { Bike, Outcome, Spell }
 import ./entry { Entry }
-import ./fleet { Clash }
+import ./fleet { Clash, Fleet }
 import ./history { Span }
 import ./journey { Journey }
 
@@ -221,4 +221,124 @@ pub spec fn van_moves_at(place: Text, spans: [Span]) -> Int {
   spans.count(
     span => span.state == :moving(:van) and (span.from.station == place or span.to.station == place)
   )
+}
+
+pub spec fn has_sighting(name: Text, entries: [Entry]) -> Bool {
+  any entry in entries { entry.bike == name and entry.event == :seen }
+}
+
+// Whether the crew has seen a bike at a station by this moment, and since its last journey.
+pub spec fn was_seen(
+  name: Text,
+  moment: Int,
+  station: Text,
+  spans: [Span],
+  entries: [Entry],
+  season_end: Int,
+) -> Bool {
+  any wait in spans {
+    not is_journey(wait) and moment < wait.end and any entry in entries {
+      entry.bike == name
+        and entry.event == :seen
+        and entry.station == station
+        and wait.start <= min(entry.at, season_end) <= moment
+    }
+  }
+}
+
+// A bike stands only where its records have it, or where the crew saw it.
+pub spec fn stands_with_cause(
+  name: Text,
+  before: [Span],
+  after: [Span],
+  entries: [Entry],
+  season_end: Int,
+) -> Bool {
+  every moment: Int {
+    every station: Text {
+      if is_parked_at(moment, station, after) {
+        is_parked_at(moment, station, before)
+          or was_seen(name, moment, station, before, entries, season_end)
+      }
+    }
+  }
+}
+
+// Each sighting in a wait begins a stay or a gap at its station. With neither a sighting nor an
+// absence, the wait is left as it was.
+pub spec fn heeds_wait(
+  name: Text,
+  before: [Span],
+  i: Int,
+  after: [Span],
+  entries: [Entry],
+  season_end: Int,
+) -> Bool {
+  (after.has(before[i]) or any entry in entries {
+    entry.bike == name and entry.event is :absent | :seen and falls_in(entry, before, i, season_end)
+  })
+    and every entry in entries {
+      if entry.bike == name and entry.event == :seen and falls_in(entry, before, i, season_end) {
+        begins_at(entry, after, season_end)
+      }
+    }
+}
+
+pub spec fn falls_in(entry: Entry, spans: [Span], i: Int, season_end: Int) -> Bool {
+  at = min(entry.at, season_end)
+  not is_journey(spans[i]) and spans[i].start <= at and (at < spans[i].end or i == spans.size - 1)
+}
+
+pub spec fn begins_at(sighting: Entry, spans: [Span], season_end: Int) -> Bool {
+  sighting.station is none or any span in spans {
+    not is_journey(span)
+      and span.start == min(sighting.at, season_end)
+      and sighting.station == span.from.station
+  }
+}
+
+// All that the log may do to a history. With no sighting of the bike, it only makes those gaps.
+pub spec fn heeds_entries(
+  name: Text,
+  before: [Span],
+  after: [Span],
+  entries: [Entry],
+  season_end: Int,
+) -> Bool {
+  after.filter(is_journey) == before.filter(is_journey)
+    and stands_with_cause(name, before, after, entries, season_end)
+    and (every i in 0..before.size { heeds_wait(name, before, i, after, entries, season_end) })
+    and (has_sighting(name, entries) or heeds_absences(name, before, after, entries, season_end))
+}
+
+// An entry needs a bike with a history. A sighting also has to fit the records, and not be matched
+// by another that fits them, at the same time and a different station.
+pub spec fn can_be_used(entry: Entry, entries: [Entry], fleet: Fleet, public: Set<Text>) -> Bool {
+  if entry.event != :seen { return fleet.histories.has(entry.bike) }
+  fits_the_records(entry, fleet, public) and not any other in entries {
+    other.event == :seen
+      and other.bike == entry.bike
+      and other.at == entry.at
+      and other.station != entry.station
+      and fits_the_records(other, fleet, public)
+  }
+}
+
+// It's at a station, isn't before the bike's first record, and isn't during a journey to elsewhere.
+pub spec fn fits_the_records(sighting: Entry, fleet: Fleet, public: Set<Text>) -> Bool {
+  opaque
+  history = fleet.histories.get(sighting.bike) else return false
+  station = sighting.station else return false
+  at = min(sighting.at, fleet.end)
+  is_station(station, fleet, public) and any i, span in history.spans {
+    span.start <= at
+      and (at < span.end or i == history.spans.size - 1)
+      and (not is_journey(span) or span.to.station == station)
+  }
+}
+
+pub spec fn is_station(place: Text, fleet: Fleet, public: Set<Text>) -> Bool {
+  public.has(place) and any _, history in fleet.histories {
+    any span in history.spans { span.from.station == place }
+  }
 }

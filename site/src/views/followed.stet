@@ -113,8 +113,7 @@ fn whereabouts(at: Int) -> Text {
   match span.state {
     :parked if span.end >= study.current.end and not was_seen_until_the_end(span) =>
       "at {span.from.station}, though no later record confirms it{locked}"
-    :parked =>
-      "standing at {span.from.station}, for {words.duration(@history.time_standing(at))} in all{locked}"
+    :parked => "standing at {span.from.station}, for {words.duration(@history.time_standing(at))} in all{locked}"
     :moving(:rider) if is_quick_return(span) => "being brought straight back to {span.to.station}"
     :moving(:rider) => "on a ride from {span.from.station} to {span.to.station}"
     :moving(:van) => "in a van from {span.from.station} to {span.to.station}"

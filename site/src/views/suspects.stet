@@ -36,10 +36,7 @@ pub view Suspects() {
     </ol>
     if not study.suspects.is_empty() {
       <footer>
-        <button
-          class="ghost small"
-          on.click={download_for_crew()}
-        >
+        <button class="ghost small" on.click={download_for_crew()}>
           <Icon name={icons.download}/>"Download for the crew"
         </button>
       </footer>

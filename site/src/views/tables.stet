@@ -179,7 +179,9 @@ view Entries() {
     default_sort: "at",
   )
 
-  <p class="muted">"The locks, checks and sightings in the crew's logs, at the times that the crew gave."</p>
+  <p class="muted">
+    "The locks, checks and sightings in the crew's logs, at the times that the crew gave."
+  </p>
   <DataTable
     table={@table}
     label="Entries"

@@ -57,7 +57,8 @@ proof fn own_entries_decide(
   spans: [Span],
   public: Set<Text>,
 ) {
-  require is_in_order(log) and own == log.filter(one => one.bike == name and not one.event.is_about_place())
+  require is_in_order(log)
+    and own == log.filter(one => one.bike == name and not one.event.is_about_place())
   claim is_own_log(own)
   claim every moment: Int {
     is_held(moment, own, spans, public) == is_locked_at(moment, name, log, spans, public)

@@ -67,19 +67,19 @@ spec fn spans_in(bikes: Map<Text, Bike>, name: Text) -> [Span] {
   if bikes.get(name) is some(one) { one.history.spans } else { [] }
 }
 
-proof fn absences_ignore_order(
-  name: Text,
-  before: [Span],
-  after: [Span],
-  log: [Entry],
-  entries: [Entry],
-  end: Int,
-) {
-  require is_permutation(log, entries) and heeds_absences(name, before, after, log, end)
-  claim heeds_absences(name, before, after, entries, end)
+proof fn same_journeys_are_shown(journey: Journey, before: [Span], after: [Span]) {
+  require after.filter(is_journey) == before.filter(is_journey)
+  claim times_shown(journey, after) == times_shown(journey, before)
+
+  prove times_shown(journey, after) == times_shown(journey, after.filter(is_journey))
+  prove times_shown(journey, before) == times_shown(journey, before.filter(is_journey))
 }
 
 proof fn locks_ignore_order(one: Bike, log: [Entry], entries: [Entry], public: Set<Text>) {
-  require is_permutation(log, entries) and follows_log(one, log, public)
+  require follows_log(one, log, public) and every entry in log { entries.has(entry) }
+  require every entry in entries {
+    if entry.bike == one.name and entry.event != :seen { log.has(entry) }
+  }
+
   claim follows_log(one, entries, public)
 }
