@@ -89,13 +89,6 @@ fn visited(fleet: Fleet, public: Set<Text>) -> Set<Text> {
 
   var stations = Set<Text>()
   for _, history in fleet.histories {
-    invariant every place: Text {
-      stations.has(place)
-        == (public.has(place) and any name, done in fleet.histories {
-          not _rest.has(name) and any span in done.spans { span.from.station == place }
-        })
-    }
-
     spec earlier = stations
     for index, span in history.spans {
       invariant every place: Text {

@@ -144,7 +144,6 @@ fn divide(edit traced: History, wait: Span, is_last: Bool, entries: [Entry], inq
     invariant adds_stays_with_cause(before, traced.spans, wait, entries, inquiry)
     invariant wait.start <= piece.start and piece.end == wait.end and not is_journey(piece)
     invariant piece == wait or is_seen_by(piece.start, piece.from.station, entries, inquiry)
-    invariant every span in before { traced.spans.has(span) }
     invariant every one in entries[..index] {
       one.event == :absent
         or begins_at(one, traced.spans, inquiry.season_end)

@@ -70,9 +70,6 @@ spec fn spans_in(bikes: Map<Text, Bike>, name: Text) -> [Span] {
 proof fn same_journeys_are_shown(journey: Journey, before: [Span], after: [Span]) {
   require after.filter(is_journey) == before.filter(is_journey)
   claim times_shown(journey, after) == times_shown(journey, before)
-
-  prove times_shown(journey, after) == times_shown(journey, after.filter(is_journey))
-  prove times_shown(journey, before) == times_shown(journey, before.filter(is_journey))
 }
 
 proof fn locks_ignore_order(one: Bike, log: [Entry], entries: [Entry], public: Set<Text>) {
