@@ -144,7 +144,20 @@ test "most drawn seasons have a suspect, and between them have every outcome and
   }
 
   for doubt in Doubt.all {
+    expect with_logs.count(season => has_gap_that_a_sighting_ends(season, doubt)) >= 5
     among = if doubt == :absent { with_logs } else { seasons }
     expect among.count(season => season.gaps().any(gap => gap.span.state == :gap(doubt))) >= 5
   }
+}
+
+fn has_gap_that_a_sighting_ends(season: Season, doubt: Doubt) -> Bool {
+  season.bikes.any((_, bike) => {
+    spans = bike.history.spans
+    spans.any(
+      gap => gap.state == :gap(doubt)
+        and spans.any(
+          stay => stay.state == :parked and stay.start == gap.end and stay.start < stay.end
+        )
+    )
+  })
 }

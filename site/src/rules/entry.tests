@@ -192,6 +192,19 @@ test "no entry but absent or seen changes where a bike was, or any gap" (seed: I
   expect season.gaps() == unlogged.gaps()
 }
 
+test "nor does one in a log that has those too" (seed: Int, turns: Turns) {
+  drawn = draw_logged_season(seed, turns)
+  fewer = Drawn { ..drawn, entries: drawn.entries.filter(one => one.event is :absent | :seen) }
+  expect drawn.season().bikes.map((_, bike) => bike.history)
+    == fewer.season().bikes.map((_, bike) => bike.history)
+}
+
+test "a bike's entries change no other bike's history" (seed: Int, turns: Turns) {
+  drawn = draw_logged_season(seed, turns)
+  alone = Drawn { ..drawn, entries: drawn.entries.filter(one => one.bike == "A") }
+  expect drawn.season().bikes.get("A")?.history == alone.season().bikes.get("A")?.history
+}
+
 test "no entry changes the season's length, its silences, its stations or its depots" (
   seed: Int,
   turns: Turns,
