@@ -10,7 +10,7 @@ It's written in Stet, whose pages are experimental, and has been tried only in C
 
 ## Using it
 
-It opens on three simulated months in a made-up town, with its crew's log.
+It opens on three simulated months in a made-up town, with its crew's log, which has every event but `seen`.
 
 - **Choose a suspect** to see its station dock by dock. **Replay** shows one rider after another passing it over.
 - **Click the timeline** to see a rack at that moment. Drag to move, and pinch, double-click or Ctrl-scroll to zoom, down to five minutes. The keys are Left, Right, +, - and 0, and Enter chooses the moment in the middle. Stations go by name, with S2 before S10.
@@ -64,7 +64,7 @@ And these settle what the ticket for `seen` left open:
 - If the bike was standing at another station, that's an unexplained move. Its stay there is a gap, back to when it arrived or was last seen. That holds for an entry after the season's end too.
 - The stay that a `seen` begins is judged like any other. It's a gap if the bike next leaves from another station, or if a row that's incomplete or left out has it away during that stay. If it has no dock, it takes the one that the bike next leaves from, and is a gap if another bike's records have that dock in use during it. A further `seen` at that station confirms the stay so far, so what comes later can't make that a gap. If the dock is in doubt, that part has none.
 - A wait that the records make a gap stays one until the bike is first seen, even at the station where it was left.
-- A `seen` during a journey, or as it starts, changes nothing if the journey ends at that station. Otherwise it's left out, since the journey's end is the later word on where the bike is.
+- A `seen` during a journey, or as it starts, changes nothing if the journey ends at that station, where the bike has then just arrived. Otherwise it's left out, since the journey's end is the later word on where the bike is.
 - If a bike is seen at two stations at one time, both entries are left out. So is one at a place that only a left-out trip names, which would otherwise become a station.
 - A locked bike that's at a depot and is then seen at a station has left the depot. It's that gap that ends the lock, as above.
 - A `seen` never changes where another bike was.
@@ -97,14 +97,15 @@ The proofs run from the rows that were read to the lists of suspects, gaps, sile
 |-|-|-|
 | A bike is never in two places | No two parts of a bike's history overlap. Each record is in its own bike's history or is reported as left out, and a history has no other journey. A record is left out only if it has a twin, or starts during another of that bike's | That one of the twins, or the earlier of two that overlap, is kept. That the order of the rows changes no history. That the racks are drawn from those histories |
 | Unexplained moves are gaps | A history never jumps and a parked bike never moves, so each change of place is a record or a gap. The wait before a journey is added as a gap just when the two places don't match. A bike is never standing during one of its records, even one that was left out, apart from that record's last minute. Nor is it standing at the time of one of its incomplete rows, or at the end of a journey that has one in the middle. The list of gaps has every gap, and nothing else | The gaps for a shared dock and for last records that disagree. That no stay is later turned into a gap without cause. Drawing them |
-| It's passed over only when someone takes another from the same station while it's available | A spell's passes are exactly the other bikes' rides that left the same station strictly inside the parts of that bike's stays in which it's free. For a bike with no entries, those are its whole stays. Vans, ties and gaps don't count, and no pass is lost between spells | That a stay is cut into parts only where it's locked, freed or checked. The marks for passes on the timeline, and the rack's account of each rider |
+| It's passed over only when someone takes another from the same station while it's available | A spell's passes are exactly the other bikes' rides that left the same station strictly inside the parts of that bike's stays in which it's free. For a bike with no entries, those are its whole stays. Vans, ties and gaps don't count, and no pass is lost between spells | That a stay is cut into parts only where it's locked, freed, checked or seen. The marks for passes on the timeline, and the rack's account of each rider |
 | Quiet hours alone never make it suspect | Riders passed over each listed suspect, or brought it straight back, at least three times in that spell of its own history. A stay with no pickups, a lock, a gap and a van move each add nothing to its evidence | That a quiet month in the middle of a season changes nobody's points |
 | A locked bike is never passed over, a choice or stock | At each moment of a stay, a bike is free just when no lock holds by the rules above, and it's passed over only while it's free | That it's no choice, no stock, and changes no appeal |
-| No entry but `absent` changes where a bike was, or any gap | Each history is the one that there would be with no log, except that just the stays in which the bike was absent are gaps. The season's start and end are the same too, and the silences and depots are as they're defined without it | That the order of a log's rows changes nothing. That a log doesn't move the times in other files |
+| No entry but `absent` or `seen` changes where a bike was, or any gap | A bike that's never `seen` has the history that there would be with no log, except that just the stays in which it was absent are gaps. Any other has the same journeys, and still has each wait in which it's neither absent nor seen. The season's start and end are the same too, and the silences and depots are as they're defined without the log | That no other entry changes a wait in which it's seen. That the order of a log's rows changes nothing. That a log makes no station, and doesn't move the times in other files |
+| A bike stands where it's seen | A `seen` that's used, and isn't during a journey, begins a stay or a gap at its time and station. A bike stands only where its records have it, or where it has been seen since its last journey. What's proved above about records and incomplete rows holds with sightings too | Which of the two it begins, and the reason for each gap. That stay's dock, and that no other bike has it |
 
 These are proved too:
 
-- Every whole row that was read, and every incomplete trip or van move that has a bike and a time, reaches the analysis on the first clock in the files. A whole trip or van move counts as what its file is said to hold. Each entry is then in the season's list of entries, or is left out if its bike has no history.
+- Every whole row that was read, and every incomplete trip or van move that has a bike and a time, reaches the analysis on the first clock in the files. A whole trip or van move counts as what its file is said to hold. Each entry is then in the season's list of entries, or is left out, just as the rules above say. The reason that's given is only tested.
 - A spell's quick returns are exactly its rides that were back at the same station within three minutes. A spell runs from one proper ride, check or depot to the next, and the station given for it is where its last stay or gap began. That the checks are just the log's, at the right times, is only tested, as are whether a suspect ends the season locked, and the hours of one that's mended or found sound.
 - The suspects are exactly the spells with enough points. Those still out come first, and then those with the most points.
 - The silences are exactly the stretches of more than 24 hours from one trip's start or end to the next. No moment of one is among a station's times that only looked stocked. Any other moment within the trips is among them just when the station's counts have bikes that are all suspects. Making those counts, and finding when the trips begin and end, are only tested.
@@ -113,13 +114,13 @@ These are proved too:
 
 One thing that those proofs rest on is checked on every call, and isn't proved: only a wait is ever turned into a gap, and never a journey.
 
-These are only tested: how many points a pass is worth (it's proved only that a spell's passes average from 0 to 5, and tested that sound bikes run up points no more often than chance allows, even with unlogged vans and rounded times), the docks' appeal (including that a ride on a bike that wasn't known to be there changes it no more than a van move would), a suspect's dock and the time that its spell ends, when the season ends, the rest of the hours that only looked stocked (against a minute-by-minute model), reading and writing files, the warning of mixed clocks (that the files are read just as if they gave the offsets that it names), and all that the page shows. The histories, spells, points and suspects are compared with a plain version on random seasons that have suspects, depots, incomplete rows and logs. That version takes the docks' appeal from the real one.
+These are only tested: how many points a pass is worth (it's proved only that a spell's passes average from 0 to 5, and tested that sound bikes run up points no more often than chance allows, even with unlogged vans and rounded times), the docks' appeal (including that a ride on a bike that wasn't known to be there changes it no more than a van move would), a suspect's dock and the time that its spell ends, when the season ends, the rest of the hours that only looked stocked (against a minute-by-minute model), reading and writing files, the warning of mixed clocks (that the files are read just as if they gave the offsets that it names), and all that the page shows. The histories, spells, points and suspects are compared with a plain version on random seasons that have suspects, depots, incomplete rows and logs with sightings. That version takes the docks' appeal from the real one.
 
 The method has been checked against simulated seasons whose breakdowns are known, and not against a real fleet. The simulated riders choose much as the method supposes. It can miss a broken bike that stands in an unpopular dock, is in a gap, or stands among bikes that nearly all came with no record. It can accuse a sound one that was locked out or removed with no record, or is of a kind that riders like less. A season of 300,000 trips took about six seconds to load, and one of 1.9 million about forty, during which the page doesn't respond.
 
 ## The code
 
-In site/src, rules/ has the analysis and most of the claims, with the claims' words defined in terms.stet and the plain version in model.tests. A bike's *history* says where it was, and its *course* is that history cut at the crew's locks and checks. chart/ turns it into shapes, files/ reads and writes CSV, and sample/ simulates the town. study.stet and focus.stet hold the state, and views/ draws it.
+In site/src, rules/ has the analysis and most of the claims, with the claims' words defined in terms.stet and the plain version in model.tests. A bike's *history* says where it was, going by its records (fleet.stet) and then by the crew (whereabouts.stet), and its *course* is that history cut at the crew's locks and checks. chart/ turns it into shapes, files/ reads and writes CSV, and sample/ simulates the town. study.stet and focus.stet hold the state, and views/ draws it.
 
 The page uses Stet's look, data_table, gestures, uploads, icons, dialog, tabs, tooltips and combobox. It leaves these parts:
 

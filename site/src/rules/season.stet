@@ -10,7 +10,7 @@ import ./silences { Silence, Silences }
 import ./station { Station, pickups_beside }
 import ./strays { Stray, sift }
 import ./terms {
-  can_be_used, follows_log, heeds_entries, is_journey, is_founded, is_real_clash, is_silence,
+  can_be_used, follows_log, heeds_entries, is_founded, is_journey, is_real_clash, is_silence,
   is_spell_of, is_standing_at, is_straight_back, passes_over, rides_at, stands_after, stands_during,
   times_passed_over, times_refused, times_shown,
 }
