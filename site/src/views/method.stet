@@ -52,9 +52,9 @@ view Steps() {
     "one of the choices and isn't stock."
   </p>
   <p>
-    <b>"A sighting resumes it. "</b>
+    <b>"A sighting ends a gap. "</b>
     "Nothing counts against a bike in a gap. Once the crew logs it as seen, it stands at that "
-    "station, with the points that it had."
+    "station, and keeps its points and any lock."
   </p>
   <p class="muted">
     "A suspect is worth a look, and isn't certain to be broken. A bike that was locked or "
