@@ -91,30 +91,35 @@ These rules settle what the brief leaves open:
 
 ## The rules, and what's proved
 
-The proofs run from the rows that were read to the lists of suspects, gaps, silences and depots. They stop short of reading a file's text, of weighing a pass, and of all that the page draws. They say nothing of a call that panics.
+The proofs run from the rows that were read to the lists of suspects, gaps, silences and depots. Reading and writing files, weighing a pass, and all that the page shows are only tested. So it's proved that a listed bike was really refused, but not that a bike that's often refused gets listed. REVIEWS.md has a case where it doesn't. The proofs say nothing of a call that panics.
+
+Here a *record* is a whole trip or van move, and a bike's *history* says where it was. A *wait* is the time after one of its journeys, until the next, and is a *stay* at one place or a *gap*. A *spell* runs from one proper ride, check by the crew or depot to the next, and has its own points.
 
 | Rule | Proved | Only tested |
 |-|-|-|
-| A bike is never in two places | No two parts of a bike's history overlap. Each record is in its own bike's history or is reported as left out, and a history has no other journey. A record is left out only if it has a twin, or starts during another of that bike's | That one of the twins, or the earlier of two that overlap, is kept. That the order of the rows changes no history. That the racks are drawn from those histories |
-| Unexplained moves are gaps | A history never jumps and a parked bike never moves, so each change of place is a record or a gap. The wait before a journey is added as a gap just when the two places don't match. A bike is never standing during one of its records, even one that was left out, apart from that record's last minute. Nor is it standing at the time of one of its incomplete rows, or at the end of a journey that has one in the middle. The list of gaps has every gap, and nothing else | The gaps for a shared dock and for last records that disagree. That no stay is later turned into a gap without cause. Drawing them |
-| It's passed over only when someone takes another from the same station while it's available | A spell's passes are exactly the other bikes' rides that left the same station strictly inside the parts of that bike's stays in which it's free. For a bike with no entries, those are its whole stays. Vans, ties and gaps don't count, and no pass is lost between spells | That a stay is cut into parts only where it's locked, freed, checked or seen. The marks for passes on the timeline, and the rack's account of each rider |
-| Quiet hours alone never make it suspect | Riders passed over each listed suspect, or brought it straight back, at least three times in that spell of its own history. A stay with no pickups, a lock, a gap and a van move each add nothing to its evidence | That a quiet month in the middle of a season changes nobody's points |
-| A locked bike is never passed over, a choice or stock | At each moment of a stay, a bike is free just when no lock holds by the rules above, and it's passed over only while it's free | That it's no choice, no stock, and changes no appeal |
-| No entry but `absent` or `seen` changes where a bike was, or any gap | A bike that's never `seen` has the history that there would be with no log, except that just the stays in which it was absent are gaps. Any other has the same journeys, and still has each wait in which it's neither absent nor seen. The season's start and end are the same too, and the silences and depots are as they're defined without the log | That no other entry changes a wait in which it's seen. That the order of a log's rows changes nothing. That a log makes no station, and doesn't move the times in other files |
-| A bike stands where it's seen | A `seen` that's used, and isn't during a journey, begins a stay or a gap at its time and station. A bike stands only where its records have it, or where it has been seen since its last journey. What's proved above about records and incomplete rows holds with sightings too | Which of the two it begins, and the reason for each gap. That stay's dock, and that no other bike has it |
+| A bike is never in two places | No two parts of a history overlap (but see below the table). Each record is in its own bike's history or is reported as left out, and a history has no other journey. A record is left out only if it repeats another, or starts during another of that bike's | That one of two repeats, or the earlier of two that overlap, is kept. That the order of the rows changes no history |
+| Unexplained moves are gaps | Each change of place is a record or a gap (but see below the table). The wait before a journey starts out as a gap just when its two places don't match. A bike is never standing during one of its records, even one that was left out, apart from that record's last minute. Nor is it standing at the time of one of its incomplete rows, or at the end of a journey that has one in the middle. The list of gaps has every gap, and nothing else | The gaps for a shared dock and for last records that disagree. That no stay is later turned into a gap without cause |
+| It's passed over only when someone takes another from the same station while it's available | Each pass is a ride on another bike that left the station while this one stood there unlocked. Vans and gaps don't count, nor does a ride in the instant that it arrives or leaves. For a bike with no entries, every other such ride is counted, in just one spell | That the same goes for a bike with entries, apart from rides in the instant that it's locked, freed, checked or seen |
+| Quiet hours alone never make it suspect | Riders passed over each listed suspect, or brought it straight back, at least three times in that spell. A stay in which no rider comes, a lock, a gap and a van move each add no points | That a quiet month in the middle of a season changes nobody's points |
+| A locked bike is never passed over, a choice or stock | A standing bike is free just when no lock holds by the rules above, and it's passed over only while it's free | That it's no choice and no stock, and says nothing of which docks riders like |
+| No entry but `absent` or `seen` changes where a bike was, or any gap | A bike that's never `seen` has the history that it would have with no log, except that the stays in which it was `absent` are gaps. A bike that's `seen` keeps its journeys, and each wait in which it's neither `absent` nor `seen`. The log doesn't change the season's start, end or silences | That locks and checks don't change a wait in which it's `absent` or `seen`, if it's ever `seen`. That the order of a log's rows changes nothing. That a log makes no station or depot, and doesn't move the times in other files |
+| A bike stands where it's seen | A bike stands only where its records have it, or at a station where it has been seen since its last journey. A `seen` that's used, and isn't during a journey, begins a stay or a gap at its time and station, though that could be of any length, or none | That the bike really goes on standing there, and for how long. That `absent` still makes a gap for a bike that's ever `seen`. The reason for each gap. The stay's dock, and that no other bike has it |
+
+Two things that those proofs rest on are checked on every call, and aren't proved. If either check failed, the season wouldn't load.
+
+- Where the crew's entries cut up a bike's wait, each piece starts when and where the last one ended. So for a bike that's `absent` or `seen`, it's this check that rules out an overlap or a jump.
+- Only a wait is ever turned into a gap, and never a journey.
 
 These are proved too:
 
-- Every whole row that was read, and every incomplete trip or van move that has a bike and a time, reaches the analysis on the first clock in the files. A whole trip or van move counts as what its file is said to hold. Each entry is then in the season's list of entries, or is left out, just as the rules above say. The reason that's given is only tested.
-- A spell's quick returns are exactly its rides that were back at the same station within three minutes. A spell runs from one proper ride, check or depot to the next, and the station given for it is where its last stay or gap began. That the checks are just the log's, at the right times, is only tested, as are whether a suspect ends the season locked, and the hours of one that's mended or found sound.
-- The suspects are exactly the spells with enough points. Those still out come first, and then those with the most points.
-- The silences are exactly the stretches of more than 24 hours from one trip's start or end to the next. No moment of one is among a station's times that only looked stocked. Any other moment within the trips is among them just when the station's counts have bikes that are all suspects. Making those counts, and finding when the trips begin and end, are only tested.
-- The rows for the table of depots are exactly the places that the analysis treats as depots, each once, with the number of van moves in the histories that start or end there. Their order is only tested.
-- The timeline's frame stays within the bounds that it holds, and is at least five minutes long.
+- **Rows.** Once a file is read, none of its records, incomplete rows or entries is lost on the way to the analysis, and the files' clocks are brought into line with the first. A record counts as a trip or a van move, as its file is said to hold. Each entry is used or is left out, just as the rules above say, though the reason that's given is only tested.
+- **Spells.** A spell's quick returns are exactly its rides that were back at the same station within three minutes. The station given for it is where its last stay or gap began. It's only tested that the checks which end spells are the log's, at the right times, and that a suspect with entries is rightly called "Still out", "Locked" or "Missing".
+- **Suspects.** They're exactly the spells with enough points. Those still out come first, and then those with the most points. A spell's passes are worth from 0 to 5 points each, on average.
+- **Silences and hours.** The silences are exactly the stretches of more than 24 hours from one trip's start or end to the next, and no moment of one only looked stocked. At any other moment from the first trip to the last, a station only looked stocked just when its counts show bikes, all of them suspects. Making those counts, and finding the first and last trips, are only tested.
+- **Depots.** No place that a trip uses is a depot. The table lists each depot once, with the number of van moves that were kept and start or end there. That the depots are just the other places that those moves name is only tested, as is the table's order.
+- **The timeline** never shows less than five minutes.
 
-One thing that those proofs rest on is checked on every call, and isn't proved: only a wait is ever turned into a gap, and never a journey.
-
-These are only tested: how many points a pass is worth (it's proved only that a spell's passes average from 0 to 5, and tested that sound bikes run up points no more often than chance allows, even with unlogged vans and rounded times), the docks' appeal (including that a ride on a bike that wasn't known to be there changes it no more than a van move would), a suspect's dock and the time that its spell ends, when the season ends, the rest of the hours that only looked stocked (against a minute-by-minute model), reading and writing files, the warning of mixed clocks (that the files are read just as if they gave the offsets that it names), and all that the page shows. The histories, spells, points and suspects are compared with a plain version on random seasons that have suspects, depots, incomplete rows and logs with sightings. That version takes the docks' appeal from the real one.
+These are only tested too: which docks riders like, a suspect's dock, the time that its spell ends, when the season ends, and the warning of mixed clocks. Tests check that sound bikes run up points no more often than chance allows, even with unlogged vans and rounded times. They compare the hours with a minute-by-minute model. They also compare the histories, spells, points and suspects with a plain version, on random seasons that have depots, incomplete rows and logs with sightings. That version takes the docks' popularity from the real one, so it can't catch a mistake there.
 
 The method has been checked against simulated seasons whose breakdowns are known, and not against a real fleet. The simulated riders choose much as the method supposes. It can miss a broken bike that stands in an unpopular dock, is in a gap, or stands among bikes that nearly all came with no record. It can accuse a sound one that was locked out or removed with no record, or is of a kind that riders like less. A season of 300,000 trips took about six seconds to load, and one of 1.9 million about forty, during which the page doesn't respond.
 
