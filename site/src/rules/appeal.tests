@@ -1,9 +1,11 @@
+// The numbered cases are those of the ticket for five ways that the list of suspects went wrong.
 import random
 import ./drawn { Turns, draw_season }
 import ./entry { Entry, Event }
 import ./fixtures { logged, ride, shuttle, van }
 import ./journey { Carrier, Journey, minute }
-import ./season { analyze }
+import ./readings { tally, verdict }
+import ./season { Season, analyze }
 
 fn pier(journeys: [Journey], entries: [Entry] = []) -> Station {
   analyze(journeys, [], entries).stations.get("Pier") else panic("the journeys use Pier")
@@ -123,4 +125,33 @@ test "a ride on a bike that wasn't known to be there changes no appeal, any more
   for dock in pier(with_strangers(journeys, strangers, :rider)).docks {
     expect dock.appeal == (carted.docks.first_where(one => one.name == dock.name)?.appeal else 1.0)
   }
+}
+
+// A stands in dock 2 while B makes its rides from dock 1. Each return is a minute and a dock.
+fn brought_back(rides: Size, returns: [(Int, Int)]) -> Season {
+  var journeys = shuttle("B", "Pier/1", 10, rides) + [ride("A", "Mill/1", 0, "Pier/2", 5)]
+  var here = 2
+  for (at, dock) in returns {
+    journeys.push(ride("A", "Pier/{here}", at, "Pier/{dock}", at + 1))
+    here = dock
+  }
+
+  analyze(journeys)
+}
+
+test "case 1: a bike that's put straight back in its dock gains 5 points, and is still a suspect" {
+  expect tally(brought_back(100, []), "A") == (100, 28)
+  season = brought_back(100, [(1002, 2)])
+  expect tally(season, "A") == (100, 33) and verdict(season) == ("A Still out", 1005)
+}
+
+test "case 2: it gains 5 each time" {
+  expect tally(brought_back(500, []), "A") == (500, 134)
+  expect tally(brought_back(500, [(2502, 2), (5002, 2), (7502, 2)]), "A") == (500, 149)
+}
+
+test "a return to a new dock is a move, but going to and fro takes no more points away" {
+  expect tally(brought_back(500, [(5002, 3)]), "A") == (500, 131)
+  to_and_fro = List.filled_by(each(3, 5), i => (1602 + 1600 * i, 3 - i % 2))
+  expect tally(brought_back(500, to_and_fro), "A").1 > 131
 }
