@@ -1,6 +1,6 @@
 // The numbered cases are those of the ticket for five ways that the list of suspects went wrong.
 import random
-import ./drawn { Turns, draw_season }
+import ./drawn { Drawn, Turns, draw_season }
 import ./entry { Entry, Event }
 import ./fixtures { logged, ride, shuttle, van }
 import ./journey { Carrier, Journey, minute }
@@ -154,4 +154,55 @@ test "a return to a new dock is a move, but going to and fro takes no more point
   expect tally(brought_back(500, [(5002, 3)]), "A") == (500, 131)
   to_and_fro = List.filled_by(each(3, 5), i => (1602 + 1600 * i, 3 - i % 2))
   expect tally(brought_back(500, to_and_fro), "A").1 > 131
+}
+
+// Rides that put a bike back in its dock at once, some seconds into a minute in which it stands
+// free at Pier. Other riders come only on the minute.
+fn put_backs(season: Season, name: Str, seed: Int, second: Int) -> List<Journey> {
+  var rng = random.new(seed), rides = List<Journey>()
+  for stay in season.bikes.get(name)?.course.spans else panic("no such bike") {
+    if stay.state != :parked or stay.from.station != "Pier" { continue }
+    for at in stay.start + minute + second..stay.end by minute {
+      if not rng.chance(0.2) { continue }
+      here = stay.place()
+      rides.push(Journey { bike: name, carrier: :rider, from: here, to: here, start: at, end: at })
+    }
+  }
+
+  rides
+}
+
+fn total_points(season: Season, name: Str) -> Int {
+  season.bikes.get(name)?.spells.sum(spell => spell.evidence.points()) else panic("no such bike")
+}
+
+test "however often a bike is put straight back, every dock is as popular as if it had stood untouched" (
+  seed: Int,
+  turns: Turns,
+) {
+  (name, second) = (each("A", "B"), each(0, 30))
+  drawn = draw_season(seed, turns)
+  untouched = drawn.season()
+  returns = put_backs(untouched, name, seed, second)
+  season = Drawn { ..drawn, journeys: drawn.journeys + returns }.season()
+  for place, station in season.stations {
+    before = untouched.stations.get(place) else panic("a return makes no station")
+    for i, dock in station.docks { expect dock.appeal.is_near(before.docks[i].appeal, 1e-9) }
+  }
+
+  // On the minute, a return may tie with another ride, which is then no pass.
+  if second > 0 {
+    expect total_points(season, name) == total_points(untouched, name) + 5 * returns.size
+  }
+}
+
+test "going to and fro between two docks counts against them just as one move does" {
+  // However often it goes, half of the riders find it in each dock.
+  stays = each(4, 6, 10, 24, 120)
+  returns = List.filled_by(stays - 1, i => (9600 / stays * (i + 1) + 2, 3 - i % 2))
+  moved = brought_back(480, [(4802, 3)]).stations.get("Pier") else panic("B rides from Pier")
+  hopped = brought_back(480, returns).stations.get("Pier") else panic("B rides from Pier")
+  for dock in moved.docks {
+    expect appeal_of(hopped, dock.name else "").is_near(dock.appeal, 1e-9)
+  }
 }
