@@ -73,6 +73,8 @@ And these settle what the ticket for `seen` left open:
 
 Each pass counts for how surprising it was: `-log2(1 - p)` points, up to 5, where `p` is the chance that a sound bike in that dock would have been taken. That falls with the number of choices, and in docks that riders avoid, which are learned from the trips. The choices are the bikes that stood there just before, including any that leave in the same instant. If the bike that was taken isn't one of them, as after a gap or at its first record, nobody knows how many there were, and the pass is worth no points. Nor does such a ride say anything about which docks riders like. It still shows that a dock was used, and where its bike stands next, just as a van move would. A ride that's back at the same station within three minutes adds 5 points. Points start over at a proper ride, a check by the crew, or a van move to or from a depot, which is any place that no trip uses. A bike is suspect at 20 points, or at 15 or 40 if you choose.
 
+A broken bike mustn't make its own dock look unpopular, so one stay counts against a dock for at most three missed chances. However often a bike is put straight back in its dock, it counts just as if it had stood there untouched: the return adds its 5 points, and says nothing of which docks riders like. The same goes for a return to any dock that it has stood in with only quick returns since. A return to a new dock is a move, which begins a new stay there, so it can lower what the bike's passes are worth.
+
 Depots are guessed, and names are matched exactly, so bikes 007 and 7 are two bikes. One test ride makes a workshop a station, and a van move to "mill" in place of "Mill" shows a suspect as collected. To help you spot that, the main figures count the depots, and a table gives each one's van moves, most first and then by name, whatever its case. A move counts once for each depot that it touches. One that's left out doesn't count, so a place that only such a move names isn't a depot.
 
 A station *only looked stocked* while it had bikes that weren't locked and all were suspects, going by those that are known to have stood there, and only from the first trip to the last. That's in hindsight: a suspect counts from when it arrived. If it was ridden again, it counts only until its last refusal. A bike that's in a gap isn't stock, even if it may have been there, so without van moves the hours can be too high.

@@ -3,7 +3,7 @@
 // The model is that a rider picks among the bikes there in proportion to their docks' appeal. Each
 // round raises the appeal of a dock that was chosen more often than expected, and lowers the rest.
 import ./pickups { Run }
-import ./station { Station }
+import ./station { Station, Stay }
 
 const rounds = 8
 
@@ -11,20 +11,19 @@ const rounds = 8
 const prior_pickups = 6.0
 
 // No stay counts for more missed chances than this. Otherwise a broken bike that stood for weeks
-// would make its dock look unpopular, and so excuse itself.
+// would make its dock look unpopular, and so excuse itself. Neither the crew's entries nor being
+// put back in the dock gives it a new limit.
 const most_blame_for_one_stay = 3.0
 
 pub fn learn(edit station: Station) {
   stood_in =
     Set.of(station.stays.filter_map(stay => if stay.is_locked { none } else { some(stay.dock) }))
-  station.offers = offers(station)
-  for _ in 0..rounds {
-    improve(edit station, stood_in)
-    station.offers = offers(station)
-  }
+  for _ in 0..rounds { improve(edit station, stood_in) }
+  station.offers = offers(station, _ => true)
 }
 
-fn offers(station: Station) -> List<F64?> {
+// For each pickup that ends such a stay, the total appeal of the bikes there were to choose from.
+fn offers(station: Station, is_wanted: fn(Stay) -> Bool) -> List<F64?> {
   var totals = List.filled(station.pickups.all.size, 0.0)
   for stay in station.stays {
     appeal = station.docks[stay.dock].appeal
@@ -33,26 +32,32 @@ fn offers(station: Station) -> List<F64?> {
 
   List.filled_by(totals.size, position => {
     own_stay = station.stays[try station.pickups.all[position].stay]
-    if own_stay.choosers.has(position) { some(totals[position]) } else { none }
+    if own_stay.choosers.has(position) and is_wanted(own_stay) {
+      some(totals[position])
+    } else {
+      none
+    }
   })
 }
 
 fn improve(edit station: Station, stood_in: Set<Size>) {
+  // A bike that's put back is taken to have stood there untouched.
+  offered = offers(station, stay => not stay.is_put_back)
   var taken = List.filled(station.docks.size, 0.0)
   var expected = List.filled(station.docks.size, 0.0)
   for position, pickup in station.pickups.all {
-    if station.offers[position] is not none { taken[pickup.dock] += 1.0 }
+    if offered[position] is not none { taken[pickup.dock] += 1.0 }
   }
 
-  // The pieces of one stay come together, and share its limit.
-  var blame_left = 0.0
+  var blame_left = List.filled(station.stays.size, most_blame_for_one_stay)
   for stay in station.stays {
-    if stay.start == stay.since { blame_left = most_blame_for_one_stay }
-    missed = min(station.expected_takers(stay.dock, stay.passes), blame_left)
-    blame_left -= missed
-    as_it_left = Run { first: stay.passes.past, past: stay.choosers.past }
+    appeal = station.docks[stay.dock].appeal
+    passed = if stay.is_put_back { stay.choosers } else { stay.passes }
+    missed = min(expected_takers(appeal, passed, offered), blame_left[stay.original])
+    blame_left[stay.original] -= missed
+    as_it_left = Run { first: passed.past, past: stay.choosers.past }
     expected[stay.dock] += missed
-    expected[stay.dock] += station.expected_takers(stay.dock, as_it_left)
+    expected[stay.dock] += expected_takers(appeal, as_it_left, offered)
   }
 
   // A dock where no bike is known to have stood free is left out, or it would shift the average.
@@ -65,4 +70,14 @@ fn improve(edit station: Station, stood_in: Set<Size>) {
 
   average = total / F64(stood_in.size)
   for i in stood_in { station.docks[i].appeal /= average }
+}
+
+// How many of these riders would be expected to take a sound bike from a dock with this appeal.
+fn expected_takers(appeal: F64, riders: Run, offered: [F64?]) -> F64 {
+  var total = 0.0
+  for pickup in riders.first..riders.past {
+    if offered[pickup] is some(offer) { total += appeal / offer }
+  }
+
+  total
 }

@@ -14,6 +14,10 @@ pub data Stay {
   start: Int,
   end: Int,
   is_locked: Bool,
+  // The position of the bike's first stay in this dock, with only quick returns since.
+  original: Size,
+  // Whether it ends with a quick return that takes up such an earlier stay, or this one, again.
+  is_put_back: Bool = false,
   passes: Run = Run {},
   choosers: Run = Run {},
 }
@@ -40,16 +44,6 @@ pub fn Station.dock_position(self, name: Text?) -> Size {
 // The chance that the rider of a pickup would take a sound bike from this dock.
 pub fn Station.chance(self, dock: Int, pickup: Int) -> F64? {
   @docks[dock].appeal / (try @offers[pickup])
-}
-
-// How many of these riders would be expected to take a sound bike from this dock.
-pub fn Station.expected_takers(self, dock: Int, riders: Run) -> F64 {
-  var total = 0.0
-  for pickup in riders.first..riders.past {
-    if @chance(dock, pickup) is some(chance) { total += chance }
-  }
-
-  total
 }
 
 pub fn stations_of(bikes: Map<Text, Bike>) -> Map<Text, Station> {
@@ -88,6 +82,9 @@ fn add_course(edit drafts: Map<Text, StationDraft>, bike: Str, course: History) 
       == drafted_beside(stay, old drafts) + course.spans.count(ride => passes_over(ride, stay))
   }
 
+  // For each dock, the bike's first stay there since it last went away for more than a quick
+  // return.
+  var originals = Map<Size, Size>()
   for span_index, span in course.spans {
     invariant every one: Span {
       drafted_beside(one, drafts)
@@ -95,6 +92,7 @@ fn add_course(edit drafts: Map<Text, StationDraft>, bike: Str, course: History) 
           + course.spans[..span_index].count(ride => passes_over(ride, one))
     }
 
+    if span.state is :moving(_) | :gap(_) and not is_quick_return(span) { originals.clear() }
     edit draft = drafts.get_or_insert(span.from.station, StationDraft {})
     was_standing = span_index > 0 and course.spans[span_index - 1].state is not :moving(_) | :gap(_)
     if span.state is :parked | :locked {
@@ -102,7 +100,7 @@ fn add_course(edit drafts: Map<Text, StationDraft>, bike: Str, course: History) 
       if was_standing and course.spans[span_index - 1].dock() == span.dock() {
         draft.carry_on(span)
       } else {
-        draft.begin_stay(bike, span)
+        draft.begin_stay(bike, span, edit originals)
       }
     } else if span.state == :moving(:rider) {
       stay: Size? = if was_standing { draft.stays.size - 1 } else { none }
@@ -118,10 +116,12 @@ fn add_course(edit drafts: Map<Text, StationDraft>, bike: Str, course: History) 
   }
 }
 
-fn StationDraft.begin_stay(edit self, bike: Str, span: Span) {
+fn StationDraft.begin_stay(edit self, bike: Str, span: Span, edit originals: Map<Size, Size>) {
   Span { state, start, end, .. } = span
   dock = @dock_named(span.dock())
-  @stays.push(Stay { bike, dock, since: start, start, end, is_locked: state == :locked })
+  if originals.has(dock) { @stays[@stays.size - 1].is_put_back = true }
+  original = originals.get_or_insert(dock, @stays.size)
+  @stays.push(Stay { bike, dock, since: start, start, end, is_locked: state == :locked, original })
 }
 
 // Adds the next piece of the last stay. A piece that takes no time is kept only if it's the whole
