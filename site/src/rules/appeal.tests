@@ -206,3 +206,29 @@ test "going to and fro between two docks counts against them just as one move do
     expect appeal_of(hopped, dock.name else "").is_near(dock.appeal, 1e-9)
   }
 }
+
+// B makes 500 rides from `home`, and a van leaves X, Y and Z in these places at minute 60.
+fn delivered(home: Str, places: [Str]) -> Season {
+  moves = List.filled_by(3, i => van(["X", "Y", "Z"][i], "Shop", 50, places[i], 60))
+  analyze(shuttle("B", home, 10, 500) + moves)
+}
+
+test "case 3: bikes with no recorded dock don't clear each other" {
+  season = delivered(each("Pier/1", "Pier"), ["Pier", "Pier", "Pier"])
+  expect tally(season, each("X", "Y", "Z")) == (497, 206)
+  expect verdict(season) == ("X Still out, Y Still out, Z Still out", 4970)
+}
+
+test "case 3: bikes with recorded docks are weighed by those docks" {
+  expect tally(delivered("Pier/1", ["Pier/2", "Pier/3", "Pier/4"]), each("X", "Y", "Z")) == (497, 56)
+}
+
+test "case 4: nor do bikes that are seen at a station at different times" {
+  season = analyze(
+    shuttle("B", "Pier/1", 10, 500) + ["X", "Y"].map(bike => ride(bike, "Mill", 0, "Lido", 5)),
+    [],
+    [logged("Y", :seen, 60, "Pier"), logged("Y", :locked, 5000), logged("X", :seen, 5000, "Pier")],
+  )
+  expect tally(season, "X") == (250, 250) and tally(season, "Y") == (247, 247)
+  expect verdict(season).0 == "X Still out, Y Locked"
+}

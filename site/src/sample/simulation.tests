@@ -1,4 +1,5 @@
 import ../rules/entry { Event }
+import ../rules/journey { Journey, Place }
 import ../rules/season { analyze }
 
 // The simulation knows which bikes broke, and the analysis sees only their trips.
@@ -29,6 +30,18 @@ test "the sample's log has every event but seen, is all used, and accuses no sou
   expect season.strays.is_empty()
   suspects = season.suspects(:balanced)
   expect suspects.any(spell => spell.outcome == :mended)
+  for spell in suspects {
+    expect town.breakdowns.any(broke => broke.bike == spell.bike and broke.at == spell.start)
+  }
+}
+
+test "with no to_dock, the sample's four suspects are still out, and no sound bike is accused" {
+  set_time_limit(120s)
+  town = run_season(usual_seed)
+  journeys = town.journeys.map(one => Journey { ..one, to: Place { station: one.to.station } })
+  suspects = analyze(journeys, [], town.entries).suspects(:balanced)
+  expect suspects.filter(spell => spell.outcome == :waiting).map(spell => spell.bike).sorted()
+    == ["103", "241", "247", "397"]
   for spell in suspects {
     expect town.breakdowns.any(broke => broke.bike == spell.bike and broke.at == spell.start)
   }
