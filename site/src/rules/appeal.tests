@@ -1,6 +1,6 @@
 // The numbered cases are those of the ticket for five ways that the list of suspects went wrong.
 import random
-import ./drawn { Drawn, Turns, draw_season }
+import ./drawn { Drawn, Turns, draw_logged_season, draw_season }
 import ./entry { Entry, Event }
 import ./fixtures { logged, ride, shuttle, van }
 import ./journey { Carrier, Journey, minute }
@@ -231,4 +231,39 @@ test "case 4: nor do bikes that are seen at a station at different times" {
   )
   expect tally(season, "X") == (250, 250) and tally(season, "Y") == (247, 247)
   expect verdict(season).0 == "X Still out, Y Locked"
+}
+
+test "a bike with no recorded dock is weighed as if it stood in its station's average dock" (
+  seed: Int,
+  turns: Turns,
+) {
+  for _, station in draw_logged_season(seed, turns).season().stations {
+    used = Set.of(station.stays.filter(stay => not stay.is_locked).map(stay => stay.dock))
+    var known = List<F64>()
+    for i, dock in station.docks {
+      if dock.name is not none and used.has(i) { known.push(dock.appeal) }
+    }
+
+    average = if known.is_empty() { 1.0 } else { known.sum() / F64(known.size) }
+    for dock in station.docks {
+      if dock.name is none { expect dock.appeal.is_near(average, 1e-9) }
+    }
+  }
+}
+
+// Otherwise the docks beside them would gain what "no dock" can't lose, which comes to the same.
+test "such bikes change no dock's appeal, whether or not riders take them" (
+  seed: Int,
+  turns: Turns,
+  ride_counts: List<u8>,
+) {
+  // Z makes sure that Pier is a station, and that both seasons end together.
+  journeys = draw_season(seed, turns).journeys + [van("Z", "Pier", 100_000, "Pier", 100_000)]
+  var more = copy journeys
+  for i, rides in ride_counts {
+    more.append([van("N{i}", "Zoo", 0, "Pier", i)] + shuttle("N{i}", "Pier", i + 1, rides % 4))
+  }
+
+  expect pier(more).docks.sorted_by(dock => dock.name else "")
+    == pier(journeys).docks.sorted_by(dock => dock.name else "")
 }
