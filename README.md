@@ -75,6 +75,8 @@ Each pass counts for how surprising it was: `-log2(1 - p)` points, up to 5, wher
 
 A broken bike mustn't make its own dock look unpopular, so one stay counts against a dock for at most three missed chances. However often a bike is put straight back in its dock, it counts just as if it had stood there untouched: the return adds its 5 points, and says nothing of which docks riders like. The same goes for a return to any dock that it has stood in with only quick returns since. A return to a new dock is a move, which begins a new stay there, so it can lower what the bike's passes are worth.
 
+A stay's dock is the one that the bike arrived at, or else the one that it next left from. Neither may be recorded, as with many van moves and every `seen`. Nobody can know which dock such a bike is in, so it's weighed as if it stood in the station's average dock, among those where a bike is known to have stood free. It's one of the choices, but says nothing of which docks riders like. Where no file has docks, every choice is equally likely. **The limit** is that its real dock may not be average. A sound bike that's really in an unpopular dock gets too many points, and can be accused, while one in a favorite dock gets too few. If a later ride shows its dock, that stay is weighed by it, and its points can fall.
+
 Depots are guessed, and names are matched exactly, so bikes 007 and 7 are two bikes. One test ride makes a workshop a station, and a van move to "mill" in place of "Mill" shows a suspect as collected. To help you spot that, the main figures count the depots, and a table gives each one's van moves, most first and then by name, whatever its case. A move counts once for each depot that it touches. One that's left out doesn't count, so a place that only such a move names isn't a depot.
 
 A station *only looked stocked* while it had bikes that weren't locked and all were suspects, going by those that are known to have stood there, and only from the first trip to the last. That's in hindsight: a suspect counts from when it arrived. If it was ridden again, it counts only until its last refusal. A bike that's in a gap isn't stock, even if it may have been there, so without van moves the hours can be too high.
@@ -123,7 +125,7 @@ These are proved too:
 
 These are only tested too: which docks riders like, a suspect's dock, the time that its spell ends, when the season ends, and the warning of mixed clocks. Tests check that sound bikes run up points no more often than chance allows, even with unlogged vans and rounded times. They compare the hours with a minute-by-minute model. They also compare the histories, spells, points and suspects with a plain version, on random seasons that have depots, incomplete rows and logs with sightings. That version takes the docks' popularity from the real one, so it can't catch a mistake there.
 
-The method has been checked against simulated seasons whose breakdowns are known, and not against a real fleet. The simulated riders choose much as the method supposes. It can miss a broken bike that stands in an unpopular dock, is in a gap, or stands among bikes that nearly all came with no record. It can accuse a sound one that was locked out or removed with no record, or is of a kind that riders like less. A season of 300,000 trips took about six seconds to load, and one of 1.9 million about forty, during which the page doesn't respond.
+The method has been checked against simulated seasons whose breakdowns are known, and not against a real fleet. The simulated riders choose much as the method supposes. It can miss a broken bike that stands in an unpopular dock, is in a gap, or stands among bikes that nearly all came with no record. It can accuse a sound one that was locked out or removed with no record, stands in an unpopular dock that isn't recorded, or is of a kind that riders like less. A season of 300,000 trips took about six seconds to load, and one of 1.9 million about forty, during which the page doesn't respond.
 
 ## The code
 

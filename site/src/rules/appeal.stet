@@ -16,16 +16,19 @@ const prior_pickups = 6.0
 const most_blame_for_one_stay = 3.0
 
 pub fn learn(edit station: Station) {
-  stood_in =
-    Set.of(station.stays.filter_map(stay => if stay.is_locked { none } else { some(stay.dock) }))
-  for _ in 0..rounds { improve(edit station, stood_in) }
-  station.offers = offers(station, _ => true)
+  // A bike whose dock nobody knows keeps the average appeal, and says nothing of any other dock's.
+  docked = station.stays.filter(stay => has_dock(station, stay))
+  stood_in = Set.of(docked.filter_map(stay => if stay.is_locked { none } else { some(stay.dock) }))
+  for _ in 0..rounds { improve(edit station, docked, stood_in) }
+  station.offers = offers(station, station.stays, _ => true)
 }
 
-// For each pickup that ends such a stay, the total appeal of the bikes there were to choose from.
-fn offers(station: Station, is_wanted: fn(Stay) -> Bool) -> List<F64?> {
+fn has_dock(station: Station, stay: Stay) -> Bool { station.docks[stay.dock].name is not none }
+
+// For each pickup that ends a wanted stay, the total appeal of the choices among these stays.
+fn offers(station: Station, stays: [Stay], is_wanted: fn(Stay) -> Bool) -> List<F64?> {
   var totals = List.filled(station.pickups.all.size, 0.0)
-  for stay in station.stays {
+  for stay in stays {
     appeal = station.docks[stay.dock].appeal
     for pickup in stay.choosers.first..stay.choosers.past { totals[pickup] += appeal }
   }
@@ -40,9 +43,9 @@ fn offers(station: Station, is_wanted: fn(Stay) -> Bool) -> List<F64?> {
   })
 }
 
-fn improve(edit station: Station, stood_in: Set<Size>) {
+fn improve(edit station: Station, docked: [Stay], stood_in: Set<Size>) {
   // A bike that's put back is taken to have stood there untouched.
-  offered = offers(station, stay => not stay.is_put_back)
+  offered = offers(station, docked, stay => has_dock(station, stay) and not stay.is_put_back)
   var taken = List.filled(station.docks.size, 0.0)
   var expected = List.filled(station.docks.size, 0.0)
   for position, pickup in station.pickups.all {
@@ -50,7 +53,7 @@ fn improve(edit station: Station, stood_in: Set<Size>) {
   }
 
   var blame_left = List.filled(station.stays.size, most_blame_for_one_stay)
-  for stay in station.stays {
+  for stay in docked {
     appeal = station.docks[stay.dock].appeal
     passed = if stay.is_put_back { stay.choosers } else { stay.passes }
     missed = min(expected_takers(appeal, passed, offered), blame_left[stay.original])

@@ -23,7 +23,7 @@ pub data Stay {
 }
 
 // One dock with no name stands for all those that the records leave out. `appeal` is how
-// readily riders take a bike from it, where the station's average dock has 1.
+// readily riders take a bike from a dock. The station's average dock has 1, and so has that one.
 pub data Dock { name: Text?, appeal: F64 = 1.0 }
 
 pub data Station {

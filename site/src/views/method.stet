@@ -34,7 +34,8 @@ view Steps() {
     <b>"Each pass is weighed. "</b>
     "One point is as unlucky as losing a coin toss. So losing to the only other bike is 1 point, "
     "and being one of ten is 0.15. It's less in a dock that riders seldom choose, and "
-    "nothing if the bike that was taken wasn't known to be there."
+    "nothing if the bike that was taken wasn't known to be there. A bike with no recorded dock "
+    "is weighed as if it stood in the station's average one."
   </p>
   <p>
     <b>"It's brought straight back. "</b>
