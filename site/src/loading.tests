@@ -60,6 +60,17 @@ test "a bike that left on a trip with no end is in a gap, where nobody passes it
     == "A Wed Apr 1, 00:08 7 h 22 min Pier Its next record is incomplete"
 }
 
+test "a bike whose trip was under way when the file was made isn't still out" {
+  (name, cases) = each(("A", List<Text>()), ("B", ["Bike A Still out 24 points"]))
+  tab = open_tab("/")
+  tab.click("Load your data")
+  choose_file(tab, "trips.csv", csv_of(pier_trips()) + "{name},2026-04-01 08:21,Pier,,,,\r\n")
+  show_season(tab)
+  expect tab.texts(css(".case-title")) == cases
+  expect tab.texts(css(".summary li"))[6..] == ["1 gap", "1 row left out"]
+  expect tab.texts(css(".period")) == ["Wed Apr 1, 00:00 – 08:20"]
+}
+
 test "a file's rows count as what it's said to hold, whatever its name" {
   tab = open_tab("/")
   tab.click("Load your data")

@@ -148,6 +148,29 @@ test "and a record that was left out, likewise" {
   expect waits(base([seen(60)], more)) == "5 disputed, 60 disputed"
 }
 
+test "an incomplete row at the season's end or after it makes a gap of the last stay" {
+  season = base([], left_at: "Pier", away_at: [each(499, 500, 501, 600)])
+  expect waits(season) == "5 unreadable" and season.gaps().size == 1
+  expect tally(season, "A") == (0, 0) and verdict(season) == ("", 0)
+  expect season.end == 500 * minute
+}
+
+test "so it does if the bike arrived just as the season ended" {
+  tries = List.filled_by(4, i => ride("A", "Lido", 569 + 10 * i, "Lido", 571 + 10 * i))
+  expect verdict(base([], tries)).0 == "A Still out"
+  expect verdict(base([], tries, away_at: [each(600, 601, 700)])).0 == "A Missing"
+}
+
+test "after the end too, a sighting undoes an incomplete row only if it comes after it" {
+  expect waits(base([seen(60)], away_at: [600])) == "5 unreadable, 60 unreadable"
+  expect waits(base([seen(each(550, 600))], away_at: [600])) == "5 unreadable, 500 unreadable"
+  expect waits(base([seen(601)], away_at: [600])) == "5 unreadable, 500 Pier"
+  expect waits(base([seen(60), seen(550)], away_at: [600]))
+    == "5 unreadable, 60 Pier, 500 unreadable"
+  expect waits(base([seen(60), seen(650)], away_at: [600]))
+    == "5 unreadable, 60 unreadable, 500 Pier"
+}
+
 test "a repeat changes nothing, nor does a sighting on the way to that station" {
   expect base([seen(60), seen(60)]).bikes == base([seen(60)]).bikes
   expect base([seen(each(0, 2, 5), "Lido")]).bikes == base([]).bikes
