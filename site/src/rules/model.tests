@@ -48,6 +48,9 @@ fn set_off_early(row: Fragment, kept: [Journey], start: Int, end: Int) -> Bool {
   start < end and kept.any(one => one.start < row.at < one.end and one.end == start)
 }
 
+// To an incomplete row, a bike's last wait doesn't end with the season.
+const forever = Int.max_value()
+
 fn has_incomplete_row(records: Drawn, bike: Str, kept: [Journey], start: Int, end: Int) -> Bool {
   records.fragments.any(
     row => row.bike == bike and (start <= row.at < end or set_off_early(row, kept, start, end))
@@ -86,7 +89,7 @@ fn own_spans(records: Drawn, bike: Str) -> List<Span> {
       :gap(:moved)
     } else if (next is none and is_disputed) or is_contradicted(records, bike, end, found_at) {
       :gap(:disputed)
-    } else if has_incomplete_row(records, bike, kept, end, found_at) {
+    } else if has_incomplete_row(records, bike, kept, end, next?.start else forever) {
       :gap(:unreadable)
     } else {
       :parked
@@ -204,13 +207,20 @@ fn logged_wait(
     place = if from.dock is none and leaves_here { left_from } else { from }
     is_shared = wait.state != :parked
       and spans_of_others(unlogged, bike).any(other => shares(other, place, start, wait.end))
+    is_ridden_off = has_incomplete_row(
+      records,
+      bike,
+      kept_journeys(records, bike),
+      since?.at else wait.start,
+      until?.at else spans.get(position + 1)?.start else forever,
+    )
     state: State = if since is none and wait.state != :parked {
       wait.state
     } else if until is none and not leaves_here {
       :gap(:moved)
     } else if is_contradicted(records, bike, start, end) {
       :gap(:disputed)
-    } else if has_incomplete_row(records, bike, kept_journeys(records, bike), start, end) {
+    } else if is_ridden_off {
       :gap(:unreadable)
     } else if until is none and is_shared {
       :gap(:displaced)
@@ -504,4 +514,22 @@ test "they match with a crew's log too" (seed: Int, turns: Turns) {
 
 test "and with a log that's full of ties" (whole: List<Sketch>, jottings: List<Jotting>) {
   expect_agreement(Drawn { journeys: journeys_of(whole), entries: entries_of(jottings) })
+}
+
+test "and with incomplete rows and entries on both sides of the season's end" (
+  whole: List<Sketch>,
+  broken: List<Sketch>,
+  jottings: List<Jotting>,
+) {
+  // The journeys end by minute 14, and the rest go on until minute 19.
+  expect_agreement(Drawn {
+    journeys: journeys_of(whole.map(one => Sketch { ..one, start: one.start % 10 })),
+    fragments: journeys_of(broken.map(one => Sketch { ..one, start: one.start % 20 }))
+      .map(one => Fragment { bike: one.bike, at: one.start }),
+    entries: entries_of(jottings.map(one => Jotting {
+      ..one,
+      event: if one.at % 3 == 0 { one.event } else { :seen },
+      at: one.at % 20,
+    })),
+  })
 }

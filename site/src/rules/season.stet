@@ -10,7 +10,7 @@ import ./silences { Silence, Silences }
 import ./station { Station, pickups_beside }
 import ./strays { Stray, sift }
 import ./terms {
-  can_be_used, follows_log, heeds_entries, is_founded, is_journey, is_real_clash, is_silence,
+  can_be_used, follows_log, heeds_entries, is_founded, is_journey, is_left_standing, is_real_clash, is_seen_after, is_silence,
   is_spell_of, is_standing_at, is_straight_back, passes_over, rides_at, stands_after, stands_during,
   times_passed_over, times_refused, times_shown,
 }
@@ -61,6 +61,13 @@ pub fn analyze(journeys: [Journey], fragments: [Fragment] = [], entries: [Entry]
   claim every fragment in fragments {
     not is_standing_at(fragment.at, result.spans_of(fragment.bike))
       and not stands_after(fragment.at, result.spans_of(fragment.bike))
+  }
+
+  // Nor is the crew sent for one that has since been ridden away, however late that row is.
+  claim every fragment in fragments {
+    if is_left_standing(fragment.at, result.spans_of(fragment.bike)) {
+      is_seen_after(fragment.at, fragment.bike, result.entries)
+    }
   }
 
   // A bike stands only where its records have it, or where it was seen. If it was never seen, the

@@ -44,6 +44,20 @@ pub spec fn stands_after(moment: Int, spans: [Span]) -> Bool {
   }
 }
 
+// Whether a bike is still standing as the season ends, though it set off at a moment that's after
+// that stay began, or in the middle of the journey before it. The moment may be after the end.
+pub spec fn is_left_standing(moment: Int, spans: [Span]) -> Bool {
+  last = spans.last() else return false
+  last.state == :parked
+    and (last.start <= moment or any span in spans {
+      span.state is :moving(_) and span.start < moment < span.end and span.end == last.start
+    })
+}
+
+pub spec fn is_seen_after(moment: Int, name: Text, entries: [Entry]) -> Bool {
+  any entry in entries { entry.bike == name and entry.event == :seen and moment < entry.at }
+}
+
 // A rider takes a bike from the station where one is standing. A van doesn't count, nor does a tie.
 pub spec fn passes_over(ride: Span, stay: Span) -> Bool {
   ride.state == :moving(:rider)
