@@ -62,7 +62,7 @@ These rules settle what the ticket for the log left open:
 And these settle what the ticket for `seen` left open:
 
 - If the bike was standing at another station, that's an unexplained move. Its stay there is a gap, back to when it arrived or was last seen. That holds for an entry after the season's end too.
-- The stay that a `seen` begins is judged like any other. It's a gap if the bike next leaves from another station, or if a row that's incomplete or left out has it away during that stay. If it has no dock, it takes the one that the bike next leaves from, and is a gap if another bike's records have that dock in use during it. A further `seen` at that station confirms the stay so far, so what comes later can't make that a gap. If the dock is in doubt, that part has none.
+- The stay that a `seen` begins is judged like any other. It's a gap if the bike next leaves from another station, or if a row that's incomplete or left out has it away during that stay. After the season's end, sightings and incomplete rows go by their own times, so a `seen` outweighs such a row only if it's later. If the stay has no dock, it takes the one that the bike next leaves from, and is a gap if another bike's records have that dock in use during it. A further `seen` at that station confirms the stay so far, so what comes later can't make that a gap. If the dock is in doubt, that part has none.
 - A wait that the records make a gap stays one until the bike is first seen, even at the station where it was left.
 - A `seen` during a journey, or as it starts, changes nothing if the journey ends at that station, where the bike has then just arrived. Otherwise it's left out, since the journey's end is the later word on where the bike is.
 - If a bike is seen at two stations at one time, both entries are left out. So is one at a place that only a left-out trip names, which would otherwise become a station.
@@ -86,11 +86,11 @@ A *silence* is more than 24 hours in which no trip starts or ends anywhere in to
 These rules settle what the brief leaves open:
 
 - A bike that arrives or leaves at the very instant of another's ride isn't passed over.
-- If a bike next leaves from a different station or dock, the whole wait is a gap. So is a stay during which another bike used its dock, and both stays if two bikes arrive at one dock together. So too is a stay in which it has a row that's incomplete. Such a row is placed by its start, or else by its end, and one with neither time is only listed. If it falls in the middle of a journey, the stay after that is the gap.
+- If a bike next leaves from a different station or dock, the whole wait is a gap. So is a stay during which another bike used its dock, and both stays if two bikes arrive at one dock together. So too is a stay in which it has a row that's incomplete. Such a row is placed by its start, or else by its end, and one with neither time is only listed. If it falls in the middle of a journey, the stay after that is the gap. If it's at the season's end or later, as for a trip that was under way when the file was made, the bike's last stay is the gap, even if that took no time. It never lengthens the season.
 - A wait that's a gap accuses nobody. So a bike that's refused for weeks isn't listed if it's then moved with no record, or if another bike uses its dock, even for a second.
 - The order of the rows changes no history. Of a bike's records with the same times, the first is the one that leaves from where the last ended, then the one that stays in its dock or its station, and then a van's.
 - Of two records that overlap, the one that starts first is kept, and the other is listed as left out. So a trip that stayed open for days displaces the rides during it, with their passes. A stay is a gap if the one that's left out has the bike away for any of it, not counting that record's last minute. If they were the bike's last and end in different places, it's in a gap from then on.
-- Otherwise a bike stays where it last arrived until the season ends. A suspect that's never seen again is "Still out", even if it was stolen or retired, unless another bike uses its dock or the crew's log says otherwise.
+- Otherwise a bike stays where it last arrived until the season ends. A suspect that's never seen again is "Still out", even if it was stolen or retired, unless it has a later incomplete row, another bike uses its dock or the crew's log says otherwise.
 - A suspect is listed where it was last seen, even if a van took it there after it was refused.
 
 ## The rules, and what's proved

@@ -186,6 +186,7 @@ fn Fleet.heed_fragment(edit self, fragment: Fragment) {
 
   at = @time_away(fragment)
   @doubt_stays(fragment.bike, at, at, :unreadable)
+  if edit @histories.get(fragment.bike) is some(history) { history.doubt_last_stay(at, :unreadable) }
 }
 
 // Docks' clocks differ, so a bike may seem to set off before its last journey has ended.

@@ -147,6 +147,13 @@ pub fn History.doubt_stays(edit self, first: Int, last: Int, doubt: Doubt) {
   }
 }
 
+// And for the last stay, if it has begun by this moment. It stops only because the season does, so
+// what happens after that contradicts it too.
+pub fn History.doubt_last_stay(edit self, moment: Int, doubt: Doubt) {
+  last = @spans.last() else return
+  if last.state == :parked and last.start <= moment { @doubt(@spans.size - 1, doubt) }
+}
+
 pub proof fn never_in_two_places(history: History, moment: Int, one: Size, other: Size) {
   require one < history.spans.size and other < history.spans.size
   require history.spans[one].covers(moment) and history.spans[other].covers(moment)

@@ -86,6 +86,12 @@ pub fn Objections.doubt_about(self, bike: Str, stay: Span) -> Doubt? {
   own.first_where(away => max(stay.start, away.first) <= min(stay.end - 1, away.last))?.doubt
 }
 
+// Whether an incomplete row has the bike away at `since`, or later but before any `until`.
+pub fn Objections.sets_off(self, bike: Str, since: Int, until: Int?) -> Bool {
+  own = @aways.get(bike) else return false
+  own.any(away => away.doubt == :unreadable and since <= away.first and not (until is some(end) and end <= away.first))
+}
+
 pub fn Objections.is_dock_taken(self, bike: Str, stay: Span) -> Bool {
   holds = @holds.get(stay.place()) else return false
 

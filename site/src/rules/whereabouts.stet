@@ -138,7 +138,8 @@ fn divide(edit traced: History, wait: Span, is_last: Bool, entries: [Entry], inq
     traced.spans == before + [if is_gap { Span { ..wait, state: :gap(:absent) } } else { wait }]
   }
 
-  var piece = wait, is_missed = false
+  // `since` is the time of the sighting that began the piece, even if that's after the season's end.
+  var piece = wait, since = wait.start, is_missed = false
   for index, entry in entries {
     invariant traced.spans.filter(is_journey) == before.filter(is_journey)
     invariant adds_stays_with_cause(before, traced.spans, wait, entries, inquiry)
@@ -167,7 +168,8 @@ fn divide(edit traced: History, wait: Span, is_last: Bool, entries: [Entry], inq
     at = inquiry.time_of(entry)
     left_from = if inquiry.is_displaced(piece, wait) { piece.from } else { piece.to }
     ended = Span { ..piece, to: left_from, end: at }
-    found = inquiry.judge(ended, wait, is_missed)
+    found = inquiry.judge(ended, wait, since, entry.at, is_missed)
+    since = entry.at
     has_stayed = found == :parked and is_here
     if has_stayed and at == piece.start { continue }
     here = if has_stayed { ended.place() } else { Place { station } }
@@ -179,19 +181,22 @@ fn divide(edit traced: History, wait: Span, is_last: Bool, entries: [Entry], inq
   }
 
   if is_last or piece.to == wait.to {
-    traced.append(Span { ..piece, state: inquiry.judge(piece, wait, is_missed) })
+    until = if is_last { none } else { some(wait.end) }
+    traced.append(Span { ..piece, state: inquiry.judge(piece, wait, since, until, is_missed) })
   } else {
     traced.append(Span { ..piece, state: :gap(:moved), to: wait.to })
   }
 }
 
 // The records have nothing against any part of a wait that they leave as a stay.
-fn Inquiry.judge(self, piece: Span, wait: Span, is_missed: Bool) -> State {
+fn Inquiry.judge(self, piece: Span, wait: Span, since: Int, until: Int?, is_missed: Bool) -> State {
   if piece.state != :parked { return piece.state }
   if wait.state != :parked and @objections.doubt_about(@bike, piece) is some(doubt) {
     return :gap(doubt)
   }
 
+  // The piece is cut off at the season's end, and an incomplete row may come after that.
+  if @objections.sets_off(@bike, since, until) { return :gap(:unreadable) }
   if @is_displaced(piece, wait) { return :gap(:displaced) }
   if is_missed { :gap(:absent) } else { :parked }
 }
