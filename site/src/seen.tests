@@ -1,7 +1,7 @@
 // The numbered cases are those of the ticket for `seen`.
 import test_tabs { BrowserTab, css, role }
-import ./harbor { choose_file, click_chart, open_season, path_of, show_season }
-import ./rules/fixtures { ride, shuttle }
+import ./harbor { choose_file, click_chart, open_logged, open_season, path_of, show_season }
+import ./rules/fixtures { logged, ride, shuttle }
 
 with test_tabs
 
@@ -85,4 +85,27 @@ test "so is one that would put a bike in two places" {
     twice,
     twice,
   ]
+}
+
+const avenue = "'s-Gravendijkwal 12"
+
+test "a bike can be seen at a station whose name starts with an apostrophe" {
+  tab = open_logged([ride("A", "Mill", 0, "Lido", 5)] + shuttle("B", avenue, 10, 25), [
+    logged("A", :absent, 30, "Lido"),
+    logged("A", :seen, 60, avenue),
+  ])
+  expect tab.texts(css(".case"))
+    == ["Bike A Still out 22 points {avenue} · since Apr 1 Passed over 22 times"]
+  expect rows(tab, "Left out").is_empty()
+}
+
+test "it can be absent from there, in a typed log or in the crew's download" {
+  tab = open_season([ride("A", "Mill", 0, avenue, 5)] + shuttle("B", avenue, 10, 25))
+  tab.click("Download for the crew")
+  filled_in = tab.downloads()[0].text().replace(`"24","",""`, "24,2026-04-01 08:00,absent")
+  typed = "bike,time,event,station\nA,2026-04-01 08:00,absent,{avenue}"
+  tab.click("Load your data")
+  choose_file(tab, "log.csv", each(filled_in, typed))
+  show_season(tab)
+  expect tab.count(css(".case")) == 0 and tab.is_visible("1 gap")
 }
