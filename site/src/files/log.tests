@@ -1,6 +1,11 @@
 import random
+import ../rules/fixtures { ride }
+import ../rules/journey { Journey }
+import ../rules/season { analyze }
+import ../sample/town { opening }
 import ../words
 import ./sheet { clock_guesses, combine, read_sheet }
+import ./writing { journeys_csv, suspects_csv }
 
 const headings = "bike,time,event,station\n"
 const trip_headings = "bike,start_time,from_station,end_time,to_station\n"
@@ -61,6 +66,72 @@ test "a name comes back from the crew's download as it was" {
 test "a hand-written name keeps its apostrophe" {
   expect read_sheet("a.csv", headings + "A,2026-04-01 03:00,absent,'t Zand").entries[0].station
     == "'t Zand"
+}
+
+// Names are made of so few parts that one is often another with a mark added.
+table Part | text: Str {
+  mark     | "'"
+  equals   | "="
+  minus    | "-"
+  at       | "@"
+  comma    | ","
+  digit    | "7"
+  word     | "s"
+}
+
+type Name = List<Part> where 1 <= it.size <= 4
+
+fn spelled(name: Name) -> Text { name.map(part => part.text).join("") }
+
+// Each name is that of a station, and of a bike that four riders bring straight back there.
+fn named_trips(names: [Text]) -> Sheet {
+  rides = names.flat_map(name => List.filled_by(4, i => ride(name, name, 10 * i, name, 10 * i + 1)))
+  dated = rides.map(one => Journey { ..one, start: opening + one.start, end: opening + one.end })
+  read_sheet("trips.csv", journeys_csv(dated))
+}
+
+fn download_for(known: Sheet) -> List<List<Text>> {
+  csv.rows(suspects_csv(analyze(known.journeys).suspects(:balanced)), ',')
+}
+
+// The bike and the station of each row, once it's filled in and loaded with the trips.
+fn names_read(rows: [List<Text>], known: Sheet) -> List<(Text, Text?)> {
+  var out = csv.Writer.for_programs(',')
+  out.write_row(rows[0])
+  for row in rows[1..] {
+    out.write_row(row[..row.size - 2] + ["2026-04-01 03:00", "absent"])
+  }
+
+  combine([read_sheet("log.csv", out.take_text()), known]).entries
+    .map(one => (one.bike, one.station))
+}
+
+const plain_headings: List<Text> = ["bike", "station", "time", "event"]
+
+test "a name in a log is the one in the trips, whether it's typed or comes in the crew's download" (
+  drawn: List<Name>,
+) {
+  var names = List<Text>()
+  for name in drawn.flat_map(one => [spelled(one), "'{spelled(one)}"]) {
+    if not names.has(name) { names.push(name) }
+  }
+
+  known = named_trips(names)
+  typed = [plain_headings] + names.map(name => [name, name, "", ""][..].list())
+  expect names_read(each(typed, download_for(known)), known)
+    == names.map(name => (name, some(name)))
+}
+
+test "so it is if it's typed into the download, or copied out of that with its marks" (
+  drawn: Name,
+) {
+  name = spelled(drawn)
+  known = named_trips([name])
+  var download = download_for(known)
+  copied: List<List<Text>> = [plain_headings, [download[1][0], download[1][2], "", ""]]
+  download[1][0] = name
+  download[1][2] = name
+  expect names_read(each(download, copied), known) == [(name, some(name))]
 }
 
 fn trips(suffix: Str) -> Sheet {
