@@ -56,7 +56,7 @@ These rules settle what the ticket for the log left open:
 - A log's times are read as in other files, with the same warning, but for two things that keep that last rule true. A log's first offset is that of its earliest time that has one, wherever the row is. And the logs come after the trips and van moves when the first offset in any file is looked for.
 - A lock lasts through a gap, and through a van move between stations. One from before a bike's first record counts too. A row that's left out or incomplete doesn't end a lock. A gap that leads away from a depot does, unless the lock was made during that gap.
 - A check during a gap ends the spell at its own time. One that comes after a proper ride or a depot has ended the spell doesn't change how that's listed.
-- A name that the crew's download marked with a `'`, so that a spreadsheet wouldn't run it, is read back without the mark.
+- A log's name for a bike or a station matches the same name in the other files, whatever it starts with. One that the crew's download marked with a `'`, so that a spreadsheet wouldn't run it, is read back without the mark. If the other files have the name both with and without that `'`, or neither way, it's a mark only in a log that has the download's `passed_over` column.
 - A wait that's already a gap keeps its reason, and a bike that's `absent` doesn't undo another's gap for a shared dock.
 
 And these settle what the ticket for `seen` left open:

@@ -4,8 +4,8 @@ import ../rules/entry { Entry, Event }
 import ./sheet { Column, Sheet, SkippedRow, Unreadable, cell_at, position_of, stamp_of }
 import ./stamp { Stamp }
 
-// The positions of a log's columns.
-pub data LogLayout { bike: Int, time: Int, event: Int, station: Int? }
+// The positions of a log's columns, and whether it's the crew's download, filled in.
+pub data LogLayout { bike: Int, time: Int, event: Int, station: Int?, is_download: Bool }
 
 pub fn log_layout_of(headings: [Text]) -> LogLayout? {
   LogLayout {
@@ -13,6 +13,7 @@ pub fn log_layout_of(headings: [Text]) -> LogLayout? {
     time: try position_of(headings, "time"),
     event: try position_of(headings, "event"),
     station: position_of(headings, "station"),
+    is_download: position_of(headings, "passedover") is not none,
   }
 }
 
@@ -29,6 +30,7 @@ pub fn read_log(edit sheet: Sheet, edit reader: csv.Reader, layout: LogLayout) {
   }
 
   sheet.is_log = true
+  sheet.is_download = layout.is_download
   sheet.clock = earliest_offset(draft.stamps)
   sheet.has_bare_time = draft.stamps.any(stamp => stamp.offset is none)
   sheet.entries =
@@ -38,21 +40,16 @@ pub fn read_log(edit sheet: Sheet, edit reader: csv.Reader, layout: LogLayout) {
 fn Draft.add(edit self, cells: [Text]) fails Unreadable {
   (time, word) = (cell_at(cells, @layout.time), cell_at(cells, @layout.event))
   if time is none and word is none { return }
-  bike = name_at(cells, @layout.bike) else fail Unreadable { reason: "It has no bike." }
+  bike = cell_at(cells, @layout.bike) else fail Unreadable { reason: "It has no bike." }
   stamp = stamp_of(time else fail Unreadable { reason: "It has no time." })
   @stamps.push(stamp)
   event = event_of(word else fail Unreadable { reason: "It has no event." })
-  station = name_at(cells, @layout.station)
+  station = cell_at(cells, @layout.station)
   if event.is_about_place() and station is none {
     fail Unreadable { reason: "It says {event.name}, but has no station." }
   }
 
   @rows.push((Entry { bike, at: stamp.local, event, station }, stamp))
-}
-
-// The crew's download marks a name that a spreadsheet would take for a formula.
-fn name_at(cells: [Text], position: Int?) -> Text? {
-  csv.unescape_formula(try cell_at(cells, position))
 }
 
 fn event_of(word: Str) -> Event fails Unreadable {
@@ -64,4 +61,41 @@ fn event_of(word: Str) -> Event fails Unreadable {
 // Going by the first row instead would let the order of the rows move the times with no offset.
 fn earliest_offset(stamps: [Stamp]) -> Int? {
   stamps.filter_map(stamp => stamp.offset.map(offset => (stamp.local - offset, offset))).min()?.1
+}
+
+// The bikes and the stations that the trips and van moves name.
+pub type Names { bikes: Set<Text>, stations: Set<Text> }
+
+pub fn Names.new(sheets: [Sheet]) -> Names {
+  var bikes = Set<Text>(), stations = Set<Text>()
+  for sheet in sheets {
+    for one in sheet.fragments { bikes.add(one.bike) }
+    for one in sheet.journeys {
+      bikes.add(one.bike)
+      stations.add(one.from.station)
+      stations.add(one.to.station)
+    }
+  }
+
+  Names { bikes, stations }
+}
+
+pub fn Names.bike_of(self, entry: Entry, log: Sheet) -> Text {
+  name_meant(entry.bike, log.is_download, @bikes)
+}
+
+pub fn Names.station_of(self, entry: Entry, log: Sheet) -> Text? {
+  name_meant(try entry.station, log.is_download, @stations)
+}
+
+// The crew's download puts a ' before a name that a spreadsheet might run, but a name can start
+// with one too. The other files say which it is, and if they have both or neither, the log's kind
+// does.
+fn name_meant(cell: Text, is_download: Bool, known: Set<Text>) -> Text {
+  unmarked = csv.unescape_formula(cell)
+  if known.has(cell) != known.has(unmarked) {
+    return if known.has(cell) { cell } else { unmarked }
+  }
+
+  if is_download { unmarked } else { cell }
 }

@@ -59,13 +59,19 @@ test "a name comes back from the crew's download as it was" {
   name = each("=A", "-5a", "@Home", "'t Zand", "'=A", "007")
   var out = csv.Writer.for_people(',')
   out.write_row([name, "2026-04-01 03:00", "absent", name])
-  expect read_sheet("a.csv", headings + out.take_text()).entries.map(described)
+  log = read_sheet("a.csv", headings + out.take_text())
+  expect combine([named_trips([name]), log]).entries.map(described)
     == ["{name} 03:00 absent {name}"]
 }
 
 test "a hand-written name keeps its apostrophe" {
   expect read_sheet("a.csv", headings + "A,2026-04-01 03:00,absent,'t Zand").entries[0].station
     == "'t Zand"
+}
+
+test "so does one that no other file has, for the reason why it's left out" {
+  log = read_sheet("a.csv", headings + "A,2026-04-01 03:00,seen,'t Zand 2")
+  expect combine([trips(""), log]).entries.map(described) == ["A 03:00 seen 't Zand 2"]
 }
 
 // Names are made of so few parts that one is often another with a mark added.

@@ -3,7 +3,7 @@ import csv
 import unicode
 import ../rules/entry { Entry, Event }
 import ../rules/journey { Carrier, Fragment, Journey, Place }
-import ./log { log_layout_of, read_log }
+import ./log { Names, log_layout_of, read_log }
 import ./stamp
 
 // A heading is matched by its letters alone, and earlier spellings are preferred.
@@ -23,9 +23,10 @@ pub data Sheet {
   name: Text,
   carrier: Carrier,
   is_log: Bool = false,  // A log has only entries, and any other file has none.
+  is_download: Bool = false,  // Whether it's a log that began as the crew's download.
   journeys: List<Journey> = [],
   fragments: List<Fragment> = [],
-  entries: List<Entry> = [],
+  entries: List<Entry> = [],  // Their names are as written, with any marks.
   skipped: List<SkippedRow> = [],
   clock: Int? = none,  // The first offset from UTC in the file. All its times are on that clock.
   has_bare_time: Bool = false,  // Whether a time was read that has no offset.
@@ -173,7 +174,7 @@ pub data Records {
 }
 
 // Puts the sheets' records on one clock. Each takes its sheet's carrier, which may have been
-// corrected since it was guessed.
+// corrected since it was guessed, and an entry takes the names that the other files use.
 pub fn combine(sheets: [Sheet]) -> Records {
   // No row is lost, whether it's whole or not, and each is on the first clock that any file has,
   // where the logs come last.
@@ -186,9 +187,10 @@ pub fn combine(sheets: [Sheet]) -> Records {
   claim result.fragments.map(one => Away { bike: one.bike, at: one.at })
     == sheets.flat_map(sheet => timed_fragments(sheet, first_clock))
   claim result.entries.map(one => noted(one, 0))
-    == sheets.flat_map(sheet => timed_entries(sheet, first_clock))
+    == sheets.flat_map(sheet => timed_entries(sheet, first_clock, Names(sheets)))
 
   clock = first_clock_of(sheets)
+  names = Names(sheets)
   var records = Records {}
   for sheet in sheets {
     shift = stamp.Stamp { local: 0, offset: sheet.clock }.on_clock(clock)
@@ -205,7 +207,10 @@ pub fn combine(sheets: [Sheet]) -> Records {
       records.fragments.push(Fragment { ..one, at: one.at + shift })
     }
 
-    for one in sheet.entries { records.entries.push(Entry { ..one, at: one.at + shift }) }
+    for one in sheet.entries {
+      (bike, station) = (names.bike_of(one, sheet), names.station_of(one, sheet))
+      records.entries.push(Entry { ..one, bike, station, at: one.at + shift })
+    }
   }
 
   records
@@ -243,6 +248,6 @@ spec fn timed_fragments(sheet: Sheet, clock: Int?) -> [Away] {
   sheet.fragments.map(one => Away { bike: one.bike, at: one.at + lead(clock, sheet) })
 }
 
-spec fn timed_entries(sheet: Sheet, clock: Int?) -> [Noted] {
-  sheet.entries.map(one => noted(one, lead(clock, sheet)))
+spec fn timed_entries(sheet: Sheet, clock: Int?, names: Names) -> [Noted] {
+  sheet.entries.map(one => Noted { ..noted(one, lead(clock, sheet)), bike: names.bike_of(one, sheet), station: names.station_of(one, sheet) })
 }
