@@ -1,0 +1,46 @@
+// The numbered cases are those of the ticket for five ways that the list of suspects went wrong.
+import test_tabs { BrowserTab, css, open_tab }
+import ./harbor { open_season, pier_trips }
+import ./rules/fixtures { van }
+import ./rules/journey { Journey }
+
+with test_tabs
+
+fn notice(tab: BrowserTab) -> List<Text> { tab.texts(css(".overhangs li")) }
+
+// C's van moves, on March 30 from 10:00 and on April 2 until 08:20.
+const early = van("C", "Shop", -2280, "Mill", -2270)
+const late = van("C", "Shop", 1930, "Mill", 1940)
+
+const early_line =
+  "A van move starts on Mar 30, 2026, 10:00, but the first trip starts on Apr 1, 2026, 00:00."
+
+fn late_line(end: Str) -> Text {
+  "The last trip ends on Apr 1, 2026, 08:20, but a van move ends on {end}."
+}
+
+test "case 5: a van move that outlasts the trips brings a notice, which isn't a silence" {
+  tab = open_season(pier_trips(), [van("A", "Mill", 14_400, "Shop", 14_410)])
+  expect notice(tab) == [late_line("Apr 11, 2026, 00:10")]
+  expect tab.is_visible("Trips may be missing, or a date may be wrong.")
+  expect tab.bounding_box(css(".overhangs")).y < tab.bounding_box(css(".suspects")).y
+  expect tab.count(css(".case")) == 0 and tab.is_visible("1 gap")
+  expect tab.count(css(".silences")) == 0
+}
+
+test "case 5: the sample has no such notice" { expect open_tab("/").count(css(".overhangs")) == 0 }
+
+test "case 6: it takes more than 24 hours, at either end or both, and changes no figure" {
+  set_time_limit(120s)
+  later = Journey { ..late, end: late.end + 1 }
+  (moves, lines): (List<Journey>, List<Text>) = each(
+    ([late], []),
+    ([later], [late_line("Apr 2, 2026, 08:20")]),
+    ([early], [early_line]),
+    ([later, early], [early_line, late_line("Apr 2, 2026, 08:20")]),
+  )
+  tab = open_season(pier_trips(), moves)
+  expect notice(tab) == lines and tab.count(css(".overhangs")) == min(lines.size, 1)
+  expect tab.texts(css(".case-title")) == ["Bike A Still out 24 points"]
+  expect tab.texts(css(".of-hollows b")) == ["4.3"]
+}
