@@ -6,11 +6,12 @@ import ./evidence { Strictness }
 import ./fleet { Clash }
 import ./history { Span }
 import ./journey { Fragment, Journey }
+import ./overhangs { Overhang, Overhangs }
 import ./silences { Silence, Silences }
 import ./station { Station, pickups_beside }
 import ./strays { Stray, sift }
 import ./terms {
-  can_be_used, follows_log, heeds_entries, is_founded, is_journey, is_left_standing, is_real_clash, is_seen_after, is_silence,
+  can_be_used, follows_log, heeds_entries, is_founded, is_journey, is_left_standing, is_overhang_after, is_overhang_before, is_real_clash, is_seen_after, is_silence,
   is_spell_of, is_standing_at, is_straight_back, passes_over, rides_at, stands_after, stands_during,
   times_passed_over, times_refused, times_shown,
 }
@@ -26,6 +27,7 @@ pub type Season {
   pub readonly trips_start: Int,
   pub readonly trips_end: Int,
   pub readonly silences: Silences,
+  pub readonly overhangs: Overhangs,
   pub readonly bikes: Map<Text, Bike>,
   pub readonly stations: Map<Text, Station>,
   pub readonly depots: Set<Text>,
@@ -96,6 +98,11 @@ pub fn analyze(journeys: [Journey], fragments: [Fragment] = [], entries: [Entry]
     result.silences.all.has(one) == is_silence(one.start, one.end, journeys)
   }
 
+  claim every one: Overhang {
+    (result.overhangs.before == one) == is_overhang_before(one, journeys, result.bikes)
+      and (result.overhangs.after == one) == is_overhang_after(one, journeys, result.bikes)
+  }
+
   var rebuilt = fleet.rebuild(journeys, fragments)
   public = places_ridden(journeys)
   (log, strays) = sift(entries, rebuilt, public)
@@ -137,6 +144,7 @@ pub fn analyze(journeys: [Journey], fragments: [Fragment] = [], entries: [Entry]
     trips_start,
     trips_end,
     silences: Silences(journeys),
+    overhangs: Overhangs {},
     bikes,
     stations,
     depots,

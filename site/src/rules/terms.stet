@@ -5,6 +5,7 @@ import ./entry { Entry }
 import ./fleet { Clash, Fleet }
 import ./history { Span }
 import ./journey { Journey }
+import ./overhangs { Overhang }
 
 // How many of a bike's spans show this journey.
 pub spec fn times_shown(journey: Journey, spans: [Span]) -> Int {
@@ -143,6 +144,37 @@ pub spec fn is_silence(start: Int, end: Int, journeys: [Journey]) -> Bool {
     and is_trip_time(end, journeys)
     and every moment: Int {
       if start < moment < end { not is_trip_time(moment, journeys) }
+    }
+}
+
+// A van move that was kept is in its bike's history.
+pub spec fn is_van_time(moment: Int, bikes: Map<Text, Bike>) -> Bool {
+  any _, bike in bikes {
+    any span in bike.history.spans {
+      span.state == :moving(:van) and (span.start == moment or span.end == moment)
+    }
+  }
+}
+
+// The first van move starts more than 24 hours before the first trip does.
+pub spec fn is_overhang_before(one: Overhang, journeys: [Journey], bikes: Map<Text, Bike>) -> Bool {
+  one.trip - one.van > 86_400
+    and is_trip_time(one.trip, journeys)
+    and is_van_time(one.van, bikes)
+    and every moment: Int {
+      (if is_trip_time(moment, journeys) { one.trip <= moment })
+        and (if is_van_time(moment, bikes) { one.van <= moment })
+    }
+}
+
+// The last van move ends more than 24 hours after the last trip does.
+pub spec fn is_overhang_after(one: Overhang, journeys: [Journey], bikes: Map<Text, Bike>) -> Bool {
+  one.van - one.trip > 86_400
+    and is_trip_time(one.trip, journeys)
+    and is_van_time(one.van, bikes)
+    and every moment: Int {
+      (if is_trip_time(moment, journeys) { moment <= one.trip })
+        and (if is_van_time(moment, bikes) { moment <= one.van })
     }
 }
 
