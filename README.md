@@ -15,7 +15,7 @@ It opens on three simulated months in a made-up town, with its crew's log, which
 - **Choose a suspect** to see its station dock by dock. **Replay** shows one rider after another passing it over.
 - **Click the timeline** to see a rack at that moment. Drag to move, and pinch, double-click or Ctrl-scroll to zoom, down to five minutes. The keys are Left, Right, +, - and 0, and Enter chooses the moment in the middle. Stations go by name, with S2 before S10.
 - **Click a bike** to follow it through its stays, rides, van moves, gaps and locks, and to see the crew's entries for it.
-- **A notice** above the suspects gives the start and end of each silence, longest first, since it may mean a missing file or a wrong year.
+- **A notice** above the suspects gives the start and end of each silence, longest first, since it may mean a missing file or a wrong year. Another warns when the van moves run more than a day beyond the trips.
 - **The tables** list the hours, every bike, the gaps, the depots, the crew's entries and any rows that were left out. The suspects and the hours download as CSV.
 - **Load your data** takes any number of UTF-8 CSV files, each of trips, of van moves or of the crew's entries. One with the same name as an earlier file replaces it.
 
@@ -82,6 +82,8 @@ Depots are guessed, and names are matched exactly, so bikes 007 and 7 are two bi
 A station *only looked stocked* while it had bikes that weren't locked and all were suspects, going by those that are known to have stood there, and only from the first trip to the last. That's in hindsight: a suspect counts from when it arrived. If it was ridden again, it counts only until its last refusal. A bike that's in a gap isn't stock, even if it may have been there, so without van moves the hours can be too high.
 
 A *silence* is more than 24 hours in which no trip starts or ends anywhere in town, from the start or end before it to the one after. Every whole trip counts, even one that's left out, and van moves and incomplete rows don't. No part of a silence only looked stocked, so a stretch that spans one becomes two. It changes no history, gap, points or suspect.
+
+Trips may be missing at either end too, and the page can't tell that from a town that was closed. So a notice says that trips may be missing or a date may be wrong, if a van move that's kept starts more than 24 hours before the first trip starts, or ends more than 24 hours after the last trip ends. For each such end, it gives the time of that trip and of the furthest van move. Here too every whole trip counts, even one that's left out, and incomplete rows don't. This isn't a silence, and it changes no figure.
 
 These rules settle what the brief leaves open:
 

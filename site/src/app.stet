@@ -5,6 +5,7 @@ import ./study
 import ./views/finder { Finder }
 import ./views/loader { Loader }
 import ./views/method { Method }
+import ./views/overhang_notice { OverhangNotice }
 import ./views/rack { Rack }
 import ./views/silence_notice { SilenceNotice }
 import ./views/summary { Summary }
@@ -17,6 +18,7 @@ view Page() {
     <Masthead/>
     <main>
       <div class="row"><Summary/><Finder/></div>
+      <OverhangNotice/>
       <SilenceNotice key={study.seasons_opened}/>
       <div class="desk">
         <Suspects/>

@@ -17,9 +17,9 @@ html, body { background: var(--paper); color: var(--ink) }
 .finder { width: 15rem; margin-left: auto }
 .finder input { width: 100% }
 
-:is(.silences, .clocks) { display: block }
-:is(.silences, .clocks) p { margin: 0 0 4px }
-:is(.silences, .clocks) :is(ul, li) { margin: 0; padding: 0; list-style: none }
+:is(.overhangs, .silences, .clocks) { display: block }
+:is(.overhangs, .silences, .clocks) p { margin: 0 0 4px }
+:is(.overhangs, .silences, .clocks) :is(ul, li) { margin: 0; padding: 0; list-style: none }
 .silences ul { max-height: 6.5lh; overflow-y: auto }
 
 .method h2 { outline: none }

@@ -1,7 +1,49 @@
 // The times when the van moves run on beyond the trips, as they do where the first or the last file
 // of trips is missing.
+import ./bike { Bike }
+import ./journey { Journey }
+import ./silences { longest_lull, trip_times }
+import ./terms { is_overhang_after, is_overhang_before, is_van_time }
 
 // It runs from the first or the last trip to the furthest van move.
 pub data Overhang { trip: Int, van: Int }
 
 pub data Overhangs { before: Overhang? = none, after: Overhang? = none }
+
+// As with silences, every whole trip counts. A van move counts only if it's in a history.
+pub fn overhangs_of(journeys: [Journey], bikes: Map<Text, Bike>) -> Overhangs {
+  claim every one: Overhang {
+    (result.before == one) == is_overhang_before(one, journeys, bikes)
+      and (result.after == one) == is_overhang_after(one, journeys, bikes)
+  }
+
+  (first_trip, last_trip) = extremes(trip_times(journeys)) else return Overhangs {}
+  (first_van, last_van) = extremes(van_times(bikes)) else return Overhangs {}
+  var found = Overhangs {}
+  if first_trip - first_van > longest_lull {
+    found.before = Overhang { trip: first_trip, van: first_van }
+  }
+
+  if last_van - last_trip > longest_lull {
+    found.after = Overhang { trip: last_trip, van: last_van }
+  }
+
+  found
+}
+
+fn extremes(times: [Int]) -> (Int, Int)? { (try times.min(), try times.max()) }
+
+fn van_times(bikes: Map<Text, Bike>) -> List<Int> {
+  claim every moment: Int { result.has(moment) == is_van_time(moment, bikes) }
+
+  var times = List<Int>()
+  for _, bike in bikes {
+    for span in bike.history.spans {
+      if span.state != :moving(:van) { continue }
+      times.push(span.start)
+      times.push(span.end)
+    }
+  }
+
+  times
+}

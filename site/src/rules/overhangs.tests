@@ -1,5 +1,5 @@
-import ./fixtures { Sketch, journeys_of, slowed }
-import ./journey { day, hour }
+import ./fixtures { Sketch, journeys_of, ride, slowed, van }
+import ./journey { day, hour, minute }
 import ./season { analyze }
 
 test "no van move is more than a day from every trip with no warning that covers it" (
@@ -19,4 +19,18 @@ test "no van move is more than a day from every trip with no warning that covers
         or (season.overhangs.after is some(one) and one.trip < at <= one.van)
     }
   }
+}
+
+fn after_trip(more: [Journey]) -> Overhang? {
+  analyze([ride("A", "Mill", 0, "Pier", 10)] + more).overhangs.after
+}
+
+test "a van move that's left out doesn't count, but a trip that's left out does" {
+  expect after_trip([van("A", "Mill", 5, "Shop", 9000)]) is none
+  expect after_trip([van("C", "Mill", 0, "Shop", 9000), ride("A", "Mill", 5, "Zoo", 8000)]) is none
+}
+
+test "the times are the records' own, even where the season is cut short" {
+  expect after_trip([van("C", "Mill", 0, "Shop", 9000), ride("B", "Mill", 0, "Zoo", 5000)])
+    == Overhang { trip: 5000 * minute, van: 9000 * minute }
 }

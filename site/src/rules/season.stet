@@ -6,7 +6,7 @@ import ./evidence { Strictness }
 import ./fleet { Clash }
 import ./history { Span }
 import ./journey { Fragment, Journey }
-import ./overhangs { Overhang, Overhangs }
+import ./overhangs { Overhang, Overhangs, overhangs_of }
 import ./silences { Silence, Silences }
 import ./station { Station, pickups_beside }
 import ./strays { Stray, sift }
@@ -144,7 +144,7 @@ pub fn analyze(journeys: [Journey], fragments: [Fragment] = [], entries: [Entry]
     trips_start,
     trips_end,
     silences: Silences(journeys),
-    overhangs: Overhangs {},
+    overhangs: overhangs_of(journeys, bikes),
     bikes,
     stations,
     depots,
