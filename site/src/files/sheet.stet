@@ -22,7 +22,7 @@ pub data SkippedRow { line: Int, reason: Text }
 pub data Sheet {
   name: Text,
   carrier: Carrier,
-  is_log: Bool = false,  // A log has only entries, and any other file has none.
+  is_log: Bool = false,       // A log has only entries, and any other file has none.
   is_download: Bool = false,  // Whether it's a log that began as the crew's download.
   journeys: List<Journey> = [],
   fragments: List<Fragment> = [],
@@ -249,5 +249,9 @@ spec fn timed_fragments(sheet: Sheet, clock: Int?) -> [Away] {
 }
 
 spec fn timed_entries(sheet: Sheet, clock: Int?, names: Names) -> [Noted] {
-  sheet.entries.map(one => Noted { ..noted(one, lead(clock, sheet)), bike: names.bike_of(one, sheet), station: names.station_of(one, sheet) })
+  sheet.entries.map(one => Noted {
+    ..noted(one, lead(clock, sheet)),
+    bike: names.bike_of(one, sheet),
+    station: names.station_of(one, sheet),
+  })
 }

@@ -220,7 +220,8 @@ test "case 3: bikes with no recorded dock don't clear each other" {
 }
 
 test "case 3: bikes with recorded docks are weighed by those docks" {
-  expect tally(delivered("Pier/1", ["Pier/2", "Pier/3", "Pier/4"]), each("X", "Y", "Z")) == (497, 56)
+  expect tally(delivered("Pier/1", ["Pier/2", "Pier/3", "Pier/4"]), each("X", "Y", "Z"))
+    == (497, 56)
 }
 
 test "case 4: nor do bikes that are seen at a station at different times" {

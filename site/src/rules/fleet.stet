@@ -1,7 +1,9 @@
 // Rebuilds every bike's history from records that may be unsorted, repeated or contradictory.
 import ./history { Doubt, History, Span }
 import ./journey { Fragment, Journey, Place, day, minute }
-import ./terms { is_real_clash, is_standing_at, stands_after, stands_during, times_shown }
+import ./terms {
+  is_left_standing, is_real_clash, is_standing_at, stands_after, stands_during, times_shown,
+}
 
 // A record that was left out, because it repeats an earlier one or began before that had ended.
 pub data Clash { journey: Journey, earlier: Journey }
@@ -23,7 +25,9 @@ pub fn rebuild(journeys: [Journey], fragments: [Fragment] = []) -> Fleet {
     not stands_during(clash.journey, result.spans_of(clash.journey.bike))
   }
 
-  claim every fragment in fragments { result.heeds(fragment) }
+  claim every fragment in fragments {
+    result.heeds(fragment) and not result.leaves_standing(fragment)
+  }
 
   var by_bike = Map<Text, List<Journey>>()
   for index, journey in journeys {
@@ -168,25 +172,27 @@ fn Fleet.heed_clashes(edit self) {
 // A bike that was ridden off and never docked mustn't seem to be standing where it was.
 fn Fleet.heed_fragments(edit self, fragments: [Fragment]) {
   claim only_adds_gaps(old self, self)
-  claim every fragment in fragments { @heeds(fragment) }
+  claim every fragment in fragments { @heeds(fragment) and not @leaves_standing(fragment) }
 
   for index, fragment in fragments {
     invariant only_adds_gaps(old self, self)
-    invariant every done in fragments[..index] { @heeds(done) }
+    invariant every done in fragments[..index] { @heeds(done) and not @leaves_standing(done) }
 
     @heed_fragment(fragment)
   }
 }
 
 fn Fleet.heed_fragment(edit self, fragment: Fragment) {
-  claim only_adds_gaps(old self, self) and @heeds(fragment)
+  claim only_adds_gaps(old self, self) and @heeds(fragment) and not @leaves_standing(fragment)
   claim every other: Fragment {
     if (old self).heeds(other) { @heeds(other) }
   }
 
   at = @time_away(fragment)
   @doubt_stays(fragment.bike, at, at, :unreadable)
-  if edit @histories.get(fragment.bike) is some(history) { history.doubt_last_stay(at, :unreadable) }
+  if edit @histories.get(fragment.bike) is some(history) {
+    history.doubt_last_stay(at, :unreadable)
+  }
 }
 
 // Docks' clocks differ, so a bike may seem to set off before its last journey has ended.
@@ -280,6 +286,10 @@ pub spec fn Fleet.heeds(self, fragment: Fragment) -> Bool {
   not is_standing_at(fragment.at, spans) and not stands_after(fragment.at, spans)
 }
 
+pub spec fn Fleet.leaves_standing(self, fragment: Fragment) -> Bool {
+  is_left_standing(fragment.at, @spans_of(fragment.bike))
+}
+
 spec fn times_listed(journey: Journey, by_bike: Map<Text, List<Journey>>) -> Int {
   own = by_bike.get(journey.bike) else return 0
   own.count(one => one == journey)
@@ -288,6 +298,10 @@ spec fn times_listed(journey: Journey, by_bike: Map<Text, List<Journey>>) -> Int
 spec fn only_adds_gaps(before: Fleet, after: Fleet) -> Bool {
   after.clashes == before.clashes
     and (every journey: Journey { after.times_used(journey) == before.times_used(journey) })
+    and (every bike: Text {
+      after.spans_of(bike).last()?.state != :parked
+        or after.spans_of(bike).last() == before.spans_of(bike).last()
+    })
     and every bike: Text {
       every span in after.spans_of(bike) {
         span.state is :gap(_) or before.spans_of(bike).has(span)

@@ -24,6 +24,12 @@ pub fn Objections.new(fleet: Fleet, fragments: [Fragment], bikes: Set<Text>) -> 
     if bikes.has(one.bike) { result.is_away(one.bike, fleet.time_away(one)) }
   }
 
+  claim every one in fragments {
+    every since: Int {
+      if bikes.has(one.bike) and since <= one.at { result.sets_off(one.bike, since, none) }
+    }
+  }
+
   var aways = Map<Text, List<Away>>()
   for index, clash in fleet.clashes {
     invariant lists_clashes(aways, fleet.clashes[..index], bikes)
@@ -37,7 +43,11 @@ pub fn Objections.new(fleet: Fleet, fragments: [Fragment], bikes: Set<Text>) -> 
     invariant lists_clashes(aways, fleet.clashes, bikes)
     invariant every one in fragments[..index] {
       if bikes.has(one.bike) {
-        lists(aways, one.bike, fleet.time_away(one), fleet.time_away(one))
+        aways.get(one.bike) is some(own) and own.has(Away {
+          first: fleet.time_away(one),
+          last: fleet.time_away(one),
+          doubt: :unreadable,
+        })
       }
     }
 
@@ -89,7 +99,11 @@ pub fn Objections.doubt_about(self, bike: Str, stay: Span) -> Doubt? {
 // Whether an incomplete row has the bike away at `since`, or later but before any `until`.
 pub fn Objections.sets_off(self, bike: Str, since: Int, until: Int?) -> Bool {
   own = @aways.get(bike) else return false
-  own.any(away => away.doubt == :unreadable and since <= away.first and not (until is some(end) and end <= away.first))
+  own.any(
+    away => away.doubt == :unreadable
+      and since <= away.first
+      and not (until is some(end) and end <= away.first)
+  )
 }
 
 pub fn Objections.is_dock_taken(self, bike: Str, stay: Span) -> Bool {

@@ -3,7 +3,7 @@
 import ./bike { Bike }
 import ./journey { Journey }
 import ./silences { longest_lull, trip_times }
-import ./terms { is_overhang_after, is_overhang_before, is_van_time }
+import ./terms { has_van_time, is_overhang_after, is_overhang_before, is_van_time }
 
 // It runs from the first or the last trip to the furthest van move.
 pub data Overhang { trip: Int, van: Int }
@@ -38,7 +38,19 @@ fn van_times(bikes: Map<Text, Bike>) -> List<Int> {
 
   var times = List<Int>()
   for _, bike in bikes {
-    for span in bike.history.spans {
+    invariant every moment: Int {
+      times.has(moment) == any name, one in bikes {
+        not _rest.has(name) and has_van_time(moment, one.history.spans)
+      }
+    }
+
+    spec earlier = times
+    for index, span in bike.history.spans {
+      invariant every moment: Int {
+        times.has(moment)
+          == (earlier.has(moment) or has_van_time(moment, bike.history.spans[..index]))
+      }
+
       if span.state != :moving(:van) { continue }
       times.push(span.start)
       times.push(span.end)

@@ -11,8 +11,9 @@ import ./silences { Silence, Silences }
 import ./station { Station, pickups_beside }
 import ./strays { Stray, sift }
 import ./terms {
-  can_be_used, follows_log, heeds_entries, is_founded, is_journey, is_left_standing, is_overhang_after, is_overhang_before, is_real_clash, is_seen_after, is_silence,
-  is_spell_of, is_standing_at, is_straight_back, passes_over, rides_at, stands_after, stands_during,
+  can_be_used, follows_log, heeds_entries, is_founded, is_journey, is_left_standing,
+  is_overhang_after, is_overhang_before, is_real_clash, is_seen_after, is_silence, is_spell_of,
+  is_standing_at, is_straight_back, passes_over, rides_at, stands_after, stands_during,
   times_passed_over, times_refused, times_shown,
 }
 import ./whereabouts

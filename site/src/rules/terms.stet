@@ -56,7 +56,9 @@ pub spec fn is_left_standing(moment: Int, spans: [Span]) -> Bool {
 }
 
 pub spec fn is_seen_after(moment: Int, name: Text, entries: [Entry]) -> Bool {
-  any entry in entries { entry.bike == name and entry.event == :seen and moment < entry.at }
+  any entry in entries {
+    entry.bike == name and entry.event == :seen and moment < entry.at
+  }
 }
 
 // A rider takes a bike from the station where one is standing. A van doesn't count, nor does a tie.
@@ -149,10 +151,12 @@ pub spec fn is_silence(start: Int, end: Int, journeys: [Journey]) -> Bool {
 
 // A van move that was kept is in its bike's history.
 pub spec fn is_van_time(moment: Int, bikes: Map<Text, Bike>) -> Bool {
-  any _, bike in bikes {
-    any span in bike.history.spans {
-      span.state == :moving(:van) and (span.start == moment or span.end == moment)
-    }
+  any _, bike in bikes { has_van_time(moment, bike.history.spans) }
+}
+
+pub spec fn has_van_time(moment: Int, spans: [Span]) -> Bool {
+  any span in spans {
+    span.state == :moving(:van) and (span.start == moment or span.end == moment)
   }
 }
 

@@ -6,8 +6,8 @@ import ./history { History, Span, State }
 import ./journey { Fragment, Place }
 import ./objections { Objections }
 import ./terms {
-  begins_at, has_sighting, heeds_entries, heeds_wait, is_journey, is_parked_at, is_standing_at,
-  stands_during, stands_with_cause, was_missed,
+  begins_at, has_sighting, heeds_entries, heeds_wait, is_journey, is_parked_at, is_seen_after,
+  is_standing_at, stands_during, stands_with_cause, was_missed,
 }
 
 part proofs/whereabouts
@@ -17,6 +17,12 @@ pub fn heed_crew(edit fleet: Fleet, fragments: [Fragment], entries: [Entry]) {
   proved require heeds_rows(fleet, fragments)
   spec before = old fleet
   claim heeds_rows(fleet, fragments)
+  claim every one in fragments {
+    if fleet.leaves_standing(one) {
+      before.leaves_standing(one) or is_seen_after(one.at, one.bike, entries)
+    }
+  }
+
   claim (fleet.start, fleet.end, fleet.clashes) == (before.start, before.end, before.clashes)
   claim every bike: Text {
     fleet.histories.has(bike) == before.histories.has(bike)
@@ -58,6 +64,12 @@ pub fn heed_crew(edit fleet: Fleet, fragments: [Fragment], entries: [Entry]) {
       }
     }
 
+    invariant every other: Text {
+      if not _rest.has(other) {
+        ends_with_cause(other, before.spans_of(other), fleet.spans_of(other), entries, objections)
+      }
+    }
+
     history = fleet.histories.get(bike) else continue
     proof own_entries_are_in_order(bike, own, entries)
     traced = retraced(history, own, Inquiry { bike, season_end: fleet.end, objections })
@@ -70,6 +82,14 @@ pub fn heed_crew(edit fleet: Fleet, fragments: [Fragment], entries: [Entry]) {
   prove every one in fragments { fleet.heeds(one) } by {
     fragment_is_still_heeded(one, before, fleet, entries, objections)
   }
+
+  prove every one in fragments {
+    if fleet.leaves_standing(one) {
+      before.leaves_standing(one) or is_seen_after(one.at, one.bike, entries)
+    }
+  } by {
+    only_a_later_sighting_leaves_it_standing(one, before, fleet, entries, objections)
+  }
 }
 
 type Inquiry { bike: Str, season_end: Int, objections: read Objections }
@@ -80,6 +100,7 @@ fn retraced(history: History, entries: [Entry], inquiry: Inquiry) -> History {
   proved require is_own_log(inquiry.bike, entries)
   claim heeds_entries(inquiry.bike, history.spans, result.spans, entries, inquiry.season_end)
   claim heeds_objections(inquiry.bike, history.spans, result.spans, entries, inquiry.objections)
+  claim ends_with_cause(inquiry.bike, history.spans, result.spans, entries, inquiry.objections)
 
   spec (bike, season_end) = (inquiry.bike, inquiry.season_end)
   var traced = History()
@@ -87,6 +108,10 @@ fn retraced(history: History, entries: [Entry], inquiry: Inquiry) -> History {
     invariant traced.spans.filter(is_journey) == history.spans[..index].filter(is_journey)
     invariant stands_with_cause(bike, history.spans, traced.spans, entries, season_end)
     invariant heeds_objections(bike, history.spans, traced.spans, entries, inquiry.objections)
+    invariant if index == history.spans.size {
+      ends_with_cause(bike, history.spans, traced.spans, entries, inquiry.objections)
+    }
+
     invariant every i in 0..index {
       heeds_wait(bike, history.spans, i, traced.spans, entries, season_end)
     }
@@ -133,18 +158,28 @@ fn divide(edit traced: History, wait: Span, is_last: Bool, entries: [Entry], inq
     one.event == :absent or begins_at(one, traced.spans, inquiry.season_end)
   }
 
+  claim if is_last {
+    traced.spans.last() is some(last)
+      and wait.start <= last.start
+      and (last.state != :parked or wait.state == :parked or any one in entries {
+        one.event == :seen and not inquiry.objections.sets_off(inquiry.bike, one.at, none)
+      })
+  }
+
   claim if entries.all(one => one.event == :absent) {
     is_gap = wait.state == :parked and entries.any(one => one.station == wait.from.station)
     traced.spans == before + [if is_gap { Span { ..wait, state: :gap(:absent) } } else { wait }]
   }
 
-  // `since` is the time of the sighting that began the piece, even if that's after the season's end.
+  // `since` is the time of the sighting that began the piece, even if that's after the season's
+  // end.
   var piece = wait, since = wait.start, is_missed = false
   for index, entry in entries {
     invariant traced.spans.filter(is_journey) == before.filter(is_journey)
     invariant adds_stays_with_cause(before, traced.spans, wait, entries, inquiry)
     invariant wait.start <= piece.start and piece.end == wait.end and not is_journey(piece)
     invariant piece == wait or is_seen_by(piece.start, piece.from.station, entries, inquiry)
+    invariant piece == wait or any one in entries { one.event == :seen and one.at == since }
     invariant every one in entries[..index] {
       one.event == :absent
         or begins_at(one, traced.spans, inquiry.season_end)
@@ -196,7 +231,10 @@ fn Inquiry.judge(self, piece: Span, wait: Span, since: Int, until: Int?, is_miss
   }
 
   // The piece is cut off at the season's end, and an incomplete row may come after that.
-  if @objections.sets_off(@bike, since, until) { return :gap(:unreadable) }
+  if wait.state != :parked and @objections.sets_off(@bike, since, until) {
+    return :gap(:unreadable)
+  }
+
   if @is_displaced(piece, wait) { return :gap(:displaced) }
   if is_missed { :gap(:absent) } else { :parked }
 }

@@ -34,6 +34,23 @@ spec fn heeds_objections(
   }
 }
 
+// The bike ends up standing only if its records leave it so, or no incomplete row follows a
+// sighting.
+spec fn ends_with_cause(
+  name: Text,
+  before: [Span],
+  after: [Span],
+  entries: [Entry],
+  objections: Objections,
+) -> Bool {
+  last = after.last() else return true
+  last.state != :parked
+    or (before.last() is some(wait) and wait.state == :parked and wait.start <= last.start)
+    or any one in entries {
+      one.bike == name and one.event == :seen and not objections.sets_off(name, one.at, none)
+    }
+}
+
 spec fn is_seen_by(moment: Int, station: Text, entries: [Entry], inquiry: Inquiry) -> Bool {
   any one in entries {
     one.event == :seen and one.station == station and inquiry.time_of(one) <= moment
@@ -78,8 +95,10 @@ proof fn only_own_entries_count(
   require own == entries.filter(one => one.bike == name and one.event.is_about_place())
   require heeds_entries(name, before, after, own, end)
     and heeds_objections(name, before, after, own, objections)
+    and ends_with_cause(name, before, after, own, objections)
   claim heeds_entries(name, before, after, entries, end)
     and heeds_objections(name, before, after, entries, objections)
+    and ends_with_cause(name, before, after, entries, objections)
 }
 
 proof fn fragment_is_still_heeded(
@@ -97,4 +116,26 @@ proof fn fragment_is_still_heeded(
   require if has_sighting(name, entries) { objections.is_away(name, before.time_away(fragment)) }
 
   claim after.heeds(fragment)
+}
+
+proof fn only_a_later_sighting_leaves_it_standing(
+  fragment: Fragment,
+  before: Fleet,
+  after: Fleet,
+  entries: [Entry],
+  objections: Objections,
+) {
+  spec (name, spans) = (fragment.bike, before.spans_of(fragment.bike))
+
+  require after.spans_of(name).filter(is_journey) == spans.filter(is_journey)
+  require ends_with_cause(name, spans, after.spans_of(name), entries, objections)
+  require every since: Int {
+    if has_sighting(name, entries) and since <= fragment.at {
+      objections.sets_off(name, since, none)
+    }
+  }
+
+  claim if after.leaves_standing(fragment) {
+    before.leaves_standing(fragment) or is_seen_after(fragment.at, name, entries)
+  }
 }
