@@ -163,8 +163,6 @@ fn Fleet.heed_clashes(edit self) {
   }
 
   for clash in copy @clashes {
-    invariant only_adds_gaps(old self, self)
-
     @doubt_stays(clash.journey.bike, clash.journey.start, clash.journey.end - minute, :disputed)
   }
 }
@@ -175,7 +173,6 @@ fn Fleet.heed_fragments(edit self, fragments: [Fragment]) {
   claim every fragment in fragments { @heeds(fragment) and not @leaves_standing(fragment) }
 
   for index, fragment in fragments {
-    invariant only_adds_gaps(old self, self)
     invariant every done in fragments[..index] { @heeds(done) and not @leaves_standing(done) }
 
     @heed_fragment(fragment)

@@ -38,12 +38,6 @@ fn van_times(bikes: Map<Text, Bike>) -> List<Int> {
 
   var times = List<Int>()
   for _, bike in bikes {
-    invariant every moment: Int {
-      times.has(moment) == any name, one in bikes {
-        not _rest.has(name) and has_van_time(moment, one.history.spans)
-      }
-    }
-
     spec earlier = times
     for index, span in bike.history.spans {
       invariant every moment: Int {

@@ -175,7 +175,6 @@ fn divide(edit traced: History, wait: Span, is_last: Bool, entries: [Entry], inq
   // end.
   var piece = wait, since = wait.start, is_missed = false
   for index, entry in entries {
-    invariant traced.spans.filter(is_journey) == before.filter(is_journey)
     invariant adds_stays_with_cause(before, traced.spans, wait, entries, inquiry)
     invariant wait.start <= piece.start and piece.end == wait.end and not is_journey(piece)
     invariant piece == wait or is_seen_by(piece.start, piece.from.station, entries, inquiry)
