@@ -21,7 +21,7 @@ pub fn Silences.new(journeys: [Journey]) -> Silences {
     result.all.has(one) == is_silence(one.start, one.end, journeys)
   }
 
-  times = trip_times(journeys).sorted()
+  times = trip_times(journeys)
   var all = List<Silence>()
   for i in 1..times.size {
     invariant every one: Silence {
@@ -41,6 +41,9 @@ pub fn Silences.new(journeys: [Journey]) -> Silences {
 
 pub fn trip_times(journeys: [Journey]) -> List<Int> {
   claim every moment: Int { result.has(moment) == is_trip_time(moment, journeys) }
+  claim every later in 0..result.size {
+    every earlier in 0..later { result[earlier] <= result[later] }
+  }
 
   var times = List<Int>()
   for journey in journeys {
@@ -49,6 +52,7 @@ pub fn trip_times(journeys: [Journey]) -> List<Int> {
     times.push(journey.end)
   }
 
+  times.sort()
   times
 }
 

@@ -16,14 +16,14 @@ pub data Stay {
   is_locked: Bool,
   // The position of the bike's first stay in this dock, with only quick returns since.
   original: Size,
-  // Whether it ends with a quick return that takes up such an earlier stay, or this one, again.
+  // Whether it ends with a quick return to a dock where the bike already has such a stay.
   is_put_back: Bool = false,
   passes: Run = Run {},
   choosers: Run = Run {},
 }
 
-// One dock with no name stands for all those that the records leave out. `appeal` is how
-// readily riders take a bike from a dock. The station's average dock has 1, and so has that one.
+// `appeal` is how readily riders take a bike from it, where the station's average dock has 1. One
+// dock with no name stands for all those that the records leave out, and always has that average.
 pub data Dock { name: Text?, appeal: F64 = 1.0 }
 
 pub data Station {
