@@ -92,6 +92,9 @@ pub fn Names.station_of(self, entry: Entry, log: Sheet) -> Text? {
 // with one too. The other files say which it is, and if they have both or neither, the log's kind
 // does.
 fn name_meant(cell: Text, is_download: Bool, known: Set<Text>) -> Text {
+  claim result == cell or result == csv.unescape_formula(cell)
+  claim if known.has(cell) and not is_download { result == cell }
+
   unmarked = csv.unescape_formula(cell)
   if known.has(cell) != known.has(unmarked) {
     return if known.has(cell) { cell } else { unmarked }
