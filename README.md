@@ -62,7 +62,7 @@ These rules settle what the ticket for the log left open:
 And these settle what the ticket for `seen` left open:
 
 - If the bike was standing at another station, that's an unexplained move. Its stay there is a gap, back to when it arrived or was last seen. That holds for an entry after the season's end too.
-- The stay that a `seen` begins is judged like any other. It's a gap if the bike next leaves from another station, or if a row that's incomplete or left out has it away during that stay. After the season's end, sightings and incomplete rows go by their own times, so a `seen` outweighs such a row only if it's later. If the stay has no dock, it takes the one that the bike next leaves from, and is a gap if another bike's records have that dock in use during it. A further `seen` at that station confirms the stay so far, so what comes later can't make that a gap. If the dock is in doubt, that part has none.
+- The stay that a `seen` begins is judged like any other. It's a gap if the bike next leaves from another station, or if a row that's incomplete or left out has it away during that stay. After the season's end, sightings and incomplete rows go by their own times, so a `seen` outweighs an incomplete row only if it's later. If the stay has no dock, it takes the one that the bike next leaves from, and is a gap if another bike's records have that dock in use during it. A further `seen` at that station confirms the stay so far, so what comes later can't make that a gap. If the dock is in doubt, that part has none.
 - A wait that the records make a gap stays one until the bike is first seen, even at the station where it was left.
 - A `seen` during a journey, or as it starts, changes nothing if the journey ends at that station, where the bike has then just arrived. Otherwise it's left out, since the journey's end is the later word on where the bike is.
 - If a bike is seen at two stations at one time, both entries are left out. So is one at a place that only a left-out trip names, which would otherwise become a station.
@@ -75,7 +75,7 @@ Each pass counts for how surprising it was: `-log2(1 - p)` points, up to 5, wher
 
 A broken bike mustn't make its own dock look unpopular, so one stay counts against a dock for at most three missed chances. However often a bike is put straight back in its dock, it counts just as if it had stood there untouched: the return adds its 5 points, and says nothing of which docks riders like. The same goes for a return to any dock that it has stood in with only quick returns since. A return to a new dock is a move, which begins a new stay there, so it can lower what the bike's passes are worth.
 
-A stay's dock is the one that the bike arrived at, or else the one that it next left from. Neither may be recorded, as with many van moves and every `seen`. Nobody can know which dock such a bike is in, so it's weighed as if it stood in the station's average dock, among those where a bike is known to have stood free. It's one of the choices, but says nothing of which docks riders like. Where no file has docks, every choice is equally likely. **The limit** is that its real dock may not be average. A sound bike that's really in an unpopular dock gets too many points, and can be accused, while one in a favorite dock gets too few. If a later ride shows its dock, that stay is weighed by it, and its points can fall.
+A stay's dock is the one that the bike arrived at, or else the one that it next left from. Sometimes neither is recorded, as with many van moves and every `seen`. Nobody can know which dock such a bike is in, so it's weighed as if it stood in the station's average dock, among those where a bike is known to have stood free. It's one of the choices, but says nothing of which docks riders like. Where no file has docks, every choice is equally likely. **The limit** is that its real dock may not be average. A sound bike that's really in an unpopular dock gets too many points, and can be accused, while one in a favorite dock gets too few. If a later ride shows its dock, that stay is weighed by it, and its points can fall.
 
 Depots are guessed, and names are matched exactly, so bikes 007 and 7 are two bikes. One test ride makes a workshop a station, and a van move to "mill" in place of "Mill" shows a suspect as collected. To help you spot that, the main figures count the depots, and a table gives each one's van moves, most first and then by name, whatever its case. A move counts once for each depot that it touches. One that's left out doesn't count, so a place that only such a move names isn't a depot.
 
@@ -97,14 +97,14 @@ These rules settle what the brief leaves open:
 
 ## The rules, and what's proved
 
-The proofs run from the rows that were read to the lists of suspects, gaps, silences and depots. Reading and writing files, weighing a pass, and all that the page shows are only tested. So it's proved that a listed bike was really refused, but not that a bike that's often refused gets listed. REVIEWS.md has a case where it doesn't. The proofs say nothing of a call that panics.
+The proofs run from the rows that were read to the lists of suspects, gaps, silences and depots, and the notice of missing trips. Reading and writing files, weighing a pass, and all that the page shows are only tested. So it's proved that a listed bike was really refused, but not that a bike that's often refused gets listed. The end of this section says when it may not be. The proofs say nothing of a call that panics.
 
 Here a *record* is a whole trip or van move, and a bike's *history* says where it was. A *wait* is the time after one of its journeys, until the next, and is a *stay* at one place or a *gap*. A *spell* runs from one proper ride, check by the crew or depot to the next, and has its own points.
 
 | Rule | Proved | Only tested |
 |-|-|-|
 | A bike is never in two places | No two parts of a history overlap (but see below the table). Each record is in its own bike's history or is reported as left out, and a history has no other journey. A record is left out only if it repeats another, or starts during another of that bike's | That one of two repeats, or the earlier of two that overlap, is kept. That the order of the rows changes no history |
-| Unexplained moves are gaps | Each change of place is a record or a gap (but see below the table). The wait before a journey starts out as a gap just when its two places don't match. A bike is never standing during one of its records, even one that was left out, apart from that record's last minute. Nor is it standing at the time of one of its incomplete rows, or at the end of a journey that has one in the middle. The list of gaps has every gap, and nothing else | The gaps for a shared dock and for last records that disagree. That no stay is later turned into a gap without cause |
+| Unexplained moves are gaps | Each change of place is a record or a gap (but see below the table). The wait before a journey starts out as a gap just when its two places don't match. A bike is never standing during one of its records, even one that was left out, apart from that record's last minute. Nor is it standing at the time of one of its incomplete rows, or at the end of a journey that has one in the middle. Nor is it left standing if one comes after the season's end, unless it's `seen` later still. The list of gaps has every gap, and nothing else | The gaps for a shared dock, for last records that disagree, and for an incomplete row after the season's end that a `seen` follows. That no stay is later turned into a gap without cause |
 | It's passed over only when someone takes another from the same station while it's available | Each pass is a ride on another bike that left the station while this one stood there unlocked. Vans and gaps don't count, nor does a ride in the instant that it arrives or leaves. For a bike with no entries, every other such ride is counted, in just one spell | That the same goes for a bike with entries, apart from rides in the instant that it's locked, freed, checked or seen |
 | Quiet hours alone never make it suspect | Riders passed over each listed suspect, or brought it straight back, at least three times in that spell. A stay in which no rider comes, a lock, a gap and a van move each add no points | That a quiet month in the middle of a season changes nobody's points |
 | A locked bike is never passed over, a choice or stock | A standing bike is free just when no lock holds by the rules above, and it's passed over only while it's free | That it's no choice and no stock, and says nothing of which docks riders like |
@@ -118,14 +118,15 @@ Two things that those proofs rest on are checked on every call, and aren't prove
 
 These are proved too:
 
-- **Rows.** Once a file is read, none of its records, incomplete rows or entries is lost on the way to the analysis, and the files' clocks are brought into line with the first. A record counts as a trip or a van move, as its file is said to hold. Each entry is used or is left out, just as the rules above say, though the reason that's given is only tested.
+- **Rows.** Once a file is read, none of its records, incomplete rows or entries is lost on the way to the analysis, and the files' clocks are brought into line with the first. A record counts as a trip or a van move, as its file is said to hold. Matching an entry's names to those in the other files is only tested. Each entry is used or is left out, just as the rules above say, though the reason that's given is only tested.
 - **Spells.** A spell's quick returns are exactly its rides that were back at the same station within three minutes. The station given for it is where its last stay or gap began. It's only tested that the checks which end spells are the log's, at the right times, and that a suspect with entries is rightly called "Still out", "Locked" or "Missing".
 - **Suspects.** They're exactly the spells with enough points. Those still out come first, and then those with the most points. A spell's passes are worth from 0 to 5 points each, on average.
 - **Silences and hours.** The silences are exactly the stretches of more than 24 hours from one trip's start or end to the next, and no moment of one only looked stocked. At any other moment from the first trip to the last, a station only looked stocked just when its counts show bikes, all of them suspects. Making those counts, and finding the first and last trips, are only tested.
+- **Missing trips.** The notice is given an end just when a van move that's kept runs more than 24 hours beyond every trip there, and the times are those of the furthest trip and van move. That it changes no figure is only tested.
 - **Depots.** No place that a trip uses is a depot. The table lists each depot once, with the number of van moves that were kept and start or end there. That the depots are just the other places that those moves name is only tested, as is the table's order.
 - **The timeline** never shows less than five minutes.
 
-These are only tested too: which docks riders like, a suspect's dock, the time that its spell ends, when the season ends, and the warning of mixed clocks. Tests check that sound bikes run up points no more often than chance allows, even with unlogged vans and rounded times. They compare the hours with a minute-by-minute model. They also compare the histories, spells, points and suspects with a plain version, on random seasons that have depots, incomplete rows and logs with sightings. That version takes the docks' popularity from the real one, so it can't catch a mistake there.
+These are only tested too: which docks riders like, a suspect's dock, the time that its spell ends, when the season ends, and the warning of mixed clocks. Tests check that sound bikes run up points no more often than chance allows, even with unlogged vans, rounded times, unpopular docks and missing dock columns, apart from the limit above for a bike with no recorded dock. They check that putting a bike back in its dock, or adding bikes with no dock, changes no dock's popularity. They compare the hours with a minute-by-minute model. They also compare the histories, spells, points and suspects with a plain version, on random seasons that have depots, incomplete rows and logs with sightings. That version takes the docks' popularity from the real one, so it can't catch a mistake there.
 
 The method has been checked against simulated seasons whose breakdowns are known, and not against a real fleet. The simulated riders choose much as the method supposes. It can miss a broken bike that stands in an unpopular dock, is in a gap, or stands among bikes that nearly all came with no record. It can accuse a sound one that was locked out or removed with no record, stands in an unpopular dock that isn't recorded, or is of a kind that riders like less. A season of 300,000 trips took about six seconds to load, and one of 1.9 million about forty, during which the page doesn't respond.
 
@@ -139,4 +140,4 @@ The page uses Stet's look, data_table, gestures, uploads, icons, dialog, tabs, t
 - widgets/shortcuts is for keys that work across a page. The timeline's keys apply only while it has the focus, and extra/gestures reads them.
 - widgets/toasts would take a file's problem away from the list of files, where it's needed.
 - extra/panes and widgets/menus: the suspects' column has nothing to gain from resizing, and the two choices are plain selects.
-- extra/data_table isn't used for the silences, which are a plain list in a notice, with nothing to search or sort. Nor is it for a followed bike's entries, which are a few lines under its row. All the entries are in a data_table.
+- extra/data_table isn't used for the silences or the missing trips, which are plain lists in notices, with nothing to search or sort. Nor is it for a followed bike's entries, which are a few lines under its row. All the entries are in a data_table.
