@@ -75,11 +75,11 @@ Each pass counts for how surprising it was: `-log2(1 - p)` points, up to 5, wher
 
 A broken bike mustn't make its own dock look unpopular, so one stay counts against a dock for at most three missed chances. However often a bike is put straight back in its dock, it counts just as if it had stood there untouched: the return adds its 5 points, and says nothing of which docks riders like. The same goes for a return to any dock that it has stood in with only quick returns since. A return to a new dock is a move, which begins a new stay there, so it can lower what the bike's passes are worth.
 
-A stay's dock is the one that the bike arrived at, or else the one that it next left from. Sometimes neither is recorded, as with many van moves and every `seen`. Nobody can know which dock such a bike is in, so it's weighed as if it stood in the station's average dock, among those where a bike is known to have stood free. It's one of the choices, but says nothing of which docks riders like. Where no file has docks, every choice is equally likely. **The limit** is that its real dock may not be average. A sound bike that's really in an unpopular dock gets too many points, and can be accused, while one in a favorite dock gets too few. If a later ride shows its dock, that stay is weighed by it, and its points can fall.
+A stay's dock is the one that the bike arrived at, or else the one that it next left from. Sometimes neither is recorded, as with many van moves and every `seen`. Nobody can know which dock such a bike is in, so it's weighed as if it stood in the station's average dock, among those where a bike is known to have stood free. It's one of the choices, but says nothing of which docks riders like. Where no file has docks, every choice is equally likely. If a later ride shows its dock, that stay is weighed by it, and its points can fall.
 
-Depots are guessed, and names are matched exactly, so bikes 007 and 7 are two bikes. One test ride makes a workshop a station, and a van move to "mill" in place of "Mill" shows a suspect as collected. To help you spot that, the main figures count the depots, and a table gives each one's van moves, most first and then by name, whatever its case. A move counts once for each depot that it touches. One that's left out doesn't count, so a place that only such a move names isn't a depot.
+Depots are guessed, so the main figures count the depots, and a table gives each one's van moves, most first and then by name, whatever its case. A move counts once for each depot that it touches. One that's left out doesn't count, so a place that only such a move names isn't a depot.
 
-A station *only looked stocked* while it had bikes that weren't locked and all were suspects, going by those that are known to have stood there, and only from the first trip to the last. That's in hindsight: a suspect counts from when it arrived. If it was ridden again, it counts only until its last refusal. A bike that's in a gap isn't stock, even if it may have been there, so without van moves the hours can be too high.
+A station *only looked stocked* while it had bikes that weren't locked and all were suspects, going by those that are known to have stood there, and only from the first trip to the last. That's in hindsight: a suspect counts from when it arrived. If it was ridden again, it counts only until its last refusal. A bike that's in a gap isn't stock, even if it may have been there.
 
 A *silence* is more than 24 hours in which no trip starts or ends anywhere in town, from the start or end before it to the one after. Every whole trip counts, even one that's left out, and van moves and incomplete rows don't. No part of a silence only looked stocked, so a stretch that spans one becomes two. It changes no history, gap, points or suspect.
 
@@ -89,15 +89,15 @@ These rules settle what the brief leaves open:
 
 - A bike that arrives or leaves at the very instant of another's ride isn't passed over.
 - If a bike next leaves from a different station or dock, the whole wait is a gap. So is a stay during which another bike used its dock, and both stays if two bikes arrive at one dock together. So too is a stay in which it has a row that's incomplete. Such a row is placed by its start, or else by its end, and one with neither time is only listed. If it falls in the middle of a journey, the stay after that is the gap. If it's at the season's end or later, as for a trip that was under way when the file was made, the bike's last stay is the gap, even if that took no time. It never lengthens the season.
-- A wait that's a gap accuses nobody. So a bike that's refused for weeks isn't listed if it's then moved with no record, or if another bike uses its dock, even for a second.
+- A wait that's a gap accuses nobody.
 - The order of the rows changes no history. Of a bike's records with the same times, the first is the one that leaves from where the last ended, then the one that stays in its dock or its station, and then a van's.
-- Of two records that overlap, the one that starts first is kept, and the other is listed as left out. So a trip that stayed open for days displaces the rides during it, with their passes. A stay is a gap if the one that's left out has the bike away for any of it, not counting that record's last minute. If they were the bike's last and end in different places, it's in a gap from then on.
+- Of two records that overlap, the one that starts first is kept, and the other is listed as left out. A stay is a gap if the one that's left out has the bike away for any of it, not counting that record's last minute. If they were the bike's last and end in different places, it's in a gap from then on.
 - Otherwise a bike stays where it last arrived until the season ends. A suspect that's never seen again is "Still out", even if it was stolen or retired, unless it has a later incomplete row, another bike uses its dock or the crew's log says otherwise.
 - A suspect is listed where it was last seen, even if a van took it there after it was refused.
 
 ## The rules, and what's proved
 
-The proofs run from the rows that were read to the lists of suspects, gaps, silences and depots, and the notice of missing trips. Reading and writing files, weighing a pass, and all that the page shows are only tested. So it's proved that a listed bike was really refused, but not that a bike that's often refused gets listed. The end of this section says when it may not be. The proofs say nothing of a call that panics.
+The proofs run from the rows that were read to the lists of suspects, gaps, silences and depots, and the notice of missing trips. Reading and writing files, weighing a pass, and all that the page shows are only tested. So it's proved that a listed bike was really refused, but not that a bike that's often refused gets listed. [Limits](#limits) says when it may not be. The proofs say nothing of a call that panics.
 
 Here a *record* is a whole trip or van move, and a bike's *history* says where it was. A *wait* is the time after one of its journeys, until the next, and is a *stay* at one place or a *gap*. A *spell* runs from one proper ride, check by the crew or depot to the next, and has its own points.
 
@@ -128,7 +128,40 @@ These are proved too:
 
 These are only tested too: which docks riders like, a suspect's dock, the time that its spell ends, when the season ends, and the warning of mixed clocks. Tests check that sound bikes run up points no more often than chance allows, even with unlogged vans, rounded times, unpopular docks and missing dock columns, apart from the limit above for a bike with no recorded dock. They check that putting a bike back in its dock, or adding bikes with no dock, changes no dock's popularity. They compare the hours with a minute-by-minute model. They also compare the histories, spells, points and suspects with a plain version, on random seasons that have depots, incomplete rows and logs with sightings. That version takes the docks' popularity from the real one, so it can't catch a mistake there.
 
-The method has been checked against simulated seasons whose breakdowns are known, and not against a real fleet. The simulated riders choose much as the method supposes. It can miss a broken bike that stands in an unpopular dock, is in a gap, or stands among bikes that nearly all came with no record. It can accuse a sound one that was locked out or removed with no record, stands in an unpopular dock that isn't recorded, or is of a kind that riders like less. A season of 300,000 trips took about six seconds to load, and one of 1.9 million about forty, during which the page doesn't respond.
+## Limits
+
+The method has been checked against simulated seasons whose breakdowns are known, and not against a real fleet. The simulated riders choose much as the method supposes.
+
+**It can miss a broken bike.**
+
+- A bike gets few points if it stands in an unpopular dock, or among bikes that nearly all came with no record. It gets too few if its dock is a favorite and isn't recorded.
+- A bike that's refused for weeks isn't listed if that wait turns out to be a gap. That happens if it's then moved with no record, if the crew logs it as `absent` or as `seen` elsewhere, or if another bike uses its dock, even for a second.
+- A bike that's broken from the first day, with no record before it's collected, is never listed.
+- A trip that stayed open for days displaces that bike's rides during it, along with the passes that they made.
+
+**It can accuse a sound bike.**
+
+- A bike looks broken if it was locked out or removed with no record, or is of a kind that riders like less. One that was stolen or retired can be "Still out" for the rest of the season.
+- A bike with no recorded dock gets too many points if it's really in an unpopular one.
+
+**The hours can be too high.**
+
+- A sound bike may really have been at a station during its gap, which is common when there's no file of van moves.
+- A station that's renamed or closed can go on only looking stocked.
+
+**Names are matched exactly, and depots are guessed.**
+
+- Bikes `007` and `7` are two bikes, and docks `3` and `3.0` are two docks.
+- An `absent` at a misspelled station does nothing.
+- A van move to "mill" in place of "Mill" makes a depot, and shows a suspect as collected. The table of depots helps you spot that.
+- One test ride makes a workshop a station. Even a trip that's left out stops a depot from being one, as when the trips list the van moves too.
+
+**Some damaged files aren't noticed.**
+
+- A file that's cut off inside a name, an unquoted comma or a pair of ditto marks can be read as good rows.
+- A second copy of the trips with the seconds cut off can count a quick return twice.
+
+**A large season is slow to load.** One of 300,000 trips took about six seconds, and one of 1.9 million about forty, during which the page doesn't respond.
 
 ## The code
 
