@@ -1,5 +1,6 @@
 import test_tabs { BrowserTab, css, open_tab }
-import ./harbor { open_harbor, open_season }
+import ./harbor { open_harbor }
+import ./page_steps { open_season }
 import ./rules/fixtures { ride }
 
 with test_tabs

@@ -1,20 +1,9 @@
 // The numbered cases are those of the ticket for the crew's log.
 import test_tabs { BrowserTab, css, role }
-import ./harbor { choose_file, open_logged, open_season, pier_trips, show_season }
-import ./rules/fixtures { logged, ride }
+import ./page_steps { choose_file, load_file, open_logged, open_season, rows }
+import ./rules/fixtures { logged, pier_trips, ride }
 
 with test_tabs
-
-fn rows(tab: BrowserTab, topic: Str) -> List<Text> {
-  tab.click(role(:tab, topic))
-  tab.texts(css("tbody tr"))
-}
-
-fn add_log(tab: BrowserTab, name: Str, text: Str) {
-  tab.click("Load your data")
-  choose_file(tab, name, text)
-  show_season(tab)
-}
 
 fn crew_file(tab: BrowserTab) -> Text {
   tab.click("Download for the crew")
@@ -29,7 +18,7 @@ test "cases 3 and 4: a suspect that's locked or checked is listed so, and isn't 
     ("sound", "Found sound", "Apr 1 – Apr 1", "0.0"),
   )
   tab = open_season(pier_trips())
-  add_log(tab, "log.csv", "bike,time,event\nA,2026-04-01 07:00,{word}")
+  load_file(tab, "log.csv", "bike,time,event\nA,2026-04-01 07:00,{word}")
   expect tab.texts(css(".case")) == ["Bike A {label} 20 points Pier · {dates} Passed over 21 times"]
   expect tab.texts(css(".summary b"))[..2] == ["0", hours]
 }
@@ -45,16 +34,16 @@ test "case 8: the crew's file loads as a log, whether or not it's been filled in
   tab = open_season(pier_trips())
   (figures, blank) = (tab.texts(css(".summary li")), crew_file(tab))
   expect blank.lines()[0].ends_with(",points,time,event")
-  add_log(tab, "suspect-bikes.csv", blank)
+  load_file(tab, "suspect-bikes.csv", blank)
   expect tab.texts(css(".summary li")) == figures and crew_file(tab) == blank
 
-  add_log(tab, "suspect-bikes.csv", blank.replace(",24,,", ",24,2026-04-05 09:00,mended"))
+  load_file(tab, "suspect-bikes.csv", blank.replace(",24,,", ",24,2026-04-05 09:00,mended"))
   mended = "A,Mended,Pier,,2026-04-01 00:05:00,2026-04-01 08:20:00,25,0,24,,"
   expect crew_file(tab).lines()[1..] == [mended]
   expect tab.texts(css(".summary b"))[..2] == ["0", "4.3"] and tab.count(css(".silences")) == 0
 
   at = "2026-04-01 03:00"
-  add_log(tab, "more.csv", "bike,time,event\nZ,{at},locked\nA,{at},painted\nA,{at},absent")
+  load_file(tab, "more.csv", "bike,time,event\nZ,{at},locked\nA,{at},painted\nA,{at},absent")
   expect rows(tab, "Left out") == [
     "more.csv, line 3 “painted” isn't locked, unlocked, mended, sound, absent or seen.",
     "more.csv, line 4 It says absent, but has no station.",

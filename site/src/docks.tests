@@ -1,5 +1,6 @@
 import test_tabs { BrowserTab, css, open_tab }
-import ./harbor { click_chart, open_harbor, open_season, path_of }
+import ./harbor { open_harbor }
+import ./page_steps { click_chart, open_season, path_of }
 import ./rules/fixtures { ride }
 
 with test_tabs

@@ -1,6 +1,7 @@
 import test_tabs { BrowserTab, css, open_tab, role }
-import ./harbor { choose_file, csv_of, harbor_trips, open_harbor, pier_trips, show_season }
-import ./rules/fixtures { ride }
+import ./harbor { harbor_trips, open_harbor }
+import ./page_steps { choose_file, csv_of, load_file, show_season }
+import ./rules/fixtures { pier_trips, ride }
 
 with test_tabs
 
@@ -51,9 +52,7 @@ test "a file that's chosen twice counts once, and van moves alone aren't a seaso
 
 test "a bike that left on a trip with no end is in a gap, where nobody passes it over" {
   tab = open_tab("/")
-  tab.click("Load your data")
-  choose_file(tab, "trips.csv", csv_of(harbor_trips()) + "A,2026-04-01 00:09,Pier,,,,\r\n")
-  show_season(tab)
+  load_file(tab, "trips.csv", csv_of(harbor_trips()) + "A,2026-04-01 00:09,Pier,,,,\r\n")
   expect tab.is_visible("No bike was refused often enough to reach 20 points.")
   tab.click(role(:tab, "Gaps"))
   expect tab.texts(css("tbody tr"))[0]
@@ -63,9 +62,7 @@ test "a bike that left on a trip with no end is in a gap, where nobody passes it
 test "a bike whose trip was under way when the file was made isn't still out" {
   (name, cases) = each(("A", List<Text>()), ("B", ["Bike A Still out 24 points"]))
   tab = open_tab("/")
-  tab.click("Load your data")
-  choose_file(tab, "trips.csv", csv_of(pier_trips()) + "{name},2026-04-01 08:21,Pier,,,,\r\n")
-  show_season(tab)
+  load_file(tab, "trips.csv", csv_of(pier_trips()) + "{name},2026-04-01 08:21,Pier,,,,\r\n")
   expect tab.texts(css(".case-title")) == cases
   expect tab.texts(css(".summary li"))[6..] == ["1 gap", "1 row left out"]
   expect tab.texts(css(".period")) == ["Wed Apr 1, 00:00 – 08:20"]

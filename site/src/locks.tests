@@ -1,6 +1,7 @@
 import test_tabs { BrowserTab, css }
-import ./harbor { click_chart, harbor_trips, open_logged, path_of, pier_trips }
-import ./rules/fixtures { logged, ride }
+import ./harbor { harbor_trips }
+import ./page_steps { click_chart, open_logged, path_of }
+import ./rules/fixtures { logged, pier_trips, ride }
 
 with test_tabs
 

@@ -1,7 +1,7 @@
 // The numbered cases are those of the ticket for five ways that the list of suspects went wrong.
 import test_tabs { BrowserTab, css, open_tab }
-import ./harbor { open_season, pier_trips }
-import ./rules/fixtures { van }
+import ./page_steps { open_season }
+import ./rules/fixtures { pier_trips, van }
 import ./rules/journey { Journey }
 
 with test_tabs

@@ -1,5 +1,6 @@
 import test_tabs { BrowserTab, css, wait }
-import ./harbor { click_chart, open_harbor, open_season }
+import ./harbor { open_harbor }
+import ./page_steps { click_chart, open_season }
 import ./rules/fixtures { ride }
 
 with test_tabs

@@ -1,22 +1,15 @@
 // The numbered cases are those of the ticket for `seen`.
 import test_tabs { BrowserTab, css, role }
-import ./harbor { choose_file, click_chart, open_logged, open_season, path_of, show_season }
-import ./rules/fixtures { logged, ride, shuttle }
+import ./page_steps { click_chart, load_file, open_logged, open_season, path_of, rows }
+import ./rules/fixtures { logged, pier_trips }
 
 with test_tabs
 
 // A rides to Lido by 00:05, and B comes and goes at Pier until 08:20.
 fn open_with_log(log: [Text]) -> BrowserTab {
-  tab = open_season([ride("A", "Mill", 0, "Lido", 5)] + shuttle("B", "Pier", 10, 25))
-  tab.click("Load your data")
-  choose_file(tab, "log.csv", "bike,time,event,station\n{log.join("\n")}")
-  show_season(tab)
+  tab = open_season(pier_trips(left_at: "Lido"))
+  load_file(tab, "log.csv", "bike,time,event,station\n{log.join("\n")}")
   tab
-}
-
-fn rows(tab: BrowserTab, topic: Str) -> List<Text> {
-  tab.click(role(:tab, topic))
-  tab.texts(css("tbody tr"))
 }
 
 const absent = "A,2026-04-01 00:30,absent,Lido"
@@ -90,7 +83,7 @@ test "so is one that would put a bike in two places" {
 const avenue = "'s-Gravendijkwal 12"
 
 test "a bike can be seen at a station whose name starts with an apostrophe" {
-  tab = open_logged([ride("A", "Mill", 0, "Lido", 5)] + shuttle("B", avenue, 10, 25), [
+  tab = open_logged(pier_trips(left_at: "Lido", ridden_from: avenue), [
     logged("A", :absent, 30, "Lido"),
     logged("A", :seen, 60, avenue),
   ])
@@ -100,12 +93,10 @@ test "a bike can be seen at a station whose name starts with an apostrophe" {
 }
 
 test "it can be absent from there, in a typed log or in the crew's download" {
-  tab = open_season([ride("A", "Mill", 0, avenue, 5)] + shuttle("B", avenue, 10, 25))
+  tab = open_season(pier_trips(left_at: avenue, ridden_from: avenue))
   tab.click("Download for the crew")
   filled_in = tab.downloads()[0].text().replace(`"24","",""`, "24,2026-04-01 08:00,absent")
   typed = "bike,time,event,station\nA,2026-04-01 08:00,absent,{avenue}"
-  tab.click("Load your data")
-  choose_file(tab, "log.csv", each(filled_in, typed))
-  show_season(tab)
+  load_file(tab, "log.csv", each(filled_in, typed))
   expect tab.count(css(".case")) == 0 and tab.is_visible("1 gap")
 }

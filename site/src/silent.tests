@@ -1,7 +1,7 @@
 import test_tabs { BrowserTab, css }
-import ./harbor { click_chart, open_records, open_season, path_of, pier_trips }
+import ./page_steps { click_chart, open_records, open_season, path_of }
 import ./rules/drawn { Drawn }
-import ./rules/fixtures { ride, van }
+import ./rules/fixtures { pier_trips, ride, van }
 import ./rules/journey { Fragment, Journey, day, hour, minute }
 
 with test_tabs

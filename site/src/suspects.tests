@@ -1,7 +1,6 @@
 import test_tabs { css }
-import ./harbor {
-  click_chart, harbor_trips, open_harbor, open_records, open_season, path_of, timestamp_of,
-}
+import ./harbor { harbor_trips, open_harbor }
+import ./page_steps { click_chart, open_records, open_season, path_of, timestamp_of }
 import ./rules/drawn { Drawn, draw_season }
 import ./rules/fixtures { ride, shuttle, van }
 import ./rules/model { plain_suspects }

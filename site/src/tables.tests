@@ -1,13 +1,9 @@
 import test_tabs { BrowserTab, css, role }
-import ./harbor { choose_file, csv_of, open_harbor, open_season, pier_trips, show_season }
-import ./rules/fixtures { ride, van }
+import ./harbor { open_harbor }
+import ./page_steps { csv_of, load_file, open_season, rows }
+import ./rules/fixtures { pier_trips, ride, van }
 
 with test_tabs
-
-fn rows(tab: BrowserTab, topic: Str) -> List<Text> {
-  tab.click(role(:tab, topic))
-  tab.texts(css("tbody tr"))
-}
 
 test "the hours that only looked stocked are listed longest first, and lead to the timeline" {
   tab = open_harbor()
@@ -64,13 +60,11 @@ test "rows that are broken, repeated or impossible are listed, and aren't counte
   tab = open_harbor()
   tab.click(role(:tab, "Left out"))
   expect tab.is_visible("Every row was used.")
-  tab.click("Load your data")
-  choose_file(
+  load_file(
     tab,
     "more.csv",
     csv_of([ride("A", "Mill", 0, "Pier", 8), ride("A", "Zoo", 4, "Mill", 6)]) + "Z\r\n",
   )
-  show_season(tab)
   expect rows(tab, "Left out") == [
     "more.csv, line 4 It has no start_time.",
     "Bike A's trip to Pier, Wed Apr 1, 00:00 – 00:08 It repeats another row.",

@@ -1,15 +1,14 @@
 // The numbered cases are those of the ticket for the crew's log.
 import random
 import ./drawn { Drawn, Turns, draw_logged_season }
-import ./fixtures { logged, place, ride, shuttle, van }
+import ./fixtures { logged, pier_trips, place, ride, van }
 import ./journey { Journey, minute }
 import ./readings { tally, verdict }
 import ./season { Season, analyze }
 import ./strays { Stray }
 
-// A stands at Pier from minute 5, and loses to B 25 times, until minute 500.
 fn base(entries: [Entry], more: [Journey] = []) -> Season {
-  analyze([ride("A", "Mill", 0, "Pier", 5)] + shuttle("B", "Pier", 10, 25) + more, [], entries)
+  analyze(pier_trips() + more, [], entries)
 }
 
 fn gaps(season: Season) -> List<Text> {

@@ -55,6 +55,12 @@ pub fn shuttle(bike: Str, home: Str, start: Int, rides: Size) -> List<Journey> {
   List.filled_by(rides, i => ride(bike, home, start + 20 * i, home, start + 20 * i + 10))
 }
 
+// A is left at Pier at minute 5, and loses to B there 25 times, until minute 500. That gives it 24
+// points, since the first of B's rides is B's first record.
+pub fn pier_trips(left_at: Str = "Pier", ridden_from: Str = "Pier") -> List<Journey> {
+  [ride("A", "Mill", 0, left_at, 5)] + shuttle("B", ridden_from, 10, 25)
+}
+
 // The same journeys, if each minute lasted for `step`.
 pub fn slowed(journeys: [Journey], step: Int) -> List<Journey> {
   journeys.map(one => Journey {

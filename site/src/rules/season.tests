@@ -1,6 +1,6 @@
 import ./bike { Outcome }
 import ./drawn { Turns, draw_season }
-import ./fixtures { Sketch, journeys_of, place, ride, shuttle, van }
+import ./fixtures { Sketch, journeys_of, pier_trips, place, ride, shuttle, van }
 import ./journey { day, minute }
 
 // Bikes A and B arrive at Pier at minute 5, and then these happen.
@@ -161,6 +161,5 @@ test "a bike isn't passed over during a ride of its own that was left out" {
 }
 
 test "nor after one that never ended" {
-  journeys = [ride("A", "Mill", 0, "Pier", 5)] + shuttle("B", "Pier", 10, 25)
-  expect points(analyze(journeys, [Fragment { bike: "A", at: 5 * minute - 2 }])).is_empty()
+  expect points(analyze(pier_trips(), [Fragment { bike: "A", at: 5 * minute - 2 }])).is_empty()
 }

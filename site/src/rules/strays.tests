@@ -1,11 +1,10 @@
-import ./fixtures { logged, ride, shuttle, van }
+import ./fixtures { logged, pier_trips, ride, van }
 import ./journey { Journey }
 import ./season { analyze }
 
 // A rides to Lido by minute 5, and the season ends at minute 500.
 fn flaws(entries: [Entry], more: [Journey] = []) -> List<Flaw> {
-  journeys = [ride("A", "Mill", 0, "Lido", 5)] + shuttle("B", "Pier", 10, 25) + more
-  analyze(journeys, [], entries).strays.map(stray => stray.flaw)
+  analyze(pier_trips(left_at: "Lido") + more, [], entries).strays.map(stray => stray.flaw)
 }
 
 fn seen(at: Int, station: Text?) -> Entry { logged("A", :seen, at, station) }

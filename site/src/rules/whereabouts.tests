@@ -1,6 +1,6 @@
 // The numbered cases are those of the ticket for `seen`.
 import ./entry { Event }
-import ./fixtures { logged, ride, shuttle, van }
+import ./fixtures { logged, pier_trips, ride, van }
 import ./journey { Journey, minute }
 import ./readings { tally, verdict }
 import ./season { Season, analyze }
@@ -13,7 +13,7 @@ fn base(
   away_at: [Int] = [],
 ) -> Season {
   analyze(
-    [ride("A", "Mill", 0, left_at, 5)] + shuttle("B", "Pier", 10, 25) + more,
+    pier_trips(left_at) + more,
     away_at.map(at => Fragment { bike: "A", at: at * minute }),
     entries,
   )
