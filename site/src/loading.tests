@@ -114,6 +114,21 @@ test "what a file holds changes only when the person changes it" {
   }
 }
 
+test "what a file holds is remembered while a log has its name, and forgotten when it's removed" {
+  text = csv_of(pier_trips())
+  tab = open_tab("/")
+  tab.click("Load your data")
+  choose_file(tab, "crew.csv", text)
+  tab.type("What crew.csv holds", "Van moves")
+  choose_file(tab, "crew.csv", "bike,time,event")
+  expect tab.texts(css(".sheets .badge")) == ["Crew's log"]
+  choose_file(tab, "crew.csv", text)
+  expect tab.value("What crew.csv holds") == "van"
+  tab.click("Remove crew.csv")
+  choose_file(tab, "crew.csv", text)
+  expect tab.value("What crew.csv holds") == "rider"
+}
+
 // A file with a row for each of these offsets, which follows both of the row's times.
 fn file_with(offsets: [Str]) -> Text {
   rows = offsets.map(one => "V,2026-04-01 09:00{one},Shop,,2026-04-01 09:30{one},Mill,\r\n")

@@ -1,7 +1,7 @@
 // The numbered cases are those of the ticket for five ways that the list of suspects went wrong.
 import test_tabs { BrowserTab, css, open_tab }
-import ./page_steps { open_season }
-import ./rules/fixtures { pier_trips, van }
+import ./page_steps { hollow_minutes, open_season }
+import ./rules/fixtures { pier_trips, ride, van }
 import ./rules/journey { Journey }
 
 with test_tabs
@@ -43,4 +43,15 @@ test "case 6: it takes more than 24 hours, at either end or both, and changes no
   expect notice(tab) == lines and tab.count(css(".overhangs")) == min(lines.size, 1)
   expect tab.texts(css(".case-title")) == ["Bike A Still out 24 points"]
   expect tab.texts(css(".of-hollows b")) == ["4.3"]
+}
+
+test "a season with a silence and a late van move has both notices" {
+  trips = pier_trips() + [ride("C", "Mill", 5760, "Mill", 5770)]
+  tab = open_season(trips, [van("C", "Mill", 14_400, "Shop", 14_410)])
+  expect notice(tab)
+    == ["The last trip ends on Apr 5, 2026, 00:10, but a van move ends on Apr 11, 2026, 00:10."]
+  expect tab.texts(css(".silences li")) == ["Apr 1, 2026, 08:20 – Apr 5, 2026, 00:00 (3 d 15 h)"]
+  expect tab.bounding_box(css(".overhangs")).y < tab.bounding_box(css(".silences")).y
+  expect tab.texts(css(".case-title")) == ["Bike A Still out 24 points"]
+  expect hollow_minutes(tab) == 255.0
 }

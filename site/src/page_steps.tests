@@ -1,4 +1,5 @@
 // The steps that page tests share: loading a season, clicking a chart, and reading the page back.
+import csv
 import test_tabs { BrowserTab, css, open_tab, role, wait }
 import ./files/writing { entries_csv, journeys_csv }
 import ./rules/drawn { Drawn }
@@ -73,6 +74,15 @@ pub fn load_file(tab: BrowserTab, name: Str, text: Str) {
 pub fn rows(tab: BrowserTab, topic: Str) -> List<Text> {
   tab.click(role(:tab, topic))
   tab.texts(css("tbody tr"))
+}
+
+// The page rounds the time that only looked stocked to a tenth of an hour, but its download
+// doesn't.
+pub fn hollow_minutes(tab: BrowserTab) -> F64 {
+  tab.click(role(:tab, "Only looked stocked"))
+  tab.click("Download these hours")
+  text = tab.downloads().last()?.text() else panic("nothing was downloaded")
+  csv.rows(text, ',')[1..].sum(row => row[3].to_float() else panic("that column has the minutes"))
 }
 
 // Clicks at these fractions of the way across and down a chart.

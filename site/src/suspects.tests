@@ -102,3 +102,18 @@ test "a drawn season's files give the suspects that the plain version finds" {
 
   expect tab.downloads()[0].text().lines()[1..].join("\n") == rows.join("\n")
 }
+
+test "a ride that's back in three minutes adds to a spell, and one of four minutes ends it" {
+  set_time_limit(120s)
+  (minutes, titles, counts): (Int, List<Text>, List<Text>) = each(
+    (3, ["Bike A Still out 139 points"], ["Passed over 500 times 1 quick return"]),
+    (
+      4,
+      ["Bike A Still out 26 points", "Bike A Ridden again 26 points"],
+      ["Passed over 250 times", "Passed over 250 times"],
+    ),
+  )
+  own = [ride("A", "Mill/1", 0, "Pier/2", 5), ride("A", "Pier/2", 5002, "Pier/2", 5002 + minutes)]
+  tab = open_season(own + shuttle("B", "Pier/1", 10, 500))
+  expect tab.texts(css(".case-title")) == titles and tab.texts(css(".case .counts")) == counts
+}

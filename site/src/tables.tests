@@ -2,6 +2,7 @@ import test_tabs { BrowserTab, css, role }
 import ./harbor { open_harbor }
 import ./page_steps { csv_of, load_file, open_season, rows }
 import ./rules/fixtures { pier_trips, ride, van }
+import ./rules/journey { Journey }
 
 with test_tabs
 
@@ -79,4 +80,15 @@ test "the hours can be downloaded" {
   text = tab.downloads()[0].text()
   expect text.lines().size == 22
   expect text.lines()[1] == "Pier,2026-04-01 08:20:00,2026-04-01 16:40:00,500.0,A"
+}
+
+test "of two trips with the same times, the one that stays at its station is kept, in either order" {
+  tied: List<Journey> = [
+    ride("A", "Pier/2", 60, "Pier/3", 62), ride("A", "Pier/2", 60, "Mill/1", 62),
+  ]
+  tab = open_season([ride("A", "Mill/1", 0, "Pier/2", 5)] + each(tied, tied.reversed()))
+  expect rows(tab, "Left out") == [
+    "Bike A's trip to Mill, Wed Apr 1, 01:00 – 01:02 The bike was still on a trip to Pier, Wed Apr 1, 01:00 – 01:02.",
+  ]
+  expect rows(tab, "All bikes") == ["A 2 0 1 1 5"]
 }
