@@ -1,4 +1,3 @@
-// The numbered cases are those of the ticket for the crew's log.
 import test_tabs { BrowserTab, css, role }
 import ./page_steps { choose_file, load_file, open_logged, open_season, rows }
 import ./rules/fixtures { logged, pier_trips, ride }
@@ -10,7 +9,7 @@ fn crew_file(tab: BrowserTab) -> Text {
   tab.downloads().last()?.text() else panic("nothing was downloaded")
 }
 
-test "cases 3 and 4: a suspect that's locked or checked is listed so, and isn't still out" {
+test "a suspect that's locked or checked is listed so, and isn't still out" {
   set_time_limit(120s)
   (word, label, dates, hours) = each(
     ("Locked", "Locked", "since Apr 1", "3.6"),
@@ -23,13 +22,13 @@ test "cases 3 and 4: a suspect that's locked or checked is listed so, and isn't 
   expect tab.texts(css(".summary b"))[..2] == ["0", hours]
 }
 
-test "case 5: a bike that the crew didn't find is listed among the gaps" {
+test "a bike that the crew didn't find is listed among the gaps" {
   tab = open_logged(pier_trips(), [logged("A", :absent, 540, "Pier")])
   expect rows(tab, "Gaps") == ["A Wed Apr 1, 00:05 8 h 15 min Pier The crew didn't find it"]
   expect tab.count(css(".case")) == 0
 }
 
-test "case 8: the crew's file loads as a log, whether or not it's been filled in" {
+test "the crew's file loads as a log, whether or not it's been filled in" {
   set_time_limit(120s)
   tab = open_season(pier_trips())
   (figures, blank) = (tab.texts(css(".summary li")), crew_file(tab))

@@ -25,7 +25,7 @@ test "a bike's row shows its stays, rides, van moves and gaps" {
   expect path_of(tab, ".followed .gap") == "M700.0 0H900.0"
 }
 
-test "its line runs through the rows of Mill, Pier and Zoo, until it's let go" {
+test "a followed bike's line runs through the rows of Mill, Pier and Zoo, until it's let go" {
   tab = follow_a()
   expect path_of(tab, ".thread .ride") == "M0.0 1.50L100.0 0.50M900.0 2.50L1000.0 0.50"
   expect path_of(tab, ".thread .quick-return") == "M200.0 0.50L202.0 0.50"

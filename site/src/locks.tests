@@ -7,7 +7,7 @@ with test_tabs
 
 const city = "Timeline of all stations"
 
-test "case 2 of the log's ticket: a locked bike is in the rack, and is no choice" {
+test "a locked bike is in the rack, and is no choice" {
   tab = open_logged(pier_trips() + [ride("C", "Mill", 0, "Pier", 5)], [logged("C", :locked, 5)])
   click_chart(tab, city, 0.611, 0.75)
   expect tab.texts(css(".rack h2")) == ["Pier Wed Apr 1, 05:05"]

@@ -1,4 +1,3 @@
-// The numbered cases are those of the ticket for five ways that the list of suspects went wrong.
 import test_tabs { BrowserTab, css, open_tab }
 import ./page_steps { hollow_minutes, open_season }
 import ./rules/fixtures { pier_trips, ride, van }
@@ -19,7 +18,7 @@ fn late_line(end: Str) -> Text {
   "The last trip ends on Apr 1, 2026, 08:20, but a van move ends on {end}."
 }
 
-test "case 5: a van move that outlasts the trips brings a notice, which isn't a silence" {
+test "a van move that outlasts the trips brings a notice, which isn't a silence" {
   tab = open_season(pier_trips(), [van("A", "Mill", 14_400, "Shop", 14_410)])
   expect notice(tab) == [late_line("Apr 11, 2026, 00:10")]
   expect tab.is_visible("Trips may be missing, or a date may be wrong.")
@@ -28,9 +27,11 @@ test "case 5: a van move that outlasts the trips brings a notice, which isn't a 
   expect tab.count(css(".silences")) == 0
 }
 
-test "case 5: the sample has no such notice" { expect open_tab("/").count(css(".overhangs")) == 0 }
+test "the sample has no notice of missing trips" {
+  expect open_tab("/").count(css(".overhangs")) == 0
+}
 
-test "case 6: it takes more than 24 hours, at either end or both, and changes no figure" {
+test "the notice takes more than 24 hours, at either end or both, and changes no figure" {
   set_time_limit(120s)
   later = Journey { ..late, end: late.end + 1 }
   (moves, lines): (List<Journey>, List<Text>) = each(

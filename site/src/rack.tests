@@ -97,7 +97,7 @@ test "a bike that arrives in the instant that another is taken isn't said to be 
   expect tab.is_visible("A rider takes B, with no other to choose.")
 }
 
-test "one that leaves in that instant was a choice, though it isn't passed over" {
+test "a bike that leaves in the instant that another is taken was a choice, but isn't passed over" {
   arrivals = ["A", "B", "C"].map(bike => ride(bike, "Mill", 0, "Pier", 5))
   tab = open_season(arrivals + ["A", "B"].map(bike => ride(bike, "Pier", 500, "Mill", 1000)))
   tab.click("Pier")

@@ -1,4 +1,3 @@
-// The numbered cases are those of the ticket for `seen`.
 import test_tabs { BrowserTab, css, role }
 import ./page_steps { click_chart, load_file, open_logged, open_season, path_of, rows }
 import ./rules/fixtures { logged, pier_trips }
@@ -15,7 +14,7 @@ fn open_with_log(log: [Text]) -> BrowserTab {
 const absent = "A,2026-04-01 00:30,absent,Lido"
 const seen = "A,2026-04-01 01:00,Seen,Pier"
 
-test "case 1: a bike that's seen is back on the page" {
+test "a bike that's seen is back on the page" {
   tab = open_with_log([absent, seen])
   expect tab.texts(css(".case"))
     == ["Bike A Still out 22 points Pier · since Apr 1 Passed over 22 times"]
@@ -33,7 +32,7 @@ test "case 1: a bike that's seen is back on the page" {
   expect tab.texts(css(".rack h2")) == ["Pier Wed Apr 1, 01:00"]
 }
 
-test "case 4: one that was locked is shown so where it's seen" {
+test "a bike that was locked is shown locked where it's seen" {
   tab = open_with_log([absent, seen, "A,2026-04-01 00:20,locked", "A,2026-04-01 03:00,unlocked"])
   click_chart(tab, "Timeline of all stations", 0.251, 0.85)
   expect tab.texts(css(".rack h2")) == ["Pier Wed Apr 1, 02:05"]
@@ -48,7 +47,7 @@ test "a sighting confirms a stay, and doesn't shorten it" {
   }
 }
 
-test "case 7: an entry that can't be used is left out, with its reason" {
+test "an entry that can't be used is left out, with its reason" {
   tab = open_with_log([
     absent,
     "A,2026-04-01 01:00,seen,",
@@ -66,7 +65,7 @@ test "case 7: an entry that can't be used is left out, with its reason" {
   expect rows(tab, "Crew's log") == ["A Apr 1, 2026, 00:30 Absent Lido"]
 }
 
-test "so is one that would put a bike in two places" {
+test "a sighting that would put a bike in two places is left out" {
   tab = open_with_log([
     "A,2026-04-01 00:02,seen,Pier",
     "A,2026-04-01 01:00,seen,Pier",
@@ -92,7 +91,7 @@ test "a bike can be seen at a station whose name starts with an apostrophe" {
   expect rows(tab, "Left out").is_empty()
 }
 
-test "it can be absent from there, in a typed log or in the crew's download" {
+test "a bike can be absent from a station with an apostrophe, in a typed log or the crew's download" {
   tab = open_season(pier_trips(left_at: avenue, ridden_from: avenue))
   tab.click("Download for the crew")
   filled_in = tab.downloads()[0].text().replace(`"24","",""`, "24,2026-04-01 08:00,absent")

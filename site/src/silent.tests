@@ -47,7 +47,7 @@ test "a month with no trips adds no hours, and cuts the stretch that spans it in
     == ["Pier Mon Jun 1, 10:00 10 min A", "Pier Wed Apr 1, 10:00 10 min A"]
 }
 
-test "nor does a trip with the wrong year" {
+test "a trip with the wrong year adds no hours" {
   tab = open_season(trips_resuming_on(april_1_2062))
   expect total(tab) == "4.6"
   expect silences(tab) == ["Apr 1, 2026, 10:10 – Apr 1, 2062, 10:00 (13148 d 23 h)"]
@@ -65,7 +65,7 @@ test "van moves don't break a silence" {
   expect total(tab) == "4.6" and silences(tab) == [may_missing]
 }
 
-test "nor does an incomplete row, but a trip that's left out does" {
+test "an incomplete row doesn't break a silence, but a trip that's left out does" {
   trips =
     pier_trips() + [ride("B", "Pier", 495, "Mill", 1440), ride("C", "Mill", 4320, "Zoo", 4330)]
   tab = open_records(Drawn { journeys: trips, fragments: [Fragment { bike: "D", at: 2 * day }] })

@@ -12,13 +12,16 @@ test "a bike is drawn at the one station where it's parked, or nowhere" (
   expect_each_bike_once(analyze(journeys_of(sketches)), Int(when % 45) * minute)
 }
 
-test "so is one in a longer season, which has incomplete rows" (seed: Int, turns: Turns) {
+test "a bike is drawn at one station at most, in a long season with incomplete rows" (
+  seed: Int,
+  turns: Turns,
+) {
   records = draw_season(seed, turns)
   season = analyze(records.journeys, records.fragments)
   for tenth in 0..10 { expect_each_bike_once(season, season.end * tenth / 10) }
 }
 
-test "and one in a season with a log" (seed: Int, turns: Turns) {
+test "a bike is drawn at one station at most, in a season with a log" (seed: Int, turns: Turns) {
   season = draw_logged_season(seed, turns).season()
   for tenth in 0..10 { expect_each_bike_once(season, season.end * tenth / 10) }
 }

@@ -69,7 +69,7 @@ test "a hand-written name keeps its apostrophe" {
     == "'t Zand"
 }
 
-test "so does one that no other file has, for the reason why it's left out" {
+test "a name that no other file has keeps its apostrophe, for the reason why it's left out" {
   log = read_sheet("a.csv", headings + "A,2026-04-01 03:00,seen,'t Zand 2")
   expect combine([trips(""), log]).entries.map(described) == ["A 03:00 seen 't Zand 2"]
 }
@@ -128,7 +128,7 @@ test "a name in a log is the one in the trips, whether it's typed or comes in th
     == names.map(name => (name, some(name)))
 }
 
-test "so it is if it's typed into the download, or copied out of that with its marks" (
+test "a name in a log is the one in the trips, if it's typed into the download or copied out of it" (
   drawn: Name,
 ) {
   name = spelled(drawn)
@@ -185,6 +185,6 @@ fn times_in(rows: [Text]) -> List<Int> {
   combine([log, trips("")]).entries.map(entry => entry.at).sorted()
 }
 
-test "no text makes the reader panic" (text: Text) {
+test "no text makes the reader of logs panic" (text: Text) {
   _ = read_sheet("a.csv", "{headings}A,2026-04-01 03:00,{text}") catch _ { return }
 }

@@ -38,7 +38,7 @@ test "NULL is an empty cell, and not a station's name" {
   expect sheet.fragments.map(one => "{one.bike} {words.clock(one.at)}") == ["A 08:00"]
 }
 
-test "so is NA, as R writes it" {
+test "NA, as R writes it, is an empty cell" {
   sheet = read_sheet("a.csv", headings + "A,2026-04-01 08:00,NA,2026-04-01 08:02,NA")
   expect sheet.skipped.map(row => row.reason) == ["It has no from_station."]
 }
@@ -76,7 +76,7 @@ test "files in different zones are put on the first one's clock" {
     == ["A Mill 08:00 > Pier 08:10", "A Pier 09:00 > Zoo 09:30"]
 }
 
-test "an incomplete row is put on that clock too" {
+test "an incomplete row is put on the first file's clock" {
   first = read_sheet("a.csv", headings + "A,2026-04-01 08:00+02:00,Mill\nB,2026-04-01 07:30Z,Mill")
   second = read_sheet("b.csv", headings + "C,2026-04-01 05:00-03:00,Pier")
   expect combine([first, second]).fragments.map(one => "{one.bike} {words.clock(one.at)}")
@@ -134,6 +134,6 @@ test "the files that are warned of are read just as if they gave the offsets in 
   expect combine(spelled_out) == combine(sheets)
 }
 
-test "no text makes the reader panic" (text: Text) {
+test "no text makes the reader of trips panic" (text: Text) {
   _ = read_sheet("a.csv", "{headings}A,2026-04-01 {text}") catch _ { return }
 }

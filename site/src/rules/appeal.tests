@@ -1,4 +1,3 @@
-// The numbered cases are those of the ticket for five ways that the list of suspects went wrong.
 import random
 import ./drawn { Drawn, Turns, draw_logged_season, draw_season }
 import ./entry { Entry, Event }
@@ -41,7 +40,7 @@ test "a bike that's never taken can't put all the blame on its dock" {
   expect appeal_of(station, "1").is_near(1.0 / 3.0, 0.01)
 }
 
-test "nor can it by being locked and freed, or checked, again and again" {
+test "a bike can't put more blame on its dock by being locked and freed, or checked, many times" {
   journeys = shuttle("B", "Pier/2", 10, 500) + [ride("A", "Mill", 0, "Pier/1", 5)]
   first = each(Event.locked, :sound)
 
@@ -82,7 +81,7 @@ test "rides on bikes that weren't known to be in a dock don't count against the 
   expect season.suspects(:eager).is_empty()
 }
 
-test "nor do they clear a suspect, if they leave from docks where no bike is known to have stood" {
+test "rides from docks where no bike is known to have stood don't clear a suspect" {
   refused = second_day() + shuttle("B", "Pier/2", 1690, 58)
   season = analyze(first_records(i => "Pier/{3 + i % 20}") + refused)
   expect analyze(refused).suspects(:balanced).map(spell => spell.evidence.points()) == [21]
@@ -139,13 +138,13 @@ fn brought_back(rides: Size, returns: [(Int, Int)]) -> Season {
   analyze(journeys)
 }
 
-test "case 1: a bike that's put straight back in its dock gains 5 points, and is still a suspect" {
+test "a bike that's put straight back in its dock gains 5 points, and is still a suspect" {
   expect tally(brought_back(100, []), "A") == (100, 28)
   season = brought_back(100, [(1002, 2)])
   expect tally(season, "A") == (100, 33) and verdict(season) == ("A Still out", 1005)
 }
 
-test "case 2: it gains 5 each time" {
+test "a bike gains 5 points each time that it's put straight back in its dock" {
   expect tally(brought_back(500, []), "A") == (500, 134)
   expect tally(brought_back(500, [(2502, 2), (5002, 2), (7502, 2)]), "A") == (500, 149)
 }
@@ -213,18 +212,18 @@ fn delivered(home: Str, places: [Str]) -> Season {
   analyze(shuttle("B", home, 10, 500) + moves)
 }
 
-test "case 3: bikes with no recorded dock don't clear each other" {
+test "bikes with no recorded dock don't clear each other" {
   season = delivered(each("Pier/1", "Pier"), ["Pier", "Pier", "Pier"])
   expect tally(season, each("X", "Y", "Z")) == (497, 206)
   expect verdict(season) == ("X Still out, Y Still out, Z Still out", 4970)
 }
 
-test "case 3: bikes with recorded docks are weighed by those docks" {
+test "bikes with recorded docks are weighed by those docks" {
   expect tally(delivered("Pier/1", ["Pier/2", "Pier/3", "Pier/4"]), each("X", "Y", "Z"))
     == (497, 56)
 }
 
-test "case 4: nor do bikes that are seen at a station at different times" {
+test "bikes that are seen at a station at different times don't clear each other" {
   season = analyze(
     shuttle("B", "Pier/1", 10, 500) + ["X", "Y"].map(bike => ride(bike, "Mill", 0, "Lido", 5)),
     [],
@@ -253,7 +252,7 @@ test "a bike with no recorded dock is weighed as if it stood in its station's av
 }
 
 // Otherwise the docks beside them would gain what "no dock" can't lose, which comes to the same.
-test "such bikes change no dock's appeal, whether or not riders take them" (
+test "bikes with no recorded dock change no dock's appeal, whether or not riders take them" (
   seed: Int,
   turns: Turns,
   ride_counts: List<u8>,

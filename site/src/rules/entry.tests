@@ -1,4 +1,3 @@
-// The numbered cases are those of the ticket for the crew's log.
 import random
 import ./drawn { Drawn, Turns, draw_logged_season }
 import ./fixtures { logged, pier_trips, place, ride, van }
@@ -20,14 +19,14 @@ fn gaps(season: Season) -> List<Text> {
 
 expect tally(base([]), "A") == (25, 24) and verdict(base([])) == ("A Still out", 255)
 
-test "case 1: a bike isn't passed over while it's locked, or in the instant of either entry" {
+test "a bike isn't passed over while it's locked, or in the instant of either entry" {
   (from, until, minutes) = each((120, 240, 195), (130, 230, 205))
   season = base([logged("A", :locked, from), logged("A", :unlocked, until)])
   expect tally(season, "A") == (19, 18) and verdict(season) == ("", 0)
   expect verdict(season, :eager) == ("A Still out", minutes)
 }
 
-test "case 2: a locked bike isn't one of the choices, and isn't stock" {
+test "a locked bike isn't one of the choices, and isn't stock" {
   second = [ride("C", "Mill", 0, "Pier", 5)]
   expect tally(base([], second), each("A", "C")) == (25, 14) and verdict(base([], second)).0 == ""
   season = base([logged("C", :locked, 5)], second)
@@ -35,7 +34,7 @@ test "case 2: a locked bike isn't one of the choices, and isn't stock" {
   expect verdict(season) == ("A Still out", 255)
 }
 
-test "case 3: a suspect that's locked at the end isn't still out" {
+test "a suspect that's locked at the end isn't still out" {
   log = [logged("A", :locked, 420)]
   expect tally(base(log), "A") == (21, 20) and verdict(base(log)) == ("A Locked", 215)
   expect verdict(base(log, [van("A", "Pier", 540, "Shop", 570)])) == ("A Collected", 215)
@@ -52,7 +51,7 @@ fn times(season: Season) -> List<(Int, Int, Int, Int)> {
   )
 }
 
-test "case 4: a suspect that's checked stays listed, and counts in the hours unless it was sound" {
+test "a suspect that's checked stays listed, and counts in the hours unless it was sound" {
   (mended, sound) = (logged("A", :mended, 420), logged("A", :sound, 420))
   (log, expected): (List<Entry>, (Text, Int)) = each(
     ([mended], ("A Mended", 215)),
@@ -88,33 +87,33 @@ test "a check that's made as a proper ride starts comes too late to end the spel
   expect verdict(season).0 == "A Ridden again"
 }
 
-test "case 5: a bike that the crew didn't find was in a gap for that whole stay" {
+test "a bike that the crew didn't find was in a gap for that whole stay" {
   season = base([logged("A", :absent, each(5, 200, 500, 540), "Pier")])
   expect gaps(season) == ["A 5 500 absent"]
   expect tally(season, "A") == (0, 0) and verdict(season) == ("", 0)
 }
 
-test "case 5: nothing changes if it wasn't standing there at the time" {
+test "an absent changes nothing if the bike wasn't standing there at the time" {
   (at, station) = each((540, "Mill"), (3, "Pier"), (3, "Mill"), (-10, "Mill"))
   season = base([logged("A", :absent, at, station)])
   expect gaps(season).is_empty()
   expect tally(season, "A") == (25, 24) and verdict(season) == ("A Still out", 255)
 }
 
-test "case 6: a lock begins as the journey ends, and a ride on a locked bike is worth no points" {
+test "a lock begins as the journey ends, and a ride on a locked bike is worth no points" {
   season = base([logged("B", :locked, each(10, 15, 20))])
   locks = season.bikes.get("B")?.course.spans.filter(span => span.state == :locked) else []
   expect locks.map(span => (span.start / minute, span.end / minute)) == [(20, 30)]
   expect tally(season, "A") == (25, 23) and verdict(season) == ("A Still out", 265)
 }
 
-test "case 7: leaving a depot frees a bike, and a van move between stations doesn't" {
+test "leaving a depot frees a bike, and a van move between stations doesn't" {
   (place, expected) = each(("Shop", (19, 19)), ("Mill", (0, 0)))
   moves = [van("A", "Pier", 60, place, 80), van("A", place, 100, "Pier", 120)]
   expect tally(base([logged("A", :locked, 5)], moves), "A") == expected
 }
 
-test "leaving a depot with no record frees it too, unless it was locked during that gap" {
+test "leaving a depot with no record frees a bike, unless it was locked during that gap" {
   (at, expected) = each((5, (19, 19)), (70, (19, 19)), (90, (0, 0)))
   moves = [van("A", "Pier", 6, "Shop", 80), van("A", "Mill", 100, "Pier", 120)]
   expect tally(base([logged("A", :locked, at)], moves), "A") == expected
@@ -191,7 +190,10 @@ test "no entry but absent or seen changes where a bike was, or any gap" (seed: I
   expect season.gaps() == unlogged.gaps()
 }
 
-test "nor does one in a log that has those too" (seed: Int, turns: Turns) {
+test "locks and checks change no history, even in a log that has absent and seen too" (
+  seed: Int,
+  turns: Turns,
+) {
   drawn = draw_logged_season(seed, turns)
   fewer = Drawn { ..drawn, entries: drawn.entries.filter(one => one.event is :absent | :seen) }
   expect drawn.season().bikes.map((_, bike) => bike.history)

@@ -49,7 +49,7 @@ fn expect_only_chance(season: Season) {
   }
 }
 
-test "and one that nobody takes is still the only suspect" {
+test "a bike that nobody takes is the only suspect, however poor the records" {
   journeys = fair_season(each(0..4), each(1.0, 0.5, 0.0), each(1, 15, 60))
   season = analyze(journeys + [ride("Flat", "Town", 0, "Hill", 20)])
   expect season.suspects(:eager).map(spell => spell.bike) == ["Flat"]
@@ -96,7 +96,7 @@ fn docked_season(seed: Int, unrecorded: Unrecorded) -> List<Journey> {
   })
 }
 
-test "sound bikes do no worse where some docks are unpopular, whichever docks the files leave out" {
+test "sound bikes run up points only by chance where some docks are unpopular or aren't recorded" {
   seed = each(0..3)
   season = analyze(docked_season(seed, each(Unrecorded.all)))
   expect_only_chance(season)

@@ -79,7 +79,7 @@ test "a bike whose last records disagree is in a gap, until it next leaves" {
   expect states(settled, "A") == [:moving(:rider), :parked, :moving(:rider), :parked]
 }
 
-test "leaving again doesn't settle where it was during a record that was left out" {
+test "leaving again doesn't settle where a bike was during a record that was left out" {
   fleet = rebuild([
     ride("A", "Mill", 0, "Pier", 10),
     ride("A", "Mill", 5, "Zoo", each(11, 20)),
@@ -105,7 +105,7 @@ test "a bike can't still be in a dock that another arrives at" {
   expect states(fleet, "B")[1] == :parked
 }
 
-test "nor in one that another used without being known to stay" {
+test "a bike can't still be in a dock that another used without being known to stay" {
   uses: List<Journey> = each(
     [ride("B", "Mill", 0, "Pier/1", 20), ride("B", "Zoo", 30, "Mill", 40)],
     [ride("B", "Mill", 0, "Pier/1", 20), ride("B", "Pier/1", 20, "Mill", 40)],

@@ -500,7 +500,7 @@ test "the histories, spells and suspects of a drawn season match the plain versi
   expect_agreement(draw_season(seed, turns))
 }
 
-test "so do those of rows that are full of ties and clashes" (
+test "the analysis matches the plain version on rows that are full of ties and clashes" (
   whole: List<Sketch>,
   broken: List<Sketch>,
 ) {
@@ -508,15 +508,21 @@ test "so do those of rows that are full of ties and clashes" (
   expect_agreement(Drawn { journeys: journeys_of(whole), fragments })
 }
 
-test "they match with a crew's log too" (seed: Int, turns: Turns) {
+test "the analysis matches the plain version on a drawn season with a crew's log" (
+  seed: Int,
+  turns: Turns,
+) {
   expect_agreement(draw_logged_season(seed, turns))
 }
 
-test "and with a log that's full of ties" (whole: List<Sketch>, jottings: List<Jotting>) {
+test "the analysis matches the plain version on a log that's full of ties" (
+  whole: List<Sketch>,
+  jottings: List<Jotting>,
+) {
   expect_agreement(Drawn { journeys: journeys_of(whole), entries: entries_of(jottings) })
 }
 
-test "and with incomplete rows and entries on both sides of the season's end" (
+test "the analysis matches the plain version with rows and entries on both sides of the season's end" (
   whole: List<Sketch>,
   broken: List<Sketch>,
   jottings: List<Jotting>,

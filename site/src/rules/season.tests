@@ -109,7 +109,11 @@ fn evidence_with_pause(early: [Sketch], late: [Sketch], pause: Int) -> List<evid
     .flat_map(one => one.spells.map(spell => spell.evidence))
 }
 
-test "nor does it change who is suspect, wherever it falls" (seed: Int, turns: Turns, which: u8) {
+test "a quiet month doesn't change who is suspect, wherever it falls" (
+  seed: Int,
+  turns: Turns,
+  which: u8,
+) {
   drawn = draw_season(seed, turns)
 
   // It has to fall while every bike is standing, or it would make a ride longer.
@@ -150,7 +154,7 @@ test "the last of 21 bikes isn't suspect, if nothing says how the others got the
   expect last_of_21(i => 10 + i, false).suspects(:eager).is_empty()
 }
 
-test "nor if the others were all taken in one minute" {
+test "the last of 21 bikes isn't suspect, if the others were all taken in one minute" {
   expect last_of_21(_ => 10, true).suspects(:eager).is_empty()
 }
 
@@ -160,6 +164,6 @@ test "a bike isn't passed over during a ride of its own that was left out" {
   expect points(after_arrival(shuttle("B", "Pier", 10, 25) + away)).is_empty()
 }
 
-test "nor after one that never ended" {
+test "a bike isn't passed over after a ride of its own that never ended" {
   expect points(analyze(pier_trips(), [Fragment { bike: "A", at: 5 * minute - 2 }])).is_empty()
 }

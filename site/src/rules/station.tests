@@ -18,15 +18,15 @@ fn passes_with(other: Journey) -> Int {
   passes([ride("A", "Mill", 0, "Pier", 10), ride("A", "Pier", 50, "Zoo", 60), other], "A")
 }
 
-test "a rider who takes another bike passes it over" {
+test "a rider who takes another bike passes over the one that's standing there" {
   expect passes_with(ride("B", "Pier", each(11, 49), "Mill", 70)) == 1
 }
 
-test "a rider who comes before it, after it or at the same instant doesn't" {
+test "a rider who comes before a bike's stay, after it or at either end doesn't pass it over" {
   expect passes_with(ride("B", "Pier", each(9, 10, 50, 51), "Mill", 70)) == 0
 }
 
-test "nor does a van, or a rider at another station" {
+test "a van, or a rider at another station, doesn't pass a bike over" {
   expect passes_with(van("B", "Pier", 30, "Mill", 70)) == 0
   expect passes_with(ride("B", "Mill", 30, "Pier", 40)) == 0
 }
@@ -41,7 +41,9 @@ test "a bike in a gap isn't passed over at either end" {
   expect passes(journeys, "A") == 0
 }
 
-test "the counts match those from comparing every stay with every ride" (sketches: List<Sketch>) {
+test "the counts of passes match those from comparing every stay with every ride" (
+  sketches: List<Sketch>,
+) {
   journeys = journeys_of(sketches)
   histories = rebuild(journeys).histories
   for bike, history in histories {

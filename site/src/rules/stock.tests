@@ -40,19 +40,28 @@ test "the hours match those from looking at each minute" (sketches: List<Sketch>
   )
 }
 
-test "so do those of a season with real suspects" (seed: Int, turns: Turns) {
+test "the hours match those from looking at each minute, in a season with real suspects" (
+  seed: Int,
+  turns: Turns,
+) {
   drawn = draw_season(seed, turns)
   season = analyze(drawn.journeys, drawn.fragments)
   expect_each_minute(drawn.journeys, season, season.suspects(:eager))
 }
 
-test "and those of a season with a log" (seed: Int, turns: Turns) {
+test "the hours match those from looking at each minute, in a season with a log" (
+  seed: Int,
+  turns: Turns,
+) {
   drawn = draw_logged_season(seed, turns)
   season = drawn.season()
   expect_each_minute(drawn.journeys, season, season.suspects(:eager), locks: plain_locks(drawn))
 }
 
-test "even one that's full of ties" (sketches: List<Sketch>, jottings: List<Jotting>) {
+test "the hours match those from looking at each minute, with a log that's full of ties" (
+  sketches: List<Sketch>,
+  jottings: List<Jotting>,
+) {
   drawn = Drawn { journeys: journeys_of(sketches), entries: entries_of(jottings) }
   season = drawn.season()
   spells = season.bikes.values().flat_map(bike => bike.spells)
@@ -81,7 +90,7 @@ test "the hours all fall within the trips, however far the van log runs either w
 
 // Each step divides a day, so that some lulls are exactly a day long. The last makes most trips
 // longer than that.
-test "they match too when the records are so far apart that the town falls silent" (
+test "the hours match those from looking at each minute, in a town that falls silent" (
   sketches: List<Sketch>,
 ) {
   step = each(4 * hour, 12 * hour, 24 * hour)
@@ -90,7 +99,10 @@ test "they match too when the records are so far apart that the town falls silen
   expect_each_minute(journeys, season, season.bikes.values().flat_map(bike => bike.spells), step)
 }
 
-test "and when a season with real suspects is slowed down" (seed: Int, turns: Turns) {
+test "the hours match those from looking at each minute, when real suspects meet silences" (
+  seed: Int,
+  turns: Turns,
+) {
   step = each(12 * minute, 6 * hour)
   journeys = slowed(draw_season(seed, turns).journeys, step)
   season = analyze(journeys)

@@ -19,7 +19,7 @@ test "a bike can't be seen at a depot, or at a place that only a left-out trip n
   expect flaws([seen(60, station)], more) == [:unknown_station]
 }
 
-test "one that's on a journey, or starting it, can be seen only where that ends" {
+test "a bike that's on a journey, or starting it, can be seen only where that ends" {
   at = each(100, 105)
   more = [each(ride("A", "Lido", 100, "Mill", 110), van("A", "Lido", 100, "Mill", 110))]
   expect flaws([seen(at, each("Lido", "Pier"))], more) is [:under_way(_)]

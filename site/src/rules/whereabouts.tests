@@ -1,4 +1,3 @@
-// The numbered cases are those of the ticket for `seen`.
 import ./entry { Event }
 import ./fixtures { logged, pier_trips, ride, van }
 import ./journey { Journey, minute }
@@ -36,7 +35,7 @@ fn waits(season: Season) -> Text {
     .join(", ")
 }
 
-test "cases 1 and 2: a bike that's seen stands there, and isn't passed over in that instant" {
+test "a bike that's seen stands there, and isn't passed over in that instant" {
   (missed_at, at, passes) = each((30, 60, 22), (30, 70, 21), (60, 60, 22))
   log = [absent(missed_at), seen(at)]
   season = base(each(log, log.reversed()))
@@ -45,7 +44,7 @@ test "cases 1 and 2: a bike that's seen stands there, and isn't passed over in t
   expect season.bikes.values().sum(bike => bike.rides()) == 26
 }
 
-test "case 3: a sighting ends the gap before an unexplained move" {
+test "a sighting ends the gap before an unexplained move" {
   more = [ride("A", "Pier", 540, "Mill", 550)]
   expect waits(base([], more)) == "5 moved, 550 Mill" and tally(base([], more), "A") == (0, 0)
   season = base([seen(60)], more)
@@ -53,12 +52,12 @@ test "case 3: a sighting ends the gap before an unexplained move" {
   expect tally(season, "A") == (22, 22) and verdict(season) == ("A Ridden again", 210)
 }
 
-test "case 4: it keeps its lock" {
+test "a bike that's seen keeps its lock" {
   season = base([absent(30), seen(60), logged("A", :locked, 20), logged("A", :unlocked, 180)])
   expect tally(season, "A") == (16, 16) and verdict(season) == ("", 0)
 }
 
-test "case 5: one that was there already goes on standing, and is missed only since then" {
+test "a bike that's seen where it stood goes on standing, and can be missed only since then" {
   season = base([seen(420)], left_at: "Pier")
   expect tally(season, "A") == (25, 24) and verdict(season) == ("A Still out", 255)
   expect season.gaps().is_empty()
@@ -67,7 +66,7 @@ test "case 5: one that was there already goes on standing, and is missed only si
   expect tally(missed, "A") == (21, 20) and verdict(missed) == ("A Missing", 215)
 }
 
-test "case 6: one after the season's end takes effect at its end" {
+test "a sighting after the season's end takes effect at its end" {
   season = base([absent(30), seen(6300)])
   expect waits(season) == "5 absent, 500 Pier" and tally(season, "A") == (0, 0)
   expect season.end == 500 * minute and season.silences.all.is_empty()
@@ -79,22 +78,22 @@ test "entries after the end go by their own times, and at one time absent is fir
   expect waits(base([seen(800), absent(at, "Pier")], left_at: "Pier")) == "5 absent, 500 Pier"
 }
 
-test "a ride in that instant doesn't pass over a bike that was already there, either" {
+test "a ride in the instant of a sighting doesn't pass over a bike that was already there" {
   expect tally(base([seen(430)], left_at: "Pier"), "A") == (24, 23)
 }
 
-test "it keeps its points across the gap" {
+test "a bike that's seen keeps its points across the gap" {
   log = [seen(200), absent(220, "Pier"), seen(240)]
   expect tally(base(log, left_at: "Pier"), "A") == (23, 22)
 }
 
-test "it keeps its dock only if it was standing there" {
+test "a bike that's seen keeps its dock only if it was standing there" {
   expect waits(base([seen(60)], left_at: "Pier/1")) == "5 Pier/1, 60 Pier/1"
   expect waits(base([absent(30, "Pier"), seen(60)], left_at: "Pier/1")) == "5 absent, 60 Pier"
   expect waits(base([seen(60)], left_at: "Lido/1")) == "5 moved, 60 Pier"
 }
 
-test "the stay is a gap if the bike next leaves from elsewhere, back to the last sighting" {
+test "a stay is a gap back to the last sighting, if the bike next leaves from elsewhere" {
   more = [ride("A", "Lido", 540, "Mill", 550)]
   expect waits(base([seen(60)], more)) == "5 moved, 60 moved, 550 Mill"
   expect waits(base([seen(60), seen(200)], more)) == "5 moved, 60 Pier, 200 moved, 550 Mill"
@@ -105,7 +104,7 @@ test "a wait that the records make a gap stays one until the first sighting" {
   expect waits(base([seen(60)], more, left_at: "Pier/1")) == "5 moved, 60 Pier/2, 550 Mill"
 }
 
-test "it takes the dock that it leaves from, unless another bike has that, and displaces nobody" {
+test "a seen bike takes the dock that it leaves from, unless another has that, and displaces nobody" {
   (other, expected): (List<Journey>, Text) = each(
     ([ride("C", "Mill", 0, "Pier/2", 9), ride("C", "Pier/2", 60, "Mill", 70)], "60 Pier/2"),
     ([ride("C", "Mill", 500, "Pier/2", 540)], "60 Pier/2"),
@@ -129,7 +128,7 @@ test "two bikes that are seen aren't both put in the dock that they leave from i
   expect waits(base(log + [seen(400)], more)) == "5 moved, 60 Pier, 200 Pier, 400 Pier/2, 550 Mill"
 }
 
-test "one whose dock another bike took can be seen, with no dock" {
+test "a bike whose dock another took can be seen, with no dock" {
   more = [ride("C", "Mill", 0, "Pier/1", 30)]
   expect waits(base([seen(60)], more, left_at: "Pier/1")) == "5 displaced, 60 Pier"
 }
@@ -142,7 +141,7 @@ test "a sighting undoes an incomplete row only if it comes after it" {
     == "5 unreadable, 60 Pier, 80 unreadable, 99 Mill"
 }
 
-test "and a record that was left out, likewise" {
+test "a sighting undoes a record that was left out only if it comes after it" {
   more = [ride("A", "Mill", 3, "Zoo", 100)]
   expect waits(base([seen(100)], more)) == "5 disputed, 100 Pier"
   expect waits(base([seen(60)], more)) == "5 disputed, 60 disputed"
@@ -155,13 +154,13 @@ test "an incomplete row at the season's end or after it makes a gap of the last 
   expect season.end == 500 * minute
 }
 
-test "so it does if the bike arrived just as the season ended" {
+test "an incomplete row makes a gap of a last stay that began just as the season ended" {
   tries = List.filled_by(4, i => ride("A", "Lido", 569 + 10 * i, "Lido", 571 + 10 * i))
   expect verdict(base([], tries)).0 == "A Still out"
   expect verdict(base([], tries, away_at: [each(600, 601, 700)])).0 == "A Missing"
 }
 
-test "after the end too, a sighting undoes an incomplete row only if it comes after it" {
+test "after the season's end, a sighting undoes an incomplete row only if it comes after it" {
   expect waits(base([seen(60)], away_at: [600])) == "5 unreadable, 60 unreadable"
   expect waits(base([seen(each(550, 600))], away_at: [600])) == "5 unreadable, 500 unreadable"
   expect waits(base([seen(601)], away_at: [600])) == "5 unreadable, 500 Pier"
@@ -171,7 +170,7 @@ test "after the end too, a sighting undoes an incomplete row only if it comes af
     == "5 unreadable, 60 unreadable, 500 Pier"
 }
 
-test "a repeat changes nothing, nor does a sighting on the way to that station" {
+test "a repeated sighting changes nothing, nor does one on the way to that station" {
   expect base([seen(60), seen(60)]).bikes == base([seen(60)]).bikes
   expect base([seen(each(0, 2, 5), "Lido")]).bikes == base([]).bikes
 }
