@@ -1,4 +1,5 @@
 // Rebuilds every bike's history from records that may be unsorted, repeated or contradictory.
+import ./dock_log { dock_logs }
 import ./history { Doubt, History, Span }
 import ./journey { Fragment, Journey, Place, day, minute }
 import ./terms {
@@ -206,61 +207,18 @@ fn Fleet.doubt_stays(edit self, bike: Str, first: Int, last: Int, doubt: Doubt) 
   if edit @histories.get(bike) is some(history) { history.doubt_stays(first, last, doubt) }
 }
 
-data Occupant { bike: Text, span_index: Size, start: Int, end: Int }
-
-// `uses` has the times when a bike left the dock, or arrived without becoming an occupant.
-data DockLog { occupants: List<Occupant> = [], uses: List<Int> = [] }
-
-// A dock holds one bike. If a second uses it, the first must have gone without a record.
 fn Fleet.doubt_shared_docks(edit self) {
   claim only_adds_gaps(old self, self)
 
-  for _, log in @dock_logs() {
+  for _, log in dock_logs(@histories, _ => true) {
     invariant only_adds_gaps(old self, self)
 
-    uses = log.uses.sorted()
-    arrivals = log.occupants.map(occupant => occupant.start).sorted()
-    for occupant in log.occupants {
+    for (bike, index) in log.displaced_stays() {
       invariant only_adds_gaps(old self, self)
 
-      // One bike may take a dock in the instant that another leaves it.
-      was_used = count_between(uses, occupant.start + 1, occupant.end) > 0
-      was_shared = count_between(arrivals, occupant.start, occupant.end) > 1
-      if (was_used or was_shared) and edit @histories.get(occupant.bike) is some(history) {
-        history.doubt(occupant.span_index, :displaced)
-      }
+      if edit @histories.get(bike) is some(history) { history.doubt(index, :displaced) }
     }
   }
-}
-
-// How many of these sorted times are from `start` up to, but not including, `end`.
-fn count_between(times: [Int], start: Int, end: Int) -> Int {
-  times.partition_point(at => at < end) - times.partition_point(at => at < start)
-}
-
-fn Fleet.dock_logs(self) -> Map<Place, DockLog> {
-  var logs = Map<Place, DockLog>()
-  for bike, history in @histories {
-    if history.spans.first() is some(first) { log_use(edit logs, first.from, first.start) }
-    for span_index, span in history.spans {
-      if span.state is :moving(_) { continue }
-      if span.state == :parked and span.start < span.end and span.dock() is not none {
-        dock = Place { station: span.from.station, dock: span.dock() }
-        edit log = logs.get_or_insert(dock, DockLog {})
-        log.occupants.push(Occupant { bike, span_index, start: span.start, end: span.end })
-        if span.to.dock is not none { log.uses.push(span.end) }
-      } else {
-        log_use(edit logs, span.from, span.start)
-        log_use(edit logs, span.to, span.end)
-      }
-    }
-  }
-
-  logs
-}
-
-fn log_use(edit logs: Map<Place, DockLog>, place: Place, at: Int) {
-  if place.dock is not none { logs.get_or_insert(place, DockLog {}).uses.push(at) }
 }
 
 // How often a record is in its bike's history, or is reported as left out.

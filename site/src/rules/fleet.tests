@@ -143,10 +143,12 @@ test "each record is either drawn or reported" (sketches: List<Sketch>) {
 }
 
 test "no dock holds two bikes" (sketches: List<Sketch>) {
-  for _, log in rebuild(journeys_of(sketches)).dock_logs() {
-    for one in log.occupants {
-      expect log.occupants.count(other => other.start <= one.start < other.end) == 1
-    }
+  stays = rebuild(journeys_of(sketches)).histories
+    .values()
+    .flat_map(history => history.spans)
+    .filter(span => span.state == :parked and span.start < span.end and span.dock() is not none)
+  for one in stays {
+    expect stays.count(other => other.place() == one.place() and other.covers(one.start)) == 1
   }
 }
 

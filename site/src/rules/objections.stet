@@ -1,5 +1,6 @@
 // What the records say against a stay that only the crew's sighting begins. `rebuild` has already
 // held these against every other stay.
+import ./dock_log { DockLog, dock_logs }
 import ./fleet { Clash, Fleet }
 import ./history { Doubt, Span }
 import ./journey { Fragment, Journey, Place, minute }
@@ -7,10 +8,7 @@ import ./journey { Fragment, Journey, Place, minute }
 // A row that isn't in its bike's history has it away from `first` to `last`.
 data Away { first: Int, last: Int, doubt: Doubt }
 
-// A bike stood in a dock, or arrived there, or was there for the second before it left.
-data Hold { bike: Text, start: Int, end: Int }
-
-pub type Objections { aways: Map<Text, List<Away>>, holds: Map<Place, List<Hold>> }
+pub type Objections { aways: Map<Text, List<Away>>, docks: Map<Place, DockLog> }
 
 // They're gathered only for these bikes.
 pub fn Objections.new(fleet: Fleet, fragments: [Fragment], bikes: Set<Text>) -> Objections {
@@ -56,35 +54,20 @@ pub fn Objections.new(fleet: Fleet, fragments: [Fragment], bikes: Set<Text>) -> 
     aways.get_or_insert(fragment.bike, []).push(Away { first: at, last: at, doubt: :unreadable })
   }
 
-  Objections { aways, holds: holds_of(fleet, bikes) }
+  Objections { aways, docks: docks_in_question(fleet, bikes) }
 }
 
 // A sighting gives no dock, so the only ones in question are those that end these bikes' gaps.
-fn holds_of(fleet: Fleet, bikes: Set<Text>) -> Map<Place, List<Hold>> {
-  var holds = Map<Place, List<Hold>>()
+fn docks_in_question(fleet: Fleet, bikes: Set<Text>) -> Map<Place, DockLog> {
+  var docks = Set<Place>()
   for bike, history in fleet.histories {
     if not bikes.has(bike) { continue }
     for span in history.spans {
-      if span.state is :gap(_) and span.to.dock is not none { holds[span.to] = [] }
+      if span.state is :gap(_) and span.to.dock is not none { docks.add(span.to) }
     }
   }
 
-  if holds.size == 0 { return holds }
-  for bike, history in fleet.histories {
-    for span in history.spans {
-      if span.state == :parked { hold(edit holds, span.place(), bike, span.start, span.end) }
-      if span.state is not :moving(_) { continue }
-      hold(edit holds, span.from, bike, span.start - 1, span.start)
-      hold(edit holds, span.to, bike, span.end, span.end)
-    }
-  }
-
-  for _, edit own in holds { own.sort_by(one => (one.end, one.start)) }
-  holds
-}
-
-fn hold(edit holds: Map<Place, List<Hold>>, dock: Place, bike: Str, start: Int, end: Int) {
-  if edit holds.get(dock) is some(own) { own.push(Hold { bike, start, end }) }
+  if docks.size == 0 { Map() } else { dock_logs(fleet.histories, dock => docks.has(dock)) }
 }
 
 pub fn Objections.doubt_about(self, bike: Str, stay: Span) -> Doubt? {
@@ -107,12 +90,8 @@ pub fn Objections.sets_off(self, bike: Str, since: Int, until: Int?) -> Bool {
 }
 
 pub fn Objections.is_dock_taken(self, bike: Str, stay: Span) -> Bool {
-  holds = @holds.get(stay.place()) else return false
-
-  // No hold lies inside another bike's stay, so the next to end is also the next to start.
-  later = holds[holds.partition_point(one => one.end <= stay.start)..]
-  next = later.first_where(one => one.bike != bike) else return false
-  stay.start < stay.end and next.start < stay.end
+  log = @docks.get(stay.place()) else return false
+  log.is_taken_during(stay, bike)
 }
 
 pub spec fn Objections.is_away(self, bike: Str, moment: Int) -> Bool {
