@@ -9,6 +9,11 @@ import ./terms {
 // A record that was left out, because it repeats an earlier one or began before that had ended.
 pub data Clash { journey: Journey, earlier: Journey }
 
+// A record that was left out may be the true one, so its bike isn't known to stand from the first
+// of these moments to the last. Its last minute is spared, or a copy of a file with rounded times
+// would make a gap of every stay.
+pub fn Clash.time_away(self) -> (Int, Int) { (@journey.start, @journey.end - minute) }
+
 pub data Fleet {
   histories: Map<Text, History> = Map(),
   clashes: List<Clash> = [],
@@ -155,8 +160,6 @@ fn tie_rank(journey: Journey, here: Place?) -> (Bool, Bool, Bool, Bool, (Str, St
   )
 }
 
-// A record that was left out may be the true one, so its bike isn't known to stand during it. Its
-// last minute is spared, or a copy of a file with rounded times would make a gap of every stay.
 fn Fleet.heed_clashes(edit self) {
   claim only_adds_gaps(old self, self)
   claim every clash in @clashes {
@@ -164,7 +167,8 @@ fn Fleet.heed_clashes(edit self) {
   }
 
   for clash in copy @clashes {
-    @doubt_stays(clash.journey.bike, clash.journey.start, clash.journey.end - minute, :disputed)
+    (first, last) = clash.time_away()
+    @doubt_stays(clash.journey.bike, first, last, :disputed)
   }
 }
 
@@ -187,10 +191,7 @@ fn Fleet.heed_fragment(edit self, fragment: Fragment) {
   }
 
   at = @time_away(fragment)
-  @doubt_stays(fragment.bike, at, at, :unreadable)
-  if edit @histories.get(fragment.bike) is some(history) {
-    history.doubt_last_stay(at, :unreadable)
-  }
+  if edit @histories.get(fragment.bike) is some(history) { history.doubt_stay_at(at, :unreadable) }
 }
 
 // Docks' clocks differ, so a bike may seem to set off before its last journey has ended.

@@ -147,11 +147,11 @@ pub fn History.doubt_stays(edit self, first: Int, last: Int, doubt: Doubt) {
   }
 }
 
-// And for the last stay, if it has begun by this moment. It stops only because the season does, so
-// what happens after that contradicts it too.
-pub fn History.doubt_last_stay(edit self, moment: Int, doubt: Doubt) {
-  last = @spans.last() else return
-  if last.state == :parked and last.start <= moment { @doubt(@spans.size - 1, doubt) }
+// Does so for the stay that the bike is in at a moment. Its last stay stops only because the season
+// does, so any later moment falls in that one.
+pub fn History.doubt_stay_at(edit self, moment: Int, doubt: Doubt) {
+  begun = @spans.partition_point(span => span.start <= moment)
+  if begun > 0 and @spans[begun - 1].state == :parked { @doubt(begun - 1, doubt) }
 }
 
 pub proof fn never_in_two_places(history: History, moment: Int, one: Size, other: Size) {

@@ -1,14 +1,17 @@
 // What the records say against a stay that only the crew's sighting begins. `rebuild` has already
 // held these against every other stay.
 import ./dock_log { DockLog, dock_logs }
-import ./fleet { Clash, Fleet }
-import ./history { Doubt, Span }
-import ./journey { Fragment, Journey, Place, minute }
+import ./fleet { Fleet }
+import ./history { Span }
+import ./journey { Fragment, Journey, Place }
 
-// A row that isn't in its bike's history has it away from `first` to `last`.
-data Away { first: Int, last: Int, doubt: Doubt }
-
-pub type Objections { aways: Map<Text, List<Away>>, docks: Map<Place, DockLog> }
+pub type Objections {
+  // For each bike, the first and last moments that each of its left-out records has it away.
+  left_out: Map<Text, List<(Int, Int)>>,
+  // For each bike, the moment that each of its incomplete rows has it away.
+  incomplete: Map<Text, List<Int>>,
+  docks: Map<Place, DockLog>,
+}
 
 // They're gathered only for these bikes.
 pub fn Objections.new(fleet: Fleet, fragments: [Fragment], bikes: Set<Text>) -> Objections {
@@ -28,33 +31,33 @@ pub fn Objections.new(fleet: Fleet, fragments: [Fragment], bikes: Set<Text>) -> 
     }
   }
 
-  var aways = Map<Text, List<Away>>()
+  var left_out = Map<Text, List<(Int, Int)>>()
   for index, clash in fleet.clashes {
-    invariant lists_clashes(aways, fleet.clashes[..index], bikes)
+    invariant every one in fleet.clashes[..index] {
+      Journey { bike, start, end, .. } = one.journey
+      if bikes.has(bike) {
+        left_out.get(bike) is some(own)
+          and any away in own { away.0 == start and away.1 == end - 60 }
+      }
+    }
 
-    Journey { bike, start, end, .. } = clash.journey
-    if not bikes.has(bike) { continue }
-    aways.get_or_insert(bike, []).push(Away { first: start, last: end - minute, doubt: :disputed })
+    if not bikes.has(clash.journey.bike) { continue }
+    left_out.get_or_insert(clash.journey.bike, []).push(clash.time_away())
   }
 
+  var incomplete = Map<Text, List<Int>>()
   for index, fragment in fragments {
-    invariant lists_clashes(aways, fleet.clashes, bikes)
     invariant every one in fragments[..index] {
       if bikes.has(one.bike) {
-        aways.get(one.bike) is some(own) and own.has(Away {
-          first: fleet.time_away(one),
-          last: fleet.time_away(one),
-          doubt: :unreadable,
-        })
+        incomplete.get(one.bike) is some(own) and own.has(fleet.time_away(one))
       }
     }
 
     if not bikes.has(fragment.bike) { continue }
-    at = fleet.time_away(fragment)
-    aways.get_or_insert(fragment.bike, []).push(Away { first: at, last: at, doubt: :unreadable })
+    incomplete.get_or_insert(fragment.bike, []).push(fleet.time_away(fragment))
   }
 
-  Objections { aways, docks: docks_in_question(fleet, bikes) }
+  Objections { left_out, incomplete, docks: docks_in_question(fleet, bikes) }
 }
 
 // A sighting gives no dock, so the only ones in question are those that end these bikes' gaps.
@@ -70,23 +73,17 @@ fn docks_in_question(fleet: Fleet, bikes: Set<Text>) -> Map<Place, DockLog> {
   if docks.size == 0 { Map() } else { dock_logs(fleet.histories, dock => docks.has(dock)) }
 }
 
-pub fn Objections.doubt_about(self, bike: Str, stay: Span) -> Doubt? {
-  claim if result is none {
-    every moment in stay.start..stay.end { not @is_away(bike, moment) }
-  }
-
-  own = try @aways.get(bike)
-  own.first_where(away => max(stay.start, away.first) <= min(stay.end - 1, away.last))?.doubt
+// Whether a record that was left out has the bike away for any of a stay.
+pub fn Objections.disputes(self, bike: Str, stay: Span) -> Bool {
+  own = @left_out.get(bike) else return false
+  own.any(((first, last)) => max(stay.start, first) <= min(stay.end - 1, last))
 }
 
-// Whether an incomplete row has the bike away at `since`, or later but before any `until`.
+// Whether an incomplete row has the bike away at `since`, or later but before any `until`. It takes
+// the sightings' own times, and not a stay's, since such a row counts even after the season's end.
 pub fn Objections.sets_off(self, bike: Str, since: Int, until: Int?) -> Bool {
-  own = @aways.get(bike) else return false
-  own.any(
-    away => away.doubt == :unreadable
-      and since <= away.first
-      and not (until is some(end) and end <= away.first)
-  )
+  own = @incomplete.get(bike) else return false
+  own.any(at => since <= at and not (until is some(end) and end <= at))
 }
 
 pub fn Objections.is_dock_taken(self, bike: Str, stay: Span) -> Bool {
@@ -95,17 +92,6 @@ pub fn Objections.is_dock_taken(self, bike: Str, stay: Span) -> Bool {
 }
 
 pub spec fn Objections.is_away(self, bike: Str, moment: Int) -> Bool {
-  own = @aways.get(bike) else return false
-  any away in own { away.first <= moment <= away.last }
-}
-
-spec fn lists(aways: Map<Text, List<Away>>, bike: Text, first: Int, last: Int) -> Bool {
-  aways.get(bike) is some(own) and any away in own { away.first == first and away.last == last }
-}
-
-spec fn lists_clashes(aways: Map<Text, List<Away>>, clashes: [Clash], bikes: Set<Text>) -> Bool {
-  every clash in clashes {
-    one = clash.journey
-    if bikes.has(one.bike) { lists(aways, one.bike, one.start, one.end - 60) }
-  }
+  (@left_out.get(bike) is some(records) and any away in records { away.0 <= moment <= away.1 })
+    or (@incomplete.get(bike) is some(rows) and rows.has(moment))
 }

@@ -225,11 +225,7 @@ fn divide(edit traced: History, wait: Span, is_last: Bool, entries: [Entry], inq
 // The records have nothing against any part of a wait that they leave as a stay.
 fn Inquiry.judge(self, piece: Span, wait: Span, since: Int, until: Int?, is_missed: Bool) -> State {
   if piece.state != :parked { return piece.state }
-  if wait.state != :parked and @objections.doubt_about(@bike, piece) is some(doubt) {
-    return :gap(doubt)
-  }
-
-  // The piece is cut off at the season's end, and an incomplete row may come after that.
+  if wait.state != :parked and @objections.disputes(@bike, piece) { return :gap(:disputed) }
   if wait.state != :parked and @objections.sets_off(@bike, since, until) {
     return :gap(:unreadable)
   }
