@@ -5,6 +5,7 @@ import ./fleet { Fleet }
 import ./history { History, Span, State }
 import ./journey { Fragment, Place }
 import ./objections { Objections }
+import ./pieces { Piece, pieces_of }
 import ./terms {
   begins_at, has_sighting, heeds_entries, heeds_wait, is_journey, is_parked_at, is_seen_after,
   is_standing_at, stands_during, stands_with_cause, was_missed,
@@ -140,14 +141,18 @@ fn retraced(history: History, entries: [Entry], inquiry: Inquiry) -> History {
         == (span.start <= inquiry.time_of(entry) and (is_last or inquiry.time_of(entry) < span.end))
     }
 
-    divide(edit traced, span, is_last, entries[first..past], inquiry)
+    // Most waits have no entry, and needn't be cut up.
+    if first == past {
+      traced.append(span)
+    } else {
+      divide(edit traced, span, is_last, entries[first..past], inquiry)
+    }
   }
 
   traced
 }
 
-// Adds a wait in pieces, each of which runs to the next sighting. A piece that begins with one is
-// taken for a stay, until its end shows whether anything contradicts that.
+// Adds a wait, as the stays and gaps that these entries make of it.
 fn divide(edit traced: History, wait: Span, is_last: Bool, entries: [Entry], inquiry: Inquiry) {
   proved require not is_journey(wait) and every one in entries { one.event is :absent | :seen }
   spec before = old traced.spans
@@ -171,69 +176,62 @@ fn divide(edit traced: History, wait: Span, is_last: Bool, entries: [Entry], inq
     traced.spans == before + [if is_gap { Span { ..wait, state: :gap(:absent) } } else { wait }]
   }
 
-  // `since` is the time of the sighting that began the piece, even if that's after the season's
-  // end.
-  var piece = wait, since = wait.start, is_missed = false
-  for index, entry in entries {
-    invariant adds_stays_with_cause(before, traced.spans, wait, entries, inquiry)
-    invariant wait.start <= piece.start and piece.end == wait.end and not is_journey(piece)
-    invariant piece == wait or is_seen_by(piece.start, piece.from.station, entries, inquiry)
-    invariant piece == wait or any one in entries { one.event == :seen and one.at == since }
-    invariant every one in entries[..index] {
-      one.event == :absent
-        or begins_at(one, traced.spans, inquiry.season_end)
-        or (piece.start == inquiry.time_of(one) and one.station == piece.from.station)
-    }
+  // `rest` is what's left of the wait. After a sighting it's taken for a stay, until it's judged.
+  pieces = pieces_of(wait, entries)
+  var rest = wait
+  for index, next in pieces[1..] {
+    span = inquiry.until_seen(rest, pieces[index], next, wait)
 
-    invariant if entries.all(one => one.event == :absent) {
-      traced.spans == before
-        and piece == wait
-        and is_missed == entries[..index].any(one => one.station == wait.from.station)
-    }
-
-    station = entry.station else continue
-    is_here = station == piece.from.station
-    if entry.event == :absent {
-      if is_here { is_missed = true }
-      continue
-    }
-
-    // A stay that ends with a sighting does without the next journey's dock, if that's in doubt.
-    at = inquiry.time_of(entry)
-    left_from = if inquiry.is_displaced(piece, wait) { piece.from } else { piece.to }
-    ended = Span { ..piece, to: left_from, end: at }
-    found = inquiry.judge(ended, wait, since, entry.at, is_missed)
-    since = entry.at
-    has_stayed = found == :parked and is_here
-    if has_stayed and at == piece.start { continue }
-    here = if has_stayed { ended.place() } else { Place { station } }
-    state: State = if found == :parked and not is_here { :gap(:moved) } else { found }
-    traced.append(Span { ..ended, state, to: here })
-    to = if not is_last and here.matches(wait.to) { wait.to } else { here }
-    piece = Span { state: :parked, from: here, to, start: at, end: wait.end }
-    is_missed = false
+    // A sighting adds nothing if the bike has only just begun to stand there.
+    if span.state == :parked and span.start == span.end { continue }
+    traced.append(span)
+    rest = stay_after(span, wait, is_last)
   }
 
-  if is_last or piece.to == wait.to {
-    until = if is_last { none } else { some(wait.end) }
-    traced.append(Span { ..piece, state: inquiry.judge(piece, wait, since, until, is_missed) })
-  } else {
-    traced.append(Span { ..piece, state: :gap(:moved), to: wait.to })
-  }
+  traced.append(inquiry.until_the_end(rest, pieces[pieces.size - 1], wait, is_last))
 }
 
-// The records have nothing against any part of a wait that they leave as a stay.
-fn Inquiry.judge(self, piece: Span, wait: Span, since: Int, until: Int?, is_missed: Bool) -> State {
-  if piece.state != :parked { return piece.state }
-  if wait.state != :parked and @objections.disputes(@bike, piece) { return :gap(:disputed) }
-  if wait.state != :parked and @objections.sets_off(@bike, since, until) {
-    return :gap(:unreadable)
-  }
-
-  if @is_displaced(piece, wait) { return :gap(:displaced) }
-  if is_missed { :gap(:absent) } else { :parked }
+// A stay from a sighting to the end of the wait. It takes the dock that the bike next leaves from.
+fn stay_after(seen: Span, wait: Span, is_last: Bool) -> Span {
+  to = if not is_last and seen.to.matches(wait.to) { wait.to } else { seen.to }
+  Span { state: :parked, from: seen.to, to, start: seen.end, end: wait.end }
 }
 
-fn Inquiry.is_displaced(self, piece: Span, wait: Span) -> Bool {
-  wait.state != :parked and @objections.is_dock_taken(@bike, piece)
+// The part of `rest` that comes before the next sighting, which either confirms it or makes it a
+// gap.
+fn Inquiry.until_seen(self, rest: Span, piece: Piece, next: Piece, wait: Span) -> Span {
+  // It does without the next journey's dock, if that's in doubt.
+  is_dock_in_doubt = wait.state != :parked and @objections.is_dock_taken(@bike, rest)
+  here = if is_dock_in_doubt { rest.from } else { rest.place() }
+  stay = Span { ..rest, to: here, end: min(next.since, @season_end) }
+  state = @judge(stay, piece, next.since, wait)
+  if state == :parked and next.station == piece.station { return stay }
+  gap: State = if state == :parked { :gap(:moved) } else { state }
+  Span { ..stay, state: gap, to: Place { station: next.station } }
+}
+
+// All of `rest`, when no sighting is left. Only the bike's next journey can confirm it.
+fn Inquiry.until_the_end(self, rest: Span, piece: Piece, wait: Span, is_last: Bool) -> Span {
+  if is_last {
+    return Span { ..rest, state: @judge(rest, piece, none, wait) }
+  }
+
+  if rest.to != wait.to { return Span { ..rest, state: :gap(:moved), to: wait.to } }
+  Span { ..rest, state: @judge(rest, piece, wait.end, wait) }
+}
+
+// Gives the first reason, if there's any, why a piece is a gap. It lasts until `until`, which is
+// none at the end of a bike's last wait.
+fn Inquiry.judge(self, stay: Span, piece: Piece, until: Int?, wait: Span) -> State {
+  // A wait that the records make a gap stays one until the bike is first seen.
+  if stay.state != :parked { return stay.state }
+
+  // The records have nothing against any part of a wait that they leave as a stay.
+  if wait.state != :parked {
+    if @objections.disputes(@bike, stay) { return :gap(:disputed) }
+    if @objections.sets_off(@bike, piece.since, until) { return :gap(:unreadable) }
+    if @objections.is_dock_taken(@bike, stay) { return :gap(:displaced) }
+  }
+
+  if piece.is_missed { :gap(:absent) } else { :parked }
 }
