@@ -51,10 +51,10 @@ fn spare_berth(edit berths: List<Berth>, stay: Stay, appeal: F64) -> Int {
 
 // A bike keeps its place when it's locked, freed or checked.
 fn may_follow(stay: Stay, last: Stay) -> Bool {
-  if stay.since == stay.start {
-    last.end < stay.start
-  } else {
+  if stay.onset == :entry {
     last.bike == stay.bike and last.end == stay.start
+  } else {
+    last.end < stay.start
   }
 }
 

@@ -6,18 +6,20 @@ import ./history { History, Span }
 import ./pickups { Pickup, Pickups, Run }
 import ./terms { passes_over }
 
-// The crew's log may cut a stay into several of these, and `since` is when the first of them began.
+// What comes between a stay and the one before it in the station's list. With an `entry` in the
+// crew's log, the same bike just goes on standing. With a `quick_return`, it's taken and brought
+// straight back. Anything else is an `arrival`, and then the two have nothing to do with each
+// other.
+pub type Onset = arrival | quick_return | entry
+
+// A time in which a bike stands in one dock, and is either free or locked throughout.
 pub data Stay {
   bike: Text,
   dock: Size,
-  since: Int,
+  onset: Onset,
   start: Int,
   end: Int,
   is_locked: Bool,
-  // The position of the bike's first stay in this dock, with only quick returns since.
-  original: Size,
-  // Whether it ends with a quick return to a dock where the bike already has such a stay.
-  is_put_back: Bool = false,
   passes: Run = Run {},
   choosers: Run = Run {},
 }
@@ -29,7 +31,7 @@ pub data Dock { name: Text?, appeal: F64 = 1.0 }
 pub data Station {
   name: Text,
   docks: List<Dock>,
-  stays: List<Stay>,
+  stays: List<Stay>,  // They're listed bike by bike, and each bike's are in order.
   pickups: Pickups,
   // For each pickup, the total appeal of the bikes there were to choose from. It's none if the bike
   // that was taken wasn't known to be among them, since any number of others may have been there
@@ -82,9 +84,8 @@ fn add_course(edit drafts: Map<Text, StationDraft>, bike: Str, course: History) 
       == drafted_beside(stay, old drafts) + course.spans.count(ride => passes_over(ride, stay))
   }
 
-  // For each dock, the bike's first stay there since it last went away for more than a quick
-  // return.
-  var originals = Map<Size, Size>()
+  // The onset that a stay would have, if it came next.
+  var onset = Onset.arrival
   for span_index, span in course.spans {
     invariant every one: Span {
       drafted_beside(one, drafts)
@@ -92,45 +93,51 @@ fn add_course(edit drafts: Map<Text, StationDraft>, bike: Str, course: History) 
           + course.spans[..span_index].count(ride => passes_over(ride, one))
     }
 
-    if span.state is :moving(_) | :gap(_) and not is_quick_return(span) { originals.clear() }
     edit draft = drafts.get_or_insert(span.from.station, StationDraft {})
-    was_standing = span_index > 0 and course.spans[span_index - 1].state is not :moving(_) | :gap(_)
-    if span.state is :parked | :locked {
-      // A bike that's seen again may be in a dock that it wasn't known to be in before.
-      if was_standing and course.spans[span_index - 1].dock() == span.dock() {
-        draft.carry_on(span)
-      } else {
-        draft.begin_stay(bike, span, edit originals)
-      }
-    } else if span.state == :moving(:rider) {
-      stay: Size? = if was_standing { draft.stays.size - 1 } else { none }
-      dock = if stay is some(at) { draft.stays[at].dock } else { draft.dock_named(span.from.dock) }
-      draft.pickups.push(Pickup {
-        at: span.start,
-        bike,
-        dock,
-        stay,
-        is_quick_return: is_quick_return(span),
-      })
+    was_standing = onset == :entry
+    if span.state is :parked | :locked { draft.add_stay(bike, span, onset) }
+    if span.state == :moving(:rider) { draft.add_pickup(bike, span, was_standing) }
+    onset = match span.state {
+      :parked | :locked => :entry
+      :checked(_) => onset
+      :moving(_) if was_standing and is_quick_return(span) => :quick_return
+      :moving(_) | :gap(_) => :arrival
     }
   }
 }
 
-fn StationDraft.begin_stay(edit self, bike: Str, span: Span, edit originals: Map<Size, Size>) {
+fn StationDraft.add_stay(edit self, bike: Str, span: Span, onset: Onset) {
   Span { state, start, end, .. } = span
-  dock = @dock_named(span.dock())
-  if originals.has(dock) { @stays[@stays.size - 1].is_put_back = true }
-  original = originals.get_or_insert(dock, @stays.size)
-  @stays.push(Stay { bike, dock, since: start, start, end, is_locked: state == :locked, original })
+  stay = Stay {
+    bike,
+    dock: @dock_named(span.dock()),
+    onset,
+    start,
+    end,
+    is_locked: state == :locked,
+  }
+
+  // Of the stays that entries cut from one time in a dock, one that takes no time is kept only if
+  // it's all there is. Otherwise a bike that's locked as it arrives would seem to have stood free.
+  // The dock may differ, since a bike that's seen again can be in one that it wasn't known to be
+  // in.
+  if onset == :entry and @stays.last() is some(last) and last.dock == stay.dock {
+    if last.start == last.end {
+      @stays[@stays.size - 1] = Stay { ..stay, onset: last.onset }
+      return
+    }
+
+    if start == end { return }
+  }
+
+  @stays.push(stay)
 }
 
-// Adds the next piece of the last stay. A piece that takes no time is kept only if it's the whole
-// stay, or else a bike that's locked as it arrives would seem to have stood free in its dock.
-fn StationDraft.carry_on(edit self, span: Span) {
-  Span { state, start, end, .. } = span
-  last = @stays.size - 1
-  piece = Stay { ..@stays[last], start, end, is_locked: state == :locked }
-  if piece.since == start { @stays[last] = piece } else if start < end { @stays.push(piece) }
+// If the bike was standing here, its stay is the last that was added.
+fn StationDraft.add_pickup(edit self, bike: Str, ride: Span, was_standing: Bool) {
+  stay: Size? = if was_standing { @stays.size - 1 } else { none }
+  dock = if stay is some(at) { @stays[at].dock } else { @dock_named(ride.from.dock) }
+  @pickups.push(Pickup { at: ride.start, bike, dock, stay, is_quick_return: is_quick_return(ride) })
 }
 
 fn StationDraft.dock_named(edit self, name: Text?) -> Size {
