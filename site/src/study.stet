@@ -1,6 +1,7 @@
 // The season that's open, and what has been found in it.
 import extra/text_order
-import ./files/sheet { Sheet, SkippedRow, combine }
+import ./files/combining { combine }
+import ./files/sheet { Sheet, SkippedRow }
 import ./rules/evidence { Strictness }
 import ./rules/season { Season, analyze }
 import ./rules/stock { stocks_of }

@@ -1,7 +1,8 @@
 // Reads the rows of a CSV file that's the crew's log.
 import csv
 import ../rules/entry { Entry, Event }
-import ./sheet { Column, Sheet, SkippedRow, Unreadable, cell_at, position_of, stamp_of }
+import ./cells { Unreadable, bike_spellings, cell_at, position_of, stamp_of }
+import ./sheet { Sheet, SkippedRow }
 import ./stamp { Stamp }
 
 // The positions of a log's columns, and whether it's the crew's download, filled in.
@@ -9,7 +10,7 @@ pub data LogLayout { bike: Int, time: Int, event: Int, station: Int?, is_downloa
 
 pub fn log_layout_of(headings: [Text]) -> LogLayout? {
   LogLayout {
-    bike: try position_of(headings, Column.bike.spellings),
+    bike: try position_of(headings, bike_spellings),
     time: try position_of(headings, "time"),
     event: try position_of(headings, "event"),
     station: position_of(headings, "station"),
@@ -61,44 +62,4 @@ fn event_of(word: Str) -> Event fails Unreadable {
 // Going by the first row instead would let the order of the rows move the times with no offset.
 fn earliest_offset(stamps: [Stamp]) -> Int? {
   stamps.filter_map(stamp => stamp.offset.map(offset => (stamp.local - offset, offset))).min()?.1
-}
-
-// The bikes and the stations that the trips and van moves name.
-pub type Names { bikes: Set<Text>, stations: Set<Text> }
-
-pub fn Names.new(sheets: [Sheet]) -> Names {
-  var bikes = Set<Text>(), stations = Set<Text>()
-  for sheet in sheets {
-    for one in sheet.fragments { bikes.add(one.bike) }
-    for one in sheet.journeys {
-      bikes.add(one.bike)
-      stations.add(one.from.station)
-      stations.add(one.to.station)
-    }
-  }
-
-  Names { bikes, stations }
-}
-
-pub fn Names.bike_of(self, entry: Entry, log: Sheet) -> Text {
-  name_meant(entry.bike, log.is_download, @bikes)
-}
-
-pub fn Names.station_of(self, entry: Entry, log: Sheet) -> Text? {
-  name_meant(try entry.station, log.is_download, @stations)
-}
-
-// The crew's download puts a ' before a name that a spreadsheet might run, but a name can start
-// with one too. The other files say which it is, and if they have both or neither, the log's kind
-// does.
-fn name_meant(cell: Text, is_download: Bool, known: Set<Text>) -> Text {
-  claim result == cell or result == csv.unescape_formula(cell)
-  claim if known.has(cell) and not is_download { result == cell }
-
-  unmarked = csv.unescape_formula(cell)
-  if known.has(cell) != known.has(unmarked) {
-    return if known.has(cell) { cell } else { unmarked }
-  }
-
-  if is_download { unmarked } else { cell }
 }

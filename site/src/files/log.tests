@@ -4,7 +4,8 @@ import ../rules/journey { Journey }
 import ../rules/season { analyze }
 import ../sample/town { opening }
 import ../words
-import ./sheet { clock_guesses, combine, read_sheet }
+import ./combining { clock_guesses, combine }
+import ./sheet { read_sheet }
 import ./writing { journeys_csv, suspects_csv }
 
 const headings = "bike,time,event,station\n"

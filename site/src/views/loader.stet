@@ -2,8 +2,9 @@
 import icons { Icon }
 import uploads
 import widgets/dialog
+import ../files/combining { clock_guesses }
 import ../files/download { download_csv }
-import ../files/sheet { Sheet, clock_guesses, read_sheet }
+import ../files/sheet { Sheet, read_sheet }
 import ../files/writing { entries_csv, journeys_csv }
 import ../focus
 import ../rules/entry { in_order }

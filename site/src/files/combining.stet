@@ -1,0 +1,112 @@
+// Combines the files that were read into one season's records, on one clock.
+import ../rules/entry { Entry, Event }
+import ../rules/journey { Carrier, Fragment, Journey, Place }
+import ./names { Names }
+import ./sheet { Sheet }
+import ./stamp
+
+// The logs come last, so that adding one never moves a trip or a van move.
+fn first_clock_of(sheets: [Sheet]) -> Int? {
+  sheets.filter_map(sheet => if sheet.is_log { none } else { sheet.clock }).first()
+    else sheets.filter_map(sheet => sheet.clock).first()
+}
+
+// The offset from UTC that a file's times are given, where they have none.
+pub data ClockGuess { key file: Text, offset: Int }
+
+// There's nothing to guess if all the times have offsets, or none do.
+pub fn clock_guesses(sheets: [Sheet]) -> List<ClockGuess> {
+  clock = first_clock_of(sheets) else return []
+  sheets
+    .filter(sheet => sheet.has_bare_time)
+    .map(sheet => ClockGuess { file: sheet.name, offset: sheet.clock else clock })
+}
+
+pub data Records {
+  journeys: List<Journey> = [],
+  fragments: List<Fragment> = [],
+  entries: List<Entry> = [],
+}
+
+// Puts the sheets' records on one clock. Each takes its sheet's carrier, which may have been
+// corrected since it was guessed, and an entry takes the names that the other files use.
+pub fn combine(sheets: [Sheet]) -> Records {
+  // No row is lost, whether it's whole or not, and each is on the first clock that any file has,
+  // where the logs come last.
+  spec first_clock = sheets
+      .filter_map(sheet => if sheet.is_log { none } else { sheet.clock })
+      .first()
+    else sheets.filter_map(sheet => sheet.clock).first()
+  claim result.journeys.map(one => timed(one, one.carrier, 0))
+    == sheets.flat_map(sheet => timed_journeys(sheet, first_clock))
+  claim result.fragments.map(one => Away { bike: one.bike, at: one.at })
+    == sheets.flat_map(sheet => timed_fragments(sheet, first_clock))
+  claim result.entries.map(one => noted(one, 0))
+    == sheets.flat_map(sheet => timed_entries(sheet, first_clock, Names(sheets)))
+
+  clock = first_clock_of(sheets)
+  names = Names(sheets)
+  var records = Records {}
+  for sheet in sheets {
+    shift = stamp.Stamp { local: 0, offset: sheet.clock }.on_clock(clock)
+    for one in sheet.journeys {
+      records.journeys.push(Journey {
+        ..one,
+        carrier: sheet.carrier,
+        start: one.start + shift,
+        end: one.end + shift,
+      })
+    }
+
+    for one in sheet.fragments {
+      records.fragments.push(Fragment { ..one, at: one.at + shift })
+    }
+
+    for one in sheet.entries {
+      (bike, station) = (names.bike_of(one, sheet), names.station_of(one, sheet))
+      records.entries.push(Entry { ..one, bike, station, at: one.at + shift })
+    }
+  }
+
+  records
+}
+
+// A journey, a fragment and an entry, with times that can't overflow as they're moved.
+spec data Timed { bike: Text, carrier: Carrier, from: Place, to: Place, start: Int, end: Int }
+spec data Away { bike: Text, at: Int }
+spec data Noted { bike: Text, at: Int, event: Event, station: Text? }
+
+spec fn timed(one: Journey, carrier: Carrier, shift: Int) -> Timed {
+  Timed {
+    bike: one.bike,
+    carrier,
+    from: one.from,
+    to: one.to,
+    start: one.start + shift,
+    end: one.end + shift,
+  }
+}
+
+spec fn noted(one: Entry, shift: Int) -> Noted {
+  Noted { bike: one.bike, at: one.at + shift, event: one.event, station: one.station }
+}
+
+spec fn lead(clock: Int?, sheet: Sheet) -> Int {
+  if clock is some(wanted) and sheet.clock is some(own) { wanted - own } else { 0 }
+}
+
+spec fn timed_journeys(sheet: Sheet, clock: Int?) -> [Timed] {
+  sheet.journeys.map(one => timed(one, sheet.carrier, lead(clock, sheet)))
+}
+
+spec fn timed_fragments(sheet: Sheet, clock: Int?) -> [Away] {
+  sheet.fragments.map(one => Away { bike: one.bike, at: one.at + lead(clock, sheet) })
+}
+
+spec fn timed_entries(sheet: Sheet, clock: Int?, names: Names) -> [Noted] {
+  sheet.entries.map(one => Noted {
+    ..noted(one, lead(clock, sheet)),
+    bike: names.bike_of(one, sheet),
+    station: names.station_of(one, sheet),
+  })
+}
