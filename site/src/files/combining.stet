@@ -2,12 +2,12 @@
 import ../rules/entry { Entry, Event }
 import ../rules/journey { Carrier, Fragment, Journey, Place }
 import ./names { Names }
-import ./sheet { Sheet }
+import ./sheet { LogRows, Sheet, TripRows }
 import ./stamp
 
 // The logs come last, so that adding one never moves a trip or a van move.
 fn first_clock_of(sheets: [Sheet]) -> Int? {
-  sheets.filter_map(sheet => if sheet.is_log { none } else { sheet.clock }).first()
+  sheets.filter_map(sheet => if sheet.rows is :log(_) { none } else { sheet.clock }).first()
     else sheets.filter_map(sheet => sheet.clock).first()
 }
 
@@ -34,7 +34,7 @@ pub fn combine(sheets: [Sheet]) -> Records {
   // No row is lost, whether it's whole or not, and each is on the first clock that any file has,
   // where the logs come last.
   spec first_clock = sheets
-      .filter_map(sheet => if sheet.is_log { none } else { sheet.clock })
+      .filter_map(sheet => if sheet.rows is :log(_) { none } else { sheet.clock })
       .first()
     else sheets.filter_map(sheet => sheet.clock).first()
   claim result.journeys.map(one => timed(one, one.carrier, 0))
@@ -49,26 +49,33 @@ pub fn combine(sheets: [Sheet]) -> Records {
   var records = Records {}
   for sheet in sheets {
     shift = stamp.Stamp { local: 0, offset: sheet.clock }.on_clock(clock)
-    for one in sheet.journeys {
-      records.journeys.push(Journey {
-        ..one,
-        carrier: sheet.carrier,
-        start: one.start + shift,
-        end: one.end + shift,
-      })
-    }
-
-    for one in sheet.fragments {
-      records.fragments.push(Fragment { ..one, at: one.at + shift })
-    }
-
-    for one in sheet.entries {
-      (bike, station) = (names.bike_of(one, sheet), names.station_of(one, sheet))
-      records.entries.push(Entry { ..one, bike, station, at: one.at + shift })
+    match sheet.rows {
+      :trips(trips) => records.add_trips(trips, shift)
+      :log(log) => records.add_log(log, shift, names)
     }
   }
 
   records
+}
+
+fn Records.add_trips(edit self, trips: TripRows, shift: Int) {
+  for one in trips.journeys {
+    @journeys.push(Journey {
+      ..one,
+      carrier: trips.carrier,
+      start: one.start + shift,
+      end: one.end + shift,
+    })
+  }
+
+  for one in trips.fragments { @fragments.push(Fragment { ..one, at: one.at + shift }) }
+}
+
+fn Records.add_log(edit self, log: LogRows, shift: Int, names: Names) {
+  for one in log.entries {
+    (bike, station) = (names.bike_of(one, log), names.station_of(one, log))
+    @entries.push(Entry { ..one, bike, station, at: one.at + shift })
+  }
 }
 
 // A journey, a fragment and an entry, with times that can't overflow as they're moved.
@@ -96,17 +103,20 @@ spec fn lead(clock: Int?, sheet: Sheet) -> Int {
 }
 
 spec fn timed_journeys(sheet: Sheet, clock: Int?) -> [Timed] {
-  sheet.journeys.map(one => timed(one, sheet.carrier, lead(clock, sheet)))
+  :trips(trips) = sheet.rows else return []
+  trips.journeys.map(one => timed(one, trips.carrier, lead(clock, sheet)))
 }
 
 spec fn timed_fragments(sheet: Sheet, clock: Int?) -> [Away] {
-  sheet.fragments.map(one => Away { bike: one.bike, at: one.at + lead(clock, sheet) })
+  :trips(trips) = sheet.rows else return []
+  trips.fragments.map(one => Away { bike: one.bike, at: one.at + lead(clock, sheet) })
 }
 
 spec fn timed_entries(sheet: Sheet, clock: Int?, names: Names) -> [Noted] {
-  sheet.entries.map(one => Noted {
+  :log(log) = sheet.rows else return []
+  log.entries.map(one => Noted {
     ..noted(one, lead(clock, sheet)),
-    bike: names.bike_of(one, sheet),
-    station: names.station_of(one, sheet),
+    bike: names.bike_of(one, log),
+    station: names.station_of(one, log),
   })
 }

@@ -1,11 +1,6 @@
 import ../words
-import ./sheet { read_sheet }
-
-const headings = "bike,start_time,from_station,end_time,to_station\n"
-
-fn described(one: Journey) -> Text {
-  "{one.bike} {words.place(one.from)} {words.clock(one.start)} > {words.place(one.to)} {words.clock(one.end)}"
-}
+import ./reading { read_sheet }
+import ./trips { described, headings }
 
 test "files in different zones are put on the first one's clock" {
   trips =

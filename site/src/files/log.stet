@@ -2,7 +2,7 @@
 import csv
 import ../rules/entry { Entry, Event }
 import ./cells { Unreadable, bike_spellings, cell_at, position_of, stamp_of }
-import ./sheet { Sheet, SkippedRow }
+import ./sheet { LogRows, Sheet, SkippedRow }
 import ./stamp { Stamp }
 
 // The positions of a log's columns, and whether it's the crew's download, filled in.
@@ -21,21 +21,24 @@ pub fn log_layout_of(headings: [Text]) -> LogLayout? {
 // `stamps` has the times of the rows that were skipped too.
 data Draft { layout: LogLayout, rows: List<(Entry, Stamp)> = [], stamps: List<Stamp> = [] }
 
-// Adds the rows that are left in `reader` to an empty sheet.
-pub fn read_log(edit sheet: Sheet, edit reader: csv.Reader, layout: LogLayout) {
-  var draft = Draft { layout }
+// Reads the rows that are left in `reader`.
+pub fn read_log(name: Str, edit reader: csv.Reader, layout: LogLayout) -> Sheet {
+  var draft = Draft { layout }, skipped = List<SkippedRow>()
   while reader.next() {
     draft.add(reader.row) catch problem {
-      sheet.skipped.push(SkippedRow { line: reader.line, reason: problem.reason })
+      skipped.push(SkippedRow { line: reader.line, reason: problem.reason })
     }
   }
 
-  sheet.is_log = true
-  sheet.is_download = layout.is_download
-  sheet.clock = earliest_offset(draft.stamps)
-  sheet.has_bare_time = draft.stamps.any(stamp => stamp.offset is none)
-  sheet.entries =
-    draft.rows.map(((entry, stamp)) => Entry { ..entry, at: stamp.on_clock(sheet.clock) })
+  clock = earliest_offset(draft.stamps)
+  entries = draft.rows.map(((entry, stamp)) => Entry { ..entry, at: stamp.on_clock(clock) })
+  Sheet {
+    name,
+    rows: :log(LogRows { entries, is_download: layout.is_download }),
+    skipped,
+    clock,
+    has_bare_time: draft.stamps.any(stamp => stamp.offset is none),
+  }
 }
 
 fn Draft.add(edit self, cells: [Text]) fails Unreadable {

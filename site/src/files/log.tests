@@ -5,11 +5,17 @@ import ../rules/season { analyze }
 import ../sample/town { opening }
 import ../words
 import ./combining { clock_guesses, combine }
-import ./sheet { read_sheet }
+import ./reading { read_sheet }
+import ./trips { trips_in }
 import ./writing { journeys_csv, suspects_csv }
 
 const headings = "bike,time,event,station\n"
 const trip_headings = "bike,start_time,from_station,end_time,to_station\n"
+
+fn entries_in(sheet: Sheet) -> List<Entry> {
+  :log(log) = sheet.rows else panic("it was read as trips")
+  log.entries
+}
 
 fn described(entry: Entry) -> Text {
   "{entry.bike} {words.clock(entry.at)} {entry.event.name} {entry.station else "-"}"
@@ -18,13 +24,13 @@ fn described(entry: Entry) -> Text {
 test "a log's columns may be in any order, and its events in capitals or not" {
   text = "Event;Bike ID;Time\n LOCKED ;7;2026-04-01 08:00\nUnlocked;7;2026-04-01T9:30:00\n"
   sheet = read_sheet("van-crew.csv", text)
-  expect sheet.is_log and sheet.journeys.is_empty() and sheet.skipped.is_empty()
-  expect sheet.entries.map(described) == ["7 08:00 locked -", "7 09:30 unlocked -"]
+  expect sheet.rows is :log(_) and sheet.skipped.is_empty()
+  expect entries_in(sheet).map(described) == ["7 08:00 locked -", "7 09:30 unlocked -"]
 }
 
 test "a file with all of a trip's columns isn't a log, but one with only some of them is" {
-  expect not read_sheet("a.csv", "time,event,{trip_headings}").is_log
-  expect read_sheet("a.csv", "bike,from,until,time,event").is_log
+  expect read_sheet("a.csv", "time,event,{trip_headings}").rows is :trips(_)
+  expect read_sheet("a.csv", "bike,from,until,time,event").rows is :log(_)
   expect read_sheet("a.csv", "bike,time,station") fails Unreadable { .. }
 }
 
@@ -52,8 +58,8 @@ test "a bad row is skipped with its line and a reason, and one that says nothing
     "9: It has no bike.",
     "11: It says seen, but has no station.",
   ]
-  expect sheet.entries.map(described) == ["A 03:00 absent Pier", "A 04:00 seen Mill"]
-    and sheet.fragments.is_empty()
+  expect entries_in(sheet).map(described) == ["A 03:00 absent Pier", "A 04:00 seen Mill"]
+  expect combine([sheet]).fragments.is_empty()
 }
 
 test "a name comes back from the crew's download as it was" {
@@ -66,7 +72,7 @@ test "a name comes back from the crew's download as it was" {
 }
 
 test "a hand-written name keeps its apostrophe" {
-  expect read_sheet("a.csv", headings + "A,2026-04-01 03:00,absent,'t Zand").entries[0].station
+  expect entries_in(read_sheet("a.csv", headings + "A,2026-04-01 03:00,absent,'t Zand"))[0].station
     == "'t Zand"
 }
 
@@ -98,7 +104,7 @@ fn named_trips(names: [Text]) -> Sheet {
 }
 
 fn download_for(known: Sheet) -> List<List<Text>> {
-  csv.rows(suspects_csv(analyze(known.journeys).suspects(:balanced)), ',')
+  csv.rows(suspects_csv(analyze(trips_in(known).journeys).suspects(:balanced)), ',')
 }
 
 // The bike and the station of each row, once it's filled in and loaded with the trips.

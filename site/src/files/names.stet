@@ -1,7 +1,7 @@
 // Matches the names in a log to those in the other files.
 import csv
 import ../rules/entry { Entry }
-import ./sheet { Sheet }
+import ./sheet { LogRows, Sheet }
 
 // The bikes and the stations that the trips and van moves name.
 pub type Names { bikes: Set<Text>, stations: Set<Text> }
@@ -9,8 +9,9 @@ pub type Names { bikes: Set<Text>, stations: Set<Text> }
 pub fn Names.new(sheets: [Sheet]) -> Names {
   var bikes = Set<Text>(), stations = Set<Text>()
   for sheet in sheets {
-    for one in sheet.fragments { bikes.add(one.bike) }
-    for one in sheet.journeys {
+    :trips(trips) = sheet.rows else continue
+    for one in trips.fragments { bikes.add(one.bike) }
+    for one in trips.journeys {
       bikes.add(one.bike)
       stations.add(one.from.station)
       stations.add(one.to.station)
@@ -20,11 +21,11 @@ pub fn Names.new(sheets: [Sheet]) -> Names {
   Names { bikes, stations }
 }
 
-pub fn Names.bike_of(self, entry: Entry, log: Sheet) -> Text {
+pub fn Names.bike_of(self, entry: Entry, log: LogRows) -> Text {
   name_meant(entry.bike, log.is_download, @bikes)
 }
 
-pub fn Names.station_of(self, entry: Entry, log: Sheet) -> Text? {
+pub fn Names.station_of(self, entry: Entry, log: LogRows) -> Text? {
   name_meant(try entry.station, log.is_download, @stations)
 }
 

@@ -5,7 +5,7 @@ import ../rules/bike { Spell }
 import ../rules/entry { Entry }
 import ../rules/journey { Journey, minute }
 import ../words
-import ./sheet { Column }
+import ./trips { Column }
 
 pub fn journeys_csv(journeys: [Journey]) -> Text {
   var out = csv.Writer.for_programs(',')

@@ -4,7 +4,8 @@ import uploads
 import widgets/dialog
 import ../files/combining { clock_guesses }
 import ../files/download { download_csv }
-import ../files/sheet { Sheet, read_sheet }
+import ../files/reading { read_sheet }
+import ../files/sheet { Sheet }
 import ../files/writing { entries_csv, journeys_csv }
 import ../focus
 import ../rules/entry { in_order }
@@ -18,7 +19,11 @@ var sheets: List<Sheet> = []
 var refusals: List<Text> = []
 var replaced: List<Text> = []
 
-live has_trips = @sheets.any(one => one.carrier == :rider and not one.journeys.is_empty())
+// What the person has said that each file holds, by its name. That outlasts the file's being
+// replaced.
+var carriers = Map<Text, Carrier>()
+
+live has_trips = @sheets.any(one => one.has_a_trip())
 
 pub fn open_with(files: [File]) {
   @is_open = true
@@ -43,11 +48,22 @@ action read_file(file: File) {
   }
 
   if @sheets.find_where(one => one.name == name) is some(position) {
-    @sheets[position] = Sheet { ..added, carrier: @sheets[position].carrier }
+    @sheets[position] = added
+    if @carriers.get(name) is some(carrier) { set_carrier(position, carrier) }
     @replaced.push(name)
   } else {
     @sheets.push(added)
   }
+}
+
+fn set_carrier(position: Int, carrier: Carrier) {
+  @carriers[@sheets[position].name] = carrier
+  if edit @sheets[position].rows is :trips(trips) { trips.carrier = carrier }
+}
+
+fn remove_sheet(name: Str) {
+  @sheets.retain(one => one.name != name)
+  _ = @carriers.swap_remove(name)
 }
 
 action show_sheets() {
@@ -146,25 +162,24 @@ view SheetList() {
         <div>
           {one.name}
           <small>
-            "{(one.journeys.size + one.entries.size).with_noun("row", "rows")} read"
+            "{one.rows_read().with_noun("row", "rows")} read"
             if one.skipped.first() is some(first) {
               ", {one.skipped.size.with_commas()} skipped. Line {first.line}: {first.reason}"
             }
           </small>
         </div>
-        if one.is_log {
-          <span class="badge">"Crew's log"</span>
-        } else {
-          <select aria-label="What {one.name} holds" value={edit @sheets[i].carrier}>
+        match one.rows {
+          :log(_) => <span class="badge">"Crew's log"</span>
+          :trips(trips) => <select
+            aria-label="What {one.name} holds"
+            value={trips.carrier}
+            on.change={set_carrier(i, value)}
+          >
             <option value="rider">"Trips"</option>
             <option value="van">"Van moves"</option>
           </select>
         }
-        <button
-          class="ghost icon"
-          aria-label="Remove {one.name}"
-          on.click={@sheets.retain(other => other.name != one.name)}
-        >
+        <button class="ghost icon" aria-label="Remove {one.name}" on.click={remove_sheet(one.name)}>
           <Icon name={icons.x}/>
         </button>
       </li>

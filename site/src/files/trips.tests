@@ -1,8 +1,14 @@
 import ../words
+import ./reading { read_sheet }
 
-const headings = "bike,start_time,from_station,end_time,to_station\n"
+pub const headings = "bike,start_time,from_station,end_time,to_station\n"
 
-fn described(one: Journey) -> Text {
+pub fn trips_in(sheet: Sheet) -> TripRows {
+  :trips(trips) = sheet.rows else panic("it was read as a log")
+  trips
+}
+
+pub fn described(one: Journey) -> Text {
   "{one.bike} {words.place(one.from)} {words.clock(one.start)} > {words.place(one.to)} {words.clock(one.end)}"
 }
 
@@ -10,7 +16,7 @@ test "columns are found by their usual names, in any order" {
   text =
     "End Station ID;End Station Name;Bike ID;started_at;ended_at;Start Station Name;Start dock\r\n"
       + "7;\"Pier; north\"; 12 ;2026-04-01 08:00;2026-04-01 08:10;Mill;3\r\n"
-  expect read_sheet("a.csv", text).journeys.map(described)
+  expect trips_in(read_sheet("a.csv", text)).journeys.map(described)
     == ["12 Mill, dock 3 08:00 > Pier; north 08:10"]
 }
 
@@ -28,14 +34,14 @@ test "a bad row is skipped with its line and a reason" {
     "4: It has no end_time.",
     "5: “4/1/2026” isn't a time such as 2026-04-01 08:15.",
   ]
-  expect sheet.fragments.map(fragment => fragment.bike) == ["A", "B", "C"]
-  expect sheet.journeys.map(one => one.bike) == ["D"]
+  expect trips_in(sheet).fragments.map(fragment => fragment.bike) == ["A", "B", "C"]
+  expect trips_in(sheet).journeys.map(one => one.bike) == ["D"]
 }
 
 test "NULL is an empty cell, and not a station's name" {
   sheet = read_sheet("a.csv", headings + "A,2026-04-01 08:00,Mill,2026-04-01 09:00,NULL")
   expect sheet.skipped.map(row => row.reason) == ["It has no to_station."]
-  expect sheet.fragments.map(one => "{one.bike} {words.clock(one.at)}") == ["A 08:00"]
+  expect trips_in(sheet).fragments.map(one => "{one.bike} {words.clock(one.at)}") == ["A 08:00"]
 }
 
 test "NA, as R writes it, is an empty cell" {
