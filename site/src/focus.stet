@@ -59,7 +59,7 @@ pub fn start_over() {
   @bike_name = study.suspects.first()?.bike
 }
 
-pub fn follow(from: F64, to: F64, scale: F64) { @shown.follow(from, to, scale) }
+pub fn pan_and_zoom(from: F64, to: F64, scale: F64) { @shown.pan_and_zoom(from, to, scale) }
 
 pub fn zoom_to(length: Int) {
   middle = if @shown.has(@cursor.at) { @cursor.at } else { @shown.time_at(0.5) }

@@ -50,7 +50,7 @@ pub fn Frame.center_on(edit self, at: Int) {
 }
 
 // Magnifies by `scale`, and moves the time that was `from` of the way across to `to` of the way.
-pub fn Frame.follow(edit self, from: F64, to: F64, scale: F64) {
+pub fn Frame.pan_and_zoom(edit self, from: F64, to: F64, scale: F64) {
   held = @left + scaled(@right - @left, from)
   length = scaled(@right - @left, 1.0 / scale).clamp(shortest * ms, @high - @low)
   @place(held - scaled(length, to), length)

@@ -35,7 +35,7 @@ test "a bike that's locked as a rider comes is shown so, with no chance, and isn
   for name, station in drawn.season().stations {
     for position, pickup in station.pickups.all {
       shown =
-        slots_at(station, layout_of(station), pickup.at, position).filter_map(slot => slot.sighting)
+        slots_at(station, layout_of(station), pickup.at, position).filter_map(slot => slot.racked)
       chances = shown.filter_map(one => one.chance)
       expect chances.is_empty() or chances.sum().is_near(1.0, 1e-9)
       for one in shown {
@@ -63,7 +63,7 @@ fn expect_each_bike_once(season: Season, at: Int) {
   for name, bike in season.bikes {
     drawn = season.stations.values().flat_map(
       station => slots_at(station, layout_of(station), at, none)
-        .filter(slot => slot.sighting?.bike == name)
+        .filter(slot => slot.racked?.bike == name)
         .map(_ => station.name)
     )
     parked = bike.history.spans.filter(span => span.state == :parked and span.covers(at))
@@ -77,7 +77,7 @@ test "the chances that a rider is shown add up to one, if the choices are known"
   for _, station in analyze(journeys_of(sketches)).stations {
     for position, pickup in station.pickups.all {
       shown =
-        slots_at(station, layout_of(station), pickup.at, position).filter_map(slot => slot.sighting)
+        slots_at(station, layout_of(station), pickup.at, position).filter_map(slot => slot.racked)
       expect shown.all(one => shown.count(other => other.bike == one.bike) == 1)
       chances = shown.filter_map(one => one.chance)
       if pickup.stay is some(stay) and station.stays[stay].start < pickup.at {
@@ -96,6 +96,6 @@ test "a bike that's back in the same instant is drawn once" {
     ride("A", "Pier", 20, "Mill", 30),
   ])
   pier = season.stations.get("Pier") else panic("Pier is a station")
-  drawn = slots_at(pier, layout_of(pier), 9 * minute, 0).filter_map(slot => slot.sighting)
-  expect drawn == [Sighting { bike: "A", fate: :taken, chance: 1.0 }]
+  drawn = slots_at(pier, layout_of(pier), 9 * minute, 0).filter_map(slot => slot.racked)
+  expect drawn == [RackedBike { bike: "A", fate: :taken, chance: 1.0 }]
 }

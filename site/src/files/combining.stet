@@ -37,11 +37,11 @@ pub fn combine(sheets: [Sheet]) -> Records {
       .filter_map(sheet => if sheet.rows is :log(_) { none } else { sheet.clock })
       .first()
     else sheets.filter_map(sheet => sheet.clock).first()
-  claim result.journeys.map(one => timed(one, one.carrier, 0))
+  claim result.journeys.map(one => timed_journey(one, one.carrier, 0))
     == sheets.flat_map(sheet => timed_journeys(sheet, first_clock))
-  claim result.fragments.map(one => Away { bike: one.bike, at: one.at })
+  claim result.fragments.map(one => TimedFragment { bike: one.bike, at: one.at })
     == sheets.flat_map(sheet => timed_fragments(sheet, first_clock))
-  claim result.entries.map(one => noted(one, 0))
+  claim result.entries.map(one => timed_entry(one, 0))
     == sheets.flat_map(sheet => timed_entries(sheet, first_clock, Names(sheets)))
 
   clock = first_clock_of(sheets)
@@ -79,12 +79,20 @@ fn Records.add_log(edit self, log: LogRows, shift: Int, names: Names) {
 }
 
 // A journey, a fragment and an entry, with times that can't overflow as they're moved.
-spec data Timed { bike: Text, carrier: Carrier, from: Place, to: Place, start: Int, end: Int }
-spec data Away { bike: Text, at: Int }
-spec data Noted { bike: Text, at: Int, event: Event, station: Text? }
+spec data TimedJourney {
+  bike: Text,
+  carrier: Carrier,
+  from: Place,
+  to: Place,
+  start: Int,
+  end: Int,
+}
 
-spec fn timed(one: Journey, carrier: Carrier, shift: Int) -> Timed {
-  Timed {
+spec data TimedFragment { bike: Text, at: Int }
+spec data TimedEntry { bike: Text, at: Int, event: Event, station: Text? }
+
+spec fn timed_journey(one: Journey, carrier: Carrier, shift: Int) -> TimedJourney {
+  TimedJourney {
     bike: one.bike,
     carrier,
     from: one.from,
@@ -94,28 +102,28 @@ spec fn timed(one: Journey, carrier: Carrier, shift: Int) -> Timed {
   }
 }
 
-spec fn noted(one: Entry, shift: Int) -> Noted {
-  Noted { bike: one.bike, at: one.at + shift, event: one.event, station: one.station }
+spec fn timed_entry(one: Entry, shift: Int) -> TimedEntry {
+  TimedEntry { bike: one.bike, at: one.at + shift, event: one.event, station: one.station }
 }
 
 spec fn lead(clock: Int?, sheet: Sheet) -> Int {
   if clock is some(wanted) and sheet.clock is some(own) { wanted - own } else { 0 }
 }
 
-spec fn timed_journeys(sheet: Sheet, clock: Int?) -> [Timed] {
+spec fn timed_journeys(sheet: Sheet, clock: Int?) -> [TimedJourney] {
   :trips(trips) = sheet.rows else return []
-  trips.journeys.map(one => timed(one, trips.carrier, lead(clock, sheet)))
+  trips.journeys.map(one => timed_journey(one, trips.carrier, lead(clock, sheet)))
 }
 
-spec fn timed_fragments(sheet: Sheet, clock: Int?) -> [Away] {
+spec fn timed_fragments(sheet: Sheet, clock: Int?) -> [TimedFragment] {
   :trips(trips) = sheet.rows else return []
-  trips.fragments.map(one => Away { bike: one.bike, at: one.at + lead(clock, sheet) })
+  trips.fragments.map(one => TimedFragment { bike: one.bike, at: one.at + lead(clock, sheet) })
 }
 
-spec fn timed_entries(sheet: Sheet, clock: Int?, names: Names) -> [Noted] {
+spec fn timed_entries(sheet: Sheet, clock: Int?, names: Names) -> [TimedEntry] {
   :log(log) = sheet.rows else return []
-  log.entries.map(one => Noted {
-    ..noted(one, lead(clock, sheet)),
+  log.entries.map(one => TimedEntry {
+    ..timed_entry(one, lead(clock, sheet)),
     bike: names.bike_of(one, log),
     station: names.station_of(one, log),
   })

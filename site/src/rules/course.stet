@@ -2,19 +2,23 @@
 // The history says where the bike was, and the course says whether riders could take it.
 import ./bike { Bike }
 import ./entry { Entry, is_in_order }
-import ./history { Finding, History, Span, State }
+import ./history { Check, History, Span, State }
 import ./terms { ends_a_lock, follows_log, is_journey, is_locked_at, is_parked_at }
 
 part proofs/course
 
-// Gives each bike its course, but no spells yet. `public` has the places that trips use.
-pub fn bikes_of(histories: Map<Text, History>, log: [Entry], public: Set<Text>) -> Map<Text, Bike> {
+// Gives each bike its course, but no spells yet.
+pub fn bikes_of(
+  histories: Map<Text, History>,
+  log: [Entry],
+  trip_places: Set<Text>,
+) -> Map<Text, Bike> {
   proved require is_in_order(log)
   claim every name: Text {
     result.get(name)?.history.spans == histories.get(name)?.spans
   }
 
-  claim every name, bike in result { bike.name == name and follows_log(bike, log, public) }
+  claim every name, bike in result { bike.name == name and follows_log(bike, log, trip_places) }
 
   var by_bike = Map<Text, List<Entry>>()
   for index, entry in log {
@@ -35,12 +39,14 @@ pub fn bikes_of(histories: Map<Text, History>, log: [Entry], public: Set<Text>) 
         == if _rest.has(other) { none } else { histories.get(other)?.spans }
     }
 
-    invariant every other, bike in bikes { bike.name == other and follows_log(bike, log, public) }
+    invariant every other, bike in bikes {
+      bike.name == other and follows_log(bike, log, trip_places)
+    }
 
-    proof own_entries_decide(name, listed(name, by_bike), log, own.spans, public)
+    proof own_entries_decide(name, listed(name, by_bike), log, own.spans, trip_places)
     history = Frozen.of(own)
     course = if by_bike.get(name) is some(entries) {
-      Frozen.of(course_of(own, entries, public))
+      Frozen.of(course_of(own, entries, trip_places))
     } else {
       history
     }
@@ -51,14 +57,14 @@ pub fn bikes_of(histories: Map<Text, History>, log: [Entry], public: Set<Text>) 
   bikes
 }
 
-fn course_of(history: History, entries: [Entry], public: Set<Text>) -> History {
+fn course_of(history: History, entries: [Entry], trip_places: Set<Text>) -> History {
   proved require is_own_log(entries)
   claim result.spans.filter(is_journey) == history.spans.filter(is_journey)
   claim every moment: Int {
     every station: Text {
       is_parked_at(moment, station, result.spans)
         == (is_parked_at(moment, station, history.spans)
-          and not is_held(moment, entries, history.spans, public))
+          and not is_held(moment, entries, history.spans, trip_places))
     }
   }
 
@@ -71,17 +77,17 @@ fn course_of(history: History, entries: [Entry], public: Set<Text>) -> History {
       every entry in entries[..done] { entry.at < history.spans[index].start }
     }
 
-    invariant is_last_freed(freed_at, history.spans[..index], public)
+    invariant is_last_freed(freed_at, history.spans[..index], trip_places)
     invariant course.spans.filter(is_journey) == history.spans[..index].filter(is_journey)
     invariant every moment: Int {
       every station: Text {
         is_parked_at(moment, station, course.spans)
           == (is_parked_at(moment, station, history.spans[..index])
-            and not is_held(moment, entries, history.spans, public))
+            and not is_held(moment, entries, history.spans, trip_places))
       }
     }
 
-    if frees(span, public) { freed_at = span.start }
+    if frees(span, trip_places) { freed_at = span.start }
     if span.state is :moving(_) {
       course.append(span)
       continue
@@ -90,7 +96,7 @@ fn course_of(history: History, entries: [Entry], public: Set<Text>) -> History {
     // A wait takes the entries from the journey before it, and the last takes all that are left.
     is_last = index == history.spans.size - 1
     due = entries.partition_point(entry => is_last or entry.at < span.end)
-    proof last_freeing_decides(entries, history, index, freed_at, public)
+    proof last_freeing_decides(entries, history, index, freed_at, trip_places)
     cut(edit course, span, entries, done, due, freed_at)
     done = due
   }
@@ -98,9 +104,9 @@ fn course_of(history: History, entries: [Entry], public: Set<Text>) -> History {
   course
 }
 
-fn frees(span: Span, public: Set<Text>) -> Bool {
+fn frees(span: Span, trip_places: Set<Text>) -> Bool {
   span.state == :moving(:rider)
-    or (span.from.station != span.to.station and not public.has(span.from.station))
+    or (span.from.station != span.to.station and not trip_places.has(span.from.station))
 }
 
 // Adds a wait in pieces. The entries from position `done` up to `due` take effect in it.
@@ -145,12 +151,12 @@ fn cut(edit course: History, wait: Span, entries: [Entry], done: Size, due: Size
     proof latest_entry_decides(entries, next + 1, wait, freed_at)
     entry = entries[next]
     state = state_of(wait, entry, freed_at)
-    check = finding_of(entry)
+    check = check_of(entry)
     if state == rest.state and check is none { continue }
     at = entry.at.clamp(wait.start, wait.end)
     course.append(Span { ..rest, to: here, end: at })
-    if check is some(finding) {
-      course.append(Span { state: :checked(finding), from: here, to: here, start: at, end: at })
+    if check is some(kind) {
+      course.append(Span { state: :checked(kind), from: here, to: here, start: at, end: at })
     }
 
     rest = Span { ..wait, state, from: here, start: at }
@@ -159,7 +165,7 @@ fn cut(edit course: History, wait: Span, entries: [Entry], done: Size, due: Size
   course.append(rest)
 }
 
-fn finding_of(entry: Entry) -> Finding? {
+fn check_of(entry: Entry) -> Check? {
   match entry.event {
     :mended => :mended
     :sound => :sound

@@ -10,11 +10,12 @@ pub table Doubt | text: Str {
   absent        | "The crew didn't find it"
 }
 
-pub type Finding = mended | sound
+// What the crew logged when it checked a bike.
+pub type Check = mended | sound
 
 // Only a bike's course (course.stet) has locks, and checks, which take no time. There, a bike
 // that's parked is free to take.
-pub type State = parked | locked | checked(Finding) | moving(Carrier) | gap(Doubt)
+pub type State = parked | locked | checked(Check) | moving(Carrier) | gap(Doubt)
 
 // A span includes its start, and stops just short of its end.
 pub data Span { state: State, from: Place, to: Place, start: Int, end: Int } where start <= end

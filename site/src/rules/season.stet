@@ -105,17 +105,17 @@ pub fn analyze(journeys: [Journey], fragments: [Fragment] = [], entries: [Entry]
   }
 
   var rebuilt = fleet.rebuild(journeys, fragments)
-  public = places_ridden(journeys)
-  (log, strays) = sift(entries, rebuilt, public)
+  trip_places = places_ridden(journeys)
+  (log, strays) = sift(entries, rebuilt, trip_places)
   whereabouts.heed_crew(edit rebuilt, fragments, log)
-  unexamined = course.bikes_of(rebuilt.histories, log, public)
+  unexamined = course.bikes_of(rebuilt.histories, log, trip_places)
   stations = station.stations_of(unexamined)
-  depots = depots_of(stations.keys(), public)
+  depots = depots_of(stations.keys(), trip_places)
   bikes = examine_all(unexamined, stations, depots)
   prove every name: Text { spans_in(bikes, name) == rebuilt.spans_of(name) }
-  prove every _, one in bikes { follows_log(one, log, public) }
-  prove every _, one in bikes { follows_log(one, entries, public) } by {
-    locks_ignore_order(one, log, entries, public)
+  prove every _, one in bikes { follows_log(one, log, trip_places) }
+  prove every _, one in bikes { follows_log(one, entries, trip_places) } by {
+    locks_ignore_order(one, log, entries, trip_places)
   }
 
   prove every journey: Journey { rebuilt.times_used(journey) == unlogged.times_used(journey) } by {
@@ -212,12 +212,12 @@ fn examine_all(
 
 pub spec fn Season.spans_of(self, name: Text) -> [Span] { spans_in(@bikes, name) }
 
-fn depots_of(places: [Text], public: Set<Text>) -> Set<Text> {
+fn depots_of(places: [Text], trip_places: Set<Text>) -> Set<Text> {
   claim every place: Text {
-    result.has(place) == (places.has(place) and not public.has(place))
+    result.has(place) == (places.has(place) and not trip_places.has(place))
   }
 
-  Set.of(places.filter(place => not public.has(place)))
+  Set.of(places.filter(place => not trip_places.has(place)))
 }
 
 fn places_ridden(journeys: [Journey]) -> Set<Text> {
@@ -225,18 +225,18 @@ fn places_ridden(journeys: [Journey]) -> Set<Text> {
     result.has(place) == journeys.any(one => rides_at(one, place))
   }
 
-  var public = Set<Text>()
+  var trip_places = Set<Text>()
   for index, journey in journeys {
     invariant every place: Text {
-      public.has(place) == journeys[..index].any(one => rides_at(one, place))
+      trip_places.has(place) == journeys[..index].any(one => rides_at(one, place))
     }
 
     if journey.carrier != :rider { continue }
-    public.add(journey.from.station)
-    public.add(journey.to.station)
+    trip_places.add(journey.from.station)
+    trip_places.add(journey.to.station)
   }
 
-  public
+  trip_places
 }
 
 // Those that a mechanic could still go and fetch come first, and then the strongest cases.

@@ -9,38 +9,42 @@ pub type Flaw = unknown_bike | unknown_station | too_early | under_way(Journey) 
 
 pub data Stray { entry: Entry, flaw: Flaw }
 
-// Gives the entries that can be used, and then the rest, each in order. `public` has the places
-// that trips use.
-pub fn sift(entries: [Entry], fleet: Fleet, public: Set<Text>) -> (List<Entry>, List<Stray>) {
+// Gives the entries that can be used, and then the rest, each in order.
+pub fn sift(entries: [Entry], fleet: Fleet, trip_places: Set<Text>) -> (List<Entry>, List<Stray>) {
   claim is_in_order(result.0) and is_permutation(result.0 + result.1.map(one => one.entry), entries)
-  claim every one in result.0 { can_be_used(one, entries, fleet, public) }
-  claim every one in result.1 { not can_be_used(one.entry, entries, fleet, public) }
+  claim every one in result.0 { can_be_used(one, entries, fleet, trip_places) }
+  claim every one in result.1 { not can_be_used(one.entry, entries, fleet, trip_places) }
   claim every one in entries {
-    result.0.has(one) == can_be_used(one, entries, fleet, public)
+    result.0.has(one) == can_be_used(one, entries, fleet, trip_places)
   }
 
   log = in_order(entries)
-  stations = if log.any(one => one.event == :seen) { visited(fleet, public) } else { Set<Text>() }
+  stations = if log.any(one => one.event == :seen) {
+    visited(fleet, trip_places)
+  } else {
+    Set<Text>()
+  }
+
   prove every one in log {
     if one.event == :seen {
-      (flaw_of(one, fleet, stations) is none) == fits_the_records(one, fleet, public)
+      (flaw_of(one, fleet, stations) is none) == fits_the_records(one, fleet, trip_places)
     }
   }
 
   sightings = log.filter(one => one.event == :seen and flaw_of(one, fleet, stations) is none)
   prove every one: Entry {
     sightings.has(one)
-      == (entries.has(one) and one.event == :seen and fits_the_records(one, fleet, public))
+      == (entries.has(one) and one.event == :seen and fits_the_records(one, fleet, trip_places))
   }
 
   disputed = contradictions(sightings)
   var kept = List<Entry>(), strays = List<Stray>()
   for index, entry in log {
-    invariant kept == log[..index].filter(one => can_be_used(one, entries, fleet, public))
+    invariant kept == log[..index].filter(one => can_be_used(one, entries, fleet, trip_places))
     invariant strays.map(one => one.entry)
-      == log[..index].filter(one => not can_be_used(one, entries, fleet, public))
+      == log[..index].filter(one => not can_be_used(one, entries, fleet, trip_places))
 
-    proof rivals_decide(entry, sightings, entries, fleet, public)
+    proof rivals_decide(entry, sightings, entries, fleet, trip_places)
     if flaw_of(entry, fleet, stations) is some(flaw) {
       strays.push(Stray { entry, flaw })
     } else if entry.event == :seen and disputed.has((entry.bike, entry.at)) {
@@ -84,8 +88,8 @@ fn contradictions(sightings: [Entry]) -> Set<(Text, Int)> {
 }
 
 // A place that only a left-out trip names isn't a station, and an entry mustn't make it one.
-fn visited(fleet: Fleet, public: Set<Text>) -> Set<Text> {
-  claim every place: Text { result.has(place) == is_station(place, fleet, public) }
+fn visited(fleet: Fleet, trip_places: Set<Text>) -> Set<Text> {
+  claim every place: Text { result.has(place) == is_station(place, fleet, trip_places) }
 
   var stations = Set<Text>()
   for _, history in fleet.histories {
@@ -94,10 +98,11 @@ fn visited(fleet: Fleet, public: Set<Text>) -> Set<Text> {
       invariant every place: Text {
         stations.has(place)
           == (earlier.has(place)
-            or (public.has(place) and history.spans[..index].any(one => one.from.station == place)))
+            or (trip_places.has(place)
+              and history.spans[..index].any(one => one.from.station == place)))
       }
 
-      if public.has(span.from.station) { stations.add(span.from.station) }
+      if trip_places.has(span.from.station) { stations.add(span.from.station) }
     }
   }
 
@@ -123,15 +128,15 @@ proof fn rivals_decide(
   sightings: [Entry],
   entries: [Entry],
   fleet: Fleet,
-  public: Set<Text>,
+  trip_places: Set<Text>,
 ) {
   require every one: Entry {
     sightings.has(one)
-      == (entries.has(one) and one.event == :seen and fits_the_records(one, fleet, public))
+      == (entries.has(one) and one.event == :seen and fits_the_records(one, fleet, trip_places))
   }
 
   claim if sightings.has(entry) {
-    can_be_used(entry, entries, fleet, public) == not has_rival(entry, sightings)
+    can_be_used(entry, entries, fleet, trip_places) == not has_rival(entry, sightings)
   }
 }
 

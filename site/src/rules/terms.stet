@@ -190,13 +190,13 @@ pub spec fn is_parked_at(moment: Int, station: Text, spans: [Span]) -> Bool {
 }
 
 // Whether the crew has locked a bike by this moment, and nothing has freed it since. A lock
-// outlasts whatever else is at its own time. `public` has the places that trips use.
+// outlasts whatever else is at its own time.
 pub spec fn is_locked_at(
   moment: Int,
   name: Text,
   entries: [Entry],
   spans: [Span],
-  public: Set<Text>,
+  trip_places: Set<Text>,
 ) -> Bool {
   any lock in entries {
     lock.bike == name
@@ -207,20 +207,22 @@ pub spec fn is_locked_at(
           and other.event is :unlocked | :mended | :sound
           and lock.at < other.at <= moment
       })
-      and not (any span in spans { ends_a_lock(span, public) and lock.at < span.start <= moment })
+      and not (any span in spans {
+        ends_a_lock(span, trip_places) and lock.at < span.start <= moment
+      })
   }
 }
 
 // The bike starts a trip, or leaves a depot.
-pub spec fn ends_a_lock(span: Span, public: Set<Text>) -> Bool {
-  leaves_depot = not public.has(span.from.station) and span.to.station != span.from.station
+pub spec fn ends_a_lock(span: Span, trip_places: Set<Text>) -> Bool {
+  leaves_depot = not trip_places.has(span.from.station) and span.to.station != span.from.station
   span.state == :moving(:rider) or leaves_depot
 }
 
 pub spec fn is_journey(span: Span) -> Bool { span.state is :moving(_) }
 
 // A bike's course has the journeys of its history, and has it free just when it stands unlocked.
-pub spec fn follows_log(bike: Bike, entries: [Entry], public: Set<Text>) -> Bool {
+pub spec fn follows_log(bike: Bike, entries: [Entry], trip_places: Set<Text>) -> Bool {
   (history, course) = (bike.history.spans, bike.course.spans)
   course.filter(is_journey) == history.filter(is_journey)
     and (if not entries.any(entry => entry.bike == bike.name) { course == history })
@@ -228,7 +230,7 @@ pub spec fn follows_log(bike: Bike, entries: [Entry], public: Set<Text>) -> Bool
       every station: Text {
         is_parked_at(moment, station, course)
           == (is_parked_at(moment, station, history)
-            and not is_locked_at(moment, bike.name, entries, history, public))
+            and not is_locked_at(moment, bike.name, entries, history, trip_places))
       }
     }
 }
@@ -363,32 +365,37 @@ pub spec fn heeds_entries(
 
 // An entry needs a bike with a history. A sighting also has to fit the records, and not be matched
 // by another that fits them, at the same time and a different station.
-pub spec fn can_be_used(entry: Entry, entries: [Entry], fleet: Fleet, public: Set<Text>) -> Bool {
+pub spec fn can_be_used(
+  entry: Entry,
+  entries: [Entry],
+  fleet: Fleet,
+  trip_places: Set<Text>,
+) -> Bool {
   if entry.event != :seen { return fleet.histories.has(entry.bike) }
-  fits_the_records(entry, fleet, public) and not any other in entries {
+  fits_the_records(entry, fleet, trip_places) and not any other in entries {
     other.event == :seen
       and other.bike == entry.bike
       and other.at == entry.at
       and other.station != entry.station
-      and fits_the_records(other, fleet, public)
+      and fits_the_records(other, fleet, trip_places)
   }
 }
 
 // It's at a station, isn't before the bike's first record, and isn't during a journey to elsewhere.
-pub spec fn fits_the_records(sighting: Entry, fleet: Fleet, public: Set<Text>) -> Bool {
+pub spec fn fits_the_records(sighting: Entry, fleet: Fleet, trip_places: Set<Text>) -> Bool {
   opaque
   history = fleet.histories.get(sighting.bike) else return false
   station = sighting.station else return false
   at = min(sighting.at, fleet.end)
-  is_station(station, fleet, public) and any i, span in history.spans {
+  is_station(station, fleet, trip_places) and any i, span in history.spans {
     span.start <= at
       and (at < span.end or i == history.spans.size - 1)
       and (not is_journey(span) or span.to.station == station)
   }
 }
 
-pub spec fn is_station(place: Text, fleet: Fleet, public: Set<Text>) -> Bool {
-  public.has(place) and any _, history in fleet.histories {
+pub spec fn is_station(place: Text, fleet: Fleet, trip_places: Set<Text>) -> Bool {
+  trip_places.has(place) and any _, history in fleet.histories {
     any span in history.spans { span.from.station == place }
   }
 }

@@ -1,6 +1,6 @@
 // The chosen station at the chosen moment, with buttons to step from one rider to the next.
 import icons { Icon }
-import ../chart/snapshot { Sighting, Slot, slots_at }
+import ../chart/snapshot { RackedBike, Slot, slots_at }
 import ../focus
 import ../study
 import ../words
@@ -23,12 +23,12 @@ pub view Rack() {
       <Stepper/>
     </header>
     <p class="caption" class.is-hollow={@is_hollow}>
-      {caption(@slots.filter_map(slot => slot.sighting), @is_hollow)}
+      {caption(@slots.filter_map(slot => slot.racked), @is_hollow)}
     </p>
     <ol class="slots">
       for i, slot in @slots key i {
         <li class="slot">
-          if slot.sighting is some(sighting) { <Parked sighting={sighting} key={sighting.bike}/> }
+          if slot.racked is some(racked) { <Parked racked={racked} key={racked.bike}/> }
           <span
             class="dock"
             class.unpopular={slot.is_unpopular}
@@ -72,36 +72,36 @@ view Stepper() {
   </div>
 }
 
-view Parked(sighting: Sighting) {
+view Parked(racked: RackedBike) {
   live is_suspect = study.uncleared.any(
-    spell => spell.bike == sighting.bike and spell.start <= focus.cursor.at <= spell.end
+    spell => spell.bike == racked.bike and spell.start <= focus.cursor.at <= spell.end
   )
 
-  lock_note = if sighting.is_locked { ", locked" } else { "" }
+  lock_note = if racked.is_locked { ", locked" } else { "" }
 
   <button
     class="plain parked"
     class.suspect={@is_suspect}
-    class.locked={sighting.is_locked}
-    class.taken={sighting.fate == :taken}
-    aria-label="Follow bike {sighting.bike}{if @is_suspect { ", a suspect" } else { "" }}{lock_note}"
-    aria-current={focus.bike_name == sighting.bike}
-    on.click={focus.choose_bike(sighting.bike)}
+    class.locked={racked.is_locked}
+    class.taken={racked.fate == :taken}
+    aria-label="Follow bike {racked.bike}{if @is_suspect { ", a suspect" } else { "" }}{lock_note}"
+    aria-current={focus.bike_name == racked.bike}
+    on.click={focus.choose_bike(racked.bike)}
   >
-    <b>{sighting.bike}</b>
+    <b>{racked.bike}</b>
     <small>
-      if sighting.is_locked { <Icon name={icons.lock}/>"Locked" }
-      if sighting.chance is some(chance) { "{(chance * 100.0).to_fixed(0)}%" }
+      if racked.is_locked { <Icon name={icons.lock}/>"Locked" }
+      if racked.chance is some(chance) { "{(chance * 100.0).to_fixed(0)}%" }
     </small>
-    <Bicycle is_flat={@is_suspect} has_rider={sighting.fate == :taken}/>
+    <Bicycle is_flat={@is_suspect} has_rider={racked.fate == :taken}/>
   </button>
 }
 
-fn caption(sightings: [Sighting], only_looks_stocked: Bool) -> Text {
-  taken = sightings.first_where(one => one.fate == :taken) else {
-    if sightings.is_empty() { return "No bike is known to be here." }
-    locked = sightings.count(one => one.is_locked)
-    count = sightings.size.with_noun("bike stands", "bikes stand")
+fn caption(bikes: [RackedBike], only_looks_stocked: Bool) -> Text {
+  taken = bikes.first_where(one => one.fate == :taken) else {
+    if bikes.is_empty() { return "No bike is known to be here." }
+    locked = bikes.count(one => one.is_locked)
+    count = bikes.size.with_noun("bike stands", "bikes stand")
     locks = if locked == 0 { "" } else { " ({locked} locked)" }
     return if only_looks_stocked {
       "{count} here{locks}, but the station only looks stocked."
@@ -120,11 +120,11 @@ fn caption(sightings: [Sighting], only_looks_stocked: Bool) -> Text {
       + "So nobody knows how many choices there were, and no bike gets points."
   }
 
-  if sightings.count(one => one.chance is not none) == 1 {
+  if bikes.count(one => one.chance is not none) == 1 {
     return "A rider takes {taken.bike}, with no other to choose."
   }
 
-  passed = sightings.count(one => one.fate == :passed_over)
+  passed = bikes.count(one => one.fate == :passed_over)
   "A rider takes {taken.bike} and passes over {passed.with_noun("other", "others")}. "
     + "The percentages are each bike's chance of being picked, if all were sound."
 }

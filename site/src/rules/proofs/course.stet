@@ -16,10 +16,12 @@ spec fn is_unended(lock: Entry, moment: Int, entries: [Entry]) -> Bool {
     and not (any other in entries { other.event != :locked and lock.at < other.at <= moment })
 }
 
-spec fn is_held(moment: Int, entries: [Entry], spans: [Span], public: Set<Text>) -> Bool {
+spec fn is_held(moment: Int, entries: [Entry], spans: [Span], trip_places: Set<Text>) -> Bool {
   any lock in entries {
     is_unended(lock, moment, entries)
-      and not (any span in spans { ends_a_lock(span, public) and lock.at < span.start <= moment })
+      and not (any span in spans {
+        ends_a_lock(span, trip_places) and lock.at < span.start <= moment
+      })
   }
 }
 
@@ -42,12 +44,12 @@ spec fn is_free_in(
     and not is_held_since(moment, entries, freed_at)
 }
 
-spec fn is_last_freed(freed_at: Int?, spans: [Span], public: Set<Text>) -> Bool {
+spec fn is_last_freed(freed_at: Int?, spans: [Span], trip_places: Set<Text>) -> Bool {
   (every span in spans {
-    if ends_a_lock(span, public) { freed_at is some(at) and span.start <= at }
+    if ends_a_lock(span, trip_places) { freed_at is some(at) and span.start <= at }
   })
     and (freed_at is none
-      or any span in spans { ends_a_lock(span, public) and freed_at == span.start })
+      or any span in spans { ends_a_lock(span, trip_places) and freed_at == span.start })
 }
 
 proof fn own_entries_decide(
@@ -55,13 +57,13 @@ proof fn own_entries_decide(
   own: [Entry],
   log: [Entry],
   spans: [Span],
-  public: Set<Text>,
+  trip_places: Set<Text>,
 ) {
   require is_in_order(log)
     and own == log.filter(one => one.bike == name and not one.event.is_about_place())
   claim is_own_log(own)
   claim every moment: Int {
-    is_held(moment, own, spans, public) == is_locked_at(moment, name, log, spans, public)
+    is_held(moment, own, spans, trip_places) == is_locked_at(moment, name, log, spans, trip_places)
   }
 }
 
@@ -70,11 +72,12 @@ proof fn last_freeing_decides(
   history: History,
   index: Size,
   freed_at: Int?,
-  public: Set<Text>,
+  trip_places: Set<Text>,
 ) {
-  require index < history.spans.size and is_last_freed(freed_at, history.spans[..index + 1], public)
+  require index < history.spans.size
+    and is_last_freed(freed_at, history.spans[..index + 1], trip_places)
   claim every moment in history.spans[index].start..history.spans[index].end {
-    is_held_since(moment, entries, freed_at) == is_held(moment, entries, history.spans, public)
+    is_held_since(moment, entries, freed_at) == is_held(moment, entries, history.spans, trip_places)
   }
 }
 

@@ -72,11 +72,11 @@ proof fn same_journeys_are_shown(journey: Journey, before: [Span], after: [Span]
   claim times_shown(journey, after) == times_shown(journey, before)
 }
 
-proof fn locks_ignore_order(one: Bike, log: [Entry], entries: [Entry], public: Set<Text>) {
-  require follows_log(one, log, public) and every entry in log { entries.has(entry) }
+proof fn locks_ignore_order(one: Bike, log: [Entry], entries: [Entry], trip_places: Set<Text>) {
+  require follows_log(one, log, trip_places) and every entry in log { entries.has(entry) }
   require every entry in entries {
     if entry.bike == one.name and entry.event != :seen { log.has(entry) }
   }
 
-  claim follows_log(one, entries, public)
+  claim follows_log(one, entries, trip_places)
 }
