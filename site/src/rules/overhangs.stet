@@ -1,30 +1,34 @@
 // The times when the van moves run on beyond the trips, as they do where the first or the last file
 // of trips is missing.
 import ./bike { Bike }
-import ./journey { Journey }
-import ./silences { longest_lull, trip_times }
+import ./journey { day }
 import ./terms { has_van_time, is_overhang_after, is_overhang_before, is_van_time }
+import ./trip_times { TripTimes }
+
+// The van moves may run this far beyond the trips with no notice.
+pub const allowed_overhang = day
 
 // It runs from the first or the last trip to the furthest van move.
 pub data Overhang { trip: Int, van: Int }
 
 pub data Overhangs { before: Overhang? = none, after: Overhang? = none }
 
-// As with silences, every whole trip counts. A van move counts only if it's in a history.
-pub fn overhangs_of(journeys: [Journey], bikes: Map<Text, Bike>) -> Overhangs {
+// A van move counts only if it's in a history.
+pub fn overhangs_of(trip_times: TripTimes, bikes: Map<Text, Bike>) -> Overhangs {
+  spec journeys = trip_times.journeys
   claim every one: Overhang {
     (result.before == one) == is_overhang_before(one, journeys, bikes)
       and (result.after == one) == is_overhang_after(one, journeys, bikes)
   }
 
-  (first_trip, last_trip) = extremes(trip_times(journeys)) else return Overhangs {}
+  (first_trip, last_trip) = extremes(trip_times.all) else return Overhangs {}
   (first_van, last_van) = extremes(van_times(bikes)) else return Overhangs {}
   var found = Overhangs {}
-  if first_trip - first_van > longest_lull {
+  if first_trip - first_van > allowed_overhang {
     found.before = Overhang { trip: first_trip, van: first_van }
   }
 
-  if last_van - last_trip > longest_lull {
+  if last_van - last_trip > allowed_overhang {
     found.after = Overhang { trip: last_trip, van: last_van }
   }
 

@@ -1,5 +1,5 @@
 import ./fixtures { Sketch, journeys_of, ride, slowed, van }
-import ./journey { day, hour, minute }
+import ./journey { Journey, hour, minute }
 import ./season { analyze }
 
 test "no van move is more than a day from every trip with no warning that covers it" (

@@ -16,6 +16,7 @@ import ./terms {
   is_standing_at, is_straight_back, passes_over, rides_at, stands_after, stands_during,
   times_passed_over, times_refused, times_shown,
 }
+import ./trip_times { TripTimes }
 import ./whereabouts
 
 part proofs/season
@@ -133,6 +134,7 @@ pub fn analyze(journeys: [Journey], fragments: [Fragment] = [], entries: [Entry]
   prove every journey in journeys { not stands_during(journey, rebuilt.spans_of(journey.bike)) }
   prove every fragment in fragments { rebuilt.heeds(fragment) }
 
+  trip_times = TripTimes(journeys)
   (trips_start, trips_end) = fleet.bounds(journeys.filter_map(one => if one.carrier == :rider {
     some((one.start, one.end))
   } else {
@@ -144,8 +146,8 @@ pub fn analyze(journeys: [Journey], fragments: [Fragment] = [], entries: [Entry]
     end: rebuilt.end,
     trips_start,
     trips_end,
-    silences: Silences(journeys),
-    overhangs: overhangs_of(journeys, bikes),
+    silences: Silences(trip_times),
+    overhangs: overhangs_of(trip_times, bikes),
     bikes,
     stations,
     depots,

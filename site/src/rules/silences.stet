@@ -1,6 +1,7 @@
 // The times when the whole town's trips stop, as they do where a file is missing.
-import ./journey { Journey, day }
-import ./terms { is_silence, is_trip_time }
+import ./journey { day }
+import ./terms { is_silence }
+import ./trip_times { TripTimes }
 
 pub const longest_lull = day
 
@@ -16,12 +17,13 @@ pub spec fn Silences.covers(self, moment: Int) -> Bool {
   any silence in @all { silence.start <= moment < silence.end }
 }
 
-pub fn Silences.new(journeys: [Journey]) -> Silences {
+pub fn Silences.new(trip_times: TripTimes) -> Silences {
+  spec journeys = trip_times.journeys
   claim every one: Silence {
     result.all.has(one) == is_silence(one.start, one.end, journeys)
   }
 
-  times = trip_times(journeys)
+  times = trip_times.all
   var all = List<Silence>()
   for i in 1..times.size {
     invariant every one: Silence {
@@ -37,23 +39,6 @@ pub fn Silences.new(journeys: [Journey]) -> Silences {
   }
 
   Silences { all }
-}
-
-pub fn trip_times(journeys: [Journey]) -> List<Int> {
-  claim every moment: Int { result.has(moment) == is_trip_time(moment, journeys) }
-  claim every later in 0..result.size {
-    every earlier in 0..later { result[earlier] <= result[later] }
-  }
-
-  var times = List<Int>()
-  for journey in journeys {
-    if journey.carrier != :rider { continue }
-    times.push(journey.start)
-    times.push(journey.end)
-  }
-
-  times.sort()
-  times
 }
 
 pub fn Silences.longest_first(self) -> List<Silence> {

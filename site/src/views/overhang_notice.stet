@@ -1,6 +1,6 @@
 // Warns that the van moves begin well before the trips, or go on well after them.
 import ../rules/journey { hour }
-import ../rules/silences { longest_lull }
+import ../rules/overhangs { allowed_overhang }
 import ../study
 import ../words
 
@@ -11,7 +11,7 @@ pub view OverhangNotice() {
     <section class="alert warning overhangs" aria-label="Van moves beyond the trips">
       <p>
         <b>"Trips may be missing, or a date may be wrong. "</b>
-        "The van moves run more than {longest_lull / hour} hours beyond the trips. "
+        "The van moves run more than {allowed_overhang / hour} hours beyond the trips. "
         "Missing trips leave gaps, which can hide a suspect."
       </p>
       <ul>
