@@ -39,7 +39,7 @@ pub fn combine(sheets: [Sheet]) -> Records {
     else sheets.filter_map(sheet => sheet.clock).first()
   claim result.journeys.map(one => timed_journey(one, one.carrier, 0))
     == sheets.flat_map(sheet => timed_journeys(sheet, first_clock))
-  claim result.fragments.map(one => TimedFragment { bike: one.bike, at: one.at })
+  claim result.fragments.map(one => timed_fragment(one, 0))
     == sheets.flat_map(sheet => timed_fragments(sheet, first_clock))
   claim result.entries.map(one => timed_entry(one, 0))
     == sheets.flat_map(sheet => timed_entries(sheet, first_clock, Names(sheets)))
@@ -59,6 +59,14 @@ pub fn combine(sheets: [Sheet]) -> Records {
 }
 
 fn Records.add_trips(edit self, trips: TripRows, shift: Int) {
+  claim @journeys.map(one => timed_journey(one, one.carrier, 0))
+    == (old @journeys).map(one => timed_journey(one, one.carrier, 0))
+      + trips.journeys.map(one => timed_journey(one, trips.carrier, shift))
+  claim @fragments.map(one => timed_fragment(one, 0))
+    == (old @fragments).map(one => timed_fragment(one, 0))
+      + trips.fragments.map(one => timed_fragment(one, shift))
+  claim @entries == old @entries
+
   for one in trips.journeys {
     @journeys.push(Journey {
       ..one,
@@ -72,6 +80,11 @@ fn Records.add_trips(edit self, trips: TripRows, shift: Int) {
 }
 
 fn Records.add_log(edit self, log: LogRows, shift: Int, names: Names) {
+  claim @entries.map(one => timed_entry(one, 0))
+    == (old @entries).map(one => timed_entry(one, 0))
+      + log.entries.map(one => matched_entry(one, shift, log, names))
+  claim @journeys == old @journeys and @fragments == old @fragments
+
   for one in log.entries {
     (bike, station) = (names.bike_of(one, log), names.station_of(one, log))
     @entries.push(Entry { ..one, bike, station, at: one.at + shift })
@@ -102,8 +115,20 @@ spec fn timed_journey(one: Journey, carrier: Carrier, shift: Int) -> TimedJourne
   }
 }
 
+spec fn timed_fragment(one: Fragment, shift: Int) -> TimedFragment {
+  TimedFragment { bike: one.bike, at: one.at + shift }
+}
+
 spec fn timed_entry(one: Entry, shift: Int) -> TimedEntry {
   TimedEntry { bike: one.bike, at: one.at + shift, event: one.event, station: one.station }
+}
+
+spec fn matched_entry(one: Entry, shift: Int, log: LogRows, names: Names) -> TimedEntry {
+  TimedEntry {
+    ..timed_entry(one, shift),
+    bike: names.bike_of(one, log),
+    station: names.station_of(one, log),
+  }
 }
 
 spec fn lead(clock: Int?, sheet: Sheet) -> Int {
@@ -117,14 +142,10 @@ spec fn timed_journeys(sheet: Sheet, clock: Int?) -> [TimedJourney] {
 
 spec fn timed_fragments(sheet: Sheet, clock: Int?) -> [TimedFragment] {
   :trips(trips) = sheet.rows else return []
-  trips.fragments.map(one => TimedFragment { bike: one.bike, at: one.at + lead(clock, sheet) })
+  trips.fragments.map(one => timed_fragment(one, lead(clock, sheet)))
 }
 
 spec fn timed_entries(sheet: Sheet, clock: Int?, names: Names) -> [TimedEntry] {
   :log(log) = sheet.rows else return []
-  log.entries.map(one => TimedEntry {
-    ..timed_entry(one, lead(clock, sheet)),
-    bike: names.bike_of(one, log),
-    station: names.station_of(one, log),
-  })
+  log.entries.map(one => matched_entry(one, lead(clock, sheet), log, names))
 }

@@ -4,6 +4,7 @@ import ./history { Doubt, History, Span }
 import ./journey { Fragment, Journey, Place, day, minute }
 import ./terms {
   is_left_standing, is_real_clash, is_standing_at, stands_after, stands_during, times_shown,
+  waits_end_by,
 }
 
 // A record that was left out, because it repeats an earlier one or began before that had ended.
@@ -35,10 +36,12 @@ pub fn rebuild(journeys: [Journey], fragments: [Fragment] = []) -> Fleet {
     result.heeds(fragment) and not result.leaves_standing(fragment)
   }
 
+  claim result.keeps_to_the_season()
+
   var by_bike = Map<Text, List<Journey>>()
   for index, journey in journeys {
     invariant every bike, own in by_bike {
-      every one in own { one.bike == bike }
+      every one in own { one.bike == bike and journeys.has(one) }
     }
 
     invariant every wanted: Journey {
@@ -49,9 +52,11 @@ pub fn rebuild(journeys: [Journey], fragments: [Fragment] = []) -> Fleet {
   }
 
   (start, end) = bounds(journeys.map(journey => (journey.start, journey.end)))
+  prove every one in journeys { one.start <= end }
   var fleet = Fleet { start, end }
   for bike, own in by_bike {
     invariant every done, _ in fleet.histories { not _rest.has(done) }
+    invariant fleet.end == end and fleet.keeps_to_the_season()
     invariant every wanted: Journey {
       fleet.times_used(wanted)
         == if _rest.has(wanted.bike) { 0 } else { times_listed(wanted, by_bike) }
@@ -73,6 +78,10 @@ pub fn rebuild(journeys: [Journey], fragments: [Fragment] = []) -> Fleet {
 // The period that's covered by journeys with these starts and ends. A bike that's found weeks after
 // the records stop mustn't add those weeks to it.
 pub fn bounds(times: [(Int, Int)]) -> (Int, Int) {
+  claim if every one in times { one.0 <= one.1 } {
+    every one in times { one.0 <= result.1 }
+  }
+
   (first_start, _) = times.min_by(((start, _)) => start) else return (0, 0)
   (last_start, _) = times.max_by(((start, _)) => start) else return (0, 0)
   (_, last_end) = times.max_by(((_, end)) => end) else return (0, 0)
@@ -81,6 +90,8 @@ pub fn bounds(times: [(Int, Int)]) -> (Int, Int) {
 
 fn Fleet.trace_bike(edit self, bike: Str, journeys: [Journey]) {
   proved require not @histories.has(bike) and every one in journeys { one.bike == bike }
+  proved require @keeps_to_the_season() and every one in journeys { one.start <= @end }
+  claim @end == old @end and @keeps_to_the_season()
   claim every wanted: Journey {
     @times_used(wanted) == old @times_used(wanted) + journeys.count(one => one == wanted)
   }
@@ -92,6 +103,7 @@ fn Fleet.trace_bike(edit self, bike: Str, journeys: [Journey]) {
   var history = History(), latest = 0, is_disputed = false
   for index, journey in in_order {
     invariant identical(@histories, old @histories)
+    invariant @end == old @end and waits_end_by(@end, history.spans)
     invariant 0 <= latest
     invariant if index == 0 {
       history.spans.is_empty() and latest == 0
@@ -246,6 +258,10 @@ pub spec fn Fleet.leaves_standing(self, fragment: Fragment) -> Bool {
   is_left_standing(fragment.at, @spans_of(fragment.bike))
 }
 
+pub spec fn Fleet.keeps_to_the_season(self) -> Bool {
+  every bike: Text { waits_end_by(@end, @spans_of(bike)) }
+}
+
 spec fn times_listed(journey: Journey, by_bike: Map<Text, List<Journey>>) -> Int {
   own = by_bike.get(journey.bike) else return 0
   own.count(one => one == journey)
@@ -253,6 +269,7 @@ spec fn times_listed(journey: Journey, by_bike: Map<Text, List<Journey>>) -> Int
 
 spec fn only_adds_gaps(before: Fleet, after: Fleet) -> Bool {
   after.clashes == before.clashes
+    and (if before.keeps_to_the_season() { after.keeps_to_the_season() })
     and (every journey: Journey { after.times_used(journey) == before.times_used(journey) })
     and (every bike: Text {
       after.spans_of(bike).last()?.state != :parked

@@ -55,6 +55,11 @@ pub spec fn is_left_standing(moment: Int, spans: [Span]) -> Bool {
     })
 }
 
+// No wait runs on past the season's end. One that begins after it takes no time.
+pub spec fn waits_end_by(season_end: Int, spans: [Span]) -> Bool {
+  every span in spans { is_journey(span) or span.end <= max(span.start, season_end) }
+}
+
 pub spec fn is_seen_after(moment: Int, name: Text, entries: [Entry]) -> Bool {
   any entry in entries {
     entry.bike == name and entry.event == :seen and moment < entry.at

@@ -8,14 +8,14 @@ import ./objections { Objections }
 import ./pieces { Piece, pieces_of }
 import ./terms {
   begins_at, has_sighting, heeds_entries, heeds_wait, is_journey, is_parked_at, is_seen_after,
-  is_standing_at, stands_during, stands_with_cause, was_missed,
+  is_standing_at, stands_during, stands_with_cause, waits_end_by, was_missed,
 }
 
 part proofs/whereabouts
 
 pub fn heed_crew(edit fleet: Fleet, fragments: [Fragment], entries: [Entry]) {
   proved require is_in_order(entries)
-  proved require heeds_rows(fleet, fragments)
+  proved require heeds_rows(fleet, fragments) and fleet.keeps_to_the_season()
   spec before = old fleet
   claim heeds_rows(fleet, fragments)
   claim every one in fragments {
@@ -99,6 +99,7 @@ fn Inquiry.time_of(self, entry: Entry) -> Int { min(entry.at, @season_end) }
 
 fn retraced(history: History, entries: [Entry], inquiry: Inquiry) -> History {
   proved require is_own_log(inquiry.bike, entries)
+    and waits_end_by(inquiry.season_end, history.spans)
   claim heeds_entries(inquiry.bike, history.spans, result.spans, entries, inquiry.season_end)
   claim heeds_objections(inquiry.bike, history.spans, result.spans, entries, inquiry.objections)
   claim ends_with_cause(inquiry.bike, history.spans, result.spans, entries, inquiry.objections)
@@ -155,6 +156,8 @@ fn retraced(history: History, entries: [Entry], inquiry: Inquiry) -> History {
 // Adds a wait, as the stays and gaps that these entries make of it.
 fn divide(edit traced: History, wait: Span, is_last: Bool, entries: [Entry], inquiry: Inquiry) {
   proved require not is_journey(wait) and every one in entries { one.event is :absent | :seen }
+  proved require wait.end <= max(wait.start, inquiry.season_end)
+  proved require every one in entries { wait.start <= inquiry.time_of(one) }
   spec before = old traced.spans
   claim traced.spans.filter(is_journey) == before.filter(is_journey)
   claim adds_stays_with_cause(before, traced.spans, wait, entries, inquiry)
@@ -180,6 +183,23 @@ fn divide(edit traced: History, wait: Span, is_last: Bool, entries: [Entry], inq
   pieces = pieces_of(wait, entries)
   var rest = wait
   for index, next in pieces[1..] {
+    invariant traced.spans.filter(is_journey) == before.filter(is_journey)
+    invariant adds_stays_with_cause(before, traced.spans, wait, entries, inquiry)
+    invariant wait.start <= rest.start and rest.end == wait.end and not is_journey(rest)
+    invariant rest.from.station == pieces[index].station
+    invariant if index == 0 {
+      rest == wait and traced.spans == before
+    } else {
+      rest.start == min(pieces[index].since, inquiry.season_end)
+    }
+
+    invariant every i in 1..=index {
+      start = min(pieces[i].since, inquiry.season_end)
+      (start == rest.start and pieces[i].station == rest.from.station) or any span in traced.spans {
+        not is_journey(span) and span.start == start and span.from.station == pieces[i].station
+      }
+    }
+
     span = inquiry.until_seen(rest, pieces[index], next, wait)
 
     // A sighting adds nothing if the bike has only just begun to stand there.
