@@ -148,6 +148,7 @@ fn cut(edit course: History, wait: Span, entries: [Entry], done: Size, due: Size
       }
     }
 
+    // Until the next entry, this one alone says whether the bike is locked.
     proof latest_entry_decides(entries, next + 1, wait, freed_at)
     entry = entries[next]
     state = state_of(wait, entry, freed_at)

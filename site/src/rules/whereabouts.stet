@@ -243,6 +243,12 @@ fn Inquiry.until_the_end(self, rest: Span, piece: Piece, wait: Span, is_last: Bo
 // Gives the first reason, if there's any, why a piece is a gap. It lasts until `until`, which is
 // none at the end of a bike's last wait.
 fn Inquiry.judge(self, stay: Span, piece: Piece, until: Int?, wait: Span) -> State {
+  // No row has the bike away during a stay that only a sighting gives.
+  spec is_covered = piece.since <= stay.start and not (until is some(end) and end < stay.end)
+  claim if result == :parked and wait.state != :parked and is_covered {
+    every moment in stay.start..stay.end { not @objections.is_away(@bike, moment) }
+  }
+
   // A wait that the records make a gap stays one until the bike is first seen.
   if stay.state != :parked { return stay.state }
 
