@@ -1,6 +1,6 @@
 // What the records say against a stay that only the crew's sighting begins. `rebuild` has already
 // held these against every other stay.
-import ./dock_log { DockLog, dock_logs }
+import ./dock_log { DockDiary, dock_logs }
 import ./fleet { Fleet }
 import ./history { Span }
 import ./journey { Fragment, Journey, Place }
@@ -10,7 +10,7 @@ pub type Objections {
   left_out: Map<Text, List<(Int, Int)>>,
   // For each bike, the moment that each of its incomplete rows has it away.
   incomplete: Map<Text, List<Int>>,
-  docks: Map<Place, DockLog>,
+  docks: Map<Place, DockDiary>,
 }
 
 // They're gathered only for these bikes.
@@ -61,7 +61,7 @@ pub fn Objections.new(fleet: Fleet, fragments: [Fragment], bikes: Set<Text>) -> 
 }
 
 // A sighting gives no dock, so the only ones in question are those that end these bikes' gaps.
-fn docks_in_question(fleet: Fleet, bikes: Set<Text>) -> Map<Place, DockLog> {
+fn docks_in_question(fleet: Fleet, bikes: Set<Text>) -> Map<Place, DockDiary> {
   var docks = Set<Place>()
   for bike, history in fleet.histories {
     if not bikes.has(bike) { continue }
@@ -70,7 +70,13 @@ fn docks_in_question(fleet: Fleet, bikes: Set<Text>) -> Map<Place, DockLog> {
     }
   }
 
-  if docks.size == 0 { Map() } else { dock_logs(fleet.histories, dock => docks.has(dock)) }
+  var diaries = Map<Place, DockDiary>()
+  if docks.size == 0 { return diaries }
+  for dock, log in dock_logs(fleet.histories, place => docks.has(place)) {
+    diaries[dock] = DockDiary(log)
+  }
+
+  diaries
 }
 
 // Whether a record that was left out has the bike away for any of a stay.
@@ -87,8 +93,8 @@ pub fn Objections.sets_off(self, bike: Str, since: Int, until: Int?) -> Bool {
 }
 
 pub fn Objections.is_dock_taken(self, bike: Str, stay: Span) -> Bool {
-  log = @docks.get(stay.place()) else return false
-  log.is_taken_during(stay, bike)
+  diary = @docks.get(stay.place()) else return false
+  diary.is_taken_during(stay, bike)
 }
 
 pub spec fn Objections.is_away(self, bike: Str, moment: Int) -> Bool {
